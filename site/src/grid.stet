@@ -1,0 +1,52 @@
+// The square of cells that the pan is cut from. Cells are numbered in rows from the top left, and
+// the outermost rows and columns are always dry, so a wet cell has neighbors on every side.
+import shading { Vec2, vec2 }
+
+pub const side = 128
+pub const cell_count = side * side
+
+// These radii are measured in cells from the middle of the pan.
+pub const pan_radius = 61
+pub const rim_radius = 52
+pub const ice_radius = 21
+
+// How far from itself the pointer can warm or chill the water.
+pub const pointer_radius = 7
+
+pub type Cell = Int where 0 <= it < cell_count
+
+// `stride` is what to add to a cell's number to get that of the next cell along the axis.
+pub table Axis | stride: Int {
+  across       | 1
+  down         | side
+}
+
+// Whether a cell's center is less than `radius` from the middle of the pan. The middle is a corner
+// of four cells, so this counts in half cells.
+fn is_within(cell: Cell, radius: u8) -> Bool {
+  (x, y) = (2 * (cell % side) - (side - 1), 2 * (cell / side) - (side - 1))
+  x * x + y * y < 4 * Int(radius) * Int(radius)
+}
+
+pub fn is_wet(cell: Cell) -> Bool { is_within(cell, pan_radius) }
+
+pub fn is_at_rim(cell: Cell) -> Bool { is_wet(cell) and not is_within(cell, rim_radius) }
+
+pub fn is_at_ice(cell: Cell) -> Bool { is_within(cell, ice_radius) }
+
+pub fn is_near(cell: Cell, pointer: Cell) -> Bool {
+  (x, y) = (cell % side - pointer % side, cell / side - pointer / side)
+  x * x + y * y <= pointer_radius * pointer_radius
+}
+
+// A place is measured in cells from the middle of the pan, with x to the right and y down.
+pub fn place_of(cell: Cell) -> Vec2 { vec2(F32(cell % side), F32(cell / side)) - F32(side - 1) / 2 }
+
+// The cell that holds a place, or the nearest one if the place is off the grid.
+pub fn cell_at(place: Vec2) -> Cell {
+  from_corner = place + F32(side) / 2
+  from_corner.y.to_int_clamped(0, side - 1) * side + from_corner.x.to_int_clamped(0, side - 1)
+}
+
+expect cell_at(place_of(5000)) == 5000
+expect cell_at(vec2(-900, -900)) == 0 and cell_at(vec2(900, 900)) == cell_count - 1

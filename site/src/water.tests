@@ -1,0 +1,44 @@
+import shading { vec2 }
+
+const middle = grid.cell_at(vec2(0, 0))
+const halfway = grid.cell_at(vec2(35, 0))
+const last_before_wall = grid.cell_at(vec2(60.5, 0))
+
+fn level_water() -> Water { Water.new(_ => 300, _ => 700) }
+
+fn one_wish(cell: Cell, wish: i32) -> List<i32> {
+  List.filled_by(cell_count, other => if other == cell { wish } else { 0 })
+}
+
+test "a trade moves one layer between two neighbors" {
+  var water = level_water()
+  water.trade(:warm, :across, one_wish(middle, 40))
+  water.trade(:cold, :down, one_wish(middle, -25))
+  expect (water.warm[middle], water.warm[middle + 1]) == (260, 340)
+  expect (water.cold[middle], water.cold[middle + grid.side]) == (725, 675)
+  expect water.cold[middle + 1] == 700
+}
+
+test "a cell gives no more than it has" {
+  var water = level_water()
+  water.trade(:warm, :across, one_wish(middle, 5000))
+  expect (water.warm[middle], water.warm[middle + 1]) == (0, 600)
+}
+
+test "nothing crosses the wall" {
+  var water = level_water()
+  water.trade(:warm, :across, one_wish(last_before_wall, 40))
+  expect (water.warm[last_before_wall], water.warm[last_before_wall + 1]) == (300, 0)
+}
+
+test "each source reaches only its own cells, and is booked under its own name" {
+  var water = level_water()
+  for cell in [middle, halfway, last_before_wall] {
+    water.heat(:rim, cell, 10)
+    water.heat(:ice, cell, -20)
+    water.heat(:pointer(halfway + 3), cell, 5)
+  }
+
+  expect (water.warm[middle], water.warm[halfway], water.warm[last_before_wall]) == (280, 305, 310)
+  expect (water.ledger.rim, water.ledger.ice, water.ledger.pointer) == (10, -20, 5)
+}
