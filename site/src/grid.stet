@@ -39,6 +39,13 @@ pub fn is_near(cell: Cell, pointer: Cell) -> Bool {
   x * x + y * y <= pointer_radius * pointer_radius
 }
 
+// For formulas, this is 1 in each wet cell and 0 in each dry one.
+pub const wetness: List<F32> = List.filled_by(cell_count, cell => if is_wet(cell) { 1 } else { 0 })
+
+// Every wet cell is in this range, and a cell that's in it can look two rows up or down.
+pub const inner_start = 2 * side
+pub const inner_end = cell_count - 2 * side
+
 // A place is measured in cells from the middle of the pan, with x to the right and y down.
 pub fn place_of(cell: Cell) -> Vec2 { vec2(F32(cell % side), F32(cell / side)) - F32(side - 1) / 2 }
 

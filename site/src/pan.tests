@@ -1,0 +1,59 @@
+import math { tau }
+import shading { Vec2, direction }
+
+fn after(steps: Int, dials: Dials) -> Pan {
+  var pan = Pan.new(dials)
+  for _ in 0..steps { pan.step(dials) }
+  pan
+}
+
+fn around(radius: F32) -> List<Vec2> {
+  List.filled_by(90, k => direction(F32(k) / 90 * tau) * radius)
+}
+
+// A current's mean speed outward and clockwise, around a circle.
+fn mean_flow(layer: Current, radius: F32) -> (F32, F32) {
+  places = around(radius)
+  outward = places.sum(place => place.dot(layer.at(grid.cell_at(place))))
+  clockwise = places.sum(place => place.cross(layer.at(grid.cell_at(place))))
+  (outward / radius / 90, clockwise / radius / 90)
+}
+
+// How much the warmth varies around the middle of the pan.
+fn waviness(pan: Pan) -> F32 {
+  warmths = around(36).map(place => depth_of(pan.water.warm[grid.cell_at(place)]))
+  (warmths.max() else 0) - (warmths.min() else 0)
+}
+
+test "with no spin, warm water flows straight in on top, and cold flows out below" {
+  set_time_limit(3m)
+  pan = after(1500, Dials { spin: 0 })
+  (upper, lower) = (mean_flow(pan.upper, 36), mean_flow(pan.lower, 36))
+  expect upper.0 < -0.02 and lower.0 > 0.02
+  expect upper.1.abs() < 0.005
+}
+
+test "the spin bends that flow into a jet that runs the way the pan turns" {
+  spin = each(-6, 6)
+  pan = after(600, Dials { spin: F32(spin) })
+
+  // The jet meanders, so it's measured over the whole pan and not on one circle.
+  flows = [18, 24, 30, 36, 44, 52].map(radius => mean_flow(pan.upper, F32(radius)))
+  expect flows.sum(flow => flow.1) / 6 * F32(-spin / 6) > 0.025
+  expect flows.all(flow => flow.0.abs() < 0.01)
+}
+
+test "a slow spin smooths the ring out" {
+  set_time_limit(3m)
+  expect waviness(after(4500, Dials { spin: 1 })) < 0.05
+}
+
+test "a fast spin keeps the ring wavy" {
+  set_time_limit(3m)
+  expect waviness(after(2500, Dials { spin: 6 })) > 0.5
+}
+
+test "heat comes in at the rim and leaves at the ice" {
+  ledger = after(300, Dials {}).water.ledger
+  expect ledger.rim > 0 and ledger.ice < 0 and ledger.pointer == 0
+}
