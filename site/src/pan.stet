@@ -25,10 +25,11 @@ pub const top_spin: F32 = 10
 // above the North Pole. `heater` runs from 0, which is as cold as the ice, to 1.
 pub data Dials { spin: F32 = 6, heater: F32 = 0.8 }
 
-pub type Pan { pub readonly water: Water, upper: Current, lower: Current }
+// A Pan is unique so that it can stay in Wasm, where its steps are quickest.
+pub unique type Pan { water: Water, upper: Current, lower: Current }
 
 // The pan begins with a wavy front between cold and warm, so that there's weather at once.
-pub fn Pan.new(dials: Dials) -> Pan {
+export fn Pan.new(dials: Dials) -> Pan {
   water = Water.new(
     cell => units_of(starting_depths(cell, dials).0),
     cell => units_of(starting_depths(cell, dials).1),
@@ -61,7 +62,7 @@ fn units_of(depth: F32) -> Units {
 
 pub inline fn depth_of(units: Units) -> F32 { F32(units) * (1 / F32(full_depth)) }
 
-pub fn Pan.step(edit self, dials: Dials) {
+export fn Pan.step(edit self, dials: Dials) {
   for axis in Axis.all {
     @water.trade(:warm, axis, @upper.wishes(@water.warm, axis))
     @water.trade(:cold, axis, @lower.wishes(@water.cold, axis))
@@ -74,6 +75,11 @@ pub fn Pan.step(edit self, dials: Dials) {
   @upper.accelerate(Forces { pressure: @pressure(:warm), bending, drag: drag_of(surface_drag) })
   @lower.accelerate(Forces { pressure: @pressure(:cold), bending, drag: drag_of(bottom_drag) })
 }
+
+// What there is to see from above: the current at the surface, and the depth of warm water.
+pub data Survey { surface: Current, warmth: Field }
+
+export fn Pan.survey(self) -> Survey { Survey { surface: @upper, warmth: @water.warm.map(depth_of) } }
 
 // ## Heat
 
