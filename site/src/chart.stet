@@ -7,7 +7,9 @@ import ./pan { Survey }
 // Each pixel of `readings` is a cell. Red and green are its velocity, and blue is its warmth.
 pub type Chart { readings: Texture }
 
-pub fn Chart.new() -> Chart { Chart { readings: graphics.create_writable_texture(side, side) } }
+pub fn Chart.new() -> Chart {
+  Chart { readings: graphics.create_writable_texture(side, side) }
+}
 
 pub fn Chart.update(edit self, survey: Survey) {
   @readings.fill((column, row) => {

@@ -8,10 +8,17 @@ import ./water { Units }
 // Nothing moves farther than this in a step, which keeps the sums stable whatever stirs the water.
 pub const top_speed: F32 = 0.4
 
-const viscosity: F32 = 0.008
+const viscosity: F32 = 0.005
+
+// A fast flow is turbulent, and so has more drag than a slow one.
+const turbulence: F32 = 0.025
 
 // This resists squeezing and spreading, so it calms the sloshing and leaves the eddies alone.
-const slosh_damping: F32 = 0.06
+const slosh_damping: F32 = 0.05
+
+// Waves run faster in deeper water. Beyond this depth they would outrun the steps and break up into
+// noise, so there the pressure's push is eased.
+const safe_depth: F32 = 1.35
 
 // A number for each cell.
 pub type Field = List<F32> where it.size == cell_count
@@ -23,14 +30,16 @@ pub data Current { across: Field, down: Field }
 
 // What acts on a layer. `bending` is the angle by which the spin turns a flow to its right in each
 // step, and `drag` is the share of its speed that's lost.
-pub data Forces { pressure: [F32], bending: [F32], drag: [F32] }
-  where pressure.size == cell_count and bending.size == cell_count and drag.size == cell_count
+pub data Forces { pressure: [F32], depth: [F32], drag: [F32], bending: F32 }
+  where pressure.size == cell_count and depth.size == cell_count and drag.size == cell_count
 
 pub fn Current.still() -> Current { Current { across: zeros(), down: zeros() } }
 
 // The current that runs along the lines of equal pressure, just fast enough for the spin's bending
 // to balance the push. Water that starts this way doesn't slosh.
-pub fn Current.balancing(pressure: Field, bending: Field) -> Current {
+pub fn Current.balancing(pressure: Field, bending: F32) -> Current {
+  // This is 1 / bending, but it goes to 0 when there's no spin to balance anything.
+  gain = bending / (bending * bending + 0.0002)
   var current = Current.still()
   for cell in inner_start..inner_end {
     if [-side, -1, 0, 1, side].any(offset => wetness[cell + offset] == 0) { continue }
@@ -38,9 +47,6 @@ pub fn Current.balancing(pressure: Field, bending: Field) -> Current {
       pressure[cell + 1] - pressure[cell - 1],
       pressure[cell + side] - pressure[cell - side],
     ) / 2
-
-    // This is 1 / bending, but it goes to 0 when there's no spin to balance anything.
-    gain = bending[cell] / (bending[cell] * bending[cell] + 0.0002)
     current.across[cell] = slope.y * gain
     current.down[cell] = -slope.x * gain
   }
@@ -123,12 +129,14 @@ inline fn push_along(
     next = cell + ahead
     sideways =
       (crosswise[cell] + crosswise[next] + crosswise[cell - aside] + crosswise[next - aside]) / 4
-    turn = sideways * ((swirl[cell] + swirl[cell - aside]) / 2 - forces.bending[cell])
+    turn = sideways * ((swirl[cell] + swirl[cell - aside]) / 2 - forces.bending)
 
     // A fast flow needs more viscosity than a slow one to stay smooth.
     shear = (viscosity + sideways * sideways) * (swirl[cell] - swirl[cell - aside])
-    push = handedness * (turn - shear) + head[cell] - head[next]
-    speed = speeds[cell] * (1 - forces.drag[cell]) + push
+    easing = safe_depth / max(forces.depth[cell], safe_depth)
+    push = handedness * (turn - shear) + (head[cell] - head[next]) * easing
+    drag = forces.drag[cell] + turbulence * (speeds[cell] * speeds[cell] + sideways * sideways)
+    speed = speeds[cell] * (1 - drag) + push
     speeds[cell] = clamp(speed, -top_speed, top_speed) * wetness[cell] * wetness[next]
   }
 }

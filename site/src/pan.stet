@@ -7,11 +7,18 @@ import ./grid { Axis, Cell, cell_count }
 import ./water { Source, Units, Water, full_depth }
 
 // Gravity is weak, so that waves on the surface are slow enough to follow from cell to cell.
-const gravity: F32 = 0.3
+const gravity: F32 = 0.28
 const warm_buoyancy: F32 = 0.2
 
-const surface_drag: F32 = 0.0002
-const bottom_drag: F32 = 0.004
+// The cold layer rubs on the bottom. The warm one slides freely, except along the wall.
+const bottom_drag: Field = List.filled(cell_count, 0.0025)
+
+const surface_drag: Field = List.filled_by(cell_count, cell => {
+  0.00005 + 0.003 * smoothstep(grid.rim_radius, grid.pan_radius, grid.place_of(cell).length())
+})
+
+// The angle by which the spin bends a flow in one step, for each turn a minute.
+const bending_per_turn: F32 = 0.011
 
 // The share of the water that's warm where the ice has had its way.
 const ice_warmth: F32 = 0.08
@@ -23,35 +30,33 @@ pub const top_spin: F32 = 10
 
 // `spin` is in turns a minute, and is counterclockwise if it's positive, like the Earth seen from
 // above the North Pole. `heater` runs from 0, which is as cold as the ice, to 1.
-pub data Dials { spin: F32 = 6, heater: F32 = 0.8 }
+pub data Dials { spin: F32 = 6, heater: F32 = 0.9 }
 
 // A Pan is unique so that it can stay in Wasm, where its steps are quickest.
 pub unique type Pan { water: Water, upper: Current, lower: Current }
 
 // The pan begins with a wavy front between cold and warm, so that there's weather at once.
 export fn Pan.new(dials: Dials) -> Pan {
-  water = Water.new(
-    cell => units_of(starting_depths(cell, dials).0),
-    cell => units_of(starting_depths(cell, dials).1),
-  )
+  water =
+    Water.new(cell => units_of(starting_depths(cell).0), cell => units_of(starting_depths(cell).1))
   var pan = Pan { water, upper: Current.still(), lower: Current.still() }
-  pan.upper = Current.balancing(pan.pressure(:warm), bending_at(dials.spin))
+  pan.upper = Current.balancing(pan.pressure(:warm), dials.spin * bending_per_turn)
   pan
 }
 
 // The depths of warm and cold water. Warm water stands just so much higher that the pressure on the
 // bottom is even, and the cold layer can begin at rest.
-fn starting_depths(cell: Cell, dials: Dials) -> (F32, F32) {
-  warmth = starting_warmth(cell, dials)
+fn starting_depths(cell: Cell) -> (F32, F32) {
+  warmth = starting_warmth(cell)
   depth = 0.6 / (1 - warmth * warm_buoyancy / gravity)
   (depth * warmth, depth * (1 - warmth))
 }
 
-fn starting_warmth(cell: Cell, dials: Dials) -> F32 {
+fn starting_warmth(cell: Cell) -> F32 {
   place = grid.place_of(cell)
   angle = place.y.atan2(place.x)
-  front = 36 + 8 * (5 * angle).sin() + 2 * (3 * angle + 1).sin() + 1.5 * (4 * angle).cos()
-  shading.mix(ice_warmth, dials.rim_warmth(), smoothstep(-15, 15, place.length() - front))
+  front = 36 + 9 * (5 * angle + 1.2 * angle.sin()).sin() + 3 * (3 * angle + 1).sin()
+  shading.mix(ice_warmth, 0.74, smoothstep(-15, 15, place.length() - front))
 }
 
 fn Dials.rim_warmth(self) -> F32 { shading.mix(ice_warmth, 0.92, @heater) }
@@ -71,15 +76,18 @@ export fn Pan.step(edit self, dials: Dials) {
   for (cell, contact) in rim_contacts { @bring_toward(:rim, cell, dials.rim_warmth(), contact) }
   for (cell, contact) in ice_contacts { @bring_toward(:ice, cell, ice_warmth, contact) }
 
-  bending = bending_at(dials.spin)
-  @upper.accelerate(Forces { pressure: @pressure(:warm), bending, drag: drag_of(surface_drag) })
-  @lower.accelerate(Forces { pressure: @pressure(:cold), bending, drag: drag_of(bottom_drag) })
+  (depth, bending) = (@depth(), dials.spin * bending_per_turn)
+  @upper.accelerate(Forces { pressure: @pressure(:warm), depth, drag: surface_drag, bending })
+
+  @lower.accelerate(Forces { pressure: @pressure(:cold), depth, drag: bottom_drag, bending })
 }
 
 // What there is to see from above: the current at the surface, and the depth of warm water.
 pub data Survey { surface: Current, warmth: Field }
 
-export fn Pan.survey(self) -> Survey { Survey { surface: @upper, warmth: @water.warm.map(depth_of) } }
+export fn Pan.survey(self) -> Survey {
+  Survey { surface: @upper, warmth: @water.warm.map(depth_of) }
+}
 
 // ## Heat
 
@@ -116,12 +124,6 @@ fn Pan.pressure(self, layer: water.Layer) -> Field {
   })
 }
 
-// As on the globe, the spin bends a flow most at the pole, and less toward the rim.
-const bending_per_turn: Field = List.filled_by(cell_count, cell => {
-  from_pole = grid.place_of(cell).length() / grid.pan_radius
-  0.011 * (1 - 0.4 * from_pole * from_pole)
-})
-
-fn bending_at(spin: F32) -> Field { bending_per_turn.map(bending => bending * spin) }
-
-fn drag_of(friction: F32) -> Field { List.filled(cell_count, friction) }
+fn Pan.depth(self) -> Field {
+  List.filled_by(cell_count, cell => depth_of(@water.warm[cell]) + depth_of(@water.cold[cell]))
+}

@@ -45,7 +45,7 @@ test "the spin bends that flow into a jet that runs the way the pan turns" {
 
 test "a slow spin smooths the ring out" {
   set_time_limit(3m)
-  expect waviness(after(4500, Dials { spin: 1 })) < 0.05
+  expect waviness(after(2500, Dials { spin: 1 })) < 0.05
 }
 
 test "a fast spin keeps the ring wavy" {
@@ -56,4 +56,22 @@ test "a fast spin keeps the ring wavy" {
 test "heat comes in at the rim and leaves at the ice" {
   ledger = after(300, Dials {}).water.ledger
   expect ledger.rim > 0 and ledger.ice < 0 and ledger.pointer == 0
+}
+
+// Noise from cell to cell is how the sums would show that they've become unstable.
+fn roughness(pan: Pan) -> F32 {
+  depth = pan.depth()
+  bumps = (around(10) + around(36) + around(56)).map(place => {
+    cell = grid.cell_at(place)
+    (depth[cell - 1] - 2 * depth[cell] + depth[cell + 1]).abs()
+  })
+
+  bumps.max() else 0
+}
+
+test "even a pan that's filled twice as deep stays smooth" {
+  var pan = Pan.new(Dials {})
+  pan.water = Water.new(cell => units_of(starting_warmth(cell)), _ => units_of(1.6))
+  for _ in 0..400 { pan.step(Dials { spin: top_spin, heater: 1 }) }
+  expect roughness(pan) < 0.05
 }

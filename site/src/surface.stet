@@ -21,7 +21,7 @@ pub fn color_at(chart: Chart, place: Vec2, pixel: F32) -> Rgb {
     chart.warmth(place + vec2(0.5, 0)) - warmth,
     chart.warmth(place + vec2(0, 0.5)) - warmth,
   ) * 2
-  color = along_scale(heat_colors, warmth)
+  color = along_scale(heat_colors, warmth * 1.08)
   line = contour(warmth * contours_per_depth, slope.length() * contours_per_depth * pixel)
   color * (1 + line * 0.5)
 }

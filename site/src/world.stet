@@ -6,7 +6,7 @@ import ./chart { Chart }
 import ./pan { Dials, Pan }
 import ./surface
 
-const steps_per_tick = 2
+const steps_per_tick = 3
 
 pub type World { pan: Pan, chart: Chart }
 
