@@ -3,14 +3,15 @@ import browser
 import gpu
 import graphics
 import site
-import ./world { World }
+import ./controls { Controls }
+import ./settings { Settings }
+import ./world { World, tick_seconds }
 
 const config = site.Config { wasm: ["site/src/pan"] }
 
-const tick_seconds = 1.0 / 60.0
-
 var screen: HTMLCanvasElement? = none
 var has_gpu: Bool? = none
+var chosen = Settings {}
 
 // A browser may take its GPU away, as after a long sleep, and then have none for a while.
 task find_gpu {
@@ -28,7 +29,7 @@ task find_gpu {
 task play {
   run while @has_gpu == true and @screen is some(canvas)
 
-  var world = World()
+  var world = World(@chosen.dials)
   var last_frame = await Window.next_frame(), unspent = tick_seconds / 4.0
   loop {
     now = await Window.next_frame()
@@ -37,22 +38,33 @@ task play {
     unspent = min(unspent + (now - last_frame) / 1000.0, 2.25 * tick_seconds)
     last_frame = now
     while unspent >= tick_seconds {
-      world.tick()
+      world.tick(@chosen)
       unspent -= tick_seconds
     }
 
     graphics.resize_to_display(canvas)
-    world.draw(canvas)
+    world.draw(canvas, @chosen)
   }
 }
 
 view Page() {
-  <main>
-    <canvas
-      role="img"
-      aria-label="A spinning pan of water, seen from above."
-      on.mount={@screen = element}
-    ></canvas>
-    if @has_gpu == false { <p role="alert">"This page needs WebGPU."</p> }
+  <main class="dark">
+    <div class="panel controls">
+      <header>
+        <h1>"Weather on a Turntable"</h1>
+        <p>
+          "A pan of water stands in for half the globe. Its icy center is the pole, and its warm rim is the equator."
+        </p>
+      </header>
+      <Controls settings={edit @chosen}/>
+    </div>
+    <div class="stage">
+      <canvas
+        role="img"
+        aria-label="A spinning pan of water, seen from above."
+        on.mount={@screen = element}
+      ></canvas>
+      if @has_gpu == false { <p role="alert">"This page needs WebGPU."</p> }
+    </div>
   </main>
 }

@@ -1,21 +1,49 @@
-import test_tabs { BrowserTab, TestColor, css, open_blank_tab, open_tab, wait }
+import shading { vec2 }
+import test_tabs { css, open_tab, wait }
+import ./looking { brightness, color_at, open_pan, run_for }
 
 with test_tabs
 
-fn open_pan() -> BrowserTab {
-  tab = open_blank_tab()
-  tab.add_gpu()
-  tab.resize(600, 600)
-  tab.visit("/")
-  wait(100ms)
-  tab
+test "ice lies in the middle of blue water, and the water by the rim is warm" {
+  set_time_limit(3m)
+  tab = open_pan()
+  (middle, beside, edge) =
+    (color_at(tab, vec2(1, 1)), color_at(tab, vec2(21, 0)), color_at(tab, vec2(0, -57)))
+  expect brightness(middle) > 200
+  expect beside.b > beside.r + 40 and edge.r > edge.b + 40
 }
 
-test "the middle of the pan is icy blue, and its edge is warm" {
+test "the heater's coil glows until it's turned down" {
+  set_time_limit(3m)
   tab = open_pan()
-  (middle, edge) =
-    (tab.color_at(css("canvas"), 300.0, 300.0), tab.color_at(css("canvas"), 300.0, 55.0))
-  expect middle.b > middle.r + 40 and edge.r > edge.b + 40
+  coil = [-0.4, 0.0, 0.4, 0.8].map(y => vec2(63, F32(y)))
+  expect coil.any(point => color_at(tab, point).r > 180)
+  tab.type("Rim heater", "0")
+  wait(34ms)
+  expect coil.all(point => color_at(tab, point).r < 80)
+}
+
+test "the platter's white mark keeps still for a rider, and goes round for someone standing" {
+  set_time_limit(3m)
+  tab = open_pan()
+  run_for(tab, 500ms)
+  expect brightness(color_at(tab, vec2(66, 0))) > 230
+
+  // At six turns a minute, with a third of a second lost in stepping off, this is a quarter turn.
+  tab.click("Stand beside")
+  run_for(tab, 2790ms)
+  expect brightness(color_at(tab, vec2(66, 0))) < 200
+  expect [-1, 0, 1].any(x => brightness(color_at(tab, vec2(F32(x), -66))) > 230)
+}
+
+test "the dials say what they're set to" {
+  tab = open_tab("/")
+  expect tab.texts(css("output")) == ["6.0 rpm counterclockwise", "90%"]
+  tab.type("Spin", "-2.5")
+  tab.type("Rim heater", "0.35")
+  expect tab.texts(css("output")) == ["2.5 rpm clockwise", "35%"]
+  tab.type("Spin", "0")
+  expect tab.texts(css("output"))[0] == "stopped"
 }
 
 test "a browser with no GPU is told what it lacks" {

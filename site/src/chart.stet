@@ -7,8 +7,10 @@ import ./pan { Survey }
 // Each pixel of `readings` is a cell. Red and green are its velocity, and blue is its warmth.
 pub type Chart { readings: Texture }
 
-pub fn Chart.new() -> Chart {
-  Chart { readings: graphics.create_writable_texture(side, side) }
+pub fn Chart.new(survey: Survey) -> Chart {
+  var chart = Chart { readings: graphics.create_writable_texture(side, side) }
+  chart.update(survey)
+  chart
 }
 
 pub fn Chart.update(edit self, survey: Survey) {

@@ -3,13 +3,13 @@ import shading { Rgb, Vec2, abs, fract, saturate, smoothstep, srgb, vec2 }
 import ./chart { Chart }
 
 const heat_colors: [Rgb; 7] = [
-  srgb(0x7fc4dc),
-  srgb(0x2575ad),
-  srgb(0x173f7d),
-  srgb(0x2a2459),
-  srgb(0x5d2650),
-  srgb(0x9c3840),
-  srgb(0xdb7a3c),
+  srgb(0x4f9fc4),
+  srgb(0x1c5f9c),
+  srgb(0x14336e),
+  srgb(0x231d4d),
+  srgb(0x4d1f47),
+  srgb(0x822c39),
+  srgb(0xb85430),
 ]
 
 const contours_per_depth = 16
@@ -21,7 +21,7 @@ pub fn color_at(chart: Chart, place: Vec2, pixel: F32) -> Rgb {
     chart.warmth(place + vec2(0.5, 0)) - warmth,
     chart.warmth(place + vec2(0, 0.5)) - warmth,
   ) * 2
-  color = along_scale(heat_colors, warmth * 1.08)
+  color = along_scale(heat_colors, warmth * 1.04)
   line = contour(warmth * contours_per_depth, slope.length() * contours_per_depth * pixel)
   color * (1 + line * 0.5)
 }

@@ -1,33 +1,49 @@
-// The whole experiment: the pan, and all that's drawn of it.
+// The whole experiment: the pan on its turntable, and all that's drawn of it.
 import browser
 import graphics { Frame }
-import shading { Camera2d, black, smoothstep, vec2 }
+import shading { Rgb, Vec2, vec2 }
+import ./apparatus
 import ./chart { Chart }
+import ./grid
+import ./ice
 import ./pan { Dials, Pan }
+import ./settings { Settings }
 import ./surface
+import ./turntable { Turntable, View }
 
+pub const tick_seconds = 1.0 / 60.0
 const steps_per_tick = 3
 
-pub type World { pan: Pan, chart: Chart }
+pub type World { pan: Pan, turntable: Turntable, chart: Chart }
 
-pub fn World.new() -> World { World { pan: Pan.new(Dials {}), chart: Chart() } }
-
-// The page calls this 60 times for each second that passes.
-pub fn World.tick(edit self) {
-  for _ in 0..steps_per_tick { @pan.step(Dials {}) }
+pub fn World.new(dials: Dials) -> World {
+  pan = Pan.new(dials)
+  World { chart: Chart(pan.survey()), pan, turntable: Turntable(dials.spin) }
 }
 
-pub fn World.draw(edit self, canvas: HTMLCanvasElement) {
+// Moves the world on by `tick_seconds`.
+pub fn World.tick(edit self, settings: Settings) {
+  if settings.is_paused { return }
+  @turntable.turn(tick_seconds, settings.dials.spin, settings.viewpoint)
+  dials = Dials { ..settings.dials, spin: @turntable.spin }
+  for _ in 0..steps_per_tick { @pan.step(dials) }
   @chart.update(@pan.survey())
+}
+
+pub fn World.draw(self, canvas: HTMLCanvasElement, settings: Settings) {
   frame = Frame.new(canvas)
-  pixel_size = 140 / F32(min(frame.width, frame.height))
-  size = vec2(F32(frame.width), F32(frame.height)) * pixel_size
-  latest = @chart
-  frame.render_to_screen(black, (edit pass) => {
-    pass.camera = Camera2d { top_left: size / -2, size }
+  view = @turntable.view(vec2(F32(frame.width), F32(frame.height)))
+  (latest, heater) = (@chart, settings.dials.heater)
+  frame.render_to_screen(apparatus.darkness, (edit pass) => {
+    pass.camera = view.camera
     pass.fill(pixel => {
-      place = pixel.position_2d()
-      surface.color_at(latest, place, pixel_size) * smoothstep(60, 60 - pixel_size, place.length())
+      point = pixel.position_2d()
+      apparatus.surround(water_at(latest, view.to_pan(point), view), point, view, heater)
     })
   })
+}
+
+fn water_at(latest: Chart, place: Vec2, view: View) -> Rgb {
+  if place.length() > grid.pan_radius { return apparatus.darkness }
+  ice.cover(surface.color_at(latest, place, view.pixel), place, view)
 }

@@ -1,0 +1,58 @@
+// The panel of controls.
+import icons { Icon }
+import ./pan { top_spin }
+import ./settings { Settings }
+import ./turntable { Viewpoint }
+
+pub view Controls(edit settings: Settings) {
+  <section aria-label="Turntable">
+    <label>
+      <span class="caption">"Spin" <output>{spin_text(@settings.dials.spin)}</output></span>
+      <input
+        type="range"
+        aria-label="Spin"
+        min={-top_spin}
+        max={top_spin}
+        step="0.5"
+        value={edit @settings.dials.spin}
+      />
+    </label>
+    <label>
+      <span class="caption">
+        "Rim heater" <output>"{(@settings.dials.heater * 100).to_fixed(0)}%"</output>
+      </span>
+      <input
+        type="range"
+        aria-label="Rim heater"
+        min="0"
+        max="1"
+        step="0.05"
+        value={edit @settings.dials.heater}
+      />
+    </label>
+    <div class="row">
+      <div class="segmented" role="group" aria-label="Viewpoint">
+        for viewpoint in Viewpoint.all {
+          <button
+            aria-pressed={@settings.viewpoint == viewpoint}
+            on.click={@settings.viewpoint = viewpoint}
+          >
+            {viewpoint.label}
+          </button>
+        }
+      </div>
+      <button
+        class="icon"
+        aria-label={if @settings.is_paused { "Resume" } else { "Pause" }}
+        on.click={@settings.is_paused = not @settings.is_paused}
+      >
+        <Icon name={if @settings.is_paused { icons.play } else { icons.pause }}/>
+      </button>
+    </div>
+  </section>
+}
+
+fn spin_text(spin: F32) -> Text {
+  if spin == 0 { return "stopped" }
+  "{spin.abs().to_fixed(1)} rpm {if spin > 0 { "counterclockwise" } else { "clockwise" }}"
+}

@@ -1,0 +1,37 @@
+// Helpers for the tests that open the page and look at its picture.
+import shading { Vec2 }
+import test_tabs { BrowserTab, TestColor, css, open_blank_tab, wait }
+import ./turntable { picture_radius }
+
+// In a window of this size, the canvas is a square at the top of the page.
+const canvas_pixels = 500
+
+pub fn open_pan() -> BrowserTab {
+  tab = open_blank_tab()
+  tab.add_gpu()
+  tab.resize(canvas_pixels, 1400)
+  tab.visit("/")
+  wait(50ms)
+  tab
+}
+
+// Lets time pass without drawing, which is slow on a test's GPU, and then draws the result.
+pub fn run_for(tab: BrowserTab, time: Duration) {
+  tab.set_gpu_drawing(false)
+  wait(time)
+  tab.set_gpu_drawing(true)
+  wait(34ms)
+}
+
+// A point of the picture, in cells from its middle, as pixels from the canvas's corner.
+fn to_pixels(point: Vec2) -> (F64, F64) {
+  pixels = (point / picture_radius + 1) * canvas_pixels / 2
+  (F64(pixels.x), F64(pixels.y))
+}
+
+pub fn color_at(tab: BrowserTab, point: Vec2) -> TestColor {
+  (x, y) = to_pixels(point)
+  tab.color_at(css("canvas"), x, y)
+}
+
+pub fn brightness(color: TestColor) -> Int { (color.r + color.g + color.b) / 3 }

@@ -1,0 +1,5 @@
+// All that a person can choose on the page.
+import ./pan { Dials }
+import ./turntable { Viewpoint }
+
+pub data Settings { dials: Dials = Dials {}, viewpoint: Viewpoint = :riding, is_paused: Bool = false }
