@@ -1,6 +1,6 @@
 import shading { vec2 }
 import test_tabs { css, open_tab, wait }
-import ./looking { brightness, color_at, open_pan, run_for }
+import ./looking { brightness, color_at, colors_along, freeze_without, open_pan, run_for }
 
 with test_tabs
 
@@ -34,6 +34,19 @@ test "the platter's white mark keeps still for a rider, and goes round for someo
   run_for(tab, 2790ms)
   expect brightness(color_at(tab, vec2(66, 0))) < 200
   expect [-1, 0, 1].any(x => brightness(color_at(tab, vec2(F32(x), -66))) > 230)
+}
+
+test "streaks lighten the water here and there" {
+  set_time_limit(3m)
+  tab = open_pan()
+  (from, to) = (vec2(25, 0), vec2(55, 0))
+  freeze_without(tab, [])
+  streaked = colors_along(tab, from, to, 30).map(brightness)
+  tab.click("Streaks")
+  wait(34ms)
+  plain = colors_along(tab, from, to, 30).map(brightness)
+  lightened = List.filled_by(30, k => streaked[k] - plain[k])
+  expect lightened.all(more => more >= 0) and 3 <= lightened.count(more => more > 8) < 25
 }
 
 test "the dials say what they're set to" {

@@ -3,7 +3,8 @@ import math { tau }
 import shading { Rgb, Vec2, abs, exp, fract, gray, noise, rgb, sin, smoothstep, srgb, vec2 }
 import ./turntable { View }
 
-// Each part ends at this radius, in cells. The wall overlaps the last wet cells to hide their steps.
+// Each part ends at this radius, in cells. The wall overlaps the last wet cells to hide their
+// steps.
 pub const water_radius: F32 = 60
 const wall_radius: F32 = 61.8
 const heater_radius: F32 = 64
@@ -44,7 +45,8 @@ fn wall(radius: F32, gleam: F32) -> Rgb {
 
 fn coil(radius: F32, turns: F32, heater: F32) -> Rgb {
   across = (radius - wall_radius) / (heater_radius - wall_radius) * 2 - 1
-  wire = smoothstep(-0.3, 0.9, sin(turns * tau * 150 + across * 1.5)) * smoothstep(0.8, 0.3, abs(across))
+  wire =
+    smoothstep(-0.3, 0.9, sin(turns * tau * 150 + across * 1.5)) * smoothstep(0.8, 0.3, abs(across))
   gray(0.004) + (steel * 2 + ember * (heater * heater * 1.1)) * wire
 }
 

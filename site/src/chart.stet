@@ -28,6 +28,8 @@ fn nearest_wet_cell(column: Size, row: Size) -> Int {
   grid.cell_at(inside).clamp(inner_start, inner_end)
 }
 
+pub fn Chart.velocity(self, place: Vec2) -> Vec2 { @readings.sample(place / side + 0.5).rg() }
+
 pub fn Chart.warmth(self, place: Vec2) -> F32 { sample_smoothly(@readings, place).b }
 
 // Blends sixteen cells by a cubic spline, in four samples. A plain blend of four cells would put a

@@ -50,6 +50,11 @@ pub view Controls(edit settings: Settings) {
       </button>
     </div>
   </section>
+  <section aria-label="Show">
+    <div class="row">
+      <label><input type="checkbox" checked={edit @settings.shows_streaks}/>"Streaks"</label>
+    </div>
+  </section>
 }
 
 fn spin_text(spin: F32) -> Text {

@@ -14,7 +14,8 @@ pub fn cover(water: Rgb, place: Vec2, view: View) -> Rgb {
   floe = floe_at(place / floe_width)
   melting = smoothstep(5, grid.ice_radius - 3, floe.center.length() * floe_width)
   inside = (floe.from_crack - 0.012 - melting.powi(3) * 0.42) * floe_width
-  frosting = noise(floe.center * 7) * 0.6 + noise(place * 1.7) * 0.2 + smoothstep(0.4, 0, inside) * 0.5
+  frosting =
+    noise(floe.center * 7) * 0.6 + noise(place * 1.7) * 0.2 + smoothstep(0.4, 0, inside) * 0.5
   opacity = view.coverage(-inside) * smoothstep(1, 0.95, melting) * (0.85 - melting * 0.35)
   water.mix(thin_ice.mix(frost, min(frosting, 1)), opacity)
 }
@@ -33,7 +34,8 @@ fn floe_at(point: Vec2) -> Floe {
   for k in 0..9 {
     other = center_near(point, k)
     if (other - nearest).length() > 0.001 {
-      from_crack = min(from_crack, ((other + nearest) / 2 - point).dot((other - nearest).normalize_or_zero()))
+      from_crack =
+        min(from_crack, ((other + nearest) / 2 - point).dot((other - nearest).normalize_or_zero()))
     }
   }
 

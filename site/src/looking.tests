@@ -35,3 +35,15 @@ pub fn color_at(tab: BrowserTab, point: Vec2) -> TestColor {
 }
 
 pub fn brightness(color: TestColor) -> Int { (color.r + color.g + color.b) / 3 }
+
+// The colors at evenly spaced points along a line.
+pub fn colors_along(tab: BrowserTab, from: Vec2, to: Vec2, count: Int) -> List<TestColor> {
+  List.filled_by(count, k => color_at(tab, from.mix(to, F32(k) / F32(count - 1))))
+}
+
+// Pauses the pan and switches off some of what's drawn over it.
+pub fn freeze_without(tab: BrowserTab, overlays: [Str]) {
+  tab.click("Pause")
+  for overlay in overlays { tab.click(overlay) }
+  wait(34ms)
+}

@@ -2,4 +2,9 @@
 import ./pan { Dials }
 import ./turntable { Viewpoint }
 
-pub data Settings { dials: Dials = Dials {}, viewpoint: Viewpoint = :riding, is_paused: Bool = false }
+pub data Settings {
+  dials: Dials = Dials {},
+  viewpoint: Viewpoint = :riding,
+  is_paused: Bool = false,
+  shows_streaks: Bool = true,
+}

@@ -8,17 +8,18 @@ import ./grid
 import ./ice
 import ./pan { Dials, Pan }
 import ./settings { Settings }
+import ./specks { Specks }
 import ./surface
 import ./turntable { Turntable, View }
 
 pub const tick_seconds = 1.0 / 60.0
 const steps_per_tick = 3
 
-pub type World { pan: Pan, turntable: Turntable, chart: Chart }
+pub type World { pan: Pan, turntable: Turntable, chart: Chart, specks: Specks }
 
 pub fn World.new(dials: Dials) -> World {
   pan = Pan.new(dials)
-  World { chart: Chart(pan.survey()), pan, turntable: Turntable(dials.spin) }
+  World { chart: Chart(pan.survey()), pan, turntable: Turntable(dials.spin), specks: Specks() }
 }
 
 // Moves the world on by `tick_seconds`.
@@ -28,6 +29,7 @@ pub fn World.tick(edit self, settings: Settings) {
   dials = Dials { ..settings.dials, spin: @turntable.spin }
   for _ in 0..steps_per_tick { @pan.step(dials) }
   @chart.update(@pan.survey())
+  @specks.drift(@chart, steps_per_tick)
 }
 
 pub fn World.draw(self, canvas: HTMLCanvasElement, settings: Settings) {
@@ -40,6 +42,8 @@ pub fn World.draw(self, canvas: HTMLCanvasElement, settings: Settings) {
       point = pixel.position_2d()
       apparatus.surround(water_at(latest, view.to_pan(point), view), point, view, heater)
     })
+
+    if settings.shows_streaks { @specks.draw(edit pass, @chart, view) }
   })
 }
 
