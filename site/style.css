@@ -12,7 +12,7 @@ main {
 }
 
 .stage { grid-area: pan; position: relative; }
-.stage canvas { position: absolute; inset: 0; width: 100%; height: 100%; touch-action: none; }
+.stage canvas { position: absolute; inset: 0; width: 100%; height: 100%; touch-action: none; cursor: crosshair; }
 .stage p { position: absolute; inset: 45% 1rem auto; text-align: center; }
 
 .panel {
@@ -35,6 +35,24 @@ h1 { margin: 0 0 0.4rem; font: 400 1.9rem/1.08 Georgia, "Times New Roman", serif
 
 .caption { display: flex; justify-content: space-between; gap: 0.5rem; }
 .caption output { color: var(--muted-foreground); font-weight: 400; font-variant-numeric: tabular-nums; }
+
+.tray { display: grid; grid-template-columns: repeat(4, 1fr); gap: 0.35rem; }
+.tray button { flex-direction: column; gap: 0.2rem; height: auto; padding: 0.55rem 0 0.35rem; font-size: 0.8rem; }
+.tray button[aria-pressed="true"] { box-shadow: inset 0 0 0 1.5px var(--primary); }
+.tray svg { width: 1.4rem; height: 1.4rem; }
+.hint { min-height: 3em; font-size: 0.82rem; }
+
+.bottle {
+  display: flex;
+  align-items: end;
+  width: 0.85rem;
+  height: 1.4rem;
+  overflow: hidden;
+  border: 1px solid var(--muted-foreground);
+  border-radius: 1px 1px 0.45rem 0.45rem;
+}
+
+.bottle span { width: 100%; }
 
 /* A narrow window has the pan on top, and the panels below it. */
 @media (max-width: 62rem) {

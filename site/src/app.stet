@@ -2,9 +2,15 @@
 import browser
 import gpu
 import graphics
+import shading { Vec2, vec2 }
 import site
 import ./controls { Controls }
-import ./settings { Settings }
+import ./dye { Dye }
+import ./grains { bottleful }
+import ./pointer { Pointer }
+import ./settings { Chore, Settings }
+import ./tools { Tools }
+import ./turntable
 import ./world { World, tick_seconds }
 
 const config = site.Config { wasm: ["site/src/pan"] }
@@ -12,6 +18,9 @@ const config = site.Config { wasm: ["site/src/pan"] }
 var screen: HTMLCanvasElement? = none
 var has_gpu: Bool? = none
 var chosen = Settings {}
+var hand = Pointer()
+var chores = List<Chore>()
+var in_bottles: List<Size> = List.filled(Dye.all.size, bottleful)
 
 // A browser may take its GPU away, as after a long sleep, and then have none for a while.
 task find_gpu {
@@ -37,14 +46,23 @@ task play {
     // On a machine that can't keep up, the weather slows down and the frames keep coming.
     unspent = min(unspent + (now - last_frame) / 1000.0, 2.25 * tick_seconds)
     last_frame = now
+    for chore in replace(edit @chores, []) { world.do_chore(chore) }
     while unspent >= tick_seconds {
-      world.tick(@chosen)
+      world.tick(@chosen, edit @hand)
       unspent -= tick_seconds
     }
 
+    @in_bottles = world.in_bottles()
     graphics.resize_to_display(canvas)
     world.draw(canvas, @chosen)
   }
+}
+
+fn point_of(event: PointerEvent) -> Vec2 {
+  turntable.point_in_picture(
+    vec2(F32(event.x), F32(event.y)),
+    vec2(F32(event.width), F32(event.height)),
+  )
 }
 
 view Page() {
@@ -56,13 +74,19 @@ view Page() {
           "A pan of water stands in for half the globe. Its icy center is the pole, and its warm rim is the equator."
         </p>
       </header>
-      <Controls settings={edit @chosen}/>
+      <Tools tool={edit @chosen.tool} in_bottles={@in_bottles}/>
+      <Controls settings={edit @chosen} on.chore={@chores.push(value)}/>
     </div>
     <div class="stage">
       <canvas
         role="img"
         aria-label="A spinning pan of water, seen from above."
         on.mount={@screen = element}
+        on.pointerdown={if event.button == 0 { @hand.press(point_of(event)) }}
+        on.pointermove={@hand.move(point_of(event))}
+        on.pointerup={@hand.release()}
+        on.pointercancel={@hand.release()}
+        on.pointerleave={@hand.leave()}
       ></canvas>
       if @has_gpu == false { <p role="alert">"This page needs WebGPU."</p> }
     </div>

@@ -1,6 +1,9 @@
 import shading { vec2 }
 import test_tabs { css, open_tab, wait }
-import ./looking { brightness, color_at, colors_along, freeze_without, open_pan, run_for }
+import ./dye { Dye }
+import ./looking {
+  brightness, color_at, colors_along, freeze_without, looks_like, open_pan, run_for,
+}
 
 with test_tabs
 
@@ -47,6 +50,20 @@ test "streaks lighten the water here and there" {
   plain = colors_along(tab, from, to, 30).map(brightness)
   lightened = List.filled_by(30, k => streaked[k] - plain[k])
   expect lightened.all(more => more >= 0) and 3 <= lightened.count(more => more > 8) < 25
+}
+
+test "the pan begins with a stroke of each dye, which the current carries off" {
+  set_time_limit(3m)
+  tab = open_pan()
+  tab.click("Streaks")
+  wait(17ms)
+  (lime, rose, milk) = (vec2(-21, -33), vec2(34, 14), vec2(-22, 33))
+  expect looks_like(color_at(tab, lime), Dye.lime.color)
+  expect looks_like(color_at(tab, rose), Dye.rose.color)
+  expect looks_like(color_at(tab, milk), Dye.milk.color)
+
+  run_for(tab, 1s)
+  expect not looks_like(color_at(tab, rose), Dye.rose.color)
 }
 
 test "the dials say what they're set to" {

@@ -1,23 +1,35 @@
-// The latest survey of the pan, kept in a texture so that shaders can read it between cells.
+// The latest survey of the pan, kept in textures so that shaders can read it between cells.
 import graphics { Texture }
 import shading { Rgba, Vec2, rgba, vec2 }
+import ./current { Current, Field }
 import ./grid { inner_end, inner_start, side }
 import ./pan { Survey }
+import ./water { Layer }
 
-// Each pixel of `readings` is a cell. Red and green are its velocity, and blue is its warmth.
-pub type Chart { readings: Texture }
+// Each pixel is a cell of one layer. Red and green are its velocity, blue is its depth, and alpha
+// is the share of it that's sinking in each step, or rising if that's negative.
+pub type Chart { warm: Texture, cold: Texture }
 
 pub fn Chart.new(survey: Survey) -> Chart {
-  var chart = Chart { readings: graphics.create_writable_texture(side, side) }
+  var chart = Chart {
+    warm: graphics.create_writable_texture(side, side),
+    cold: graphics.create_writable_texture(side, side),
+  }
+
   chart.update(survey)
   chart
 }
 
 pub fn Chart.update(edit self, survey: Survey) {
-  @readings.fill((column, row) => {
+  chart_layer(@warm, survey.upper, survey.warm, survey.chilled)
+  chart_layer(@cold, survey.lower, survey.cold, survey.chilled)
+}
+
+fn chart_layer(texture: Texture, flow: Current, depths: Field, chilled: Field) {
+  texture.fill((column, row) => {
     cell = nearest_wet_cell(column, row)
-    velocity = survey.surface.at(cell)
-    rgba(velocity.x, velocity.y, survey.warmth[cell], 0)
+    (velocity, depth) = (flow.at(cell), depths[cell])
+    rgba(velocity.x, velocity.y, depth, chilled[cell] / (depth + 0.01))
   })
 }
 
@@ -28,9 +40,25 @@ fn nearest_wet_cell(column: Size, row: Size) -> Int {
   grid.cell_at(inside).clamp(inner_start, inner_end)
 }
 
-pub fn Chart.velocity(self, place: Vec2) -> Vec2 { @readings.sample(place / side + 0.5).rg() }
+fn Chart.reading(self, place: Vec2, layer: Layer) -> Rgba {
+  uv = place / side + 0.5
+  if layer == :warm { @warm.sample(uv) } else { @cold.sample(uv) }
+}
 
-pub fn Chart.warmth(self, place: Vec2) -> F32 { sample_smoothly(@readings, place).b }
+// The velocity at the surface.
+pub fn Chart.velocity(self, place: Vec2) -> Vec2 { @reading(place, :warm).rg() }
+
+pub fn Chart.sinking(self, place: Vec2, layer: Layer) -> F32 { @reading(place, layer).a }
+
+// Where a layer's current takes something in so many steps. Going by the velocity halfway along
+// keeps it from spiraling out of an eddy.
+pub fn Chart.carry(self, place: Vec2, layer: Layer, steps: F32) -> Vec2 {
+  halfway = place + @reading(place, layer).rg() * (steps / 2)
+  place + @reading(halfway, layer).rg() * steps
+}
+
+// The depth of the warm water, which is the heat that's in the pan at this place.
+pub fn Chart.warmth(self, place: Vec2) -> F32 { sample_smoothly(@warm, place).b }
 
 // Blends sixteen cells by a cubic spline, in four samples. A plain blend of four cells would put a
 // kink in each contour at every cell's edge.

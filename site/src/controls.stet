@@ -1,10 +1,10 @@
 // The panel of controls.
 import icons { Icon }
 import ./pan { top_spin }
-import ./settings { Settings }
+import ./settings { Chore, Settings }
 import ./turntable { Viewpoint }
 
-pub view Controls(edit settings: Settings) {
+pub view Controls(edit settings: Settings, on.chore: Chore) {
   <section aria-label="Turntable">
     <label>
       <span class="caption">"Spin" <output>{spin_text(@settings.dials.spin)}</output></span>
@@ -55,6 +55,9 @@ pub view Controls(edit settings: Settings) {
       <label><input type="checkbox" checked={edit @settings.shows_streaks}/>"Streaks"</label>
     </div>
   </section>
+  <div class="row chores">
+    <button class="small" on.click={on.chore(:rinse)}>"Rinse out dye"</button>
+  </div>
 }
 
 fn spin_text(spin: F32) -> Text {

@@ -59,10 +59,9 @@ pub needs_grant(gpu.each) fn Grains.drift(edit self, moved: pure fn(Grain) -> Gr
   claim @in_water == old @in_water
 
   in_water = @in_water
-  if in_water == 0 { return }
-  @all.each((k, edit grain) => {
-    if k < in_water { grain = moved(grain) }
-  })
+  @all.edit_items((edit all) => gpu.each(edit all[..in_water], (_, edit grain) => {
+    grain = moved(grain)
+  }))
 }
 
 // Draws every grain back into the bottle.

@@ -47,3 +47,27 @@ pub fn freeze_without(tab: BrowserTab, overlays: [Str]) {
   for overlay in overlays { tab.click(overlay) }
   wait(34ms)
 }
+
+// Whether a color is close to one that's written as 0xrrggbb.
+pub fn looks_like(color: TestColor, hex: u32) -> Bool {
+  (red, green, blue) = (Int(hex >> 16), Int((hex >> 8) & 255), Int(hex & 255))
+  max((color.r - red).abs(), max((color.g - green).abs(), (color.b - blue).abs())) < 45
+}
+
+pub fn point_at(tab: BrowserTab, point: Vec2) {
+  (x, y) = to_pixels(point)
+  tab.point_at(css("canvas"), x, y)
+}
+
+// Presses at the first point, and passes through the others a tick apart.
+pub fn drag_through(tab: BrowserTab, points: [Vec2]) {
+  tab.set_gpu_drawing(false)
+  for k, point in points {
+    point_at(tab, point)
+    if k == 0 { tab.pointer_down() }
+    wait(17ms)
+  }
+
+  tab.pointer_up()
+  run_for(tab, 0ms)
+}

@@ -33,7 +33,13 @@ pub const top_spin: F32 = 10
 pub data Dials { spin: F32 = 6, heater: F32 = 0.9 }
 
 // A Pan is unique so that it can stay in Wasm, where its steps are quickest.
-pub unique type Pan { water: Water, upper: Current, lower: Current }
+// `chilled` is the depth of water that each cell turned from warm to cold in the last step.
+pub unique type Pan {
+  water: Water,
+  upper: Current,
+  lower: Current,
+  chilled: Field = current.zeros(),
+}
 
 // The pan begins with a wavy front between cold and warm, so that there's weather at once.
 export fn Pan.new(dials: Dials) -> Pan {
@@ -82,11 +88,12 @@ export fn Pan.step(edit self, dials: Dials) {
   @lower.accelerate(Forces { pressure: @pressure(:cold), depth, drag: bottom_drag, bending })
 }
 
-// What there is to see from above: the current at the surface, and the depth of warm water.
-pub data Survey { surface: Current, warmth: Field }
+// A copy of the pan's state, for drawing. `warm` and `cold` are the depths of the layers.
+pub data Survey { upper: Current, lower: Current, warm: Field, cold: Field, chilled: Field }
 
 export fn Pan.survey(self) -> Survey {
-  Survey { surface: @upper, warmth: @water.warm.map(depth_of) }
+  (warm, cold) = (@water.warm.map(depth_of), @water.cold.map(depth_of))
+  Survey { upper: @upper, lower: @lower, warm, cold, chilled: @chilled }
 }
 
 // ## Heat
@@ -110,6 +117,7 @@ fn Pan.bring_toward(edit self, source: Source, cell: Cell, warmth: F32, contact:
   (warm, cold) = (F32(@water.warm[cell]), F32(@water.cold[cell]))
   wish = ((warm + cold) * warmth - warm) * contact * heating_rate
   @water.heat(source, cell, i32(wish.to_int_clamped(-full_depth, full_depth)))
+  @chilled[cell] = (warm - F32(@water.warm[cell])) / full_depth
 }
 
 // ## Forces

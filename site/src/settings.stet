@@ -1,8 +1,15 @@
 // All that a person can choose on the page.
+import ./dye { Dye }
 import ./pan { Dials }
 import ./turntable { Viewpoint }
 
+pub type Tool = drip(Dye)
+
+// Something to be done once, which waits for the next frame.
+pub type Chore = rinse
+
 pub data Settings {
+  tool: Tool = :drip(:lime),
   dials: Dials = Dials {},
   viewpoint: Viewpoint = :riding,
   is_paused: Bool = false,

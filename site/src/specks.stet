@@ -36,17 +36,12 @@ pub fn Specks.drift(edit self, chart: Chart, steps: F32) {
   @seed = @seed +% 1
   seed = @seed
   @all.each((k, edit speck) => {
-    speck.place = carried(chart, speck.place, steps)
+    speck.place = chart.carry(speck.place, :warm, steps)
     speck.age += steps / lifetime
     if speck.age >= 1 {
       speck = Speck { place: scattered(k, seed), age: speck.age - 1 }
     }
   })
-}
-
-// Going by the velocity halfway along keeps a speck from spiraling out of an eddy.
-fn carried(chart: Chart, place: Vec2, steps: F32) -> Vec2 {
-  place + chart.velocity(place + chart.velocity(place) * (steps / 2)) * steps
 }
 
 // `across` runs from -1 to 1 over a streak's width.
@@ -71,7 +66,7 @@ fn streak_corner(speck: Speck, corner: Size, chart: Chart, view: View) -> (Vec2,
   // Slow water gets a longer exposure, or its streaks would be too short to read.
   piece_steps = 3 / sqrt(chart.velocity(speck.place).length() + 0.004)
   var place = speck.place
-  for _ in 0..min(corner / 2, pieces) { place = carried(chart, place, -piece_steps) }
+  for _ in 0..min(corner / 2, pieces) { place = chart.carry(place, :warm, -piece_steps) }
 
   velocity = chart.velocity(place)
   across = F32(corner % 2) * 2 - 1

@@ -46,6 +46,13 @@ pub fn Turntable.view(self, pixels: Vec2) -> View {
   }
 }
 
+// The point at `offset` from the top left corner of a picture of this size.
+pub fn point_in_picture(offset: Vec2, size: Vec2) -> Vec2 {
+  (offset - size / 2) * (2 * picture_radius / max(min(size.x, size.y), 1))
+}
+
+pub fn Turntable.to_pan(self, point: Vec2) -> Vec2 { point.rotate(direction(-@pan_angle)) }
+
 pub fn View.from_pan(self, place: Vec2) -> Vec2 { place.rotate(@pan_turn) }
 
 pub fn View.to_pan(self, point: Vec2) -> Vec2 { point.rotate(@pan_turn * vec2(1, -1)) }

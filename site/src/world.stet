@@ -1,13 +1,15 @@
 // The whole experiment: the pan on its turntable, and all that's drawn of it.
 import browser
-import graphics { Frame }
+import graphics { Frame, Texture }
 import shading { Rgb, Vec2, vec2 }
 import ./apparatus
 import ./chart { Chart }
+import ./dye { Dyes }
 import ./grid
 import ./ice
 import ./pan { Dials, Pan }
-import ./settings { Settings }
+import ./pointer { Pointer, Stroke }
+import ./settings { Chore, Settings, Tool }
 import ./specks { Specks }
 import ./surface
 import ./turntable { Turntable, View }
@@ -15,39 +17,62 @@ import ./turntable { Turntable, View }
 pub const tick_seconds = 1.0 / 60.0
 const steps_per_tick = 3
 
-pub type World { pan: Pan, turntable: Turntable, chart: Chart, specks: Specks }
+pub type World { pan: Pan, turntable: Turntable, chart: Chart, specks: Specks, dyes: Dyes }
 
 pub fn World.new(dials: Dials) -> World {
   pan = Pan.new(dials)
-  World { chart: Chart(pan.survey()), pan, turntable: Turntable(dials.spin), specks: Specks() }
+  World {
+    chart: Chart(pan.survey()),
+    pan,
+    turntable: Turntable(dials.spin),
+    specks: Specks(),
+    dyes: Dyes.with_first_strokes(),
+  }
 }
 
 // Moves the world on by `tick_seconds`.
-pub fn World.tick(edit self, settings: Settings) {
+pub fn World.tick(edit self, settings: Settings, edit pointer: Pointer) {
+  if pointer.take_stroke(@turntable) is some(stroke) { @use_tool(settings.tool, stroke) }
   if settings.is_paused { return }
   @turntable.turn(tick_seconds, settings.dials.spin, settings.viewpoint)
   dials = Dials { ..settings.dials, spin: @turntable.spin }
   for _ in 0..steps_per_tick { @pan.step(dials) }
   @chart.update(@pan.survey())
+  @dyes.drift(@chart, steps_per_tick)
   @specks.drift(@chart, steps_per_tick)
 }
 
+fn World.use_tool(edit self, tool: Tool, stroke: Stroke) {
+  match tool {
+    :drip(color) => @dyes.pour(color, stroke)
+  }
+}
+
+pub fn World.do_chore(edit self, chore: Chore) {
+  match chore {
+    :rinse => @dyes.rinse()
+  }
+}
+
+pub fn World.in_bottles(self) -> List<Size> { @dyes.in_bottles() }
+
 pub fn World.draw(self, canvas: HTMLCanvasElement, settings: Settings) {
-  frame = Frame.new(canvas)
+  var frame = Frame.new(canvas)
+  stains = @dyes.stains(edit frame)
   view = @turntable.view(vec2(F32(frame.width), F32(frame.height)))
   (latest, heater) = (@chart, settings.dials.heater)
   frame.render_to_screen(apparatus.darkness, (edit pass) => {
     pass.camera = view.camera
     pass.fill(pixel => {
       point = pixel.position_2d()
-      apparatus.surround(water_at(latest, view.to_pan(point), view), point, view, heater)
+      apparatus.surround(water_at(latest, stains, view.to_pan(point), view), point, view, heater)
     })
 
     if settings.shows_streaks { @specks.draw(edit pass, @chart, view) }
   })
 }
 
-fn water_at(latest: Chart, place: Vec2, view: View) -> Rgb {
+fn water_at(latest: Chart, stains: Texture, place: Vec2, view: View) -> Rgb {
   if place.length() > grid.pan_radius { return apparatus.darkness }
-  ice.cover(surface.color_at(latest, place, view.pixel), place, view)
+  ice.cover(dye.stain(surface.color_at(latest, place, view.pixel), stains, place), place, view)
 }

@@ -1,0 +1,120 @@
+// The three dyes. They ride the warm current inward, sink at the ice, come back out along the
+// bottom and rise at the rim, as the water does.
+import graphics { Frame, Texture }
+import math { tau }
+import shading {
+  Camera2d, Rgb, Rgba, Vec2, direction, exp, mix, random, rgba, smoothstep, sqrt, srgb, vec2,
+}
+import ./apparatus { water_radius }
+import ./chart { Chart }
+import ./grains { Grain, Grains }
+import ./pointer { Stroke }
+import ./water
+
+// `channel` is where the dye is counted in the picture of stains.
+pub table Dye | label: Str | color: u32 | channel: Rgba {
+  lime        | "Lime"     | 0xb4f83c   | rgba(1, 0, 0, 0)
+  rose        | "Rose"     | 0xff6ec8   | rgba(0, 1, 0, 0)
+  milk        | "Milk"     | 0xf6f0e0   | rgba(0, 0, 1, 0)
+}
+
+pub type Dyes { bottles: List<Grains> } where bottles.size == Dye.all.size
+
+pub fn Dyes.new() -> Dyes {
+  Dyes { bottles: List.filled_by(Dye.all.size, _ => Grains()) }
+}
+
+// A new pan has a stroke of each dye across its front.
+pub fn Dyes.with_first_strokes() -> Dyes {
+  var dyes = Dyes()
+  dyes.drip(:lime, 36_000, Stroke { from: vec2(-30, -27), to: vec2(-12, -40) }, 4)
+  dyes.drip(:rose, 36_000, Stroke { from: vec2(24, 14), to: vec2(44, 14) }, 4)
+  dyes.drip(:milk, 36_000, Stroke { from: vec2(-26, 24), to: vec2(-18, 42) }, 4)
+  dyes
+}
+
+pub fn Dyes.in_bottles(self) -> List<Size> { @bottles.map(bottle => bottle.in_bottle) }
+
+// A touch lets a whole drop fall. After that the dye trickles, and runs faster if it's dragged.
+pub fn Dyes.pour(edit self, dye: Dye, stroke: Stroke) {
+  if stroke.is_first { return @drip(dye, 6000, stroke, 3.4) }
+  count = 160 + (stroke.to - stroke.from).length() * 400
+  @drip(dye, count.to_int_clamped(0, 20_000), stroke, 2)
+}
+
+fn Dyes.drip(edit self, dye: Dye, count: Size, stroke: Stroke, radius: F32) {
+  @bottles[Int(dye)].drip(count, k => {
+    seed = 4 *% k
+    scatter = direction(random(seed) * tau) * (sqrt(random(seed +% 1)) * radius)
+    Grain(stroke.from.mix(stroke.to, random(seed +% 2)) + scatter, 0.55 + random(seed +% 3) * 0.03)
+  })
+}
+
+pub fn Dyes.rinse(edit self) {
+  for edit bottle in @bottles { bottle.rinse() }
+}
+
+pub fn Dyes.drift(edit self, chart: Chart, steps: F32) {
+  for edit bottle in @bottles { bottle.drift(grain => carried(grain, chart, steps)) }
+}
+
+fn carried(grain: Grain, chart: Chart, steps: F32) -> Grain {
+  (place, depth) = (grain.place(), grain.depth)
+  layer = if depth < 1 { water.Layer.warm } else { :cold }
+
+  // Water changes layer where the two meet. The rest of each layer moves up or down to fill in.
+  leverage = if depth < 1 { depth } else { 2 - depth }
+  Grain(chart.carry(place, layer, steps), depth + leverage * chart.sinking(place, layer) * steps)
+}
+
+// ## Drawing
+
+const stain_pixels = 768
+
+const stain_camera = Camera2d {
+  top_left: vec2(-water_radius, -water_radius),
+  size: vec2(2 * water_radius, 2 * water_radius),
+}
+
+// A picture of how many grains of each dye are in each pixel. Those near the bottom count for less.
+pub fn Dyes.stains(self, edit frame: Frame) -> Texture {
+  frame.render_to_texture(stain_pixels, stain_pixels, shading.transparent, (edit pass) => {
+    for dye in Dye.all {
+      (bottle, channel) = (@bottles[Int(dye)], dye.channel)
+      pass.draw(
+        :points,
+        bottle.in_water,
+        1,
+        :sum,
+        (k, _) => {
+          grain = try bottle.all.items().get(k)
+          (stain_camera.project(grain.place()), mix(1, 0.3, smoothstep(0.85, 1.15, grain.depth)))
+        },
+        (_, weight, _) => channel * weight,
+      )
+    }
+  })
+}
+
+const lime = srgb(Dye.lime.color)
+const rose = srgb(Dye.rose.color)
+const milk = srgb(Dye.milk.color)
+
+// Colors the water at a place with the dye that's in it.
+pub fn stain(color: Rgb, stains: Texture, place: Vec2) -> Rgb {
+  grains = blurred(stains, (place - stain_camera.top_left) / stain_camera.size)
+  total = grains.r + grains.g + grains.b
+  hue = (lime * grains.r + rose * grains.g + milk * grains.b) / (total + 0.0001)
+
+  // A grain by itself barely shows, so that dye fades into a haze as it's stirred, and not to dust.
+  color.mix(hue, 0.98 * (1 - exp(-0.8 * total * total / (total + 1.2))))
+}
+
+fn blurred(stains: Texture, uv: Vec2) -> Rgb {
+  var sum = stains.sample(uv).rgb() * 0.28
+  for k in 0..6 {
+    sum += stains.sample(uv + direction(F32(k) * tau / 6) * (1.4 / stain_pixels)).rgb() * 0.12
+  }
+
+  sum
+}

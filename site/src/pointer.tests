@@ -1,0 +1,38 @@
+import shading { vec2 }
+
+const still_table = Turntable(0)
+
+test "a drag is cut into strokes that join up" {
+  var pointer = Pointer()
+  pointer.move(vec2(1, 1))
+  expect pointer.take_stroke(still_table) is none
+
+  pointer.press(vec2(5, 0))
+  expect pointer.take_stroke(still_table)
+    == Stroke { from: vec2(5, 0), to: vec2(5, 0), is_first: true }
+  pointer.move(vec2(9, 3))
+  expect pointer.take_stroke(still_table) == Stroke { from: vec2(5, 0), to: vec2(9, 3) }
+  pointer.release()
+  expect pointer.take_stroke(still_table) is none
+}
+
+test "a tap between two ticks counts once, even though the finger has gone" {
+  var pointer = Pointer()
+  pointer.press(vec2(5, 0))
+  pointer.release()
+  pointer.leave()
+  expect pointer.take_stroke(still_table) is not none
+  expect pointer.take_stroke(still_table) is none
+}
+
+test "a drag that goes around the outside of the pan makes no stroke across it" {
+  var pointer = Pointer()
+  pointer.press(vec2(50, 0))
+  _ = pointer.take_stroke(still_table)
+  pointer.move(vec2(0, 70))
+  expect pointer.take_stroke(still_table) is none
+  pointer.move(vec2(-50, 0))
+  expect pointer.take_stroke(still_table)?.from == vec2(-50, 0)
+}
+
+expect Stroke { from: vec2(0, 0), to: vec2(8, 0) }.distance_to(vec2(11, 4)) == 5

@@ -1,0 +1,37 @@
+// The tray of tools.
+import ./dye { Dye }
+import ./grains { bottleful }
+import ./settings { Tool }
+
+// `in_bottles` has the number of grains that are left of each dye.
+pub view Tools(edit tool: Tool, in_bottles: [Size]) {
+  <section aria-label="Tools">
+    <div class="tray">
+      for dye in Dye.all {
+        percent = (in_bottles[Int(dye)] * 100).ceil_div(bottleful)
+        <button
+          aria-label="{dye.label} dye"
+          aria-pressed={@tool == :drip(dye)}
+          on.click={@tool = :drip(dye)}
+        >
+          <span class="bottle" role="img" aria-label="{percent}% full">
+            <span
+              style.height="{percent}%"
+              style.background-color="rgb({dye.color >> 16} {(dye.color >> 8) & 255} {dye.color & 255})"
+            ></span>
+          </span>
+          {dye.label}
+        </button>
+      }
+    </div>
+    <p class="hint">{hint(@tool, in_bottles)}</p>
+  </section>
+}
+
+fn hint(tool: Tool, in_bottles: [Size]) -> Str {
+  match tool {
+    :drip(dye) if in_bottles[Int(dye)] == 0 =>
+      "This bottle is empty. Rinse the dye out to fill it again."
+    :drip(_) => "Touch the water to drip in dye, or drag to pour a line of it."
+  }
+}

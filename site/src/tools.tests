@@ -1,0 +1,42 @@
+import shading { vec2 }
+import test_tabs { css, wait }
+import ./looking { color_at, drag_through, freeze_without, looks_like, open_pan, run_for }
+
+with test_tabs
+
+test "dye lands under the pointer, in the chosen color, until it's rinsed out" {
+  set_time_limit(3m)
+  tab = open_pan()
+  freeze_without(tab, ["Streaks"])
+  tab.click("Rose dye")
+  drag_through(tab, [vec2(10, -50), vec2(30, -40)])
+  expect looks_like(color_at(tab, vec2(20, -45)), Dye.rose.color)
+  expect not looks_like(color_at(tab, vec2(20, -35)), Dye.rose.color)
+
+  tab.click("Rinse out dye")
+  wait(34ms)
+  expect not looks_like(color_at(tab, vec2(20, -45)), Dye.rose.color)
+}
+
+test "dye lands under the pointer after the pan has turned, too" {
+  set_time_limit(3m)
+  tab = open_pan()
+  tab.click("Rinse out dye")
+  tab.click("Stand beside")
+  run_for(tab, 1500ms)
+  freeze_without(tab, ["Streaks"])
+  drag_through(tab, [vec2(10, -50)])
+  expect looks_like(color_at(tab, vec2(10, -50)), Dye.lime.color)
+}
+
+test "a bottle shows what's left in it, and says so when it's empty" {
+  set_time_limit(3m)
+  tab = open_pan()
+  freeze_without(tab, [])
+  lime_bottle = css("[aria-label='Lime dye'] .bottle")
+  expect tab.attribute(lime_bottle, "aria-label") == "76% full"
+
+  drag_through(tab, List.filled_by(8, k => vec2(if k % 2 == 0 { -40 } else { 40 }, 20)))
+  expect tab.attribute(lime_bottle, "aria-label") == "0% full"
+  expect tab.has_text(css(".hint"), "This bottle is empty.")
+}
