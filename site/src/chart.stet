@@ -8,12 +8,13 @@ import ./water { Layer }
 
 // Each pixel is a cell of one layer. Red and green are its velocity, blue is its depth, and alpha
 // is the share of it that's sinking in each step, or rising if that's negative.
-pub type Chart { warm: Texture, cold: Texture }
+pub type Chart { warm: Texture, cold: Texture, ridges: Texture }
 
 pub fn Chart.new(survey: Survey) -> Chart {
   var chart = Chart {
     warm: graphics.create_writable_texture(side, side),
     cold: graphics.create_writable_texture(side, side),
+    ridges: graphics.create_writable_texture(side, side),
   }
 
   chart.update(survey)
@@ -23,6 +24,8 @@ pub fn Chart.new(survey: Survey) -> Chart {
 pub fn Chart.update(edit self, survey: Survey) {
   chart_layer(@warm, survey.upper, survey.warm, survey.chilled)
   chart_layer(@cold, survey.lower, survey.cold, survey.chilled)
+  heights = survey.ridges
+  @ridges.fill((column, row) => rgba(heights[nearest_wet_cell(column, row)], 0, 0, 0))
 }
 
 fn chart_layer(texture: Texture, flow: Current, depths: Field, chilled: Field) {
@@ -59,6 +62,8 @@ pub fn Chart.carry(self, place: Vec2, layer: Layer, steps: F32) -> Vec2 {
 
 // The depth of the warm water, which is the heat that's in the pan at this place.
 pub fn Chart.warmth(self, place: Vec2) -> F32 { sample_smoothly(@warm, place).b }
+
+pub fn Chart.ridge(self, place: Vec2) -> F32 { sample_smoothly(@ridges, place).r }
 
 // Blends sixteen cells by a cubic spline, in four samples. A plain blend of four cells would put a
 // kink in each contour at every cell's edge.

@@ -4,6 +4,8 @@
 import shading { smoothstep }
 import ./current { Current, Field, Forces }
 import ./grid { Axis, Cell, cell_count }
+import ./pointer { Stroke }
+import ./ridges { Ridges }
 import ./water { Source, Units, Water, full_depth }
 
 // Gravity is weak, so that waves on the surface are slow enough to follow from cell to cell.
@@ -16,6 +18,9 @@ const bottom_drag: Field = List.filled(cell_count, 0.0025)
 const surface_drag: Field = List.filled_by(cell_count, cell => {
   0.00005 + 0.003 * smoothstep(grid.rim_radius, grid.pan_radius, grid.place_of(cell).length())
 })
+
+// A ridge stands in the way of both layers. This is its drag for each unit of height.
+const ridge_drag: F32 = 0.04
 
 // The angle by which the spin bends a flow in one step, for each turn a minute.
 const bending_per_turn: F32 = 0.011
@@ -38,6 +43,7 @@ pub unique type Pan {
   water: Water,
   upper: Current,
   lower: Current,
+  ridges: Ridges = Ridges.flat(),
   chilled: Field = current.zeros(),
 }
 
@@ -82,19 +88,36 @@ export fn Pan.step(edit self, dials: Dials) {
   for (cell, contact) in rim_contacts { @bring_toward(:rim, cell, dials.rim_warmth(), contact) }
   for (cell, contact) in ice_contacts { @bring_toward(:ice, cell, ice_warmth, contact) }
 
+  @ridges.grow()
   (depth, bending) = (@depth(), dials.spin * bending_per_turn)
-  @upper.accelerate(Forces { pressure: @pressure(:warm), depth, drag: surface_drag, bending })
+  @upper.accelerate(Forces {
+    pressure: @pressure(:warm),
+    drag: @drag(surface_drag),
+    depth,
+    bending,
+  })
 
-  @lower.accelerate(Forces { pressure: @pressure(:cold), depth, drag: bottom_drag, bending })
+  @lower.accelerate(Forces { pressure: @pressure(:cold), drag: @drag(bottom_drag), depth, bending })
 }
 
 // A copy of the pan's state, for drawing. `warm` and `cold` are the depths of the layers.
-pub data Survey { upper: Current, lower: Current, warm: Field, cold: Field, chilled: Field }
+pub data Survey {
+  upper: Current,
+  lower: Current,
+  warm: Field,
+  cold: Field,
+  chilled: Field,
+  ridges: Field,
+}
 
 export fn Pan.survey(self) -> Survey {
   (warm, cold) = (@water.warm.map(depth_of), @water.cold.map(depth_of))
-  Survey { upper: @upper, lower: @lower, warm, cold, chilled: @chilled }
+  Survey { upper: @upper, lower: @lower, warm, cold, chilled: @chilled, ridges: @ridges.planned }
 }
+
+export fn Pan.raise_ridge(edit self, stroke: Stroke) { @ridges.raise(stroke) }
+
+export fn Pan.flatten_ridge(edit self, stroke: Stroke) { @ridges.flatten(stroke) }
 
 // ## Heat
 
@@ -128,10 +151,14 @@ fn Pan.pressure(self, layer: water.Layer) -> Field {
   buoyancy: F32 = if layer == :cold { warm_buoyancy } else { 0 }
   List.filled_by(cell_count, cell => {
     (warm, cold) = (depth_of(@water.warm[cell]), depth_of(@water.cold[cell]))
-    gravity * (warm + cold) - buoyancy * warm
+    gravity * (@ridges.height[cell] + cold + warm) - buoyancy * warm
   })
 }
 
 fn Pan.depth(self) -> Field {
   List.filled_by(cell_count, cell => depth_of(@water.warm[cell]) + depth_of(@water.cold[cell]))
+}
+
+fn Pan.drag(self, on_flat_bottom: Field) -> Field {
+  List.filled_by(cell_count, cell => on_flat_bottom[cell] + ridge_drag * @ridges.height[cell])
 }

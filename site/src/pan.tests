@@ -1,5 +1,5 @@
 import math { tau }
-import shading { Vec2, direction }
+import shading { Vec2, direction, vec2 }
 
 fn after(steps: Int, dials: Dials) -> Pan {
   var pan = Pan.new(dials)
@@ -74,4 +74,21 @@ test "even a pan that's filled twice as deep stays smooth" {
   pan.water = Water.new(cell => units_of(starting_warmth(cell)), _ => units_of(1.6))
   for _ in 0..400 { pan.step(Dials { spin: top_spin, heater: 1 }) }
   expect roughness(pan) < 0.05
+}
+
+fn speed_along(pan: Pan, stroke: Stroke) -> F32 {
+  places = List.filled_by(20, k => stroke.from.mix(stroke.to, F32(k) / 19))
+  places.sum(place => pan.upper.at(grid.cell_at(place)).length()) / 20
+}
+
+test "a ridge pushes the water aside, and slows the jet that crosses it" {
+  stroke = Stroke { from: vec2(22, 0), to: vec2(58, 0) }
+  var ridged = Pan.new(Dials {})
+  ridged.raise_ridge(stroke)
+  for _ in 0..500 { ridged.step(Dials {}) }
+
+  (flat, crest) = (after(500, Dials {}), grid.cell_at(vec2(40, 0)))
+  expect ridged.depth()[crest] < flat.depth()[crest] - 0.1
+  expect speed_along(ridged, stroke) < speed_along(flat, stroke) * 0.8
+  expect water.total(ridged.water.warm) + water.total(ridged.water.cold) == flat.water.poured
 }

@@ -1,4 +1,5 @@
 // The tray of tools.
+import icons { Icon }
 import ./dye { Dye }
 import ./grains { bottleful }
 import ./settings { Tool }
@@ -23,9 +24,19 @@ pub view Tools(edit tool: Tool, in_bottles: [Size]) {
           {dye.label}
         </button>
       }
+      <ToolButton chosen={edit @tool} tool={:ridge} label="Ridge">
+        <Icon name={icons.mountain}/>
+      </ToolButton>
+      <ToolButton chosen={edit @tool} tool={:flatten} label="Flatten">
+        <Icon name={icons.eraser}/>
+      </ToolButton>
     </div>
     <p class="hint">{hint(@tool, in_bottles)}</p>
   </section>
+}
+
+view ToolButton(edit chosen: Tool, tool: Tool, label: Str, children: view()) {
+  <button aria-pressed={@chosen == tool} on.click={@chosen = tool}>children() {label}</button>
 }
 
 fn hint(tool: Tool, in_bottles: [Size]) -> Str {
@@ -33,5 +44,7 @@ fn hint(tool: Tool, in_bottles: [Size]) -> Str {
     :drip(dye) if in_bottles[Int(dye)] == 0 =>
       "This bottle is empty. Rinse the dye out to fill it again."
     :drip(_) => "Touch the water to drip in dye, or drag to pour a line of it."
+    :ridge => "Drag to raise a ridge on the bottom, and see what the jet makes of it."
+    :flatten => "Drag over a ridge to level it."
   }
 }

@@ -40,3 +40,20 @@ test "a bottle shows what's left in it, and says so when it's empty" {
   expect tab.attribute(lime_bottle, "aria-label") == "0% full"
   expect tab.has_text(css(".hint"), "This bottle is empty.")
 }
+
+test "a ridge shows as pale rock where it's drawn, until it's flattened" {
+  set_time_limit(3m)
+  tab = open_pan()
+  freeze_without(tab, ["Streaks", "Rinse out dye"])
+  path = [vec2(10, -52), vec2(34, -40)]
+  (crest, beside) = (vec2(22, -46), vec2(18, -32))
+  (water, water_beside) = (color_at(tab, crest), color_at(tab, beside))
+
+  tab.click("Ridge")
+  drag_through(tab, path)
+  expect color_at(tab, crest).b > water.b + 30 and color_at(tab, beside) == water_beside
+
+  tab.click("Flatten")
+  drag_through(tab, path)
+  expect color_at(tab, crest) == water
+}

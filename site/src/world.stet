@@ -9,6 +9,7 @@ import ./grid
 import ./ice
 import ./pan { Dials, Pan }
 import ./pointer { Pointer, Stroke }
+import ./relief
 import ./settings { Chore, Settings, Tool }
 import ./specks { Specks }
 import ./surface
@@ -32,7 +33,11 @@ pub fn World.new(dials: Dials) -> World {
 
 // Moves the world on by `tick_seconds`.
 pub fn World.tick(edit self, settings: Settings, edit pointer: Pointer) {
-  if pointer.take_stroke(@turntable) is some(stroke) { @use_tool(settings.tool, stroke) }
+  if pointer.take_stroke(@turntable) is some(stroke) {
+    @use_tool(settings.tool, stroke)
+    if settings.is_paused { @chart.update(@pan.survey()) }
+  }
+
   if settings.is_paused { return }
   @turntable.turn(tick_seconds, settings.dials.spin, settings.viewpoint)
   dials = Dials { ..settings.dials, spin: @turntable.spin }
@@ -45,6 +50,8 @@ pub fn World.tick(edit self, settings: Settings, edit pointer: Pointer) {
 fn World.use_tool(edit self, tool: Tool, stroke: Stroke) {
   match tool {
     :drip(color) => @dyes.pour(color, stroke)
+    :ridge => @pan.raise_ridge(stroke)
+    :flatten => @pan.flatten_ridge(stroke)
   }
 }
 
@@ -74,5 +81,6 @@ pub fn World.draw(self, canvas: HTMLCanvasElement, settings: Settings) {
 
 fn water_at(latest: Chart, stains: Texture, place: Vec2, view: View) -> Rgb {
   if place.length() > grid.pan_radius { return apparatus.darkness }
-  ice.cover(dye.stain(surface.color_at(latest, place, view.pixel), stains, place), place, view)
+  clear = relief.show_through(surface.color_at(latest, place, view.pixel), latest, place, view)
+  ice.cover(dye.stain(clear, stains, place), place, view)
 }

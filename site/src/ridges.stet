@@ -1,0 +1,39 @@
+// The ridges on the bottom of the pan, which stand for mountain ranges.
+import shading { clamp, smoothstep }
+import ./current { Field }
+import ./grid
+import ./pointer { Stroke }
+
+// A ridge's crest is this share of the way to the surface.
+pub const crest_height: F32 = 0.3
+
+const half_width: F32 = 7
+
+// A ridge rises by no more than this in a step, or it would throw up a great wave.
+const growth: F32 = 0.002
+
+// `planned` is the bottom as it's been drawn, and `height` is how far it has got.
+pub type Ridges { pub readonly planned: Field, pub readonly height: Field }
+
+pub fn Ridges.flat() -> Ridges { Ridges { planned: current.zeros(), height: current.zeros() } }
+
+pub fn Ridges.raise(edit self, stroke: Stroke) {
+  for cell, edit planned in @planned {
+    planned = max(planned, crest_height * profile(stroke, cell))
+  }
+}
+
+pub fn Ridges.flatten(edit self, stroke: Stroke) {
+  for cell, edit planned in @planned {
+    planned = min(planned, crest_height * smoothstep(0.5, 0, profile(stroke, cell)))
+  }
+}
+
+// This falls from 1 on the stroke to 0 at the foot of its ridge.
+fn profile(stroke: Stroke, cell: grid.Cell) -> F32 {
+  smoothstep(half_width, 0, stroke.distance_to(grid.place_of(cell)))
+}
+
+pub fn Ridges.grow(edit self) {
+  for cell, edit height in @height { height += clamp(@planned[cell] - height, -growth, growth) }
+}
