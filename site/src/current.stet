@@ -1,8 +1,9 @@
 // How one layer of water moves: the shallow-water equations, in a frame that turns with the pan.
 // Distances are in cells, times are in steps, and depths are in shares of the level water's depth.
-import shading { Vec2, clamp, vec2 }
+import shading { Vec2, clamp, smoothstep, vec2 }
 import ./carrying { Row }
 import ./grid { Axis, cell_count, inner_end, inner_start, side, wetness }
+import ./pointer { Stroke }
 import ./water { Units }
 
 // Nothing moves farther than this in a step, which keeps the sums stable whatever stirs the water.
@@ -78,6 +79,17 @@ pub fn Current.wishes(self, layer: [Units], axis: Axis) -> List<i32> {
   }
 
   wishes
+}
+
+// Drags the water along with a spoon, which also brings it to rest if it's held still.
+pub fn Current.stir(edit self, stroke: Stroke) {
+  path = stroke.to - stroke.from
+  velocity = path.normalize_or_zero() * min(path.length() * 0.3, top_speed * 0.7)
+  for cell in inner_start..inner_end {
+    grip = 0.3 * smoothstep(6, 1, stroke.distance_to(grid.place_of(cell))) * wetness[cell]
+    @across[cell] += (velocity.x - @across[cell]) * grip * wetness[cell + 1]
+    @down[cell] += (velocity.y - @down[cell]) * grip * wetness[cell + side]
+  }
 }
 
 pub fn Current.accelerate(edit self, forces: Forces) {

@@ -1,7 +1,7 @@
 // The pan's physics. The rim warms water and the ice chills it, so warm water spreads inward along
 // the top while cold water creeps outward along the bottom. The spin bends both flows sideways.
 // Nothing here makes a jet or a storm: they follow from that.
-import shading { smoothstep }
+import shading { Vec2, smoothstep }
 import ./current { Current, Field, Forces }
 import ./grid { Axis, Cell, cell_count }
 import ./pointer { Stroke }
@@ -38,7 +38,8 @@ pub const top_spin: F32 = 10
 pub data Dials { spin: F32 = 6, heater: F32 = 0.9 }
 
 // A Pan is unique so that it can stay in Wasm, where its steps are quickest.
-// `chilled` is the depth of water that each cell turned from warm to cold in the last step.
+// `chilled` is the depth of water that the rim or the ice turned cold in each cell in the last
+// step.
 pub unique type Pan {
   water: Water,
   upper: Current,
@@ -85,8 +86,13 @@ export fn Pan.step(edit self, dials: Dials) {
     @water.trade(:cold, axis, @lower.wishes(@water.cold, axis))
   }
 
-  for (cell, contact) in rim_contacts { @bring_toward(:rim, cell, dials.rim_warmth(), contact) }
-  for (cell, contact) in ice_contacts { @bring_toward(:ice, cell, ice_warmth, contact) }
+  for (cell, contact) in rim_contacts {
+    @chilled[cell] = @bring_toward(:rim, cell, dials.rim_warmth(), contact)
+  }
+
+  for (cell, contact) in ice_contacts {
+    @chilled[cell] = @bring_toward(:ice, cell, ice_warmth, contact)
+  }
 
   @ridges.grow()
   (depth, bending) = (@depth(), dials.spin * bending_per_turn)
@@ -115,6 +121,23 @@ export fn Pan.survey(self) -> Survey {
   Survey { upper: @upper, lower: @lower, warm, cold, chilled: @chilled, ridges: @ridges.planned }
 }
 
+// ## Tools
+
+// Warms or chills the water under the pointer, toward the given share of warm water.
+export fn Pan.touch(edit self, place: Vec2, warmth: F32) {
+  source = Source.pointer(grid.cell_at(place))
+  for cell in 0..cell_count {
+    if not source.reaches(cell) { continue }
+    contact = smoothstep(grid.pointer_radius, 1, (grid.place_of(cell) - place).length())
+    _ = @bring_toward(source, cell, warmth, contact * 4)
+  }
+}
+
+export fn Pan.stir(edit self, stroke: Stroke) {
+  @upper.stir(stroke)
+  @lower.stir(stroke)
+}
+
 export fn Pan.raise_ridge(edit self, stroke: Stroke) { @ridges.raise(stroke) }
 
 export fn Pan.flatten_ridge(edit self, stroke: Stroke) { @ridges.flatten(stroke) }
@@ -135,12 +158,13 @@ fn contacts(source: Source, faint_radius: F32, firm_radius: F32) -> List<(Cell, 
   found
 }
 
-// Moves the share of a cell's water that's warm toward `warmth`.
-fn Pan.bring_toward(edit self, source: Source, cell: Cell, warmth: F32, contact: F32) {
+// Moves the share of a cell's water that's warm toward `warmth`, and returns the depth of water
+// that turned cold.
+fn Pan.bring_toward(edit self, source: Source, cell: Cell, warmth: F32, contact: F32) -> F32 {
   (warm, cold) = (F32(@water.warm[cell]), F32(@water.cold[cell]))
   wish = ((warm + cold) * warmth - warm) * contact * heating_rate
   @water.heat(source, cell, i32(wish.to_int_clamped(-full_depth, full_depth)))
-  @chilled[cell] = (warm - F32(@water.warm[cell])) / full_depth
+  (warm - F32(@water.warm[cell])) / full_depth
 }
 
 // ## Forces

@@ -92,3 +92,52 @@ test "a ridge pushes the water aside, and slows the jet that crosses it" {
   expect speed_along(ridged, stroke) < speed_along(flat, stroke) * 0.8
   expect water.total(ridged.water.warm) + water.total(ridged.water.cold) == flat.water.poured
 }
+
+// The surface's mean speed clockwise around a place.
+fn circling(pan: Pan, center: Vec2) -> F32 {
+  around(5).sum(offset => offset.cross(pan.upper.at(grid.cell_at(center + offset)))) / 5 / 90
+}
+
+// A pan whose water is level and at rest, and half of it warm.
+fn calm_pan() -> Pan {
+  water = Water.new(_ => units_of(0.5), _ => units_of(0.5))
+  Pan { water, upper: Current.still(), lower: Current.still() }
+}
+
+test "a chilled pool comes to turn with the spin, and a warmed one against it" {
+  (warmth, clockwise) = each((0.02, -1), (0.95, 1))
+  var pan = calm_pan()
+  for _ in 0..100 {
+    pan.touch(vec2(0, 37), F32(warmth))
+    for _ in 0..3 { pan.step(Dials {}) }
+  }
+
+  expect circling(pan, vec2(0, 37)) * F32(clockwise) > 0.02
+  expect pan.water.ledger.pointer * clockwise > 0
+}
+
+test "stirring pushes the water the way that the pointer goes, and adds no heat" {
+  var pan = calm_pan()
+  pan.stir(Stroke { from: vec2(30, 0), to: vec2(30, -2) })
+  velocity = pan.upper.at(grid.cell_at(vec2(30, -1)))
+  expect velocity.y < -0.05 and velocity.x == 0
+  expect pan.upper.at(grid.cell_at(vec2(-30, 0))) == Vec2.zero()
+  expect pan.water == calm_pan().water
+}
+
+test "the water settles down again after rough handling" {
+  set_time_limit(3m)
+  var pan = Pan.new(Dials {}), last = Vec2.zero()
+  for k in 0..300 {
+    place = direction(shading.random(k) * tau) * 60 * shading.random(-k)
+    stroke = Stroke { from: replace(edit last, place), to: place }
+    pan.stir(stroke)
+    pan.touch(place, F32(k % 2))
+    if k % 20 == 0 { pan.raise_ridge(stroke) }
+    pan.step(Dials { spin: if k % 100 < 50 { top_spin } else { -top_spin }, heater: 1 })
+  }
+
+  for _ in 0..700 { pan.step(Dials { spin: top_spin, heater: 1 }) }
+  expect roughness(pan) < 0.1
+  expect pan.upper.across.all(speed => speed.abs() < current.top_speed)
+}

@@ -3,7 +3,7 @@ import ./dye { Dye }
 import ./pan { Dials }
 import ./turntable { Viewpoint }
 
-pub type Tool = drip(Dye) | ridge | flatten
+pub type Tool = drip(Dye) | stir | warm | chill | ridge | flatten
 
 // Something to be done once, which waits for the next frame.
 pub type Chore = rinse

@@ -24,6 +24,15 @@ pub view Tools(edit tool: Tool, in_bottles: [Size]) {
           {dye.label}
         </button>
       }
+      <ToolButton chosen={edit @tool} tool={:stir} label="Stir">
+        <Icon name={icons.shell}/>
+      </ToolButton>
+      <ToolButton chosen={edit @tool} tool={:warm} label="Warm">
+        <Icon name={icons.flame}/>
+      </ToolButton>
+      <ToolButton chosen={edit @tool} tool={:chill} label="Chill">
+        <Icon name={icons.snowflake}/>
+      </ToolButton>
       <ToolButton chosen={edit @tool} tool={:ridge} label="Ridge">
         <Icon name={icons.mountain}/>
       </ToolButton>
@@ -44,6 +53,9 @@ fn hint(tool: Tool, in_bottles: [Size]) -> Str {
     :drip(dye) if in_bottles[Int(dye)] == 0 =>
       "This bottle is empty. Rinse the dye out to fill it again."
     :drip(_) => "Touch the water to drip in dye, or drag to pour a line of it."
+    :stir => "Drag through the water to push it. A few small circles will start an eddy."
+    :warm => "Hold to warm the water. A warm pool turns against the spin, and makes a high."
+    :chill => "Hold to chill the water. A cold pool turns with the spin, and makes a storm."
     :ridge => "Drag to raise a ridge on the bottom, and see what the jet makes of it."
     :flatten => "Drag over a ridge to level it."
   }

@@ -57,3 +57,17 @@ test "a ridge shows as pale rock where it's drawn, until it's flattened" {
   drag_through(tab, path)
   expect color_at(tab, crest) == water
 }
+
+test "holding the ice turns warm water blue, and the flame turns it back" {
+  set_time_limit(3m)
+  tab = open_pan()
+  freeze_without(tab, ["Streaks", "Rinse out dye"])
+  spot = vec2(10, -50)
+  tab.click("Chill")
+  drag_through(tab, List.filled(20, spot))
+  expect color_at(tab, spot).b > color_at(tab, spot).r + 40
+
+  tab.click("Warm")
+  drag_through(tab, List.filled(20, spot))
+  expect color_at(tab, spot).r > color_at(tab, spot).b + 40
+}

@@ -50,6 +50,9 @@ pub fn World.tick(edit self, settings: Settings, edit pointer: Pointer) {
 fn World.use_tool(edit self, tool: Tool, stroke: Stroke) {
   match tool {
     :drip(color) => @dyes.pour(color, stroke)
+    :stir => @pan.stir(stroke)
+    :warm => @pan.touch(stroke.to, 0.95)
+    :chill => @pan.touch(stroke.to, 0.02)
     :ridge => @pan.raise_ridge(stroke)
     :flatten => @pan.flatten_ridge(stroke)
   }
