@@ -1,0 +1,72 @@
+// What counts as an eddy: a place that water circles. This is decided in whole numbers, and it has
+// the last word, whatever the search in eddies.stet proposes.
+import ./grid { Cell, cell_count, is_wet, side }
+
+// Directions are as they're seen from above. An eddy has no color of its own, only its turning's.
+pub table Turning  | sign: Int | color: u32 {
+  clockwise        | 1         | 0x62f2dc
+  counterclockwise | -1        | 0xffd24d
+}
+
+claim Turning.clockwise.color != Turning.counterclockwise.color
+
+// The velocity at each cell's center, in ten-thousandths of a cell in each step.
+pub data Flow { right: List<i16>, down: List<i16> }
+  where right.size == cell_count and down.size == cell_count
+
+// Water that's slower than this doesn't count as circling.
+const least_speed = 40
+
+pub const ring_radius = 4
+
+// The cells that are looked at, as steps right and down from the center.
+const ring: [(i8, i8); 12] = [
+  (4, 0), (3, 2), (2, 3), (0, 4), (-2, 3), (-3, 2),
+  (-4, 0), (-3, -2), (-2, -3), (0, -4), (2, -3), (3, -2),
+]
+
+// Whether water goes this way around a cell, at every point of the ring.
+pub fn Flow.circles(self, center: Cell, turning: Turning) -> Bool {
+  ring.all(((x, y)) => @passes_around(center, x, y, turning))
+}
+
+// The water has to be moving around the center at least half as fast as it moves in or out. That
+// rules out a straight shear, which a test of direction alone could take for an eddy.
+fn Flow.passes_around(self, center: Cell, x: i8, y: i8, turning: Turning) -> Bool {
+  cell = Cell.of(center + Int(y) * side + x) else return false
+  (right, down) = (Int(@right[cell]), Int(@down[cell]))
+  (clockwise, outward) = (x * down - y * right, x * right + y * down)
+  around = if turning == :clockwise { clockwise } else { -clockwise }
+  is_wet(cell) and around >= least_speed * ring_radius and 2 * around >= outward.abs()
+}
+
+// Seen from above, a clockwise eddy's water goes right along its top, down its right side, left
+// along its bottom and up its left side. A counterclockwise one's does the opposite. So neither
+// still water nor a steady stream is ever an eddy, and nothing turns both ways.
+pub proof fn turning_is_what_it_looks_like(flow: Flow, center: Cell, turning: Turning) {
+  require flow.circles(center, turning)
+
+  spec across = ring_radius
+  spec down = ring_radius * side
+  spec sign = if turning == :clockwise { 1 } else { -1 }
+
+  claim sign * flow.right[center - down] > 0 and sign * flow.down[center + across] > 0
+  claim sign * flow.right[center + down] < 0 and sign * flow.down[center - across] < 0
+}
+
+// `id` follows an eddy from one look to the next.
+pub data Sighting { id: Int, center: Cell, turning: Turning }
+
+// The eddies that are being tracked, and the latest flow.
+pub type Watch { pub readonly flow: Flow, pub readonly tracked: List<Sighting> }
+  // An eddy is tracked only while water circles it, in the direction that gives it its color.
+  claim every eddy in @tracked { @flow.circles(eddy.center, eddy.turning) }
+
+// Tracks just those of the proposed eddies that water circles.
+pub fn Watch.new(take flow: Flow, proposed: [Sighting]) -> Watch {
+  claim identical(result.flow, flow)
+  claim result.tracked == proposed.filter(eddy => flow.circles(eddy.center, eddy.turning))
+
+  tracked = proposed.filter(eddy => flow.circles(eddy.center, eddy.turning))
+  Watch { flow, tracked }
+}
