@@ -116,6 +116,9 @@ pub data Survey {
   ridges: Field,
 }
 
+// The height of the surface.
+pub fn Survey.level(self, cell: Cell) -> F32 { @ridges[cell] + @cold[cell] + @warm[cell] }
+
 export fn Pan.survey(self) -> Survey {
   (warm, cold) = (@water.warm.map(depth_of), @water.cold.map(depth_of))
   Survey { upper: @upper, lower: @lower, warm, cold, chilled: @chilled, ridges: @ridges.planned }
