@@ -53,6 +53,7 @@ pub view Controls(edit settings: Settings, on.chore: Chore) {
   <section aria-label="Show">
     <div class="row">
       <label><input type="checkbox" checked={edit @settings.shows_streaks}/>"Streaks"</label>
+      <label><input type="checkbox" checked={edit @settings.shows_eddies}/>"Eddies"</label>
     </div>
   </section>
   <div class="row chores">

@@ -14,4 +14,5 @@ pub data Settings {
   viewpoint: Viewpoint = :riding,
   is_paused: Bool = false,
   shows_streaks: Bool = true,
+  shows_eddies: Bool = true,
 }

@@ -5,8 +5,10 @@ import shading { Rgb, Vec2, vec2 }
 import ./apparatus
 import ./chart { Chart }
 import ./dye { Dyes }
+import ./eddies { Eddies }
 import ./grid
 import ./ice
+import ./markers
 import ./pan { Dials, Pan }
 import ./pointer { Pointer, Stroke }
 import ./relief
@@ -16,9 +18,9 @@ import ./surface
 import ./turntable { Turntable, View }
 
 pub const tick_seconds = 1.0 / 60.0
-const steps_per_tick = 3
+pub const steps_per_tick = 3
 
-pub type World { pan: Pan, turntable: Turntable, chart: Chart, specks: Specks, dyes: Dyes }
+pub type World { pan: Pan, turntable: Turntable, chart: Chart, specks: Specks, dyes: Dyes, eddies: Eddies = Eddies() }
 
 pub fn World.new(dials: Dials) -> World {
   pan = Pan.new(dials)
@@ -42,7 +44,9 @@ pub fn World.tick(edit self, settings: Settings, edit pointer: Pointer) {
   @turntable.turn(tick_seconds, settings.dials.spin, settings.viewpoint)
   dials = Dials { ..settings.dials, spin: @turntable.spin }
   for _ in 0..steps_per_tick { @pan.step(dials) }
-  @chart.update(@pan.survey())
+  survey = @pan.survey()
+  @chart.update(survey)
+  @eddies.look(survey)
   @dyes.drift(@chart, steps_per_tick)
   @specks.drift(@chart, steps_per_tick)
 }
@@ -79,6 +83,7 @@ pub fn World.draw(self, canvas: HTMLCanvasElement, settings: Settings) {
     })
 
     if settings.shows_streaks { @specks.draw(edit pass, @chart, view) }
+    if settings.shows_eddies { markers.draw(edit pass, @eddies.all(), view) }
   })
 }
 
