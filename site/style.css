@@ -27,9 +27,11 @@ main {
 .controls { grid-area: controls; }
 .panel section { display: grid; gap: 0.6rem; }
 .panel p { margin: 0; color: var(--muted-foreground); }
-.panel .row { flex-wrap: nowrap; }
+.panel .row { flex-wrap: nowrap; justify-content: space-between; }
 .panel .segmented { display: flex; flex: 1; }
 .panel .segmented button { flex: 1; padding-inline: 0.4rem; }
+
+.chores button { flex: 1; }
 
 h1 { margin: 0 0 0.4rem; font: 400 1.9rem/1.08 Georgia, "Times New Roman", serif; }
 

@@ -54,10 +54,12 @@ pub view Controls(edit settings: Settings, on.chore: Chore) {
     <div class="row">
       <label><input type="checkbox" checked={edit @settings.shows_streaks}/>"Streaks"</label>
       <label><input type="checkbox" checked={edit @settings.shows_eddies}/>"Eddies"</label>
+      <label><input type="checkbox" checked={edit @settings.shows_tracks}/>"Tracks"</label>
     </div>
   </section>
   <div class="row chores">
     <button class="small" on.click={on.chore(:rinse)}>"Rinse out dye"</button>
+    <button class="small" on.click={on.chore(:wipe_tracks)}>"Wipe tracks"</button>
   </div>
 }
 

@@ -8,7 +8,7 @@ import ./pan { Survey }
 
 // A new eddy has to be this fast, which is well over what keeps an old one going. Otherwise a weak
 // one would flicker in and out.
-const speed_at_birth: F32 = 0.016
+const speed_at_birth: F32 = 0.024
 
 // Searching the whole pan is slow, so it's done once in so many looks.
 const looks_per_search = 10

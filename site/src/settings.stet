@@ -6,7 +6,7 @@ import ./turntable { Viewpoint }
 pub type Tool = drip(Dye) | stir | warm | chill | ridge | flatten
 
 // Something to be done once, which waits for the next frame.
-pub type Chore = rinse
+pub type Chore = rinse | wipe_tracks
 
 pub data Settings {
   tool: Tool = :drip(:lime),
@@ -15,4 +15,5 @@ pub data Settings {
   is_paused: Bool = false,
   shows_streaks: Bool = true,
   shows_eddies: Bool = true,
+  shows_tracks: Bool = true,
 }

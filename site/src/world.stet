@@ -15,12 +15,21 @@ import ./relief
 import ./settings { Chore, Settings, Tool }
 import ./specks { Specks }
 import ./surface
+import ./tracks { Tracks }
 import ./turntable { Turntable, View }
 
 pub const tick_seconds = 1.0 / 60.0
 pub const steps_per_tick = 3
 
-pub type World { pan: Pan, turntable: Turntable, chart: Chart, specks: Specks, dyes: Dyes, eddies: Eddies = Eddies() }
+pub type World {
+  pan: Pan,
+  turntable: Turntable,
+  chart: Chart,
+  specks: Specks,
+  dyes: Dyes,
+  eddies: Eddies = Eddies(),
+  tracks: Tracks,
+}
 
 pub fn World.new(dials: Dials) -> World {
   pan = Pan.new(dials)
@@ -29,6 +38,7 @@ pub fn World.new(dials: Dials) -> World {
     pan,
     turntable: Turntable(dials.spin),
     specks: Specks(),
+    tracks: Tracks(),
     dyes: Dyes.with_first_strokes(),
   }
 }
@@ -37,18 +47,23 @@ pub fn World.new(dials: Dials) -> World {
 pub fn World.tick(edit self, settings: Settings, edit pointer: Pointer) {
   if pointer.take_stroke(@turntable) is some(stroke) {
     @use_tool(settings.tool, stroke)
-    if settings.is_paused { @chart.update(@pan.survey()) }
+    if settings.is_paused { @observe() }
   }
 
   if settings.is_paused { return }
   @turntable.turn(tick_seconds, settings.dials.spin, settings.viewpoint)
   dials = Dials { ..settings.dials, spin: @turntable.spin }
   for _ in 0..steps_per_tick { @pan.step(dials) }
+  @observe()
+  @dyes.drift(@chart, steps_per_tick)
+  @specks.drift(@chart, steps_per_tick)
+}
+
+fn World.observe(edit self) {
   survey = @pan.survey()
   @chart.update(survey)
   @eddies.look(survey)
-  @dyes.drift(@chart, steps_per_tick)
-  @specks.drift(@chart, steps_per_tick)
+  @tracks.extend(@eddies.all())
 }
 
 fn World.use_tool(edit self, tool: Tool, stroke: Stroke) {
@@ -65,6 +80,7 @@ fn World.use_tool(edit self, tool: Tool, stroke: Stroke) {
 pub fn World.do_chore(edit self, chore: Chore) {
   match chore {
     :rinse => @dyes.rinse()
+    :wipe_tracks => @tracks = Tracks()
   }
 }
 
@@ -83,6 +99,7 @@ pub fn World.draw(self, canvas: HTMLCanvasElement, settings: Settings) {
     })
 
     if settings.shows_streaks { @specks.draw(edit pass, @chart, view) }
+    if settings.shows_tracks { @tracks.draw(edit pass, view, 0.13) }
     if settings.shows_eddies { markers.draw(edit pass, @eddies.all(), view) }
   })
 }

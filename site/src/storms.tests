@@ -1,0 +1,94 @@
+// These look in the picture for the eddies, at the places where a pan without a page has them.
+import shading { Vec2, vec2 }
+import test_tabs { BrowserTab, TestColor, wait }
+import ./circling { Turning }
+import ./eddies { Eddies, Eddy }
+import ./looking { color_at, freeze_without, looks_like, open_pan, run_for }
+import ./pan { Dials, Pan }
+import ./world { steps_per_tick }
+
+with test_tabs
+
+const seconds = 8
+
+fn open_stormy_pan() -> BrowserTab {
+  tab = open_pan()
+  tab.click("Rinse out dye")
+  run_for(tab, 1s * seconds)
+  freeze_without(tab, ["Streaks"])
+  tab
+}
+
+// The settled eddies after each tick. A few ticks pass as the page opens and draws.
+fn history() -> List<List<Eddy>> {
+  var pan = Pan.new(Dials {}), eddies = Eddies(), ticks = List<List<Eddy>>()
+  for _ in 0..seconds * 60 + 4 {
+    for _ in 0..steps_per_tick { pan.step(Dials {}) }
+    eddies.look(pan.survey())
+    ticks.push(eddies.all().filter(eddy => eddy.life.age > 50))
+  }
+
+  ticks
+}
+
+fn mint_or_gold(turning: Turning) -> u32 {
+  if turning == :clockwise { 0x62f2dc } else { 0xffd24d }
+}
+
+test "each eddy has a badge in the color of its turning, with an L or an H on it" {
+  set_time_limit(6m)
+  tab = open_stormy_pan()
+  expected = history().last() else panic("no ticks")
+  expect Turning.all.all(turning => expected.any(eddy => eddy.turning == turning))
+  for eddy in expected {
+    expect looks_like(color_at(tab, eddy.life.place + vec2(1.2, -0.2)), mint_or_gold(eddy.turning))
+
+    // An H has a bar across its middle, where an L has nothing.
+    middle = color_at(tab, eddy.life.place + vec2(0.2, 0))
+    expect looks_like(middle, mint_or_gold(eddy.turning)) == eddy.life.is_low
+  }
+
+  tab.click("Eddies")
+  tab.click("Tracks")
+  wait(34ms)
+  first = expected[0]
+  expect not looks_like(
+    color_at(tab, first.life.place + vec2(1.2, -0.2)),
+    mint_or_gold(first.turning),
+  )
+}
+
+// A line is too thin to fill a pixel, so this gives the greenest of those around a point. Both
+// colors have far more green in them than the water has.
+fn greenest_near(tab: BrowserTab, point: Vec2) -> TestColor {
+  offsets = [vec2(0, 0), vec2(0.28, 0), vec2(-0.28, 0), vec2(0, 0.28), vec2(0, -0.28)]
+  offsets.map(offset => color_at(tab, point + offset)).max_by(color => color.g)
+    else panic("no pixels")
+}
+
+// A place that an eddy of this turning passed through a second and a half ago, and has since left.
+fn left_behind(ticks: [List<Eddy>], turning: Turning) -> Vec2 {
+  (earlier, now) = (ticks[ticks.size - 90], ticks[ticks.size - 1])
+  moved = earlier.first_where(was => {
+    was.turning == turning
+      and was.life.age > 90
+      and now.any(eddy => eddy.id == was.id and (eddy.life.place - was.life.place).length() > 1.5)
+  })
+
+  moved?.life.place else panic("no eddy has moved")
+}
+
+test "a line of its color lies where an eddy has been, until the tracks are wiped" {
+  set_time_limit(6m)
+  tab = open_stormy_pan()
+  tab.click("Eddies")
+  wait(34ms)
+  ticks = history()
+  (mint_at, gold_at) = (left_behind(ticks, :clockwise), left_behind(ticks, :counterclockwise))
+  (mint, gold) = (greenest_near(tab, mint_at), greenest_near(tab, gold_at))
+  expect mint.b > 130 and mint.g > mint.r and gold.r > gold.g > gold.b + 40
+
+  tab.click("Wipe tracks")
+  wait(34ms)
+  expect greenest_near(tab, mint_at).g < mint.g - 50 and greenest_near(tab, gold_at).g < gold.g - 50
+}

@@ -1,0 +1,36 @@
+import shading { vec2 }
+import ./eddies { Life }
+
+fn eddy_at(id: Int, x: Int, age: Int = 100) -> Eddy {
+  Eddy {
+    id,
+    turning: :clockwise,
+    life: Life { place: vec2(F32(x), 0), speed: 0.05, is_low: true, age },
+  }
+}
+
+fn spans(tracks: Tracks) -> List<(F32, F32)> {
+  tracks.pieces.items().filter(piece => piece.width > 0).map(piece => (piece.from.x, piece.to.x))
+}
+
+test "a line follows its eddy, stays when that has gone, and is never joined to another's" {
+  var tracks = Tracks()
+  for x in [0, 2, 2, 4] { tracks.extend([eddy_at(1, x)]) }
+  tracks.extend([])
+  for x in [30, 32] { tracks.extend([eddy_at(2, x)]) }
+  expect spans(tracks) == [(0, 2), (2, 4), (30, 32)]
+}
+
+test "a fleeting eddy leaves no line" {
+  var tracks = Tracks()
+  for x in [0, 2, 4] { tracks.extend([eddy_at(1, x, age: 10)]) }
+  expect spans(tracks).is_empty()
+}
+
+test "once the map is full, a new piece replaces the oldest" {
+  var tracks = Tracks()
+  for x in [0, 2, 4] { tracks.extend([eddy_at(1, x)]) }
+  tracks.laid = most_pieces
+  tracks.extend([eddy_at(1, 6)])
+  expect spans(tracks) == [(4, 6), (2, 4)]
+}
