@@ -8,7 +8,7 @@ html, body, main.dark { background: #0b0e14; }
 
 main {
   display: grid;
-  grid-template: "controls pan readings" 100dvh / 19rem minmax(0, 1fr) 17rem;
+  grid-template: "controls pan readings" 100dvh / 19rem minmax(0, 1fr) 19rem;
 }
 
 .stage { grid-area: pan; position: relative; }
@@ -25,6 +25,7 @@ main {
 }
 
 .controls { grid-area: controls; }
+.readings { grid-area: readings; }
 .panel section { display: grid; gap: 0.6rem; }
 .panel p { margin: 0; color: var(--muted-foreground); }
 .panel .row { flex-wrap: nowrap; justify-content: space-between; }
@@ -55,6 +56,9 @@ h1 { margin: 0 0 0.4rem; font: 400 1.9rem/1.08 Georgia, "Times New Roman", serif
 }
 
 .bottle span { width: 100%; }
+
+.scale { display: flex; height: 0.5rem; overflow: hidden; border-radius: 0.25rem; }
+.scale span { flex: 1; }
 
 /* A narrow window has the pan on top, and the panels below it. */
 @media (max-width: 62rem) {

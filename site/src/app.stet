@@ -4,7 +4,7 @@ import gpu
 import graphics
 import shading { Vec2, vec2 }
 import site
-import ./controls { Controls }
+import ./controls { Chores, MapControls, TurntableControls }
 import ./dye { Dye }
 import ./grains { bottleful }
 import ./pointer { Pointer }
@@ -75,7 +75,8 @@ view Page() {
         </p>
       </header>
       <Tools tool={edit @chosen.tool} in_bottles={@in_bottles}/>
-      <Controls settings={edit @chosen} on.chore={@chores.push(value)}/>
+      <TurntableControls settings={edit @chosen}/>
+      <Chores on.chore={@chores.push(value)}/>
     </div>
     <div class="stage">
       <canvas
@@ -89,6 +90,9 @@ view Page() {
         on.pointerleave={@hand.leave()}
       ></canvas>
       if @has_gpu == false { <p role="alert">"This page needs WebGPU."</p> }
+    </div>
+    <div class="panel readings">
+      <MapControls settings={edit @chosen}/>
     </div>
   </main>
 }

@@ -2,8 +2,10 @@ import shading { vec2 }
 import test_tabs { css, open_tab, wait }
 import ./dye { Dye }
 import ./looking {
-  brightness, color_at, colors_along, freeze_without, looks_like, open_pan, run_for,
+  brightness, color_at, colors_along, freeze_without, looks_like, open_pan, place_with_most,
+  run_for,
 }
+import ./pan { Dials, Pan }
 
 with test_tabs
 
@@ -64,6 +66,29 @@ test "the pan begins with a stroke of each dye, which the current carries off" {
 
   run_for(tab, 1s)
   expect not looks_like(color_at(tab, rose), Dye.rose.color)
+}
+
+test "each map is brightest where the water has most of what it shows" {
+  set_time_limit(3m)
+  surface = Pan.new(Dials {}).survey().upper
+  jet = place_with_most(cell => surface.at(cell).length())
+  calm = place_with_most(cell => -surface.at(cell).length())
+  counterclockwise = place_with_most(cell => -surface.swirl_at(cell))
+  clockwise = place_with_most(cell => surface.swirl_at(cell))
+
+  tab = open_pan()
+  freeze_without(tab, ["Streaks", "Eddies", "Rinse out dye", "Speed"])
+  expect brightness(color_at(tab, jet)) > 150 and brightness(color_at(tab, calm)) < 50
+  expect tab.texts(css(".ends small")) == ["still", "jet"]
+
+  tab.click("Swirl")
+  wait(34ms)
+  (gold, mint) = (color_at(tab, counterclockwise), color_at(tab, clockwise))
+  expect gold.r > gold.b + 60 and mint.g > mint.r + 60
+
+  tab.click("Dark")
+  wait(34ms)
+  expect [jet, calm, clockwise].all(point => brightness(color_at(tab, point)) < 55)
 }
 
 test "the dials say what they're set to" {

@@ -6,15 +6,16 @@ import ./grid { inner_end, inner_start, side }
 import ./pan { Survey }
 import ./water { Layer }
 
-// Each pixel is a cell of one layer. Red and green are its velocity, blue is its depth, and alpha
-// is the share of it that's sinking in each step, or rising if that's negative.
-pub type Chart { warm: Texture, cold: Texture, ridges: Texture }
+// Each pixel is a cell. In a layer's texture, red and green are its velocity, blue is its depth,
+// and alpha is the share of it that sinks in each step, or rises if that's negative. In `extras`,
+// red is the height of the bottom, and green is the swirl at the surface.
+pub type Chart { warm: Texture, cold: Texture, extras: Texture }
 
 pub fn Chart.new(survey: Survey) -> Chart {
   var chart = Chart {
     warm: graphics.create_writable_texture(side, side),
     cold: graphics.create_writable_texture(side, side),
-    ridges: graphics.create_writable_texture(side, side),
+    extras: graphics.create_writable_texture(side, side),
   }
 
   chart.update(survey)
@@ -24,8 +25,11 @@ pub fn Chart.new(survey: Survey) -> Chart {
 pub fn Chart.update(edit self, survey: Survey) {
   chart_layer(@warm, survey.upper, survey.warm, survey.chilled)
   chart_layer(@cold, survey.lower, survey.cold, survey.chilled)
-  heights = survey.ridges
-  @ridges.fill((column, row) => rgba(heights[nearest_wet_cell(column, row)], 0, 0, 0))
+  (heights, surface) = (survey.ridges, survey.upper)
+  @extras.fill((column, row) => {
+    cell = nearest_wet_cell(column, row)
+    rgba(heights[cell], surface.swirl_at(cell), 0, 0)
+  })
 }
 
 fn chart_layer(texture: Texture, flow: Current, depths: Field, chilled: Field) {
@@ -39,7 +43,7 @@ fn chart_layer(texture: Texture, flow: Current, depths: Field, chilled: Field) {
 // Dry cells repeat the water beside them, so that blending doesn't show the wall's steps.
 fn nearest_wet_cell(column: Size, row: Size) -> Int {
   place = vec2(F32(column), F32(row)) - F32(side - 1) / 2
-  inside = place * min(1, (grid.pan_radius - 1) / place.length())
+  inside = place * min(1, (grid.pan_radius - 2) / place.length())
   grid.cell_at(inside).clamp(inner_start, inner_end)
 }
 
@@ -63,7 +67,11 @@ pub fn Chart.carry(self, place: Vec2, layer: Layer, steps: F32) -> Vec2 {
 // The depth of the warm water, which is the heat that's in the pan at this place.
 pub fn Chart.warmth(self, place: Vec2) -> F32 { sample_smoothly(@warm, place).b }
 
-pub fn Chart.ridge(self, place: Vec2) -> F32 { sample_smoothly(@ridges, place).r }
+pub fn Chart.ridge(self, place: Vec2) -> F32 { sample_smoothly(@extras, place).r }
+
+pub fn Chart.swirl(self, place: Vec2) -> F32 { sample_smoothly(@extras, place).g }
+
+pub fn Chart.speed(self, place: Vec2) -> F32 { sample_smoothly(@warm, place).rg().length() }
 
 // Blends sixteen cells by a cubic spline, in four samples. A plain blend of four cells would put a
 // kink in each contour at every cell's edge.

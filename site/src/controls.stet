@@ -2,9 +2,11 @@
 import icons { Icon }
 import ./pan { top_spin }
 import ./settings { Chore, Settings }
+import ./surface { Mapping, scale_of }
+import ./swatch { Swatch }
 import ./turntable { Viewpoint }
 
-pub view Controls(edit settings: Settings, on.chore: Chore) {
+pub view TurntableControls(edit settings: Settings) {
   <section aria-label="Turntable">
     <label>
       <span class="caption">"Spin" <output>{spin_text(@settings.dials.spin)}</output></span>
@@ -50,13 +52,35 @@ pub view Controls(edit settings: Settings, on.chore: Chore) {
       </button>
     </div>
   </section>
-  <section aria-label="Show">
+}
+
+pub view MapControls(edit settings: Settings) {
+  <section aria-label="Map">
+    <div class="segmented" role="group" aria-label="Color the water by">
+      for mapping in Mapping.all {
+        <button aria-pressed={@settings.mapping == mapping} on.click={@settings.mapping = mapping}>
+          {mapping.label}
+        </button>
+      }
+    </div>
+    <div>
+      <div class="scale">
+        for k, color in scale_of(@settings.mapping) key k { <Swatch color={color}/> }
+      </div>
+      <p class="caption ends">
+        <small>{@settings.mapping.least}</small>
+        <small>{@settings.mapping.most}</small>
+      </p>
+    </div>
     <div class="row">
       <label><input type="checkbox" checked={edit @settings.shows_streaks}/>"Streaks"</label>
       <label><input type="checkbox" checked={edit @settings.shows_eddies}/>"Eddies"</label>
       <label><input type="checkbox" checked={edit @settings.shows_tracks}/>"Tracks"</label>
     </div>
   </section>
+}
+
+pub view Chores(on.chore: Chore) {
   <div class="row chores">
     <button class="small" on.click={on.chore(:rinse)}>"Rinse out dye"</button>
     <button class="small" on.click={on.chore(:wipe_tracks)}>"Wipe tracks"</button>

@@ -60,6 +60,11 @@ pub inline fn Current.at(self, cell: Int) -> Vec2 {
   vec2(@across[cell] + @across[cell - 1], @down[cell] + @down[cell - side]) / 2
 }
 
+// How fast the water turns clockwise about a cell's center.
+pub inline fn Current.swirl_at(self, cell: Int) -> F32 {
+  (@at(cell + 1).y - @at(cell - 1).y - @at(cell + side).x + @at(cell - side).x) / 2
+}
+
 // How many units of a layer this current would carry from each cell to the next in a step.
 pub fn Current.wishes(self, layer: [Units], axis: Axis) -> List<i32> {
   require layer.size == cell_count

@@ -1,6 +1,7 @@
 // Helpers for the tests that open the page and look at its picture.
 import shading { Vec2 }
 import test_tabs { BrowserTab, TestColor, css, open_blank_tab, wait }
+import ./grid { Cell }
 import ./turntable { picture_radius }
 
 // In a window of this size, the canvas is a square at the top of the page.
@@ -70,4 +71,11 @@ pub fn drag_through(tab: BrowserTab, points: [Vec2]) {
 
   tab.pointer_up()
   run_for(tab, 0ms)
+}
+
+// The place in open water that has the highest score.
+pub fn place_with_most(score: fn(Cell) -> F32) -> Vec2 {
+  cells: List<Cell> = List.filled_by(grid.cell_count, cell => cell)
+  in_open = cells.filter(cell => 22 < grid.place_of(cell).length() < 56)
+  grid.place_of(in_open.max_by(score) else panic("no open water"))
 }

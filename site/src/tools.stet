@@ -3,6 +3,7 @@ import icons { Icon }
 import ./dye { Dye }
 import ./grains { bottleful }
 import ./settings { Tool }
+import ./swatch { Swatch }
 
 // `in_bottles` has the number of grains that are left of each dye.
 pub view Tools(edit tool: Tool, in_bottles: [Size]) {
@@ -16,10 +17,7 @@ pub view Tools(edit tool: Tool, in_bottles: [Size]) {
           on.click={@tool = :drip(dye)}
         >
           <span class="bottle" role="img" aria-label="{percent}% full">
-            <span
-              style.height="{percent}%"
-              style.background-color="rgb({dye.color >> 16} {(dye.color >> 8) & 255} {dye.color & 255})"
-            ></span>
+            <Swatch color={dye.color} style.height="{percent}%"/>
           </span>
           {dye.label}
         </button>

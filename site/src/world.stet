@@ -14,7 +14,7 @@ import ./pointer { Pointer, Stroke }
 import ./relief
 import ./settings { Chore, Settings, Tool }
 import ./specks { Specks }
-import ./surface
+import ./surface { Palette }
 import ./tracks { Tracks }
 import ./turntable { Turntable, View }
 
@@ -90,22 +90,30 @@ pub fn World.draw(self, canvas: HTMLCanvasElement, settings: Settings) {
   var frame = Frame.new(canvas)
   stains = @dyes.stains(edit frame)
   view = @turntable.view(vec2(F32(frame.width), F32(frame.height)))
-  (latest, heater) = (@chart, settings.dials.heater)
+  (latest, palette, heater) = (@chart, Palette(settings.mapping), settings.dials.heater)
   frame.render_to_screen(apparatus.darkness, (edit pass) => {
     pass.camera = view.camera
     pass.fill(pixel => {
       point = pixel.position_2d()
-      apparatus.surround(water_at(latest, stains, view.to_pan(point), view), point, view, heater)
+      apparatus.surround(
+        water_at(latest, palette, stains, view.to_pan(point), view),
+        point,
+        view,
+        heater,
+      )
     })
 
     if settings.shows_streaks { @specks.draw(edit pass, @chart, view) }
-    if settings.shows_tracks { @tracks.draw(edit pass, view, 0.13) }
+    if settings.shows_tracks {
+      @tracks.draw(edit pass, view, settings.mapping.track_opacity)
+    }
+
     if settings.shows_eddies { markers.draw(edit pass, @eddies.all(), view) }
   })
 }
 
-fn water_at(latest: Chart, stains: Texture, place: Vec2, view: View) -> Rgb {
+fn water_at(latest: Chart, palette: Palette, stains: Texture, place: Vec2, view: View) -> Rgb {
   if place.length() > grid.pan_radius { return apparatus.darkness }
-  clear = relief.show_through(surface.color_at(latest, place, view.pixel), latest, place, view)
+  clear = relief.show_through(palette.color_at(latest, place, view.pixel), latest, place, view)
   ice.cover(dye.stain(clear, stains, place), place, view)
 }
