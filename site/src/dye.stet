@@ -24,12 +24,13 @@ pub fn Dyes.new() -> Dyes {
   Dyes { bottles: List.filled_by(Dye.all.size, _ => Grains()) }
 }
 
-// A new pan has a stroke of each dye across its front.
-pub fn Dyes.with_first_strokes() -> Dyes {
+// A new pan has a stroke of each dye, which the current has already drawn out into a ribbon.
+pub fn Dyes.with_ribbons(chart: Chart) -> Dyes {
   var dyes = Dyes()
-  dyes.drip(:lime, 36_000, Stroke { from: vec2(-30, -27), to: vec2(-12, -40) }, 4)
-  dyes.drip(:rose, 36_000, Stroke { from: vec2(24, 14), to: vec2(44, 14) }, 4)
-  dyes.drip(:milk, 36_000, Stroke { from: vec2(-26, 24), to: vec2(-18, 42) }, 4)
+  dyes.drip(:lime, 40_000, Stroke { from: vec2(-28, 18), to: vec2(-44, 34) }, 3)
+  dyes.drip(:rose, 40_000, Stroke { from: vec2(28, -4), to: vec2(55, -2) }, 3)
+  dyes.drip(:milk, 40_000, Stroke { from: vec2(-14, -26), to: vec2(-32, -47) }, 3)
+  for _ in 0..25 { dyes.drift(chart, 12) }
   dyes
 }
 

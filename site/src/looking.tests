@@ -7,21 +7,27 @@ import ./turntable { picture_radius }
 // In a window of this size, the canvas is a square at the top of the page.
 const canvas_pixels = 500
 
+// Opens the page with drawing off. A frame takes most of a second, so tests draw only when they
+// look.
 pub fn open_pan() -> BrowserTab {
   tab = open_blank_tab()
   tab.add_gpu()
   tab.resize(canvas_pixels, 1400)
   tab.visit("/")
+  tab.set_gpu_drawing(false)
   wait(50ms)
   tab
 }
 
-// Lets time pass without drawing, which is slow on a test's GPU, and then draws the result.
-pub fn run_for(tab: BrowserTab, time: Duration) {
-  tab.set_gpu_drawing(false)
-  wait(time)
+pub fn redraw(tab: BrowserTab) {
   tab.set_gpu_drawing(true)
   wait(34ms)
+  tab.set_gpu_drawing(false)
+}
+
+pub fn run_for(tab: BrowserTab, time: Duration) {
+  wait(time)
+  redraw(tab)
 }
 
 // A point of the picture, in cells from its middle, as pixels from the canvas's corner.
@@ -42,11 +48,10 @@ pub fn colors_along(tab: BrowserTab, from: Vec2, to: Vec2, count: Int) -> List<T
   List.filled_by(count, k => color_at(tab, from.mix(to, F32(k) / F32(count - 1))))
 }
 
-// Pauses the pan and switches off some of what's drawn over it.
-pub fn freeze_without(tab: BrowserTab, overlays: [Str]) {
-  tab.click("Pause")
-  for overlay in overlays { tab.click(overlay) }
-  wait(34ms)
+// Presses some buttons, and draws the result.
+pub fn press(tab: BrowserTab, buttons: [Str]) {
+  for button in buttons { tab.click(button) }
+  redraw(tab)
 }
 
 // Whether a color is close to one that's written as 0xrrggbb.
@@ -62,7 +67,6 @@ pub fn point_at(tab: BrowserTab, point: Vec2) {
 
 // Presses at the first point, and passes through the others a tick apart.
 pub fn drag_through(tab: BrowserTab, points: [Vec2]) {
-  tab.set_gpu_drawing(false)
   for k, point in points {
     point_at(tab, point)
     if k == 0 { tab.pointer_down() }
@@ -70,7 +74,7 @@ pub fn drag_through(tab: BrowserTab, points: [Vec2]) {
   }
 
   tab.pointer_up()
-  run_for(tab, 0ms)
+  redraw(tab)
 }
 
 // The place in open water that has the highest score.

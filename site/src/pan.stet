@@ -48,12 +48,19 @@ pub unique type Pan {
   chilled: Field = current.zeros(),
 }
 
-// The pan begins with a wavy front between cold and warm, so that there's weather at once.
-export fn Pan.new(dials: Dials) -> Pan {
+// The pan begins with a wavy front between cold and warm.
+pub fn Pan.new(dials: Dials) -> Pan {
   water =
     Water.new(cell => units_of(starting_depths(cell).0), cell => units_of(starting_depths(cell).1))
   var pan = Pan { water, upper: Current.still(), lower: Current.still() }
   pan.upper = Current.balancing(pan.pressure(:warm), dials.spin * bending_per_turn)
+  pan
+}
+
+// A pan that has been running for long enough to have thrown off its first storms.
+export fn Pan.under_way(dials: Dials) -> Pan {
+  var pan = Pan.new(dials)
+  for _ in 0..800 { pan.step(dials) }
   pan
 }
 

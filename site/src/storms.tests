@@ -3,26 +3,26 @@ import shading { Vec2, vec2 }
 import test_tabs { BrowserTab, TestColor, wait }
 import ./circling { Turning }
 import ./eddies { Eddies, Eddy }
-import ./looking { color_at, freeze_without, looks_like, open_pan, run_for }
+import ./looking { color_at, press, looks_like, open_pan }
 import ./pan { Dials, Pan }
 import ./world { steps_per_tick }
 
 with test_tabs
 
-const seconds = 8
+const seconds = 4
 
 fn open_stormy_pan() -> BrowserTab {
   tab = open_pan()
   tab.click("Rinse out dye")
-  run_for(tab, 1s * seconds)
-  freeze_without(tab, ["Streaks"])
+  wait(1s * seconds)
+  press(tab, ["Pause", "Streaks"])
   tab
 }
 
 // The settled eddies after each tick. A few ticks pass as the page opens and draws.
 fn history() -> List<List<Eddy>> {
-  var pan = Pan.new(Dials {}), eddies = Eddies(), ticks = List<List<Eddy>>()
-  for _ in 0..seconds * 60 + 4 {
+  var pan = Pan.under_way(Dials {}), eddies = Eddies(), ticks = List<List<Eddy>>()
+  for _ in 0..seconds * 60 + 2 {
     for _ in 0..steps_per_tick { pan.step(Dials {}) }
     eddies.look(pan.survey())
     ticks.push(eddies.all().filter(eddy => eddy.life.age > 50))
@@ -36,7 +36,7 @@ fn mint_or_gold(turning: Turning) -> u32 {
 }
 
 test "each eddy has a badge in the color of its turning, with an L or an H on it" {
-  set_time_limit(6m)
+  set_time_limit(12m)
   tab = open_stormy_pan()
   expected = history().last() else panic("no ticks")
   expect Turning.all.all(turning => expected.any(eddy => eddy.turning == turning))
@@ -48,9 +48,7 @@ test "each eddy has a badge in the color of its turning, with an L or an H on it
     expect looks_like(middle, mint_or_gold(eddy.turning)) == eddy.life.is_low
   }
 
-  tab.click("Eddies")
-  tab.click("Tracks")
-  wait(34ms)
+  press(tab, ["Eddies", "Tracks"])
   first = expected[0]
   expect not looks_like(
     color_at(tab, first.life.place + vec2(1.2, -0.2)),
@@ -79,16 +77,14 @@ fn left_behind(ticks: [List<Eddy>], turning: Turning) -> Vec2 {
 }
 
 test "a line of its color lies where an eddy has been, until the tracks are wiped" {
-  set_time_limit(6m)
+  set_time_limit(12m)
   tab = open_stormy_pan()
-  tab.click("Eddies")
-  wait(34ms)
+  press(tab, ["Eddies"])
   ticks = history()
   (mint_at, gold_at) = (left_behind(ticks, :clockwise), left_behind(ticks, :counterclockwise))
   (mint, gold) = (greenest_near(tab, mint_at), greenest_near(tab, gold_at))
   expect mint.b > 130 and mint.g > mint.r and gold.r > gold.g > gold.b + 40
 
-  tab.click("Wipe tracks")
-  wait(34ms)
+  press(tab, ["Wipe tracks"])
   expect greenest_near(tab, mint_at).g < mint.g - 50 and greenest_near(tab, gold_at).g < gold.g - 50
 }

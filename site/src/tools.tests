@@ -1,40 +1,55 @@
 import shading { vec2 }
 import test_tabs { css, wait }
-import ./looking { color_at, drag_through, freeze_without, looks_like, open_pan, run_for }
+import ./grid
+import ./looking { color_at, drag_through, press, looks_like, open_pan, place_with_most, run_for }
+import ./pan { Dials, Pan }
 
 with test_tabs
 
 test "dye lands under the pointer, in the chosen color, until it's rinsed out" {
-  set_time_limit(3m)
+  set_time_limit(12m)
   tab = open_pan()
-  freeze_without(tab, ["Streaks"])
-  tab.click("Rose dye")
+  press(tab, ["Pause", "Streaks", "Rinse out dye", "Rose dye"])
   drag_through(tab, [vec2(10, -50), vec2(30, -40)])
   expect looks_like(color_at(tab, vec2(20, -45)), Dye.rose.color)
   expect not looks_like(color_at(tab, vec2(20, -35)), Dye.rose.color)
 
-  tab.click("Rinse out dye")
-  wait(34ms)
+  press(tab, ["Rinse out dye"])
   expect not looks_like(color_at(tab, vec2(20, -45)), Dye.rose.color)
 }
 
 test "dye lands under the pointer after the pan has turned, too" {
-  set_time_limit(3m)
+  set_time_limit(12m)
   tab = open_pan()
   tab.click("Rinse out dye")
   tab.click("Stand beside")
-  run_for(tab, 1500ms)
-  freeze_without(tab, ["Streaks"])
+  wait(1500ms)
+  press(tab, ["Pause", "Streaks"])
   drag_through(tab, [vec2(10, -50)])
   expect looks_like(color_at(tab, vec2(10, -50)), Dye.lime.color)
 }
 
-test "a bottle shows what's left in it, and says so when it's empty" {
-  set_time_limit(3m)
+test "a drop that falls in the jet is carried downstream" {
+  set_time_limit(12m)
+  surface = Pan.under_way(Dials {}).survey().upper
+  jet = place_with_most(cell => surface.at(cell).length())
+  var downstream = jet
+  for _ in 0..60 { downstream += surface.at(grid.cell_at(downstream)) }
+
   tab = open_pan()
-  freeze_without(tab, [])
+  for button in ["Rinse out dye", "Streaks", "Eddies"] { tab.click(button) }
+  drag_through(tab, [jet])
+  run_for(tab, 250ms)
+  expect looks_like(color_at(tab, downstream), Dye.lime.color)
+  expect not looks_like(color_at(tab, jet), Dye.lime.color)
+}
+
+test "a bottle shows what's left in it, and says so when it's empty" {
+  set_time_limit(12m)
+  tab = open_pan()
+  press(tab, ["Pause"])
   lime_bottle = css("[aria-label='Lime dye'] .bottle")
-  expect tab.attribute(lime_bottle, "aria-label") == "76% full"
+  expect tab.attribute(lime_bottle, "aria-label") == "74% full"
 
   drag_through(tab, List.filled_by(8, k => vec2(if k % 2 == 0 { -40 } else { 40 }, 20)))
   expect tab.attribute(lime_bottle, "aria-label") == "0% full"
@@ -42,26 +57,28 @@ test "a bottle shows what's left in it, and says so when it's empty" {
 }
 
 test "a ridge shows as pale rock where it's drawn, until it's flattened" {
-  set_time_limit(3m)
+  set_time_limit(12m)
   tab = open_pan()
-  freeze_without(tab, ["Streaks", "Rinse out dye"])
+  press(tab, ["Pause", "Streaks", "Eddies", "Rinse out dye"])
   path = [vec2(10, -52), vec2(34, -40)]
-  (crest, beside) = (vec2(22, -46), vec2(18, -32))
-  (water, water_beside) = (color_at(tab, crest), color_at(tab, beside))
+
+  // The lamp is at the top left, so this is on the ridge's sunny side.
+  (slope, beside) = (vec2(22, -48), vec2(18, -32))
+  (water, water_beside) = (color_at(tab, slope), color_at(tab, beside))
 
   tab.click("Ridge")
   drag_through(tab, path)
-  expect color_at(tab, crest).b > water.b + 30 and color_at(tab, beside) == water_beside
+  expect color_at(tab, slope).b > water.b + 30 and color_at(tab, beside) == water_beside
 
   tab.click("Flatten")
   drag_through(tab, path)
-  expect color_at(tab, crest) == water
+  expect color_at(tab, slope) == water
 }
 
 test "holding the ice turns warm water blue, and the flame turns it back" {
-  set_time_limit(3m)
+  set_time_limit(12m)
   tab = open_pan()
-  freeze_without(tab, ["Streaks", "Rinse out dye"])
+  press(tab, ["Pause", "Streaks", "Rinse out dye"])
   spot = vec2(10, -50)
   tab.click("Chill")
   drag_through(tab, List.filled(20, spot))

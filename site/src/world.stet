@@ -32,14 +32,15 @@ pub type World {
 }
 
 pub fn World.new(dials: Dials) -> World {
-  pan = Pan.new(dials)
+  pan = Pan.under_way(dials)
+  chart = Chart(pan.survey())
   World {
-    chart: Chart(pan.survey()),
     pan,
     turntable: Turntable(dials.spin),
     specks: Specks(),
     tracks: Tracks(),
-    dyes: Dyes.with_first_strokes(),
+    dyes: Dyes.with_ribbons(chart),
+    chart,
   }
 }
 
