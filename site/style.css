@@ -60,6 +60,16 @@ h1 { margin: 0 0 0.4rem; font: 400 1.9rem/1.08 Georgia, "Times New Roman", serif
 .scale { display: flex; height: 0.5rem; overflow: hidden; border-radius: 0.25rem; }
 .scale span { flex: 1; }
 
+h2 { margin: 0; font-size: 1rem; font-weight: 500; }
+.note { font-size: 0.82rem; }
+
+.ledger { display: grid; gap: 0.15rem; margin: 0; font-size: 0.88rem; }
+.ledger div { display: flex; justify-content: space-between; gap: 0.5rem; }
+.ledger dt { color: var(--muted-foreground); font-size: inherit; font-weight: 400; }
+.ledger dd { margin: 0; font-variant-numeric: tabular-nums; }
+.ledger .sum { padding-top: 0.2rem; border-top: 1px solid var(--border); }
+.dot { display: inline-block; width: 0.7em; height: 0.7em; margin-right: 0.5em; border-radius: 50%; }
+
 /* A narrow window has the pan on top, and the panels below it. */
 @media (max-width: 62rem) {
   main { grid-template: "pan pan" min(100vw, 72dvh) "controls readings" auto / 1fr 1fr; }

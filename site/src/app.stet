@@ -5,22 +5,24 @@ import graphics
 import shading { Vec2, vec2 }
 import site
 import ./controls { Chores, MapControls, TurntableControls }
-import ./dye { Dye }
-import ./grains { bottleful }
 import ./pointer { Pointer }
+import ./readings { Accounts, EddyCounts }
 import ./settings { Chore, Settings }
 import ./tools { Tools }
 import ./turntable
-import ./world { World, tick_seconds }
+import ./world { Readings, World, tick_seconds }
 
 const config = site.Config { wasm: ["site/src/pan"] }
+
+// Figures that changed on every frame couldn't be read.
+const reading_milliseconds = 250.0
 
 var screen: HTMLCanvasElement? = none
 var has_gpu: Bool? = none
 var chosen = Settings {}
 var hand = Pointer()
 var chores = List<Chore>()
-var in_bottles: List<Size> = List.filled(Dye.all.size, bottleful)
+var latest: Readings? = none
 
 // A browser may take its GPU away, as after a long sleep, and then have none for a while.
 task find_gpu {
@@ -39,7 +41,7 @@ task play {
   run while @has_gpu == true and @screen is some(canvas)
 
   var world = World(@chosen.dials)
-  var last_frame = await Window.next_frame(), unspent = tick_seconds / 4.0
+  var last_frame = await Window.next_frame(), unspent = tick_seconds / 4.0, next_reading = 0.0
   loop {
     now = await Window.next_frame()
 
@@ -52,7 +54,11 @@ task play {
       unspent -= tick_seconds
     }
 
-    @in_bottles = world.in_bottles()
+    if now >= next_reading {
+      @latest = world.readings()
+      next_reading = now + reading_milliseconds
+    }
+
     graphics.resize_to_display(canvas)
     world.draw(canvas, @chosen)
   }
@@ -74,7 +80,7 @@ view Page() {
           "A pan of water stands in for half the globe. Its icy center is the pole, and its warm rim is the equator."
         </p>
       </header>
-      <Tools tool={edit @chosen.tool} in_bottles={@in_bottles}/>
+      <Tools tool={edit @chosen.tool} in_bottles={@latest?.in_bottles else []}/>
       <TurntableControls settings={edit @chosen}/>
       <Chores on.chore={@chores.push(value)}/>
     </div>
@@ -93,6 +99,10 @@ view Page() {
     </div>
     <div class="panel readings">
       <MapControls settings={edit @chosen}/>
+      if @latest is some(counted) {
+        <EddyCounts turnings={counted.turnings}/>
+        <Accounts readings={counted}/>
+      }
     </div>
   </main>
 }

@@ -36,6 +36,8 @@ pub fn Dyes.with_ribbons(chart: Chart) -> Dyes {
 
 pub fn Dyes.in_bottles(self) -> List<Size> { @bottles.map(bottle => bottle.in_bottle) }
 
+pub fn Dyes.in_water(self) -> Int { @bottles.sum(bottle => Int(bottle.in_water)) }
+
 // A touch lets a whole drop fall. After that the dye trickles, and runs faster if it's dragged.
 pub fn Dyes.pour(edit self, dye: Dye, stroke: Stroke) {
   if stroke.is_first { return @drip(dye, 6000, stroke, 3.4) }

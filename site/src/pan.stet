@@ -6,7 +6,7 @@ import ./current { Current, Field, Forces }
 import ./grid { Axis, Cell, cell_count }
 import ./pointer { Stroke }
 import ./ridges { Ridges }
-import ./water { Source, Units, Water, full_depth }
+import ./water { Ledger, Source, Units, Water, full_depth }
 
 // Gravity is weak, so that waves on the surface are slow enough to follow from cell to cell.
 const gravity: F32 = 0.28
@@ -129,6 +129,13 @@ pub fn Survey.level(self, cell: Cell) -> F32 { @ridges[cell] + @cold[cell] + @wa
 export fn Pan.survey(self) -> Survey {
   (warm, cold) = (@water.warm.map(depth_of), @water.cold.map(depth_of))
   Survey { upper: @upper, lower: @lower, warm, cold, chilled: @chilled, ridges: @ridges.planned }
+}
+
+// A fresh count of the units of water, and the heat's ledger to compare it with.
+pub data Tally { warm: Int, cold: Int, ledger: Ledger }
+
+export fn Pan.tally(self) -> Tally {
+  Tally { warm: water.total(@water.warm), cold: water.total(@water.cold), ledger: @water.ledger }
 }
 
 // ## Tools

@@ -1,6 +1,6 @@
 // These look in the picture for the eddies, at the places where a pan without a page has them.
 import shading { Vec2, vec2 }
-import test_tabs { BrowserTab, TestColor, wait }
+import test_tabs { BrowserTab, TestColor, css, wait }
 import ./circling { Turning }
 import ./eddies { Eddies, Eddy }
 import ./looking { color_at, press, looks_like, open_pan }
@@ -19,13 +19,13 @@ fn open_stormy_pan() -> BrowserTab {
   tab
 }
 
-// The settled eddies after each tick. A few ticks pass as the page opens and draws.
+// The eddies after each tick. A few ticks pass as the page opens and draws.
 fn history() -> List<List<Eddy>> {
   var pan = Pan.under_way(Dials {}), eddies = Eddies(), ticks = List<List<Eddy>>()
   for _ in 0..seconds * 60 + 2 {
     for _ in 0..steps_per_tick { pan.step(Dials {}) }
     eddies.look(pan.survey())
-    ticks.push(eddies.all().filter(eddy => eddy.life.age > 50))
+    ticks.push(eddies.all())
   }
 
   ticks
@@ -38,8 +38,15 @@ fn mint_or_gold(turning: Turning) -> u32 {
 test "each eddy has a badge in the color of its turning, with an L or an H on it" {
   set_time_limit(12m)
   tab = open_stormy_pan()
-  expected = history().last() else panic("no ticks")
+  all = history().last() else panic("no ticks")
+  expected = all.filter(eddy => eddy.life.age > 50)
   expect Turning.all.all(turning => expected.any(eddy => eddy.turning == turning))
+  wait(300ms)
+  counts = tab.texts(css("[aria-label='Eddies tracked'] dd"))
+  expect counts == [Turning.counterclockwise, Turning.clockwise].map(turning => {
+    "{all.count(eddy => eddy.turning == turning)}"
+  })
+
   for eddy in expected {
     expect looks_like(color_at(tab, eddy.life.place + vec2(1.2, -0.2)), mint_or_gold(eddy.turning))
 

@@ -10,7 +10,7 @@ pub view Tools(edit tool: Tool, in_bottles: [Size]) {
   <section aria-label="Tools">
     <div class="tray">
       for dye in Dye.all {
-        percent = (in_bottles[Int(dye)] * 100).ceil_div(bottleful)
+        percent = (left_of(dye, in_bottles) * 100).ceil_div(bottleful)
         <button
           aria-label="{dye.label} dye"
           aria-pressed={@tool == :drip(dye)}
@@ -46,9 +46,12 @@ view ToolButton(edit chosen: Tool, tool: Tool, label: Str, children: view()) {
   <button aria-pressed={@chosen == tool} on.click={@chosen = tool}>children() {label}</button>
 }
 
+// Until the pan is running, no dye has left its bottle.
+fn left_of(dye: Dye, in_bottles: [Size]) -> Size { in_bottles.get(Int(dye)) else bottleful }
+
 fn hint(tool: Tool, in_bottles: [Size]) -> Str {
   match tool {
-    :drip(dye) if in_bottles[Int(dye)] == 0 =>
+    :drip(dye) if left_of(dye, in_bottles) == 0 =>
       "This bottle is empty. Rinse the dye out to fill it again."
     :drip(_) => "Touch the water to drip in dye, or drag to pour a line of it."
     :stir => "Drag through the water to push it. A few small circles will start an eddy."

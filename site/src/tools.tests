@@ -52,6 +52,7 @@ test "a bottle shows what's left in it, and says so when it's empty" {
   expect tab.attribute(lime_bottle, "aria-label") == "74% full"
 
   drag_through(tab, List.filled_by(8, k => vec2(if k % 2 == 0 { -40 } else { 40 }, 20)))
+  wait(300ms)
   expect tab.attribute(lime_bottle, "aria-label") == "0% full"
   expect tab.has_text(css(".hint"), "This bottle is empty.")
 }

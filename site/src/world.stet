@@ -4,12 +4,13 @@ import graphics { Frame, Texture }
 import shading { Rgb, Vec2, vec2 }
 import ./apparatus
 import ./chart { Chart }
+import ./circling { Turning }
 import ./dye { Dyes }
 import ./eddies { Eddies }
 import ./grid
 import ./ice
 import ./markers
-import ./pan { Dials, Pan }
+import ./pan { Dials, Pan, Tally }
 import ./pointer { Pointer, Stroke }
 import ./relief
 import ./settings { Chore, Settings, Tool }
@@ -85,7 +86,22 @@ pub fn World.do_chore(edit self, chore: Chore) {
   }
 }
 
-pub fn World.in_bottles(self) -> List<Size> { @dyes.in_bottles() }
+// The numbers that the page shows. `turnings` has the direction of each eddy that's being tracked.
+pub data Readings {
+  tally: Tally,
+  turnings: List<Turning>,
+  grains_in_water: Int,
+  in_bottles: List<Size>,
+}
+
+pub fn World.readings(self) -> Readings {
+  Readings {
+    tally: @pan.tally(),
+    turnings: @eddies.all().map(eddy => eddy.turning),
+    grains_in_water: @dyes.in_water(),
+    in_bottles: @dyes.in_bottles(),
+  }
+}
 
 pub fn World.draw(self, canvas: HTMLCanvasElement, settings: Settings) {
   var frame = Frame.new(canvas)

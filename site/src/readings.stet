@@ -1,0 +1,52 @@
+// The panel that counts what's in the pan.
+import ./circling { Turning }
+import ./swatch { Swatch }
+import ./world { Readings }
+
+pub view EddyCounts(turnings: [Turning]) {
+  <section aria-label="Eddies tracked">
+    <h2>"Eddies"</h2>
+    <dl class="ledger">
+      for turning in Turning.all.reversed() {
+        <div>
+          <dt><Swatch class="dot" color={turning.color}/>"Turning {turning.name}"</dt>
+          <dd>{turnings.count(other => other == turning)}</dd>
+        </div>
+      }
+    </dl>
+    <p class="note">
+      "An L is a low, or a storm, and an H is a high. Each leaves a track of its own color."
+    </p>
+  </section>
+}
+
+pub view Accounts(readings: Readings) {
+  ledger = readings.tally.ledger
+
+  <section aria-label="Accounts">
+    <h2>"Heat, in units of warm water"</h2>
+    <dl class="ledger">
+      <Entry label="At the start" amount={ledger.at_start.with_commas()}/>
+      <Entry label="The rim" amount={signed(ledger.rim)}/>
+      <Entry label="The ice" amount={signed(ledger.ice)}/>
+      <Entry label="Your hand" amount={signed(ledger.pointer)}/>
+      <Entry class="sum" label="In the pan now" amount={readings.tally.warm.with_commas()}/>
+    </dl>
+    <dl class="ledger">
+      <Entry
+        label="Water, warm and cold"
+        amount={(readings.tally.warm + readings.tally.cold).with_commas()}
+      />
+      <Entry label="Grains of dye in it" amount={readings.grains_in_water.with_commas()}/>
+    </dl>
+  </section>
+}
+
+view Entry(label: Str, amount: Str, ...div) {<div ...><dt>{label}</dt><dd>{amount}</dd></div>}
+
+fn signed(amount: Int) -> Text {
+  sign = if amount > 0 { "+" } else if amount < 0 { "−" } else { "" }
+  "{sign}{amount.abs().with_commas()}"
+}
+
+expect [signed(1200), signed(0), signed(-7)] == ["+1,200", "0", "−7"]

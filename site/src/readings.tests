@@ -1,0 +1,39 @@
+import shading { vec2 }
+import test_tabs { BrowserTab, css, wait }
+import ./looking { drag_through, open_pan }
+
+with test_tabs
+
+// The page's accounts, by their labels.
+fn accounts(tab: BrowserTab) -> Map<Text, Int> {
+  var found = Map<Text, Int>()
+  amounts = tab.texts(css(".ledger dd"))
+  for k, label in tab.texts(css(".ledger dt")) {
+    found[label] = amounts[k].replace(",", "").replace("−", "-").to_int() else panic("not a number")
+  }
+
+  found
+}
+
+test "the accounts on the page add up, whatever is done to the water" {
+  set_time_limit(12m)
+  tab = open_pan()
+  before = accounts(tab)
+  expect before["Your hand"] == 0 and before["Grains of dye in it"] == 120_000
+
+  drag_through(tab, [vec2(0, 45)])
+  for tool in ["Chill", "Stir", "Ridge"] {
+    tab.click(tool)
+    drag_through(tab, [vec2(0, 50), vec2(10, 48), vec2(20, 45)])
+  }
+
+  wait(300ms)
+  now = accounts(tab)
+  expect now["Water, warm and cold"] == before["Water, warm and cold"]
+  expect now["Grains of dye in it"] == 126_000
+  expect now["The rim"] != before["The rim"]
+    and now["The ice"] < before["The ice"]
+    and now["Your hand"] < 0
+  expect now["In the pan now"]
+    == now["At the start"] + now["The rim"] + now["The ice"] + now["Your hand"]
+}
