@@ -43,7 +43,7 @@ h1 { margin: 0 0 0.4rem; font: 400 1.9rem/1.08 Georgia, "Times New Roman", serif
 .tray button { flex-direction: column; gap: 0.2rem; height: auto; padding: 0.55rem 0 0.35rem; font-size: 0.8rem; }
 .tray button[aria-pressed="true"] { box-shadow: inset 0 0 0 1.5px var(--primary); }
 .tray svg { width: 1.4rem; height: 1.4rem; }
-.hint { min-height: 3em; font-size: 0.82rem; }
+.hint, .forecast { min-height: 3em; font-size: 0.82rem; }
 
 .bottle {
   display: flex;
@@ -70,12 +70,14 @@ h2 { margin: 0; font-size: 1rem; font-weight: 500; }
 .ledger .sum { padding-top: 0.2rem; border-top: 1px solid var(--border); }
 .dot { display: inline-block; width: 0.7em; height: 0.7em; margin-right: 0.5em; border-radius: 50%; }
 
-/* A narrow window has the pan on top, and the panels below it. */
+/* A narrow window has the pan on top, where it stays while the panels scroll. */
 @media (max-width: 62rem) {
-  main { grid-template: "pan pan" min(100vw, 72dvh) "controls readings" auto / 1fr 1fr; }
-  .panel { justify-content: start; }
+  main { grid-template: "pan pan" min(100vw, 56dvh) "controls readings" auto / 1fr 1fr; }
+  .stage { position: sticky; top: 0; z-index: 1; }
+  .panel { justify-content: start; overflow: visible; }
+  html { scroll-padding-top: min(100vw, 56dvh); }
 }
 
 @media (max-width: 38rem) {
-  main { grid-template: "pan" min(100vw, 72dvh) "controls" auto "readings" auto / minmax(0, 1fr); }
+  main { grid-template: "pan" min(100vw, 56dvh) "controls" auto "readings" auto / minmax(0, 1fr); }
 }

@@ -99,6 +99,22 @@ test "the dials say what they're set to" {
   expect tab.texts(css("output"))[0] == "stopped"
 }
 
+test "an experiment sets the spin, and says what to look for" {
+  tab = open_tab("/")
+  (button, spin, words) = each(
+    ("Still", "0", "straight to the pole"),
+    ("Jet", "1.5", "smooth, fast jet"),
+    ("Waves", "3.5", "great waves"),
+    ("Storms", "6", "wander away"),
+    ("South", "-6", "turn clockwise"),
+  )
+  tab.click(button)
+  expect tab.value("Spin") == spin and tab.has_text(css(".forecast"), words)
+
+  tab.type("Rim heater", "0")
+  expect tab.has_text(css(".forecast"), "dies down")
+}
+
 test "a browser with no GPU is told what it lacks" {
   tab = open_tab("/")
   wait(100ms)

@@ -1,10 +1,19 @@
 // The panel of controls.
 import icons { Icon }
-import ./pan { top_spin }
+import ./pan { Dials, top_spin }
 import ./settings { Chore, Settings }
 import ./surface { Mapping, scale_of }
 import ./swatch { Swatch }
 import ./turntable { Viewpoint }
+
+// Each of these spins gives a different kind of weather.
+table Experiment | label: Str | spin: F32 {
+  still          | "Still"    | 0
+  jet            | "Jet"      | 1.5
+  waves          | "Waves"    | 3.5
+  storms         | "Storms"   | 6
+  south          | "South"    | -6
+}
 
 pub view TurntableControls(edit settings: Settings) {
   <section aria-label="Turntable">
@@ -19,6 +28,17 @@ pub view TurntableControls(edit settings: Settings) {
         value={edit @settings.dials.spin}
       />
     </label>
+    <div class="segmented" role="group" aria-label="Experiments">
+      for experiment in Experiment.all {
+        <button
+          aria-pressed={@settings.dials.spin == experiment.spin}
+          on.click={@settings.dials.spin = experiment.spin}
+        >
+          {experiment.label}
+        </button>
+      }
+    </div>
+    <p class="note forecast">{forecast(@settings.dials)}</p>
     <label>
       <span class="caption">
         "Rim heater" <output>"{(@settings.dials.heater * 100).to_fixed(0)}%"</output>
@@ -85,6 +105,32 @@ pub view Chores(on.chore: Chore) {
     <button class="small" on.click={on.chore(:rinse)}>"Rinse out dye"</button>
     <button class="small" on.click={on.chore(:wipe_tracks)}>"Wipe tracks"</button>
   </div>
+}
+
+// What to look for, once the water has had half a minute to settle.
+fn forecast(dials: Dials) -> Str {
+  speed = dials.spin.abs()
+  if dials.heater < 0.3 {
+    return "With so little heat to carry to the pole, the weather dies down."
+  }
+
+  if speed == 0 {
+    return "Warm water runs straight to the pole, sinks, and returns along the bottom."
+  }
+
+  if speed <= 2 {
+    return "The spin bends the poleward flow into one smooth, fast jet."
+  }
+
+  if speed <= 4 {
+    return "The jet buckles into a few great waves, with a storm in each."
+  }
+
+  if dials.spin < 0 {
+    return "As in the southern half of the globe, storms now turn clockwise."
+  }
+
+  "Tongues of cold water break off the jet, and wander away as storms."
 }
 
 fn spin_text(spin: F32) -> Text {

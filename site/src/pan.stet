@@ -162,13 +162,16 @@ export fn Pan.flatten_ridge(edit self, stroke: Stroke) { @ridges.flatten(stroke)
 // ## Heat
 
 // The cells that the rim and the ice touch, and how firmly. Contact fades toward the open water.
+// It's uneven too, as in a real pan, which gives waves something to grow from.
 const rim_contacts: List<(Cell, F32)> = contacts(:rim, grid.rim_radius, grid.pan_radius)
 const ice_contacts: List<(Cell, F32)> = contacts(:ice, grid.ice_radius + 1, grid.ice_radius - 8)
 
 fn contacts(source: Source, faint_radius: F32, firm_radius: F32) -> List<(Cell, F32)> {
   var found = List<(Cell, F32)>()
   for cell in 0..cell_count {
-    contact = smoothstep(faint_radius, firm_radius, grid.place_of(cell).length())
+    place = grid.place_of(cell)
+    unevenness = 0.3 + 1.4 * shading.noise(place * 0.11 + 7)
+    contact = smoothstep(faint_radius, firm_radius, place.length()) * unevenness
     if source.reaches(cell) { found.push((cell, contact)) }
   }
 
