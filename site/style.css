@@ -32,7 +32,7 @@ main {
 .panel .segmented { display: flex; flex: 1; }
 .panel .segmented button { flex: 1; padding-inline: 0.4rem; }
 
-.chores button { flex: 1; }
+.chores button { flex: auto; padding-inline: 0.3rem; }
 
 h1 { margin: 0 0 0.4rem; font: 400 1.9rem/1.08 Georgia, "Times New Roman", serif; }
 

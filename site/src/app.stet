@@ -48,7 +48,7 @@ task play {
     // On a machine that can't keep up, the weather slows down and the frames keep coming.
     unspent = min(unspent + (now - last_frame) / 1000.0, 2.25 * tick_seconds)
     last_frame = now
-    for chore in replace(edit @chores, []) { world.do_chore(chore) }
+    for chore in replace(edit @chores, []) { world.do_chore(chore, @chosen.dials) }
     while unspent >= tick_seconds {
       world.tick(@chosen, edit @hand)
       unspent -= tick_seconds

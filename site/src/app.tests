@@ -2,7 +2,8 @@ import shading { vec2 }
 import test_tabs { css, open_tab, wait }
 import ./dye { Dye }
 import ./looking {
-  brightness, color_at, colors_along, press, redraw, looks_like, open_pan, place_with_most, run_for,
+  brightness, color_at, colors_along, drag_through, press, redraw, looks_like, open_pan,
+  place_with_most, run_for,
 }
 import ./pan { Dials, Pan }
 
@@ -87,6 +88,33 @@ test "each map is brightest where the water has most of what it shows" {
 
   press(tab, ["Dark"])
   expect [jet, calm, clockwise].all(point => brightness(color_at(tab, point)) < 55)
+}
+
+test "a new pan has none of the old one's ridges, and is filled for the spin that's chosen" {
+  set_time_limit(12m)
+  tab = open_pan()
+  warmest: u32 = 0xb85430
+  for button in ["Pause", "Streaks", "Ridge"] { tab.click(button) }
+  drag_through(tab, [vec2(0, -56)])
+  expect not looks_like(color_at(tab, vec2(0, -56)), warmest)
+
+  press(tab, ["South", "New pan"])
+  expect looks_like(color_at(tab, vec2(0, -56)), warmest)
+
+  // Storms outnumber highs, and in the south they turn clockwise.
+  tab.click("Resume")
+  wait(300ms)
+  counts = tab.texts(css("[aria-label='Eddies tracked'] dd")).map(count => count.to_int() else -1)
+  expect counts[1] > counts[0]
+}
+
+test "the pan comes back after the browser has taken its GPU away" {
+  set_time_limit(12m)
+  tab = open_pan()
+  tab.lose_gpu(1s)
+  wait(2100ms)
+  redraw(tab)
+  expect brightness(color_at(tab, vec2(1, 1))) > 200
 }
 
 test "the dials say what they're set to" {

@@ -104,6 +104,7 @@ pub view Chores(on.chore: Chore) {
   <div class="row chores">
     <button class="small" on.click={on.chore(:rinse)}>"Rinse out dye"</button>
     <button class="small" on.click={on.chore(:wipe_tracks)}>"Wipe tracks"</button>
+    <button class="small" on.click={on.chore(:refill)}>"New pan"</button>
   </div>
 }
 

@@ -79,10 +79,11 @@ fn World.use_tool(edit self, tool: Tool, stroke: Stroke) {
   }
 }
 
-pub fn World.do_chore(edit self, chore: Chore) {
+pub fn World.do_chore(edit self, chore: Chore, dials: Dials) {
   match chore {
     :rinse => @dyes.rinse()
     :wipe_tracks => @tracks = Tracks()
+    :refill => self = World(dials)
   }
 }
 
