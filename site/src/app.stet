@@ -89,11 +89,10 @@ view Page() {
         role="img"
         aria-label="A spinning pan of water, seen from above."
         on.mount={@screen = element}
-        on.pointerdown={if event.button == 0 { @hand.press(point_of(event)) }}
-        on.pointermove={@hand.move(point_of(event))}
-        on.pointerup={@hand.release()}
-        on.pointercancel={@hand.release()}
-        on.pointerleave={@hand.leave()}
+        on.pointerdown={if event.button == 0 { @hand.press(event.id, point_of(event)) }}
+        on.pointermove={@hand.move(event.id, point_of(event))}
+        on.pointerup={@hand.release(event.id)}
+        on.pointercancel={@hand.release(event.id)}
       ></canvas>
       if @has_gpu == false { <p role="alert">"This page needs WebGPU."</p> }
     </div>

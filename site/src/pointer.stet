@@ -15,24 +15,25 @@ pub fn Stroke.distance_to(self, place: Vec2) -> F32 {
 // `point` is in the picture, so the pan may turn under it. `has_landed` remembers a press until the
 // next tick, which a quick tap may not last for.
 pub type Pointer {
-  pub readonly point: Vec2? = none,
-  is_down: Bool = false,
+  point: Vec2? = none,
+  held_by: Int? = none,
   has_landed: Bool = false,
   last_place: Vec2? = none,
 }
 
 pub fn Pointer.new() -> Pointer { Pointer {} }
 
-pub fn Pointer.move(edit self, point: Vec2) { @point = point }
-
-pub fn Pointer.press(edit self, point: Vec2) {
-  self = Pointer { point, is_down: true, has_landed: true }
+// Only the first finger to come down is followed, or strokes would jump between two of them.
+pub fn Pointer.press(edit self, finger: Int, point: Vec2) {
+  if @held_by is none { self = Pointer { point, held_by: finger, has_landed: true } }
 }
 
-pub fn Pointer.release(edit self) { @is_down = false }
+pub fn Pointer.move(edit self, finger: Int, point: Vec2) {
+  if @held_by == finger { @point = point }
+}
 
-pub fn Pointer.leave(edit self) {
-  if not (@is_down or @has_landed) { @point = none }
+pub fn Pointer.release(edit self, finger: Int) {
+  if @held_by == finger { @held_by = none }
 }
 
 // The stroke that's been made since the last call, if the pointer is down in the water.
@@ -40,7 +41,10 @@ pub fn Pointer.take_stroke(edit self, turntable: Turntable) -> Stroke? {
   has_landed = replace(edit @has_landed, false)
   last_place = @last_place.take()
   place = turntable.to_pan(try @point)
-  if not (@is_down or has_landed) or place.length() > apparatus.water_radius { return none }
+  if (@held_by is none and not has_landed) or place.length() > apparatus.water_radius {
+    return none
+  }
+
   @last_place = place
   Stroke { from: last_place else place, to: place, is_first: last_place is none }
 }
