@@ -62,13 +62,21 @@ pub fn Dyes.drift(edit self, chart: Chart, steps: F32) {
 }
 
 fn carried(grain: Grain, chart: Chart, steps: F32) -> Grain {
-  (place, depth) = (grain.place(), grain.depth)
-  layer = if depth < 1 { water.Layer.warm } else { :cold }
-
-  // Water changes layer where the two meet. The rest of each layer moves up or down to fill in.
-  leverage = if depth < 1 { depth } else { 2 - depth }
-  Grain(chart.carry(place, layer, steps), depth + leverage * chart.sinking(place, layer) * steps)
+  place = grain.place()
+  layer = if grain.depth < 1 { water.Layer.warm } else { :cold }
+  Grain(chart.carry(place, layer, steps), sunk(grain.depth, chart.sinking(place, layer) * steps))
 }
+
+// A grain's depth after the share `sinking` of its layer has gone down, or up if that's negative.
+// Water changes layer where the two meet, and the rest of each layer moves to fill in. The limits
+// keep a grain in the water even where a layer is so thin that it's replaced many times over.
+fn sunk(depth: F32, sinking: F32) -> F32 {
+  leverage = if depth < 1 { depth } else { 2 - depth }
+  shading.clamp(depth + leverage * sinking, 0.05, 1.95)
+}
+
+expect sunk(0.75, 0.5) == 1.125 and sunk(1.25, -0.5) == 0.875
+expect sunk(1.5, 40) < 2 and sunk(0.5, -40) > 0
 
 // ## Drawing
 

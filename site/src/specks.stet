@@ -71,9 +71,12 @@ fn streak_corner(speck: Speck, corner: Size, chart: Chart, view: View) -> (Vec2,
   velocity = chart.velocity(place)
   across = F32(corner % 2) * 2 - 1
   half_width = max(0.16, view.pixel)
+
+  // A streak fades toward its tail, at the wall, and as it slips under the ice.
   opacity = sin(speck.age * pi) * (1 - F32(corner / 2) / pieces).powi(2)
     * (0.13 + 0.42 * smoothstep(0.03, 0.15, velocity.length()))
-    * smoothstep(water_radius, water_radius - 1.5, place.length()) * (0.16 / half_width)
+    * smoothstep(water_radius, water_radius - 1.5, place.length())
+    * smoothstep(11, 17, place.length()) * (0.16 / half_width)
   color = rgb(0.5, 0.85, 1).mix(rgb(1, 0.6, 0.35), smoothstep(0.3, 0.7, chart.warmth(speck.place)))
   aside = velocity.normalize_or_zero().perpendicular() * (across * half_width)
   (place + aside, StreakPoint { across, color, opacity })

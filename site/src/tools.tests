@@ -1,7 +1,9 @@
 import shading { vec2 }
 import test_tabs { css, wait }
 import ./grid
-import ./looking { color_at, drag_through, press, looks_like, open_pan, place_with_most, run_for }
+import ./looking {
+  color_at, colors_along, drag_through, press, looks_like, open_pan, place_with_most, run_for,
+}
 import ./pan { Dials, Pan }
 
 with test_tabs
@@ -42,6 +44,23 @@ test "a drop that falls in the jet is carried downstream" {
   run_for(tab, 250ms)
   expect looks_like(color_at(tab, downstream), Dye.lime.color)
   expect not looks_like(color_at(tab, jet), Dye.lime.color)
+}
+
+test "with no spin, dye runs in to the ice, sinks, and comes back out along the bottom" {
+  set_time_limit(12m)
+  tab = open_pan()
+  for button in ["Still", "New pan", "Rinse out dye", "Streaks", "Tracks", "Dark"] {
+    tab.click(button)
+  }
+
+  wait(3s)
+  drag_through(tab, [vec2(30, 0)])
+  (start, outside) = (vec2(30, 0), vec2(58, 0))
+  run_for(tab, 700ms)
+  expect colors_along(tab, start, outside, 15).all(color => color.g < 80)
+
+  run_for(tab, 2s)
+  expect colors_along(tab, start, outside, 15).any(color => color.g > 120)
 }
 
 test "a bottle shows what's left in it, and says so when it's empty" {
