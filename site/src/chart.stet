@@ -3,7 +3,7 @@ import graphics { Texture }
 import shading { Rgba, Vec2, rgba, vec2 }
 import ./current { Current, Field }
 import ./grid { inner_end, inner_start, side }
-import ./pan { Survey }
+import ./survey { Survey }
 import ./water { Layer }
 
 // Each pixel is a cell. In a layer's texture, red and green are its velocity, blue is its depth,

@@ -4,7 +4,7 @@ import shading { Vec2, vec2 }
 import ./circling { Flow, Sighting, Turning, Watch, ring_radius }
 import ./current { Current }
 import ./grid { Cell, cell_count, inner_end, inner_start, side }
-import ./pan { Survey }
+import ./survey { Survey }
 
 // A new eddy has to be this fast, which is well over what keeps an old one going. Otherwise a weak
 // one would flicker in and out.

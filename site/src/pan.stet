@@ -4,9 +4,11 @@
 import shading { Vec2, smoothstep }
 import ./current { Current, Field, Forces }
 import ./grid { Axis, Cell, cell_count }
+import ./heating
 import ./pointer { Stroke }
 import ./ridges { Ridges }
-import ./water { Ledger, Source, Units, Water, full_depth }
+import ./survey { Survey, Tally }
+import ./water { Units, Water, full_depth }
 
 // Gravity is weak, so that waves on the surface are slow enough to follow from cell to cell.
 const gravity: F32 = 0.28
@@ -25,12 +27,6 @@ const ridge_drag: F32 = 0.04
 // The angle by which the spin bends a flow in one step, for each turn a minute.
 const bending_per_turn: F32 = 0.011
 
-// The share of the water that's warm where the ice has had its way.
-const ice_warmth: F32 = 0.08
-
-// How much of the way to its own warmth the rim or the ice can bring a cell in a step.
-const heating_rate: F32 = 0.03
-
 pub const top_spin: F32 = 10
 
 // `spin` is in turns a minute, and is counterclockwise if it's positive, like the Earth seen from
@@ -38,8 +34,6 @@ pub const top_spin: F32 = 10
 pub data Dials { spin: F32 = 6, heater: F32 = 0.9 }
 
 // A Pan is unique so that it can stay in Wasm, where its steps are quickest.
-// `chilled` is the depth of water that the rim or the ice turned cold in each cell in the last
-// step.
 pub unique type Pan {
   water: Water,
   upper: Current,
@@ -76,16 +70,14 @@ fn starting_warmth(cell: Cell) -> F32 {
   place = grid.place_of(cell)
   angle = place.y.atan2(place.x)
   front = 36 + 9 * (5 * angle + 1.2 * angle.sin()).sin() + 3 * (3 * angle + 1).sin()
-  shading.mix(ice_warmth, 0.74, smoothstep(-15, 15, place.length() - front))
+  shading.mix(heating.ice_warmth, 0.74, smoothstep(-15, 15, place.length() - front))
 }
-
-fn Dials.rim_warmth(self) -> F32 { shading.mix(ice_warmth, 0.92, @heater) }
 
 fn units_of(depth: F32) -> Units {
   Units((depth * full_depth).to_int_clamped(0, 2 * full_depth))
 }
 
-pub inline fn depth_of(units: Units) -> F32 { F32(units) * (1 / F32(full_depth)) }
+inline fn depth_of(units: Units) -> F32 { F32(units) * (1 / F32(full_depth)) }
 
 export fn Pan.step(edit self, dials: Dials) {
   for axis in Axis.all {
@@ -93,46 +85,18 @@ export fn Pan.step(edit self, dials: Dials) {
     @water.trade(:cold, axis, @lower.wishes(@water.cold, axis))
   }
 
-  for (cell, contact) in rim_contacts {
-    @chilled[cell] = @bring_toward(:rim, cell, dials.rim_warmth(), contact)
-  }
-
-  for (cell, contact) in ice_contacts {
-    @chilled[cell] = @bring_toward(:ice, cell, ice_warmth, contact)
-  }
-
+  @chilled = heating.at_rim_and_ice(edit @water, dials.heater)
   @ridges.grow()
   (depth, bending) = (@depth(), dials.spin * bending_per_turn)
-  @upper.accelerate(Forces {
-    pressure: @pressure(:warm),
-    drag: @drag(surface_drag),
-    depth,
-    bending,
-  })
-
-  @lower.accelerate(Forces { pressure: @pressure(:cold), drag: @drag(bottom_drag), depth, bending })
+  (top, bottom) = (@drag(surface_drag), @drag(bottom_drag))
+  @upper.accelerate(Forces { pressure: @pressure(:warm), drag: top, depth, bending })
+  @lower.accelerate(Forces { pressure: @pressure(:cold), drag: bottom, depth, bending })
 }
-
-// A copy of the pan's state, for drawing. `warm` and `cold` are the depths of the layers.
-pub data Survey {
-  upper: Current,
-  lower: Current,
-  warm: Field,
-  cold: Field,
-  chilled: Field,
-  ridges: Field,
-}
-
-// The height of the surface.
-pub fn Survey.level(self, cell: Cell) -> F32 { @ridges[cell] + @cold[cell] + @warm[cell] }
 
 export fn Pan.survey(self) -> Survey {
   (warm, cold) = (@water.warm.map(depth_of), @water.cold.map(depth_of))
   Survey { upper: @upper, lower: @lower, warm, cold, chilled: @chilled, ridges: @ridges.planned }
 }
-
-// A fresh count of the units of water, and the heat's ledger to compare it with.
-pub data Tally { warm: Int, cold: Int, ledger: Ledger }
 
 export fn Pan.tally(self) -> Tally {
   Tally { warm: water.total(@water.warm), cold: water.total(@water.cold), ledger: @water.ledger }
@@ -142,12 +106,7 @@ export fn Pan.tally(self) -> Tally {
 
 // Warms or chills the water under the pointer, toward the given share of warm water.
 export fn Pan.touch(edit self, place: Vec2, warmth: F32) {
-  source = Source.pointer(grid.cell_at(place))
-  for cell in 0..cell_count {
-    if not source.reaches(cell) { continue }
-    contact = smoothstep(grid.pointer_radius, 1, (grid.place_of(cell) - place).length())
-    _ = @bring_toward(source, cell, warmth, contact * 4)
-  }
+  heating.at_pointer(edit @water, place, warmth)
 }
 
 export fn Pan.stir(edit self, stroke: Stroke) {
@@ -158,34 +117,6 @@ export fn Pan.stir(edit self, stroke: Stroke) {
 export fn Pan.raise_ridge(edit self, stroke: Stroke) { @ridges.raise(stroke) }
 
 export fn Pan.flatten_ridge(edit self, stroke: Stroke) { @ridges.flatten(stroke) }
-
-// ## Heat
-
-// The cells that the rim and the ice touch, and how firmly. Contact fades toward the open water.
-// It's uneven too, as in a real pan, which gives waves something to grow from.
-const rim_contacts: List<(Cell, F32)> = contacts(:rim, grid.rim_radius, grid.pan_radius)
-const ice_contacts: List<(Cell, F32)> = contacts(:ice, grid.ice_radius + 1, grid.ice_radius - 8)
-
-fn contacts(source: Source, faint_radius: F32, firm_radius: F32) -> List<(Cell, F32)> {
-  var found = List<(Cell, F32)>()
-  for cell in 0..cell_count {
-    place = grid.place_of(cell)
-    unevenness = 0.3 + 1.4 * shading.noise(place * 0.11 + 7)
-    contact = smoothstep(faint_radius, firm_radius, place.length()) * unevenness
-    if source.reaches(cell) { found.push((cell, contact)) }
-  }
-
-  found
-}
-
-// Moves the share of a cell's water that's warm toward `warmth`, and returns the depth of water
-// that turned cold.
-fn Pan.bring_toward(edit self, source: Source, cell: Cell, warmth: F32, contact: F32) -> F32 {
-  (warm, cold) = (F32(@water.warm[cell]), F32(@water.cold[cell]))
-  wish = ((warm + cold) * warmth - warm) * contact * heating_rate
-  @water.heat(source, cell, i32(wish.to_int_clamped(-full_depth, full_depth)))
-  (warm - F32(@water.warm[cell])) / full_depth
-}
 
 // ## Forces
 

@@ -10,12 +10,13 @@ import ./eddies { Eddies }
 import ./grid
 import ./ice
 import ./markers
-import ./pan { Dials, Pan, Tally }
+import ./pan { Dials, Pan }
 import ./pointer { Pointer, Stroke }
 import ./relief
 import ./settings { Chore, Settings, Tool }
 import ./specks { Specks }
 import ./surface { Palette }
+import ./survey { Tally }
 import ./tracks { Tracks }
 import ./turntable { Turntable, View }
 
@@ -113,12 +114,8 @@ pub fn World.draw(self, canvas: HTMLCanvasElement, settings: Settings) {
     pass.camera = view.camera
     pass.fill(pixel => {
       point = pixel.position_2d()
-      apparatus.surround(
-        water_at(latest, palette, stains, view.to_pan(point), view),
-        point,
-        view,
-        heater,
-      )
+      water = water_at(latest, palette, stains, view.to_pan(point), view)
+      apparatus.surround(water, point, view, heater)
     })
 
     if settings.shows_streaks { @specks.draw(edit pass, @chart, view) }

@@ -1,0 +1,62 @@
+// How the rim, the ice and the pointer warm and chill the water. Here `warmth` is the share of a
+// cell's water that's warm.
+import shading { Vec2, mix, noise, smoothstep }
+import ./current { Field }
+import ./grid { Cell, cell_count }
+import ./water { Source, Water, full_depth }
+
+pub const ice_warmth: F32 = 0.08
+const hottest_rim_warmth: F32 = 0.92
+
+// How much of the way to its own warmth a source can bring a cell in a step.
+const heating_rate: F32 = 0.03
+
+// The cells that the rim and the ice touch, and how firmly. Contact fades toward the open water.
+// It's uneven too, as in a real pan, which gives waves something to grow from.
+const rim_contacts: List<(Cell, F32)> = contacts(:rim, grid.rim_radius, grid.pan_radius)
+const ice_contacts: List<(Cell, F32)> = contacts(:ice, grid.ice_radius + 1, grid.ice_radius - 8)
+
+fn contacts(source: Source, faint_radius: F32, firm_radius: F32) -> List<(Cell, F32)> {
+  var found = List<(Cell, F32)>()
+  for cell in 0..cell_count {
+    place = grid.place_of(cell)
+    unevenness = 0.3 + 1.4 * noise(place * 0.11 + 7)
+    contact = smoothstep(faint_radius, firm_radius, place.length()) * unevenness
+    if source.reaches(cell) { found.push((cell, contact)) }
+  }
+
+  found
+}
+
+// One step of the rim's and the ice's work. Returns the depth of water that turned cold in each
+// cell.
+pub fn at_rim_and_ice(edit water: Water, heater: F32) -> Field {
+  var chilled = current.zeros()
+  rim_warmth = mix(ice_warmth, hottest_rim_warmth, heater)
+  for (cell, contact) in rim_contacts {
+    chilled[cell] = bring_toward(edit water, :rim, cell, rim_warmth, contact)
+  }
+
+  for (cell, contact) in ice_contacts {
+    chilled[cell] = bring_toward(edit water, :ice, cell, ice_warmth, contact)
+  }
+
+  chilled
+}
+
+pub fn at_pointer(edit water: Water, place: Vec2, warmth: F32) {
+  source = Source.pointer(grid.cell_at(place))
+  for cell in 0..cell_count {
+    if not source.reaches(cell) { continue }
+    contact = smoothstep(grid.pointer_radius, 1, (grid.place_of(cell) - place).length())
+    _ = bring_toward(edit water, source, cell, warmth, contact * 4)
+  }
+}
+
+// Returns the depth of water that turned cold, which is negative if some turned warm.
+fn bring_toward(edit water: Water, source: Source, cell: Cell, warmth: F32, contact: F32) -> F32 {
+  (warm, cold) = (F32(water.warm[cell]), F32(water.cold[cell]))
+  wish = ((warm + cold) * warmth - warm) * contact * heating_rate
+  water.heat(source, cell, i32(wish.to_int_clamped(-full_depth, full_depth)))
+  (warm - F32(water.warm[cell])) / full_depth
+}

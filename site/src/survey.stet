@@ -1,0 +1,21 @@
+// What the pan reports of itself.
+import ./current { Current, Field }
+import ./grid { Cell }
+import ./water { Ledger }
+
+// A copy of the pan's state. `warm` and `cold` are the depths of the layers, and `chilled` is the
+// depth of water that the rim or the ice turned cold in the last step.
+pub data Survey {
+  upper: Current,
+  lower: Current,
+  warm: Field,
+  cold: Field,
+  chilled: Field,
+  ridges: Field,
+}
+
+// The height of the surface.
+pub fn Survey.level(self, cell: Cell) -> F32 { @ridges[cell] + @cold[cell] + @warm[cell] }
+
+// A fresh count of the units of water, and the heat's ledger to compare it with.
+pub data Tally { warm: Int, cold: Int, ledger: Ledger }
