@@ -31,6 +31,13 @@ fn contacts(source: Source, faint_radius: F32, firm_radius: F32) -> List<(Cell, 
 // One step of the rim's and the ice's work. Returns the depth of water that turned cold in each
 // cell.
 pub fn at_rim_and_ice(edit water: Water, heater: F32) -> Field {
+  claim water.poured == old water.poured and water.ledger.pointer == old water.ledger.pointer
+
+  // The open water between the two is never warmed or chilled.
+  claim every cell in 0..cell_count {
+    grid.is_at_rim(cell) or grid.is_at_ice(cell) or water.warm[cell] == (old water.warm)[cell]
+  }
+
   var chilled = current.zeros()
   rim_warmth = mix(ice_warmth, hottest_rim_warmth, heater)
   for (cell, contact) in rim_contacts {
@@ -45,6 +52,11 @@ pub fn at_rim_and_ice(edit water: Water, heater: F32) -> Field {
 }
 
 pub fn at_pointer(edit water: Water, place: Vec2, warmth: F32) {
+  claim water.poured == old water.poured
+  claim every cell in 0..cell_count {
+    grid.is_near(cell, grid.cell_at(place)) or water.warm[cell] == (old water.warm)[cell]
+  }
+
   source = Source.pointer(grid.cell_at(place))
   for cell in 0..cell_count {
     if not source.reaches(cell) { continue }

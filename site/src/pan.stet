@@ -80,6 +80,8 @@ fn units_of(depth: F32) -> Units {
 inline fn depth_of(units: Units) -> F32 { F32(units) * (1 / F32(full_depth)) }
 
 export fn Pan.step(edit self, dials: Dials) {
+  claim @water.poured == old @water.poured and @water.ledger.pointer == old @water.ledger.pointer
+
   for axis in Axis.all {
     @water.trade(:warm, axis, @upper.wishes(@water.warm, axis))
     @water.trade(:cold, axis, @lower.wishes(@water.cold, axis))

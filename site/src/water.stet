@@ -104,6 +104,7 @@ pub fn Water.heat(edit self, source: Source, cell: Cell, wish: i32) {
   claim @poured == old @poured and @ledger.at_start == ledger.at_start
   claim @ledger.rim == ledger.rim + (if source is :rim { gained } else { 0 })
   claim @ledger.ice == ledger.ice + (if source is :ice { gained } else { 0 })
+  claim @ledger.pointer == ledger.pointer + (if source is :pointer(_) { gained } else { 0 })
 
   if not source.reaches(cell) { return }
   moved = granted(wish, @cold[cell], @warm[cell])
