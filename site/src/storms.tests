@@ -1,9 +1,10 @@
 // These look in the picture for the eddies, at the places where a pan without a page has them.
-import shading { Vec2, vec2 }
+// The viewer stands beside the pan, so that what's drawn has to turn with it.
+import shading { Vec2, direction, vec2 }
 import test_tabs { BrowserTab, TestColor, css, wait }
 import ./circling { Turning }
 import ./eddies { Eddies, Eddy }
-import ./looking { color_at, press, looks_like, open_pan }
+import ./looking { brightness, color_at, colors_along, press, looks_like, open_pan }
 import ./pan { Dials, Pan }
 import ./world { steps_per_tick }
 
@@ -14,9 +15,18 @@ const seconds = 4
 fn open_stormy_pan() -> BrowserTab {
   tab = open_pan()
   tab.click("Rinse out dye")
+  tab.click("Stand beside")
   wait(1s * seconds)
   press(tab, ["Pause", "Streaks"])
   tab
+}
+
+// How far the pan has turned, going by the white mark on its platter. It's about 2.3 radians.
+fn pan_turn(tab: BrowserTab) -> Vec2 {
+  directions = List.filled_by(60, k => direction(-2.15 - F32(k) * 0.005))
+  marked = directions.filter(toward => brightness(color_at(tab, toward * 66)) > 230)
+  (first, last) = (marked.first() else panic("no mark"), marked.last() else panic("no mark"))
+  (first + last).normalize_or_zero()
 }
 
 // The eddies after each tick. A few ticks pass as the page opens and draws.
@@ -47,18 +57,20 @@ test "each eddy has a badge in the color of its turning, with an L or an H on it
     "{all.count(eddy => eddy.turning == turning)}"
   })
 
+  turn = pan_turn(tab)
   for eddy in expected {
-    expect looks_like(color_at(tab, eddy.life.place + vec2(1.2, -0.2)), mint_or_gold(eddy.turning))
+    point = eddy.life.place.rotate(turn)
+    expect looks_like(color_at(tab, point + vec2(1.2, -0.2)), mint_or_gold(eddy.turning))
 
-    // An H has a bar across its middle, where an L has nothing.
-    middle = color_at(tab, eddy.life.place + vec2(0.2, 0))
-    expect looks_like(middle, mint_or_gold(eddy.turning)) == eddy.life.is_low
+    // An H has a stroke at its top right, where an L has nothing. It's about a pixel wide.
+    top_right = colors_along(tab, point + vec2(0.3, -0.4), point + vec2(0.8, -0.4), 3)
+    expect top_right.all(color => looks_like(color, mint_or_gold(eddy.turning))) == eddy.life.is_low
   }
 
   press(tab, ["Eddies", "Tracks"])
   first = expected[0]
   expect not looks_like(
-    color_at(tab, first.life.place + vec2(1.2, -0.2)),
+    color_at(tab, first.life.place.rotate(turn) + vec2(1.2, -0.2)),
     mint_or_gold(first.turning),
   )
 }
@@ -88,10 +100,25 @@ test "a line of its color lies where an eddy has been, until the tracks are wipe
   tab = open_stormy_pan()
   press(tab, ["Eddies"])
   ticks = history()
-  (mint_at, gold_at) = (left_behind(ticks, :clockwise), left_behind(ticks, :counterclockwise))
+  turn = pan_turn(tab)
+  mint_at = left_behind(ticks, :clockwise).rotate(turn)
+  gold_at = left_behind(ticks, :counterclockwise).rotate(turn)
   (mint, gold) = (greenest_near(tab, mint_at), greenest_near(tab, gold_at))
   expect mint.b > 130 and mint.g > mint.r and gold.r > gold.g > gold.b + 40
 
   press(tab, ["Wipe tracks"])
   expect greenest_near(tab, mint_at).g < mint.g - 50 and greenest_near(tab, gold_at).g < gold.g - 50
+}
+
+test "the storms die out once the turntable is stopped" {
+  set_time_limit(12m)
+  tab = open_pan()
+  tab.click("Rinse out dye")
+  counts = css("[aria-label='Eddies tracked'] dd")
+  wait(300ms)
+  expect tab.texts(counts)[0] != "0"
+
+  tab.click("Still")
+  wait(10s)
+  expect tab.texts(counts) == ["0", "0"]
 }

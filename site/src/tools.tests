@@ -2,7 +2,8 @@ import shading { vec2 }
 import test_tabs { css, wait }
 import ./grid
 import ./looking {
-  color_at, colors_along, drag_through, press, looks_like, open_pan, place_with_most, run_for,
+  brightness, color_at, colors_along, drag_through, press, looks_like, open_pan, place_with_most,
+  run_for,
 }
 import ./pan { Dials, Pan }
 
@@ -107,4 +108,14 @@ test "holding the ice turns warm water blue, and the flame turns it back" {
   tab.click("Warm")
   drag_through(tab, List.filled(20, spot))
   expect color_at(tab, spot).r > color_at(tab, spot).b + 40
+}
+
+test "stirring calm water lights it up on the map of speed" {
+  set_time_limit(12m)
+  tab = open_pan()
+  press(tab, ["Pause", "Streaks", "Rinse out dye", "Speed", "Stir"])
+  calm = vec2(0, -53)
+  expect brightness(color_at(tab, calm)) < 80
+  drag_through(tab, [vec2(-6, -53), vec2(-2, -53), vec2(2, -53), vec2(6, -53)])
+  expect brightness(color_at(tab, calm)) > 120
 }
