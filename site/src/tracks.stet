@@ -6,7 +6,7 @@ import shading { Quad, Rgb, Vec2, abs, mix, smoothstep, srgb }
 import ./eddies { Eddy }
 import ./turntable { View }
 
-// That's about six minutes of storms. After that, each new piece takes the place of the oldest.
+// That's several minutes of storms. After that, each new piece takes the place of the oldest.
 const most_pieces = 15_000
 
 const piece_length: F32 = 1
