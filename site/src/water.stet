@@ -37,6 +37,10 @@ pub type Water {
   claim is_contained(@warm) and is_contained(@cold)
   // All of the heat is accounted for.
   claim @warm.sum() == @ledger.at_start + @ledger.rim + @ledger.ice + @ledger.pointer
+  // The accounts are never started afresh.
+  claim every method {
+    @poured == old @poured and @ledger.at_start == old @ledger.at_start
+  }
 
 pub fn total(layer: [Units]) -> Int {
   claim result == layer.sum()
@@ -66,6 +70,11 @@ fn pour(amount_at: pure fn(Cell) -> Units) -> List<Units> {
 pub fn Water.trade(edit self, layer: Layer, axis: Axis, wishes: [i32]) {
   require wishes.size == cell_count
   claim @poured == old @poured and @ledger == old @ledger
+  claim if layer == :warm {
+    is_traded(old @warm, @warm, axis, wishes) and @cold == old @cold
+  } else {
+    is_traded(old @cold, @cold, axis, wishes) and @warm == old @warm
+  }
 
   match layer {
     :warm => trade_along(edit @warm, axis, wishes)
@@ -73,19 +82,97 @@ pub fn Water.trade(edit self, layer: Layer, axis: Axis, wishes: [i32]) {
   }
 }
 
+// Each cell loses what crosses into the next one, and gains what crosses from the one before. So
+// water moves only between neighbors.
+spec fn is_traded(before: [Units], after: [Units], axis: Axis, wishes: [i32]) -> Bool {
+  before.size == cell_count
+    and after.size == cell_count
+    and wishes.size == cell_count
+    and every cell in 0..cell_count {
+      after[cell]
+        == before[cell]
+          - crossing(before, axis, wishes, cell)
+          + crossing(before, axis, wishes, cell - axis.stride)
+    }
+}
+
+// What crosses from a cell into the next. The cells take turns, so each has what it began with and
+// what has just reached it.
+spec fn crossing(layer: [Units], axis: Axis, wishes: [i32], cell: Int) -> Int {
+  require layer.size == cell_count and wishes.size == cell_count
+  claim if is_open(cell, axis) {
+    min(wishes[cell], 0) <= result <= max(wishes[cell], 0)
+      and 0 <= layer[cell + axis.stride] + result <= brim
+  } else {
+    result == 0
+  }
+
+  if not is_open(cell, axis) { return 0 }
+  next = cell + axis.stride
+  held = layer[cell] + crossing(layer, axis, wishes, cell - axis.stride)
+  (most_back, most_on) = (min(Int(layer[next]), brim - held), min(held, brim - layer[next]))
+  max(-most_back, min(Int(wishes[cell]), most_on))
+}
+
+// Whether there's water on both sides of the edge between a cell and the next.
+spec fn is_open(cell: Int, axis: Axis) -> Bool {
+  0 <= cell < cell_count - axis.stride and is_wet(cell) and is_wet(cell + axis.stride)
+}
+
 fn trade_along(edit layer: List<Units>, axis: Axis, wishes: [i32]) {
   require wishes.size == cell_count
   proved require is_contained(layer)
   claim is_contained(layer) and layer.sum() == (old layer).sum()
+  claim is_traded(old layer, layer, axis, wishes)
 
   stride = axis.stride
   for cell in 0..cell_count - stride {
+    invariant every other in 0..cell_count {
+      layer[other]
+        == (old layer)[other]
+          - (if other < cell { crossing(old layer, axis, wishes, other) } else { 0 })
+          + (if other - stride < cell {
+            crossing(old layer, axis, wishes, other - stride)
+          } else {
+            0
+          })
+    }
+
     next = cell + stride
     if not (is_wet(cell) and is_wet(next)) { continue }
     moved = granted(wishes[cell], layer[cell], layer[next])
     layer[cell] -= moved
     layer[next] += moved
   }
+}
+
+// Whatever the wishes, no more crosses an edge than was wished, and none goes the other way. So a
+// cell that's beside no wish is left alone.
+pub proof fn a_trade_stays_within_its_wishes(
+  before: [Units],
+  after: [Units],
+  axis: Axis,
+  wishes: [i32],
+  cell: Cell,
+) {
+  require is_traded(before, after, axis, wishes)
+
+  spec out = Int(wishes[cell])
+  spec arriving = if cell < axis.stride { 0 } else { Int(wishes[cell - axis.stride]) }
+
+  claim min(arriving, 0) - max(out, 0)
+    <= after[cell] - before[cell]
+    <= max(arriving, 0) - min(out, 0)
+}
+
+// The last cell of a row is next in number to the first of the row below, but they never trade.
+pub proof fn cells_that_trade_are_side_by_side(cell: Cell, axis: Axis) {
+  require is_open(cell, axis)
+
+  spec next = cell + axis.stride
+  spec step = (next % grid.side - cell % grid.side, next / grid.side - cell / grid.side)
+
+  claim step == if axis == :across { (1, 0) } else { (0, 1) }
 }
 
 // Turns `wish` units of a cell's cold water warm, or its warm water cold if the wish is negative.

@@ -25,6 +25,12 @@ test "a cell gives no more than it has" {
   expect (water.warm[middle], water.warm[middle + 1]) == (0, 600)
 }
 
+test "a cell takes no more than it has room for" {
+  var water = Water.new(_ => brim - 10, _ => 0)
+  water.trade(:warm, :down, one_wish(middle, -5000))
+  expect (water.warm[middle], water.warm[middle + grid.side]) == (brim, brim - 20)
+}
+
 test "nothing crosses the wall" {
   var water = level_water()
   water.trade(:warm, :across, one_wish(last_before_wall, 40))
