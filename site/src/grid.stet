@@ -39,6 +39,22 @@ pub fn is_near(cell: Cell, pointer: Cell) -> Bool {
   x * x + y * y <= pointer_radius * pointer_radius
 }
 
+// The claims on heat lean on the functions above, so this says in plain figures where they reach:
+// the rim from 52 to 61 cells out, the ice to 21, and the pointer for 7 around itself. `x` and `y`
+// are a cell's column and row, and the middle of the pan is at 63.5 in both.
+pub proof fn reaches_are_where_they_belong(x: u8, y: u8, pointer_x: u8, pointer_y: u8) {
+  require x < side and y < side and pointer_x < side and pointer_y < side
+
+  spec cell = y * side + x
+  spec doubled_radius_squared = (2 * x - 127) * (2 * x - 127) + (2 * y - 127) * (2 * y - 127)
+  spec from_pointer_squared = (x - pointer_x) * (x - pointer_x) + (y - pointer_y) * (y - pointer_y)
+
+  claim is_wet(cell) == (doubled_radius_squared < 122 * 122)
+  claim is_at_rim(cell) == (104 * 104 <= doubled_radius_squared < 122 * 122)
+  claim is_at_ice(cell) == (doubled_radius_squared < 42 * 42)
+  claim is_near(cell, pointer_y * side + pointer_x) == (from_pointer_squared <= 7 * 7)
+}
+
 // For formulas, this is 1 in each wet cell and 0 in each dry one.
 pub const wetness: List<F32> = List.filled_by(cell_count, cell => if is_wet(cell) { 1 } else { 0 })
 

@@ -3,7 +3,7 @@
 import shading { Vec2, mix, noise, smoothstep }
 import ./current { Field }
 import ./grid { Cell, cell_count }
-import ./water { Source, Water, full_depth }
+import ./water { Ledger, Source, Water, full_depth }
 
 pub const ice_warmth: F32 = 0.08
 const hottest_rim_warmth: F32 = 0.92
@@ -31,7 +31,9 @@ fn contacts(source: Source, faint_radius: F32, firm_radius: F32) -> List<(Cell, 
 // One step of the rim's and the ice's work. Returns the depth of water that turned cold in each
 // cell.
 pub fn at_rim_and_ice(edit water: Water, heater: F32) -> Field {
-  claim water.poured == old water.poured and water.ledger.pointer == old water.ledger.pointer
+  claim water.poured == old water.poured
+  claim water.ledger == Ledger { ..old water.ledger, rim: water.ledger.rim, ice: water.ledger.ice }
+  claim is_as_deep(old water, water)
 
   // The open water between the two is never warmed or chilled.
   claim every cell in 0..cell_count {
@@ -53,15 +55,27 @@ pub fn at_rim_and_ice(edit water: Water, heater: F32) -> Field {
 
 pub fn at_pointer(edit water: Water, place: Vec2, warmth: F32) {
   claim water.poured == old water.poured
-  claim every cell in 0..cell_count {
-    grid.is_near(cell, grid.cell_at(place)) or water.warm[cell] == (old water.warm)[cell]
-  }
+  claim water.ledger == Ledger { ..old water.ledger, pointer: water.ledger.pointer }
+  claim is_touched_only_at(place, old water, water)
 
   source = Source.pointer(grid.cell_at(place))
   for cell in 0..cell_count {
     if not source.reaches(cell) { continue }
     contact = smoothstep(grid.pointer_radius, 1, (grid.place_of(cell) - place).length())
     _ = bring_toward(edit water, source, cell, warmth, contact * 4)
+  }
+}
+
+// No water has moved, and only that near the place has been warmed or chilled.
+pub spec fn is_touched_only_at(place: Vec2, before: Water, after: Water) -> Bool {
+  is_as_deep(before, after) and every cell in 0..cell_count {
+    grid.is_near(cell, grid.cell_at(place)) or after.warm[cell] == before.warm[cell]
+  }
+}
+
+spec fn is_as_deep(before: Water, after: Water) -> Bool {
+  every cell in 0..cell_count {
+    after.warm[cell] + after.cold[cell] == before.warm[cell] + before.cold[cell]
   }
 }
 

@@ -35,12 +35,23 @@ pub data Dials { spin: F32 = 6, heater: F32 = 0.9 }
 
 // A Pan is unique so that it can stay in Wasm, where its steps are quickest.
 pub unique type Pan {
-  water: Water,
-  upper: Current,
+  pub readonly water: Water,
+  pub readonly upper: Current,
   lower: Current,
   ridges: Ridges = Ridges.flat(),
   chilled: Field = current.zeros(),
 }
+  // Nothing that's done to a pan pours its water afresh, or restarts its accounts.
+  claim every method {
+    @water.poured == old @water.poured and @water.ledger.at_start == old @water.ledger.at_start
+  }
+  // Only a touch is booked to the pointer, and only a step to the rim and the ice.
+  claim every method except [touch] { @water.ledger.pointer == old @water.ledger.pointer }
+  claim every method except [step] {
+    @water.ledger.rim == old @water.ledger.rim and @water.ledger.ice == old @water.ledger.ice
+  }
+  // Any other tool leaves every unit of water where it is.
+  claim every method except [step, touch] { @water == old @water }
 
 // The pan begins with a wavy front between cold and warm.
 pub fn Pan.new(dials: Dials) -> Pan {
@@ -80,8 +91,6 @@ fn units_of(depth: F32) -> Units {
 inline fn depth_of(units: Units) -> F32 { F32(units) * (1 / F32(full_depth)) }
 
 export fn Pan.step(edit self, dials: Dials) {
-  claim @water.poured == old @water.poured and @water.ledger.pointer == old @water.ledger.pointer
-
   for axis in Axis.all {
     @water.trade(:warm, axis, @upper.wishes(@water.warm, axis))
     @water.trade(:cold, axis, @lower.wishes(@water.cold, axis))
@@ -101,6 +110,9 @@ export fn Pan.survey(self) -> Survey {
 }
 
 export fn Pan.tally(self) -> Tally {
+  claim result.warm == @water.warm.sum() and result.ledger == @water.ledger
+  claim result.warm + result.cold == @water.poured
+
   Tally { warm: water.total(@water.warm), cold: water.total(@water.cold), ledger: @water.ledger }
 }
 
@@ -108,6 +120,8 @@ export fn Pan.tally(self) -> Tally {
 
 // Warms or chills the water under the pointer, toward the given share of warm water.
 export fn Pan.touch(edit self, place: Vec2, warmth: F32) {
+  claim heating.is_touched_only_at(place, old @water, @water)
+
   heating.at_pointer(edit @water, place, warmth)
 }
 

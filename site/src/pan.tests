@@ -116,6 +116,18 @@ test "a chilled pool comes to turn with the spin, and a warmed one against it" {
   expect pan.water.ledger.pointer * clockwise > 0
 }
 
+test "a touch warms all the water that's under the pointer, and none that's far from it" {
+  place = each(vec2(0, 0), vec2(30.9, -12.1), vec2(-41.5, 43.2), vec2(0.2, -60))
+  calm = calm_pan()
+  var pan = calm_pan()
+  pan.touch(place, 0.95)
+  for cell, warm in pan.water.warm {
+    (distance, was) = ((grid.place_of(cell) - place).length(), calm.water.warm[cell])
+    if distance < 6 and grid.is_wet(cell) { expect warm > was }
+    if distance > 7 { expect warm == was }
+  }
+}
+
 test "stirring pushes the water the way that the pointer goes, and adds no heat" {
   var pan = calm_pan()
   pan.stir(Stroke { from: vec2(30, 0), to: vec2(30, -2) })

@@ -32,6 +32,11 @@ pub type World {
   eddies: Eddies = Eddies(),
   tracks: Tracks,
 }
+  // Only the chore of refilling pours the water afresh.
+  claim every method except [do_chore] {
+    @pan.water.poured == old @pan.water.poured
+      and @pan.water.ledger.at_start == old @pan.water.ledger.at_start
+  }
 
 pub fn World.new(dials: Dials) -> World {
   pan = Pan.under_way(dials)
@@ -48,6 +53,8 @@ pub fn World.new(dials: Dials) -> World {
 
 // Moves the world on by `tick_seconds`.
 pub fn World.tick(edit self, settings: Settings, edit pointer: Pointer) {
+  claim settings.tool is :warm | :chill or @pan.water.ledger.pointer == old @pan.water.ledger.pointer
+
   if pointer.take_stroke(@turntable) is some(stroke) {
     @use_tool(settings.tool, stroke)
     if settings.is_paused { @observe() }
@@ -81,6 +88,8 @@ fn World.use_tool(edit self, tool: Tool, stroke: Stroke) {
 }
 
 pub fn World.do_chore(edit self, chore: Chore, dials: Dials) {
+  claim chore == :refill or @pan.water == old @pan.water
+
   match chore {
     :rinse => @dyes.rinse()
     :wipe_tracks => @tracks = Tracks()
@@ -97,6 +106,8 @@ pub data Readings {
 }
 
 pub fn World.readings(self) -> Readings {
+  claim result.tally == @pan.tally()
+
   Readings {
     tally: @pan.tally(),
     turnings: @eddies.all().map(eddy => eddy.turning),
