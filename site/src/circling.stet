@@ -1,6 +1,7 @@
 // What counts as an eddy: a place that water circles. This is decided in whole numbers, and it has
 // the last word, whatever the search in eddies.stet proposes.
-import ./grid { Cell, cell_count, is_wet, side }
+import ./grid { cell_count, is_wet }
+import ./spot { Spot, parts }
 
 // Directions are as they're seen from above. An eddy has no color of its own, only its turning's.
 pub table Turning  | sign: Int | color: u32 {
@@ -17,45 +18,51 @@ pub data Flow { right: List<i16>, down: List<i16> }
 // Water that's slower than this doesn't count as circling.
 const least_speed = 40
 
+// This is in cells.
 pub const ring_radius = 4
 
-// The cells that are looked at, as steps right and down from the center.
-const ring: [(i8, i8); 12] = [
-  (4, 0), (3, 2), (2, 3), (0, 4), (-2, 3), (-3, 2),
-  (-4, 0), (-3, -2), (-2, -3), (0, -4), (2, -3), (3, -2),
+// The points that are looked at, as steps right and down from the center, in parts of a cell. There
+// is one for each 15 degrees, so they're about a cell apart.
+const ring: [(i16, i16); 24] = [
+  (1024, 0), (989, 265), (887, 512), (724, 724), (512, 887), (265, 989),
+  (0, 1024), (-265, 989), (-512, 887), (-724, 724), (-887, 512), (-989, 265),
+  (-1024, 0), (-989, -265), (-887, -512), (-724, -724), (-512, -887), (-265, -989),
+  (0, -1024), (265, -989), (512, -887), (724, -724), (887, -512), (989, -265),
 ]
 
-// Whether water goes this way around a cell, at every point of the ring.
-pub fn Flow.circles(self, center: Cell, turning: Turning) -> Bool {
+// Whether water goes this way around a spot, at every point of the ring.
+pub fn Flow.circles(self, center: Spot, turning: Turning) -> Bool {
   ring.all(((x, y)) => @passes_around(center, x, y, turning))
 }
 
 // The water has to be moving around the center at least half as fast as it moves in or out. That
 // rules out a straight shear, which a test of direction alone could take for an eddy.
-fn Flow.passes_around(self, center: Cell, x: i8, y: i8, turning: Turning) -> Bool {
-  cell = Cell.of(center + Int(y) * side + x) else return false
-  (right, down) = (Int(@right[cell]), Int(@down[cell]))
+fn Flow.passes_around(self, center: Spot, x: i16, y: i16, turning: Turning) -> Bool {
+  point = center.moved(x, y) else return false
+  (right, down) = (point.blend(@right), point.blend(@down))
   (clockwise, outward) = (x * down - y * right, x * right + y * down)
   around = if turning == :clockwise { clockwise } else { -clockwise }
-  is_wet(cell) and around >= least_speed * ring_radius and 2 * around >= outward.abs()
+  least = (least_speed * parts * parts) * (ring_radius * parts)
+  is_wet(point.cell()) and around >= least and 2 * around >= outward.abs()
 }
 
 // Seen from above, a clockwise eddy's water goes right along its top, down its right side, left
 // along its bottom and up its left side. A counterclockwise one's does the opposite. So neither
 // still water nor a steady stream is ever an eddy, and nothing turns both ways.
-pub proof fn turning_is_what_it_looks_like(flow: Flow, center: Cell, turning: Turning) {
+pub proof fn turning_is_what_it_looks_like(flow: Flow, center: Spot, turning: Turning) {
   require flow.circles(center, turning)
 
-  spec across = ring_radius
-  spec down = ring_radius * side
+  spec reach = ring_radius * parts
   spec sign = if turning == :clockwise { 1 } else { -1 }
 
-  claim sign * flow.right[center - down] > 0 and sign * flow.down[center + across] > 0
-  claim sign * flow.right[center + down] < 0 and sign * flow.down[center - across] < 0
+  claim sign * Spot { ..center, y: center.y - reach }.blend(flow.right) > 0
+  claim sign * Spot { ..center, x: center.x + reach }.blend(flow.down) > 0
+  claim sign * Spot { ..center, y: center.y + reach }.blend(flow.right) < 0
+  claim sign * Spot { ..center, x: center.x - reach }.blend(flow.down) < 0
 }
 
-// `id` follows an eddy from one look to the next.
-pub data Sighting { id: Int, center: Cell, turning: Turning }
+// `id` follows an eddy from one look to the next, and `center` is where it's drawn.
+pub data Sighting { id: Int, center: Spot, turning: Turning }
 
 // The eddies that are being tracked, and the latest flow.
 pub type Watch { pub readonly flow: Flow, pub readonly tracked: List<Sighting> }

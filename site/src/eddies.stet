@@ -4,6 +4,7 @@ import shading { Vec2, vec2 }
 import ./circling { Flow, Sighting, Turning, Watch, ring_radius }
 import ./current { Current }
 import ./grid { Cell, cell_count, inner_end, inner_start, side }
+import ./spot { Spot }
 import ./survey { Survey }
 
 // A new eddy has to be this fast, which is well over what keeps an old one going. Otherwise a weak
@@ -16,11 +17,17 @@ const looks_per_search = 10
 // Two eddies that come this close have merged.
 const least_gap: F32 = 7
 
-// `place` is the eddy's center, between cells. `speed` is that of the water around it, `age` is in
-// ticks, and it's a low if the surface dips there.
-pub data Life { place: Vec2, speed: F32, is_low: Bool, age: Int }
+// `eye` is the calmest cell in the eddy, which the search follows. `speed` is that of the water
+// around it, `age` is in ticks, and it's a low if the surface dips there.
+pub data Life { eye: Cell, speed: F32, is_low: Bool, age: Int }
 
-pub data Eddy { id: Int, turning: Turning, life: Life }
+// An eddy has no place but the center that water was seen to circle.
+pub data Eddy { id: Int, center: Spot, turning: Turning, life: Life }
+
+pub fn Eddy.place(self) -> Vec2 { @center.place() }
+
+// An eddy that the search has found, and where it was drawn after the last look.
+data Find { id: Int, eye: Cell, turning: Turning, last_center: Spot? = none }
 
 pub type Eddies {
   watch: Watch? = none,
@@ -34,22 +41,33 @@ pub fn Eddies.new() -> Eddies { Eddies {} }
 // From the oldest to the youngest.
 pub fn Eddies.all(self) -> List<Eddy> {
   watch = @watch else return []
-  watch.tracked.map(seen => Eddy { id: seen.id, turning: seen.turning, life: @lives[seen.id] })
+  watch.tracked.map(seen => Eddy {
+    id: seen.id,
+    center: seen.center,
+    turning: seen.turning,
+    life: @lives[seen.id],
+  })
 }
 
 pub fn Eddies.look(edit self, survey: Survey) {
   flow = in_whole_numbers(survey.upper)
-  var proposed = List<Sighting>()
-  if @watch is some(watch) {
-    for seen in watch.tracked {
-      center = follow(flow, seen) else continue
-      if has_room(proposed, center) { proposed.push(Sighting { ..seen, center }) }
+  var found = List<Find>()
+  for eddy in @all() {
+    eye = follow(flow, eddy) else continue
+    if has_room(found, eye) {
+      found.push(Find { id: eddy.id, eye, turning: eddy.turning, last_center: eddy.center })
     }
   }
 
-  if @looks % looks_per_search == 0 { @search(flow, survey.upper, edit proposed) }
+  if @looks % looks_per_search == 0 { @search(flow, survey.upper, edit found) }
   @looks += 1
-  @lives = Map.of(proposed, seen => (seen.id, life_of(seen, survey, @lives.get(seen.id))))
+  @lives = Map.of(found, find => (find.id, life_of(find.eye, survey, @lives.get(find.id))))
+  proposed = found.map(find => Sighting {
+    id: find.id,
+    center: center_of(find, flow, survey.upper),
+    turning: find.turning,
+  })
+
   @watch = Watch(flow, proposed)
 }
 
@@ -64,18 +82,21 @@ fn in_whole_numbers(surface: Current) -> Flow {
   Flow { right, down }
 }
 
-// The calmest cell near an eddy's last center that water still circles in the same direction.
-fn follow(flow: Flow, seen: Sighting) -> Cell? {
-  nearby = List.filled_by(25, k => seen.center + (k / 5 - 2) * side + k % 5 - 2).filter_map(Cell.of)
-  nearby.filter(cell => flow.circles(cell, seen.turning)).min_by(cell => unrest(flow, cell))
+// The calmest cell near an eddy's last eye that water still circles in the same direction.
+fn follow(flow: Flow, eddy: Eddy) -> Cell? {
+  nearby =
+    List.filled_by(25, k => eddy.life.eye + (k / 5 - 2) * side + k % 5 - 2).filter_map(Cell.of)
+  nearby
+    .sorted_by(cell => unrest(flow, cell))
+    .first_where(cell => flow.circles(Spot.at_cell(cell), eddy.turning))
 }
 
-fn Eddies.search(edit self, flow: Flow, surface: Current, edit proposed: List<Sighting>) {
-  for center in inner_start..inner_end {
-    if not is_calmest(flow, center) { continue }
-    turning = Turning.all.first_where(way => flow.circles(center, way)) else continue
-    if speed_around(surface, center) < speed_at_birth or not has_room(proposed, center) { continue }
-    proposed.push(Sighting { id: @next_id, center, turning })
+fn Eddies.search(edit self, flow: Flow, surface: Current, edit found: List<Find>) {
+  for eye in inner_start..inner_end {
+    if not is_calmest(flow, eye) { continue }
+    turning = Turning.all.first_where(way => flow.circles(Spot.at_cell(eye), way)) else continue
+    if speed_around(surface, eye) < speed_at_birth or not has_room(found, eye) { continue }
+    found.push(Find { id: @next_id, eye, turning })
     @next_id += 1
   }
 }
@@ -89,8 +110,8 @@ fn unrest(flow: Flow, cell: Cell) -> Int {
   Int(flow.right[cell]).pow(2) + Int(flow.down[cell]).pow(2)
 }
 
-fn has_room(others: [Sighting], center: Cell) -> Bool {
-  others.all(other => (grid.place_of(other.center) - grid.place_of(center)).length() > least_gap)
+fn has_room(others: [Find], eye: Cell) -> Bool {
+  others.all(other => (grid.place_of(other.eye) - grid.place_of(eye)).length() > least_gap)
 }
 
 // The cells at the top, the sides and the bottom of the ring around a center.
@@ -102,16 +123,29 @@ fn speed_around(surface: Current, center: Cell) -> F32 {
   compass_points(center).sum(cell => surface.at(cell).length()) / 4
 }
 
-fn life_of(seen: Sighting, survey: Survey, before: Life?) -> Life {
-  place = still_point(survey.upper, seen.center)
-  around = compass_points(seen.center).sum(cell => survey.level(cell)) / 4
+fn life_of(eye: Cell, survey: Survey, before: Life?) -> Life {
+  around = compass_points(eye).sum(cell => survey.level(cell)) / 4
   Life {
-    // Waves on the surface jostle the center, so its path is smoothed.
-    place: (before?.place else place).mix(place, 0.15),
-    speed: speed_around(survey.upper, seen.center),
-    is_low: survey.level(seen.center) < around,
+    eye,
+    speed: speed_around(survey.upper, eye),
+    is_low: survey.level(eye) < around,
     age: (before?.age else 0) + 1,
   }
+}
+
+// Waves on the surface jostle the center, so its path is smoothed. If that would leave it where
+// water doesn't circle, it's drawn toward the eye, which water does circle, until it's near enough.
+fn center_of(find: Find, flow: Flow, surface: Current) -> Spot {
+  claim if flow.circles(Spot.at_cell(find.eye), find.turning) { flow.circles(result, find.turning) }
+
+  still = still_point(surface, find.eye)
+  smoothed = (find.last_center?.place() else still).mix(still, 0.15)
+  for eighths in 0..8 {
+    center = Spot(smoothed.mix(grid.place_of(find.eye), F32(eighths) / 8))
+    if flow.circles(center, find.turning) { return center }
+  }
+
+  Spot.at_cell(find.eye)
 }
 
 // Where the velocity is zero, if it changes as evenly near a cell as it does across it.

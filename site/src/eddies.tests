@@ -1,5 +1,7 @@
-import shading { exp }
+import math { tau }
+import shading { direction, exp }
 import ./pan { Dials, Pan }
+import ./pointer { Stroke }
 
 // Level water with a whirl in it, which is clockwise if `strength` is positive.
 fn whirl(center: Vec2, strength: F32) -> Survey {
@@ -22,7 +24,7 @@ test "an eddy is found between cells, with its direction" {
   var eddies = Eddies()
   eddies.look(whirl(vec2(20.2, -31.7), -0.02))
   [eddy] = eddies.all() else panic("there should be one eddy")
-  expect eddy.turning == :counterclockwise and (eddy.life.place - vec2(20.2, -31.7)).length() < 0.05
+  expect eddy.turning == :counterclockwise and (eddy.place() - vec2(20.2, -31.7)).length() < 0.05
 }
 
 test "an eddy keeps its id as it moves, and is dropped as soon as the water stops" {
@@ -50,4 +52,59 @@ test "the pan makes storms by itself, and they turn the way that it does" {
   eddies.look(pan.survey())
   expect eddies.all().count(eddy => eddy.life.is_low) >= 2
   expect eddies.all().all(eddy => eddy.life.is_low == (eddy.turning == with_spin))
+}
+
+// The velocity between cells, as the streaks on the page show it.
+fn velocity_at(surface: Current, place: Vec2) -> Vec2 {
+  corner = grid.cell_at(place - 0.5)
+  share = place - grid.place_of(corner)
+  top = surface.at(corner).mix(surface.at(corner + 1), share.x)
+  top.mix(surface.at(corner + side).mix(surface.at(corner + side + 1), share.x), share.y)
+}
+
+// This looks at far more points than circling.stet does, and shares none of its sums.
+fn goes_all_around(surface: Current, eddy: Eddy) -> Bool {
+  sign: F32 = if eddy.turning == :clockwise { 1 } else { -1 }
+  offsets = List.filled_by(90, k => direction(F32(k) / 90 * tau) * 4)
+  offsets.all(offset => offset.cross(velocity_at(surface, eddy.place() + offset)) * sign > 0)
+}
+
+test "an eddy that moves quickly doesn't leave its badge behind" {
+  var eddies = Eddies()
+  for k in 0..25 {
+    survey = whirl(vec2(F32(k) * 1.5 - 20, 30), 0.02)
+    eddies.look(survey)
+    expect eddies.all().map(eddy => (eddy.id, goes_all_around(survey.upper, eddy))) == [(0, true)]
+  }
+}
+
+test "a center that's only jostled is drawn almost still" {
+  var eddies = Eddies()
+  for k in 0..20 { eddies.look(whirl(vec2(10 + F32(k % 2), 30), 0.02)) }
+  expect (eddies.all()[0].place() - vec2(10.5, 30)).length() < 0.1
+}
+
+type Handling = stir | warm | chill
+
+test "water goes all around each badge, however the pan is handled" {
+  set_time_limit(3m)
+  handling = each(Handling.all)
+  var pan = Pan.under_way(Dials {}), eddies = Eddies(), checked = 0
+  for tick in 0..150 {
+    // The pointer goes round in small circles, and moves elsewhere twice a second.
+    middle = direction(shading.random(tick / 30) * tau) * 38
+    path = [tick, tick + 1].map(time => middle + direction(F32(time) * 0.15) * 6)
+    match handling {
+      :stir => pan.stir(Stroke { from: path[0], to: path[1] })
+      :warm => pan.touch(path[1], 0.95)
+      :chill => pan.touch(path[1], 0.02)
+    }
+
+    for _ in 0..3 { pan.step(Dials {}) }
+    eddies.look(pan.survey())
+    for eddy in eddies.all() { expect goes_all_around(pan.upper, eddy) }
+    checked += eddies.all().size
+  }
+
+  expect checked > 400
 }

@@ -83,3 +83,14 @@ pub fn place_with_most(score: fn(Cell) -> F32) -> Vec2 {
   in_open = cells.filter(cell => 22 < grid.place_of(cell).length() < 56)
   grid.place_of(in_open.max_by(score) else panic("no open water"))
 }
+
+// The page's accounts, by their labels.
+pub fn accounts(tab: BrowserTab) -> Map<Text, Int> {
+  var found = Map<Text, Int>()
+  amounts = tab.texts(css(".ledger dd"))
+  for k, label in tab.texts(css(".ledger dt")) {
+    found[label] = amounts[k].replace(",", "").replace("−", "-").to_int() else panic("not a number")
+  }
+
+  found
+}

@@ -16,7 +16,7 @@ data Marker { point: Vec2, color: Rgb, sign: F32, age: F32, is_low: Bool }
 
 pub fn draw(edit pass: RenderPass, eddies: [Eddy], view: View) {
   markers = eddies.map(eddy => Marker {
-    point: view.from_pan(eddy.life.place),
+    point: view.from_pan(eddy.place()),
     color: srgb(eddy.turning.color),
     sign: F32(eddy.turning.sign),
     age: F32(eddy.life.age) / 60,

@@ -1,19 +1,8 @@
 import shading { vec2 }
-import test_tabs { BrowserTab, css, wait }
-import ./looking { drag_through, open_pan }
+import test_tabs { wait }
+import ./looking { accounts, drag_through, open_pan }
 
 with test_tabs
-
-// The page's accounts, by their labels.
-fn accounts(tab: BrowserTab) -> Map<Text, Int> {
-  var found = Map<Text, Int>()
-  amounts = tab.texts(css(".ledger dd"))
-  for k, label in tab.texts(css(".ledger dt")) {
-    found[label] = amounts[k].replace(",", "").replace("−", "-").to_int() else panic("not a number")
-  }
-
-  found
-}
 
 test "the accounts on the page add up, whatever is done to the water" {
   set_time_limit(12m)

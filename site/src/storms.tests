@@ -4,7 +4,7 @@ import shading { Vec2, direction, vec2 }
 import test_tabs { BrowserTab, TestColor, css, wait }
 import ./circling { Turning }
 import ./eddies { Eddies, Eddy }
-import ./looking { brightness, color_at, colors_along, press, looks_like, open_pan }
+import ./looking { accounts, brightness, color_at, colors_along, press, looks_like, open_pan }
 import ./pan { Dials, Pan }
 import ./world { steps_per_tick }
 
@@ -29,15 +29,19 @@ fn pan_turn(tab: BrowserTab) -> Vec2 {
   (first + last).normalize_or_zero()
 }
 
-// The eddies after each tick. A few ticks pass as the page opens and draws.
-fn history() -> List<List<Eddy>> {
+// The eddies after each tick, up to the one at which the page was paused. The ice takes out more
+// heat on every tick, so its account tells which that was.
+fn history(tab: BrowserTab) -> List<List<Eddy>> {
+  wait(300ms)
+  taken = accounts(tab)["The ice"]
   var pan = Pan.under_way(Dials {}), eddies = Eddies(), ticks = List<List<Eddy>>()
-  for _ in 0..seconds * 60 + 2 {
+  while pan.tally().ledger.ice > taken {
     for _ in 0..steps_per_tick { pan.step(Dials {}) }
     eddies.look(pan.survey())
     ticks.push(eddies.all())
   }
 
+  expect pan.tally().ledger.ice == taken and (ticks.size - seconds * 60).abs() < 5
   ticks
 }
 
@@ -48,10 +52,9 @@ fn mint_or_gold(turning: Turning) -> u32 {
 test "each eddy has a badge in the color of its turning, with an L or an H on it" {
   set_time_limit(12m)
   tab = open_stormy_pan()
-  all = history().last() else panic("no ticks")
+  all = history(tab).last() else panic("no ticks")
   expected = all.filter(eddy => eddy.life.age > 50)
   expect Turning.all.all(turning => expected.any(eddy => eddy.turning == turning))
-  wait(300ms)
   counts = tab.texts(css("[aria-label='Eddies tracked'] dd"))
   expect counts == [Turning.counterclockwise, Turning.clockwise].map(turning => {
     "{all.count(eddy => eddy.turning == turning)}"
@@ -59,7 +62,7 @@ test "each eddy has a badge in the color of its turning, with an L or an H on it
 
   turn = pan_turn(tab)
   for eddy in expected {
-    point = eddy.life.place.rotate(turn)
+    point = eddy.place().rotate(turn)
     expect looks_like(color_at(tab, point + vec2(1.2, -0.2)), mint_or_gold(eddy.turning))
 
     // An H has a stroke at its top right, where an L has nothing. It's about a pixel wide.
@@ -70,7 +73,7 @@ test "each eddy has a badge in the color of its turning, with an L or an H on it
   press(tab, ["Eddies", "Tracks"])
   first = expected[0]
   expect not looks_like(
-    color_at(tab, first.life.place.rotate(turn) + vec2(1.2, -0.2)),
+    color_at(tab, first.place().rotate(turn) + vec2(1.2, -0.2)),
     mint_or_gold(first.turning),
   )
 }
@@ -89,17 +92,17 @@ fn left_behind(ticks: [List<Eddy>], turning: Turning) -> Vec2 {
   moved = earlier.first_where(was => {
     was.turning == turning
       and was.life.age > 90
-      and now.any(eddy => eddy.id == was.id and (eddy.life.place - was.life.place).length() > 1.5)
+      and now.any(eddy => eddy.id == was.id and (eddy.place() - was.place()).length() > 1.5)
   })
 
-  moved?.life.place else panic("no eddy has moved")
+  moved?.place() else panic("no eddy has moved")
 }
 
 test "a line of its color lies where an eddy has been, until the tracks are wiped" {
   set_time_limit(12m)
   tab = open_stormy_pan()
   press(tab, ["Eddies"])
-  ticks = history()
+  ticks = history(tab)
   turn = pan_turn(tab)
   mint_at = left_behind(ticks, :clockwise).rotate(turn)
   gold_at = left_behind(ticks, :counterclockwise).rotate(turn)

@@ -33,7 +33,7 @@ pub fn Tracks.extend(edit self, eddies: [Eddy]) {
   @pens.retain((id, _) => eddies.any(eddy => eddy.id == id))
   for eddy in eddies {
     if eddy.life.age < least_age { continue }
-    (from, to) = (@pens.get_or_insert(eddy.id, eddy.life.place), eddy.life.place)
+    (from, to) = (@pens.get_or_insert(eddy.id, eddy.place()), eddy.place())
     if (to - from).length() < piece_length { continue }
     width = 0.14 + min(eddy.life.speed, 0.1) * 1.5
     @lay(Piece { from, to, color: srgb(eddy.turning.color), width, number: @laid })

@@ -1,11 +1,13 @@
 import shading { vec2 }
 import ./eddies { Life }
+import ./spot { Spot }
 
 fn eddy_at(id: Int, x: Int, age: Int = 100) -> Eddy {
   Eddy {
     id,
+    center: Spot(vec2(F32(x), 0)),
     turning: :clockwise,
-    life: Life { place: vec2(F32(x), 0), speed: 0.05, is_low: true, age },
+    life: Life { eye: 0, speed: 0.05, is_low: true, age },
   }
 }
 

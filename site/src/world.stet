@@ -53,7 +53,8 @@ pub fn World.new(dials: Dials) -> World {
 
 // Moves the world on by `tick_seconds`.
 pub fn World.tick(edit self, settings: Settings, edit pointer: Pointer) {
-  claim settings.tool is :warm | :chill or @pan.water.ledger.pointer == old @pan.water.ledger.pointer
+  claim settings.tool is :warm | :chill
+    or @pan.water.ledger.pointer == old @pan.water.ledger.pointer
 
   if pointer.take_stroke(@turntable) is some(stroke) {
     @use_tool(settings.tool, stroke)
