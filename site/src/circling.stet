@@ -1,6 +1,7 @@
 // What counts as an eddy: a place that water circles. This is decided in whole numbers, and it has
 // the last word, whatever the search in eddies.stet proposes.
-import ./grid { cell_count, is_wet }
+import ./current { Current }
+import ./grid { cell_count, inner_end, inner_start, is_wet, side }
 import ./spot { Spot, parts }
 
 // Directions are as they're seen from above. An eddy has no color of its own, only its turning's.
@@ -14,6 +15,34 @@ claim Turning.clockwise.color != Turning.counterclockwise.color
 // The velocity at each cell's center, in ten-thousandths of a cell in each step.
 pub data Flow { right: List<i16>, down: List<i16> }
   where right.size == cell_count and down.size == cell_count
+
+pub fn Flow.new(surface: Current) -> Flow {
+  // Each speed is the mean of those through the cell's two edges, and has the same direction.
+  claim every cell in inner_start..inner_end {
+    is_mean_of(result.right[cell], surface.across[cell - 1], surface.across[cell])
+      and is_mean_of(result.down[cell], surface.down[cell - side], surface.down[cell])
+  }
+
+  var right = List.filled(cell_count, i16(0)), down = List.filled(cell_count, i16(0))
+  for cell in inner_start..inner_end {
+    right[cell] = whole_mean(surface.across[cell - 1], surface.across[cell])
+    down[cell] = whole_mean(surface.down[cell - side], surface.down[cell])
+  }
+
+  Flow { right, down }
+}
+
+spec fn is_mean_of(whole: i16, first: F32, second: F32) -> Bool {
+  if first.abs() <= 1 and second.abs() <= 1 {
+    (F64(whole) - (F64(first) + F64(second)) * 5000.0).abs() < 1.1
+  } else { true }
+}
+
+inline fn whole_mean(first: F32, second: F32) -> i16 {
+  claim is_mean_of(result, first, second)
+
+  i16(((first + second) * 5000).to_int_clamped(-10_000, 10_000))
+}
 
 // Water that's slower than this doesn't count as circling.
 const least_speed = 40

@@ -3,7 +3,7 @@
 import shading { Vec2, vec2 }
 import ./circling { Flow, Sighting, Turning, Watch, ring_radius }
 import ./current { Current }
-import ./grid { Cell, cell_count, inner_end, inner_start, side }
+import ./grid { Cell, inner_end, inner_start, side }
 import ./spot { Spot }
 import ./survey { Survey }
 
@@ -38,8 +38,20 @@ pub type Eddies {
 
 pub fn Eddies.new() -> Eddies { Eddies {} }
 
+// Whether this is the current that the eddies were last checked against, if they ever were.
+pub spec fn Eddies.are_checked_against(self, surface: Current) -> Bool {
+  watch = @watch else return true
+  watch.flow == Flow(surface)
+}
+
+pub spec fn are_circled(eddies: [Eddy], surface: Current) -> Bool {
+  every eddy in eddies { Flow(surface).circles(eddy.center, eddy.turning) }
+}
+
 // From the oldest to the youngest.
 pub fn Eddies.all(self) -> List<Eddy> {
+  claim result.map(eddy => Sighting { id: eddy.id, center: eddy.center, turning: eddy.turning }) == (@watch?.tracked else [])
+
   watch = @watch else return []
   watch.tracked.map(seen => Eddy {
     id: seen.id,
@@ -50,7 +62,9 @@ pub fn Eddies.all(self) -> List<Eddy> {
 }
 
 pub fn Eddies.look(edit self, survey: Survey) {
-  flow = in_whole_numbers(survey.upper)
+  claim @watch is not none and @are_checked_against(survey.upper)
+
+  flow = Flow(survey.upper)
   var found = List<Find>()
   for eddy in @all() {
     eye = follow(flow, eddy) else continue
@@ -69,17 +83,6 @@ pub fn Eddies.look(edit self, survey: Survey) {
   })
 
   @watch = Watch(flow, proposed)
-}
-
-fn in_whole_numbers(surface: Current) -> Flow {
-  var right = List.filled(cell_count, i16(0)), down = List.filled(cell_count, i16(0))
-  for cell in inner_start..inner_end {
-    velocity = surface.at(cell) * 10_000
-    right[cell] = i16(velocity.x.to_int_clamped(-10_000, 10_000))
-    down[cell] = i16(velocity.y.to_int_clamped(-10_000, 10_000))
-  }
-
-  Flow { right, down }
 }
 
 // The calmest cell near an eddy's last eye that water still circles in the same direction.

@@ -6,7 +6,7 @@ import ./pointer { Stroke }
 // Level water with a whirl in it, which is clockwise if `strength` is positive.
 fn whirl(center: Vec2, strength: F32) -> Survey {
   var upper = Current.still()
-  for cell in 0..cell_count {
+  for cell in 0..grid.cell_count {
     offset = grid.place_of(cell) - center
     upper.across[cell] = whirl_velocity(offset + vec2(0.5, 0), strength).x
     upper.down[cell] = whirl_velocity(offset + vec2(0, 0.5), strength).y

@@ -105,6 +105,8 @@ export fn Pan.step(edit self, dials: Dials) {
 }
 
 export fn Pan.survey(self) -> Survey {
+  claim identical(result.upper, @upper)
+
   (warm, cold) = (@water.warm.map(depth_of), @water.cold.map(depth_of))
   Survey { upper: @upper, lower: @lower, warm, cold, chilled: @chilled, ridges: @ridges.planned }
 }

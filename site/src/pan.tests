@@ -1,5 +1,6 @@
 import math { tau }
 import shading { Vec2, direction, vec2 }
+import ./circling { Flow }
 
 fn after(steps: Int, dials: Dials) -> Pan {
   var pan = Pan.new(dials)
@@ -135,6 +136,34 @@ test "stirring pushes the water the way that the pointer goes, and adds no heat"
   expect velocity.y < -0.05 and velocity.x == 0
   expect pan.upper.at(grid.cell_at(vec2(-30, 0))) == Vec2.zero()
   expect pan.water == calm_pan().water
+}
+
+// How far the warm water's middle is from the pan's, times the amount of it.
+fn warm_moment(pan: Pan) -> (Int, Int) {
+  var right = 0, down = 0
+  for cell, units in pan.water.warm {
+    right += (2 * (cell % grid.side) - 127) * units
+    down += (2 * (cell / grid.side) - 127) * units
+  }
+
+  (right, down)
+}
+
+test "the flow that eddies are checked against goes the way that the warm water really moves" {
+  (right, down) = each((1, 0), (-1, 0), (0, 1), (0, -1))
+  (place, toward) = (vec2(25, -25), vec2(F32(right), F32(down)))
+  var pan = calm_pan()
+  pan.upper.stir(Stroke { from: place, to: place + toward })
+  pan.lower.stir(Stroke { from: place, to: place - toward })
+  (flow, cell) = (Flow(pan.survey().upper), grid.cell_at(place))
+  expect (Int(flow.right[cell]).clamp(-1, 1), Int(flow.down[cell]).clamp(-1, 1)) == (right, down)
+
+  // The rim and the ice shift the warm water a little too, as they do in a pan that's left alone.
+  var unstirred = calm_pan()
+  unstirred.step(Dials {})
+  pan.step(Dials {})
+  (moved, still) = (warm_moment(pan), warm_moment(unstirred))
+  expect ((moved.0 - still.0).clamp(-1, 1), (moved.1 - still.1).clamp(-1, 1)) == (right, down)
 }
 
 test "the water settles down again after rough handling" {

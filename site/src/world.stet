@@ -6,7 +6,7 @@ import ./apparatus
 import ./chart { Chart }
 import ./circling { Turning }
 import ./dye { Dyes }
-import ./eddies { Eddies }
+import ./eddies { Eddies, are_circled }
 import ./grid
 import ./ice
 import ./markers
@@ -32,6 +32,8 @@ pub type World {
   eddies: Eddies = Eddies(),
   tracks: Tracks,
 }
+  // However the water has just been moved, the eddies have been checked against it since.
+  claim @eddies.are_checked_against(@pan.upper)
   // Only the chore of refilling pours the water afresh.
   claim every method except [do_chore] {
     @pan.water.poured == old @pan.water.poured
@@ -57,34 +59,36 @@ pub fn World.tick(edit self, settings: Settings, edit pointer: Pointer) {
     or @pan.water.ledger.pointer == old @pan.water.ledger.pointer
 
   if pointer.take_stroke(@turntable) is some(stroke) {
-    @use_tool(settings.tool, stroke)
-    if settings.is_paused { @observe() }
+    use_tool(settings.tool, stroke, edit @pan, edit @dyes)
+    if settings.is_paused { observe(@pan, edit @chart, edit @eddies, edit @tracks) }
   }
 
   if settings.is_paused { return }
   @turntable.turn(tick_seconds, settings.dials.spin, settings.viewpoint)
   dials = Dials { ..settings.dials, spin: @turntable.spin }
   for _ in 0..steps_per_tick { @pan.step(dials) }
-  @observe()
+  observe(@pan, edit @chart, edit @eddies, edit @tracks)
   @dyes.drift(@chart, steps_per_tick)
   @specks.drift(@chart, steps_per_tick)
 }
 
-fn World.observe(edit self) {
-  survey = @pan.survey()
-  @chart.update(survey)
-  @eddies.look(survey)
-  @tracks.extend(@eddies.all())
+fn observe(pan: Pan, edit chart: Chart, edit eddies: Eddies, edit tracks: Tracks) {
+  claim before Tracks.extend(_, followed) { are_circled(followed, pan.upper) }
+
+  survey = pan.survey()
+  chart.update(survey)
+  eddies.look(survey)
+  tracks.extend(eddies.all())
 }
 
-fn World.use_tool(edit self, tool: Tool, stroke: Stroke) {
+fn use_tool(tool: Tool, stroke: Stroke, edit pan: Pan, edit dyes: Dyes) {
   match tool {
-    :drip(color) => @dyes.pour(color, stroke)
-    :stir => @pan.stir(stroke)
-    :warm => @pan.touch(stroke.to, 0.95)
-    :chill => @pan.touch(stroke.to, 0.02)
-    :ridge => @pan.raise_ridge(stroke)
-    :flatten => @pan.flatten_ridge(stroke)
+    :drip(color) => dyes.pour(color, stroke)
+    :stir => pan.stir(stroke)
+    :warm => pan.touch(stroke.to, 0.95)
+    :chill => pan.touch(stroke.to, 0.02)
+    :ridge => pan.raise_ridge(stroke)
+    :flatten => pan.flatten_ridge(stroke)
   }
 }
 
@@ -118,6 +122,8 @@ pub fn World.readings(self) -> Readings {
 }
 
 pub fn World.draw(self, canvas: HTMLCanvasElement, settings: Settings) {
+  claim before markers.draw(_, marked) { are_circled(marked, @pan.upper) }
+
   var frame = Frame.new(canvas)
   stains = @dyes.stains(edit frame)
   view = @turntable.view(vec2(F32(frame.width), F32(frame.height)))
