@@ -35,7 +35,9 @@ pub fn Flow.new(surface: Current) -> Flow {
 spec fn is_mean_of(whole: i16, first: F32, second: F32) -> Bool {
   if first.abs() <= 1 and second.abs() <= 1 {
     (F64(whole) - (F64(first) + F64(second)) * 5000.0).abs() < 1.1
-  } else { true }
+  } else {
+    true
+  }
 }
 
 inline fn whole_mean(first: F32, second: F32) -> i16 {

@@ -50,7 +50,8 @@ pub spec fn are_circled(eddies: [Eddy], surface: Current) -> Bool {
 
 // From the oldest to the youngest.
 pub fn Eddies.all(self) -> List<Eddy> {
-  claim result.map(eddy => Sighting { id: eddy.id, center: eddy.center, turning: eddy.turning }) == (@watch?.tracked else [])
+  claim result.map(eddy => Sighting { id: eddy.id, center: eddy.center, turning: eddy.turning })
+    == (@watch?.tracked else [])
 
   watch = @watch else return []
   watch.tracked.map(seen => Eddy {

@@ -31,7 +31,9 @@ pub fn Tracks.new() -> Tracks {
 
 pub fn Tracks.extend(edit self, eddies: [Eddy]) {
   claim before Tracks.lay(_, piece) {
-    any eddy in eddies { identical(piece.to, eddy.place()) and identical(piece.color, srgb(eddy.turning.color)) }
+    any eddy in eddies {
+      identical(piece.to, eddy.place()) and identical(piece.color, srgb(eddy.turning.color))
+    }
   }
 
   @pens.retain((id, _) => eddies.any(eddy => eddy.id == id))
