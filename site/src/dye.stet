@@ -1,9 +1,9 @@
 // The three dyes. They ride the warm current inward, sink at the ice, come back out along the
 // bottom and rise at the rim, as the water does.
-import graphics { Frame, Texture }
+import graphics { Frame, RenderPass, Texture }
 import math { tau }
 import shading {
-  Camera2d, Rgb, Rgba, Vec2, direction, exp, mix, random, rgba, smoothstep, sqrt, srgb, vec2,
+  Camera2d, Rgb, Rgba, Vec2, Vec4, direction, exp, mix, random, rgba, smoothstep, sqrt, srgb, vec2,
 }
 import ./apparatus { water_radius }
 import ./chart { Chart }
@@ -18,7 +18,7 @@ pub table Dye | label: Str | color: u32 | channel: Rgba {
   milk        | "Milk"     | 0xf6f0e0   | rgba(0, 0, 1, 0)
 }
 
-pub type Dyes { bottles: List<Grains> } where bottles.size == Dye.all.size
+pub type Dyes { pub readonly bottles: List<Grains> } where bottles.size == Dye.all.size
 
 pub fn Dyes.new() -> Dyes {
   Dyes { bottles: List.filled_by(Dye.all.size, _ => Grains()) }
@@ -40,6 +40,11 @@ pub fn Dyes.in_water(self) -> Int { @bottles.sum(bottle => Int(bottle.in_water))
 
 // A touch lets a whole drop fall. After that the dye trickles, and runs faster if it's dragged.
 pub fn Dyes.pour(edit self, dye: Dye, stroke: Stroke) {
+  claim every k, bottle in @bottles { bottle.keeps((old @bottles)[k]) }
+  claim every k, bottle in @bottles {
+    k == Int(dye) or bottle.in_water == (old @bottles)[k].in_water
+  }
+
   if stroke.is_first { return @drip(dye, 6000, stroke, 3.4) }
   count = 160 + (stroke.to - stroke.from).length() * 400
   @drip(dye, count.to_int_clamped(0, 20_000), stroke, 2)
@@ -54,10 +59,15 @@ fn Dyes.drip(edit self, dye: Dye, count: Size, stroke: Stroke, radius: F32) {
 }
 
 pub fn Dyes.rinse(edit self) {
+  claim every bottle in @bottles { bottle.in_bottle == grains.bottleful }
+
   for edit bottle in @bottles { bottle.rinse() }
 }
 
 pub fn Dyes.drift(edit self, chart: Chart, steps: F32) {
+  claim every k, bottle in @bottles { bottle.in_water == (old @bottles)[k].in_water }
+  claim Grains.drift.calls.size == @bottles.size
+
   for edit bottle in @bottles { bottle.drift(grain => carried(grain, chart, steps)) }
 }
 
@@ -89,22 +99,35 @@ const stain_camera = Camera2d {
 
 // A picture of how many grains of each dye are in each pixel. Those near the bottom count for less.
 pub fn Dyes.stains(self, edit frame: Frame) -> Texture {
+  claim every each_dye in Dye.all { Dyes.draw_grains(dye: each_dye).calls.size == 1 }
+
   frame.render_to_texture(stain_pixels, stain_pixels, shading.transparent, (edit pass) => {
-    for dye in Dye.all {
-      (bottle, channel) = (@bottles[Int(dye)], dye.channel)
-      pass.draw(
-        :points,
-        bottle.in_water,
-        1,
-        :sum,
-        (k, _) => {
-          grain = try bottle.all.items().get(k)
-          (stain_camera.project(grain.place()), mix(1, 0.3, smoothstep(0.85, 1.15, grain.depth)))
-        },
-        (_, weight, _) => channel * weight,
-      )
-    }
+    for dye in Dye.all { @draw_grains(edit pass, dye) }
   })
+}
+
+fn Dyes.draw_grains(self, edit pass: RenderPass, dye: Dye) {
+  // One point is drawn for each grain that's in the water, and the points add up.
+  claim RenderPass.draw.calls.size == 1
+  claim before RenderPass.draw(_, shape, count, repeats, blend) {
+    shape == :points and count == @bottles[Int(dye)].in_water and repeats == 1 and blend == :sum
+  }
+
+  (bottle, channel) = (@bottles[Int(dye)], dye.channel)
+  pass.draw(
+    :points,
+    bottle.in_water,
+    1,
+    :sum,
+    (k, _) => point_of(bottle, k),
+    (_, weight, _) => channel * weight,
+  )
+}
+
+// Where a grain goes in the picture of stains, and how much it counts for.
+fn point_of(bottle: Grains, k: Size) -> (Vec4, F32)? {
+  grain = try bottle.all.items().get(k)
+  (stain_camera.project(grain.place()), mix(1, 0.3, smoothstep(0.85, 1.15, grain.depth)))
 }
 
 const lime = srgb(Dye.lime.color)

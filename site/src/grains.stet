@@ -35,6 +35,12 @@ pub type Grains {
 }
   claim @in_water + @in_bottle == bottleful and @all.size == bottleful
 
+// Whether all the grains that were in the water still are, and in the same places.
+pub spec fn Grains.keeps(self, earlier: Grains) -> Bool {
+  @in_water >= earlier.in_water
+    and every k in 0..earlier.in_water { identical(@all.items()[k], earlier.all.items()[k]) }
+}
+
 pub fn Grains.new() -> Grains {
   all = gpu.Buffer.filled_by(bottleful, _ => Grain { outward: 0, around: 0, depth: 0 })
   Grains { all, in_water: 0, in_bottle: bottleful }
@@ -43,12 +49,13 @@ pub fn Grains.new() -> Grains {
 // Drips in `wish` grains, or all that are left. `land` says where each one goes, from its number.
 pub needs_grant(gpu.each) fn Grains.drip(edit self, wish: Size, land: pure fn(Size) -> Grain) {
   claim @in_water == old @in_water + min(wish, old @in_bottle)
+  claim @keeps(old self)
 
   count = min(wish, @in_bottle)
   (from, to) = (@in_water, @in_water + count)
-  @all.each((k, edit grain) => {
-    if from <= k < to { grain = land(k) }
-  })
+  @all.edit_items((edit all) => gpu.each(edit all[from..to], (k, edit grain) => {
+    grain = land(from + k)
+  }))
 
   @in_water += count
   @in_bottle -= count

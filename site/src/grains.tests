@@ -31,3 +31,52 @@ test "a grain that's sent anywhere at all is in the pan" (x: F32, y: F32) {
 test "a grain that's pushed through the wall stays against it" {
   expect (Grain(vec2(0, -500), 0.5).place() - vec2(0, -water_radius)).length() < 0.01
 }
+
+type Step = drip(u8) | pour_most | drift | rinse
+type Steps = List<Step> where it.size <= 8
+
+// Each grain is given its own number, and a drift adds one to its depth, so a grain that's lost,
+// repeated, skipped or moved twice shows.
+fn numbered(k: Size) -> Grain {
+  Grain { outward: u16.wrap(k), around: u16.wrap(k >> 16), depth: 0 }
+}
+
+fn deeper(grain: Grain) -> Grain { Grain { ..grain, depth: grain.depth + 1 } }
+
+fn agrees_with_a_list(steps: [Step]) {
+  var grains = Grains(), model = List<Grain>()
+  for step in steps {
+    match step {
+      :drip(count) => drip_both(edit grains, edit model, count)
+      :pour_most => drip_both(edit grains, edit model, 149_900)
+      :drift => {
+        grains.drift(deeper)
+        model = model.map(deeper)
+      }
+      :rinse => {
+        grains.rinse()
+        model.clear()
+      }
+    }
+
+    expect grains.all.items()[..grains.in_water] == model
+      and grains.in_bottle == 150_000 - model.size
+  }
+}
+
+fn drip_both(edit grains: Grains, edit model: List<Grain>, count: Size) {
+  grains.drip(count, numbered)
+  for _ in 0..count {
+    if model.size < 150_000 { model.push(numbered(model.size)) }
+  }
+}
+
+test "the grains in the water agree with a plain list, one for one" (steps: Steps) {
+  agrees_with_a_list(steps)
+}
+
+test "they agree up to the last grain of a bottle, and after it has been filled again" {
+  agrees_with_a_list([
+    :drip(1), :drift, :pour_most, :drift, :drip(255), :drift, :drip(1), :rinse, :drip(7), :drift,
+  ])
+}

@@ -1,9 +1,10 @@
-import shading { vec2 }
-import test_tabs { css, wait }
+import math
+import shading { srgb, vec2 }
+import test_tabs { TestColor, css, wait }
 import ./grid
 import ./looking {
-  brightness, color_at, colors_along, drag_through, press, looks_like, open_pan, place_with_most,
-  run_for,
+  accounts, brightness, color_at, colors_along, drag_through, press, looks_like, open_pan,
+  place_with_most, run_for,
 }
 import ./pan { Dials, Pan }
 
@@ -19,6 +20,36 @@ test "dye lands under the pointer, in the chosen color, until it's rinsed out" {
 
   press(tab, ["Rinse out dye"])
   expect not looks_like(color_at(tab, vec2(20, -45)), Dye.rose.color)
+}
+
+// How many grains there are in each pixel of the stains, going by how far milk has whitened dark
+// water. This undoes the curve in `dye.stain`.
+fn grains_per_pixel(milky: TestColor) -> F32 {
+  share = srgb(u32(milky.g) << 8).g / srgb(Dye.milk.color).g
+  darkening = -(1 - min(share / 0.98, 0.999)).ln() / 0.8
+  (darkening + (darkening * darkening + 4.8 * darkening).sqrt()) / 2
+}
+
+test "a drop shows as many grains as the accounts say, and a later drop leaves it alone" {
+  set_time_limit(12m)
+  tab = open_pan()
+  press(tab, ["Pause", "Streaks", "Eddies", "Rinse out dye", "Dark", "Milk dye"])
+  (first, second) = (vec2(10, -50), vec2(-40, 20))
+  across = vec2(2.4, 0)
+  drag_through(tab, [first])
+  colors = colors_along(tab, first - across, first + across, 12)
+
+  drag_through(tab, [second])
+  expect colors_along(tab, first - across, first + across, 12) == colors
+
+  // A drop is 3.4 cells in radius, and a cell is 6.4 pixels of the stains.
+  pixels = math.pi * (3.4 * 6.4) * (3.4 * 6.4)
+  shown = [colors, colors_along(tab, second - across, second + across, 12)].map(
+    drop => drop.sum(grains_per_pixel) / 12 * pixels
+  )
+  wait(300ms)
+  expect accounts(tab)["Grains of dye in it"] == 12_000
+  expect shown.all(count => 5100 < count < 6900)
 }
 
 test "dye lands under the pointer after the pan has turned, too" {

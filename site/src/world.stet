@@ -5,7 +5,7 @@ import shading { Rgb, Vec2, vec2 }
 import ./apparatus
 import ./chart { Chart }
 import ./circling { Turning }
-import ./dye { Dyes }
+import ./dye { Dye, Dyes }
 import ./eddies { Eddies, are_circled }
 import ./grid
 import ./ice
@@ -55,6 +55,14 @@ pub fn World.new(dials: Dials) -> World {
 
 // Moves the world on by `tick_seconds`.
 pub fn World.tick(edit self, settings: Settings, edit pointer: Pointer) {
+  claim Dyes.drift.calls.size == if settings.is_paused { 0 } else { 1 }
+
+  // Dye is added only by the tool for that dye, and none leaves the water.
+  claim every dye: Dye {
+    added = @dyes.bottles[Int(dye)].in_water - (old @dyes.bottles)[Int(dye)].in_water
+    added == 0 or (added > 0 and settings.tool == :drip(dye))
+  }
+
   claim settings.tool is :warm | :chill
     or @pan.water.ledger.pointer == old @pan.water.ledger.pointer
 
@@ -94,6 +102,7 @@ fn use_tool(tool: Tool, stroke: Stroke, edit pan: Pan, edit dyes: Dyes) {
 
 pub fn World.do_chore(edit self, chore: Chore, dials: Dials) {
   claim chore == :refill or @pan.water == old @pan.water
+  claim chore is :refill | :rinse or identical(@dyes, old @dyes)
 
   match chore {
     :rinse => @dyes.rinse()
