@@ -143,6 +143,15 @@ test "an experiment sets the spin, and says what to look for" {
   expect tab.has_text(css(".forecast"), "dies down")
 }
 
+test "waves aren't promised where there's too little heat for them" {
+  tab = open_tab("/")
+  tab.click("Waves")
+  (heater, words) =
+    each(("0.6", "great waves"), ("0.55", "weaker"), ("0.1", "weaker"), ("0.05", "dies down"))
+  tab.type("Rim heater", heater)
+  expect tab.has_text(css(".forecast"), words)
+}
+
 test "a browser with no GPU is told what it lacks" {
   tab = open_tab("/")
   wait(100ms)

@@ -1,19 +1,11 @@
 // The panel of controls.
 import icons { Icon }
-import ./pan { Dials, top_spin }
+import ./forecast { Experiment, Forecast }
+import ./pan { top_spin }
 import ./settings { Chore, Settings }
 import ./surface { Mapping, scale_of }
 import ./swatch { Swatch }
 import ./turntable { Viewpoint }
-
-// Each of these spins gives a different kind of weather.
-table Experiment | label: Str | spin: F32 {
-  still          | "Still"    | 0
-  jet            | "Jet"      | 1.5
-  waves          | "Waves"    | 3.5
-  storms         | "Storms"   | 6
-  south          | "South"    | -6
-}
 
 pub view TurntableControls(edit settings: Settings) {
   <section aria-label="Turntable">
@@ -38,7 +30,7 @@ pub view TurntableControls(edit settings: Settings) {
         </button>
       }
     </div>
-    <p class="note forecast">{forecast(@settings.dials)}</p>
+    <p class="note forecast">{Forecast(@settings.dials).words}</p>
     <label>
       <span class="caption">
         "Rim heater" <output>"{(@settings.dials.heater * 100).to_fixed(0)}%"</output>
@@ -106,32 +98,6 @@ pub view Chores(on.chore: Chore) {
     <button class="small" on.click={on.chore(:wipe_tracks)}>"Wipe tracks"</button>
     <button class="small" on.click={on.chore(:refill)}>"New pan"</button>
   </div>
-}
-
-// What to look for, once the water has had half a minute to settle.
-fn forecast(dials: Dials) -> Str {
-  speed = dials.spin.abs()
-  if dials.heater < 0.3 {
-    return "With so little heat to carry to the pole, the weather dies down."
-  }
-
-  if speed == 0 {
-    return "Warm water runs straight to the pole, sinks, and returns along the bottom."
-  }
-
-  if speed <= 2 {
-    return "The spin bends the poleward flow into one smooth, fast jet."
-  }
-
-  if speed <= 4 {
-    return "The jet buckles into a few great waves, with a storm in each."
-  }
-
-  if dials.spin < 0 {
-    return "As in the southern half of the globe, storms now turn clockwise."
-  }
-
-  "Tongues of cold water break off the jet, and wander away as storms."
 }
 
 fn spin_text(spin: F32) -> Text {

@@ -1,0 +1,172 @@
+// These run the pan as the page does, and see whether what the page says comes true.
+import math { tau }
+import shading { Vec2, direction }
+import ./circling { Turning }
+import ./current { Current }
+import ./eddies { Eddies, Eddy }
+import ./grid
+import ./pan { Pan, top_spin }
+import ./survey { Survey }
+import ./turntable { Turntable }
+import ./world { steps_per_tick, tick_seconds }
+
+// `earlier` has the storms as they were two seconds before.
+data Weather { survey: Survey, storms: List<Eddy>, earlier: List<Eddy> }
+
+// Opens on the page's first pan, turns the dials, and waits for half a minute.
+fn weather_for(dials: Dials) -> Weather {
+  var pan = Pan.under_way(Dials {}), table = Turntable(Dials {}.spin)
+  var eddies = Eddies(), earlier = List<Eddy>()
+  for ticks_left in reverse 0..30 * 60 {
+    table.turn(tick_seconds, dials.spin, :riding)
+    for _ in 0..steps_per_tick { pan.step(Dials { ..dials, spin: table.spin }) }
+    if ticks_left < 150 { eddies.look(pan.survey()) }
+    if ticks_left == 120 { earlier = eddies.all().filter(eddy => eddy.life.is_low) }
+  }
+
+  Weather { survey: pan.survey(), storms: eddies.all().filter(eddy => eddy.life.is_low), earlier }
+}
+
+fn around(radius: F32) -> List<Vec2> {
+  List.filled_by(90, k => direction(F32(k) / 90 * tau) * radius)
+}
+
+// The mean of some measure of a current over the open water. It's given the direction outward, and
+// the velocity.
+fn mean(layer: Current, measure: fn(Vec2, Vec2) -> F32) -> F32 {
+  places = [24, 30, 36, 44, 52].flat_map(radius => around(F32(radius)))
+  places.sum(place => measure(place.normalize_or_zero(), layer.at(grid.cell_at(place))))
+    / F32(places.size)
+}
+
+fn speed(survey: Survey) -> F32 { mean(survey.upper, (_, velocity) => velocity.length()) }
+
+fn outflow(layer: Current) -> F32 { mean(layer, (outward, velocity) => outward.dot(velocity)) }
+
+// The surface's speed around the pole, in the direction of the spin.
+fn jet_speed(survey: Survey, spin: F32) -> F32 {
+  mean(survey.upper, (outward, velocity) => velocity.cross(outward)) * spin / spin.abs()
+}
+
+fn warmth_at(survey: Survey, place: Vec2) -> F32 { survey.warm[grid.cell_at(place)] }
+
+// How much the warmth varies on the way around the pole.
+fn waviness(survey: Survey) -> F32 {
+  warmths = around(36).map(place => warmth_at(survey, place))
+  (warmths.max() else 0) - (warmths.min() else 0)
+}
+
+// The number of waves whose pattern best fits the warmth on the way around the pole.
+fn wave_count(survey: Survey) -> Int {
+  fit = List.filled_by(12, count => {
+    var sum = Vec2.zero()
+    for k, place in around(36) {
+      sum += direction(F32(count * k) / 90 * tau) * warmth_at(survey, place)
+    }
+
+    (count, sum.length())
+  })
+
+  fit[1..].max_by(((_, strength)) => strength)?.0 else 0
+}
+
+// Whether a storm is a pool of cold water that has warmer water all around it.
+fn has_broken_off(survey: Survey, storm: Eddy) -> Bool {
+  core = warmth_at(survey, storm.place())
+  around(6).all(offset => warmth_at(survey, storm.place() + offset) > core)
+}
+
+fn has_wandered(weather: Weather, storm: Eddy) -> Bool {
+  weather.earlier.any(was => was.id == storm.id and (was.place() - storm.place()).length() > 1.5)
+}
+
+fn strongest(storms: [Eddy]) -> F32 { storms.map(storm => storm.life.speed).max() else 0 }
+
+// Each experiment that has this forecast, with the heater as it opens and at a quarter, and then
+// the corners of the dials' range for it. So if a limit is moved, the new limit is what's tested.
+fn dials_for(forecast: Forecast) -> List<Dials> {
+  experiments = Experiment.all.flat_map(experiment => [
+    Dials { spin: experiment.spin },
+    Dials { spin: experiment.spin, heater: 0.25 },
+  ])
+  way: F32 = if forecast == :southern { -1 } else { 1 }
+  range = List
+    .filled_by(21 * 21, k => Dials {
+      spin: way * top_spin * F32(k / 21) / 20,
+      heater: F32(k % 21) / 20,
+    })
+    .filter(dials => Forecast(dials) == forecast)
+  (least, most) = (range[0], range[range.size - 1])
+  corners = range.filter(
+    dials => [least.spin, most.spin].has(dials.spin)
+      and [least.heater, most.heater].has(dials.heater)
+  )
+  experiments.filter(dials => Forecast(dials) == forecast) + corners
+}
+
+expect Experiment.all.map(experiment => Forecast(Dials { spin: experiment.spin }))
+  == [:overturning, :jet, :waves, :storms, :southern]
+
+test "with almost no heat, the weather dies down" {
+  set_time_limit(10m)
+  weather = weather_for(each(dials_for(:dying)))
+  opening = Pan.under_way(Dials {}).survey()
+  var eddies = Eddies()
+  eddies.look(opening)
+  expect speed(weather.survey) < 0.6 * speed(opening)
+  expect strongest(weather.storms) < 0.6 * strongest(eddies.all().filter(eddy => eddy.life.is_low))
+}
+
+test "with no spin, the water overturns, and goes nowhere sideways" {
+  set_time_limit(10m)
+  Weather { survey, storms, .. } = weather_for(each(dials_for(:overturning)))
+  expect outflow(survey.upper) < -0.95 * speed(survey) and speed(survey) > 0.04
+  expect outflow(survey.lower) > 0.005 and storms.is_empty()
+}
+
+test "with less heat, the currents are slower and storms are no stronger" {
+  set_time_limit(10m)
+  dials = each(dials_for(:weak))
+  (weak, usual) = (weather_for(dials), weather_for(Dials { spin: dials.spin }))
+  expect speed(weak.survey) < 0.95 * speed(usual.survey)
+  expect weak.storms.is_empty() or strongest(weak.storms) < strongest(usual.storms)
+}
+
+test "a slow spin makes one smooth, fast jet, which runs its way" {
+  set_time_limit(10m)
+  dials = each(dials_for(:jet) + [Dials { spin: -1.5 }])
+  Weather { survey, storms, .. } = weather_for(dials)
+  expect jet_speed(survey, dials.spin) > max(0.09, 0.95 * speed(survey))
+  expect waviness(survey) < 0.05 and storms.is_empty()
+}
+
+test "a little more spin makes the jet ripple, though it still holds" {
+  set_time_limit(10m)
+  dials = each(dials_for(:verge))
+  Weather { survey, storms, .. } = weather_for(dials)
+  expect jet_speed(survey, dials.spin) > 0.9 * speed(survey)
+  expect 0.05 < waviness(survey) < 0.3 and storms.size <= 2
+}
+
+test "a middling spin makes a few great waves, with a storm for each" {
+  set_time_limit(10m)
+  Weather { survey, storms, .. } = weather_for(each(dials_for(:waves) + [Dials { spin: -3.5 }]))
+  expect waviness(survey) > 0.4 and 3 <= wave_count(survey) <= 5
+  expect wave_count(survey) <= storms.size <= wave_count(survey) + 2
+}
+
+fn expect_storms(weather: Weather, turning: Turning) {
+  expect weather.storms.size >= 3 and weather.storms.all(storm => storm.turning == turning)
+  expect weather.storms.any(storm => has_broken_off(weather.survey, storm))
+  expect weather.storms.any(storm => has_wandered(weather, storm))
+}
+
+test "a fast spin breaks off cold pools, which wander as counterclockwise storms" {
+  set_time_limit(10m)
+  expect_storms(weather_for(each(dials_for(:storms))), :counterclockwise)
+}
+
+test "in the south, they turn clockwise" {
+  set_time_limit(10m)
+  expect_storms(weather_for(each(dials_for(:southern))), :clockwise)
+}
