@@ -35,6 +35,7 @@ pub type Eddies {
   next_id: Int = 0,
   looks: Int = 0,
 }
+  claim every seen in (@watch?.tracked else []) { @lives.has(seen.id) }
 
 pub fn Eddies.new() -> Eddies { Eddies {} }
 
@@ -50,6 +51,7 @@ pub spec fn are_circled(eddies: [Eddy], surface: Current) -> Bool {
 
 // From the oldest to the youngest.
 pub fn Eddies.all(self) -> List<Eddy> {
+  claim never panics
   claim result.map(eddy => Sighting { id: eddy.id, center: eddy.center, turning: eddy.turning })
     == (@watch?.tracked else [])
 

@@ -46,6 +46,18 @@ pub fn Spot.moved(self, right: i16, down: i16) -> Spot? {
 pub fn Spot.blend(self, values: [i16]) -> Int {
   require values.size == grid.cell_count
 
+  spec first = @y / parts * side + @x / parts
+  spec four = [first, first + 1, first + side, first + side + 1]
+
+  // Blending can't make up a direction that none of the four has.
+  claim if result > 0 {
+    any cell in four { values[cell] > 0 }
+  }
+
+  claim if result < 0 {
+    any cell in four { values[cell] < 0 }
+  }
+
   corner = @y / parts * side + @x / parts
   (right, down) = (@x % parts, @y % parts)
   top = values[corner] * (parts - right) + values[corner + 1] * right

@@ -7,6 +7,7 @@ import ./chart { Chart }
 import ./circling { Turning }
 import ./dye { Dye, Dyes }
 import ./eddies { Eddies, are_circled }
+import ./grains
 import ./grid
 import ./ice
 import ./markers
@@ -55,6 +56,7 @@ pub fn World.new(dials: Dials) -> World {
 
 // Moves the world on by `tick_seconds`.
 pub fn World.tick(edit self, settings: Settings, edit pointer: Pointer) {
+  claim before Pan.step(_, dials) { identical(dials.heater, settings.dials.heater) }
   claim Dyes.drift.calls.size == if settings.is_paused { 0 } else { 1 }
 
   // Dye is added only by the tool for that dye, and none leaves the water.
@@ -121,6 +123,8 @@ pub data Readings {
 
 pub fn World.readings(self) -> Readings {
   claim result.tally == @pan.tally()
+  claim result.turnings == @eddies.all().map(eddy => eddy.turning)
+  claim result.grains_in_water + result.in_bottles.sum() == Dye.all.size * grains.bottleful
 
   Readings {
     tally: @pan.tally(),
