@@ -12,7 +12,9 @@ bends both flows sideways. Nothing in the code makes a jet or a storm. They foll
 
 - **Set the spin** and the heater. A still pan just overturns, a slow one has a smooth jet, and a
   faster one buckles the jet into waves and then storms. Spin it backward for the southern
-  hemisphere. The water takes half a minute or so to settle, and New pan starts over at once.
+  hemisphere. With the heater under 60% all of this is weaker, and under 10% it dies down. The water
+  takes half a minute or so to settle, or longer if the spin is reversed, and New pan starts over at
+  once.
 - **Drip in dye.** It winds into the storms, sinks at the ice, and comes back dimmer along the
   bottom. Each bottle holds only so much, and rinsing the dye out fills it again.
 - **Draw ridges** on the bottom, and **stir, warm or chill** the water by hand.
@@ -28,32 +30,62 @@ takes its GPU away, the page starts over with a new pan.
 
 ## The rules that it keeps
 
-These are proved, for whatever the physics or the pointer asks of them.
+The proofs hold for whatever the physics or the pointer asks. They take the browser and its GPU on
+trust, and stop at the `World`: that the page passes it the right dials, presses and chores, and
+shows the figures that it reports, is only tested.
 
-- **Water is conserved exactly** (water.stet). It's counted in whole units. The warm and the cold
-  always add up to what was poured in, no cell holds less than nothing, and none is outside the pan.
-- **Heat enters or leaves only at the rim, the ice or the pointer** (water.stet, heating.stet). The
-  pan's heat always equals what it began with, plus what's booked to those three. Each of them changes
-  only the cells in its reach, and trading between cells makes no heat. Where those reaches lie, and
-  that the pointer's is under the pointer on the screen, is only tested.
-- **Dye is conserved exactly** (grains.stet). It's counted in grains, and those in the water and in
-  the bottle always add up to one bottleful. A drip moves just the number asked for, or all that's
-  left, and drifting doesn't change the count. A grain's place is a share of the way to the wall, so
-  it can't be outside the pan. That the GPU moves and draws the grains is only tested.
-- **An eddy is tracked only while water circles it** (circling.stet). In the flow that it was last
-  checked against, water goes its way at all twelve points of a ring around its center. A clockwise
-  eddy's water goes right along its top and left along its bottom, and so on, so still water or a
-  steady stream is never one. Every proposed eddy that water does circle is kept. Finding them, and
-  checking them against the newest flow on every tick, is only tested.
-- **An eddy's color matches its turning.** It has no color of its own, only that of the direction
-  that was just checked, and the two directions' colors differ. That the badge, its arrows and its
-  track are drawn in that color and in the right place is only tested.
+**Water is conserved exactly** (water.stet, pan.stet). It's counted in whole units.
+- Proved: the warm and the cold always add up to what was poured in, no cell holds less than nothing,
+  and none is outside the pan. Of the tools and chores, only New pan pours the water afresh or
+  restarts the accounts. Stirring, and raising or flattening a ridge, leave every unit where it is
+  until the next step.
+- Proved: a trade moves one layer and leaves the other alone. Water crosses only between wet cells
+  that are side by side, by what the current asks for, as far as one has it and the other has room.
+- Only tested: what the current asks for.
+
+**Heat enters or leaves only at the rim, the ice or the pointer** (water.stet, heating.stet,
+grid.stet).
+- Proved: the pan's heat always equals what it began with, plus what's booked to those three, and
+  trading makes none. Heating moves no water. The rim reaches from 52 to 61 cells out, the ice out to
+  21, and the pointer 7 cells around its own, and none changes a cell beyond its reach. Only Warm and
+  Chill are booked to the pointer.
+- Only tested: that the pointer's cell is the one under it on the screen, and how much each source
+  warms or chills.
+
+**Dye is conserved exactly** (grains.stet, dye.stet). It's counted in grains.
+- Proved: those in the water and in the bottle always add up to one bottleful. A drip takes just the
+  number asked for, or all that's left, from its own bottle, and leaves every earlier grain where it
+  was. Only rinsing or a new pan takes grains out of the water.
+- Proved: a tick that isn't paused starts one drift of the dye, which changes no count. The picture of
+  the dye draws each bottle once, with one point for each grain that's in the water.
+- Only tested: what the shaders do with each grain, since proofs can't follow a GPU's floats. Tests
+  compare the grains with a plain list to see that each lands in its place and is moved once, and
+  count the grains of a drop in the picture. A grain's place is kept as a share of the way to the
+  wall, so there's no way to write one that's outside the pan.
+
+**An eddy is tracked only while water circles it** (circling.stet, eddies.stet, world.stet).
+- Proved: an eddy has one center, which is kept to a 256th of a cell, and water goes its way at all
+  24 points of a ring 4 cells from that center. A clockwise eddy's water goes right along its top and
+  left along its bottom, and so on, so still water or a steady stream is never one.
+- Proved: the flow that's checked is that of the pan's surface as it is now, even after a stir while
+  paused, and it has the same directions. That's so for every eddy that's marked, counted or given a
+  new piece of track, and that piece ends at the eddy's center. Every eddy that the search proposes
+  and water does circle is kept.
+- Only tested: that the search finds the eddies, that water goes their way between the 24 points too,
+  that the ring is round, and that the warm water is really carried in the flow's direction.
+
+**An eddy's color matches its turning.**
+- Proved: it has no color of its own, only that of the direction that was just checked. The two
+  directions' colors differ, and each piece of track is laid in its eddy's.
+- Only tested: that the badge, its arrows and the track appear in that color and at that place.
 
 How the water moves is only tested: that a still pan overturns, that the spin makes a jet and storms
-that turn its way, that ridges slow the jet, and that rough handling leaves the sums stable. Page
-tests look in the picture for the water, ice, heater, turntable, streaks, dye, ridges, eddies, tracks
-and maps, and read back the accounts. The page has been run only on Chromium's software GPU, so its
-frame rate on a real one hasn't been measured.
+that turn its way, that ridges slow the jet, and that rough handling leaves the sums stable. Each of
+the page's forecasts is compared with the weather half a minute after the dials are turned, for every
+experiment with the heater at 90% and 25%, and at the corners of the forecast's range. Page tests look
+in the picture for the water, ice, heater, turntable, streaks, dye, ridges, eddies, tracks and maps,
+and read back the accounts. The page has been run only on Chromium's software GPU, so its frame rate
+on a real one hasn't been measured.
 
 ## The code
 
@@ -61,11 +93,11 @@ It's all in site/src. Start with world.stet, which moves everything and draws it
 
 | Part | Files |
 |-|-|
-| The rules | water, grains, circling, and the grid that they share |
+| The rules | water, grains, circling, and the grid and spot that they measure by |
 | The physics, which runs as Wasm | pan, current, carrying, heating, ridges, survey |
 | What follows the water | eddies and tracks, and on the GPU chart, dye and specks |
 | The picture | surface, relief, ice, markers, apparatus, turntable |
-| The page | app, settings, pointer, tools, controls, readings, swatch |
+| The page | app, settings, pointer, tools, controls, forecast, readings, swatch |
 
 The page uses Stet's look and icons. It leaves out tooltips, since each tool's hint is always shown,
 which suits a touch screen too. It also leaves out shortcuts and dialogs, since every control is in
