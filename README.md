@@ -68,9 +68,10 @@ grid.stet).
   24 points of a ring 4 cells from that center. A clockwise eddy's water goes right along its top and
   left along its bottom, and so on, so still water or a steady stream is never one.
 - Proved: the flow that's checked is that of the pan's surface as it is now, even after a stir while
-  paused, and it has the same directions. That's so for every eddy that's marked, counted or given a
-  new piece of track, and that piece ends at the eddy's center. Every eddy that the search proposes
-  and water does circle is kept.
+  paused. That's so for every eddy that's marked, counted or given a new piece of track, and that
+  piece ends at the eddy's center. The flow has the surface's directions and speeds, up to a cell a
+  step, which is over twice the limit that the physics sets. Every eddy that the search proposes and
+  water does circle is kept.
 - Only tested: that the search finds the eddies, that water goes their way between the 24 points too,
   that the ring is round, and that the warm water is really carried in the flow's direction.
 
