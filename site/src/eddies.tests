@@ -108,3 +108,18 @@ test "water goes all around each badge, however the pan is handled" {
 
   expect checked > 400
 }
+
+test "a storm is still a low when a ridge has just been drawn under it" {
+  var pan = Pan.under_way(Dials {}), eddies = Eddies()
+  eddies.look(pan.survey())
+  storms = eddies.all().filter(eddy => eddy.life.is_low)
+  expect storms.size >= 3
+
+  for storm in storms {
+    pan.raise_ridge(Stroke { from: storm.place(), to: storm.place() })
+  }
+
+  eddies.look(pan.survey())
+  expect eddies.all().filter(eddy => eddy.life.is_low).map(eddy => eddy.id)
+    == storms.map(storm => storm.id)
+}
