@@ -182,3 +182,26 @@ test "the water settles down again after rough handling" {
   expect roughness(pan) < 0.1
   expect pan.upper.across.all(speed => speed.abs() < current.top_speed)
 }
+
+type Handling = raise | flatten | stir | chill | wait
+type Handlings = List<(Handling, i8, i8)> where it.size <= 6
+
+// An eddy's L or H is read from this level.
+test "the level that's surveyed is the one that pushes the water" (handlings: Handlings) {
+  var pan = calm_pan()
+  for (handling, x, y) in handlings {
+    stroke = Stroke { from: vec2(F32(x), F32(y)) / 2, to: vec2(30, 0) }
+    match handling {
+      :raise => pan.raise_ridge(stroke)
+      :flatten => pan.flatten_ridge(stroke)
+      :stir => pan.stir(stroke)
+      :chill => pan.touch(stroke.from, 0.02)
+      :wait => pan.step(Dials {})
+    }
+  }
+
+  survey = pan.survey()
+  for cell, pressure in pan.pressure(:warm) {
+    expect (survey.level(cell) - pressure / gravity).abs() < 0.0001
+  }
+}
