@@ -13,7 +13,15 @@ fn whirl(center: Vec2, strength: F32) -> Survey {
   }
 
   zeros = current.zeros()
-  Survey { upper, lower: Current.still(), warm: zeros, cold: zeros, chilled: zeros, ridges: zeros }
+  Survey {
+    upper,
+    lower: Current.still(),
+    warm: zeros,
+    cold: zeros,
+    chilled: zeros,
+    ridges: zeros,
+    bottom: zeros,
+  }
 }
 
 fn whirl_velocity(offset: Vec2, strength: F32) -> Vec2 {

@@ -108,7 +108,15 @@ export fn Pan.survey(self) -> Survey {
   claim identical(result.upper, @upper)
 
   (warm, cold) = (@water.warm.map(depth_of), @water.cold.map(depth_of))
-  Survey { upper: @upper, lower: @lower, warm, cold, chilled: @chilled, ridges: @ridges.planned }
+  Survey {
+    upper: @upper,
+    lower: @lower,
+    warm,
+    cold,
+    chilled: @chilled,
+    ridges: @ridges.planned,
+    bottom: @ridges.height,
+  }
 }
 
 export fn Pan.tally(self) -> Tally {

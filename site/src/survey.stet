@@ -4,7 +4,8 @@ import ./grid { Cell }
 import ./water { Ledger }
 
 // A copy of the pan's state. `warm` and `cold` are the depths of the layers, and `chilled` is the
-// depth of water that the rim or the ice turned cold in the last step.
+// depth of water that the rim or the ice turned cold in the last step. `ridges` is the bottom as it's
+// been drawn, for the picture, and `bottom` is as far as it has risen, which the water rests on.
 pub data Survey {
   upper: Current,
   lower: Current,
@@ -12,10 +13,11 @@ pub data Survey {
   cold: Field,
   chilled: Field,
   ridges: Field,
+  bottom: Field,
 }
 
 // The height of the surface.
-pub fn Survey.level(self, cell: Cell) -> F32 { @ridges[cell] + @cold[cell] + @warm[cell] }
+pub fn Survey.level(self, cell: Cell) -> F32 { @bottom[cell] + @cold[cell] + @warm[cell] }
 
 // A fresh count of the units of water, and the heat's ledger to compare it with.
 pub data Tally { warm: Int, cold: Int, ledger: Ledger }
