@@ -34,6 +34,15 @@ test "a drag that goes around the outside of the pan makes no stroke across it" 
   expect pointer.take_stroke(still_table)?.from == vec2(-50, 0)
 }
 
+test "a drag keeps its last stretch, though it's let go before the next tick" {
+  var pointer = Pointer()
+  pointer.press(1, vec2(5, 0))
+  _ = pointer.take_stroke(still_table)
+  pointer.move(1, vec2(40, 0))
+  pointer.release(1)
+  expect pointer.take_stroke(still_table) == Stroke { from: vec2(5, 0), to: vec2(40, 0) }
+}
+
 test "a second finger is ignored" {
   var pointer = Pointer()
   pointer.press(1, vec2(5, 0))

@@ -4,7 +4,7 @@ import test_tabs { TestColor, css, wait }
 import ./grid
 import ./looking {
   accounts, brightness, color_at, colors_along, drag_through, press, looks_like, open_pan,
-  place_with_most, run_for,
+  place_with_most, point_at, redraw, run_for,
 }
 import ./pan { Dials, Pan }
 
@@ -20,6 +20,19 @@ test "dye lands under the pointer, in the chosen color, until it's rinsed out" {
 
   press(tab, ["Rinse out dye"])
   expect not looks_like(color_at(tab, vec2(20, -45)), Dye.rose.color)
+}
+
+test "a flick that's over before the next frame pours its whole line, right up to the wall" {
+  set_time_limit(12m)
+  tab = open_pan()
+  press(tab, ["Pause", "Streaks", "Eddies", "Rinse out dye"])
+  point_at(tab, vec2(0, -30))
+  tab.pointer_down()
+  point_at(tab, vec2(0, -68))
+  tab.pointer_up()
+  redraw(tab)
+  line = colors_along(tab, vec2(0, -30), vec2(0, -57), 4)
+  expect line.all(color => looks_like(color, Dye.lime.color))
 }
 
 // How many grains there are in each pixel of the stains, going by how far milk has whitened dark
