@@ -53,3 +53,61 @@ test "a second finger is ignored" {
 }
 
 expect Stroke { from: vec2(0, 0), to: vec2(8, 0) }.distance_to(vec2(11, 4)) == 5
+
+// A drag goes through its points with a tick after each move, but it may begin and end between
+// ticks. The points reach well beyond the wall.
+type Points = List<(i8, i8)> where 1 <= it.size <= 4
+data Drag { points: Points, is_slow_to_start: Bool, is_slow_to_end: Bool, is_slow_to_return: Bool }
+type Drags = List<Drag> where it.size <= 3
+
+fn path_of(drag: Drag) -> List<Vec2> { drag.points.map(((x, y)) => vec2(F32(x), F32(y)) * 0.6) }
+
+fn tick(edit pointer: Pointer, edit strokes: List<Stroke>) {
+  if pointer.take_stroke(still_table) is some(stroke) { strokes.push(stroke) }
+}
+
+fn strokes_from(drags: [Drag]) -> List<Stroke> {
+  var pointer = Pointer(), strokes = List<Stroke>()
+  for drag in drags {
+    for k, point in path_of(drag) {
+      if k == 0 { pointer.press(1, point) } else { pointer.move(1, point) }
+      is_last = k == drag.points.size - 1
+      waits = if is_last { drag.is_slow_to_end } else { k > 0 or drag.is_slow_to_start }
+      if waits { tick(edit pointer, edit strokes) }
+    }
+
+    pointer.release(1)
+    if drag.is_slow_to_return { tick(edit pointer, edit strokes) }
+  }
+
+  tick(edit pointer, edit strokes)
+  strokes
+}
+
+fn places_along(stroke: Stroke) -> List<Vec2> {
+  List.filled_by(21, k => stroke.from.mix(stroke.to, F32(k) / 20))
+}
+
+fn is_on_any(strokes: [Stroke], place: Vec2) -> Bool {
+  strokes.any(stroke => stroke.distance_to(place) < 0.01)
+}
+
+test "the strokes cover all the water that was dragged through, and nothing else" (drags: Drags) {
+  dragged = drags.map(path_of).flat_map(path => List.filled_by(path.size, k => Stroke {
+    from: path[max(k - 1, 0)],
+    to: path[k],
+  }))
+
+  strokes = strokes_from(drags)
+  for place in dragged.flat_map(places_along) {
+    expect place.length() > 59.99 or is_on_any(strokes, place)
+  }
+
+  for place in strokes.flat_map(places_along) {
+    expect place.length() < 60.01 and is_on_any(dragged, place)
+  }
+
+  // Each touch of the water lets one drop fall, just where it lands.
+  expect strokes.filter(stroke => stroke.is_first).map(stroke => stroke.to)
+    == drags.map(drag => path_of(drag)[0]).filter(place => place.length() <= 60)
+}
