@@ -1,6 +1,6 @@
 // What the pointer does to the pan from one tick to the next.
 import shading { Vec2, saturate }
-import ./apparatus
+import ./apparatus { water_radius }
 import ./turntable { Turntable }
 
 // The pointer's path through the pan during one tick. `is_first` is true as it comes down.
@@ -12,39 +12,68 @@ pub fn Stroke.distance_to(self, place: Vec2) -> F32 {
   (place - @from.mix(@to, along)).length()
 }
 
-// `point` is in the picture, so the pan may turn under it. `has_landed` remembers a press until the
-// next tick, which a quick tap may not last for.
+// The part of it that's in the water, if any is.
+fn Stroke.in_water(self) -> Stroke? {
+  if max(@from.length(), @to.length()) <= water_radius { return self }
+
+  // These are measured along its line, from its start.
+  (heading, length) = ((@to - @from).normalize_or_zero(), (@to - @from).length())
+  nearest_middle = -@from.dot(heading)
+  half_chord = max(water_radius.powi(2) - @from.cross(heading).powi(2), 0).sqrt()
+  (enters, leaves) = (max(nearest_middle - half_chord, 0), min(nearest_middle + half_chord, length))
+  if enters >= leaves { return none }
+  Stroke { from: @from + heading * enters, to: @from + heading * leaves }
+}
+
+// The pointer coming down at a point, or sliding to it. The point is in the picture, so the pan may
+// turn under it.
+data Motion { point: Vec2, is_landing: Bool = false }
+
+// `motions` wait for the next tick, which a quick tap or flick may not last for. `place` is where
+// in the pan the last stroke ended.
 pub type Pointer {
-  point: Vec2? = none,
+  point: Vec2 = Vec2.zero(),
   held_by: Int? = none,
-  has_landed: Bool = false,
-  last_place: Vec2? = none,
+  motions: List<Motion> = [],
+  place: Vec2 = Vec2.zero(),
 }
 
 pub fn Pointer.new() -> Pointer { Pointer {} }
 
 // Only the first finger to come down is followed, or strokes would jump between two of them.
 pub fn Pointer.press(edit self, finger: Int, point: Vec2) {
-  if @held_by is none { self = Pointer { point, held_by: finger, has_landed: true } }
+  if @held_by is not none { return }
+  (@held_by, @point) = (finger, point)
+  @motions.push(Motion { point, is_landing: true })
 }
 
+// The moves between two ticks make one stroke, since its length is taken for the pointer's speed.
 pub fn Pointer.move(edit self, finger: Int, point: Vec2) {
-  if @held_by == finger { @point = point }
+  if @held_by != finger { return }
+  if @motions.last()?.is_landing == false { _ = @motions.pop() }
+  @point = point
+  @motions.push(Motion { point })
 }
 
 pub fn Pointer.release(edit self, finger: Int) {
   if @held_by == finger { @held_by = none }
 }
 
-// The stroke that's been made since the last call, if the pointer is down in the water.
-pub fn Pointer.take_stroke(edit self, turntable: Turntable) -> Stroke? {
-  has_landed = replace(edit @has_landed, false)
-  last_place = @last_place.take()
-  place = turntable.to_pan(try @point)
-  if (@held_by is none and not has_landed) or place.length() > apparatus.water_radius {
-    return none
+// The strokes that have been made in the water since the last call. A pointer that's held still
+// makes one too.
+pub fn Pointer.take_strokes(edit self, turntable: Turntable) -> List<Stroke> {
+  if @motions.is_empty() and @held_by is not none { @motions.push(Motion { point: @point }) }
+
+  var strokes = List<Stroke>()
+  for motion in replace(edit @motions, []) {
+    to = turntable.to_pan(motion.point)
+    from = if motion.is_landing { to } else { @place }
+    if Stroke { from, to, is_first: motion.is_landing }.in_water() is some(stroke) {
+      strokes.push(stroke)
+    }
+
+    @place = to
   }
 
-  @last_place = place
-  Stroke { from: last_place else place, to: place, is_first: last_place is none }
+  strokes
 }

@@ -5,42 +5,55 @@ const still_table = Turntable(0)
 test "a drag is cut into strokes that join up" {
   var pointer = Pointer()
   pointer.move(1, vec2(1, 1))
-  expect pointer.take_stroke(still_table) is none
+  expect pointer.take_strokes(still_table).is_empty()
 
   pointer.press(1, vec2(5, 0))
-  expect pointer.take_stroke(still_table)
-    == Stroke { from: vec2(5, 0), to: vec2(5, 0), is_first: true }
+  expect pointer.take_strokes(still_table)
+    == [Stroke { from: vec2(5, 0), to: vec2(5, 0), is_first: true }]
   pointer.move(1, vec2(9, 3))
-  expect pointer.take_stroke(still_table) == Stroke { from: vec2(5, 0), to: vec2(9, 3) }
+  expect pointer.take_strokes(still_table) == [Stroke { from: vec2(5, 0), to: vec2(9, 3) }]
   pointer.release(1)
-  expect pointer.take_stroke(still_table) is none
+  expect pointer.take_strokes(still_table).is_empty()
 }
 
 test "a tap between two ticks counts once, even though the finger has gone" {
   var pointer = Pointer()
   pointer.press(1, vec2(5, 0))
   pointer.release(1)
-  expect pointer.take_stroke(still_table) is not none
-  expect pointer.take_stroke(still_table) is none
+  expect pointer.take_strokes(still_table).size == 1
+  expect pointer.take_strokes(still_table).is_empty()
 }
 
 test "a drag that goes around the outside of the pan makes no stroke across it" {
   var pointer = Pointer()
   pointer.press(1, vec2(50, 0))
-  _ = pointer.take_stroke(still_table)
-  pointer.move(1, vec2(0, 70))
-  expect pointer.take_stroke(still_table) is none
+  _ = pointer.take_strokes(still_table)
+  pointer.move(1, vec2(70, 0))
+  expect pointer.take_strokes(still_table) == [Stroke { from: vec2(50, 0), to: vec2(60, 0) }]
+  for point in [vec2(70, 70), vec2(-70, 70), vec2(-70, 0), vec2(-70, 0)] {
+    pointer.move(1, point)
+    expect pointer.take_strokes(still_table).is_empty()
+  }
+
   pointer.move(1, vec2(-50, 0))
-  expect pointer.take_stroke(still_table)?.from == vec2(-50, 0)
+  expect pointer.take_strokes(still_table) == [Stroke { from: vec2(-60, 0), to: vec2(-50, 0) }]
+}
+
+test "the moves between two ticks make one stroke" {
+  var pointer = Pointer()
+  pointer.press(1, vec2(5, 0))
+  _ = pointer.take_strokes(still_table)
+  for x in [6, 7, 8] { pointer.move(1, vec2(F32(x), 0)) }
+  expect pointer.take_strokes(still_table) == [Stroke { from: vec2(5, 0), to: vec2(8, 0) }]
 }
 
 test "a drag keeps its last stretch, though it's let go before the next tick" {
   var pointer = Pointer()
   pointer.press(1, vec2(5, 0))
-  _ = pointer.take_stroke(still_table)
+  _ = pointer.take_strokes(still_table)
   pointer.move(1, vec2(40, 0))
   pointer.release(1)
-  expect pointer.take_stroke(still_table) == Stroke { from: vec2(5, 0), to: vec2(40, 0) }
+  expect pointer.take_strokes(still_table) == [Stroke { from: vec2(5, 0), to: vec2(40, 0) }]
 }
 
 test "a second finger is ignored" {
@@ -49,7 +62,9 @@ test "a second finger is ignored" {
   pointer.press(2, vec2(-30, 0))
   pointer.move(2, vec2(-31, 0))
   pointer.release(2)
-  for _ in 0..2 { expect pointer.take_stroke(still_table)?.to == vec2(5, 0) }
+  for _ in 0..2 {
+    expect pointer.take_strokes(still_table).map(stroke => stroke.to) == [vec2(5, 0)]
+  }
 }
 
 expect Stroke { from: vec2(0, 0), to: vec2(8, 0) }.distance_to(vec2(11, 4)) == 5
@@ -62,10 +77,6 @@ type Drags = List<Drag> where it.size <= 3
 
 fn path_of(drag: Drag) -> List<Vec2> { drag.points.map(((x, y)) => vec2(F32(x), F32(y)) * 0.6) }
 
-fn tick(edit pointer: Pointer, edit strokes: List<Stroke>) {
-  if pointer.take_stroke(still_table) is some(stroke) { strokes.push(stroke) }
-}
-
 fn strokes_from(drags: [Drag]) -> List<Stroke> {
   var pointer = Pointer(), strokes = List<Stroke>()
   for drag in drags {
@@ -73,14 +84,14 @@ fn strokes_from(drags: [Drag]) -> List<Stroke> {
       if k == 0 { pointer.press(1, point) } else { pointer.move(1, point) }
       is_last = k == drag.points.size - 1
       waits = if is_last { drag.is_slow_to_end } else { k > 0 or drag.is_slow_to_start }
-      if waits { tick(edit pointer, edit strokes) }
+      if waits { strokes.append(pointer.take_strokes(still_table)) }
     }
 
     pointer.release(1)
-    if drag.is_slow_to_return { tick(edit pointer, edit strokes) }
+    if drag.is_slow_to_return { strokes.append(pointer.take_strokes(still_table)) }
   }
 
-  tick(edit pointer, edit strokes)
+  strokes.append(pointer.take_strokes(still_table))
   strokes
 }
 

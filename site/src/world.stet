@@ -68,7 +68,7 @@ pub fn World.tick(edit self, settings: Settings, edit pointer: Pointer) {
   claim settings.tool is :warm | :chill
     or @pan.water.ledger.pointer == old @pan.water.ledger.pointer
 
-  if pointer.take_stroke(@turntable) is some(stroke) {
+  for stroke in pointer.take_strokes(@turntable) {
     use_tool(settings.tool, stroke, edit @pan, edit @dyes)
     if settings.is_paused { observe(@pan, edit @chart, edit @eddies, edit @tracks) }
   }
