@@ -117,6 +117,19 @@ test "the pan comes back after the browser has taken its GPU away" {
   expect brightness(color_at(tab, vec2(1, 1))) > 200
 }
 
+test "a ridge is still there after the browser has taken its GPU away" {
+  set_time_limit(12m)
+  tab = open_pan()
+  for button in ["Pause", "Streaks", "Ridge"] { tab.click(button) }
+  drag_through(tab, [vec2(0, -56)])
+  rock = color_at(tab, vec2(0, -56))
+  expect not looks_like(rock, 0xb85430)
+
+  tab.lose_gpu(1s)
+  run_for(tab, 2100ms)
+  expect color_at(tab, vec2(0, -56)) == rock
+}
+
 test "the dials say what they're set to" {
   tab = open_tab("/")
   expect tab.texts(css("output")) == ["6.0 rpm counterclockwise", "90%"]
