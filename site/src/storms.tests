@@ -4,7 +4,9 @@ import shading { Vec2, direction, vec2 }
 import test_tabs { BrowserTab, TestColor, css, wait }
 import ./circling { Turning }
 import ./eddies { Eddies, Eddy }
-import ./looking { accounts, brightness, color_at, colors_along, press, looks_like, open_pan }
+import ./looking {
+  accounts, brightness, color_at, colors_along, drag_through, press, looks_like, open_pan, run_for,
+}
 import ./pan { Dials, Pan }
 import ./world { steps_per_tick }
 
@@ -111,6 +113,30 @@ test "a line of its color lies where an eddy has been, until the tracks are wipe
 
   press(tab, ["Wipe tracks"])
   expect greenest_near(tab, mint_at).g < mint.g - 50 and greenest_near(tab, gold_at).g < gold.g - 50
+}
+
+test "without its dye, the page is just the same each time that a lost GPU comes back" {
+  set_time_limit(12m)
+  tab = open_stormy_pan()
+  (ticks, turn) = (history(tab), pan_turn(tab))
+  for k, tool in ["Ridge", "Warm", "Chill", "Stir"] {
+    tab.click(tool)
+    drag_through(tab, [vec2(F32(k) * 15 - 30, 0), vec2(F32(k) * 15 - 25, 0)])
+  }
+
+  // These are on the tools' marks, the badges, the tracks and the platter's mark.
+  points = List.filled_by(13, k => vec2(F32(k) * 5 - 30, 0))
+    + ticks[ticks.size - 1].map(eddy => eddy.place().rotate(turn))
+    + Turning.all.map(turning => left_behind(ticks, turning).rotate(turn))
+    + [turn * 66]
+  wait(300ms)
+  (words, colors) = (tab.screen(), points.map(point => greenest_near(tab, point)))
+  for missing_for in [0s, 5s] {
+    tab.lose_gpu(missing_for)
+    run_for(tab, missing_for + 2500ms)
+    expect tab.screen() == words
+    expect points.map(point => greenest_near(tab, point)) == colors
+  }
 }
 
 test "the storms die out once the turntable is stopped" {
