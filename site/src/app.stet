@@ -4,6 +4,7 @@ import gpu
 import graphics
 import shading { Vec2, vec2 }
 import site
+import widgets/toasts
 import ./controls { Chores, MapControls, TurntableControls }
 import ./pointer { Pointer }
 import ./readings { Accounts, EddyCounts }
@@ -17,8 +18,12 @@ const config = site.Config { wasm: ["site/src/pan"] }
 // Figures that changed on every frame couldn't be read.
 const reading_milliseconds = 250.0
 
+const lost_dye_notice =
+  "The browser reset its graphics, so the dye is back in its bottles. All else is as you left it."
+
 var screen: HTMLCanvasElement? = none
 var has_gpu: Bool? = none
+var gpus_found = 0
 var chosen = Settings {}
 var hand = Pointer()
 var chores = List<Chore>()
@@ -29,18 +34,21 @@ task find_gpu {
   loop {
     @has_gpu = await gpu.start()
     if @has_gpu == true {
+      @gpus_found += 1
       await gpu.lost()
       @has_gpu = none
+      @hand = Pointer()
     }
 
     await sleep(2s)
   }
 }
 
+// The world lives as long as this task, so the task has to outlast any one GPU.
 task play {
-  run while @has_gpu == true and @screen is some(canvas)
+  run while @gpus_found > 0 and @screen is some(canvas)
 
-  var world = World(@chosen.dials)
+  var world = World(@chosen.dials), gpu_in_use = @gpus_found
   var last_frame = await Window.next_frame(), unspent = tick_seconds / 4.0, next_reading = 0.0
   loop {
     now = await Window.next_frame()
@@ -48,6 +56,13 @@ task play {
     // On a machine that can't keep up, the weather slows down and the frames keep coming.
     unspent = min(unspent + (now - last_frame) / 1000.0, 2.25 * tick_seconds)
     last_frame = now
+    if @has_gpu != true { continue }
+    if gpu_in_use != @gpus_found {
+      if world.readings().grains_in_water > 0 { toasts.show(lost_dye_notice, duration: 0s) }
+      world.move_to_new_gpu()
+      gpu_in_use = @gpus_found
+    }
+
     for chore in replace(edit @chores, []) { world.do_chore(chore, @chosen.dials) }
     while unspent >= tick_seconds {
       world.tick(@chosen, edit @hand)
@@ -89,7 +104,9 @@ view Page() {
         role="img"
         aria-label="A spinning pan of water, seen from above."
         on.mount={@screen = element}
-        on.pointerdown={if event.button == 0 { @hand.press(event.id, point_of(event)) }}
+        on.pointerdown={
+          if event.button == 0 and @has_gpu == true { @hand.press(event.id, point_of(event)) }
+        }
         on.pointermove={@hand.move(event.id, point_of(event))}
         on.pointerup={@hand.release(event.id)}
         on.pointercancel={@hand.release(event.id)}
@@ -103,5 +120,6 @@ view Page() {
         <Accounts readings={counted}/>
       }
     </div>
+    <toasts.ToastList/>
   </main>
 }

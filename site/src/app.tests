@@ -2,8 +2,8 @@ import shading { vec2 }
 import test_tabs { css, open_tab, wait }
 import ./dye { Dye }
 import ./looking {
-  brightness, color_at, colors_along, drag_through, press, redraw, looks_like, open_pan,
-  place_with_most, run_for,
+  accounts, brightness, color_at, colors_along, drag_through, press, redraw, looks_like, open_pan,
+  place_with_most, point_at, run_for,
 }
 import ./pan { Dials, Pan }
 
@@ -128,6 +128,27 @@ test "a ridge is still there after the browser has taken its GPU away" {
   tab.lose_gpu(1s)
   run_for(tab, 2100ms)
   expect color_at(tab, vec2(0, -56)) == rock
+}
+
+test "dye that's lost with the GPU is back in its bottles, the page says so, and play goes on" {
+  set_time_limit(12m)
+  tab = open_pan()
+  before = accounts(tab)
+  expect tab.count(css(".toast")) == 0
+  tab.lose_gpu(1s)
+  wait(100ms)
+
+  // There's nothing to see for now, so a touch does nothing.
+  point_at(tab, vec2(0, 45))
+  tab.pointer_down()
+  tab.pointer_up()
+  wait(2400ms)
+  expect tab.has_text(css(".toast"), "the dye is back in its bottles")
+  expect accounts(tab)["Grains of dye in it"] == 0 and accounts(tab)["The ice"] < before["The ice"]
+
+  tab.click("Pause")
+  drag_through(tab, [vec2(0, -50)])
+  expect looks_like(color_at(tab, vec2(0, -50)), Dye.lime.color)
 }
 
 test "the dials say what they're set to" {

@@ -4,8 +4,9 @@ import ./grid { Cell }
 import ./water { Ledger }
 
 // A copy of the pan's state. `warm` and `cold` are the depths of the layers, and `chilled` is the
-// depth of water that the rim or the ice turned cold in the last step. `ridges` is the bottom as it's
-// been drawn, for the picture, and `bottom` is as far as it has risen, which the water rests on.
+// depth of water that the rim or the ice turned cold in the last step. `ridges` is the bottom as
+// it's been drawn, for the picture, and `bottom` is as far as it has risen, which the water rests
+// on.
 pub data Survey {
   upper: Current,
   lower: Current,

@@ -17,17 +17,22 @@ const least_age = 40
 // `number` counts up from the first piece that was laid.
 data Piece { from: Vec2, to: Vec2, color: Rgb, width: F32, number: u32 }
 
-// `pens` has the place where each living eddy's line ends, by its id.
+// `pens` has the place where each living eddy's line ends, by its id. `drawn` is the GPU's copy of
+// the pieces, which a browser may take away.
 pub type Tracks {
-  pieces: gpu.Buffer<Piece>,
+  pub readonly pieces: List<Piece>,
+  drawn: gpu.Buffer<Piece>,
   pub readonly laid: u32 = 0,
   pens: Map<Int, Vec2> = Map(),
 }
 
 pub fn Tracks.new() -> Tracks {
   blank = Piece { from: Vec2.zero(), to: Vec2.zero(), color: shading.black, width: 0, number: 0 }
-  Tracks { pieces: gpu.Buffer.filled_by(most_pieces, _ => blank) }
+  pieces = List.filled(most_pieces, blank)
+  Tracks { drawn: gpu.Buffer.of(pieces), pieces }
 }
+
+pub fn Tracks.move_to_new_gpu(edit self) { @drawn = gpu.Buffer.of(@pieces) }
 
 pub fn Tracks.extend(edit self, eddies: [Eddy]) {
   claim before Tracks.lay(_, piece) {
@@ -49,7 +54,8 @@ pub fn Tracks.extend(edit self, eddies: [Eddy]) {
 
 fn Tracks.lay(edit self, piece: Piece) {
   slot = Int(@laid) % most_pieces
-  @pieces.each((k, edit kept) => {
+  @pieces[slot] = piece
+  @drawn.each((k, edit kept) => {
     if k == slot { kept = piece }
   })
 
@@ -61,7 +67,7 @@ fn Tracks.lay(edit self, piece: Piece) {
 pub fn Tracks.draw(self, edit pass: RenderPass, view: View, lasting_opacity: F32) {
   laid = @laid
   pass.draw_quads(
-    @pieces,
+    @drawn,
     :alpha,
     piece => piece.quad(view),
     (pixel, piece) => {

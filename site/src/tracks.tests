@@ -12,7 +12,8 @@ fn eddy_at(id: Int, x: Int, age: Int = 100) -> Eddy {
 }
 
 fn spans(tracks: Tracks) -> List<(F32, F32)> {
-  tracks.pieces.items().filter(piece => piece.width > 0).map(piece => (piece.from.x, piece.to.x))
+  expect tracks.drawn.items() == tracks.pieces
+  tracks.pieces.filter(piece => piece.width > 0).map(piece => (piece.from.x, piece.to.x))
 }
 
 test "a line follows its eddy, stays when that has gone, and is never joined to another's" {

@@ -113,6 +113,18 @@ pub fn World.do_chore(edit self, chore: Chore, dials: Dials) {
   }
 }
 
+// Makes afresh all that was on a GPU that's been lost. That had the only record of where each grain
+// of dye was, so they go back in their bottles.
+pub fn World.move_to_new_gpu(edit self) {
+  claim identical(@pan, old @pan) and identical(@eddies, old @eddies)
+  claim identical(@tracks.pieces, old @tracks.pieces)
+
+  @chart = Chart(@pan.survey())
+  @specks = Specks()
+  @dyes = Dyes()
+  @tracks.move_to_new_gpu()
+}
+
 // The numbers that the page shows. `turnings` has the direction of each eddy that's being tracked.
 pub data Readings {
   tally: Tally,
