@@ -1,6 +1,7 @@
 // These use the page with no mouse.
-import test_tabs { wait }
-import ./looking { accounts, open_pan }
+import shading { vec2 }
+import test_tabs { css, wait }
+import ./looking { accounts, color_at, open_pan, press, redraw }
 
 with test_tabs
 
@@ -13,4 +14,33 @@ test "Tab reaches the pan, and Space drips dye into it" {
   tab.press("space")
   wait(300ms)
   expect accounts(tab)["Grains of dye in it"] == 126_000
+}
+
+test "every tool in the tray works by the keys, at the place that the arrows lead to" {
+  set_time_limit(12m)
+  tab = open_pan()
+  press(tab, ["Pause", "Streaks", "Eddies"])
+  (start, end) = (vec2(0, -40), vec2(12, -50))
+  for key in List.filled(12, "right") + List.filled(10, "up") { tab.press_in(css("canvas"), key) }
+
+  tools = css(".tray button")
+  expect tab.count(tools) == 8
+  for number in 1..=tab.count(tools) {
+    tab.press_in("Rinse out dye", "enter")
+    tool = css(".tray button:nth-child({number})")
+    tab.press_in(tool, "enter")
+    press(tab, [if tab.has_text(tool, "Stir") { "Speed" } else { "Heat" }])
+    before = [start, end].map(point => color_at(tab, point))
+
+    tab.focus(css("canvas"))
+    tab.key_down("space")
+    for key in ["left", "right"] {
+      tab.press(key)
+      wait(50ms)
+    }
+
+    tab.key_up("space")
+    redraw(tab)
+    expect color_at(tab, start) == before[0] and color_at(tab, end) != before[1]
+  }
 }
