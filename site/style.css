@@ -13,7 +13,13 @@ main {
 
 .stage { grid-area: pan; position: relative; }
 .stage canvas { position: absolute; inset: 0; width: 100%; height: 100%; touch-action: none; cursor: crosshair; }
+.stage canvas:focus-visible { outline-offset: -3px; }
 .stage p { position: absolute; inset: 45% 1rem auto; text-align: center; }
+
+.guide { position: absolute; inset: 0; pointer-events: none; }
+canvas:not(:focus-visible) + .guide { display: none; }
+.guide svg { width: 100%; height: 100%; stroke: white; stroke-width: 0.5; filter: drop-shadow(0 0 2px black); }
+.guide small { position: absolute; inset: auto 0 0.5rem; width: fit-content; margin: auto; padding: 0 0.5rem; background: #0b0e14; }
 
 .panel {
   display: flex;

@@ -6,11 +6,12 @@ import shading { Vec2, vec2 }
 import site
 import widgets/toasts
 import ./controls { Chores, MapControls, TurntableControls }
+import ./crosshair { Crosshair }
 import ./pointer { Pointer }
 import ./readings { Accounts, EddyCounts }
 import ./settings { Chore, Settings }
 import ./tools { Tools }
-import ./turntable
+import ./turntable { picture_radius }
 import ./world { Readings, World, tick_seconds }
 
 const config = site.Config { wasm: ["site/src/pan"] }
@@ -26,6 +27,7 @@ var has_gpu: Bool? = none
 var gpus_found = 0
 var chosen = Settings {}
 var hand = Pointer()
+var crosshair = Crosshair()
 var chores = List<Chore>()
 var latest: Readings? = none
 
@@ -65,6 +67,7 @@ task play {
 
     for chore in replace(edit @chores, []) { world.do_chore(chore, @chosen.dials) }
     while unspent >= tick_seconds {
+      @crosshair.tick(edit @hand)
       world.tick(@chosen, edit @hand)
       unspent -= tick_seconds
     }
@@ -101,8 +104,10 @@ view Page() {
     </div>
     <div class="stage">
       <canvas
-        role="img"
+        role="application"
+        tabindex="0"
         aria-label="A spinning pan of water, seen from above."
+        aria-describedby="keys"
         on.mount={@screen = element}
         on.pointerdown={
           if event.button == 0 and @has_gpu == true { @hand.press(event.id, point_of(event)) }
@@ -110,7 +115,14 @@ view Page() {
         on.pointermove={@hand.move(event.id, point_of(event))}
         on.pointerup={@hand.release(event.id)}
         on.pointercancel={@hand.release(event.id)}
+        on.keydown={
+          if @has_gpu != true or event.ctrl or event.alt or event.meta { return }
+          if @crosshair.key_down(event.key, edit @hand) { event.prevent_default() }
+        }
+        on.keyup={@crosshair.key_up(event.key, edit @hand)}
+        on.blur={@crosshair.let_go(edit @hand)}
       ></canvas>
+      <KeyboardGuide point={@crosshair.point}/>
       if @has_gpu == false { <p role="alert">"This page needs WebGPU."</p> }
     </div>
     <div class="panel readings">
@@ -122,4 +134,17 @@ view Page() {
     </div>
     <toasts.ToastList/>
   </main>
+}
+
+// This lies over the picture, and shows only while the keyboard has the pan's focus.
+view KeyboardGuide(point: Vec2) {
+  <div class="guide">
+    <svg
+      viewBox="{-picture_radius} {-picture_radius} {2 * picture_radius} {2 * picture_radius}"
+      aria-hidden="true"
+    >
+      <path d="M-3 0h2m2 0h2M0-3v2m0 2v2" transform="translate({point.x} {point.y})"/>
+    </svg>
+    <small id="keys">"Move with the arrow keys, and hold Space to use the tool."</small>
+  </div>
 }

@@ -1,7 +1,7 @@
 // These use the page with no mouse.
 import shading { vec2 }
 import test_tabs { css, wait }
-import ./looking { accounts, color_at, open_pan, press, redraw }
+import ./looking { accounts, color_at, open_pan, press, redraw, to_pixels }
 
 with test_tabs
 
@@ -13,6 +13,22 @@ test "Tab reaches the pan, and Space drips dye into it" {
   tab.press("tab")
   tab.press("space")
   wait(300ms)
+  expect accounts(tab)["Grains of dye in it"] == 126_000
+}
+
+test "the crosshair is drawn where the keys touch, and they let go when the focus leaves" {
+  set_time_limit(12m)
+  tab = open_pan()
+  crosshair = css(".guide path")
+  expect not tab.is_visible(crosshair)
+  tab.press_in(css("canvas"), "left")
+  box = tab.bounding_box(crosshair)
+  (x, y) = to_pixels(vec2(-1, -40))
+  expect (box.x + box.width / 2 - x).abs() < 1 and (box.y + box.height / 2 - y).abs() < 1
+
+  tab.key_down("space")
+  tab.press("tab")
+  wait(600ms)
   expect accounts(tab)["Grains of dye in it"] == 126_000
 }
 

@@ -31,7 +31,7 @@ pub fn run_for(tab: BrowserTab, time: Duration) {
 }
 
 // A point of the picture, in cells from its middle, as pixels from the canvas's corner.
-fn to_pixels(point: Vec2) -> (F64, F64) {
+pub fn to_pixels(point: Vec2) -> (F64, F64) {
   pixels = (point / picture_radius + 1) * canvas_pixels / 2
   (F64(pixels.x), F64(pixels.y))
 }
