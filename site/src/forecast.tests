@@ -15,9 +15,20 @@ data Weather { survey: Survey, storms: List<Eddy>, earlier: List<Eddy> }
 
 // Opens on the page's first pan, turns the dials, and waits for half a minute.
 fn weather_for(dials: Dials) -> Weather {
-  var pan = Pan.under_way(Dials {}), table = Turntable(Dials {}.spin)
+  weather_after(30, dials, Pan.under_way(Dials {}), Turntable(Dials {}.spin))
+}
+
+// The same from a pan that has stood still until it's smooth. That leaves waves nothing to grow
+// from, so this waits for two minutes.
+fn weather_from_calm(dials: Dials) -> Weather {
+  var pan = Pan.under_way(Dials { spin: 0 })
+  for _ in 0..2000 { pan.step(Dials { spin: 0 }) }
+  weather_after(120, dials, pan, Turntable(0))
+}
+
+fn weather_after(seconds: Int, dials: Dials, take pan: Pan, take table: Turntable) -> Weather {
   var eddies = Eddies(), earlier = List<Eddy>()
-  for ticks_left in reverse 0..30 * 60 {
+  for ticks_left in reverse 0..seconds * 60 {
     table.turn(tick_seconds, dials.spin, :riding)
     for _ in 0..steps_per_tick { pan.step(Dials { ..dials, spin: table.spin }) }
     if ticks_left < 150 { eddies.look(pan.survey()) }
@@ -146,6 +157,14 @@ test "a little more spin makes the jet ripple, though it still holds" {
   Weather { survey, storms, .. } = weather_for(dials)
   expect jet_speed(survey, dials.spin) > 0.9 * speed(survey)
   expect 0.05 < waviness(survey) < 0.3 and storms.size <= 2
+}
+
+test "at 3 rpm and 60% heat, a calm pan stays smooth, so it isn't promised waves" {
+  set_time_limit(10m)
+  dials = Dials { spin: 3, heater: 0.6 }
+  Weather { survey, storms, .. } = weather_from_calm(dials)
+  expect waviness(survey) < 0.05 and storms.is_empty()
+  expect Forecast(dials) != :waves
 }
 
 test "a middling spin makes a few great waves, with a storm for each" {
