@@ -93,6 +93,25 @@ fn has_wandered(weather: Weather, storm: Eddy) -> Bool {
 
 fn strongest(storms: [Eddy]) -> F32 { storms.map(storm => storm.life.speed).max() else 0 }
 
+// Every setting of the dials that has this forecast, with the spin in one direction.
+fn range_of(forecast: Forecast) -> List<Dials> {
+  way: F32 = if forecast == :southern { -1 } else { 1 }
+  List
+    .filled_by(21 * 21, k => Dials {
+      spin: way * top_spin * F32(k / 21) / 20,
+      heater: F32(k % 21) / 20,
+    })
+    .filter(dials => Forecast(dials) == forecast)
+}
+
+// The settings at which neither dial can be turned down without changing this forecast.
+fn gentlest_for(forecast: Forecast) -> List<Dials> {
+  range = range_of(forecast)
+  range.filter(dials => range.all(other => {
+    other == dials or other.spin.abs() > dials.spin.abs() or other.heater > dials.heater
+  }))
+}
+
 // Each experiment that has this forecast, with the heater as it opens and at a quarter, and then
 // the corners of the dials' range for it. So if a limit is moved, the new limit is what's tested.
 fn dials_for(forecast: Forecast) -> List<Dials> {
@@ -100,13 +119,7 @@ fn dials_for(forecast: Forecast) -> List<Dials> {
     Dials { spin: experiment.spin },
     Dials { spin: experiment.spin, heater: 0.25 },
   ])
-  way: F32 = if forecast == :southern { -1 } else { 1 }
-  range = List
-    .filled_by(21 * 21, k => Dials {
-      spin: way * top_spin * F32(k / 21) / 20,
-      heater: F32(k % 21) / 20,
-    })
-    .filter(dials => Forecast(dials) == forecast)
+  range = range_of(forecast)
   (least, most) = (range[0], range[range.size - 1])
   corners = range.filter(
     dials => [least.spin, most.spin].has(dials.spin)
@@ -167,11 +180,20 @@ test "at 3 rpm and 60% heat, a calm pan stays smooth, so it isn't promised waves
   expect Forecast(dials) != :waves
 }
 
-test "a middling spin makes a few great waves, with a storm for each" {
-  set_time_limit(10m)
-  Weather { survey, storms, .. } = weather_for(each(dials_for(:waves) + [Dials { spin: -3.5 }]))
+fn expect_waves(weather: Weather) {
+  Weather { survey, storms, .. } = weather
   expect waviness(survey) > 0.4 and 3 <= wave_count(survey) <= 5
   expect wave_count(survey) <= storms.size <= wave_count(survey) + 2
+}
+
+test "a middling spin makes a few great waves, with a storm for each" {
+  set_time_limit(10m)
+  expect_waves(weather_for(each(dials_for(:waves) + [Dials { spin: -3.5 }])))
+}
+
+test "the waves that are promised grow from a calm pan too" {
+  set_time_limit(10m)
+  expect_waves(weather_from_calm(each(gentlest_for(:waves))))
 }
 
 fn expect_storms(weather: Weather, turning: Turning) {
@@ -188,4 +210,11 @@ test "a fast spin breaks off cold pools, which wander as counterclockwise storms
 test "in the south, they turn clockwise" {
   set_time_limit(10m)
   expect_storms(weather_for(each(dials_for(:southern))), :clockwise)
+}
+
+test "the storms that are promised grow from a calm pan too" {
+  set_time_limit(10m)
+  dials = each(gentlest_for(:storms) + gentlest_for(:southern))
+  turning = if dials.spin > 0 { Turning.counterclockwise } else { :clockwise }
+  expect_storms(weather_from_calm(dials), turning)
 }
