@@ -50,6 +50,7 @@ h1 { margin: 0 0 0.4rem; font: 400 1.9rem/1.08 Georgia, "Times New Roman", serif
 .tray button[aria-pressed="true"] { box-shadow: inset 0 0 0 1.5px var(--primary); }
 .tray svg { width: 1.4rem; height: 1.4rem; }
 .hint, .forecast { min-height: 3em; font-size: 0.82rem; }
+.forecast { min-height: 4.5em; }
 
 .bottle {
   display: flex;

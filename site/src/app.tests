@@ -180,8 +180,14 @@ test "an experiment sets the spin, and says what to look for" {
 test "waves aren't promised where there's too little heat for them" {
   tab = open_tab("/")
   tab.click("Waves")
-  (heater, words) =
-    each(("0.6", "great waves"), ("0.55", "weaker"), ("0.1", "weaker"), ("0.05", "dies down"))
+  (heater, words) = each(
+    ("0.8", "great waves"),
+    ("0.75", "verge"),
+    ("0.6", "verge"),
+    ("0.55", "weaker"),
+    ("0.1", "weaker"),
+    ("0.05", "dies down"),
+  )
   tab.type("Rim heater", heater)
   expect tab.has_text(css(".forecast"), words)
 }

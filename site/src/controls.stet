@@ -30,7 +30,7 @@ pub view TurntableControls(edit settings: Settings) {
         </button>
       }
     </div>
-    <p class="note forecast">{Forecast(@settings.dials).words}</p>
+    <p class="note forecast">"{Forecast(@settings.dials).words} Allow a minute or two."</p>
     <label>
       <span class="caption">
         "Rim heater" <output>"{(@settings.dials.heater * 100).to_fixed(0)}%"</output>

@@ -1,5 +1,4 @@
-// What the page tells a person to look for, once the water has had half a minute to settle. That
-// can take longer if the spin has been reversed.
+// What the page tells a person to look for, once the water has settled over a flat bottom.
 import ./pan { Dials }
 
 // Each of these spins gives a different kind of weather.
@@ -16,7 +15,7 @@ pub table Forecast | words: Str {
   overturning      | "Warm water runs straight to the pole, sinks, and returns along the bottom."
   weak             | "With less heat to carry, the currents are slower, and storms are weaker or don't form."
   jet              | "The spin bends the poleward flow into one smooth, fast jet."
-  verge            | "The jet begins to ripple, and is on the verge of buckling."
+  verge            | "The jet is on the verge of buckling. It may stay smooth, or ripple into waves."
   waves            | "The jet buckles into a few great waves, with a storm in each."
   storms           | "Tongues of cold water break off the jet, and wander away as storms."
   southern         | "As in the southern half of the globe, storms now turn clockwise."
@@ -29,7 +28,9 @@ pub fn Forecast.new(dials: Dials) -> Forecast {
   if speed == 0 { return :overturning }
   if dials.heater < 0.6 { return :weak }
   if speed <= 2 { return :jet }
-  if speed < 3 { return :verge }
+
+  // With less heat, it takes more spin to buckle a smooth jet, though old waves may last.
+  if speed < 3 or speed * dials.heater < 2.65 { return :verge }
   if speed <= 4.5 { return :waves }
   if dials.spin < 0 { :southern } else { :storms }
 }

@@ -120,11 +120,12 @@ fn dials_for(forecast: Forecast) -> List<Dials> {
     Dials { spin: experiment.spin, heater: 0.25 },
   ])
   range = range_of(forecast)
-  (least, most) = (range[0], range[range.size - 1])
-  corners = range.filter(
-    dials => [least.spin, most.spin].has(dials.spin)
-      and [least.heater, most.heater].has(dials.heater)
-  )
+  corners = range.filter(dials => {
+    heaters = range.filter(other => other.spin == dials.spin).map(other => other.heater)
+    [range[0].spin, range[range.size - 1].spin].has(dials.spin)
+      and [heaters[0], heaters[heaters.size - 1]].has(dials.heater)
+  })
+
   experiments.filter(dials => Forecast(dials) == forecast) + corners
 }
 
@@ -166,7 +167,7 @@ test "a slow spin makes one smooth, fast jet, which runs its way" {
 
 test "a little more spin makes the jet ripple, though it still holds" {
   set_time_limit(10m)
-  dials = each(dials_for(:verge))
+  dials = each(dials_for(:verge).filter(dials => dials.spin < 3))
   Weather { survey, storms, .. } = weather_for(dials)
   expect jet_speed(survey, dials.spin) > 0.9 * speed(survey)
   expect 0.05 < waviness(survey) < 0.3 and storms.size <= 2
@@ -189,6 +190,12 @@ fn expect_waves(weather: Weather) {
 test "a middling spin makes a few great waves, with a storm for each" {
   set_time_limit(10m)
   expect_waves(weather_for(each(dials_for(:waves) + [Dials { spin: -3.5 }])))
+}
+
+test "on the verge, a faster spin keeps the waves that the pan already has" {
+  set_time_limit(10m)
+  faster = dials_for(:verge).filter(dials => dials.spin >= 3)
+  expect_waves(weather_for(each(faster + [Dials { spin: 3, heater: 0.6 }])))
 }
 
 test "the waves that are promised grow from a calm pan too" {
