@@ -92,6 +92,19 @@ pub proof fn turning_is_what_it_looks_like(flow: Flow, center: Spot, turning: Tu
   claim sign * Spot { ..center, x: center.x - reach }.blend(flow.down) < 0
 }
 
+// Water goes an eddy's way at each of 24 points that are 4 cells from its center, to within a part.
+pub proof fn the_whole_ring_is_circled(flow: Flow, center: Spot, turning: Turning, k: Size) {
+  require flow.circles(center, turning) and k < 24
+
+  spec x = Int(ring[k].0)
+  spec y = Int(ring[k].1)
+  spec point = Spot { x: center.x + x, y: center.y + y }
+  spec sign = if turning == :clockwise { 1 } else { -1 }
+
+  claim 1023 * 1023 < x * x + y * y < 1025 * 1025
+  claim sign * (x * point.blend(flow.down) - y * point.blend(flow.right)) > 0
+}
+
 // `id` follows an eddy from one look to the next, and `center` is where it's drawn.
 pub data Sighting { id: Int, center: Spot, turning: Turning }
 

@@ -59,9 +59,14 @@ pub fn Pointer.release(edit self, finger: Int) {
   if @held_by == finger { @held_by = none }
 }
 
+// Whether it has been up ever since its strokes were last taken.
+pub spec fn Pointer.is_idle(self) -> Bool { @held_by is none and @motions.is_empty() }
+
 // The strokes that have been made in the water since the last call. A pointer that's held still
 // makes one too.
 pub fn Pointer.take_strokes(edit self, turntable: Turntable) -> List<Stroke> {
+  claim if (old self).is_idle() { result.is_empty() }
+
   if @motions.is_empty() and @held_by is not none { @motions.push(Motion { point: @point }) }
 
   var strokes = List<Stroke>()

@@ -193,6 +193,10 @@ pub fn Water.heat(edit self, source: Source, cell: Cell, wish: i32) {
   claim @ledger.ice == ledger.ice + (if source is :ice { gained } else { 0 })
   claim @ledger.pointer == ledger.pointer + (if source is :pointer(_) { gained } else { 0 })
 
+  // Heat is booked to the rim or the ice only if it's really there.
+  claim @ledger.rim == ledger.rim or grid.is_at_rim(cell)
+  claim @ledger.ice == ledger.ice or grid.is_at_ice(cell)
+
   if not source.reaches(cell) { return }
   moved = granted(wish, @cold[cell], @warm[cell])
   @cold[cell] -= moved

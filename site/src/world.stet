@@ -68,6 +68,16 @@ pub fn World.tick(edit self, settings: Settings, edit pointer: Pointer) {
   claim settings.tool is :warm | :chill
     or @pan.water.ledger.pointer == old @pan.water.ledger.pointer
 
+  // A tool that's chosen does nothing until the pointer comes down.
+  claim if (old pointer).is_idle() {
+    use_tool never called and @pan.water.ledger.pointer == old @pan.water.ledger.pointer
+  }
+
+  // In a paused pan, only warming or chilling changes the water.
+  claim if settings.is_paused and settings.tool is not :warm | :chill {
+    @pan.water == old @pan.water
+  }
+
   for stroke in pointer.take_strokes(@turntable) {
     use_tool(settings.tool, stroke, edit @pan, edit @dyes)
     if settings.is_paused { observe(@pan, edit @chart, edit @eddies, edit @tracks) }
