@@ -8,25 +8,41 @@ bends both flows sideways. Nothing in the code makes a jet or a storm. They foll
     stet prove   # proves the claims
     stet test    # runs the tests, which take some minutes on a GPU that's drawn in software
 
+## Questions for the owner
+
+1. **Should tracks last for good?** The spec says "lasting lines". In stormy weather they begin to
+   fade after about 2 minutes and are gone after 7 or 8. Keeping them all would in time cover the pan,
+   unless old ones were drawn as a map of density.
+2. **Should dye survive a lost GPU?** It goes back in its bottles. Keeping it would mean copying up to
+   3.6 MB off the GPU every few seconds, and it would come back a little out of place.
+3. **Should ridges and tracks be saved?** A reload loses them, and New pan and Wipe tracks act at one
+   press, with no undo.
+4. **Is an eddy's turning relative to the pan?** It's taken so in both views, as on a weather map. To
+   someone standing beside it, a high that turns more slowly than the pan goes the other way. At 6 rpm
+   that's under 1% of highs.
+5. **Should the water lag when the spin changes?** It would in a real pan, and doesn't here.
+
 ## What you can do
 
 - **Set the spin** and the heater. A still pan just overturns, a slow one has a smooth jet, and a
   faster one buckles the jet into waves and then storms. Spin it backward for the southern
   hemisphere. With the heater under 60% all of this is weaker, and under 10% it dies down. The water
-  takes half a minute or so to settle, or longer if the spin is reversed, and New pan starts over at
-  once.
+  takes a minute or two to settle, and New pan starts over at once. On the verge of buckling, a smooth
+  jet may stay smooth where old waves would last. The page's forecasts are for a flat bottom.
 - **Drip in dye.** It winds into the storms, sinks at the ice, and comes back dimmer along the
   bottom. Each bottle holds only so much, and rinsing the dye out fills it again.
 - **Draw ridges** on the bottom, and **stir, warm or chill** the water by hand.
+- **Use the keyboard** for any of those tools. Tab to the pan, move the crosshair with the arrow keys,
+  and hold Space.
 - **Ride with the pan or stand beside it,** and color the water by its heat, speed or swirl.
 - **Watch the eddies.** Gold ones turn counterclockwise and mint ones clockwise. Each leaves a track,
-  and the tracks show best on the Dark map. The latest 15,000 pieces of track are kept, which is
-  several minutes of stormy weather, and older ones fade away.
+  and the tracks show best on the Dark map. The latest 15,000 pieces of track are kept, and older
+  ones fade away. A pan that's poured while paused has no badges until it's resumed or touched.
 
 The model is two layers of shallow water on a grid of 128 by 128 cells. Its gravity is weak, and its
-bending is far stronger than the turning that's drawn would give, so that the pan needn't whirl. A
-change of spin doesn't leave the water lagging behind, as it would in a real pan. If the browser
-takes its GPU away, the page starts over with a new pan.
+bending is far stronger than the turning that's drawn would give, so that the pan needn't whirl. If
+the browser takes its GPU away, the water, ridges, accounts and tracks are kept. The dye goes back in
+its bottles, and the page says so.
 
 ## The rules that it keeps
 
@@ -48,14 +64,14 @@ grid.stet).
 - Proved: the pan's heat always equals what it began with, plus what's booked to those three, and
   trading makes none. Heating moves no water. The rim reaches from 52 to 61 cells out, the ice out to
   21, and the pointer 7 cells around its own, and none changes a cell beyond its reach. Only Warm and
-  Chill are booked to the pointer.
+  Chill are booked to the pointer, and nothing is while it stays up.
 - Only tested: that the pointer's cell is the one under it on the screen, and how much each source
   warms or chills.
 
 **Dye is conserved exactly** (grains.stet, dye.stet). It's counted in grains.
 - Proved: those in the water and in the bottle always add up to one bottleful. A drip takes just the
   number asked for, or all that's left, from its own bottle, and leaves every earlier grain where it
-  was. Only rinsing or a new pan takes grains out of the water.
+  was. Only rinsing, a new pan or a lost GPU takes grains out of the water.
 - Proved: a tick that isn't paused starts one drift of the dye, which changes no count. The picture of
   the dye draws each bottle once, with one point for each grain that's in the water.
 - Only tested: what the shaders do with each grain, since proofs can't follow a GPU's floats. Tests
@@ -73,17 +89,22 @@ grid.stet).
   step, which is over twice the limit that the physics sets. Every eddy that the search proposes and
   water does circle is kept.
 - Only tested: that the search finds the eddies, that water goes their way between the 24 points too,
-  that the ring is round, and that the warm water is really carried in the flow's direction.
+  that the points are spread evenly around the ring, and that the warm water is really carried in the
+  flow's direction.
 
 **An eddy's color matches its turning.**
 - Proved: it has no color of its own, only that of the direction that was just checked. The two
   directions' colors differ, and each piece of track is laid in its eddy's.
-- Only tested: that the badge, its arrows and the track appear in that color and at that place.
+- Only tested: that the badge, its arrows and the track appear in that color and at that place, and
+  that the badge's L or H follows the height of the water.
 
 How the water moves is only tested: that a still pan overturns, that the spin makes a jet and storms
 that turn its way, that ridges slow the jet, and that rough handling leaves the sums stable. Each of
 the page's forecasts is compared with the weather half a minute after the dials are turned, for every
-experiment with the heater at 90% and 25%, and at the corners of the forecast's range. Page tests look
+experiment with the heater at 90% and 25%, and at the corners of the forecast's range. Those that
+promise waves or storms are also tested from a calm pan, after two minutes at their gentlest settings.
+It's only tested, too, that a drag of any speed touches just the water that it passes through, that
+the keys work every tool, and that the page keeps its world when the GPU is lost. Page tests look
 in the picture for the water, ice, heater, turntable, streaks, dye, ridges, eddies, tracks and maps,
 and read back the accounts. The page has been run only on Chromium's software GPU, so its frame rate
 on a real one hasn't been measured.
@@ -98,8 +119,9 @@ It's all in site/src. Start with world.stet, which moves everything and draws it
 | The physics, which runs as Wasm | pan, current, carrying, heating, ridges, survey |
 | What follows the water | eddies and tracks, and on the GPU chart, dye and specks |
 | The picture | surface, relief, ice, markers, apparatus, turntable |
-| The page | app, settings, pointer, tools, controls, forecast, readings, swatch |
+| The page | app, settings, pointer, crosshair, tools, controls, forecast, readings, swatch |
 
-The page uses Stet's look and icons. It leaves out tooltips, since each tool's hint is always shown,
-which suits a touch screen too. It also leaves out shortcuts and dialogs, since every control is in
-view and one press away. The accounts are a few labeled figures, and not a table to sort.
+The page uses Stet's look, icons and toasts. It leaves out tooltips, since each tool's hint is always
+shown, which suits a touch screen too. It also leaves out shortcuts and dialogs, since every control
+is in view and one press away, and the crosshair needs keys that are held, which shortcuts doesn't
+follow. The accounts are a few labeled figures, and not a table to sort.
