@@ -8,20 +8,6 @@ bends both flows sideways. Nothing in the code makes a jet or a storm. They foll
     stet prove   # proves the claims
     stet test    # runs the tests, which take some minutes on a GPU that's drawn in software
 
-## Questions for the owner
-
-1. **Should tracks last for good?** The spec says "lasting lines". In stormy weather they begin to
-   fade after about 2 minutes and are gone after 7 or 8. Keeping them all would in time cover the pan,
-   unless old ones were drawn as a map of density.
-2. **Should dye survive a lost GPU?** It goes back in its bottles. Keeping it would mean copying up to
-   3.6 MB off the GPU every few seconds, and it would come back a little out of place.
-3. **Should ridges and tracks be saved?** A reload loses them, and New pan and Wipe tracks act at one
-   press, with no undo.
-4. **Is an eddy's turning relative to the pan?** It's taken so in both views, as on a weather map. To
-   someone standing beside it, a high that turns more slowly than the pan goes the other way. At 6 rpm
-   that's under 1% of highs.
-5. **Should the water lag when the spin changes?** It would in a real pan, and doesn't here.
-
 ## What you can do
 
 - **Set the spin** and the heater. A still pan just overturns, a slow one has a smooth jet, and a
@@ -40,14 +26,19 @@ bends both flows sideways. Nothing in the code makes a jet or a storm. They foll
   ones fade away. A pan that's poured while paused has no badges until it's resumed or touched.
 
 The model is two layers of shallow water on a grid of 128 by 128 cells. Its gravity is weak, and its
-bending is far stronger than the turning that's drawn would give, so that the pan needn't whirl. If
-the browser takes its GPU away, the water, ridges, accounts and tracks are kept. The dye goes back in
-its bottles, and the page says so.
+bending is far stronger than the turning that's drawn would give, so that the pan needn't whirl.
 
 ## The rules that it keeps
 
-The proofs hold for whatever the physics or the pointer asks. They take the browser and its GPU on
-trust, and stop at the `World`: that the page passes it the right dials, presses and chores, and
+- An eddy's turning is relative to the pan in both views, as on a weather map. The page says so
+  beside the counts of eddies.
+- The water doesn't lag when the spin changes, as it would in a real pan.
+- If the browser takes its GPU away, the water, ridges, accounts and tracks are kept. The dye goes
+  back in its bottles, and the page says so.
+- A reload starts afresh. New pan and Wipe tracks act at one press, with no undo.
+
+The proofs below hold for whatever the physics or the pointer asks. They take the browser and its GPU
+on trust, and stop at the `World`: that the page passes it the right dials, presses and chores, and
 shows the figures that it reports, is only tested.
 
 **Water is conserved exactly** (water.stet, pan.stet). It's counted in whole units.

@@ -14,6 +14,7 @@ pub view EddyCounts(turnings: [Turning]) {
         </div>
       }
     </dl>
+    <p class="note">"Turning is relative to the pan, whether you ride along or stand beside it."</p>
     <p class="note">
       "An L is a low, or a storm, and an H is a high. Each leaves a track of its own color."
     </p>

@@ -1,5 +1,5 @@
 import shading { vec2 }
-import test_tabs { wait }
+import test_tabs { css, wait }
 import ./looking { accounts, drag_through, open_pan }
 
 with test_tabs
@@ -25,4 +25,13 @@ test "the accounts on the page add up, whatever is done to the water" {
     and now["Your hand"] < 0
   expect now["In the pan now"]
     == now["At the start"] + now["The rim"] + now["The ice"] + now["Your hand"]
+}
+
+test "the counts of eddies say that turning is relative to the pan, in both views" {
+  set_time_limit(12m)
+  tab = open_pan()
+  for viewpoint in ["Stand beside", "Ride along"] {
+    tab.click(viewpoint)
+    expect tab.has_text(css("[aria-label='Eddies tracked']"), "Turning is relative to the pan")
+  }
 }
