@@ -205,3 +205,18 @@ test "the level that's surveyed is the one that pushes the water" (handlings: Ha
     expect (survey.level(cell) - pressure / gravity).abs() < 0.0001
   }
 }
+
+test "in a running pan, Warm never chills a cell, and Chill never warms one" {
+  set_time_limit(6m)
+  (warmth, sign) = each((0.95, 1), (0.02, -1))
+  var pan = Pan.under_way(Dials {})
+  for _ in 0..600 {
+    before = pan.water
+    pan.touch(vec2(46, 0), F32(warmth))
+    for cell, warm in pan.water.warm { expect (Int(warm) - before.warm[cell]) * sign >= 0 }
+    expect (pan.water.ledger.pointer - before.ledger.pointer) * sign >= 0
+    for _ in 0..3 { pan.step(Dials {}) }
+  }
+
+  expect pan.water.ledger.pointer * sign > 0
+}

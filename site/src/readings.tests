@@ -1,6 +1,6 @@
 import shading { vec2 }
 import test_tabs { css, wait }
-import ./looking { accounts, drag_through, open_pan }
+import ./looking { accounts, drag_through, open_pan, point_at }
 
 with test_tabs
 
@@ -34,4 +34,22 @@ test "the counts of eddies say that turning is relative to the pan, in both view
     tab.click(viewpoint)
     expect tab.has_text(css("[aria-label='Eddies tracked']"), "Turning is relative to the pan")
   }
+}
+
+test "the hand's account only rises while Warm is held, and only falls while Chill is" {
+  set_time_limit(12m)
+  (tool, sign) = each(("Warm", 1), ("Chill", -1))
+  tab = open_pan()
+  tab.click(tool)
+  point_at(tab, vec2(46, 0))
+  tab.pointer_down()
+  var booked = 0
+  for _ in 0..40 {
+    wait(250ms)
+    now = accounts(tab)["Your hand"] * sign
+    expect now >= booked
+    booked = now
+  }
+
+  expect booked > 0
 }
