@@ -65,8 +65,9 @@ pub fn World.tick(edit self, settings: Settings, edit pointer: Pointer) {
     added == 0 or (added > 0 and settings.tool == :drip(dye))
   }
 
-  claim settings.tool is :warm | :chill
-    or @pan.water.ledger.pointer == old @pan.water.ledger.pointer
+  // The pointer adds heat only with Warm, and takes it only with Chill.
+  claim settings.tool == :warm or @pan.water.ledger.pointer <= old @pan.water.ledger.pointer
+  claim settings.tool == :chill or @pan.water.ledger.pointer >= old @pan.water.ledger.pointer
 
   // A tool that's chosen does nothing until the pointer comes down.
   claim if (old pointer).is_idle() {
@@ -102,6 +103,12 @@ fn observe(pan: Pan, edit chart: Chart, edit eddies: Eddies, edit tracks: Tracks
 }
 
 fn use_tool(tool: Tool, stroke: Stroke, edit pan: Pan, edit dyes: Dyes) {
+  // Only Warm adds heat to any cell, and only Chill takes it from one.
+  claim every cell in 0..grid.cell_count {
+    gained = pan.water.warm[cell] - (old pan.water.warm)[cell]
+    (tool == :warm or gained <= 0) and (tool == :chill or gained >= 0)
+  }
+
   match tool {
     :drip(color) => dyes.pour(color, stroke)
     :stir => pan.stir(stroke)
