@@ -56,8 +56,9 @@ grid.stet).
   trading makes none. Heating moves no water. The rim reaches from 52 to 61 cells out, the ice out to
   21, and the pointer 7 cells around its own, and none changes a cell beyond its reach. Only Warm and
   Chill are booked to the pointer, and nothing is while it stays up.
+- Proved: Warm never takes heat from a cell or lowers "Your hand", and Chill never adds to either.
 - Only tested: that the pointer's cell is the one under it on the screen, and how much each source
-  warms or chills.
+  warms or chills. Warm leaves alone water that's over 95% warm, and Chill water that's under 2%.
 
 **Dye is conserved exactly** (grains.stet, dye.stet). It's counted in grains.
 - Proved: those in the water and in the bottle always add up to one bottleful. A drip takes just the

@@ -104,8 +104,8 @@ test "water goes all around each badge, however the pan is handled" {
     path = [tick, tick + 1].map(time => middle + direction(F32(time) * 0.15) * 6)
     match handling {
       :stir => pan.stir(Stroke { from: path[0], to: path[1] })
-      :warm => pan.touch(path[1], 0.95)
-      :chill => pan.touch(path[1], 0.02)
+      :warm => pan.touch(path[1], :warm)
+      :chill => pan.touch(path[1], :chill)
     }
 
     for _ in 0..3 { pan.step(Dials {}) }

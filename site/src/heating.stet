@@ -8,6 +8,12 @@ import ./water { Ledger, Source, Water, full_depth }
 pub const ice_warmth: F32 = 0.08
 const hottest_rim_warmth: F32 = 0.92
 
+// What the pointer does, and the warmth at which it stops.
+pub table Touch | warmth: F32 {
+  warm          | 0.95
+  chill         | 0.02
+}
+
 // How much of the way to its own warmth a source can bring a cell in a step.
 const heating_rate: F32 = 0.03
 
@@ -53,17 +59,28 @@ pub fn at_rim_and_ice(edit water: Water, heater: F32) -> Field {
   chilled
 }
 
-pub fn at_pointer(edit water: Water, place: Vec2, warmth: F32) {
+pub fn at_pointer(edit water: Water, place: Vec2, touch: Touch) {
   claim water.poured == old water.poured
   claim water.ledger == Ledger { ..old water.ledger, pointer: water.ledger.pointer }
   claim is_touched_only_at(place, old water, water)
+  claim goes_one_way(touch, old water, water)
 
   source = Source.pointer(grid.cell_at(place))
   for cell in 0..cell_count {
     if not source.reaches(cell) { continue }
     contact = smoothstep(grid.pointer_radius, 1, (grid.place_of(cell) - place).length())
-    _ = bring_toward(edit water, source, cell, warmth, contact * 4)
+    wish = wish_toward(water, cell, touch.warmth, contact * 4)
+
+    // Water that's already past the touch's warmth is left alone.
+    if (wish > 0) == (touch == :warm) { water.heat(source, cell, wish) }
   }
+}
+
+// Warming has lowered no cell's heat, nor the pointer's account, and chilling has raised none.
+pub spec fn goes_one_way(touch: Touch, before: Water, after: Water) -> Bool {
+  (cooler, warmer) = if touch == :warm { (before, after) } else { (after, before) }
+  cooler.ledger.pointer <= warmer.ledger.pointer
+    and every cell in 0..cell_count { cooler.warm[cell] <= warmer.warm[cell] }
 }
 
 // No water has moved, and only that near the place has been warmed or chilled.
@@ -81,8 +98,14 @@ spec fn is_as_deep(before: Water, after: Water) -> Bool {
 
 // Returns the depth of water that turned cold, which is negative if some turned warm.
 fn bring_toward(edit water: Water, source: Source, cell: Cell, warmth: F32, contact: F32) -> F32 {
+  warm = F32(water.warm[cell])
+  water.heat(source, cell, wish_toward(water, cell, warmth, contact))
+  (warm - F32(water.warm[cell])) / full_depth
+}
+
+// How many of a cell's units would turn warm in a step, which is negative if they'd turn cold.
+fn wish_toward(water: Water, cell: Cell, warmth: F32, contact: F32) -> i32 {
   (warm, cold) = (F32(water.warm[cell]), F32(water.cold[cell]))
   wish = ((warm + cold) * warmth - warm) * contact * heating_rate
-  water.heat(source, cell, i32(wish.to_int_clamped(-full_depth, full_depth)))
-  (warm - F32(water.warm[cell])) / full_depth
+  i32(wish.to_int_clamped(-full_depth, full_depth))
 }

@@ -4,7 +4,7 @@
 import shading { Vec2, smoothstep }
 import ./current { Current, Field, Forces }
 import ./grid { Axis, Cell, cell_count }
-import ./heating
+import ./heating { Touch }
 import ./pointer { Stroke }
 import ./ridges { Ridges }
 import ./survey { Survey, Tally }
@@ -128,11 +128,12 @@ export fn Pan.tally(self) -> Tally {
 
 // ## Tools
 
-// Warms or chills the water under the pointer, toward the given share of warm water.
-export fn Pan.touch(edit self, place: Vec2, warmth: F32) {
+// Warms or chills the water under the pointer.
+export fn Pan.touch(edit self, place: Vec2, touch: Touch) {
   claim heating.is_touched_only_at(place, old @water, @water)
+  claim heating.goes_one_way(touch, old @water, @water)
 
-  heating.at_pointer(edit @water, place, warmth)
+  heating.at_pointer(edit @water, place, touch)
 }
 
 export fn Pan.stir(edit self, stroke: Stroke) {

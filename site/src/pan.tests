@@ -106,10 +106,10 @@ fn calm_pan() -> Pan {
 }
 
 test "a chilled pool comes to turn with the spin, and a warmed one against it" {
-  (warmth, clockwise) = each((0.02, -1), (0.95, 1))
+  (touch, clockwise) = each((Touch.chill, -1), (Touch.warm, 1))
   var pan = calm_pan()
   for _ in 0..100 {
-    pan.touch(vec2(0, 37), F32(warmth))
+    pan.touch(vec2(0, 37), touch)
     for _ in 0..3 { pan.step(Dials {}) }
   }
 
@@ -121,7 +121,7 @@ test "a touch warms all the water that's under the pointer, and none that's far 
   place = each(vec2(0, 0), vec2(30.9, -12.1), vec2(-41.5, 43.2), vec2(0.2, -60))
   calm = calm_pan()
   var pan = calm_pan()
-  pan.touch(place, 0.95)
+  pan.touch(place, :warm)
   for cell, warm in pan.water.warm {
     (distance, was) = ((grid.place_of(cell) - place).length(), calm.water.warm[cell])
     if distance < 6 and grid.is_wet(cell) { expect warm > was }
@@ -173,7 +173,7 @@ test "the water settles down again after rough handling" {
     place = direction(shading.random(k) * tau) * 60 * shading.random(-k)
     stroke = Stroke { from: replace(edit last, place), to: place }
     pan.stir(stroke)
-    pan.touch(place, F32(k % 2))
+    pan.touch(place, if k % 2 == 0 { :chill } else { :warm })
     if k % 20 == 0 { pan.raise_ridge(stroke) }
     pan.step(Dials { spin: if k % 100 < 50 { top_spin } else { -top_spin }, heater: 1 })
   }
@@ -195,7 +195,7 @@ test "the level that's surveyed is the one that pushes the water" (handlings: Ha
       :raise => pan.raise_ridge(stroke)
       :flatten => pan.flatten_ridge(stroke)
       :stir => pan.stir(stroke)
-      :chill => pan.touch(stroke.from, 0.02)
+      :chill => pan.touch(stroke.from, :chill)
       :wait => pan.step(Dials {})
     }
   }
@@ -208,11 +208,11 @@ test "the level that's surveyed is the one that pushes the water" (handlings: Ha
 
 test "in a running pan, Warm never chills a cell, and Chill never warms one" {
   set_time_limit(6m)
-  (warmth, sign) = each((0.95, 1), (0.02, -1))
+  (touch, sign) = each((Touch.warm, 1), (Touch.chill, -1))
   var pan = Pan.under_way(Dials {})
   for _ in 0..600 {
     before = pan.water
-    pan.touch(vec2(46, 0), F32(warmth))
+    pan.touch(vec2(46, 0), touch)
     for cell, warm in pan.water.warm { expect (Int(warm) - before.warm[cell]) * sign >= 0 }
     expect (pan.water.ledger.pointer - before.ledger.pointer) * sign >= 0
     for _ in 0..3 { pan.step(Dials {}) }

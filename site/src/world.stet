@@ -112,8 +112,8 @@ fn use_tool(tool: Tool, stroke: Stroke, edit pan: Pan, edit dyes: Dyes) {
   match tool {
     :drip(color) => dyes.pour(color, stroke)
     :stir => pan.stir(stroke)
-    :warm => pan.touch(stroke.to, 0.95)
-    :chill => pan.touch(stroke.to, 0.02)
+    :warm => pan.touch(stroke.to, :warm)
+    :chill => pan.touch(stroke.to, :chill)
     :ridge => pan.raise_ridge(stroke)
     :flatten => pan.flatten_ridge(stroke)
   }
