@@ -39,9 +39,9 @@ pub type Eddies {
 
 pub fn Eddies.new() -> Eddies { Eddies {} }
 
-// Whether this is the current that the eddies were last checked against, if they ever were.
+// Whether this is the current that the eddies were last checked against.
 pub spec fn Eddies.are_checked_against(self, surface: Current) -> Bool {
-  watch = @watch else return true
+  watch = @watch else return false
   watch.flow == Flow(surface)
 }
 

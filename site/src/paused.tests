@@ -2,6 +2,7 @@
 import shading { vec2 }
 import test_tabs { BrowserTab, css, wait }
 import ./eddies { Eddies, Eddy }
+import ./forecast { Experiment }
 import ./looking { color_at, colors_along, looks_like, open_pan, press, run_for }
 import ./pan { Dials, Pan }
 
@@ -36,4 +37,18 @@ test "a pan that's poured while paused has its eddies counted and marked, and no
   with_tracks = poured.map(eddy => color_at(tab, eddy.place()))
   press(tab, ["Tracks"])
   expect poured.map(eddy => color_at(tab, eddy.place())) == with_tracks
+}
+
+test "each experiment that's poured while paused shows all the eddies that its water has" {
+  set_time_limit(12m)
+  tab = open_pan()
+  for button in ["Pause", "Streaks"] { tab.click(button) }
+  for experiment in Experiment.all {
+    for button in [experiment.label, "New pan", "Rinse out dye"] { tab.click(button) }
+    run_for(tab, 300ms)
+    poured = poured_eddies(Dials { spin: experiment.spin })
+    clockwise = poured.count(eddy => eddy.turning == :clockwise)
+    expect counts(tab) == ["{poured.size - clockwise}", "{clockwise}"]
+    for eddy in poured { expect has_badge(tab, eddy) }
+  }
 }
