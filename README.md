@@ -23,7 +23,7 @@ bends both flows sideways. Nothing in the code makes a jet or a storm. They foll
 - **Ride with the pan or stand beside it,** and color the water by its heat, speed or swirl.
 - **Watch the eddies.** Gold ones turn counterclockwise and mint ones clockwise. Each leaves a track,
   and the tracks show best on the Dark map. The latest 15,000 pieces of track are kept, and older
-  ones fade away. A pan that's poured while paused has no badges until it's resumed or touched.
+  ones fade away. A new pan's eddies have full-sized badges at once, even while it's paused.
 
 The model is two layers of shallow water on a grid of 128 by 128 cells. Its gravity is weak, and its
 bending is far stronger than the turning that's drawn would give, so that the pan needn't whirl.

@@ -18,8 +18,9 @@ const looks_per_search = 10
 const least_gap: F32 = 7
 
 // `eye` is the calmest cell in the eddy, which the search follows. `speed` is that of the water
-// around it, `age` is in ticks, and it's a low if the surface dips there.
-pub data Life { eye: Cell, speed: F32, is_low: Bool, age: Int }
+// around it, `age` is in ticks, and it's a low if the surface dips there. One that's found while no
+// time passes is born grown, so that its badge can be seen at once.
+pub data Life { eye: Cell, speed: F32, is_low: Bool, age: Int, is_born_grown: Bool = false }
 
 // An eddy has no place but the center that water was seen to circle.
 pub data Eddy { id: Int, center: Spot, turning: Turning, life: Life }
@@ -64,7 +65,8 @@ pub fn Eddies.all(self) -> List<Eddy> {
   })
 }
 
-pub fn Eddies.look(edit self, survey: Survey) {
+// A look comes a tick after the last one, unless the pan is paused.
+pub fn Eddies.look(edit self, survey: Survey, is_paused: Bool = false) {
   claim @watch is not none and @are_checked_against(survey.upper)
 
   flow = Flow(survey.upper)
@@ -76,9 +78,10 @@ pub fn Eddies.look(edit self, survey: Survey) {
     }
   }
 
-  if @looks % looks_per_search == 0 { @search(flow, survey.upper, edit found) }
-  @looks += 1
-  @lives = Map.of(found, find => (find.id, life_of(find.eye, survey, @lives.get(find.id))))
+  if is_paused or @looks % looks_per_search == 0 { @search(flow, survey.upper, edit found) }
+  if not is_paused { @looks += 1 }
+  @lives =
+    Map.of(found, find => (find.id, life_of(find.eye, survey, @lives.get(find.id), is_paused)))
   proposed = found.map(find => Sighting {
     id: find.id,
     center: center_of(find, flow, survey.upper),
@@ -129,13 +132,14 @@ fn speed_around(surface: Current, center: Cell) -> F32 {
   compass_points(center).sum(cell => surface.at(cell).length()) / 4
 }
 
-fn life_of(eye: Cell, survey: Survey, before: Life?) -> Life {
+fn life_of(eye: Cell, survey: Survey, before: Life?, is_paused: Bool) -> Life {
   around = compass_points(eye).sum(cell => survey.level(cell)) / 4
   Life {
     eye,
     speed: speed_around(survey.upper, eye),
     is_low: survey.level(eye) < around,
-    age: (before?.age else 0) + 1,
+    age: (before?.age else 0) + (if is_paused { 0 } else { 1 }),
+    is_born_grown: before?.is_born_grown else is_paused,
   }
 }
 

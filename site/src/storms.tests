@@ -37,6 +37,7 @@ fn history(tab: BrowserTab) -> List<List<Eddy>> {
   wait(300ms)
   taken = accounts(tab)["The ice"]
   var pan = Pan.under_way(Dials {}), eddies = Eddies(), ticks = List<List<Eddy>>()
+  eddies.look(pan.survey(), is_paused: true)
   while pan.tally().ledger.ice > taken {
     for _ in 0..steps_per_tick { pan.step(Dials {}) }
     eddies.look(pan.survey())

@@ -30,7 +30,7 @@ pub type World {
   chart: Chart,
   specks: Specks,
   dyes: Dyes,
-  eddies: Eddies = Eddies(),
+  eddies: Eddies,
   tracks: Tracks,
 }
   // However the water has just been moved, the eddies have been checked against it since.
@@ -43,11 +43,17 @@ pub type World {
 
 pub fn World.new(dials: Dials) -> World {
   pan = Pan.under_way(dials)
-  chart = Chart(pan.survey())
+  survey = pan.survey()
+  chart = Chart(survey)
+
+  // No time has passed yet, and none will if the page is paused.
+  var eddies = Eddies()
+  eddies.look(survey, is_paused: true)
   World {
     pan,
     turntable: Turntable(dials.spin),
     specks: Specks(),
+    eddies,
     tracks: Tracks(),
     dyes: Dyes.with_ribbons(chart),
     chart,
