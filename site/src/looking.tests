@@ -1,8 +1,11 @@
 // Helpers for the tests that open the page and look at its picture.
 import shading { Vec2 }
 import test_tabs { BrowserTab, TestColor, css, open_blank_tab, wait }
+import ./eddies { Eddies, Eddy }
 import ./grid { Cell }
+import ./pan { Dials, Pan }
 import ./turntable { picture_radius }
+import ./world { steps_per_tick }
 
 // In a window of this size, the canvas is a square at the top of the page.
 const canvas_pixels = 500
@@ -93,4 +96,21 @@ pub fn accounts(tab: BrowserTab) -> Map<Text, Int> {
   }
 
   found
+}
+
+// The eddies after each tick, up to the one at which the page was paused. The ice takes out more
+// heat on every tick, so its account tells which that was.
+pub fn eddies_until_paused(tab: BrowserTab, about_ticks: Int) -> List<List<Eddy>> {
+  wait(300ms)
+  taken = accounts(tab)["The ice"]
+  var pan = Pan.under_way(Dials {}), eddies = Eddies(), ticks = List<List<Eddy>>()
+  eddies.look(pan.survey(), is_paused: true)
+  while pan.tally().ledger.ice > taken {
+    for _ in 0..steps_per_tick { pan.step(Dials {}) }
+    eddies.look(pan.survey())
+    ticks.push(eddies.all())
+  }
+
+  expect pan.tally().ledger.ice == taken and (ticks.size - about_ticks).abs() < 5
+  ticks
 }

@@ -1,9 +1,13 @@
 // These look at the eddies of a paused pan, at the places where a pan without a page has them.
-import shading { vec2 }
-import test_tabs { BrowserTab, css, wait }
+import math { tau }
+import shading { Vec2, direction, vec2 }
+import test_tabs { BrowserTab, TestColor, css, wait }
 import ./eddies { Eddies, Eddy }
 import ./forecast { Experiment }
-import ./looking { color_at, colors_along, looks_like, open_pan, press, run_for }
+import ./looking {
+  color_at, colors_along, drag_through, eddies_until_paused, looks_like, open_pan, point_at, press,
+  run_for,
+}
 import ./pan { Dials, Pan }
 
 with test_tabs
@@ -22,6 +26,29 @@ fn has_badge(tab: BrowserTab, eddy: Eddy) -> Bool {
   looks_like(color_at(tab, eddy.place() + vec2(1.2, -0.2)), eddy.turning.color)
 }
 
+// These cross each badge's letter, whose soft edges show the least move.
+fn colors_across(tab: BrowserTab, eddies: [Eddy]) -> List<TestColor> {
+  eddies.flat_map(eddy => colors_along(tab, eddy.place() - 0.8, eddy.place() + 0.8, 7))
+}
+
+// A piece is at least a cell long, so one that began at an eddy would cross a small ring around it.
+fn expect_no_track(tab: BrowserTab, eddies: [Eddy]) {
+  ring = List.filled_by(16, k => direction(F32(k) / 16 * tau) * 0.6)
+  points = eddies.flat_map(eddy => ring.map(offset => eddy.place() + offset))
+  press(tab, ["Eddies"])
+  with_tracks = points.map(point => color_at(tab, point))
+  press(tab, ["Tracks"])
+  for k, point in points { expect color_at(tab, point) == with_tracks[k] }
+}
+
+fn hold_for_two_seconds(tab: BrowserTab, tool: Str, point: Vec2) {
+  tab.click(tool)
+  point_at(tab, point)
+  tab.pointer_down()
+  wait(2s)
+  tab.pointer_up()
+}
+
 test "a pan that's poured while paused has its eddies counted and marked, and no track" {
   set_time_limit(12m)
   tab = open_pan()
@@ -32,11 +59,7 @@ test "a pan that's poured while paused has its eddies counted and marked, and no
   poured = poured_eddies(Dials {})
   expect poured.size == 8 and poured.count(eddy => eddy.turning == :counterclockwise) == 5
   for eddy in poured { expect has_badge(tab, eddy) }
-
-  press(tab, ["Eddies"])
-  with_tracks = poured.map(eddy => color_at(tab, eddy.place()))
-  press(tab, ["Tracks"])
-  expect poured.map(eddy => color_at(tab, eddy.place())) == with_tracks
+  expect_no_track(tab, poured)
 }
 
 test "each experiment that's poured while paused shows all the eddies that its water has" {
@@ -51,4 +74,43 @@ test "each experiment that's poured while paused shows all the eddies that its w
     expect counts(tab) == ["{poured.size - clockwise}", "{clockwise}"]
     for eddy in poured { expect has_badge(tab, eddy) }
   }
+}
+
+test "dye, Ridge and Flatten leave a paused pan's counts and badges as they were" {
+  set_time_limit(12m)
+  tab = open_pan()
+  wait(550ms)
+  press(tab, ["Pause"])
+  eddies = eddies_until_paused(tab, 36).last() else panic("no ticks")
+  badges = colors_across(tab, eddies)
+  expect counts(tab) == ["5", "3"] and eddies.all(eddy => has_badge(tab, eddy))
+
+  for tool in ["Lime dye", "Ridge", "Flatten"] {
+    hold_for_two_seconds(tab, tool, vec2(0, 0))
+    run_for(tab, 300ms)
+    expect counts(tab) == ["5", "3"]
+    expect colors_across(tab, eddies) == badges
+  }
+}
+
+test "no tool lays track in a paused pan, and an eddy that's stirred away loses its badge" {
+  set_time_limit(12m)
+  tab = open_pan()
+  wait(10s)
+  for button in ["Pause", "Wipe tracks"] { tab.click(button) }
+  eddies = eddies_until_paused(tab, 600).last() else panic("no ticks")
+  for tool in ["Lime dye", "Rose dye", "Milk dye", "Stir", "Warm", "Chill", "Ridge", "Flatten"] {
+    hold_for_two_seconds(tab, tool, vec2(0, 57))
+  }
+
+  run_for(tab, 300ms)
+
+  // A counterclockwise eddy's water goes left along its top.
+  gold = eddies.filter(eddy => eddy.turning == :counterclockwise)
+  expect has_badge(tab, gold[0]) and counts(tab)[0] == "{gold.size}"
+  tab.click("Stir")
+  drag_through(tab, List.filled_by(11, k => gold[0].place() + vec2(F32(k - 5), -4)))
+  run_for(tab, 300ms)
+  expect not has_badge(tab, gold[0]) and counts(tab)[0] == "{gold.size - 1}"
+  expect_no_track(tab, eddies)
 }

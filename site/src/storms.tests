@@ -3,12 +3,11 @@
 import shading { Vec2, direction, vec2 }
 import test_tabs { BrowserTab, TestColor, css, wait }
 import ./circling { Turning }
-import ./eddies { Eddies, Eddy }
+import ./eddies { Eddy }
 import ./looking {
-  accounts, brightness, color_at, colors_along, drag_through, press, looks_like, open_pan, run_for,
+  brightness, color_at, colors_along, drag_through, eddies_until_paused, press, looks_like,
+  open_pan, run_for,
 }
-import ./pan { Dials, Pan }
-import ./world { steps_per_tick }
 
 with test_tabs
 
@@ -31,22 +30,7 @@ fn pan_turn(tab: BrowserTab) -> Vec2 {
   (first + last).normalize_or_zero()
 }
 
-// The eddies after each tick, up to the one at which the page was paused. The ice takes out more
-// heat on every tick, so its account tells which that was.
-fn history(tab: BrowserTab) -> List<List<Eddy>> {
-  wait(300ms)
-  taken = accounts(tab)["The ice"]
-  var pan = Pan.under_way(Dials {}), eddies = Eddies(), ticks = List<List<Eddy>>()
-  eddies.look(pan.survey(), is_paused: true)
-  while pan.tally().ledger.ice > taken {
-    for _ in 0..steps_per_tick { pan.step(Dials {}) }
-    eddies.look(pan.survey())
-    ticks.push(eddies.all())
-  }
-
-  expect pan.tally().ledger.ice == taken and (ticks.size - seconds * 60).abs() < 5
-  ticks
-}
+fn history(tab: BrowserTab) -> List<List<Eddy>> { eddies_until_paused(tab, seconds * 60) }
 
 fn mint_or_gold(turning: Turning) -> u32 {
   if turning == :clockwise { 0x62f2dc } else { 0xffd24d }
