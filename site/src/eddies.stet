@@ -46,6 +46,10 @@ pub spec fn Eddies.are_checked_against(self, surface: Current) -> Bool {
   watch.flow == Flow(surface)
 }
 
+pub spec fn Eddies.are_no_older_than(self, earlier: Eddies) -> Bool {
+  every id, life in @lives { life.age == (earlier.lives.get(id)?.age else 0) }
+}
+
 pub spec fn are_circled(eddies: [Eddy], surface: Current) -> Bool {
   every eddy in eddies { Flow(surface).circles(eddy.center, eddy.turning) }
 }

@@ -32,6 +32,10 @@ pub fn Tracks.new() -> Tracks {
   Tracks { drawn: gpu.Buffer.of(pieces), pieces }
 }
 
+pub spec fn Tracks.looks_same_as(self, earlier: Tracks) -> Bool {
+  identical(self, Tracks { ..earlier, pens: @pens })
+}
+
 pub fn Tracks.move_to_new_gpu(edit self) { @drawn = gpu.Buffer.of(@pieces) }
 
 pub fn Tracks.extend(edit self, eddies: [Eddy]) {

@@ -85,6 +85,16 @@ pub fn World.tick(edit self, settings: Settings, edit pointer: Pointer) {
     @pan.water == old @pan.water
   }
 
+  // There no track is laid and no eddy ages, and the eddies change only if the current does.
+  claim if settings.is_paused {
+    @tracks.looks_same_as(old @tracks) and @eddies.are_no_older_than(old @eddies)
+  }
+
+  claim if settings.is_paused
+      and (settings.tool != :stir or identical(@pan.upper, old @pan.upper)) {
+    identical(@eddies, old @eddies)
+  }
+
   for stroke in pointer.take_strokes(@turntable) {
     use_tool(settings.tool, stroke, edit @pan, edit @dyes)
     if settings.is_paused { observe(@pan, edit @chart, edit @eddies, edit @tracks) }
