@@ -84,6 +84,14 @@ grid.stet).
   that the points are spread evenly around the ring, and that the warm water is really carried in the
   flow's direction.
 
+**A paused pan keeps still** (world.stet, eddies.stet). Stir moves, starts or ends only the eddies
+near it, and one that it has moved starts a new line on Resume. Warm and Chill change neither the
+current nor the water's height until the pan runs, so the badges have nothing to follow till then.
+- Proved: while it's paused no track is laid and no eddy ages. The eddies, with their places, letters
+  and counts, stay exactly as they were unless Stir has changed the current.
+- Only tested: that Stir leaves distant eddies alone, and that an eddy that's found while paused has
+  a full-sized badge.
+
 **An eddy's color matches its turning.**
 - Proved: it has no color of its own, only that of the direction that was just checked. The two
   directions' colors differ, and each piece of track is laid in its eddy's.

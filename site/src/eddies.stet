@@ -27,8 +27,15 @@ pub data Eddy { id: Int, center: Spot, turning: Turning, life: Life }
 
 pub fn Eddy.place(self) -> Vec2 { @center.place() }
 
-// An eddy that the search has found, and where it was drawn after the last look.
-data Find { id: Int, eye: Cell, turning: Turning, last_center: Spot? = none }
+// An eddy that the search has found, and where it was drawn after the last look. If it's
+// undisturbed, the flow around it hasn't changed since, and it stays just as it was.
+data Find {
+  id: Int,
+  eye: Cell,
+  turning: Turning,
+  last_center: Spot? = none,
+  is_undisturbed: Bool = false,
+}
 
 pub type Eddies {
   watch: Watch? = none,
@@ -69,23 +76,39 @@ pub fn Eddies.all(self) -> List<Eddy> {
   })
 }
 
-// A look comes a tick after the last one, unless the pan is paused.
+// A look comes a tick after the last one, unless the pan is paused. Then no eddy ages, and one is
+// found, moved or lost only where the flow has changed.
 pub fn Eddies.look(edit self, survey: Survey, is_paused: Bool = false) {
-  claim @watch is not none and @are_checked_against(survey.upper)
+  claim @are_checked_against(survey.upper)
+  claim if is_paused { @are_no_older_than(old self) }
+  claim if is_paused and (old self).are_checked_against(survey.upper) { identical(self, old self) }
 
   flow = Flow(survey.upper)
+  last_flow = if is_paused { @watch?.flow } else { none }
+  if last_flow == flow { return }
+
   var found = List<Find>()
   for eddy in @all() {
-    eye = follow(flow, eddy) else continue
+    is_undisturbed =
+      not [eddy.life.eye, eddy.center.cell()].any(cell => differs_near(cell, flow, last_flow))
+    eye = (if is_undisturbed { some(eddy.life.eye) } else { follow(flow, eddy) }) else continue
     if has_room(found, eye) {
-      found.push(Find { id: eddy.id, eye, turning: eddy.turning, last_center: eddy.center })
+      found.push(Find {
+        id: eddy.id,
+        eye,
+        turning: eddy.turning,
+        last_center: eddy.center,
+        is_undisturbed,
+      })
     }
   }
 
-  if is_paused or @looks % looks_per_search == 0 { @search(flow, survey.upper, edit found) }
+  if is_paused or @looks % looks_per_search == 0 {
+    @search(flow, last_flow, survey.upper, edit found)
+  }
+
   if not is_paused { @looks += 1 }
-  @lives =
-    Map.of(found, find => (find.id, life_of(find.eye, survey, @lives.get(find.id), is_paused)))
+  @lives = Map.of(found, find => (find.id, life_of(find, survey, @lives.get(find.id), is_paused)))
   proposed = found.map(find => Sighting {
     id: find.id,
     center: center_of(find, flow, survey.upper),
@@ -95,20 +118,40 @@ pub fn Eddies.look(edit self, survey: Survey, is_paused: Bool = false) {
   @watch = Watch(flow, proposed)
 }
 
+// Whether the flow has changed anywhere that a ring around this cell could touch. With no flow to
+// compare it to, all of it counts as changed.
+fn differs_near(center: Cell, flow: Flow, last_flow: Flow?) -> Bool {
+  last = last_flow else return true
+  square_around(center, ring_radius + 1)
+    .any(cell => flow.right[cell] != last.right[cell] or flow.down[cell] != last.down[cell])
+}
+
+fn square_around(center: Cell, reach: u8) -> List<Cell> {
+  width = 2 * Int(reach) + 1
+  List
+    .filled_by(width * width, k => center + (k / width - reach) * side + k % width - reach)
+    .filter_map(Cell.of)
+}
+
 // The calmest cell near an eddy's last eye that water still circles in the same direction.
 fn follow(flow: Flow, eddy: Eddy) -> Cell? {
-  nearby =
-    List.filled_by(25, k => eddy.life.eye + (k / 5 - 2) * side + k % 5 - 2).filter_map(Cell.of)
-  nearby
+  square_around(eddy.life.eye, 2)
     .sorted_by(cell => unrest(flow, cell))
     .first_where(cell => flow.circles(Spot.at_cell(cell), eddy.turning))
 }
 
-fn Eddies.search(edit self, flow: Flow, surface: Current, edit found: List<Find>) {
+fn Eddies.search(
+  edit self,
+  flow: Flow,
+  last_flow: Flow?,
+  surface: Current,
+  edit found: List<Find>,
+) {
   for eye in inner_start..inner_end {
     if not is_calmest(flow, eye) { continue }
     turning = Turning.all.first_where(way => flow.circles(Spot.at_cell(eye), way)) else continue
     if speed_around(surface, eye) < speed_at_birth or not has_room(found, eye) { continue }
+    if not differs_near(eye, flow, last_flow) { continue }
     found.push(Find { id: @next_id, eye, turning })
     @next_id += 1
   }
@@ -136,7 +179,10 @@ fn speed_around(surface: Current, center: Cell) -> F32 {
   compass_points(center).sum(cell => surface.at(cell).length()) / 4
 }
 
-fn life_of(eye: Cell, survey: Survey, before: Life?, is_paused: Bool) -> Life {
+fn life_of(find: Find, survey: Survey, before: Life?, is_paused: Bool) -> Life {
+  if find.is_undisturbed and before is some(life) { return life }
+
+  eye = find.eye
   around = compass_points(eye).sum(cell => survey.level(cell)) / 4
   Life {
     eye,
@@ -151,6 +197,10 @@ fn life_of(eye: Cell, survey: Survey, before: Life?, is_paused: Bool) -> Life {
 // water doesn't circle, it's drawn toward the eye, which water does circle, until it's near enough.
 fn center_of(find: Find, flow: Flow, surface: Current) -> Spot {
   claim if flow.circles(Spot.at_cell(find.eye), find.turning) { flow.circles(result, find.turning) }
+
+  if find.is_undisturbed and find.last_center is some(last) and flow.circles(last, find.turning) {
+    return last
+  }
 
   still = still_point(surface, find.eye)
   smoothed = (find.last_center?.place() else still).mix(still, 0.15)

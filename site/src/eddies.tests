@@ -131,3 +131,52 @@ test "a storm is still a low when a ridge has just been drawn under it" {
   expect eddies.all().filter(eddy => eddy.life.is_low).map(eddy => eddy.id)
     == storms.map(storm => storm.id)
 }
+
+// After 36 ticks the opening pan has an eddy that the search hasn't yet come to.
+fn paused_pan() -> (Pan, Eddies) {
+  var pan = Pan.under_way(Dials {}), eddies = Eddies()
+  for _ in 0..36 {
+    for _ in 0..3 { pan.step(Dials {}) }
+    eddies.look(pan.survey())
+  }
+
+  (pan, eddies)
+}
+
+test "handling a paused pan ages no eddy, and changes only those that are near a stir" {
+  set_time_limit(3m)
+  handling = each(Handling.all)
+  var (pan, eddies) = paused_pan()
+  first = eddies.all()
+  for k in 0..60 {
+    (earlier, place) = (eddies.all(), direction(shading.random(k) * tau) * 58 * shading.random(-k))
+    match handling {
+      :stir => pan.stir(Stroke { from: place + direction(F32(k)), to: place })
+      :warm => pan.touch(place, :warm)
+      :chill => pan.touch(place, :chill)
+    }
+
+    eddies.look(pan.survey(), is_paused: true)
+    expect eddies.all().filter(eddy => (eddy.place() - place).length() > 17)
+      == earlier.filter(eddy => (eddy.place() - place).length() > 17)
+    for eddy in eddies.all() {
+      expect goes_all_around(pan.upper, eddy)
+      expect eddy.life.age == (first.first_where(was => was.id == eddy.id)?.life.age else 0)
+    }
+  }
+
+  expect (eddies.all() == first) == (handling != :stir)
+}
+
+test "while paused, an eddy is born grown, follows its whirl, and goes with it" {
+  var eddies = Eddies()
+  eddies.look(whirl(vec2(0, 30), 0))
+  eddies.look(whirl(vec2(0, 30), 0.02), is_paused: true)
+  expect eddies.all().map(eddy => eddy.life.is_born_grown) == [true]
+
+  for k in 1..=10 { eddies.look(whirl(vec2(F32(k), 30), 0.02), is_paused: true) }
+  expect eddies.all().map(eddy => (eddy.id, eddy.life.age, eddy.place().x > 6)) == [(0, 0, true)]
+
+  eddies.look(whirl(vec2(10, 30), 0), is_paused: true)
+  expect eddies.all().is_empty()
+}

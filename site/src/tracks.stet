@@ -45,7 +45,7 @@ pub fn Tracks.extend(edit self, eddies: [Eddy]) {
     }
   }
 
-  @pens.retain((id, _) => eddies.any(eddy => eddy.id == id))
+  @end_lines_except(eddies)
   for eddy in eddies {
     if eddy.life.age < least_age { continue }
     (from, to) = (@pens.get_or_insert(eddy.id, eddy.place()), eddy.place())
@@ -54,6 +54,10 @@ pub fn Tracks.extend(edit self, eddies: [Eddy]) {
     @lay(Piece { from, to, color: srgb(eddy.turning.color), width, number: @laid })
     @pens[eddy.id] = to
   }
+}
+
+pub fn Tracks.end_lines_except(edit self, eddies: [Eddy]) {
+  @pens.retain((id, _) => eddies.any(eddy => eddy.id == id))
 }
 
 fn Tracks.lay(edit self, piece: Piece) {

@@ -37,3 +37,11 @@ test "once the map is full, a new piece replaces the oldest" {
   tracks.extend([eddy_at(1, 6)])
   expect spans(tracks) == [(4, 6), (2, 4)]
 }
+
+test "a line that's been ended starts again where its eddy then is, and the others go on" {
+  var tracks = Tracks()
+  tracks.extend([eddy_at(1, 0), eddy_at(2, 30)])
+  tracks.end_lines_except([eddy_at(2, 30)])
+  for x in [10, 12] { tracks.extend([eddy_at(1, x), eddy_at(2, 32)]) }
+  expect spans(tracks) == [(30, 32), (10, 12)]
+}

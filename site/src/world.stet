@@ -95,12 +95,18 @@ pub fn World.tick(edit self, settings: Settings, edit pointer: Pointer) {
     identical(@eddies, old @eddies)
   }
 
-  for stroke in pointer.take_strokes(@turntable) {
+  strokes = pointer.take_strokes(@turntable)
+  if settings.is_paused and strokes.is_empty() { return }
+  for stroke in strokes {
+    invariant settings.tool == :stir or identical(@pan.upper, old @pan.upper)
+
     use_tool(settings.tool, stroke, edit @pan, edit @dyes)
-    if settings.is_paused { observe(@pan, edit @chart, edit @eddies, edit @tracks) }
   }
 
-  if settings.is_paused { return }
+  if settings.is_paused {
+    return observe_paused(@pan, edit @chart, edit @eddies, edit @tracks)
+  }
+
   @turntable.turn(tick_seconds, settings.dials.spin, settings.viewpoint)
   dials = Dials { ..settings.dials, spin: @turntable.spin }
   for _ in 0..steps_per_tick { @pan.step(dials) }
@@ -118,7 +124,24 @@ fn observe(pan: Pan, edit chart: Chart, edit eddies: Eddies, edit tracks: Tracks
   tracks.extend(eddies.all())
 }
 
+fn observe_paused(pan: Pan, edit chart: Chart, edit eddies: Eddies, edit tracks: Tracks) {
+  claim tracks.looks_same_as(old tracks)
+  claim eddies.are_checked_against(pan.upper) and eddies.are_no_older_than(old eddies)
+  claim if (old eddies).are_checked_against(pan.upper) { identical(eddies, old eddies) }
+
+  (survey, earlier) = (pan.survey(), eddies.all())
+  chart.update(survey)
+  eddies.look(survey, is_paused: true)
+
+  // An eddy that's been moved starts a new line, or the move would be laid when the pan resumes.
+  tracks.end_lines_except(
+    eddies.all().filter(eddy => earlier.any(was => was.id == eddy.id and was.center == eddy.center))
+  )
+}
+
 fn use_tool(tool: Tool, stroke: Stroke, edit pan: Pan, edit dyes: Dyes) {
+  claim tool == :stir or identical(pan.upper, old pan.upper)
+
   // Only Warm adds heat to any cell, and only Chill takes it from one.
   claim every cell in 0..grid.cell_count {
     gained = pan.water.warm[cell] - (old pan.water.warm)[cell]
