@@ -45,3 +45,16 @@ test "a line that's been ended starts again where its eddy then is, and the othe
   for x in [10, 12] { tracks.extend([eddy_at(1, x), eddy_at(2, 32)]) }
   expect spans(tracks) == [(30, 32), (10, 12)]
 }
+
+// An eddy goes back and forth between 40 and 42 cells to the right of the center.
+fn lay_elsewhere(edit tracks: Tracks, count: Int) {
+  for k in 0..=count { tracks.extend([eddy_at(-1, 40 + k % 2 * 2)]) }
+}
+
+test "a path that was crossed once is still there after 15,000 more pieces" {
+  set_time_limit(3m)
+  var tracks = Tracks()
+  for x in [0, 2, 4] { tracks.extend([eddy_at(1, x)]) }
+  lay_elsewhere(edit tracks, 15_000)
+  expect spans(tracks).has((0, 2))
+}
