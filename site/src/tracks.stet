@@ -4,6 +4,7 @@ import gpu
 import graphics { RenderPass }
 import shading { Quad, Rgb, Vec2, abs, mix, smoothstep, srgb }
 import ./eddies { Eddy }
+import ./spot { Spot }
 import ./turntable { View }
 
 // That's several minutes of storms. After that, each new piece takes the place of the oldest.
@@ -25,6 +26,7 @@ pub type Tracks {
   pub readonly laid: u32 = 0,
   pens: Map<Int, Vec2> = Map(),
 }
+  claim every method { @keeps(old self) }
 
 pub fn Tracks.new() -> Tracks {
   blank = Piece { from: Vec2.zero(), to: Vec2.zero(), color: shading.black, width: 0, number: 0 }
@@ -34,6 +36,15 @@ pub fn Tracks.new() -> Tracks {
 
 pub spec fn Tracks.looks_same_as(self, earlier: Tracks) -> Bool {
   identical(self, Tracks { ..earlier, pens: @pens })
+}
+
+// Whether each place that a piece had been laid to is still on record.
+pub spec fn Tracks.keeps(self, earlier: Tracks) -> Bool {
+  every end: Spot { @records(end) or not earlier.records(end) }
+}
+
+spec fn Tracks.records(self, end: Spot) -> Bool {
+  any piece in @pieces { piece.width > 0 and Spot(piece.to) == end }
 }
 
 pub fn Tracks.move_to_new_gpu(edit self) { @drawn = gpu.Buffer.of(@pieces) }

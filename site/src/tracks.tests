@@ -1,6 +1,5 @@
 import shading { vec2 }
 import ./eddies { Life }
-import ./spot { Spot }
 
 fn eddy_at(id: Int, x: Int, age: Int = 100) -> Eddy {
   Eddy {

@@ -35,6 +35,8 @@ pub type World {
 }
   // However the water has just been moved, the eddies have been checked against it since.
   claim @eddies.are_checked_against(@pan.upper)
+  // Only a chore removes a track.
+  claim every method except [do_chore] { @tracks.keeps(old @tracks) }
   // Only the chore of refilling pours the water afresh.
   claim every method except [do_chore] {
     @pan.water.poured == old @pan.water.poured
@@ -161,6 +163,7 @@ fn use_tool(tool: Tool, stroke: Stroke, edit pan: Pan, edit dyes: Dyes) {
 pub fn World.do_chore(edit self, chore: Chore, dials: Dials) {
   claim chore == :refill or @pan.water == old @pan.water
   claim chore is :refill | :rinse or identical(@dyes, old @dyes)
+  claim chore is :refill | :wipe_tracks or identical(@tracks, old @tracks)
 
   match chore {
     :rinse => @dyes.rinse()
