@@ -22,8 +22,8 @@ bends both flows sideways. Nothing in the code makes a jet or a storm. They foll
   and hold Space.
 - **Ride with the pan or stand beside it,** and color the water by its heat, speed or swirl.
 - **Watch the eddies.** Gold ones turn counterclockwise and mint ones clockwise. Each leaves a track,
-  and the tracks show best on the Dark map. The latest 15,000 pieces of track are kept, and older
-  ones fade away. A new pan's eddies have full-sized badges at once, even while it's paused.
+  and the tracks show best on the Dark map. They last until Wipe tracks or New pan. A new pan's
+  eddies have full-sized badges at once, even while it's paused.
 
 The model is two layers of shallow water on a grid of 128 by 128 cells. Its gravity is weak, and its
 bending is far stronger than the turning that's drawn would give, so that the pan needn't whirl.
@@ -84,6 +84,15 @@ grid.stet).
   that the points are spread evenly around the ring, and that the warm water is really carried in the
   flow's direction.
 
+**Tracks last** (tracks.stet, trackmap.stet). The latest 15,000 pieces are lines, which settle to a
+fainter level. Older ones blend into a map of a fixed size, with a point every half cell. There a
+place is stronger the more often it was crossed, up to a limit. Where both kinds of eddy have passed,
+gold and mint are mixed in proportion to their crossings.
+- Proved: only Wipe tracks and New pan remove a track. Until then the place where each piece ends is
+  on record with its turning, in a line or on the map, and adding to the map lowers none of its counts.
+- Only tested: that the map has the whole length of each piece and nothing far from one, that the GPU
+  has a true copy, and how old tracks look.
+
 **A paused pan keeps still** (world.stet, eddies.stet). Stir moves, starts or ends only the eddies
 near it, and one that it has moved starts a new line on Resume. Warm and Chill change neither the
 current nor the water's height until the pan runs, so the badges have nothing to follow till then.
@@ -117,7 +126,7 @@ It's all in site/src. Start with world.stet, which moves everything and draws it
 |-|-|
 | The rules | water, grains, circling, and the grid and spot that they measure by |
 | The physics, which runs as Wasm | pan, current, carrying, heating, ridges, survey |
-| What follows the water | eddies and tracks, and on the GPU chart, dye and specks |
+| What follows the water | eddies, tracks and trackmap, and on the GPU chart, dye and specks |
 | The picture | surface, relief, ice, markers, apparatus, turntable |
 | The page | app, settings, pointer, crosshair, tools, controls, forecast, readings, swatch |
 

@@ -1,5 +1,6 @@
-import shading { vec2 }
+import shading { Rgba, vec2 }
 import ./eddies { Life }
+import ./surface { Mapping }
 
 fn eddy_at(id: Int, x: Int, age: Int = 100) -> Eddy {
   Eddy {
@@ -29,12 +30,13 @@ test "a fleeting eddy leaves no line" {
   expect spans(tracks).is_empty()
 }
 
-test "once the map is full, a new piece replaces the oldest" {
+test "once there are too many lines, a new piece replaces the oldest, which goes on the map" {
   var tracks = Tracks()
   for x in [0, 2, 4] { tracks.extend([eddy_at(1, x)]) }
   tracks.laid = most_pieces
   tracks.extend([eddy_at(1, 6)])
   expect spans(tracks) == [(4, 6), (2, 4)]
+  expect old_track(tracks, 1).a > 0 and old_track(tracks, 3.5).a == 0
 }
 
 test "a line that's been ended starts again where its eddy then is, and the others go on" {
@@ -50,10 +52,50 @@ fn lay_elsewhere(edit tracks: Tracks, count: Int) {
   for k in 0..=count { tracks.extend([eddy_at(-1, 40 + k % 2 * 2)]) }
 }
 
-test "a path that was crossed once is still there after 15,000 more pieces" {
-  set_time_limit(3m)
+// An eddy goes four cells to the right from `start`.
+fn cross(edit tracks: Tracks, id: Int, start: Int, turning: Turning) {
+  for x in 0..=4 by 2 { tracks.extend([Eddy { ..eddy_at(id, start + x), turning }]) }
+}
+
+// What's drawn over the Dark map at a place, once its lines have gone.
+fn old_track(tracks: Tracks, x: F32, y: F32 = 0) -> Rgba {
+  tracks.map.color_at(vec2(x, y), Mapping.dark.track_opacity)
+}
+
+fn shows_in(color: Rgba, hex: u32) -> Bool {
+  wanted = shading.srgb(hex)
+  color.a > 0.05
+    and [color.r - wanted.r, color.g - wanted.g, color.b - wanted.b].all(gap => gap.abs() < 0.001)
+}
+
+test "a path that was crossed once still shows after 40,000 more pieces, and fades no further" {
+  set_time_limit(6m)
   var tracks = Tracks()
-  for x in [0, 2, 4] { tracks.extend([eddy_at(1, x)]) }
-  lay_elsewhere(edit tracks, 15_000)
-  expect spans(tracks).has((0, 2))
+  cross(edit tracks, 1, 0, :clockwise)
+  lay_elsewhere(edit tracks, 40_000)
+  settled = old_track(tracks, 2)
+  expect shows_in(settled, 0x62f2dc)
+
+  lay_elsewhere(edit tracks, 40_000)
+  expect old_track(tracks, 2) == settled
+  expect old_track(tracks, 20).a == 0 and old_track(tracks, 2, y: 1.5).a == 0
+  expect spans(tracks).size == 15_000
+
+  tracks.move_to_new_gpu()
+  expect old_track(tracks, 2) == settled
+}
+
+test "among old tracks, a place that was crossed ten times is stronger than one crossed once" {
+  set_time_limit(6m)
+  var tracks = Tracks()
+  cross(edit tracks, 0, 0, :counterclockwise)
+  for id in 1..=10 { cross(edit tracks, id, -30, :counterclockwise) }
+  lay_elsewhere(edit tracks, 40_000)
+  (once, often) = (old_track(tracks, 2), old_track(tracks, -28))
+  expect shows_in(once, 0xffd24d) and shows_in(often, 0xffd24d) and often.a > once.a * 1.5
+}
+
+test "even the oldest line shows, and the newest is far brighter" {
+  opacity = Mapping.dark.track_opacity
+  expect line_opacity(15_000, opacity) > 0.09 and line_opacity(1, opacity) > 0.9
 }

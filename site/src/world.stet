@@ -177,6 +177,7 @@ pub fn World.do_chore(edit self, chore: Chore, dials: Dials) {
 pub fn World.move_to_new_gpu(edit self) {
   claim identical(@pan, old @pan) and identical(@eddies, old @eddies)
   claim identical(@tracks.pieces, old @tracks.pieces)
+  claim @tracks.map.counts == old @tracks.map.counts
 
   @chart = Chart(@pan.survey())
   @specks = Specks()
