@@ -78,7 +78,13 @@ pub fn Tracks.extend(edit self, eddies: [Eddy]) {
   }
 }
 
-pub fn Tracks.end_lines_except(edit self, eddies: [Eddy]) {
+// An eddy that's been moved while paused starts a new line, or the move would be laid on resuming.
+pub fn Tracks.end_moved_lines(edit self, earlier: [Eddy], now: [Eddy]) {
+  unmoved = now.filter(eddy => earlier.any(was => was.id == eddy.id and was.center == eddy.center))
+  @end_lines_except(unmoved)
+}
+
+fn Tracks.end_lines_except(edit self, eddies: [Eddy]) {
   @pens.retain((id, _) => eddies.any(eddy => eddy.id == id))
 }
 

@@ -39,10 +39,10 @@ test "once there are too many lines, a new piece replaces the oldest, which goes
   expect old_track(tracks, 1).a > 0 and old_track(tracks, 3.5).a == 0
 }
 
-test "a line that's been ended starts again where its eddy then is, and the others go on" {
+test "an eddy that's moved while paused starts a new line, and the others go on" {
   var tracks = Tracks()
   tracks.extend([eddy_at(1, 0), eddy_at(2, 30)])
-  tracks.end_lines_except([eddy_at(2, 30)])
+  tracks.end_moved_lines([eddy_at(1, 0), eddy_at(2, 30)], [eddy_at(1, 10), eddy_at(2, 30)])
   for x in [10, 12] { tracks.extend([eddy_at(1, x), eddy_at(2, 32)]) }
   expect spans(tracks) == [(30, 32), (10, 12)]
 }

@@ -134,11 +134,7 @@ fn observe_paused(pan: Pan, edit chart: Chart, edit eddies: Eddies, edit tracks:
   (survey, earlier) = (pan.survey(), eddies.all())
   chart.update(survey)
   eddies.look(survey, is_paused: true)
-
-  // An eddy that's been moved starts a new line, or the move would be laid when the pan resumes.
-  tracks.end_lines_except(
-    eddies.all().filter(eddy => earlier.any(was => was.id == eddy.id and was.center == eddy.center))
-  )
+  tracks.end_moved_lines(earlier, eddies.all())
 }
 
 fn use_tool(tool: Tool, stroke: Stroke, edit pan: Pan, edit dyes: Dyes) {
