@@ -103,7 +103,7 @@ current nor the water's height until the pan runs, so the badges have nothing to
 
 **An eddy's color matches its turning.**
 - Proved: it has no color of its own, only that of the direction that was just checked. The two
-  directions' colors differ, and each piece of track is laid in its eddy's.
+  directions' colors differ, and each piece of track is laid with its eddy's direction.
 - Only tested: that the badge, its arrows and the track appear in that color and at that place, and
   that the badge's L or H follows the height of the water.
 

@@ -100,14 +100,14 @@ fn Tracks.lay(edit self, piece: Piece) {
 }
 
 pub fn Tracks.draw(self, edit pass: RenderPass, view: View, track_opacity: F32) {
-  (map, laid) = (@map, u32.wrap(@laid))
   if @laid > most_pieces {
     pass.fill_with_alpha(
       :alpha,
-      pixel => map.color_at(view.to_pan(pixel.position_2d()), track_opacity),
+      pixel => @map.color_at(view.to_pan(pixel.position_2d()), track_opacity),
     )
   }
 
+  laid = u32.wrap(@laid)
   pass.draw_quads(
     @drawn,
     :alpha,

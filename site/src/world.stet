@@ -87,7 +87,7 @@ pub fn World.tick(edit self, settings: Settings, edit pointer: Pointer) {
     @pan.water == old @pan.water
   }
 
-  // There no track is laid and no eddy ages, and the eddies change only if the current does.
+  // While paused, no track is laid, no eddy ages, and the eddies change only if the current does.
   claim if settings.is_paused {
     @tracks.looks_same_as(old @tracks) and @eddies.are_no_older_than(old @eddies)
   }
