@@ -8,6 +8,9 @@ bends both flows sideways. Nothing in the code makes a jet or a storm. They foll
     stet prove   # proves the claims
     stet test    # runs the tests, which take some minutes on a GPU that's drawn in software
 
+slow/old_tracks.sh looks for old tracks in the picture, in a copy of the page that has made-up
+eddies. It takes two minutes and isn't part of `stet test`, so run it when you change the tracks.
+
 ## What you can do
 
 - **Set the spin** and the heater. A still pan just overturns, a slow one has a smooth jet, and a
