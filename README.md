@@ -27,9 +27,42 @@ eddies. It takes two minutes and isn't part of `stet test`, so run it when you c
 - **Watch the eddies.** Gold ones turn counterclockwise and mint ones clockwise. Each leaves a track,
   and the tracks show best on the Dark map. They last until Wipe tracks or New pan. A new pan's
   eddies have full-sized badges at once, even while it's paused.
+- **Measure the weather,** and keep a notebook of it for a lab report. See below.
 
 The model is two layers of shallow water on a grid of 128 by 128 cells. Its gravity is weak, and its
 bending is far stronger than the turning that's drawn would give, so that the pan needn't whirl.
+
+## The instruments and the notebook
+
+Ring n, from 0 to 60, is the cells whose centers are at least n and under n + 1 cells from the middle.
+Seconds are seconds of weather, which stop while paused. Winds are relative to the pan in both views,
+in cells a second, with counterclockwise positive. The instruments outlast a lost GPU, and follow
+what tools do to a paused pan.
+
+- **The profile** charts each ring's warmth, which is the percent of its water that's warm, and its
+  mean wind in the top and bottom layers. Press or drag on it, or use the arrow keys, to read a ring
+  and mark it on the pan. None is picked at first, and Clear or Escape goes back to that.
+- **The jet** is the ring whose top wind is fastest the way the pan is turning, the inner one on a
+  tie. It's "none" if the pan is stopped or that speed is under 1. It goes by the turntable, which
+  takes a few seconds of weather to follow the dial.
+- **Waves** is the wave number, from 1 to 12, with the greatest amplitude in the warmth around ring
+  36, the lower on a tie. It's "none" if that amplitude is under 2 percentage points. Ties and limits,
+  here and for the jet, are judged before a figure is rounded to be shown.
+- **The polar cap** is rings 0 to 35, and a checkbox draws its edge. Its heat accounts start when the
+  pan's do. A touch that straddles the edge counts only for the cells inside.
+- **Heat to the pole** is the net heat carried into the cap per second, in millions, averaged over the
+  last ten completed seconds. A new pan uses those that it has completed, and has a dash till then.
+- **Record** adds a numbered row to the notebook, running or paused. It has the dials as set, whether
+  a ridge is drawn, the whole seconds since the pan appeared or a dial last changed, the jet, the
+  waves, the heat to the pole and both counts of eddies. A dial that's turned and turned back has
+  changed. What Flatten leaves of a ridge counts, if it's in the pan and over 1% of a ridge's height.
+- **The notebook** holds 100 rows, and never reuses a number. Its rows outlast the chores and a lost
+  GPU, but not a reload. Any column sorts, with "none" and dashes last. Each row that's chosen has
+  its profile laid faintly under the live one. The CSV file has all the rows in the order of their
+  numbers, with 1 or 0 for a ridge, and an empty field for "none" or a dash.
+
+The cap's heat always equals its start, plus what crossed its edge, the ice and the hand, to the
+unit. Measuring and recording never change the weather, and a row never changes once it's recorded.
 
 ## The rules that it keeps
 
