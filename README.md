@@ -139,9 +139,10 @@ current nor the water's height until the pan runs, so the badges have nothing to
 
 **An eddy's color matches its turning.**
 - Proved: it has no color of its own, only that of the direction that was just checked. The two
-  directions' colors differ, and each piece of track is laid with its eddy's direction.
-- Only tested: that the badge, its arrows and the track appear in that color and at that place, and
-  that the badge's L or H follows the height of the water.
+  directions' colors differ. Each piece of track is laid with its eddy's direction and color, and has
+  that color for as long as it's a line.
+- Only tested: that the badge, its arrows and the line appear in that color and at that place, how the
+  map of old tracks is colored, and that the badge's L or H follows the height of the water.
 
 How the water moves is only tested: that a still pan overturns, that the spin makes a jet and storms
 that turn its way, that ridges slow the jet, and that rough handling leaves the sums stable. Each of

@@ -1,7 +1,7 @@
 // The lasting map that old tracks blend into. It counts how much track of each turning has been
 // laid near each of its points, so it stays the same size however much that is.
 import gpu
-import shading { Rgb, Rgba, Vec2, srgb }
+import shading { Rgba, Vec2, srgb }
 import ./circling { Turning }
 import ./grid
 import ./spot { Spot, parts }
@@ -88,10 +88,6 @@ fn share_of(spot: Spot, corner: Corner) -> u32 {
 
 const mint = srgb(Turning.clockwise.color)
 const gold = srgb(Turning.counterclockwise.color)
-
-pub fn color_of(turning: Turning) -> Rgb {
-  if turning == :clockwise { mint } else { gold }
-}
 
 // One crossing is enough to show, and each later one adds less than the last. Where both turnings
 // have passed, their colors are mixed by how often each has.

@@ -2,11 +2,11 @@
 // where the storms go.
 import gpu
 import graphics { RenderPass }
-import shading { Quad, Vec2, abs, mix, smoothstep }
+import shading { Quad, Rgb, Vec2, abs, mix, smoothstep, srgb }
 import ./circling { Turning }
 import ./eddies { Eddy }
 import ./spot { Spot }
-import ./trackmap { TrackMap, color_of }
+import ./trackmap { TrackMap }
 import ./turntable { View }
 
 // That's several minutes of storms. After that, each new piece takes the place of the oldest, which
@@ -19,7 +19,8 @@ const piece_length: F32 = 1
 const least_age = 40
 
 // `number` counts up from the first piece that was laid. It may wrap, as only differences are used.
-data Piece { from: Vec2, to: Vec2, turning: Turning, width: F32, number: u32 }
+// `color` is settled as the piece is laid, since a proof can't follow a choice that a shader makes.
+data Piece { from: Vec2, to: Vec2, turning: Turning, color: Rgb, width: F32, number: u32 }
 
 // `pens` has the place where each living eddy's line ends, by its id. `drawn` is the GPU's copy of
 // the pieces, which a browser may take away.
@@ -31,9 +32,21 @@ pub type Tracks {
   pens: Map<Int, Vec2> = Map(),
 }
   claim every method { @keeps(old self) }
+  // A line has the color of its turning for as long as it lasts.
+  claim every piece in @pieces {
+    piece.width == 0 or identical(piece.color, srgb(piece.turning.color))
+  }
 
 pub fn Tracks.new() -> Tracks {
-  blank = Piece { from: Vec2.zero(), to: Vec2.zero(), turning: :clockwise, width: 0, number: 0 }
+  blank = Piece {
+    from: Vec2.zero(),
+    to: Vec2.zero(),
+    turning: :clockwise,
+    color: shading.black,
+    width: 0,
+    number: 0,
+  }
+
   pieces = List.filled(most_pieces, blank)
   Tracks { drawn: gpu.Buffer.of(pieces), pieces, map: TrackMap() }
 }
@@ -63,7 +76,9 @@ pub fn Tracks.move_to_new_gpu(edit self) {
 pub fn Tracks.extend(edit self, eddies: [Eddy]) {
   claim before Tracks.lay(_, piece) {
     any eddy in eddies {
-      identical(piece.to, eddy.place()) and piece.turning == eddy.turning
+      identical(piece.to, eddy.place())
+        and piece.turning == eddy.turning
+        and identical(piece.color, srgb(eddy.turning.color))
     }
   }
 
@@ -73,7 +88,8 @@ pub fn Tracks.extend(edit self, eddies: [Eddy]) {
     (from, to) = (@pens.get_or_insert(eddy.id, eddy.place()), eddy.place())
     if (to - from).length() < piece_length { continue }
     width = 0.14 + min(eddy.life.speed, 0.1) * 1.5
-    @lay(Piece { from, to, turning: eddy.turning, width, number: u32.wrap(@laid) })
+    color = srgb(eddy.turning.color)
+    @lay(Piece { from, to, turning: eddy.turning, color, width, number: u32.wrap(@laid) })
     @pens[eddy.id] = to
   }
 }
@@ -89,6 +105,8 @@ fn Tracks.end_lines_except(edit self, eddies: [Eddy]) {
 }
 
 fn Tracks.lay(edit self, piece: Piece) {
+  proved require identical(piece.color, srgb(piece.turning.color))
+
   slot = @laid % most_pieces
   oldest = replace(edit @pieces[slot], piece)
   if oldest.width > 0 { @map.add(oldest.from, oldest.to, oldest.turning) }
@@ -115,7 +133,7 @@ pub fn Tracks.draw(self, edit pass: RenderPass, view: View, track_opacity: F32) 
     (pixel, piece) => {
       opacity = line_opacity(F32(laid -% piece.number), track_opacity)
       aside = abs(pixel.uv.y * 2 - 1) * (piece.width / 2 + view.pixel)
-      color_of(piece.turning).with_alpha(opacity * view.coverage(aside - piece.width / 2))
+      piece.color.with_alpha(opacity * view.coverage(aside - piece.width / 2))
     },
   )
 }

@@ -68,6 +68,13 @@ fn shows_in(color: Rgba, hex: u32) -> Bool {
     and [color.r - wanted.r, color.g - wanted.g, color.b - wanted.b].all(gap => gap.abs() < 0.001)
 }
 
+test "a clockwise eddy's line is mint, and a counterclockwise one's is gold" {
+  (turning, hex) = each((Turning.clockwise, 0x62f2dc), (Turning.counterclockwise, 0xffd24d))
+  var tracks = Tracks()
+  cross(edit tracks, 1, 0, turning)
+  expect tracks.drawn.items()[..2].all(piece => shows_in(piece.color.opaque(), u32(hex)))
+}
+
 test "a path that was crossed once still shows after 40,000 more pieces, and fades no further" {
   set_time_limit(6m)
   var tracks = Tracks()
