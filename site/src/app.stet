@@ -8,7 +8,7 @@ import widgets/toasts
 import ./controls { Chores, MapControls, TurntableControls }
 import ./crosshair { Crosshair }
 import ./pointer { Pointer }
-import ./readings { Accounts, EddyCounts }
+import ./readings { Accounts, CapAccounts, EddyCounts }
 import ./settings { Chore, Settings }
 import ./tools { Tools }
 import ./turntable { picture_radius }
@@ -130,6 +130,7 @@ view Page() {
       if @latest is some(counted) {
         <EddyCounts turnings={counted.turnings}/>
         <Accounts readings={counted}/>
+        <CapAccounts tally={counted.tally}/>
       }
     </div>
     <toasts.ToastList/>

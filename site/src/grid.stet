@@ -9,6 +9,7 @@ pub const cell_count = side * side
 pub const pan_radius = 61
 pub const rim_radius = 52
 pub const ice_radius = 21
+pub const cap_radius = 36
 
 // How far from itself the pointer can warm or chill the water.
 pub const pointer_radius = 7
@@ -34,14 +35,16 @@ pub fn is_at_rim(cell: Cell) -> Bool { is_wet(cell) and not is_within(cell, rim_
 
 pub fn is_at_ice(cell: Cell) -> Bool { is_within(cell, ice_radius) }
 
+pub fn is_in_cap(cell: Cell) -> Bool { is_within(cell, cap_radius) }
+
 pub fn is_near(cell: Cell, pointer: Cell) -> Bool {
   (x, y) = (cell % side - pointer % side, cell / side - pointer / side)
   x * x + y * y <= pointer_radius * pointer_radius
 }
 
 // The claims on heat lean on the functions above, so this says in plain figures where they reach:
-// the rim from 52 to 61 cells out, the ice to 21, and the pointer for 7 around itself. `x` and `y`
-// are a cell's column and row, and the middle of the pan is at 63.5 in both.
+// the rim from 52 to 61 cells out, the ice to 21, the polar cap to 36, and the pointer for 7 around
+// itself. `x` and `y` are a cell's column and row, and the middle of the pan is at 63.5 in both.
 pub proof fn reaches_are_where_they_belong(x: u8, y: u8, pointer_x: u8, pointer_y: u8) {
   require x < side and y < side and pointer_x < side and pointer_y < side
 
@@ -52,6 +55,7 @@ pub proof fn reaches_are_where_they_belong(x: u8, y: u8, pointer_x: u8, pointer_
   claim is_wet(cell) == (doubled_radius_squared < 122 * 122)
   claim is_at_rim(cell) == (104 * 104 <= doubled_radius_squared < 122 * 122)
   claim is_at_ice(cell) == (doubled_radius_squared < 42 * 42)
+  claim is_in_cap(cell) == (doubled_radius_squared < 72 * 72)
   claim is_near(cell, pointer_y * side + pointer_x) == (from_pointer_squared <= 7 * 7)
 }
 

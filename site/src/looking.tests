@@ -87,11 +87,43 @@ pub fn place_with_most(score: fn(Cell) -> F32) -> Vec2 {
   grid.place_of(in_open.max_by(score) else panic("no open water"))
 }
 
-// The page's accounts, by their labels.
-pub fn accounts(tab: BrowserTab) -> Map<Text, Int> {
+// Opens the page with a pan that's just been poured, and is paused.
+pub fn open_paused_pan() -> BrowserTab {
+  tab = open_pan()
+  click_and_read(tab, ["Pause", "New pan"])
+  tab
+}
+
+// Presses some buttons, and waits for the page's next figures.
+pub fn click_and_read(tab: BrowserTab, buttons: [Str]) {
+  for button in buttons { tab.click(button) }
+  wait(300ms)
+}
+
+// Runs a paused pan for just so long.
+pub fn resume_for(tab: BrowserTab, time: Duration) {
+  tab.click("Resume")
+  wait(time)
+  click_and_read(tab, ["Pause"])
+}
+
+pub fn hold(tab: BrowserTab, tool: Str, point: Vec2, time: Duration) {
+  tab.click(tool)
+  point_at(tab, point)
+  tab.pointer_down()
+  wait(time)
+  tab.pointer_up()
+}
+
+// The pan's accounts, by their labels.
+pub fn accounts(tab: BrowserTab) -> Map<Text, Int> { amounts_in(tab, "Accounts") }
+
+pub fn cap_accounts(tab: BrowserTab) -> Map<Text, Int> { amounts_in(tab, "Polar cap's accounts") }
+
+fn amounts_in(tab: BrowserTab, section: Str) -> Map<Text, Int> {
   var found = Map<Text, Int>()
-  amounts = tab.texts(css(".ledger dd"))
-  for k, label in tab.texts(css(".ledger dt")) {
+  amounts = tab.texts(css("[aria-label=\"{section}\"] dd"))
+  for k, label in tab.texts(css("[aria-label=\"{section}\"] dt")) {
     found[label] = amounts[k].replace(",", "").replace("−", "-").to_int() else panic("not a number")
   }
 

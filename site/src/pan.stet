@@ -43,13 +43,16 @@ pub unique type Pan {
 }
   // Nothing that's done to a pan pours its water afresh, or restarts its accounts.
   claim every method {
-    @water.poured == old @water.poured and @water.ledger.at_start == old @water.ledger.at_start
+    @water.poured == old @water.poured and @water.ledger.at_start == old @water.ledger.at_start and @water.cap.at_start == old @water.cap.at_start
   }
   // Only a touch is booked to the pointer, and only a step to the rim and the ice.
   claim every method except [touch] { @water.ledger.pointer == old @water.ledger.pointer }
   claim every method except [step] {
     @water.ledger.rim == old @water.ledger.rim and @water.ledger.ice == old @water.ledger.ice
   }
+  // In the cap too, only a touch is booked to the pointer, and only a step carries heat in or out.
+  claim every method except [touch] { @water.cap.pointer == old @water.cap.pointer }
+  claim every method except [step] { @water.cap.carried_in == old @water.cap.carried_in }
   // Any other tool leaves every unit of water where it is.
   claim every method except [step, touch] { @water == old @water }
 
@@ -122,8 +125,10 @@ export fn Pan.survey(self) -> Survey {
 export fn Pan.tally(self) -> Tally {
   claim result.warm == @water.warm.sum() and result.ledger == @water.ledger
   claim result.warm + result.cold == @water.poured
+  claim result.warm_in_cap == water.sum_in_cap(@water.warm) and result.cap == @water.cap
+  claim result.warm_in_cap == result.cap.at_start + result.cap.carried_in + result.cap.ice + result.cap.pointer
 
-  Tally { warm: water.total(@water.warm), cold: water.total(@water.cold), ledger: @water.ledger }
+  Tally { warm: water.total(@water.warm), cold: water.total(@water.cold), ledger: @water.ledger, warm_in_cap: water.total_in_cap(@water.warm), cap: @water.cap }
 }
 
 // ## Tools

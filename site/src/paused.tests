@@ -5,7 +5,7 @@ import test_tabs { BrowserTab, TestColor, css, wait }
 import ./eddies { Eddies, Eddy }
 import ./forecast { Experiment }
 import ./looking {
-  color_at, colors_along, drag_through, eddies_until_paused, looks_like, open_pan, point_at, press,
+  color_at, colors_along, drag_through, eddies_until_paused, hold, looks_like, open_pan, press,
   run_for,
 }
 import ./pan { Dials, Pan }
@@ -39,14 +39,6 @@ fn expect_no_track(tab: BrowserTab, eddies: [Eddy]) {
   with_tracks = points.map(point => color_at(tab, point))
   press(tab, ["Tracks"])
   for k, point in points { expect color_at(tab, point) == with_tracks[k] }
-}
-
-fn hold_for_two_seconds(tab: BrowserTab, tool: Str, point: Vec2) {
-  tab.click(tool)
-  point_at(tab, point)
-  tab.pointer_down()
-  wait(2s)
-  tab.pointer_up()
 }
 
 test "a pan that's poured while paused has its eddies counted and marked, and no track" {
@@ -86,7 +78,7 @@ test "dye, Ridge and Flatten leave a paused pan's counts and badges as they were
   expect counts(tab) == ["5", "3"] and eddies.all(eddy => has_badge(tab, eddy))
 
   for tool in ["Lime dye", "Ridge", "Flatten"] {
-    hold_for_two_seconds(tab, tool, vec2(0, 0))
+    hold(tab, tool, vec2(0, 0), 2s)
     run_for(tab, 300ms)
     expect counts(tab) == ["5", "3"]
     expect colors_across(tab, eddies) == badges
@@ -100,7 +92,7 @@ test "no tool lays track in a paused pan, and an eddy that's stirred away loses 
   for button in ["Pause", "Wipe tracks"] { tab.click(button) }
   eddies = eddies_until_paused(tab, 600).last() else panic("no ticks")
   for tool in ["Lime dye", "Rose dye", "Milk dye", "Stir", "Warm", "Chill", "Ridge", "Flatten"] {
-    hold_for_two_seconds(tab, tool, vec2(0, 57))
+    hold(tab, tool, vec2(0, 57), 2s)
   }
 
   run_for(tab, 300ms)

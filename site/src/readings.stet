@@ -1,5 +1,6 @@
 // The panel that counts what's in the pan.
 import ./circling { Turning }
+import ./survey { Tally }
 import ./swatch { Swatch }
 import ./world { Readings }
 
@@ -39,6 +40,19 @@ pub view Accounts(readings: Readings) {
         amount={(readings.tally.warm + readings.tally.cold).with_commas()}
       />
       <Entry label="Grains of dye in it" amount={readings.grains_in_water.with_commas()}/>
+    </dl>
+  </section>
+}
+
+pub view CapAccounts(tally: Tally) {
+  <section aria-label="Polar cap's accounts">
+    <h2>"Heat in the polar cap, rings 0 to 35"</h2>
+    <dl class="ledger">
+      <Entry label="At the start" amount={tally.cap.at_start.with_commas()}/>
+      <Entry label="Carried in" amount={signed(tally.cap.carried_in)}/>
+      <Entry label="The ice" amount={signed(tally.cap.ice)}/>
+      <Entry label="Your hand" amount={signed(tally.cap.pointer)}/>
+      <Entry class="sum" label="In the cap now" amount={tally.warm_in_cap.with_commas()}/>
     </dl>
   </section>
 }

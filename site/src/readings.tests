@@ -1,6 +1,8 @@
 import shading { vec2 }
 import test_tabs { css, wait }
-import ./looking { accounts, drag_through, open_pan, point_at }
+import ./looking {
+  accounts, cap_accounts, drag_through, hold, open_pan, open_paused_pan, point_at, resume_for,
+}
 
 with test_tabs
 
@@ -52,4 +54,36 @@ test "the hand's account only rises while Warm is held, and only falls while Chi
   }
 
   expect booked > 0
+}
+
+test "the cap's accounts start with the pan's, and have what crosses its edge in ten seconds" {
+  set_time_limit(12m)
+  tab = open_paused_pan()
+  amounts = css(`[aria-label="Polar cap's accounts"] dd`)
+  expect tab.texts(amounts) == ["664,084,391", "+413,557,280", "−36,840,447", "0", "1,040,801,224"]
+  resume_for(tab, 10s)
+  expect tab.texts(amounts)
+    == ["664,084,391", "+1,300,788,318", "−618,482,247", "0", "1,346,390,462"]
+}
+
+test "a touch counts in the cap's accounts only for the cells inside it" {
+  set_time_limit(12m)
+  tab = open_paused_pan()
+
+  // What the hand has added to the pan and to the cap, outside, inside and across the edge.
+  var added = List<(Int, Int)>()
+  for x in [46, 25, 36] {
+    (pan_before, before) = (accounts(tab), cap_accounts(tab))
+    hold(tab, "Warm", vec2(F32(x), 0), 1s)
+    wait(300ms)
+    now = cap_accounts(tab)
+    to_cap = now["Your hand"] - before["Your hand"]
+    expect now["In the cap now"] == before["In the cap now"] + to_cap
+    expect now["Carried in"] == 413_557_280
+    added.push((accounts(tab)["Your hand"] - pan_before["Your hand"], to_cap))
+  }
+
+  expect added[0].0 > 0 and added[0].1 == 0
+  expect added[1].0 > 0 and added[1].1 == added[1].0
+  expect 0 < added[2].1 < added[2].0
 }

@@ -1,7 +1,7 @@
 // What the pan reports of itself.
 import ./current { Current, Field }
 import ./grid { Cell }
-import ./water { Ledger }
+import ./water { CapLedger, Ledger }
 
 // A copy of the pan's state. `warm` and `cold` are the depths of the layers, and `chilled` is the
 // depth of water that the rim or the ice turned cold in the last step. `ridges` is the bottom as
@@ -20,5 +20,5 @@ pub data Survey {
 // The height of the surface.
 pub fn Survey.level(self, cell: Cell) -> F32 { @bottom[cell] + @cold[cell] + @warm[cell] }
 
-// A fresh count of the units of water, and the heat's ledger to compare it with.
-pub data Tally { warm: Int, cold: Int, ledger: Ledger }
+// A fresh count of the units of water, and the heat's ledgers to compare it with.
+pub data Tally { warm: Int, cold: Int, ledger: Ledger, warm_in_cap: Int, cap: CapLedger }

@@ -3,7 +3,7 @@
 //
 // Other modules say what they wish would move or warm up, and this one grants as much as the rules
 // allow. So those rules hold whatever the physics asks for.
-import ./grid { Axis, Cell, cell_count, is_wet }
+import ./grid { Axis, Cell, cell_count, is_in_cap, is_wet }
 
 // How many units a cell holds when the water is level.
 pub const full_depth = 1_000_000
@@ -26,26 +26,54 @@ pub fn Source.reaches(self, cell: Cell) -> Bool {
 // The heat that the pan began with, and what each source has added since, less what it took out.
 pub data Ledger { at_start: Int, rim: Int = 0, ice: Int = 0, pointer: Int = 0 }
 
+// The same for the polar cap, which the rim doesn't reach. `carried_in` is what has crossed its
+// edge inward, less what has crossed it outward.
+pub data CapLedger { at_start: Int, carried_in: Int = 0, ice: Int = 0, pointer: Int = 0 }
+
 pub type Water {
   pub readonly warm: List<Units>,
   pub readonly cold: List<Units>,
   pub readonly poured: Int,
   pub readonly ledger: Ledger,
+  pub readonly cap: CapLedger,
 } where warm.size == cell_count and cold.size == cell_count
   // No water is ever made or lost, and none is outside the pan.
   claim @warm.sum() + @cold.sum() == @poured
   claim is_contained(@warm) and is_contained(@cold)
   // All of the heat is accounted for.
   claim @warm.sum() == @ledger.at_start + @ledger.rim + @ledger.ice + @ledger.pointer
+  claim sum_in_cap(@warm) == @cap.at_start + @cap.carried_in + @cap.ice + @cap.pointer
+  // All of the ice is in the cap.
+  claim @cap.ice == @ledger.ice
   // The accounts are never started afresh.
   claim every method {
-    @poured == old @poured and @ledger.at_start == old @ledger.at_start
+    @poured == old @poured
+      and @ledger.at_start == old @ledger.at_start
+      and @cap.at_start == old @cap.at_start
   }
 
 pub fn total(layer: [Units]) -> Int {
   claim result == layer.sum()
 
   layer.sum(units => Int(units))
+}
+
+pub fn total_in_cap(layer: [Units]) -> Int {
+  require layer.size == cell_count
+  claim result == sum_in_cap(layer)
+
+  var sum = 0
+  for cell, units in layer {
+    if is_in_cap(cell) { sum += units }
+  }
+
+  sum
+}
+
+pub spec fn sum_in_cap(layer: [Units]) -> Int {
+  require layer.size == cell_count
+
+  range_list(0, cell_count).sum(cell => if is_in_cap(cell) { Int(layer[cell]) } else { 0 })
 }
 
 spec fn is_contained(layer: [Units]) -> Bool {
@@ -56,7 +84,8 @@ spec fn is_contained(layer: [Units]) -> Bool {
 pub fn Water.new(warm_at: pure fn(Cell) -> Units, cold_at: pure fn(Cell) -> Units) -> Water {
   (warm, cold) = (pour(warm_at), pour(cold_at))
   (heat, poured) = (total(warm), total(warm) + total(cold))
-  Water { warm, cold, poured, ledger: Ledger { at_start: heat } }
+  cap = CapLedger { at_start: total_in_cap(warm) }
+  Water { warm, cold, poured, ledger: Ledger { at_start: heat }, cap }
 }
 
 fn pour(amount_at: pure fn(Cell) -> Units) -> List<Units> {
@@ -76,9 +105,13 @@ pub fn Water.trade(edit self, layer: Layer, axis: Axis, wishes: [i32]) {
     is_traded(old @cold, @cold, axis, wishes) and @warm == old @warm
   }
 
+  // The cap is credited with just the warm water that crosses its edge.
+  spec carried = if layer == :warm { crossing_into_cap(old @warm, axis, wishes) } else { 0 }
+  claim @cap.carried_in == old @cap.carried_in + carried and @cap.pointer == old @cap.pointer
+
   match layer {
-    :warm => trade_along(edit @warm, axis, wishes)
-    :cold => trade_along(edit @cold, axis, wishes)
+    :warm => @cap.carried_in += trade_along(edit @warm, axis, wishes)
+    :cold => _ = trade_along(edit @cold, axis, wishes)
   }
 }
 
@@ -114,18 +147,35 @@ spec fn crossing(layer: [Units], axis: Axis, wishes: [i32], cell: Int) -> Int {
   max(-most_back, min(Int(wishes[cell]), most_on))
 }
 
+// What crosses from a cell outside the cap to one inside it, less what crosses the other way.
+spec fn crossing_into_cap(layer: [Units], axis: Axis, wishes: [i32]) -> Int {
+  require layer.size == cell_count and wishes.size == cell_count
+
+  range_list(0, cell_count - axis.stride).sum(cell => {
+    match (is_in_cap(cell), is_in_cap(cell + axis.stride)) {
+      (false, true) => crossing(layer, axis, wishes, cell)
+      (true, false) => -crossing(layer, axis, wishes, cell)
+      else => 0
+    }
+  })
+}
+
 // Whether there's water on both sides of the edge between a cell and the next.
 spec fn is_open(cell: Int, axis: Axis) -> Bool {
   0 <= cell < cell_count - axis.stride and is_wet(cell) and is_wet(cell + axis.stride)
 }
 
-fn trade_along(edit layer: List<Units>, axis: Axis, wishes: [i32]) {
+// Returns the net number of units that crossed into the cap.
+fn trade_along(edit layer: List<Units>, axis: Axis, wishes: [i32]) -> Int {
   require wishes.size == cell_count
   proved require is_contained(layer)
   claim is_contained(layer) and layer.sum() == (old layer).sum()
   claim is_traded(old layer, layer, axis, wishes)
+  claim result == crossing_into_cap(old layer, axis, wishes)
+  claim sum_in_cap(layer) == sum_in_cap(old layer) + result
 
   stride = axis.stride
+  var carried_in = 0
   for cell in 0..cell_count - stride {
     invariant every other in 0..cell_count {
       layer[other]
@@ -143,7 +193,12 @@ fn trade_along(edit layer: List<Units>, axis: Axis, wishes: [i32]) {
     moved = granted(wishes[cell], layer[cell], layer[next])
     layer[cell] -= moved
     layer[next] += moved
+    if is_in_cap(cell) != is_in_cap(next) {
+      carried_in += if is_in_cap(next) { moved } else { -moved }
+    }
   }
+
+  carried_in
 }
 
 // Whatever the wishes, no more crosses an edge than was wished, and none goes the other way. So a
@@ -193,6 +248,11 @@ pub fn Water.heat(edit self, source: Source, cell: Cell, wish: i32) {
   claim @ledger.ice == ledger.ice + (if source is :ice { gained } else { 0 })
   claim @ledger.pointer == ledger.pointer + (if source is :pointer(_) { gained } else { 0 })
 
+  // The cap counts a touch only on its own cells.
+  claim @cap.pointer
+    == old @cap.pointer + (if source is :pointer(_) and is_in_cap(cell) { gained } else { 0 })
+  claim @cap.carried_in == old @cap.carried_in
+
   // Heat is booked to the rim or the ice only if it's really there.
   claim @ledger.rim == ledger.rim or grid.is_at_rim(cell)
   claim @ledger.ice == ledger.ice or grid.is_at_ice(cell)
@@ -203,8 +263,14 @@ pub fn Water.heat(edit self, source: Source, cell: Cell, wish: i32) {
   @warm[cell] += moved
   match source {
     :rim => @ledger.rim += moved
-    :ice => @ledger.ice += moved
-    :pointer(_) => @ledger.pointer += moved
+    :ice => {
+      @ledger.ice += moved
+      @cap.ice += moved
+    }
+    :pointer(_) => {
+      @ledger.pointer += moved
+      if is_in_cap(cell) { @cap.pointer += moved }
+    }
   }
 }
 

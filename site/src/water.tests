@@ -48,3 +48,22 @@ test "each source reaches only its own cells, and is booked under its own name" 
   expect (water.warm[middle], water.warm[halfway], water.warm[last_before_wall]) == (280, 305, 310)
   expect (water.ledger.rim, water.ledger.ice, water.ledger.pointer) == (10, -20, 5)
 }
+
+test "the cap books the warm water that crosses its edge, either way and on every side" {
+  (axis, before_edge, inward) = each(
+    (Axis.across, vec2(-36.5, 0.5), 1),
+    (Axis.across, vec2(35.5, 0.5), -1),
+    (Axis.down, vec2(0.5, -36.5), 1),
+    (Axis.down, vec2(0.5, 35.5), -1),
+  )
+  (cell, wish) = (grid.cell_at(before_edge), each(40, -25))
+  var water = level_water()
+  water.trade(:warm, axis, one_wish(cell, i32(wish)))
+  water.trade(:cold, axis, one_wish(cell, 7))
+  for beside in [cell - axis.stride, cell + axis.stride] {
+    water.trade(:warm, axis, one_wish(beside, 3))
+  }
+
+  expect water.cap.carried_in == wish * inward
+  expect total_in_cap(water.warm) == water.cap.at_start + wish * inward
+}

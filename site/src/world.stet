@@ -41,6 +41,7 @@ pub type World {
   claim every method except [do_chore] {
     @pan.water.poured == old @pan.water.poured
       and @pan.water.ledger.at_start == old @pan.water.ledger.at_start
+      and @pan.water.cap.at_start == old @pan.water.cap.at_start
   }
 
 pub fn World.new(dials: Dials) -> World {
