@@ -16,17 +16,34 @@ pub const pointer_radius = 7
 
 pub type Cell = Int where 0 <= it < cell_count
 
+// Ring n is the cells whose centers are at least n and under n + 1 cells from the middle.
+pub const ring_count = pan_radius
+pub type Ring = Int where 0 <= it < ring_count
+
 // `stride` is what to add to a cell's number to get that of the next cell along the axis.
 pub table Axis | stride: Int {
   across       | 1
   down         | side
 }
 
-// Whether a cell's center is less than `radius` from the middle of the pan. The middle is a corner
+// The square of the distance from the middle of the pan to a cell's center. The middle is a corner
 // of four cells, so this counts in half cells.
-fn is_within(cell: Cell, radius: u8) -> Bool {
+fn square_from_middle(cell: Cell) -> Int {
   (x, y) = (2 * (cell % side) - (side - 1), 2 * (cell / side) - (side - 1))
-  x * x + y * y < 4 * Int(radius) * Int(radius)
+  x * x + y * y
+}
+
+fn is_within(cell: Cell, radius: u8) -> Bool {
+  square_from_middle(cell) < 4 * Int(radius) * Int(radius)
+}
+
+pub fn ring_of(cell: Cell) -> Ring? {
+  claim (result is not none) == is_wet(cell)
+  claim if result is some(ring) {
+    is_within(cell, u8(ring + 1)) and not is_within(cell, u8(ring)) and is_in_cap(cell) == (ring <= 35)
+  }
+
+  Ring.of(square_from_middle(cell).isqrt() / 2)
 }
 
 pub fn is_wet(cell: Cell) -> Bool { is_within(cell, pan_radius) }

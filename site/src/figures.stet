@@ -1,0 +1,30 @@
+// The numbers that the instruments give. They're decimals, so a rule can be exact about a tie or a
+// limit.
+
+// A measurement is kept far more finely than it's shown.
+pub type Measure = Decimal(4)
+pub type Tenths = Decimal(1)
+
+pub fn measure_of(number: F64) -> Measure {
+  Measure.from_float(number, :half_up) else panic("a measurement isn't a number")
+}
+
+pub fn to_tenths(measure: Measure) -> Tenths {
+  Tenths.from_decimal(measure, :half_up) else panic("rounding can't make it too large")
+}
+
+// The position of the greatest, or of the first if several tie.
+pub fn first_greatest(measures: [Measure]) -> Size {
+  require not measures.is_empty()
+  claim result < measures.size
+  claim every k, other in measures {
+    if k < result { other < measures[result] } else { other <= measures[result] }
+  }
+
+  var best = 0
+  for k, measure in measures {
+    if measure > measures[best] { best = k }
+  }
+
+  best
+}
