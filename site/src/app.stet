@@ -8,7 +8,7 @@ import widgets/toasts
 import ./controls { Chores, MapControls, TurntableControls }
 import ./crosshair { Crosshair }
 import ./pointer { Pointer }
-import ./readings { Accounts, CapAccounts, EddyCounts }
+import ./readings { Accounts, CapAccounts, EddyCounts, Gauges }
 import ./settings { Chore, Settings }
 import ./tools { Tools }
 import ./turntable { picture_radius }
@@ -128,6 +128,7 @@ view Page() {
     <div class="panel readings">
       <MapControls settings={edit @chosen}/>
       if @latest is some(counted) {
+        <Gauges readings={counted}/>
         <EddyCounts turnings={counted.turnings}/>
         <Accounts readings={counted}/>
         <CapAccounts tally={counted.tally}/>

@@ -28,3 +28,20 @@ pub fn first_greatest(measures: [Measure]) -> Size {
 
   best
 }
+
+// These write a figure for the page, with commas and a true minus sign.
+
+pub fn text_of(figure: Tenths) -> Text {
+  size = figure.units.abs()
+  "{if figure < 0 { "−" } else { "" }}{(size / 10).with_commas()}.{size % 10}"
+}
+
+pub fn signed_text_of(figure: Tenths) -> Text {
+  "{if figure > 0 { "+" } else { "" }}{text_of(figure)}"
+}
+
+// This stands for a figure that isn't known yet.
+pub const dash = "—"
+
+expect [text_of(2223.8), text_of(-0.4), signed_text_of(8.7)] == ["2,223.8", "−0.4", "+8.7"]
+expect signed_text_of(to_tenths(-0.04)) == "0.0"

@@ -146,3 +146,6 @@ pub fn eddies_until_paused(tab: BrowserTab, about_ticks: Int) -> List<List<Eddy>
   expect pan.tally().ledger.ice == taken and (ticks.size - about_ticks).abs() < 5
   ticks
 }
+
+// The jet, the waves and the heat to the pole.
+pub fn gauges(tab: BrowserTab) -> List<Text> { tab.texts(css(".gauges dd")) }

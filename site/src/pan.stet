@@ -131,6 +131,9 @@ export fn Pan.tally(self) -> Tally {
   Tally { warm: water.total(@water.warm), cold: water.total(@water.cold), ledger: @water.ledger, warm_in_cap: water.total_in_cap(@water.warm), cap: @water.cap }
 }
 
+// This is wanted on every tick, and is far quicker than a tally.
+export fn Pan.carried_into_cap(self) -> Int { @water.cap.carried_in }
+
 // ## Tools
 
 // Warms or chills the water under the pointer.

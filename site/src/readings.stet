@@ -1,8 +1,23 @@
 // The panel that counts what's in the pan.
 import ./circling { Turning }
+import ./figures { dash, text_of, to_tenths }
+import ./profile { Jet }
 import ./survey { Tally }
 import ./swatch { Swatch }
 import ./world { Readings }
+
+pub view Gauges(readings: Readings) {
+  <dl class="ledger gauges">
+    <Entry label="The jet" amount={readings.jet.map(jet_text) else "none"}/>
+    <Entry label="Waves around ring 36" amount={readings.waves.map(count => "{count}") else "none"}/>
+    <Entry label="Heat to the pole, millions a second" amount={readings.heat_to_pole.map(text_of) else dash}/>
+  </dl>
+}
+
+fn jet_text(jet: Jet) -> Text {
+  way = if jet.wind > 0 { "counterclockwise" } else { "clockwise" }
+  "{text_of(to_tenths(jet.wind.abs()))} {way} at ring {jet.ring}"
+}
 
 pub view EddyCounts(turnings: [Turning]) {
   <section aria-label="Eddies tracked">

@@ -7,12 +7,15 @@ import ./chart { Chart }
 import ./circling { Turning }
 import ./dye { Dye, Dyes }
 import ./eddies { Eddies, are_circled }
+import ./figures { Tenths }
 import ./grains
 import ./grid
+import ./heatmeter { HeatMeter, ticks_per_second }
 import ./ice
 import ./markers
 import ./pan { Dials, Pan }
 import ./pointer { Pointer, Stroke }
+import ./profile { Jet, Profile }
 import ./relief
 import ./settings { Chore, Settings, Tool }
 import ./specks { Specks }
@@ -20,8 +23,9 @@ import ./surface { Palette }
 import ./survey { Tally }
 import ./tracks { Tracks }
 import ./turntable { Turntable, View }
+import ./waves
 
-pub const tick_seconds = 1.0 / 60.0
+pub const tick_seconds = 1.0 / ticks_per_second
 pub const steps_per_tick = 3
 
 pub type World {
@@ -32,6 +36,7 @@ pub type World {
   dyes: Dyes,
   eddies: Eddies,
   tracks: Tracks,
+  meter: HeatMeter,
 }
   // However the water has just been moved, the eddies have been checked against it since.
   claim @eddies.are_checked_against(@pan.upper)
@@ -53,6 +58,7 @@ pub fn World.new(dials: Dials) -> World {
   var eddies = Eddies()
   eddies.look(survey, is_paused: true)
   World {
+    meter: HeatMeter(pan.carried_into_cap()),
     pan,
     turntable: Turntable(dials.spin),
     specks: Specks(),
@@ -98,6 +104,12 @@ pub fn World.tick(edit self, settings: Settings, edit pointer: Pointer) {
     identical(@eddies, old @eddies)
   }
 
+  // The meter counts only ticks of weather, and reads the cap's account as each second ends.
+  claim @meter.ticks == old @meter.ticks + (if settings.is_paused { 0 } else { 1 })
+  claim if not settings.is_paused and @meter.ticks % 60 == 0 {
+    @meter.totals.last() == @pan.water.cap.carried_in
+  }
+
   strokes = pointer.take_strokes(@turntable)
   if settings.is_paused and strokes.is_empty() { return }
   for stroke in strokes {
@@ -113,6 +125,7 @@ pub fn World.tick(edit self, settings: Settings, edit pointer: Pointer) {
   @turntable.turn(tick_seconds, settings.dials.spin, settings.viewpoint)
   dials = Dials { ..settings.dials, spin: @turntable.spin }
   for _ in 0..steps_per_tick { @pan.step(dials) }
+  @meter.tick(@pan.carried_into_cap())
   observe(@pan, edit @chart, edit @eddies, edit @tracks)
   @dyes.drift(@chart, steps_per_tick)
   @specks.drift(@chart, steps_per_tick)
@@ -173,6 +186,7 @@ pub fn World.do_chore(edit self, chore: Chore, dials: Dials) {
 // of dye was, so they go back in their bottles.
 pub fn World.move_to_new_gpu(edit self) {
   claim identical(@pan, old @pan) and identical(@eddies, old @eddies)
+  claim identical(@meter, old @meter)
   claim identical(@tracks.pieces, old @tracks.pieces)
   claim @tracks.map.counts == old @tracks.map.counts
 
@@ -188,6 +202,10 @@ pub data Readings {
   turnings: List<Turning>,
   grains_in_water: Int,
   in_bottles: List<Size>,
+  profile: Profile,
+  jet: Jet?,
+  waves: Int?,
+  heat_to_pole: Tenths?,
 }
 
 pub fn World.readings(self) -> Readings {
@@ -195,11 +213,17 @@ pub fn World.readings(self) -> Readings {
   claim result.turnings == @eddies.all().map(eddy => eddy.turning)
   claim result.grains_in_water + result.in_bottles.sum() == Dye.all.size * grains.bottleful
 
+  survey = @pan.survey()
+  profile = Profile(survey, steps_per_tick * ticks_per_second)
   Readings {
     tally: @pan.tally(),
     turnings: @eddies.all().map(eddy => eddy.turning),
     grains_in_water: @dyes.in_water(),
     in_bottles: @dyes.in_bottles(),
+    jet: profile.jet(@turntable.spin),
+    profile,
+    waves: waves.strongest(waves.amplitudes(survey)),
+    heat_to_pole: @meter.millions_a_second(),
   }
 }
 

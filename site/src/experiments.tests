@@ -1,0 +1,44 @@
+// These measure a new pan of each experiment after a minute, which would be slow on the page.
+import ./figures { Tenths, to_tenths }
+import ./forecast { Experiment }
+import ./heatmeter { HeatMeter }
+import ./pan { Dials, Pan }
+import ./profile { Profile }
+import ./waves
+
+data Measured { profile: Profile, waves: Int?, heat_to_pole: Tenths? }
+
+fn after_a_minute(experiment: Experiment) -> Measured {
+  dials = Dials { spin: experiment.spin }
+  var pan = Pan.under_way(dials), meter = HeatMeter(pan.carried_into_cap())
+  for _ in 0..60 * 60 {
+    for _ in 0..3 { pan.step(dials) }
+    meter.tick(pan.carried_into_cap())
+  }
+
+  Measured {
+    profile: Profile(pan.survey(), 180),
+    waves: waves.strongest(waves.amplitudes(pan.survey())),
+    heat_to_pole: meter.millions_a_second(),
+  }
+}
+
+test "Still has no jet and no waves, and carries the most heat" {
+  set_time_limit(12m)
+  still = after_a_minute(:still)
+  expect still.profile.jet(0) is none and still.waves is none and still.heat_to_pole == 2223.8
+}
+
+test "Jet has a fast jet near the pole and no waves, and its bottom wind blows the other way" {
+  set_time_limit(12m)
+  slow = after_a_minute(:jet)
+  expect slow.profile.jet(1.5).map(jet => (jet.ring, to_tenths(jet.wind))) == (18, 44.5)
+  expect slow.waves is none and slow.heat_to_pole == 130.3
+  expect to_tenths(slow.profile.rings[36].bottom_wind) == -9.7
+}
+
+test "Waves has three waves, which carry more heat than the smooth jet" {
+  set_time_limit(12m)
+  wavy = after_a_minute(:waves)
+  expect wavy.waves == 3 and wavy.heat_to_pole == 155.6
+}

@@ -1,0 +1,56 @@
+// These read the jet, the waves and the heat to the pole from the page.
+import test_tabs { wait }
+import ./looking { click_and_read, gauges, open_pan, open_paused_pan, resume_for }
+
+with test_tabs
+
+test "a new pan has a jet at once, and heat to the pole once it has run for a second" {
+  set_time_limit(12m)
+  tab = open_pan()
+  expect gauges(tab)[2] == "—"
+  click_and_read(tab, ["Pause", "New pan"])
+  fresh = gauges(tab)
+  expect fresh == ["21.2 counterclockwise at ring 30", "4", "—"]
+
+  // Time that's spent paused doesn't count.
+  resume_for(tab, 950ms)
+  wait(2s)
+  expect gauges(tab)[2] == "—"
+  resume_for(tab, 9050ms)
+  later = gauges(tab)
+  expect later[2] == "88.7"
+
+  tab.lose_gpu(1s)
+  wait(2500ms)
+  expect gauges(tab) == later
+  click_and_read(tab, ["New pan"])
+  expect gauges(tab) == fresh
+}
+
+test "with the heater off, heat leaves the pole" {
+  set_time_limit(12m)
+  tab = open_paused_pan()
+  tab.type("Rim heater", "0")
+  click_and_read(tab, ["New pan"])
+  resume_for(tab, 10s)
+  expect gauges(tab)[2] == "−22.8"
+}
+
+test "the jet goes by the way that the pan is turning, which a dial changes only once it runs" {
+  set_time_limit(12m)
+  tab = open_paused_pan()
+  for experiment in ["Still", "South"] {
+    click_and_read(tab, [experiment])
+    expect gauges(tab)[0] == "21.2 counterclockwise at ring 30"
+  }
+
+  click_and_read(tab, ["New pan"])
+  expect gauges(tab)[0] == "23.5 clockwise at ring 29"
+
+  // By now the fastest wind of all is one that blows against the pan.
+  resume_for(tab, 20s)
+  expect gauges(tab)[0] == "4.0 clockwise at ring 21"
+
+  click_and_read(tab, ["Still", "New pan"])
+  expect gauges(tab)[0] == "none"
+}
