@@ -21,6 +21,10 @@ canvas:not(:focus-visible) + .guide { display: none; }
 .guide svg { width: 100%; height: 100%; stroke: white; stroke-width: 0.5; filter: drop-shadow(0 0 2px black); }
 .guide small { position: absolute; inset: auto 0 0.5rem; width: fit-content; margin: auto; padding: 0 0.5rem; background: #0b0e14; }
 
+.ring-marks { position: absolute; inset: 0; width: 100%; height: 100%; fill: none; stroke: white; pointer-events: none; }
+.ring-marks .cap { stroke-width: 0.45; stroke-dasharray: 2 1.14; }
+.ring-marks .picked { stroke-width: 1; opacity: 0.6; }
+
 .panel {
   display: flex;
   flex-direction: column;
@@ -31,7 +35,7 @@ canvas:not(:focus-visible) + .guide { display: none; }
 }
 
 .controls { grid-area: controls; }
-.readings { grid-area: readings; }
+.readings { grid-area: readings; justify-content: start; scrollbar-width: thin; }
 .panel section { display: grid; gap: 0.6rem; }
 .panel p { margin: 0; color: var(--muted-foreground); }
 .panel .row { flex-wrap: nowrap; justify-content: space-between; }
@@ -76,6 +80,26 @@ h2 { margin: 0; font-size: 1rem; font-weight: 500; }
 .ledger dd { margin: 0; font-variant-numeric: tabular-nums; }
 .ledger .sum { padding-top: 0.2rem; border-top: 1px solid var(--border); }
 .dot { display: inline-block; width: 0.7em; height: 0.7em; margin-right: 0.5em; border-radius: 50%; }
+
+#plot { width: 100%; max-width: 22rem; margin-inline: auto; cursor: ew-resize; touch-action: pan-y pinch-zoom; user-select: none; }
+#plot text { fill: var(--muted-foreground); font-size: 11px; }
+#plot .ring { text-anchor: middle; }
+#plot .level { text-anchor: end; }
+#plot line { stroke: var(--border); }
+#plot .zero { stroke: #5a6270; }
+#plot polyline { fill: none; stroke: var(--series); stroke-width: 1.8; stroke-linejoin: round; }
+#plot .picked { stroke: white; stroke-width: 2; opacity: 0.6; }
+
+.series-warmth { --series: #f09a5e; }
+.series-top { --series: #e9edf4; }
+.series-bottom { --series: #5db4ee; stroke-dasharray: 4 2.5; border-top-style: dashed; }
+
+.picked-ring { align-items: center; min-height: 1.5rem; }
+.picked-ring strong { color: var(--foreground); font-weight: 600; }
+.ring-values { display: grid; grid-template-columns: repeat(3, 1fr); gap: 0.6rem; margin: 0; }
+:where(.ring-values div) { padding-top: 0.2rem; border-top: 2px solid var(--series); }
+.ring-values dt { color: var(--muted-foreground); font-size: 0.82rem; font-weight: 400; white-space: nowrap; }
+.ring-values dd { margin: 0; font-variant-numeric: tabular-nums; font-weight: 600; }
 
 /* A narrow window has the pan on top, where it stays while the panels scroll. */
 @media (max-width: 62rem) {

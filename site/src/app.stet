@@ -7,6 +7,8 @@ import site
 import widgets/toasts
 import ./controls { Chores, MapControls, TurntableControls }
 import ./crosshair { Crosshair }
+import ./grid { Ring, cap_radius }
+import ./plot { ProfilePlot }
 import ./pointer { Pointer }
 import ./readings { Accounts, CapAccounts, EddyCounts, Gauges }
 import ./settings { Chore, Settings }
@@ -22,6 +24,8 @@ const reading_milliseconds = 250.0
 const lost_dye_notice =
   "The browser reset its graphics, so the dye is back in its bottles. All else is as you left it."
 
+const picture_box = "{-picture_radius} {-picture_radius} {2 * picture_radius} {2 * picture_radius}"
+
 var screen: HTMLCanvasElement? = none
 var has_gpu: Bool? = none
 var gpus_found = 0
@@ -30,6 +34,8 @@ var hand = Pointer()
 var crosshair = Crosshair()
 var chores = List<Chore>()
 var latest: Readings? = none
+var picked_ring: Ring? = none
+var shows_cap = false
 
 // A browser may take its GPU away, as after a long sleep, and then have none for a while.
 task find_gpu {
@@ -123,12 +129,18 @@ view Page() {
         on.blur={@crosshair.let_go(edit @hand)}
       ></canvas>
       <KeyboardGuide point={@crosshair.point}/>
+      <RingMarks picked={@picked_ring} shows_cap={@shows_cap}/>
       if @has_gpu == false { <p role="alert">"This page needs WebGPU."</p> }
     </div>
     <div class="panel readings">
       <MapControls settings={edit @chosen}/>
       if @latest is some(counted) {
-        <Gauges readings={counted}/>
+        <section aria-label="Instruments">
+          <h2>"The weather, from pole to rim"</h2>
+          <ProfilePlot profile={counted.profile} picked={edit @picked_ring}/>
+          <Gauges readings={counted}/>
+          <label><input type="checkbox" checked={edit @shows_cap}/>"Polar cap's edge"</label>
+        </section>
         <EddyCounts turnings={counted.turnings}/>
         <Accounts readings={counted}/>
         <CapAccounts tally={counted.tally}/>
@@ -141,12 +153,17 @@ view Page() {
 // This lies over the picture, and shows only while the keyboard has the pan's focus.
 view KeyboardGuide(point: Vec2) {
   <div class="guide">
-    <svg
-      viewBox="{-picture_radius} {-picture_radius} {2 * picture_radius} {2 * picture_radius}"
-      aria-hidden="true"
-    >
+    <svg viewBox={picture_box} aria-hidden="true">
       <path d="M-3 0h2m2 0h2M0-3v2m0 2v2" transform="translate({point.x} {point.y})"/>
     </svg>
     <small id="keys">"Move with the arrow keys, and hold Space to use the tool."</small>
   </div>
+}
+
+// These lie over the picture too. They're circles, so they needn't turn with the pan.
+view RingMarks(picked: Ring?, shows_cap: Bool) {
+  <svg class="ring-marks" viewBox={picture_box} aria-hidden="true">
+    if shows_cap { <circle class="cap" r={cap_radius}/> }
+    if picked is some(ring) { <circle class="picked" r={F64(ring) + 0.5}/> }
+  </svg>
 }
