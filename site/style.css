@@ -6,9 +6,10 @@
 /* The picture fades into this color at its edges. It's `darkness` in apparatus.stet. */
 html, body, main.dark { background: #0b0e14; }
 
+/* The pan's width goes by the window's, so that the page's scroll bar takes none of it. */
 main {
   display: grid;
-  grid-template: "controls pan readings" 100dvh / 19rem minmax(0, 1fr) 19rem;
+  grid-template: "controls pan readings" 100dvh "notebook notebook readings" auto / 19rem calc(100vw - 38rem) minmax(0, 1fr);
 }
 
 .stage { grid-area: pan; position: relative; }
@@ -35,7 +36,11 @@ canvas:not(:focus-visible) + .guide { display: none; }
 }
 
 .controls { grid-area: controls; }
-.readings { grid-area: readings; justify-content: start; scrollbar-width: thin; }
+#notebook { grid-area: notebook; gap: 0.6rem; outline: none; }
+
+/* The chart stays in view beside the notebook. */
+.readings { grid-area: readings; position: sticky; top: 0; height: 100dvh; justify-content: start; scrollbar-width: thin; }
+
 .panel section { display: grid; gap: 0.6rem; }
 .panel p { margin: 0; color: var(--muted-foreground); }
 .panel .row { flex-wrap: nowrap; justify-content: space-between; }
@@ -101,14 +106,19 @@ h2 { margin: 0; font-size: 1rem; font-weight: 500; }
 .ring-values dt { color: var(--muted-foreground); font-size: 0.82rem; font-weight: 400; white-space: nowrap; }
 .ring-values dd { margin: 0; font-variant-numeric: tabular-nums; font-weight: 600; }
 
+.panel .record { justify-content: start; }
+.record button { flex: none; }
+#notebook th, #notebook th button { height: auto; white-space: normal; }
+
 /* A narrow window has the pan on top, where it stays while the panels scroll. */
 @media (max-width: 62rem) {
-  main { grid-template: "pan pan" min(100vw, 56dvh) "controls readings" auto / 1fr 1fr; }
+  main { grid-template: "pan pan" min(100vw, 56dvh) "controls readings" auto "notebook notebook" auto / repeat(2, minmax(0, 1fr)); }
+  .readings { position: static; height: auto; }
   .stage { position: sticky; top: 0; z-index: 1; }
   .panel { justify-content: start; overflow: visible; }
   html { scroll-padding-top: min(100vw, 56dvh); }
 }
 
 @media (max-width: 38rem) {
-  main { grid-template: "pan" min(100vw, 56dvh) "controls" auto "readings" auto / minmax(0, 1fr); }
+  main { grid-template: "pan" min(100vw, 56dvh) "controls" auto "readings" auto "notebook" auto / minmax(0, 1fr); }
 }

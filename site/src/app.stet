@@ -8,10 +8,12 @@ import widgets/toasts
 import ./controls { Chores, MapControls, TurntableControls }
 import ./crosshair { Crosshair }
 import ./grid { Ring, cap_radius }
+import ./pan { Dials }
 import ./plot { ProfilePlot }
 import ./pointer { Pointer }
 import ./readings { Accounts, CapAccounts, EddyCounts, Gauges }
 import ./settings { Chore, Settings }
+import ./sheet { RecordButton, Sheet }
 import ./tools { Tools }
 import ./turntable { picture_radius }
 import ./world { Readings, World, tick_seconds }
@@ -26,13 +28,17 @@ const lost_dye_notice =
 
 const picture_box = "{-picture_radius} {-picture_radius} {2 * picture_radius} {2 * picture_radius}"
 
+// Something for the world to do on the next frame. These are kept in order, so that a row has the
+// dials and the pan of its own press, however slow the frames are.
+type Request = chore(Chore) | note_dial_change | record(Dials)
+
 var screen: HTMLCanvasElement? = none
 var has_gpu: Bool? = none
 var gpus_found = 0
 var chosen = Settings {}
 var hand = Pointer()
 var crosshair = Crosshair()
-var chores = List<Chore>()
+var requests = List<Request>()
 var latest: Readings? = none
 var picked_ring: Ring? = none
 var shows_cap = false
@@ -52,6 +58,12 @@ task find_gpu {
   }
 }
 
+task watch_dials {
+  restart on @chosen.dials
+
+  @requests.push(:note_dial_change)
+}
+
 // The world lives as long as this task, so the task has to outlast any one GPU.
 task play {
   run while @gpus_found > 0 and @screen is some(canvas)
@@ -64,14 +76,14 @@ task play {
     // On a machine that can't keep up, the weather slows down and the frames keep coming.
     unspent = min(unspent + (now - last_frame) / 1000.0, 2.25 * tick_seconds)
     last_frame = now
-    if @has_gpu != true { continue }
-    if gpu_in_use != @gpus_found {
+    if @has_gpu == true and gpu_in_use != @gpus_found {
       if world.readings().grains_in_water > 0 { toasts.show(lost_dye_notice, duration: 0s) }
       world.move_to_new_gpu()
       gpu_in_use = @gpus_found
     }
 
-    for chore in replace(edit @chores, []) { world.do_chore(chore, @chosen.dials) }
+    for request in replace(edit @requests, []) { carry_out(request, edit world) }
+    if @has_gpu != true { continue }
     while unspent >= tick_seconds {
       @crosshair.tick(edit @hand)
       world.tick(@chosen, edit @hand)
@@ -85,6 +97,22 @@ task play {
 
     graphics.resize_to_display(canvas)
     world.draw(canvas, @chosen)
+  }
+}
+
+fn carry_out(request: Request, edit world: World) {
+  claim request is :chore(_) or world.has_weather_of(old world)
+
+  match request {
+    // Only a chore has to wait for a GPU.
+    :chore(_) if @has_gpu != true => @requests.push(request)
+    :chore(chore) => world.do_chore(chore, @chosen.dials)
+    :note_dial_change => world.note_dial_change()
+    :record(dials) => {
+      readings = world.readings()
+      sheet.record(dials, readings)
+      @latest = readings
+    }
   }
 }
 
@@ -106,7 +134,7 @@ view Page() {
       </header>
       <Tools tool={edit @chosen.tool} in_bottles={@latest?.in_bottles else []}/>
       <TurntableControls settings={edit @chosen}/>
-      <Chores on.chore={@chores.push(value)}/>
+      <Chores on.chore={@requests.push(:chore(value))}/>
     </div>
     <div class="stage">
       <canvas
@@ -139,6 +167,7 @@ view Page() {
           <h2>"The weather, from pole to rim"</h2>
           <ProfilePlot profile={counted.profile} picked={edit @picked_ring}/>
           <Gauges readings={counted}/>
+          <RecordButton on.record={@requests.push(:record(@chosen.dials))}/>
           <label><input type="checkbox" checked={edit @shows_cap}/>"Polar cap's edge"</label>
         </section>
         <EddyCounts turnings={counted.turnings}/>
@@ -146,6 +175,7 @@ view Page() {
         <CapAccounts tally={counted.tally}/>
       }
     </div>
+    <Sheet/>
     <toasts.ToastList/>
   </main>
 }

@@ -43,7 +43,9 @@ pub unique type Pan {
 }
   // Nothing that's done to a pan pours its water afresh, or restarts its accounts.
   claim every method {
-    @water.poured == old @water.poured and @water.ledger.at_start == old @water.ledger.at_start and @water.cap.at_start == old @water.cap.at_start
+    @water.poured == old @water.poured
+      and @water.ledger.at_start == old @water.ledger.at_start
+      and @water.cap.at_start == old @water.cap.at_start
   }
   // Only a touch is booked to the pointer, and only a step to the rim and the ice.
   claim every method except [touch] { @water.ledger.pointer == old @water.ledger.pointer }
@@ -126,13 +128,22 @@ export fn Pan.tally(self) -> Tally {
   claim result.warm == @water.warm.sum() and result.ledger == @water.ledger
   claim result.warm + result.cold == @water.poured
   claim result.warm_in_cap == water.sum_in_cap(@water.warm) and result.cap == @water.cap
-  claim result.warm_in_cap == result.cap.at_start + result.cap.carried_in + result.cap.ice + result.cap.pointer
+  claim result.warm_in_cap
+    == result.cap.at_start + result.cap.carried_in + result.cap.ice + result.cap.pointer
 
-  Tally { warm: water.total(@water.warm), cold: water.total(@water.cold), ledger: @water.ledger, warm_in_cap: water.total_in_cap(@water.warm), cap: @water.cap }
+  Tally {
+    warm: water.total(@water.warm),
+    cold: water.total(@water.cold),
+    ledger: @water.ledger,
+    warm_in_cap: water.total_in_cap(@water.warm),
+    cap: @water.cap,
+  }
 }
 
 // This is wanted on every tick, and is far quicker than a tally.
 export fn Pan.carried_into_cap(self) -> Int { @water.cap.carried_in }
+
+export fn Pan.has_ridge(self) -> Bool { @ridges.any_is_drawn() }
 
 // ## Tools
 

@@ -220,3 +220,20 @@ test "in a running pan, Warm never chills a cell, and Chill never warms one" {
 
   expect pan.water.ledger.pointer * sign > 0
 }
+
+test "a ridge counts as drawn at once, and until all of it that's in the pan is flattened" {
+  place = each(vec2(30, 0), vec2(60, 0))
+  var pan = calm_pan()
+  expect not pan.has_ridge()
+  pan.raise_ridge(Stroke { from: place, to: place })
+  expect pan.has_ridge()
+
+  // Flatten is narrower than a ridge, so one touch leaves its shoulders.
+  pan.flatten_ridge(Stroke { from: place, to: place })
+  expect pan.has_ridge()
+  for y in [-6, -3, 0, 3, 6] {
+    pan.flatten_ridge(Stroke { from: vec2(20, F32(y)), to: vec2(59.5, F32(y)) })
+  }
+
+  expect not pan.has_ridge()
+}

@@ -169,7 +169,7 @@ view RingValues(profile: Profile, edit picked: Ring?) {
         "Clear"
       </button>
     } else {
-      <small>"Pick a ring on the chart, by pointer or arrow keys."</small>
+      <small>"Pick a ring by pointer or arrow keys."</small>
     }
   </p>
   <dl class="ring-values">

@@ -34,6 +34,15 @@ fn profile(stroke: Stroke, cell: grid.Cell) -> F32 {
   smoothstep(half_width, 0, stroke.distance_to(grid.place_of(cell)))
 }
 
+// Flatten can't reach what's drawn beyond the wall, and may leave slivers that are too low to see.
+pub fn Ridges.any_is_drawn(self) -> Bool {
+  for cell, planned in @planned {
+    if grid.is_wet(cell) and planned > crest_height / 100 { return true }
+  }
+
+  false
+}
+
 pub fn Ridges.grow(edit self) {
   for cell, edit height in @height { height += clamp(@planned[cell] - height, -growth, growth) }
 }

@@ -28,6 +28,7 @@ import ./waves
 pub const tick_seconds = 1.0 / ticks_per_second
 pub const steps_per_tick = 3
 
+// `steady_ticks` counts those of weather since the pan appeared or a dial last changed.
 pub type World {
   pan: Pan,
   turntable: Turntable,
@@ -37,6 +38,7 @@ pub type World {
   eddies: Eddies,
   tracks: Tracks,
   meter: HeatMeter,
+  steady_ticks: Size = 0,
 }
   // However the water has just been moved, the eddies have been checked against it since.
   claim @eddies.are_checked_against(@pan.upper)
@@ -104,7 +106,8 @@ pub fn World.tick(edit self, settings: Settings, edit pointer: Pointer) {
     identical(@eddies, old @eddies)
   }
 
-  // The meter counts only ticks of weather, and reads the cap's account as each second ends.
+  // Only ticks of weather are timed, and the meter reads the cap's account as each second ends.
+  claim @steady_ticks == old @steady_ticks + (if settings.is_paused { 0 } else { 1 })
   claim @meter.ticks == old @meter.ticks + (if settings.is_paused { 0 } else { 1 })
   claim if not settings.is_paused and @meter.ticks % 60 == 0 {
     @meter.totals.last() == @pan.water.cap.carried_in
@@ -126,6 +129,7 @@ pub fn World.tick(edit self, settings: Settings, edit pointer: Pointer) {
   dials = Dials { ..settings.dials, spin: @turntable.spin }
   for _ in 0..steps_per_tick { @pan.step(dials) }
   @meter.tick(@pan.carried_into_cap())
+  @steady_ticks += 1
   observe(@pan, edit @chart, edit @eddies, edit @tracks)
   @dyes.drift(@chart, steps_per_tick)
   @specks.drift(@chart, steps_per_tick)
@@ -182,11 +186,22 @@ pub fn World.do_chore(edit self, chore: Chore, dials: Dials) {
   }
 }
 
+pub fn World.note_dial_change(edit self) {
+  claim @steady_ticks == 0 and @has_weather_of(old self)
+
+  @steady_ticks = 0
+}
+
+// Whether nothing differs but the time since a dial changed.
+pub spec fn World.has_weather_of(self, earlier: World) -> Bool {
+  identical(self, World { ..earlier, steady_ticks: @steady_ticks })
+}
+
 // Makes afresh all that was on a GPU that's been lost. That had the only record of where each grain
 // of dye was, so they go back in their bottles.
 pub fn World.move_to_new_gpu(edit self) {
   claim identical(@pan, old @pan) and identical(@eddies, old @eddies)
-  claim identical(@meter, old @meter)
+  claim identical(@meter, old @meter) and @steady_ticks == old @steady_ticks
   claim identical(@tracks.pieces, old @tracks.pieces)
   claim @tracks.map.counts == old @tracks.map.counts
 
@@ -206,6 +221,8 @@ pub data Readings {
   jet: Jet?,
   waves: Int?,
   heat_to_pole: Tenths?,
+  has_ridge: Bool,
+  steady_seconds: Int,
 }
 
 pub fn World.readings(self) -> Readings {
@@ -224,6 +241,8 @@ pub fn World.readings(self) -> Readings {
     profile,
     waves: waves.strongest(waves.amplitudes(survey)),
     heat_to_pole: @meter.millions_a_second(),
+    has_ridge: @pan.has_ridge(),
+    steady_seconds: @steady_ticks / ticks_per_second,
   }
 }
 

@@ -1,0 +1,81 @@
+// The rows that a student has recorded.
+import fields
+import ./figures { Tenths, measure_of, to_tenths }
+import ./pan { Dials }
+import ./profile { Profile }
+import ./world { Readings }
+
+pub const most_rows = 100
+
+// `heater` is in percent, and `jet_speed` is negative if the jet is clockwise. `counterclockwise`
+// and `clockwise` count the eddies.
+pub data Row {
+  key number: Int,
+  spin: Tenths,
+  heater: Int,
+  has_ridge: Bool,
+  seconds: Int,
+  jet_speed: Tenths?,
+  jet_ring: Int?,
+  waves: Int?,
+  heat_to_pole: Tenths?,
+  counterclockwise: Int,
+  clockwise: Int,
+  profile: Profile,
+}
+
+pub Row is fields.Fields
+
+fn Row.new(number: Int, dials: Dials, readings: Readings) -> Row {
+  Row {
+    number,
+    spin: to_tenths(measure_of(F64(dials.spin))),
+    heater: (measure_of(F64(dials.heater)) * 100).to_int(:half_up),
+    has_ridge: readings.has_ridge,
+    seconds: readings.steady_seconds,
+    jet_speed: readings.jet.map(jet => to_tenths(jet.wind)),
+    jet_ring: readings.jet?.ring,
+    waves: readings.waves,
+    heat_to_pole: readings.heat_to_pole,
+    counterclockwise: readings.turnings.count(turning => turning == :counterclockwise),
+    clockwise: readings.turnings.count(turning => turning == :clockwise),
+    profile: readings.profile,
+  }
+}
+
+// `recorded` counts every row that there has been, so it's the number of the latest.
+pub type Notebook { pub readonly rows: List<Row> = [], pub readonly recorded: Size = 0 }
+  claim @rows.size <= 100
+  // No two rows share a number.
+  claim every row in @rows { 1 <= row.number <= @recorded }
+  claim every later in 0..@rows.size {
+    every earlier in 0..later { @rows[earlier].number < @rows[later].number }
+  }
+  // A row never changes, and its number is never given to another, even once it's removed.
+  claim every method {
+    @recorded >= old @recorded
+      and every row in @rows { row.number > old @recorded or (old @rows).has(row) }
+  }
+
+pub fn Notebook.new() -> Notebook { Notebook {} }
+
+pub fn Notebook.is_full(self) -> Bool { @rows.size == most_rows }
+
+// Several presses may be waiting for one frame, so a full notebook can still be asked for a row.
+pub fn Notebook.record(edit self, dials: Dials, readings: Readings) {
+  claim if old @rows.size == 100 {
+    identical(self, old self)
+  } else {
+    @recorded == old @recorded + 1 and @rows == old @rows + [Row(@recorded, dials, readings)]
+  }
+
+  if @is_full() { return }
+  @recorded += 1
+  @rows.push(Row(@recorded, dials, readings))
+}
+
+pub fn Notebook.remove(edit self, number: Int) {
+  claim @rows == (old @rows).filter(row => row.number != number) and @recorded == old @recorded
+
+  @rows.retain(row => row.number != number)
+}

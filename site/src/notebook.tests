@@ -1,0 +1,55 @@
+import ./grid
+import ./profile { Jet, RingMeans }
+import ./survey { Tally }
+import ./water { CapLedger, Ledger }
+
+fn readings_at(steady_seconds: Int) -> Readings {
+  Readings {
+    tally: Tally {
+      warm: 0,
+      cold: 0,
+      ledger: Ledger { at_start: 0 },
+      warm_in_cap: 0,
+      cap: CapLedger { at_start: 0 },
+    },
+    turnings: [:clockwise, :counterclockwise, :clockwise],
+    grains_in_water: 0,
+    in_bottles: [],
+    profile: Profile {
+      rings: List.filled(grid.ring_count, RingMeans { warmth: 1, top_wind: 2, bottom_wind: 3 }),
+    },
+    jet: Jet { ring: 29, wind: -23.46 },
+    waves: none,
+    heat_to_pole: 2223.8,
+    has_ridge: true,
+    steady_seconds,
+  }
+}
+
+fn numbers(notebook: Notebook) -> List<Int> { notebook.rows.map(row => row.number) }
+
+test "a row has each setting of the dials as the page words it" {
+  k = each(0..21)
+  row = Row(1, Dials { spin: F32(k) / 2 - 10, heater: F32(k) * 0.05 }, readings_at(7))
+  expect row.spin.units == 5 * k - 100 and row.heater == 5 * k
+  expect (row.seconds, row.jet_speed, row.jet_ring) == (7, -23.5, 29)
+  expect (row.counterclockwise, row.clockwise) == (1, 2)
+}
+
+test "the latest row's number isn't used again once it's removed" {
+  var notebook = Notebook()
+  for seconds in 0..3 { notebook.record(Dials {}, readings_at(seconds)) }
+  for number in [3, 1, 3] { notebook.remove(number) }
+  notebook.record(Dials {}, readings_at(9))
+  expect notebook.rows.map(row => (row.number, row.seconds)) == [(2, 1), (4, 9)]
+}
+
+test "a full notebook takes no more rows until one is removed" {
+  var notebook = Notebook()
+  for seconds in 0..103 { notebook.record(Dials {}, readings_at(seconds)) }
+  expect notebook.is_full() and numbers(notebook) == List.filled_by(100, k => k + 1)
+  notebook.remove(50)
+  expect not notebook.is_full()
+  notebook.record(Dials {}, readings_at(0))
+  expect notebook.is_full() and numbers(notebook).last() == 101
+}

@@ -1,0 +1,105 @@
+// The notebook as it is on the page: a table, and the button that adds to it.
+import icons { Icon }
+import extra/data_table { Query, column }
+import ./figures { dash, text_of }
+import ./notebook { Notebook, Row, most_rows }
+import ./pan { Dials }
+import ./world { Readings }
+
+var book = Notebook()
+
+// All the rows are on one page.
+var query = Query { page_size: most_rows }
+
+live columns = [
+  column("number", "Row"),
+  column("spin", "Spin, rpm"),
+  column("heater", "Heater, %"),
+  column("has_ridge", "Any ridge"),
+  column("seconds", "Seconds"),
+  column("jet_speed", "Jet, cells/s"),
+  column("jet_ring", "Jet's ring"),
+  column("waves", "Wave number"),
+  column("heat_to_pole", "Heat to the pole, millions/s"),
+  column("counterclockwise", "Counterclockwise eddies"),
+  column("clockwise", "Clockwise eddies"),
+  data_table.actions_column("Remove"),
+]
+
+live table = data_table.table(
+  @book.rows,
+  row => "{row.number}",
+  @columns,
+  @query,
+  default_sort: "number",
+  on.query: @query = value,
+)
+
+pub fn record(dials: Dials, readings: Readings) { @book.record(dials, readings) }
+
+pub view RecordButton(on.record) {
+  <div class="row record">
+    <button
+      class="primary"
+      disabled={@book.is_full()}
+      aria-describedby="room"
+      on.click={on.record()}
+    >
+      "Record"
+    </button>
+    <p id="room" class="note" role="status">
+      if @book.is_full() {
+        "The "
+        <a href="#notebook">"notebook"</a>
+        " is full, at {most_rows} rows. Remove one to record another."
+      } else {
+        "The "
+        <a href="#notebook">"notebook"</a>
+        " below has {@book.rows.size.with_noun("row", "rows")}."
+      }
+    </p>
+  </div>
+}
+
+pub view Sheet() {
+  <section id="notebook" class="panel" aria-label="Notebook" tabindex="-1">
+    <h2>"Notebook"</h2>
+    <p class="note">
+      "Rows outlast New pan, the other chores and a reset of the graphics, but not a reload. "
+      "Counterclockwise is positive. Seconds count from a new pan, or from the last change of a dial."
+    </p>
+    <data_table.Table
+      table={@table}
+      label="Recorded rows"
+      cards={false}
+      empty="Nothing is recorded yet. Press Record to add a row."
+    >
+      view cell(row, field) {
+        if field == "actions" {
+          <button
+            class="ghost icon small"
+            aria-label="Remove row {row.number}"
+            on.click={@book.remove(row.number)}
+          >
+            <Icon name={icons.trash_2}/>
+          </button>
+        } else {
+          {figure_text(row, field) else @table.cell_text(row, field)}
+        }
+      }
+    </data_table.Table>
+  </section>
+}
+
+// This is none for a plain count, which the table writes itself.
+fn figure_text(row: Row, field: Str) -> Text? {
+  match field {
+    "spin" => text_of(row.spin).replace(".0", "")
+    "has_ridge" => if row.has_ridge { "yes" } else { "no" }
+    "jet_speed" => row.jet_speed.map(text_of) else "none"
+    "jet_ring" if row.jet_ring is none => "none"
+    "waves" if row.waves is none => "none"
+    "heat_to_pole" => row.heat_to_pole.map(text_of) else dash
+    else => none
+  }
+}

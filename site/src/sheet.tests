@@ -1,0 +1,120 @@
+// These use the notebook on the page.
+import shading { vec2 }
+import test_tabs { BrowserTab, css, wait }
+import ./looking { cap_accounts, click_and_read, gauges, hold, open_paused_pan, resume_for }
+
+with test_tabs
+
+// The cells of the row that's at a position in the table, from 1.
+fn cells(tab: BrowserTab, position: Int) -> List<Text> {
+  tab.texts(css("#notebook tbody tr:nth-child({position}) td")).filter(text => text != "")
+}
+
+fn all_cells(tab: BrowserTab) -> List<Text> { tab.texts(css("#notebook td")) }
+
+fn numbers(tab: BrowserTab) -> List<Text> {
+  List.filled_by(tab.count(css("#notebook td button")), k => cells(tab, k + 1)[0])
+}
+
+// Records a new pan, a southern one with a ridge, and that one after its heater is turned down.
+fn open_three_rows() -> BrowserTab {
+  tab = open_paused_pan()
+  for button in ["Record", "South", "New pan"] { tab.click(button) }
+  hold(tab, "Ridge", vec2(0, -45), 50ms)
+  tab.click("Record")
+  tab.click("Resume")
+  wait(5s)
+  tab.type("Rim heater", "0.5")
+  wait(3500ms)
+  click_and_read(tab, ["Record", "Pause"])
+  tab
+}
+
+test "a row has the dials and the weather, lasts until a reload, and sorts last by a dash" {
+  set_time_limit(12m)
+  tab = open_three_rows()
+  expect cells(tab, 1) == ["1", "6", "90", "no", "0", "21.2", "30", "4", "—", "5", "3"]
+  expect cells(tab, 2)[..7] == ["2", "−6", "90", "yes", "0", "−23.5", "29"]
+  third = cells(tab, 3)
+  expect third[..5] == ["3", "−6", "50", "yes", "3"]
+  expect gauges(tab)
+    == ["{third[5].replace("−", "")} clockwise at ring {third[6]}", third[7], third[8]]
+
+  recorded = all_cells(tab)
+  click_and_read(tab, ["Rinse out dye", "Wipe tracks", "New pan"])
+  tab.lose_gpu(1s)
+  wait(2500ms)
+  expect all_cells(tab) == recorded
+
+  for _ in 0..2 {
+    tab.click("Heat to the pole, millions/s")
+    expect numbers(tab) == ["3", "1", "2"]
+  }
+
+  // These sort as numbers, and not as the text that's shown.
+  tab.click("Jet, cells/s")
+  expect numbers(tab) == ["2", "3", "1"]
+
+  expect tab.has_text(css("#notebook"), "but not a reload")
+  tab.reload()
+  expect numbers(tab).is_empty() and tab.has_text(css("#notebook"), "Nothing is recorded yet.")
+}
+
+test "seconds count from a new pan or a change of either dial, even one that's undone while paused" {
+  set_time_limit(12m)
+  tab = open_paused_pan()
+  resume_for(tab, 1500ms)
+  wait(2s)
+
+  // Storms is the spin that's already set.
+  for button in ["Storms", "Rinse out dye", "Record", "Jet", "Storms", "Record"] {
+    tab.click(button)
+  }
+
+  resume_for(tab, 1s)
+  click_and_read(tab, ["Record", "New pan", "Record"])
+  expect [1, 2, 3, 4].map(position => cells(tab, position)[4]) == ["1", "0", "1", "0"]
+}
+
+test "Record works while the GPU is away, and a chore still waits for it" {
+  set_time_limit(12m)
+  tab = open_paused_pan()
+  tab.lose_gpu(1s)
+  wait(100ms)
+  click_and_read(tab, ["Still", "New pan", "Record"])
+  expect cells(tab, 1)[..7] == ["1", "0", "90", "no", "0", "21.2", "30"]
+  wait(2500ms)
+  click_and_read(tab, ["Record"])
+  expect cells(tab, 2)[..7] == ["2", "0", "90", "no", "0", "none", "none"]
+}
+
+test "recording and picking rings leave the weather just as it would have been" {
+  set_time_limit(12m)
+  tab = open_paused_pan()
+  tab.click("Resume")
+  for _ in 0..9 {
+    wait(1s)
+    for control in ["Record", "Polar cap's edge"] { tab.click(control) }
+    tab.press_in("Ring of the profile", "right")
+  }
+
+  wait(1s)
+  click_and_read(tab, ["Pause"])
+  expect cap_accounts(tab).values()[1..] == [1_300_788_318, -618_482_247, 0, 1_346_390_462]
+  expect gauges(tab)[2] == "88.7" and numbers(tab).size == 9
+}
+
+test "Record is disabled at 100 rows, with the reason, until one is removed" {
+  set_time_limit(12m)
+  tab = open_paused_pan()
+  click_and_read(tab, List.filled(99, "Record"))
+  expect tab.is_enabled("Record") and tab.texts(css("#room")) == ["The notebook below has 99 rows."]
+  click_and_read(tab, ["Record"])
+  expect tab.is_disabled("Record")
+    and tab.has_text(css("#room"), "is full, at 100 rows. Remove one")
+  expect tab.count(css("#notebook td button")) == 100
+
+  tab.press_in("Remove row 100", "enter")
+  click_and_read(tab, ["Record"])
+  expect cells(tab, 100)[0] == "101" and tab.is_disabled("Record")
+}
