@@ -2,6 +2,7 @@
 // it.
 import ./figures { Measure, dash, signed_text_of, text_of, to_tenths }
 import ./grid { Ring, ring_count }
+import ./notebook { Row }
 import ./profile { Profile, RingMeans }
 
 // These are in the chart's own units, which are pixels in a wide window.
@@ -18,9 +19,9 @@ data Scale { title: Literal, least: Int, most: Int, top: F64, bottom: F64 }
 const warmth_scale = Scale { title: "Warmth, %", least: 0, most: 100, top: 20, bottom: 80 }
 
 // It reaches to the next ten, so that no wind is cut off.
-fn wind_scale(profile: Profile) -> Scale {
+fn wind_scale(rings: [RingMeans]) -> Scale {
   var most = 10
-  for means in profile.rings {
+  for means in rings {
     most = max(most, max(means.top_wind.abs(), means.bottom_wind.abs()).to_int(:up).round_up(10))
   }
 
@@ -94,9 +95,10 @@ fn spoken_text(profile: Profile, picked: Ring?) -> Text {
   "Ring {ring}: {values.join(", ")}"
 }
 
-pub view ProfilePlot(profile: Profile, edit picked: Ring?) {
+// The profile of each row that's `chosen` lies faintly under the live one.
+pub view ProfilePlot(profile: Profile, chosen: [Row], edit picked: Ring?) {
   var is_dragging = false
-  winds = wind_scale(profile)
+  live winds = wind_scale(profile.rings + chosen.flat_map(row => row.profile.rings))
 
   <svg
     id="plot"
@@ -120,26 +122,31 @@ pub view ProfilePlot(profile: Profile, edit picked: Ring?) {
     }
   >
     <Axis scale={warmth_scale}/>
-    <Axis scale={winds}/>
+    <Axis scale={@winds}/>
     for ring in 0..ring_count by 10 {
-      <text class="ring" x={x_of(ring)} y={winds.bottom + 15}>{ring}</text>
+      <text class="ring" x={x_of(ring)} y={@winds.bottom + 15}>{ring}</text>
     }
     <text x={x_of(0)} y={height - 4} text-anchor="middle">"Pole"</text>
     <text x={x_of(30)} y={height - 4} text-anchor="middle">"Ring, in cells from the middle"</text>
     <text x={width} y={height - 4} text-anchor="end">"Rim"</text>
-    <g class="live">
-      for series in Series.all {
-        <polyline class="series-{series.name}" points={series.points_of(profile, winds)}/>
-      }
-    </g>
+    for row in chosen { <Lines class="faint" profile={row.profile} winds={@winds}/> }
+    <Lines class="live" profile={profile} winds={@winds}/>
     if @picked is some(ring) {
       <path
         class="picked"
-        d="M{x_of(ring)} {warmth_scale.top}V{warmth_scale.bottom}M{x_of(ring)} {winds.top}V{winds.bottom}"
+        d="M{x_of(ring)} {warmth_scale.top}V{warmth_scale.bottom}M{x_of(ring)} {@winds.top}V{@winds.bottom}"
       />
     }
   </svg>
   <RingValues profile={profile} picked={edit @picked}/>
+}
+
+view Lines(profile: Profile, winds: Scale, ...g) {
+  <g ...>
+    for series in Series.all {
+      <polyline class="series-{series.name}" points={series.points_of(profile, winds)}/>
+    }
+  </g>
 }
 
 view Axis(scale: Scale) {

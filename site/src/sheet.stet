@@ -32,8 +32,11 @@ live table = data_table.table(
   @columns,
   @query,
   default_sort: "number",
+  selectable: true,
   on.query: @query = value,
 )
+
+pub live chosen_rows = @table.selected_rows()
 
 pub fn record(dials: Dials, readings: Readings) { @book.record(dials, readings) }
 
@@ -65,6 +68,7 @@ pub view Sheet() {
   <section id="notebook" class="panel" aria-label="Notebook" tabindex="-1">
     <h2>"Notebook"</h2>
     <p class="note">
+      "Tick a row to lay its profile faintly under the live one. "
       "Rows outlast New pan, the other chores and a reset of the graphics, but not a reload. "
       "Counterclockwise is positive. Seconds count from a new pan, or from the last change of a dial."
     </p>

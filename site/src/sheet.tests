@@ -60,6 +60,35 @@ test "a row has the dials and the weather, lasts until a reload, and sorts last 
   expect numbers(tab).is_empty() and tab.has_text(css("#notebook"), "Nothing is recorded yet.")
 }
 
+fn lines(tab: BrowserTab, group: Str) -> List<Text?> {
+  ["warmth", "top", "bottom"].map(
+    series => tab.attribute(css("#plot {group} .series-{series}"), "points")
+  )
+}
+
+test "a chosen row's profile lies under the live one, until it's unchosen or removed" {
+  set_time_limit(12m)
+  tab = open_paused_pan()
+  faint = css("#plot .faint")
+  first = lines(tab, ".live")
+  click_and_read(tab, ["Record", "Still", "New pan", "Record"])
+  expect tab.count(faint) == 0 and tab.texts(css("#plot .level")).last() == "10"
+
+  // The wind's scale grows to fit it.
+  tab.click("Select 1")
+  expect tab.texts(css("#plot .level")).last() == "30"
+  expect lines(tab, ".faint") == first and lines(tab, ".live") != first
+  tab.press_in("Select 2", "space")
+  expect tab.count(faint) == 2
+  tab.click("Select 2")
+  expect lines(tab, ".faint") == first
+  tab.click("Remove row 1")
+  expect tab.count(faint) == 0
+
+  click_and_read(tab, ["Record"])
+  expect numbers(tab) == ["2", "3"] and tab.count(faint) == 0
+}
+
 test "seconds count from a new pan or a change of either dial, even one that's undone while paused" {
   set_time_limit(12m)
   tab = open_paused_pan()
