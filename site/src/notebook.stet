@@ -1,4 +1,5 @@
 // The rows that a student has recorded.
+import csv
 import fields
 import ./figures { Tenths, measure_of, to_tenths }
 import ./pan { Dials }
@@ -78,4 +79,31 @@ pub fn Notebook.remove(edit self, number: Int) {
   claim @rows == (old @rows).filter(row => row.number != number) and @recorded == old @recorded
 
   @rows.retain(row => row.number != number)
+}
+
+// Every field is a plain number, or else empty.
+pub fn Notebook.to_csv(self) -> Text {
+  var file = csv.Writer.for_programs(',')
+  file.write_row([
+    "row", "spin_rpm", "heater_percent", "ridge", "seconds", "jet_cells_per_second", "jet_ring",
+    "waves", "heat_to_pole_millions_per_second", "counterclockwise_eddies", "clockwise_eddies",
+  ])
+
+  for row in @rows {
+    file.write_row([
+      "{row.number}",
+      "{row.spin}".replace(".0", ""),
+      "{row.heater}",
+      if row.has_ridge { "1" } else { "0" },
+      "{row.seconds}",
+      row.jet_speed.map(speed => "{speed}") else "",
+      row.jet_ring.map(ring => "{ring}") else "",
+      row.waves.map(count => "{count}") else "",
+      row.heat_to_pole.map(heat => "{heat}") else "",
+      "{row.counterclockwise}",
+      "{row.clockwise}",
+    ])
+  }
+
+  file.take_text()
 }

@@ -53,3 +53,14 @@ test "a full notebook takes no more rows until one is removed" {
   notebook.record(Dials {}, readings_at(0))
   expect notebook.is_full() and numbers(notebook).last() == 101
 }
+
+test "the CSV file has a header, plain signed numbers, and empty fields for what's missing" {
+  var notebook = Notebook()
+  expect notebook.to_csv().lines().size == 1
+  notebook.record(Dials { spin: -0.5, heater: 0 }, readings_at(1200))
+  missing = Readings { ..readings_at(0), jet: none, waves: 3, heat_to_pole: none, has_ridge: false }
+  notebook.record(Dials { spin: 10, heater: 1 }, missing)
+  expect notebook.to_csv().lines()[1..]
+    == ["1,-0.5,0,1,1200,-23.5,29,,2223.8,1,2", "2,10,100,0,0,,,3,,1,2"]
+  expect csv.rows(notebook.to_csv(), ',').all(cells => cells.size == 11)
+}

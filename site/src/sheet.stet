@@ -1,4 +1,5 @@
 // The notebook as it is on the page: a table, and the button that adds to it.
+import browser
 import icons { Icon }
 import extra/data_table { Query, column }
 import ./figures { dash, text_of }
@@ -66,7 +67,15 @@ pub view RecordButton(on.record) {
 
 pub view Sheet() {
   <section id="notebook" class="panel" aria-label="Notebook" tabindex="-1">
-    <h2>"Notebook"</h2>
+    <header class="row">
+      <h2>"Notebook"</h2>
+      <button
+        class="small"
+        on.click={Files.download(File([@book.to_csv()], "weather-notebook.csv"))}
+      >
+        <Icon name={icons.download}/>"Download CSV"
+      </button>
+    </header>
     <p class="note">
       "Tick a row to lay its profile faintly under the live one. "
       "Rows outlast New pan, the other chores and a reset of the graphics, but not a reload. "

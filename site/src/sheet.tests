@@ -1,4 +1,5 @@
 // These use the notebook on the page.
+import csv
 import shading { vec2 }
 import test_tabs { BrowserTab, css, wait }
 import ./looking { cap_accounts, click_and_read, gauges, hold, open_paused_pan, resume_for }
@@ -58,6 +59,17 @@ test "a row has the dials and the weather, lasts until a reload, and sorts last 
   expect tab.has_text(css("#notebook"), "but not a reload")
   tab.reload()
   expect numbers(tab).is_empty() and tab.has_text(css("#notebook"), "Nothing is recorded yet.")
+}
+
+test "the download has the rows that are left, in the order of their numbers" {
+  set_time_limit(12m)
+  tab = open_three_rows()
+  click_and_read(tab, ["Remove row 1", "Record", "Heater, %", "Download CSV"])
+  expect numbers(tab) == ["3", "4", "2"]
+  rows = csv.rows(tab.downloads()[0].text(), ',')
+  expect rows.map(row => row[0]) == ["row", "2", "3", "4"]
+  expect rows[1][..7] == ["2", "-6", "90", "1", "0", "-23.5", "29"]
+  expect rows[0][8] == "heat_to_pole_millions_per_second" and rows[1][8] == ""
 }
 
 fn lines(tab: BrowserTab, group: Str) -> List<Text?> {
