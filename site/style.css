@@ -36,7 +36,7 @@ canvas:not(:focus-visible) + .guide { display: none; }
 }
 
 .controls { grid-area: controls; }
-#notebook { grid-area: notebook; gap: 0.6rem; outline: none; }
+#notebook { grid-area: notebook; gap: 0.6rem; outline: none; isolation: isolate; }
 
 /* The chart stays in view beside the notebook. */
 .readings { grid-area: readings; position: sticky; top: 0; height: 100dvh; justify-content: start; scrollbar-width: thin; }
@@ -87,13 +87,14 @@ h2 { margin: 0; font-size: 1rem; font-weight: 500; }
 .dot { display: inline-block; width: 0.7em; height: 0.7em; margin-right: 0.5em; border-radius: 50%; }
 
 #plot { width: 100%; max-width: 22rem; margin-inline: auto; cursor: ew-resize; touch-action: pan-y pinch-zoom; user-select: none; }
+#plot:not(:focus-visible) { outline: none; }
 #plot text { fill: var(--muted-foreground); font-size: 11px; }
 #plot .ring { text-anchor: middle; }
 #plot .level { text-anchor: end; }
 #plot line { stroke: var(--border); }
 #plot .zero { stroke: #5a6270; }
 #plot polyline { fill: none; stroke: var(--series); stroke-width: 1.8; stroke-linejoin: round; }
-#plot .faint { opacity: 0.35; }
+#plot .faint { opacity: 0.42; }
 #plot .picked { stroke: white; stroke-width: 2; opacity: 0.6; }
 
 .series-warmth { --series: #f09a5e; }
@@ -109,12 +110,15 @@ h2 { margin: 0; font-size: 1rem; font-weight: 500; }
 
 .panel .record { justify-content: start; }
 .record button { flex: none; }
-#notebook th, #notebook th button { height: auto; white-space: normal; }
+.sheet { max-height: 70dvh; }
+.sheet :is(th, td):not(:first-child, :last-child) { padding-inline: 0.4rem; }
+.sheet th, .sheet th button { height: auto; font-size: 0.82rem; white-space: normal; text-align: end; }
 
 /* A narrow window has the pan on top, where it stays while the panels scroll. */
 @media (max-width: 62rem) {
   main { grid-template: "pan pan" min(100vw, 56dvh) "controls readings" auto "notebook notebook" auto / repeat(2, minmax(0, 1fr)); }
   .readings { position: static; height: auto; }
+  .sheet { max-height: 40dvh; }
   .stage { position: sticky; top: 0; z-index: 1; }
   .panel { justify-content: start; overflow: visible; }
   html { scroll-padding-top: min(100vw, 56dvh); }

@@ -16,7 +16,7 @@ live columns = [
   column("number", "Row"),
   column("spin", "Spin, rpm"),
   column("heater", "Heater, %"),
-  column("has_ridge", "Any ridge"),
+  column("has_ridge", "Any ridge", numeric: true),
   column("seconds", "Seconds"),
   column("jet_speed", "Jet, cells/s"),
   column("jet_ring", "Jet's ring"),
@@ -84,6 +84,7 @@ pub view Sheet() {
     <data_table.Table
       table={@table}
       label="Recorded rows"
+      class="sheet pin-first"
       cards={false}
       empty="Nothing is recorded yet. Press Record to add a row."
     >

@@ -1,0 +1,70 @@
+// These see that the instruments and the notebook fit the window, and can be reached in it.
+import test_tabs { BrowserTab, css, open_blank_tab, wait }
+import ./looking { click_and_read, open_paused_pan }
+
+with test_tabs
+
+fn is_in_view(tab: BrowserTab, target: Str, width: F64, height: F64) -> Bool {
+  box = tab.bounding_box(target)
+  0 <= box.x and box.x + box.width <= width and 0 <= box.y and box.y + box.height <= height
+}
+
+test "at 1366 by 768, the pan keeps its size, and the instruments and Record are in view" {
+  set_time_limit(12m)
+  tab = open_paused_pan()
+  tab.resize(1366, 768)
+  click_and_read(tab, ["Record"])
+  pan = tab.bounding_box(css("canvas"))
+  expect (pan.y, pan.width, pan.height) == (0, 758, 768)
+  for target in [css("#plot"), css(".ring-values"), css(".gauges"), "Record"] {
+    expect is_in_view(tab, target, 1366, 768) and not tab.bounding_box(target).overlaps(pan)
+  }
+
+  // The whole of a row fits, and the chart stays in view for choosing it.
+  tab.press_in(css("#room a"), "enter")
+  for target in ["Select 1", "Remove row 1", css("#plot")] {
+    expect is_in_view(tab, target, 1366, 768)
+  }
+
+  expect not tab.overflows_horizontally(css(".sheet"))
+    and not tab.overflows_horizontally(css("html"))
+}
+
+test "on a phone, a finger picks a ring, and records, sorts, chooses and removes a row" {
+  set_time_limit(12m)
+  tab = open_blank_tab()
+  tab.add_gpu()
+  tab.add_touch_screen()
+  tab.resize(360, 740)
+  tab.visit("/")
+  tab.set_gpu_drawing(false)
+  wait(50ms)
+
+  tab.finger_down(css("#plot"), 100, 60)
+  tab.finger_move(css("#plot"), 256, 60)
+  tab.finger_up()
+  expect tab.is_visible("Ring 60")
+  for target in [
+    "Record", "Record", "Clockwise eddies", "Select 2", "Remove row 1", "Download CSV",
+  ] {
+    tab.tap(target)
+  }
+
+  expect tab.count(css("#plot .faint")) == 1 and tab.downloads()[0].text().lines().size == 2
+  expect not tab.overflows_horizontally(css("html"))
+}
+
+test "Tab goes through the instruments in order, and a removed row leaves the focus in the notebook" {
+  set_time_limit(12m)
+  tab = open_paused_pan()
+  tab.focus("Tracks")
+  tab.press("tab")
+  tab.press("home")
+  expect tab.is_visible("Ring 0")
+  for key in ["tab", "tab", "enter", "enter", "tab", "tab", "space"] { tab.press(key) }
+  expect tab.count(css("#notebook td button")) == 2 and tab.is_checked("Polar cap's edge")
+
+  tab.press_in("Remove row 1", "enter")
+  expect tab.count(css("#notebook td button")) == 1
+    and tab.count(css("#notebook:focus-within")) == 1
+}
