@@ -165,7 +165,11 @@ view Page() {
       if @latest is some(counted) {
         <section aria-label="Instruments">
           <h2>"The weather, from pole to rim"</h2>
-          <ProfilePlot profile={counted.profile} chosen={sheet.chosen_rows} picked={edit @picked_ring}/>
+          <ProfilePlot
+            profile={counted.profile}
+            chosen={sheet.chosen_rows}
+            picked={edit @picked_ring}
+          />
           <Gauges readings={counted}/>
           <RecordButton on.record={@requests.push(:record(@chosen.dials))}/>
           <label><input type="checkbox" checked={edit @shows_cap}/>"Polar cap's edge"</label>

@@ -40,7 +40,9 @@ fn is_within(cell: Cell, radius: u8) -> Bool {
 pub fn ring_of(cell: Cell) -> Ring? {
   claim (result is not none) == is_wet(cell)
   claim if result is some(ring) {
-    is_within(cell, u8(ring + 1)) and not is_within(cell, u8(ring)) and is_in_cap(cell) == (ring <= 35)
+    is_within(cell, u8(ring + 1))
+      and not is_within(cell, u8(ring))
+      and is_in_cap(cell) == (ring <= 35)
   }
 
   Ring.of(square_from_middle(cell).isqrt() / 2)

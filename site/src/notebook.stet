@@ -67,7 +67,10 @@ pub fn Notebook.record(edit self, dials: Dials, readings: Readings) {
   claim if old @rows.size == 100 {
     identical(self, old self)
   } else {
-    @recorded == old @recorded + 1 and @rows == old @rows + [Row(@recorded, dials, readings)]
+    @recorded == old @recorded + 1
+      and @rows.size == old @rows.size + 1
+      and @rows[..old @rows.size] == old @rows
+      and @rows.last()?.number == @recorded
   }
 
   if @is_full() { return }

@@ -9,8 +9,14 @@ import ./world { Readings }
 pub view Gauges(readings: Readings) {
   <dl class="ledger gauges">
     <Entry label="Jet" amount={readings.jet.map(jet_text) else "none"}/>
-    <Entry label="Waves around ring 36" amount={readings.waves.map(count => "{count}") else "none"}/>
-    <Entry label="Heat to the pole, millions/s" amount={readings.heat_to_pole.map(text_of) else dash}/>
+    <Entry
+      label="Waves around ring 36"
+      amount={readings.waves.map(count => "{count}") else "none"}
+    />
+    <Entry
+      label="Heat to the pole, millions/s"
+      amount={readings.heat_to_pole.map(text_of) else dash}
+    />
   </dl>
 }
 

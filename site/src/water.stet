@@ -73,7 +73,26 @@ pub fn total_in_cap(layer: [Units]) -> Int {
 pub spec fn sum_in_cap(layer: [Units]) -> Int {
   require layer.size == cell_count
 
-  range_list(0, cell_count).sum(cell => if is_in_cap(cell) { Int(layer[cell]) } else { 0 })
+  range_list(0, cell_count).sum(cell => part_in_cap(layer, cell))
+}
+
+spec fn part_in_cap(layer: [Units], cell: Int) -> Int {
+  require layer.size == cell_count and 0 <= cell < cell_count
+
+  if is_in_cap(cell) { Int(layer[cell]) } else { 0 }
+}
+
+proof fn one_change_to_cap(layer: [Units], cell: Cell, units: Units) {
+  require layer.size == cell_count
+  claim sum_in_cap(layer.with_item_at(cell, units))
+    == sum_in_cap(layer) + (if is_in_cap(cell) { units - layer[cell] } else { 0 })
+
+  sum_differs_at(
+    range_list(0, cell_count),
+    cell,
+    other => part_in_cap(layer, other),
+    other => part_in_cap(layer.with_item_at(cell, units), other),
+  )
 }
 
 spec fn is_contained(layer: [Units]) -> Bool {
@@ -151,13 +170,18 @@ spec fn crossing(layer: [Units], axis: Axis, wishes: [i32], cell: Int) -> Int {
 spec fn crossing_into_cap(layer: [Units], axis: Axis, wishes: [i32]) -> Int {
   require layer.size == cell_count and wishes.size == cell_count
 
-  range_list(0, cell_count - axis.stride).sum(cell => {
-    match (is_in_cap(cell), is_in_cap(cell + axis.stride)) {
-      (false, true) => crossing(layer, axis, wishes, cell)
-      (true, false) => -crossing(layer, axis, wishes, cell)
-      else => 0
-    }
-  })
+  range_list(0, cell_count - axis.stride).sum(cell => inward_from(layer, axis, wishes, cell))
+}
+
+spec fn inward_from(layer: [Units], axis: Axis, wishes: [i32], cell: Int) -> Int {
+  require layer.size == cell_count and wishes.size == cell_count
+  require 0 <= cell < cell_count - axis.stride
+
+  match (is_in_cap(cell), is_in_cap(cell + axis.stride)) {
+    (false, true) => crossing(layer, axis, wishes, cell)
+    (true, false) => -crossing(layer, axis, wishes, cell)
+    else => 0
+  }
 }
 
 // Whether there's water on both sides of the edge between a cell and the next.
@@ -177,6 +201,9 @@ fn trade_along(edit layer: List<Units>, axis: Axis, wishes: [i32]) -> Int {
   stride = axis.stride
   var carried_in = 0
   for cell in 0..cell_count - stride {
+    invariant carried_in
+      == range_list(0, cell).sum(other => inward_from(old layer, axis, wishes, other))
+    invariant sum_in_cap(layer) == sum_in_cap(old layer) + carried_in
     invariant every other in 0..cell_count {
       layer[other]
         == (old layer)[other]
@@ -191,7 +218,9 @@ fn trade_along(edit layer: List<Units>, axis: Axis, wishes: [i32]) -> Int {
     next = cell + stride
     if not (is_wet(cell) and is_wet(next)) { continue }
     moved = granted(wishes[cell], layer[cell], layer[next])
+    proof one_change_to_cap(layer, cell, layer[cell] - moved)
     layer[cell] -= moved
+    proof one_change_to_cap(layer, next, layer[next] + moved)
     layer[next] += moved
     if is_in_cap(cell) != is_in_cap(next) {
       carried_in += if is_in_cap(next) { moved } else { -moved }

@@ -229,6 +229,7 @@ pub fn World.readings(self) -> Readings {
   claim result.tally == @pan.tally()
   claim result.turnings == @eddies.all().map(eddy => eddy.turning)
   claim result.grains_in_water + result.in_bottles.sum() == Dye.all.size * grains.bottleful
+  claim result.steady_seconds == @steady_ticks / 60
 
   survey = @pan.survey()
   profile = Profile(survey, steps_per_tick * ticks_per_second)
