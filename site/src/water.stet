@@ -218,6 +218,8 @@ fn trade_along(edit layer: List<Units>, axis: Axis, wishes: [i32]) -> Int {
     next = cell + stride
     if not (is_wet(cell) and is_wet(next)) { continue }
     moved = granted(wishes[cell], layer[cell], layer[next])
+
+    // The cap loses what leaves a cell of its own, and gains what arrives in one.
     proof one_change_to_cap(layer, cell, layer[cell] - moved)
     layer[cell] -= moved
     proof one_change_to_cap(layer, next, layer[next] + moved)
