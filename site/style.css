@@ -94,6 +94,7 @@ h2 { margin: 0; font-size: 1rem; font-weight: 500; }
 #plot line { stroke: var(--border); }
 #plot .zero { stroke: #5a6270; }
 #plot polyline { fill: none; stroke: var(--series); stroke-width: 1.8; stroke-linejoin: round; }
+/* These fade as one group, so that they stay faint however many overlap. */
 #plot .faint { opacity: 0.42; }
 #plot .picked { stroke: white; stroke-width: 2; opacity: 0.6; }
 

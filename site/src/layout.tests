@@ -50,7 +50,7 @@ test "on a phone, a finger picks a ring, and records, sorts, chooses and removes
     tab.tap(target)
   }
 
-  expect tab.count(css("#plot .faint")) == 1 and tab.downloads()[0].text().lines().size == 2
+  expect tab.count(css("#plot .faint g")) == 1 and tab.downloads()[0].text().lines().size == 2
   expect not tab.overflows_horizontally(css("html"))
 }
 

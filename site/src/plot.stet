@@ -129,9 +129,9 @@ pub view ProfilePlot(profile: Profile, chosen: [Row], edit picked: Ring?) {
     <text x={x_of(0)} y={height - 4} text-anchor="middle">"Pole"</text>
     <text x={x_of(30)} y={height - 4} text-anchor="middle">"Ring, in cells from the middle"</text>
     <text x={width} y={height - 4} text-anchor="end">"Rim"</text>
-    for row in chosen {
-      <Lines class="faint" profile={row.profile} winds={@winds}/>
-    }
+    <g class="faint">
+      for row in chosen { <Lines profile={row.profile} winds={@winds}/> }
+    </g>
     <Lines class="live" profile={profile} winds={@winds}/>
     if @picked is some(ring) {
       <path

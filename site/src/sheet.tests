@@ -81,7 +81,7 @@ fn lines(tab: BrowserTab, group: Str) -> List<Text?> {
 test "a chosen row's profile lies under the live one, until it's unchosen or removed" {
   set_time_limit(12m)
   tab = open_paused_pan()
-  faint = css("#plot .faint")
+  faint = css("#plot .faint g")
   first = lines(tab, ".live")
   click_and_read(tab, ["Record", "Still", "New pan", "Record"])
   expect tab.count(faint) == 0 and tab.texts(css("#plot .level")).last() == "10"
