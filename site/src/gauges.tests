@@ -1,5 +1,5 @@
 // These read the jet, the waves and the heat to the pole from the page.
-import test_tabs { wait }
+import test_tabs { css, wait }
 import ./looking { click_and_read, gauges, open_pan, open_paused_pan, resume_for }
 
 with test_tabs
@@ -46,10 +46,14 @@ test "the jet goes by the way that the pan is turning, which a dial changes only
 
   click_and_read(tab, ["New pan"])
   expect gauges(tab)[0] == "23.5 clockwise at ring 29"
+  for key in ["right", "left"] { tab.press_in("Ring of the profile", key) }
+  expect tab.is_visible("Ring 29") and tab.texts(css(".ring-values dd"))[1] == "−23.5"
 
   // By now the fastest wind of all is one that blows against the pan.
   resume_for(tab, 20s)
   expect gauges(tab)[0] == "4.0 clockwise at ring 21"
+  tab.press_in("Ring of the profile", "right")
+  expect tab.is_visible("Ring 30") and tab.texts(css(".ring-values dd"))[1] == "+5.3"
 
   click_and_read(tab, ["Still", "New pan"])
   expect gauges(tab)[0] == "none"

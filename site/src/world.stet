@@ -52,6 +52,8 @@ pub type World {
   }
 
 pub fn World.new(dials: Dials) -> World {
+  claim result.is_just_poured()
+
   pan = Pan.under_way(dials)
   survey = pan.survey()
   chart = Chart(survey)
@@ -69,6 +71,10 @@ pub fn World.new(dials: Dials) -> World {
     dyes: Dyes.with_ribbons(chart),
     chart,
   }
+}
+
+pub spec fn World.is_just_poured(self) -> Bool {
+  @steady_ticks == 0 and @meter.ticks == 0 and @meter.totals == [@pan.water.cap.carried_in]
 }
 
 // Moves the world on by `tick_seconds`.
@@ -178,6 +184,11 @@ pub fn World.do_chore(edit self, chore: Chore, dials: Dials) {
   claim chore == :refill or @pan.water == old @pan.water
   claim chore is :refill | :rinse or identical(@dyes, old @dyes)
   claim chore is :refill | :wipe_tracks or identical(@tracks, old @tracks)
+  claim if chore == :refill {
+    @is_just_poured()
+  } else {
+    identical(@meter, old @meter) and @steady_ticks == old @steady_ticks
+  }
 
   match chore {
     :rinse => @dyes.rinse()
