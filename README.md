@@ -61,21 +61,20 @@ what tools do to a paused pan.
   its profile laid faintly under the live one. The CSV file has all the rows in the order of their
   numbers, with 1 or 0 for a ridge, and an empty field for "none" or a dash.
 
-The cap's heat always equals its start, plus what crossed its edge, the ice and the hand, to the
-unit. Measuring and recording never change the weather, and a row never changes once it's recorded.
+While the GPU is away, Record takes the pan that the instruments show, and chores wait for it.
 
 ## The rules that it keeps
 
 - An eddy's turning is relative to the pan in both views, as on a weather map. The page says so
   beside the counts of eddies.
 - The water doesn't lag when the spin changes, as it would in a real pan.
-- If the browser takes its GPU away, the water, ridges, accounts and tracks are kept. The dye goes
-  back in its bottles, and the page says so.
+- If the browser takes its GPU away, the water, ridges, accounts, tracks, instruments and notebook are
+  kept. The dye goes back in its bottles, and the page says so.
 - A reload starts afresh. New pan and Wipe tracks act at one press, with no undo.
 
 The proofs below hold for whatever the physics or the pointer asks. They take the browser and its GPU
-on trust, and stop at the `World`: that the page passes it the right dials, presses and chores, and
-shows the figures that it reports, is only tested.
+on trust, and stop at the `World` and the `Notebook`: that the page passes them the right dials,
+presses and chores, and shows the figures that they report, is only tested.
 
 **Water is conserved exactly** (water.stet, pan.stet). It's counted in whole units.
 - Proved: the warm and the cold always add up to what was poured in, no cell holds less than nothing,
@@ -95,6 +94,30 @@ grid.stet).
 - Proved: Warm never takes heat from a cell or lowers "Your hand", and Chill never adds to either.
 - Only tested: that the pointer's cell is the one under it on the screen, and how much each source
   warms or chills. Warm leaves alone water that's over 95% warm, and Chill water that's under 2%.
+
+**The cap's heat is all accounted for** (water.stet, pan.stet, grid.stet).
+- Proved: it always equals its start, plus what's been carried in, the ice and the hand, to the unit.
+  The cap is just rings 0 to 35, and only New pan restarts its accounts.
+- Proved: "Carried in" changes by just the warm water that's traded across the edge, and never by a
+  tool. The cap's ice is the pan's. Its hand has what a touch does to the cells inside, and no more.
+
+**Measuring and recording never change the weather** (world.stet, app.stet). The instruments are
+worked out from a World that they can only read, and the picked ring and chosen rows never reach it.
+- Proved: Record and noting a change of dial leave the World as it was, but for the time since that
+  change. Keeping the cap's accounts has no effect on what a trade or a source does to the water.
+- Proved: given the rings' winds and the waves' amplitudes, to four decimals, the jet and the waves
+  are chosen as said above, with their ties and their "none". A wind against the pan is never the jet.
+- Proved: only running ticks are timed, and the cap's account is noted as a pan appears and as each
+  second ends. Heat to the pole is its rise per second over the last ten, or all if there are fewer,
+  to the nearest tenth of a million. Of the chores, only New pan restarts the timing.
+- Only tested: working out each ring's warmth and winds and each wave's amplitude, that the jet is
+  given the turntable's spin, and the chart.
+
+**A row never changes once it's recorded** (notebook.stet).
+- Proved: Record adds one row with the next number, unless there are 100, and Remove takes out just
+  the one. Neither changes another row, and no number is used twice.
+- Only tested: what goes into a row, that rows outlast the chores and a lost GPU, and sorting,
+  choosing and the CSV file.
 
 **Dye is conserved exactly** (grains.stet, dye.stet). It's counted in grains.
 - Proved: those in the water and in the bottle always add up to one bottleful. A drip takes just the
@@ -164,10 +187,13 @@ It's all in site/src. Start with world.stet, which moves everything and draws it
 | The rules | water, grains, circling, and the grid and spot that they measure by |
 | The physics, which runs as Wasm | pan, current, carrying, heating, ridges, survey |
 | What follows the water | eddies, tracks and trackmap, and on the GPU chart, dye and specks |
+| The instruments | profile, waves, heatmeter and notebook, and the figures that they give |
 | The picture | surface, relief, ice, markers, apparatus, turntable |
-| The page | app, settings, pointer, crosshair, tools, controls, forecast, readings, swatch |
+| The page | app, settings, pointer, crosshair, tools, controls, forecast, readings, plot, sheet, swatch |
 
-The page uses Stet's look, icons and toasts. It leaves out tooltips, since each tool's hint is always
-shown, which suits a touch screen too. It also leaves out shortcuts and dialogs, since every control
-is in view and one press away, and the crosshair needs keys that are held, which shortcuts doesn't
-follow. The accounts are a few labeled figures, and not a table to sort.
+The page uses Stet's look, icons and toasts, and its data table for the notebook. That scrolls sideways
+on a phone, so that rows can still be compared. Stet has no chart, so the profile is plain SVG. The
+page leaves out tooltips, since each tool's hint is always shown, which suits a touch screen too, and
+tabs, since the profile has to stay in view beside the notebook. It also leaves out shortcuts and
+dialogs, since every control is one press away, and the crosshair needs keys that are held, which
+shortcuts doesn't follow. The accounts are a few labeled figures, and not a table to sort.
