@@ -48,14 +48,22 @@ what tools do to a paused pan.
 - **Waves** is the wave number, from 1 to 12, with the greatest amplitude in the warmth around ring
   36, the lower on a tie. It's "none" if that amplitude is under 2 percentage points. Ties and limits,
   here and for the jet, are judged before a figure is rounded to be shown.
-- **The polar cap** is rings 0 to 35, and a checkbox draws its edge. Its heat accounts start when the
-  pan's do. A touch that straddles the edge counts only for the cells inside.
-- **Heat to the pole** is the net heat carried into the cap per second, in millions, averaged over the
-  last ten completed seconds. A new pan uses those that it has completed, and has a dash till then.
+- **The polar cap** is rings 0 to n − 1, where n is set by the slider "Cap's edge", from 10 to 60. That
+  begins at 36, and outlasts the chores and a lost GPU, but not a reload. It isn't a dial, and doesn't
+  tick the checkbox that draws the edge. Waves are counted around ring 36 wherever it is.
+- **The cap's heat accounts** start when the pan's do, and moving the edge doesn't restart them. They
+  read at once as if the edge had been there all along. The ice, the rim and a touch count only for
+  the cells inside. So with the edge under 21 the cap has just part of the ice, and with it over 52
+  the cap takes in some of the heater, and its accounts have one more line, "The rim".
+- **Heat to the pole** is the net heat carried in across the edge that's shown, in millions a second,
+  averaged over the last ten completed seconds. A new pan uses those that it has completed, and has a
+  dash till then. Every edge is timed all along, so a move brings no dash, and one paused pan can be
+  read at each latitude in turn. What the rim gives to cells inside the cap isn't carried in.
 - **Record** adds a numbered row to the notebook, running or paused. It has the dials as set, whether
   a ridge is drawn, the whole seconds since the pan appeared or a dial last changed, the jet, the
-  waves, the heat to the pole and both counts of eddies. A dial that's turned and turned back has
-  changed. What Flatten leaves of a ridge counts, if it's in the pan and over 1% of a ridge's height.
+  waves, the heat to the pole, both counts of eddies, and last the cap's edge, which that heat is for.
+  A dial that's turned and turned back has changed. What Flatten leaves of a ridge counts, if it's in
+  the pan and over 1% of a ridge's height.
 - **The notebook** holds 100 rows, and never reuses a number. Its rows outlast the chores and a lost
   GPU, but not a reload. Any column sorts, with "none" and dashes last. Each row that's chosen has
   its profile laid faintly under the live one. The CSV file has all the rows in the order of their
