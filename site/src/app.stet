@@ -7,7 +7,7 @@ import site
 import widgets/toasts
 import ./controls { Chores, MapControls, TurntableControls }
 import ./crosshair { Crosshair }
-import ./grid { Ring, cap_radius }
+import ./grid { Ring, first_edge }
 import ./pan { Dials }
 import ./plot { ProfilePlot }
 import ./pointer { Pointer }
@@ -176,7 +176,7 @@ view Page() {
         </section>
         <EddyCounts turnings={counted.turnings}/>
         <Accounts readings={counted}/>
-        <CapAccounts tally={counted.tally}/>
+        <CapAccounts tally={counted.tally} edge={first_edge}/>
       }
     </div>
     <Sheet/>
@@ -197,7 +197,7 @@ view KeyboardGuide(point: Vec2) {
 // These lie over the picture too. They're circles, so they needn't turn with the pan.
 view RingMarks(picked: Ring?, shows_cap: Bool) {
   <svg class="ring-marks" viewBox={picture_box} aria-hidden="true">
-    if shows_cap { <circle class="cap" r={cap_radius}/> }
+    if shows_cap { <circle class="cap" r={first_edge}/> }
     if picked is some(ring) { <circle class="picked" r={F64(ring) + 0.5}/> }
   </svg>
 }

@@ -9,7 +9,6 @@ pub const cell_count = side * side
 pub const pan_radius = 61
 pub const rim_radius = 52
 pub const ice_radius = 21
-pub const cap_radius = 36
 
 // How far from itself the pointer can warm or chill the water.
 pub const pointer_radius = 7
@@ -19,6 +18,12 @@ pub type Cell = Int where 0 <= it < cell_count
 // Ring n is the cells whose centers are at least n and under n + 1 cells from the middle.
 pub const ring_count = pan_radius
 pub type Ring = Int where 0 <= it < ring_count
+
+// With its edge at n, the polar cap is rings 0 to n - 1.
+pub const nearest_edge = 10
+pub const farthest_edge = 60
+pub type Edge = Int where nearest_edge <= it <= farthest_edge
+pub const first_edge: Edge = 36
 
 // `stride` is what to add to a cell's number to get that of the next cell along the axis.
 pub table Axis | stride: Int {
@@ -42,11 +47,15 @@ pub fn ring_of(cell: Cell) -> Ring? {
   claim if result is some(ring) {
     is_within(cell, u8(ring + 1))
       and not is_within(cell, u8(ring))
-      and is_in_cap(cell) == (ring <= 35)
+      and every edge: Edge { is_in_cap(cell, edge) == (ring < edge) }
   }
 
-  Ring.of(square_from_middle(cell).isqrt() / 2)
+  Ring.of(Int(whole_radii[cell]))
 }
+
+// Each trade looks up two of these, so they're worked out in advance.
+const whole_radii: List<u8> =
+  List.filled_by(cell_count, cell => u8(square_from_middle(cell).isqrt() / 2))
 
 pub fn is_wet(cell: Cell) -> Bool { is_within(cell, pan_radius) }
 
@@ -54,7 +63,7 @@ pub fn is_at_rim(cell: Cell) -> Bool { is_wet(cell) and not is_within(cell, rim_
 
 pub fn is_at_ice(cell: Cell) -> Bool { is_within(cell, ice_radius) }
 
-pub fn is_in_cap(cell: Cell) -> Bool { is_within(cell, cap_radius) }
+pub spec fn is_in_cap(cell: Cell, edge: Edge) -> Bool { is_within(cell, u8(edge)) }
 
 pub fn is_near(cell: Cell, pointer: Cell) -> Bool {
   (x, y) = (cell % side - pointer % side, cell / side - pointer / side)
@@ -62,7 +71,7 @@ pub fn is_near(cell: Cell, pointer: Cell) -> Bool {
 }
 
 // The claims on heat lean on the functions above, so this says in plain figures where they reach:
-// the rim from 52 to 61 cells out, the ice to 21, the polar cap to 36, and the pointer for 7 around
+// the rim from 52 to 61 cells out, the ice to 21, the polar cap to its edge, and the pointer for 7 around
 // itself. `x` and `y` are a cell's column and row, and the middle of the pan is at 63.5 in both.
 pub proof fn reaches_are_where_they_belong(x: u8, y: u8, pointer_x: u8, pointer_y: u8) {
   require x < side and y < side and pointer_x < side and pointer_y < side
@@ -74,7 +83,7 @@ pub proof fn reaches_are_where_they_belong(x: u8, y: u8, pointer_x: u8, pointer_
   claim is_wet(cell) == (doubled_radius_squared < 122 * 122)
   claim is_at_rim(cell) == (104 * 104 <= doubled_radius_squared < 122 * 122)
   claim is_at_ice(cell) == (doubled_radius_squared < 42 * 42)
-  claim is_in_cap(cell) == (doubled_radius_squared < 72 * 72)
+  claim every edge: Edge { is_in_cap(cell, edge) == (doubled_radius_squared < 4 * edge * edge) }
   claim is_near(cell, pointer_y * side + pointer_x) == (from_pointer_squared <= 7 * 7)
 }
 

@@ -1,9 +1,10 @@
 // How the rim, the ice and the pointer warm and chill the water. Here `warmth` is the share of a
 // cell's water that's warm.
 import shading { Vec2, mix, noise, smoothstep }
+import ./caps { RingLedgers }
 import ./current { Field }
 import ./grid { Cell, cell_count }
-import ./water { CapLedger, Ledger, Source, Water, full_depth }
+import ./water { Ledger, Source, Water, full_depth }
 
 pub const ice_warmth: F32 = 0.08
 const hottest_rim_warmth: F32 = 0.92
@@ -39,7 +40,7 @@ fn contacts(source: Source, faint_radius: F32, firm_radius: F32) -> List<(Cell, 
 pub fn at_rim_and_ice(edit water: Water, heater: F32) -> Field {
   claim water.poured == old water.poured
   claim water.ledger == Ledger { ..old water.ledger, rim: water.ledger.rim, ice: water.ledger.ice }
-  claim water.cap == CapLedger { ..old water.cap, ice: water.cap.ice }
+  claim water.rings == RingLedgers { ..old water.rings, rim: water.rings.rim, ice: water.rings.ice }
   claim is_as_deep(old water, water)
 
   // The open water between the two is never warmed or chilled.
@@ -63,7 +64,7 @@ pub fn at_rim_and_ice(edit water: Water, heater: F32) -> Field {
 pub fn at_pointer(edit water: Water, place: Vec2, touch: Touch) {
   claim water.poured == old water.poured
   claim water.ledger == Ledger { ..old water.ledger, pointer: water.ledger.pointer }
-  claim water.cap == CapLedger { ..old water.cap, pointer: water.cap.pointer }
+  claim water.rings == RingLedgers { ..old water.rings, pointer: water.rings.pointer }
   claim is_touched_only_at(place, old water, water)
   claim goes_one_way(touch, old water, water)
 

@@ -1,7 +1,8 @@
+import ./caps { RingLedgers }
 import ./grid
 import ./profile { Jet, RingMeans }
 import ./survey { Tally }
-import ./water { CapLedger, Ledger }
+import ./water { Ledger }
 
 fn readings_at(steady_seconds: Int) -> Readings {
   Readings {
@@ -9,8 +10,8 @@ fn readings_at(steady_seconds: Int) -> Readings {
       warm: 0,
       cold: 0,
       ledger: Ledger { at_start: 0 },
-      warm_in_cap: 0,
-      cap: CapLedger { at_start: 0 },
+      warm_by_ring: caps.zeros(),
+      rings: RingLedgers { at_start: caps.zeros() },
     },
     turnings: [:clockwise, :counterclockwise, :clockwise],
     grains_in_water: 0,

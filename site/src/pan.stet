@@ -2,8 +2,9 @@
 // the top while cold water creeps outward along the bottom. The spin bends both flows sideways.
 // Nothing here makes a jet or a storm: they follow from that.
 import shading { Vec2, smoothstep }
+import ./caps { RingLedgers }
 import ./current { Current, Field, Forces }
-import ./grid { Axis, Cell, cell_count }
+import ./grid { Axis, Cell, Edge, cell_count }
 import ./heating { Touch }
 import ./pointer { Stroke }
 import ./ridges { Ridges }
@@ -45,16 +46,18 @@ pub unique type Pan {
   claim every method {
     @water.poured == old @water.poured
       and @water.ledger.at_start == old @water.ledger.at_start
-      and @water.cap.at_start == old @water.cap.at_start
+      and @water.rings.at_start == old @water.rings.at_start
   }
   // Only a touch is booked to the pointer, and only a step to the rim and the ice.
   claim every method except [touch] { @water.ledger.pointer == old @water.ledger.pointer }
   claim every method except [step] {
     @water.ledger.rim == old @water.ledger.rim and @water.ledger.ice == old @water.ledger.ice
   }
-  // In the cap too, only a touch is booked to the pointer, and only a step carries heat in or out.
-  claim every method except [touch] { @water.cap.pointer == old @water.cap.pointer }
-  claim every method except [step] { @water.cap.carried_in == old @water.cap.carried_in }
+  // In the cap too, only a touch is booked to the pointer, and only a step to anything else.
+  claim every method except [touch] { @water.rings.pointer == old @water.rings.pointer }
+  claim every method except [step] {
+    @water.rings == RingLedgers { ..old @water.rings, pointer: @water.rings.pointer }
+  }
   // Any other tool leaves every unit of water where it is.
   claim every method except [step, touch] { @water == old @water }
 
@@ -127,21 +130,24 @@ export fn Pan.survey(self) -> Survey {
 export fn Pan.tally(self) -> Tally {
   claim result.warm == @water.warm.sum() and result.ledger == @water.ledger
   claim result.warm + result.cold == @water.poured
-  claim result.warm_in_cap == water.sum_in_cap(@water.warm) and result.cap == @water.cap
-  claim result.warm_in_cap
-    == result.cap.at_start + result.cap.carried_in + result.cap.ice + result.cap.pointer
+  claim result.rings == @water.rings
+  claim every edge: Edge {
+    cap = result.rings.cap(edge)
+    result.warm_in_cap(edge) == water.sum_in_cap(@water.warm, edge)
+      and result.warm_in_cap(edge) == cap.at_start + cap.carried_in + cap.rim + cap.ice + cap.pointer
+  }
 
   Tally {
     warm: water.total(@water.warm),
     cold: water.total(@water.cold),
     ledger: @water.ledger,
-    warm_in_cap: water.total_in_cap(@water.warm),
-    cap: @water.cap,
+    warm_by_ring: water.totals_by_ring(@water.warm),
+    rings: @water.rings,
   }
 }
 
 // This is wanted on every tick, and is far quicker than a tally.
-export fn Pan.carried_into_cap(self) -> Int { @water.cap.carried_in }
+export fn Pan.carried_into_cap(self) -> Int { @water.rings.cap(grid.first_edge).carried_in }
 
 export fn Pan.has_ridge(self) -> Bool { @ridges.any_is_drawn() }
 

@@ -1,6 +1,7 @@
 // The panel that counts what's in the pan.
 import ./circling { Turning }
 import ./figures { dash, text_of, to_tenths }
+import ./grid { Edge }
 import ./profile { Jet }
 import ./survey { Tally }
 import ./swatch { Swatch }
@@ -65,15 +66,17 @@ pub view Accounts(readings: Readings) {
   </section>
 }
 
-pub view CapAccounts(tally: Tally) {
+pub view CapAccounts(tally: Tally, edge: Edge) {
+  cap = tally.rings.cap(edge)
+
   <section aria-label="Polar cap's accounts">
-    <h2>"Heat in the polar cap, rings 0 to 35"</h2>
+    <h2>"Heat in the polar cap, rings 0 to {edge - 1}"</h2>
     <dl class="ledger">
-      <Entry label="At the start" amount={tally.cap.at_start.with_commas()}/>
-      <Entry label="Carried in" amount={signed(tally.cap.carried_in)}/>
-      <Entry label="The ice" amount={signed(tally.cap.ice)}/>
-      <Entry label="Your hand" amount={signed(tally.cap.pointer)}/>
-      <Entry class="sum" label="In the cap now" amount={tally.warm_in_cap.with_commas()}/>
+      <Entry label="At the start" amount={cap.at_start.with_commas()}/>
+      <Entry label="Carried in" amount={signed(cap.carried_in)}/>
+      <Entry label="The ice" amount={signed(cap.ice)}/>
+      <Entry label="Your hand" amount={signed(cap.pointer)}/>
+      <Entry class="sum" label="In the cap now" amount={tally.warm_in_cap(edge).with_commas()}/>
     </dl>
   </section>
 }

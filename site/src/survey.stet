@@ -1,7 +1,8 @@
 // What the pan reports of itself.
+import ./caps { ByRing, RingLedgers }
 import ./current { Current, Field }
-import ./grid { Cell }
-import ./water { CapLedger, Ledger }
+import ./grid { Cell, Edge }
+import ./water { Ledger }
 
 // A copy of the pan's state. `warm` and `cold` are the depths of the layers, and `chilled` is the
 // depth of water that the rim or the ice turned cold in the last step. `ridges` is the bottom as
@@ -21,4 +22,6 @@ pub data Survey {
 pub fn Survey.level(self, cell: Cell) -> F32 { @bottom[cell] + @cold[cell] + @warm[cell] }
 
 // A fresh count of the units of water, and the heat's ledgers to compare it with.
-pub data Tally { warm: Int, cold: Int, ledger: Ledger, warm_in_cap: Int, cap: CapLedger }
+pub data Tally { warm: Int, cold: Int, ledger: Ledger, warm_by_ring: ByRing, rings: RingLedgers }
+
+pub fn Tally.warm_in_cap(self, edge: Edge) -> Int { caps.total_inside(@warm_by_ring, edge) }

@@ -3,7 +3,8 @@
 //
 // Other modules say what they wish would move or warm up, and this one grants as much as the rules
 // allow. So those rules hold whatever the physics asks for.
-import ./grid { Axis, Cell, cell_count, is_in_cap, is_wet }
+import ./caps { ByRing, RingLedgers, total_inside }
+import ./grid { Axis, Cell, Edge, cell_count, is_in_cap, is_wet, ring_of }
 
 // How many units a cell holds when the water is level.
 pub const full_depth = 1_000_000
@@ -26,30 +27,28 @@ pub fn Source.reaches(self, cell: Cell) -> Bool {
 // The heat that the pan began with, and what each source has added since, less what it took out.
 pub data Ledger { at_start: Int, rim: Int = 0, ice: Int = 0, pointer: Int = 0 }
 
-// The same for the polar cap, which the rim doesn't reach. `carried_in` is what has crossed its
-// edge inward, less what has crossed it outward.
-pub data CapLedger { at_start: Int, carried_in: Int = 0, ice: Int = 0, pointer: Int = 0 }
-
 pub type Water {
   pub readonly warm: List<Units>,
   pub readonly cold: List<Units>,
   pub readonly poured: Int,
   pub readonly ledger: Ledger,
-  pub readonly cap: CapLedger,
+  pub readonly rings: RingLedgers,
 } where warm.size == cell_count and cold.size == cell_count
   // No water is ever made or lost, and none is outside the pan.
   claim @warm.sum() + @cold.sum() == @poured
   claim is_contained(@warm) and is_contained(@cold)
   // All of the heat is accounted for.
   claim @warm.sum() == @ledger.at_start + @ledger.rim + @ledger.ice + @ledger.pointer
-  claim sum_in_cap(@warm) == @cap.at_start + @cap.carried_in + @cap.ice + @cap.pointer
-  // All of the ice is in the cap.
-  claim @cap.ice == @ledger.ice
+  claim every edge: Edge { sum_in_cap(@warm, edge) == @rings.cap(edge).balance() }
+  // A cap that covers the ice has all of its account, and one that's short of the rim has none of
+  // that.
+  claim every edge: Edge { edge < 21 or @rings.cap(edge).ice == @ledger.ice }
+  claim every edge: Edge { edge > 52 or @rings.cap(edge).rim == 0 }
   // The accounts are never started afresh.
   claim every method {
     @poured == old @poured
       and @ledger.at_start == old @ledger.at_start
-      and @cap.at_start == old @cap.at_start
+      and @rings.at_start == old @rings.at_start
   }
 
 pub fn total(layer: [Units]) -> Int {
@@ -58,41 +57,50 @@ pub fn total(layer: [Units]) -> Int {
   layer.sum(units => Int(units))
 }
 
-pub fn total_in_cap(layer: [Units]) -> Int {
+pub fn totals_by_ring(layer: [Units]) -> ByRing {
   require layer.size == cell_count
-  claim result == sum_in_cap(layer)
+  claim every edge: Edge { total_inside(result, edge) == sum_in_cap(layer, edge) }
 
-  var sum = 0
+  var totals = caps.zeros()
   for cell, units in layer {
-    if is_in_cap(cell) { sum += units }
+    if ring_of(cell) is some(ring) { totals[ring] += units }
   }
 
-  sum
+  totals
 }
 
-pub spec fn sum_in_cap(layer: [Units]) -> Int {
+pub spec fn sum_in_cap(layer: [Units], edge: Edge) -> Int {
   require layer.size == cell_count
 
-  range_list(0, cell_count).sum(cell => part_in_cap(layer, cell))
+  range_list(0, cell_count).sum(cell => part_in_cap(layer, edge, cell))
 }
 
-spec fn part_in_cap(layer: [Units], cell: Int) -> Int {
+spec fn part_in_cap(layer: [Units], edge: Edge, cell: Int) -> Int {
   require layer.size == cell_count and 0 <= cell < cell_count
 
-  if is_in_cap(cell) { Int(layer[cell]) } else { 0 }
+  if is_in_cap(cell, edge) { Int(layer[cell]) } else { 0 }
 }
 
 proof fn one_change_to_cap(layer: [Units], cell: Cell, units: Units) {
   require layer.size == cell_count
-  claim sum_in_cap(layer.with_item_at(cell, units))
-    == sum_in_cap(layer) + (if is_in_cap(cell) { units - layer[cell] } else { 0 })
 
-  sum_differs_at(
-    range_list(0, cell_count),
-    cell,
-    other => part_in_cap(layer, other),
-    other => part_in_cap(layer.with_item_at(cell, units), other),
-  )
+  spec changed = layer.with_item_at(cell, units)
+  claim every edge: Edge {
+    sum_in_cap(changed, edge)
+      == sum_in_cap(layer, edge) + (if is_in_cap(cell, edge) { units - layer[cell] } else { 0 })
+  }
+
+  prove every edge: Edge {
+    sum_in_cap(changed, edge)
+      == sum_in_cap(layer, edge) + (if is_in_cap(cell, edge) { units - layer[cell] } else { 0 })
+  } by {
+    sum_differs_at(
+      range_list(0, cell_count),
+      cell,
+      other => part_in_cap(layer, edge, other),
+      other => part_in_cap(changed, edge, other),
+    )
+  }
 }
 
 spec fn is_contained(layer: [Units]) -> Bool {
@@ -103,8 +111,8 @@ spec fn is_contained(layer: [Units]) -> Bool {
 pub fn Water.new(warm_at: pure fn(Cell) -> Units, cold_at: pure fn(Cell) -> Units) -> Water {
   (warm, cold) = (pour(warm_at), pour(cold_at))
   (heat, poured) = (total(warm), total(warm) + total(cold))
-  cap = CapLedger { at_start: total_in_cap(warm) }
-  Water { warm, cold, poured, ledger: Ledger { at_start: heat }, cap }
+  rings = RingLedgers { at_start: totals_by_ring(warm) }
+  Water { warm, cold, poured, ledger: Ledger { at_start: heat }, rings }
 }
 
 fn pour(amount_at: pure fn(Cell) -> Units) -> List<Units> {
@@ -124,13 +132,20 @@ pub fn Water.trade(edit self, layer: Layer, axis: Axis, wishes: [i32]) {
     is_traded(old @cold, @cold, axis, wishes) and @warm == old @warm
   }
 
-  // The cap is credited with just the warm water that crosses its edge.
-  spec carried = if layer == :warm { crossing_into_cap(old @warm, axis, wishes) } else { 0 }
-  claim @cap.carried_in == old @cap.carried_in + carried and @cap.pointer == old @cap.pointer
+  // Wherever the cap's edge is, it's credited with just the warm water that crosses there.
+  claim @rings == RingLedgers { ..old @rings, carried_in: @rings.carried_in }
+  claim every edge: Edge {
+    carried = if layer == :warm { crossing_into_cap(old @warm, axis, wishes, edge) } else { 0 }
+    @rings.cap(edge).carried_in == (old @rings).cap(edge).carried_in + carried
+  }
 
   match layer {
-    :warm => @cap.carried_in += trade_along(edit @warm, axis, wishes)
-    :cold => _ = trade_along(edit @cold, axis, wishes)
+    :warm => trade_along(edit @warm, axis, wishes, edit @rings.carried_in)
+    :cold => {
+      // Cold water carries no heat.
+      var unbooked: ByRing = caps.zeros()
+      trade_along(edit @cold, axis, wishes, edit unbooked)
+    }
   }
 }
 
@@ -167,17 +182,17 @@ spec fn crossing(layer: [Units], axis: Axis, wishes: [i32], cell: Int) -> Int {
 }
 
 // What crosses from a cell outside the cap to one inside it, less what crosses the other way.
-spec fn crossing_into_cap(layer: [Units], axis: Axis, wishes: [i32]) -> Int {
+spec fn crossing_into_cap(layer: [Units], axis: Axis, wishes: [i32], edge: Edge) -> Int {
   require layer.size == cell_count and wishes.size == cell_count
 
-  range_list(0, cell_count - axis.stride).sum(cell => inward_from(layer, axis, wishes, cell))
+  range_list(0, cell_count - axis.stride).sum(cell => inward_from(layer, axis, wishes, edge, cell))
 }
 
-spec fn inward_from(layer: [Units], axis: Axis, wishes: [i32], cell: Int) -> Int {
+spec fn inward_from(layer: [Units], axis: Axis, wishes: [i32], edge: Edge, cell: Int) -> Int {
   require layer.size == cell_count and wishes.size == cell_count
   require 0 <= cell < cell_count - axis.stride
 
-  match (is_in_cap(cell), is_in_cap(cell + axis.stride)) {
+  match (is_in_cap(cell, edge), is_in_cap(cell + axis.stride, edge)) {
     (false, true) => crossing(layer, axis, wishes, cell)
     (true, false) => -crossing(layer, axis, wishes, cell)
     else => 0
@@ -189,21 +204,26 @@ spec fn is_open(cell: Int, axis: Axis) -> Bool {
   0 <= cell < cell_count - axis.stride and is_wet(cell) and is_wet(cell + axis.stride)
 }
 
-// Returns the net number of units that crossed into the cap.
-fn trade_along(edit layer: List<Units>, axis: Axis, wishes: [i32]) -> Int {
+// What passes from one ring to another is booked to both in `carried_in`.
+fn trade_along(edit layer: List<Units>, axis: Axis, wishes: [i32], edit carried_in: ByRing) {
   require wishes.size == cell_count
   proved require is_contained(layer)
   claim is_contained(layer) and layer.sum() == (old layer).sum()
   claim is_traded(old layer, layer, axis, wishes)
-  claim result == crossing_into_cap(old layer, axis, wishes)
-  claim sum_in_cap(layer) == sum_in_cap(old layer) + result
+  claim every edge: Edge {
+    carried = total_inside(carried_in, edge) - total_inside(old carried_in, edge)
+    carried == crossing_into_cap(old layer, axis, wishes, edge)
+      and sum_in_cap(layer, edge) == sum_in_cap(old layer, edge) + carried
+  }
 
   stride = axis.stride
-  var carried_in = 0
   for cell in 0..cell_count - stride {
-    invariant carried_in
-      == range_list(0, cell).sum(other => inward_from(old layer, axis, wishes, other))
-    invariant sum_in_cap(layer) == sum_in_cap(old layer) + carried_in
+    invariant every edge: Edge {
+      carried = total_inside(carried_in, edge) - total_inside(old carried_in, edge)
+      carried == range_list(0, cell).sum(other => inward_from(old layer, axis, wishes, edge, other))
+        and sum_in_cap(layer, edge) == sum_in_cap(old layer, edge) + carried
+    }
+
     invariant every other in 0..cell_count {
       layer[other]
         == (old layer)[other]
@@ -216,20 +236,18 @@ fn trade_along(edit layer: List<Units>, axis: Axis, wishes: [i32]) -> Int {
     }
 
     next = cell + stride
-    if not (is_wet(cell) and is_wet(next)) { continue }
+    ring = ring_of(cell) else continue
+    next_ring = ring_of(next) else continue
     moved = granted(wishes[cell], layer[cell], layer[next])
 
-    // The cap loses what leaves a cell of its own, and gains what arrives in one.
+    // A cap loses what leaves a cell of its own, and gains what arrives in one.
     proof one_change_to_cap(layer, cell, layer[cell] - moved)
     layer[cell] -= moved
     proof one_change_to_cap(layer, next, layer[next] + moved)
     layer[next] += moved
-    if is_in_cap(cell) != is_in_cap(next) {
-      carried_in += if is_in_cap(next) { moved } else { -moved }
-    }
+    carried_in[ring] -= moved
+    carried_in[next_ring] += moved
   }
-
-  carried_in
 }
 
 // Whatever the wishes, no more crosses an edge than was wished, and none goes the other way. So a
@@ -279,28 +297,38 @@ pub fn Water.heat(edit self, source: Source, cell: Cell, wish: i32) {
   claim @ledger.ice == ledger.ice + (if source is :ice { gained } else { 0 })
   claim @ledger.pointer == ledger.pointer + (if source is :pointer(_) { gained } else { 0 })
 
-  // The cap counts a touch only on its own cells.
-  claim @cap.pointer
-    == old @cap.pointer + (if source is :pointer(_) and is_in_cap(cell) { gained } else { 0 })
-  claim @cap.carried_in == old @cap.carried_in
+  // The cap counts a source only on its own cells.
+  claim every edge: Edge {
+    (before, after) = ((old @rings).cap(edge), @rings.cap(edge))
+    counted = if is_in_cap(cell, edge) { gained } else { 0 }
+    after.rim == before.rim + (if source is :rim { counted } else { 0 })
+      and after.ice == before.ice + (if source is :ice { counted } else { 0 })
+      and after.pointer == before.pointer + (if source is :pointer(_) { counted } else { 0 })
+  }
+
+  claim @rings.carried_in == old @rings.carried_in
 
   // Heat is booked to the rim or the ice only if it's really there.
   claim @ledger.rim == ledger.rim or grid.is_at_rim(cell)
   claim @ledger.ice == ledger.ice or grid.is_at_ice(cell)
 
   if not source.reaches(cell) { return }
+  ring = ring_of(cell) else panic("a source reaches only wet cells")
   moved = granted(wish, @cold[cell], @warm[cell])
   @cold[cell] -= moved
   @warm[cell] += moved
   match source {
-    :rim => @ledger.rim += moved
+    :rim => {
+      @ledger.rim += moved
+      @rings.rim[ring] += moved
+    }
     :ice => {
       @ledger.ice += moved
-      @cap.ice += moved
+      @rings.ice[ring] += moved
     }
     :pointer(_) => {
       @ledger.pointer += moved
-      if is_in_cap(cell) { @cap.pointer += moved }
+      @rings.pointer[ring] += moved
     }
   }
 }

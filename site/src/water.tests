@@ -50,13 +50,11 @@ test "each source reaches only its own cells, and is booked under its own name" 
 }
 
 test "the cap books the warm water that crosses its edge, either way and on every side" {
-  (axis, before_edge, inward) = each(
-    (Axis.across, vec2(-36.5, 0.5), 1),
-    (Axis.across, vec2(35.5, 0.5), -1),
-    (Axis.down, vec2(0.5, -36.5), 1),
-    (Axis.down, vec2(0.5, 35.5), -1),
-  )
-  (cell, wish) = (grid.cell_at(before_edge), each(40, -25))
+  edge = Edge(each(10, 36, 60))
+  (axis, inward) = (each(Axis.across, Axis.down), each(1, -1))
+  along = F32(-inward * edge) - 0.5
+  cell = grid.cell_at(if axis == :across { vec2(along, 0.5) } else { vec2(0.5, along) })
+  wish = each(40, -25)
   var water = level_water()
   water.trade(:warm, axis, one_wish(cell, i32(wish)))
   water.trade(:cold, axis, one_wish(cell, 7))
@@ -64,6 +62,31 @@ test "the cap books the warm water that crosses its edge, either way and on ever
     water.trade(:warm, axis, one_wish(beside, 3))
   }
 
-  expect water.cap.carried_in == wish * inward
-  expect total_in_cap(water.warm) == water.cap.at_start + wish * inward
+  cap = water.rings.cap(edge)
+  expect cap.carried_in == wish * inward
+  expect total_inside(totals_by_ring(water.warm), edge) == cap.at_start + wish * inward
+}
+
+// What the rim, the ice and the pointer have given the cap, once each has tried every cell of the
+// row that runs right from the middle.
+fn sources_in_cap(edge: Edge) -> (Int, Int, Int) {
+  var water = level_water()
+  for cell in middle..=last_before_wall {
+    water.heat(:rim, cell, 10)
+    water.heat(:ice, cell, -20)
+    water.heat(:pointer(halfway), cell, 5)
+  }
+
+  cap = water.rings.cap(edge)
+  (cap.rim, cap.ice, cap.pointer)
+}
+
+test sources_in_cap {
+  10 => (0, -200, 0)
+  20 => (0, -400, 0)
+  21 => (0, -420, 0)
+  36 => (0, -420, 40)
+  52 => (0, -420, 75)
+  53 => (10, -420, 75)
+  60 => (80, -420, 75)
 }

@@ -48,7 +48,7 @@ pub type World {
   claim every method except [do_chore] {
     @pan.water.poured == old @pan.water.poured
       and @pan.water.ledger.at_start == old @pan.water.ledger.at_start
-      and @pan.water.cap.at_start == old @pan.water.cap.at_start
+      and @pan.water.rings.at_start == old @pan.water.rings.at_start
   }
 
 pub fn World.new(dials: Dials) -> World {
@@ -74,7 +74,7 @@ pub fn World.new(dials: Dials) -> World {
 }
 
 pub spec fn World.is_just_poured(self) -> Bool {
-  @steady_ticks == 0 and @meter.ticks == 0 and @meter.totals == [@pan.water.cap.carried_in]
+  @steady_ticks == 0 and @meter.ticks == 0 and @meter.totals == [@pan.carried_into_cap()]
 }
 
 // Moves the world on by `tick_seconds`.
@@ -116,7 +116,7 @@ pub fn World.tick(edit self, settings: Settings, edit pointer: Pointer) {
   claim @steady_ticks == old @steady_ticks + (if settings.is_paused { 0 } else { 1 })
   claim @meter.ticks == old @meter.ticks + (if settings.is_paused { 0 } else { 1 })
   claim if not settings.is_paused and @meter.ticks % 60 == 0 {
-    @meter.totals.last() == @pan.water.cap.carried_in
+    @meter.totals.last() == @pan.carried_into_cap()
   }
 
   strokes = pointer.take_strokes(@turntable)
