@@ -170,7 +170,7 @@ view Page() {
             chosen={sheet.chosen_rows}
             picked={edit @picked_ring}
           />
-          <Gauges readings={counted}/>
+          <Gauges readings={counted} edge={first_edge}/>
           <RecordButton on.record={@requests.push(:record(@chosen.dials))}/>
           <label><input type="checkbox" checked={edit @shows_cap}/>"Polar cap's edge"</label>
         </section>

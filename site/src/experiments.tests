@@ -10,16 +10,16 @@ data Measured { profile: Profile, waves: Int?, heat_to_pole: Tenths? }
 
 fn after_a_minute(experiment: Experiment) -> Measured {
   dials = Dials { spin: experiment.spin }
-  var pan = Pan.under_way(dials), meter = HeatMeter(pan.carried_into_cap())
+  var pan = Pan.under_way(dials), meter = HeatMeter(pan.carried_into_rings())
   for _ in 0..60 * 60 {
     for _ in 0..3 { pan.step(dials) }
-    meter.tick(pan.carried_into_cap())
+    meter.tick(pan.carried_into_rings())
   }
 
   Measured {
     profile: Profile(pan.survey(), 180),
     waves: waves.strongest(waves.amplitudes(pan.survey())),
-    heat_to_pole: meter.millions_a_second(),
+    heat_to_pole: meter.millions_a_second(36),
   }
 }
 

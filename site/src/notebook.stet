@@ -2,6 +2,7 @@
 import csv
 import fields
 import ./figures { Tenths, measure_of, to_tenths }
+import ./grid
 import ./pan { Dials }
 import ./profile { Profile }
 import ./world { Readings }
@@ -37,7 +38,7 @@ fn Row.new(number: Int, dials: Dials, readings: Readings) -> Row {
     jet_speed: readings.jet.map(jet => to_tenths(jet.wind)),
     jet_ring: readings.jet?.ring,
     waves: readings.waves,
-    heat_to_pole: readings.heat_to_pole,
+    heat_to_pole: readings.meter.millions_a_second(grid.first_edge),
     counterclockwise: readings.turnings.count(turning => turning == :counterclockwise),
     clockwise: readings.turnings.count(turning => turning == :clockwise),
     profile: readings.profile,

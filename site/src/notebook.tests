@@ -1,8 +1,17 @@
 import ./caps { RingLedgers }
 import ./grid
+import ./heatmeter { HeatMeter }
 import ./profile { Jet, RingMeans }
 import ./survey { Tally }
 import ./water { Ledger }
+
+// In its one second, 2,223.8 million has gone from ring 40 to ring 20.
+fn timed_meter() -> HeatMeter {
+  var carried_in = caps.zeros(), meter = HeatMeter(carried_in)
+  (carried_in[20], carried_in[40]) = (2_223_800_000, -2_223_800_000)
+  for _ in 0..60 { meter.tick(carried_in) }
+  meter
+}
 
 fn readings_at(steady_seconds: Int) -> Readings {
   Readings {
@@ -21,7 +30,7 @@ fn readings_at(steady_seconds: Int) -> Readings {
     },
     jet: Jet { ring: 29, wind: -23.46 },
     waves: none,
-    heat_to_pole: 2223.8,
+    meter: timed_meter(),
     has_ridge: true,
     steady_seconds,
   }
@@ -59,7 +68,14 @@ test "the CSV file has a header, plain signed numbers, and empty fields for what
   var notebook = Notebook()
   expect notebook.to_csv().lines().size == 1
   notebook.record(Dials { spin: -0.5, heater: 0 }, readings_at(1200))
-  missing = Readings { ..readings_at(0), jet: none, waves: 3, heat_to_pole: none, has_ridge: false }
+  missing = Readings {
+    ..readings_at(0),
+    jet: none,
+    waves: 3,
+    meter: HeatMeter(caps.zeros()),
+    has_ridge: false,
+  }
+
   notebook.record(Dials { spin: 10, heater: 1 }, missing)
   expect notebook.to_csv().lines()[1..]
     == ["1,-0.5,0,1,1200,-23.5,29,,2223.8,1,2", "2,10,100,0,0,,,3,,1,2"]

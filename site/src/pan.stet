@@ -2,7 +2,7 @@
 // the top while cold water creeps outward along the bottom. The spin bends both flows sideways.
 // Nothing here makes a jet or a storm: they follow from that.
 import shading { Vec2, smoothstep }
-import ./caps { RingLedgers }
+import ./caps { ByRing, RingLedgers }
 import ./current { Current, Field, Forces }
 import ./grid { Axis, Cell, Edge, cell_count }
 import ./heating { Touch }
@@ -147,7 +147,7 @@ export fn Pan.tally(self) -> Tally {
 }
 
 // This is wanted on every tick, and is far quicker than a tally.
-export fn Pan.carried_into_cap(self) -> Int { @water.rings.cap(grid.first_edge).carried_in }
+export fn Pan.carried_into_rings(self) -> ByRing { @water.rings.carried_in }
 
 export fn Pan.has_ridge(self) -> Bool { @ridges.any_is_drawn() }
 

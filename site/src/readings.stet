@@ -7,7 +7,7 @@ import ./survey { Tally }
 import ./swatch { Swatch }
 import ./world { Readings }
 
-pub view Gauges(readings: Readings) {
+pub view Gauges(readings: Readings, edge: Edge) {
   <dl class="ledger gauges">
     <Entry label="Jet" amount={readings.jet.map(jet_text) else "none"}/>
     <Entry
@@ -16,7 +16,7 @@ pub view Gauges(readings: Readings) {
     />
     <Entry
       label="Heat to the pole, millions/s"
-      amount={readings.heat_to_pole.map(text_of) else dash}
+      amount={readings.meter.millions_a_second(edge).map(text_of) else dash}
     />
   </dl>
 }

@@ -7,7 +7,6 @@ import ./chart { Chart }
 import ./circling { Turning }
 import ./dye { Dye, Dyes }
 import ./eddies { Eddies, are_circled }
-import ./figures { Tenths }
 import ./grains
 import ./grid
 import ./heatmeter { HeatMeter, ticks_per_second }
@@ -62,7 +61,7 @@ pub fn World.new(dials: Dials) -> World {
   var eddies = Eddies()
   eddies.look(survey, is_paused: true)
   World {
-    meter: HeatMeter(pan.carried_into_cap()),
+    meter: HeatMeter(pan.carried_into_rings()),
     pan,
     turntable: Turntable(dials.spin),
     specks: Specks(),
@@ -74,7 +73,7 @@ pub fn World.new(dials: Dials) -> World {
 }
 
 pub spec fn World.is_just_poured(self) -> Bool {
-  @steady_ticks == 0 and @meter.ticks == 0 and @meter.totals == [@pan.carried_into_cap()]
+  @steady_ticks == 0 and @meter.ticks == 0 and @meter.totals == [@pan.water.rings.carried_in]
 }
 
 // Moves the world on by `tick_seconds`.
@@ -112,11 +111,11 @@ pub fn World.tick(edit self, settings: Settings, edit pointer: Pointer) {
     identical(@eddies, old @eddies)
   }
 
-  // Only ticks of weather are timed, and the meter reads the cap's account as each second ends.
+  // Only ticks of weather are timed, and the meter reads the rings' accounts as each second ends.
   claim @steady_ticks == old @steady_ticks + (if settings.is_paused { 0 } else { 1 })
   claim @meter.ticks == old @meter.ticks + (if settings.is_paused { 0 } else { 1 })
   claim if not settings.is_paused and @meter.ticks % 60 == 0 {
-    @meter.totals.last() == @pan.carried_into_cap()
+    @meter.totals.last() == @pan.water.rings.carried_in
   }
 
   strokes = pointer.take_strokes(@turntable)
@@ -134,7 +133,7 @@ pub fn World.tick(edit self, settings: Settings, edit pointer: Pointer) {
   @turntable.turn(tick_seconds, settings.dials.spin, settings.viewpoint)
   dials = Dials { ..settings.dials, spin: @turntable.spin }
   for _ in 0..steps_per_tick { @pan.step(dials) }
-  @meter.tick(@pan.carried_into_cap())
+  @meter.tick(@pan.carried_into_rings())
   @steady_ticks += 1
   observe(@pan, edit @chart, edit @eddies, edit @tracks)
   @dyes.drift(@chart, steps_per_tick)
@@ -223,6 +222,7 @@ pub fn World.move_to_new_gpu(edit self) {
 }
 
 // The numbers that the page shows. `turnings` has the direction of each eddy that's being tracked.
+// `tally` and `meter` can be read for any edge of the cap.
 pub data Readings {
   tally: Tally,
   turnings: List<Turning>,
@@ -231,13 +231,13 @@ pub data Readings {
   profile: Profile,
   jet: Jet?,
   waves: Int?,
-  heat_to_pole: Tenths?,
+  meter: HeatMeter,
   has_ridge: Bool,
   steady_seconds: Int,
 }
 
 pub fn World.readings(self) -> Readings {
-  claim result.tally == @pan.tally()
+  claim result.tally == @pan.tally() and result.meter == @meter
   claim result.turnings == @eddies.all().map(eddy => eddy.turning)
   claim result.grains_in_water + result.in_bottles.sum() == Dye.all.size * grains.bottleful
   claim result.steady_seconds == @steady_ticks / 60
@@ -252,7 +252,7 @@ pub fn World.readings(self) -> Readings {
     jet: profile.jet(@turntable.spin),
     profile,
     waves: waves.strongest(waves.amplitudes(survey)),
-    heat_to_pole: @meter.millions_a_second(),
+    meter: @meter,
     has_ridge: @pan.has_ridge(),
     steady_seconds: @steady_ticks / ticks_per_second,
   }
