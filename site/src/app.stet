@@ -7,7 +7,7 @@ import site
 import widgets/toasts
 import ./controls { Chores, MapControls, TurntableControls }
 import ./crosshair { Crosshair }
-import ./grid { Ring, first_edge }
+import ./grid { Edge, Ring, first_edge }
 import ./pan { Dials }
 import ./plot { ProfilePlot }
 import ./pointer { Pointer }
@@ -29,8 +29,8 @@ const lost_dye_notice =
 const picture_box = "{-picture_radius} {-picture_radius} {2 * picture_radius} {2 * picture_radius}"
 
 // Something for the world to do on the next frame. These are kept in order, so that a row has the
-// dials and the pan of its own press, however slow the frames are.
-type Request = chore(Chore) | note_dial_change | record(Dials)
+// dials, the edge and the pan of its own press, however slow the frames are.
+type Request = chore(Chore) | note_dial_change | record(Dials, Edge)
 
 var screen: HTMLCanvasElement? = none
 var has_gpu: Bool? = none
@@ -108,9 +108,9 @@ fn carry_out(request: Request, edit world: World) {
     :chore(_) if @has_gpu != true => @requests.push(request)
     :chore(chore) => world.do_chore(chore, @chosen.dials)
     :note_dial_change => world.note_dial_change()
-    :record(dials) => {
+    :record(dials, edge) => {
       readings = world.readings()
-      sheet.record(dials, readings)
+      sheet.record(dials, edge, readings)
       @latest = readings
     }
   }
@@ -171,7 +171,7 @@ view Page() {
             picked={edit @picked_ring}
           />
           <Gauges readings={counted} edge={first_edge}/>
-          <RecordButton on.record={@requests.push(:record(@chosen.dials))}/>
+          <RecordButton on.record={@requests.push(:record(@chosen.dials, first_edge))}/>
           <label><input type="checkbox" checked={edit @shows_cap}/>"Polar cap's edge"</label>
         </section>
         <EddyCounts turnings={counted.turnings}/>

@@ -2,7 +2,7 @@
 import csv
 import fields
 import ./figures { Tenths, measure_of, to_tenths }
-import ./grid
+import ./grid { Edge }
 import ./pan { Dials }
 import ./profile { Profile }
 import ./world { Readings }
@@ -10,7 +10,7 @@ import ./world { Readings }
 pub const most_rows = 100
 
 // `heater` is in percent, and `jet_speed` is negative if the jet is clockwise. `counterclockwise`
-// and `clockwise` count the eddies.
+// and `clockwise` count the eddies. `heat_to_pole` is what crossed the cap's `edge`.
 pub data Row {
   key number: Int,
   spin: Tenths,
@@ -23,12 +23,13 @@ pub data Row {
   heat_to_pole: Tenths?,
   counterclockwise: Int,
   clockwise: Int,
+  edge: Edge,
   profile: Profile,
 }
 
 pub Row is fields.Fields
 
-fn Row.new(number: Int, dials: Dials, readings: Readings) -> Row {
+fn Row.new(number: Int, dials: Dials, edge: Edge, readings: Readings) -> Row {
   Row {
     number,
     spin: to_tenths(measure_of(F64(dials.spin))),
@@ -38,9 +39,10 @@ fn Row.new(number: Int, dials: Dials, readings: Readings) -> Row {
     jet_speed: readings.jet.map(jet => to_tenths(jet.wind)),
     jet_ring: readings.jet?.ring,
     waves: readings.waves,
-    heat_to_pole: readings.meter.millions_a_second(grid.first_edge),
+    heat_to_pole: readings.meter.millions_a_second(edge),
     counterclockwise: readings.turnings.count(turning => turning == :counterclockwise),
     clockwise: readings.turnings.count(turning => turning == :clockwise),
+    edge,
     profile: readings.profile,
   }
 }
@@ -64,7 +66,7 @@ pub fn Notebook.new() -> Notebook { Notebook {} }
 pub fn Notebook.is_full(self) -> Bool { @rows.size == most_rows }
 
 // Several presses may be waiting for one frame, so a full notebook can still be asked for a row.
-pub fn Notebook.record(edit self, dials: Dials, readings: Readings) {
+pub fn Notebook.record(edit self, dials: Dials, edge: Edge, readings: Readings) {
   claim if old @rows.size == 100 {
     identical(self, old self)
   } else {
@@ -74,9 +76,14 @@ pub fn Notebook.record(edit self, dials: Dials, readings: Readings) {
       and @rows.last()?.number == @recorded
   }
 
+  // A row's heat to the pole is for the edge that the row gives.
+  claim every row in @rows[old @rows.size..] {
+    row.edge == edge and row.heat_to_pole == readings.meter.millions_a_second(row.edge)
+  }
+
   if @is_full() { return }
   @recorded += 1
-  @rows.push(Row(@recorded, dials, readings))
+  @rows.push(Row(@recorded, dials, edge, readings))
 }
 
 pub fn Notebook.remove(edit self, number: Int) {
@@ -91,6 +98,7 @@ pub fn Notebook.to_csv(self) -> Text {
   file.write_row([
     "row", "spin_rpm", "heater_percent", "ridge", "seconds", "jet_cells_per_second", "jet_ring",
     "waves", "heat_to_pole_millions_per_second", "counterclockwise_eddies", "clockwise_eddies",
+    "cap_edge_cells",
   ])
 
   for row in @rows {
@@ -106,6 +114,7 @@ pub fn Notebook.to_csv(self) -> Text {
       row.heat_to_pole.map(heat => "{heat}") else "",
       "{row.counterclockwise}",
       "{row.clockwise}",
+      "{row.edge}",
     ])
   }
 

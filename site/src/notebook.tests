@@ -40,34 +40,41 @@ fn numbers(notebook: Notebook) -> List<Int> { notebook.rows.map(row => row.numbe
 
 test "a row has each setting of the dials as the page words it" {
   k = each(0..21)
-  row = Row(1, Dials { spin: F32(k) / 2 - 10, heater: F32(k) * 0.05 }, readings_at(7))
+  row = Row(1, Dials { spin: F32(k) / 2 - 10, heater: F32(k) * 0.05 }, 36, readings_at(7))
   expect row.spin.units == 5 * k - 100 and row.heater == 5 * k
   expect (row.seconds, row.jet_speed, row.jet_ring) == (7, -23.5, 29)
   expect (row.counterclockwise, row.clockwise) == (1, 2)
 }
 
+test "a row's heat to the pole is for its own edge" {
+  var notebook = Notebook()
+  for edge in [Edge(20), 21, 40, 41] { notebook.record(Dials {}, edge, readings_at(1)) }
+  expect notebook.rows.map(row => row.edge) == [20, 21, 40, 41]
+  expect notebook.rows.map(row => row.heat_to_pole) == [0, 2223.8, 2223.8, 0]
+}
+
 test "the latest row's number isn't used again once it's removed" {
   var notebook = Notebook()
-  for seconds in 0..3 { notebook.record(Dials {}, readings_at(seconds)) }
+  for seconds in 0..3 { notebook.record(Dials {}, 36, readings_at(seconds)) }
   for number in [3, 1, 3] { notebook.remove(number) }
-  notebook.record(Dials {}, readings_at(9))
+  notebook.record(Dials {}, 36, readings_at(9))
   expect notebook.rows.map(row => (row.number, row.seconds)) == [(2, 1), (4, 9)]
 }
 
 test "a full notebook takes no more rows until one is removed" {
   var notebook = Notebook()
-  for seconds in 0..103 { notebook.record(Dials {}, readings_at(seconds)) }
+  for seconds in 0..103 { notebook.record(Dials {}, 36, readings_at(seconds)) }
   expect notebook.is_full() and numbers(notebook) == List.filled_by(100, k => k + 1)
   notebook.remove(50)
   expect not notebook.is_full()
-  notebook.record(Dials {}, readings_at(0))
+  notebook.record(Dials {}, 36, readings_at(0))
   expect notebook.is_full() and numbers(notebook).last() == 101
 }
 
 test "the CSV file has a header, plain signed numbers, and empty fields for what's missing" {
   var notebook = Notebook()
   expect notebook.to_csv().lines().size == 1
-  notebook.record(Dials { spin: -0.5, heater: 0 }, readings_at(1200))
+  notebook.record(Dials { spin: -0.5, heater: 0 }, 36, readings_at(1200))
   missing = Readings {
     ..readings_at(0),
     jet: none,
@@ -76,8 +83,8 @@ test "the CSV file has a header, plain signed numbers, and empty fields for what
     has_ridge: false,
   }
 
-  notebook.record(Dials { spin: 10, heater: 1 }, missing)
+  notebook.record(Dials { spin: 10, heater: 1 }, 60, missing)
   expect notebook.to_csv().lines()[1..]
-    == ["1,-0.5,0,1,1200,-23.5,29,,2223.8,1,2", "2,10,100,0,0,,,3,,1,2"]
-  expect csv.rows(notebook.to_csv(), ',').all(cells => cells.size == 11)
+    == ["1,-0.5,0,1,1200,-23.5,29,,2223.8,1,2,36", "2,10,100,0,0,,,3,,1,2,60"]
+  expect csv.rows(notebook.to_csv(), ',').all(cells => cells.size == 12)
 }

@@ -3,6 +3,7 @@ import browser
 import icons { Icon }
 import extra/data_table { Query, column }
 import ./figures { dash, text_of }
+import ./grid { Edge }
 import ./notebook { Notebook, Row, most_rows }
 import ./pan { Dials }
 import ./world { Readings }
@@ -24,6 +25,7 @@ live columns = [
   column("heat_to_pole", "Heat to the pole, millions/s"),
   column("counterclockwise", "Counterclockwise eddies"),
   column("clockwise", "Clockwise eddies"),
+  column("edge", "Cap's edge, cells"),
   data_table.actions_column("Remove"),
 ]
 
@@ -39,7 +41,7 @@ live table = data_table.table(
 
 pub live chosen_rows = @table.selected_rows()
 
-pub fn record(dials: Dials, readings: Readings) { @book.record(dials, readings) }
+pub fn record(dials: Dials, edge: Edge, readings: Readings) { @book.record(dials, edge, readings) }
 
 pub view RecordButton(on.record) {
   <div class="row record">

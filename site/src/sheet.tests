@@ -34,7 +34,7 @@ fn open_three_rows() -> BrowserTab {
 test "a row has the dials and the weather, lasts until a reload, and sorts last by a dash" {
   set_time_limit(12m)
   tab = open_three_rows()
-  expect cells(tab, 1) == ["1", "6", "90", "no", "0", "21.2", "30", "4", "—", "5", "3"]
+  expect cells(tab, 1) == ["1", "6", "90", "no", "0", "21.2", "30", "4", "—", "5", "3", "36"]
   expect cells(tab, 2)[..7] == ["2", "−6", "90", "yes", "0", "−23.5", "29"]
   third = cells(tab, 3)
   expect third[..5] == ["3", "−6", "50", "yes", "3"]
