@@ -23,7 +23,8 @@ canvas:not(:focus-visible) + .guide { display: none; }
 .guide small { position: absolute; inset: auto 0 0.5rem; width: fit-content; margin: auto; padding: 0 0.5rem; background: #0b0e14; }
 
 .ring-marks { position: absolute; inset: 0; width: 100%; height: 100%; fill: none; stroke: white; pointer-events: none; }
-.ring-marks .cap { stroke-width: 0.45; stroke-dasharray: 2 1.14; }
+/* The shadow keeps it clear against the ice. */
+.ring-marks .cap { stroke-width: 0.45; stroke-dasharray: 2 1.14; filter: drop-shadow(0 0 0.25px black); }
 .ring-marks .picked { stroke-width: 1; opacity: 0.6; }
 
 .panel {
@@ -111,6 +112,9 @@ h2 { margin: 0; font-size: 1rem; font-weight: 500; }
 
 .panel .record { justify-content: start; }
 .record button { flex: none; }
+/* This takes one line, which leaves a laptop room for the counts of eddies. */
+.cap-edge { flex-direction: row; align-items: center; white-space: nowrap; }
+.cap-edge input { flex: 1; min-width: 0; }
 .sheet { max-height: 70dvh; }
 .sheet :is(th, td):not(:first-child, :last-child) { padding-inline: 0.4rem; }
 .sheet th, .sheet th button { height: auto; font-size: 0.82rem; white-space: normal; text-align: end; }

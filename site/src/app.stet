@@ -5,9 +5,9 @@ import graphics
 import shading { Vec2, vec2 }
 import site
 import widgets/toasts
-import ./controls { Chores, MapControls, TurntableControls }
+import ./controls { CapControls, Chores, MapControls, TurntableControls }
 import ./crosshair { Crosshair }
-import ./grid { Edge, Ring, first_edge }
+import ./grid { Edge, Ring }
 import ./pan { Dials }
 import ./plot { ProfilePlot }
 import ./pointer { Pointer }
@@ -42,6 +42,7 @@ var requests = List<Request>()
 var latest: Readings? = none
 var picked_ring: Ring? = none
 var shows_cap = false
+var cap_edge: Edge = 36
 
 // A browser may take its GPU away, as after a long sleep, and then have none for a while.
 task find_gpu {
@@ -157,7 +158,7 @@ view Page() {
         on.blur={@crosshair.let_go(edit @hand)}
       ></canvas>
       <KeyboardGuide point={@crosshair.point}/>
-      <RingMarks picked={@picked_ring} shows_cap={@shows_cap}/>
+      <RingMarks picked={@picked_ring} shows_cap={@shows_cap} cap_edge={@cap_edge}/>
       if @has_gpu == false { <p role="alert">"This page needs WebGPU."</p> }
     </div>
     <div class="panel readings">
@@ -170,13 +171,13 @@ view Page() {
             chosen={sheet.chosen_rows}
             picked={edit @picked_ring}
           />
-          <Gauges readings={counted} edge={first_edge}/>
-          <RecordButton on.record={@requests.push(:record(@chosen.dials, first_edge))}/>
-          <label><input type="checkbox" checked={edit @shows_cap}/>"Polar cap's edge"</label>
+          <Gauges readings={counted} edge={@cap_edge}/>
+          <RecordButton on.record={@requests.push(:record(@chosen.dials, @cap_edge))}/>
+          <CapControls is_drawn={edit @shows_cap} edge={edit @cap_edge}/>
         </section>
         <EddyCounts turnings={counted.turnings}/>
         <Accounts readings={counted}/>
-        <CapAccounts tally={counted.tally} edge={first_edge}/>
+        <CapAccounts tally={counted.tally} edge={@cap_edge}/>
       }
     </div>
     <Sheet/>
@@ -195,9 +196,9 @@ view KeyboardGuide(point: Vec2) {
 }
 
 // These lie over the picture too. They're circles, so they needn't turn with the pan.
-view RingMarks(picked: Ring?, shows_cap: Bool) {
+view RingMarks(picked: Ring?, shows_cap: Bool, cap_edge: Edge) {
   <svg class="ring-marks" viewBox={picture_box} aria-hidden="true">
-    if shows_cap { <circle class="cap" r={first_edge}/> }
+    if shows_cap { <circle class="cap" r={cap_edge}/> }
     if picked is some(ring) { <circle class="picked" r={F64(ring) + 0.5}/> }
   </svg>
 }

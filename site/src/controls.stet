@@ -1,6 +1,7 @@
 // The panel of controls.
 import icons { Icon }
 import ./forecast { Experiment, Forecast }
+import ./grid { Edge, farthest_edge, nearest_edge }
 import ./pan { top_spin }
 import ./settings { Chore, Settings }
 import ./surface { Mapping, scale_of }
@@ -90,6 +91,22 @@ pub view MapControls(edit settings: Settings) {
       <label><input type="checkbox" checked={edit @settings.shows_tracks}/>"Tracks"</label>
     </div>
   </section>
+}
+
+pub view CapControls(edit is_drawn: Bool, edit edge: Edge) {
+  <label><input type="checkbox" checked={edit @is_drawn}/>"Polar cap's edge"</label>
+  <label class="caption cap-edge">
+    "Cap's edge"
+    <input
+      type="range"
+      aria-label="Cap's edge"
+      min={nearest_edge}
+      max={farthest_edge}
+      step="1"
+      value={edit @edge}
+    />
+    <output>{@edge}</output>
+  </label>
 }
 
 pub view Chores(on.chore: Chore) {

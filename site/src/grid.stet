@@ -23,7 +23,6 @@ pub type Ring = Int where 0 <= it < ring_count
 pub const nearest_edge = 10
 pub const farthest_edge = 60
 pub type Edge = Int where nearest_edge <= it <= farthest_edge
-pub const first_edge: Edge = 36
 
 // `stride` is what to add to a cell's number to get that of the next cell along the axis.
 pub table Axis | stride: Int {

@@ -16,7 +16,7 @@ test "at 1366 by 768, the pan keeps its size, and the instruments and Record are
   click_and_read(tab, ["Record"])
   pan = tab.bounding_box(css("canvas"))
   expect (pan.y, pan.width, pan.height) == (0, 758, 768)
-  for target in [css("#plot"), css(".ring-values"), css(".gauges"), "Record"] {
+  for target in [css("#plot"), css(".ring-values"), css(".gauges"), "Record", "Cap's edge"] {
     expect is_in_view(tab, target, 1366, 768) and not tab.bounding_box(target).overlaps(pan)
   }
 
@@ -30,8 +30,7 @@ test "at 1366 by 768, the pan keeps its size, and the instruments and Record are
     and not tab.overflows_horizontally(css("html"))
 }
 
-test "on a phone, a finger picks a ring, and records, sorts, chooses and removes a row" {
-  set_time_limit(12m)
+fn open_phone() -> BrowserTab {
   tab = open_blank_tab()
   tab.add_gpu()
   tab.add_touch_screen()
@@ -39,7 +38,12 @@ test "on a phone, a finger picks a ring, and records, sorts, chooses and removes
   tab.visit("/")
   tab.set_gpu_drawing(false)
   wait(50ms)
+  tab
+}
 
+test "on a phone, a finger picks a ring, and records, sorts, chooses and removes a row" {
+  set_time_limit(12m)
+  tab = open_phone()
   tab.finger_down(css("#plot"), 100, 60)
   tab.finger_move(css("#plot"), 256, 60)
   tab.finger_up()
@@ -52,6 +56,21 @@ test "on a phone, a finger picks a ring, and records, sorts, chooses and removes
 
   expect tab.count(css("#plot .faint g")) == 1 and tab.downloads()[0].text().lines().size == 2
   expect not tab.overflows_horizontally(css("html"))
+}
+
+test "the cap's edge is moved by a mouse or a finger" {
+  set_time_limit(12m)
+  (tab, slider) = (open_phone(), "Cap's edge")
+  width = tab.bounding_box(slider).width
+  tab.finger_down(slider, width / 2, 8)
+  tab.finger_move(slider, width - 1, 8)
+  tab.finger_up()
+  expect tab.value(slider) == "60" and tab.is_visible("Heat in the polar cap, rings 0 to 59")
+
+  tab.point_at(slider, 1, 8)
+  tab.pointer_down()
+  tab.pointer_up()
+  expect tab.value(slider) == "10" and tab.is_visible("Heat in the polar cap, rings 0 to 9")
 }
 
 test "Tab goes through the instruments in order, and a removed row leaves the focus in the notebook" {

@@ -104,6 +104,8 @@ test "the picked ring and the cap's edge are marked on the pan, and neither is a
   tab.click("Polar cap's edge")
   tab.resize(1366, 768)
   expect tab.count(marks) == 2 and (radius_of(tab, ".cap") - 36).abs() < 0.1
+  tab.type("Cap's edge", "45")
+  expect (radius_of(tab, ".cap") - 45).abs() < 0.1
   tab.click("Clear the ring")
   expect tab.count(marks) == 1 and tab.is_focused(chart)
 }

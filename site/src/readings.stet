@@ -1,7 +1,7 @@
 // The panel that counts what's in the pan.
 import ./circling { Turning }
 import ./figures { dash, text_of, to_tenths }
-import ./grid { Edge }
+import ./grid { Edge, rim_radius }
 import ./profile { Jet }
 import ./survey { Tally }
 import ./swatch { Swatch }
@@ -74,6 +74,7 @@ pub view CapAccounts(tally: Tally, edge: Edge) {
     <dl class="ledger">
       <Entry label="At the start" amount={cap.at_start.with_commas()}/>
       <Entry label="Carried in" amount={signed(cap.carried_in)}/>
+      if edge > rim_radius { <Entry label="The rim" amount={signed(cap.rim)}/> }
       <Entry label="The ice" amount={signed(cap.ice)}/>
       <Entry label="Your hand" amount={signed(cap.pointer)}/>
       <Entry class="sum" label="In the cap now" amount={tally.warm_in_cap(edge).with_commas()}/>

@@ -117,6 +117,35 @@ test "seconds count from a new pan or a change of either dial, even one that's u
   expect [1, 2, 3, 4].map(position => cells(tab, position)[4]) == ["1", "0", "1", "0"]
 }
 
+test "a row keeps the edge that it was recorded with, which sorts, and comes last in the download" {
+  set_time_limit(12m)
+  tab = open_paused_pan()
+  for (edge, at_start, now) in [
+    ("45", 1_968_969_023, 2_938_641_975), ("25", 141_441_438, 305_650_129),
+  ] {
+    tab.type("Cap's edge", edge)
+    click_and_read(tab, ["New pan"])
+    resume_for(tab, 10s)
+    expect (cap_accounts(tab)["At the start"], cap_accounts(tab)["In the cap now"])
+      == (at_start, now)
+    click_and_read(tab, ["Record"])
+  }
+
+  // A move doesn't restart the seconds, and one that follows a press before the next frame is no
+  // part of that row.
+  tab.type("Cap's edge", "36")
+  tab.click("Record")
+  tab.type("Cap's edge", "60")
+  wait(300ms)
+  expect [1, 2, 3].map(position => cells(tab, position)).map(row => [row[4], row[8], row[11]])
+    == [["10", "91.3", "45"], ["10", "71.2", "25"], ["10", "88.7", "36"]]
+
+  click_and_read(tab, ["Cap's edge, cells", "Download CSV"])
+  expect numbers(tab) == ["2", "3", "1"]
+  expect csv.rows(tab.downloads()[0].text(), ',').map(row => row.last())
+    == ["cap_edge_cells", "45", "25", "36"]
+}
+
 test "Record works while the GPU is away, and a chore still waits for it" {
   set_time_limit(12m)
   tab = open_paused_pan()

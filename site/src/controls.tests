@@ -1,0 +1,120 @@
+// These move the cap's edge on the page.
+import shading { vec2 }
+import test_tabs { BrowserTab, css, wait }
+import ./looking {
+  accounts, cap_accounts, click_and_read, gauges, hold, open_pan, open_paused_pan, resume_for,
+}
+
+with test_tabs
+
+const slider = "Cap's edge"
+
+// The slider's place, the value that it shows, and the rings in the heading of the cap's accounts.
+fn edge_as_shown(tab: BrowserTab) -> List<Text> {
+  heading = tab.texts(css(`[aria-label="Polar cap's accounts"] h2`))[0]
+  [tab.value(slider), tab.texts(css(".readings output"))[0], heading.cut(',').1 else heading].map(
+    text => text.trim()
+  )
+}
+
+fn open_at_45() -> BrowserTab {
+  tab = open_pan()
+  tab.click("Pause")
+  tab.type(slider, "45")
+  click_and_read(tab, ["New pan"])
+  tab
+}
+
+test "the edge begins at 36, and a row says so" {
+  set_time_limit(12m)
+  tab = open_paused_pan()
+  expect edge_as_shown(tab) == ["36", "36", "rings 0 to 35"]
+  expect cap_accounts(tab)["In the cap now"] == 1_040_801_224
+  resume_for(tab, 10s)
+  click_and_read(tab, ["Record"])
+  row = tab.texts(css("#notebook td")).filter(text => text != "")
+  expect (row[8], row[11]) == ("88.7", "36")
+}
+
+test "the cap's figures are for the edge that's set, and the jet, the waves and the checkbox aren't touched" {
+  set_time_limit(12m)
+  tab = open_at_45()
+  expect edge_as_shown(tab) == ["45", "45", "rings 0 to 44"]
+  expect cap_accounts(tab).values() == [1_968_969_023, 675_612_895, -36_840_447, 0, 2_607_741_471]
+  expect gauges(tab) == ["21.2 counterclockwise at ring 30", "4", "—"]
+  expect tab.is_visible("Waves around ring 36")
+  expect tab.count(css(".ring-marks .cap")) == 0 and not tab.is_checked("Polar cap's edge")
+  tab.click("Polar cap's edge")
+  expect tab.attribute(css(".ring-marks .cap"), "r") == "45"
+
+  resume_for(tab, 10s)
+  expect cap_accounts(tab).values()[1..] == [1_588_155_199, -618_482_247, 0, 2_938_641_975]
+  expect gauges(tab)[2] == "91.3"
+}
+
+test "an edge that's moved reads at once as if it had always been there, even with the GPU away" {
+  set_time_limit(12m)
+  tab = open_paused_pan()
+  tab.click("Resume")
+  for edge in ["10", "60", "25", "45"] {
+    wait(2500ms)
+    tab.type(slider, edge)
+  }
+
+  click_and_read(tab, ["Pause"])
+  expect gauges(tab)[2] == "91.3"
+  expect cap_accounts(tab).values()
+    == [1_968_969_023, 1_588_155_199, -618_482_247, 0, 2_938_641_975]
+
+  tab.lose_gpu(1s)
+  wait(100ms)
+  tab.type(slider, "36")
+  expect gauges(tab)[2] == "88.7"
+  expect cap_accounts(tab).values() == [664_084_391, 1_300_788_318, -618_482_247, 0, 1_346_390_462]
+}
+
+test "the cap's accounts add up as shown, with a line for the rim only if they take some of it in" {
+  set_time_limit(12m)
+  tab = open_paused_pan()
+  for edge in [10, 20, 21, 52, 53, 60] {
+    tab.type(slider, "{edge}")
+    (cap, pan) = (cap_accounts(tab), accounts(tab))
+    expect cap.values()[..cap.size - 1].sum() == cap["In the cap now"]
+    expect cap.has("The rim") == (edge > 52) and (cap["The ice"] == pan["The ice"]) == (edge >= 21)
+  }
+}
+
+test "the cap's hand has a touch that's inside the edge as it's set, and not one that's outside" {
+  set_time_limit(12m)
+  tab = open_at_45()
+  hold(tab, "Warm", vec2(36, 0), 1s)
+  wait(300ms)
+  inside = accounts(tab)["Your hand"]
+  expect inside > 0 and cap_accounts(tab)["Your hand"] == inside
+  hold(tab, "Warm", vec2(54, 0), 1s)
+  wait(300ms)
+  expect accounts(tab)["Your hand"] > inside and cap_accounts(tab)["Your hand"] == inside
+}
+
+test "the edge is moved by the keys, and outlasts the chores and a lost GPU, but not a reload" {
+  set_time_limit(12m)
+  tab = open_pan()
+  click_and_read(tab, ["Pause", "South"])
+  tab.focus("Polar cap's edge")
+  for key in ["tab"] + List.filled(6, "left") { tab.press(key) }
+  click_and_read(tab, ["New pan"])
+  expect edge_as_shown(tab) == ["30", "30", "rings 0 to 29"]
+  expect cap_accounts(tab)["In the cap now"] == 412_454_147
+  resume_for(tab, 20s)
+  expect gauges(tab)[2] == "86.2"
+
+  click_and_read(tab, ["Rinse out dye", "Wipe tracks"])
+  tab.lose_gpu(1s)
+  wait(2500ms)
+  expect gauges(tab)[2] == "86.2" and edge_as_shown(tab) == ["30", "30", "rings 0 to 29"]
+
+  tab.reload()
+  tab.set_gpu_drawing(false)
+  wait(50ms)
+  expect edge_as_shown(tab) == ["36", "36", "rings 0 to 35"]
+}
