@@ -49,12 +49,19 @@ pub fn ring_of(cell: Cell) -> Ring? {
       and every edge: Edge { is_in_cap(cell, edge) == (ring < edge) }
   }
 
-  Ring.of(Int(whole_radii[cell]))
+  Ring.of(Int(radii.by_cell[cell]))
 }
 
-// Each trade looks up two of these, so they're worked out in advance.
-const whole_radii: List<u8> =
-  List.filled_by(cell_count, cell => u8(square_from_middle(cell).isqrt() / 2))
+// How many whole cells each cell's center is from the middle. Every trade looks up two of these, so
+// they're worked out in advance.
+type Radii { by_cell: List<u8> } where by_cell.size == cell_count
+  claim every cell in 0..cell_count { @by_cell[cell] == square_from_middle(cell).isqrt() / 2 }
+
+fn Radii.new() -> Radii {
+  Radii { by_cell: List.filled_by(cell_count, cell => u8(square_from_middle(cell).isqrt() / 2)) }
+}
+
+const radii = Radii()
 
 pub fn is_wet(cell: Cell) -> Bool { is_within(cell, pan_radius) }
 
@@ -70,8 +77,9 @@ pub fn is_near(cell: Cell, pointer: Cell) -> Bool {
 }
 
 // The claims on heat lean on the functions above, so this says in plain figures where they reach:
-// the rim from 52 to 61 cells out, the ice to 21, the polar cap to its edge, and the pointer for 7 around
-// itself. `x` and `y` are a cell's column and row, and the middle of the pan is at 63.5 in both.
+// the rim from 52 to 61 cells out, the ice to 21, the polar cap to its edge, and the pointer for 7
+// around itself. `x` and `y` are a cell's column and row, and the middle of the pan is at 63.5 in
+// both.
 pub proof fn reaches_are_where_they_belong(x: u8, y: u8, pointer_x: u8, pointer_y: u8) {
   require x < side and y < side and pointer_x < side and pointer_y < side
 
@@ -82,7 +90,10 @@ pub proof fn reaches_are_where_they_belong(x: u8, y: u8, pointer_x: u8, pointer_
   claim is_wet(cell) == (doubled_radius_squared < 122 * 122)
   claim is_at_rim(cell) == (104 * 104 <= doubled_radius_squared < 122 * 122)
   claim is_at_ice(cell) == (doubled_radius_squared < 42 * 42)
-  claim every edge: Edge { is_in_cap(cell, edge) == (doubled_radius_squared < 4 * edge * edge) }
+  claim every edge: Edge {
+    is_in_cap(cell, edge) == (doubled_radius_squared < 4 * edge * edge)
+  }
+
   claim is_near(cell, pointer_y * side + pointer_x) == (from_pointer_squared <= 7 * 7)
 }
 

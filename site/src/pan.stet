@@ -132,9 +132,9 @@ export fn Pan.tally(self) -> Tally {
   claim result.warm + result.cold == @water.poured
   claim result.rings == @water.rings
   claim every edge: Edge {
-    cap = result.rings.cap(edge)
-    result.warm_in_cap(edge) == water.sum_in_cap(@water.warm, edge)
-      and result.warm_in_cap(edge) == cap.at_start + cap.carried_in + cap.rim + cap.ice + cap.pointer
+    warm_in_cap = caps.sum_inside(result.warm_by_ring, edge)
+    warm_in_cap == water.sum_in_cap(@water.warm, edge)
+      and warm_in_cap == result.rings.balance_inside(edge)
   }
 
   Tally {

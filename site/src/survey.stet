@@ -24,4 +24,8 @@ pub fn Survey.level(self, cell: Cell) -> F32 { @bottom[cell] + @cold[cell] + @wa
 // A fresh count of the units of water, and the heat's ledgers to compare it with.
 pub data Tally { warm: Int, cold: Int, ledger: Ledger, warm_by_ring: ByRing, rings: RingLedgers }
 
-pub fn Tally.warm_in_cap(self, edge: Edge) -> Int { caps.total_inside(@warm_by_ring, edge) }
+pub fn Tally.warm_in_cap(self, edge: Edge) -> Int {
+  claim result == caps.sum_inside(@warm_by_ring, edge)
+
+  caps.total_inside(@warm_by_ring, edge)
+}

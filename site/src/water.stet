@@ -3,7 +3,7 @@
 //
 // Other modules say what they wish would move or warm up, and this one grants as much as the rules
 // allow. So those rules hold whatever the physics asks for.
-import ./caps { ByRing, RingLedgers, total_inside }
+import ./caps { ByRing, RingLedgers, book, sum_inside }
 import ./grid { Axis, Cell, Edge, cell_count, is_in_cap, is_wet, ring_of }
 
 // How many units a cell holds when the water is level.
@@ -39,11 +39,11 @@ pub type Water {
   claim is_contained(@warm) and is_contained(@cold)
   // All of the heat is accounted for.
   claim @warm.sum() == @ledger.at_start + @ledger.rim + @ledger.ice + @ledger.pointer
-  claim every edge: Edge { sum_in_cap(@warm, edge) == @rings.cap(edge).balance() }
+  claim every edge: Edge { sum_in_cap(@warm, edge) == @rings.balance_inside(edge) }
   // A cap that covers the ice has all of its account, and one that's short of the rim has none of
   // that.
-  claim every edge: Edge { edge < 21 or @rings.cap(edge).ice == @ledger.ice }
-  claim every edge: Edge { edge > 52 or @rings.cap(edge).rim == 0 }
+  claim every edge: Edge { edge < 21 or sum_inside(@rings.ice, edge) == @ledger.ice }
+  claim every edge: Edge { edge > 52 or sum_inside(@rings.rim, edge) == 0 }
   // The accounts are never started afresh.
   claim every method {
     @poured == old @poured
@@ -59,17 +59,23 @@ pub fn total(layer: [Units]) -> Int {
 
 pub fn totals_by_ring(layer: [Units]) -> ByRing {
   require layer.size == cell_count
-  claim every edge: Edge { total_inside(result, edge) == sum_in_cap(layer, edge) }
+  claim every edge: Edge { sum_inside(result, edge) == sum_in_cap(layer, edge) }
 
-  var totals = caps.zeros()
+  var totals: ByRing = caps.zeros()
   for cell, units in layer {
-    if ring_of(cell) is some(ring) { totals[ring] += units }
+    invariant every edge: Edge {
+      sum_inside(totals, edge) == range_list(0, cell).sum(other => part_in_cap(layer, edge, other))
+    }
+
+    if ring_of(cell) is some(ring) { book(edit totals, ring, units) }
   }
 
   totals
 }
 
 pub spec fn sum_in_cap(layer: [Units], edge: Edge) -> Int {
+  opaque
+
   require layer.size == cell_count
 
   range_list(0, cell_count).sum(cell => part_in_cap(layer, edge, cell))
@@ -136,7 +142,7 @@ pub fn Water.trade(edit self, layer: Layer, axis: Axis, wishes: [i32]) {
   claim @rings == RingLedgers { ..old @rings, carried_in: @rings.carried_in }
   claim every edge: Edge {
     carried = if layer == :warm { crossing_into_cap(old @warm, axis, wishes, edge) } else { 0 }
-    @rings.cap(edge).carried_in == (old @rings).cap(edge).carried_in + carried
+    sum_inside(@rings.carried_in, edge) == sum_inside(old @rings.carried_in, edge) + carried
   }
 
   match layer {
@@ -211,7 +217,7 @@ fn trade_along(edit layer: List<Units>, axis: Axis, wishes: [i32], edit carried_
   claim is_contained(layer) and layer.sum() == (old layer).sum()
   claim is_traded(old layer, layer, axis, wishes)
   claim every edge: Edge {
-    carried = total_inside(carried_in, edge) - total_inside(old carried_in, edge)
+    carried = sum_inside(carried_in, edge) - sum_inside(old carried_in, edge)
     carried == crossing_into_cap(old layer, axis, wishes, edge)
       and sum_in_cap(layer, edge) == sum_in_cap(old layer, edge) + carried
   }
@@ -219,7 +225,7 @@ fn trade_along(edit layer: List<Units>, axis: Axis, wishes: [i32], edit carried_
   stride = axis.stride
   for cell in 0..cell_count - stride {
     invariant every edge: Edge {
-      carried = total_inside(carried_in, edge) - total_inside(old carried_in, edge)
+      carried = sum_inside(carried_in, edge) - sum_inside(old carried_in, edge)
       carried == range_list(0, cell).sum(other => inward_from(old layer, axis, wishes, edge, other))
         and sum_in_cap(layer, edge) == sum_in_cap(old layer, edge) + carried
     }
@@ -245,8 +251,8 @@ fn trade_along(edit layer: List<Units>, axis: Axis, wishes: [i32], edit carried_
     layer[cell] -= moved
     proof one_change_to_cap(layer, next, layer[next] + moved)
     layer[next] += moved
-    carried_in[ring] -= moved
-    carried_in[next_ring] += moved
+    book(edit carried_in, ring, -moved)
+    book(edit carried_in, next_ring, moved)
   }
 }
 
@@ -299,36 +305,43 @@ pub fn Water.heat(edit self, source: Source, cell: Cell, wish: i32) {
 
   // The cap counts a source only on its own cells.
   claim every edge: Edge {
-    (before, after) = ((old @rings).cap(edge), @rings.cap(edge))
     counted = if is_in_cap(cell, edge) { gained } else { 0 }
-    after.rim == before.rim + (if source is :rim { counted } else { 0 })
-      and after.ice == before.ice + (if source is :ice { counted } else { 0 })
-      and after.pointer == before.pointer + (if source is :pointer(_) { counted } else { 0 })
+    sum_inside(@rings.rim, edge)
+        == sum_inside(old @rings.rim, edge) + (if source is :rim { counted } else { 0 })
+      and sum_inside(@rings.ice, edge)
+        == sum_inside(old @rings.ice, edge) + (if source is :ice { counted } else { 0 })
+      and sum_inside(@rings.pointer, edge)
+        == sum_inside(old @rings.pointer, edge) + (if source is :pointer(_) { counted } else { 0 })
   }
 
-  claim @rings.carried_in == old @rings.carried_in
+  claim @rings == match source {
+    :rim => RingLedgers { ..old @rings, rim: @rings.rim }
+    :ice => RingLedgers { ..old @rings, ice: @rings.ice }
+    :pointer(_) => RingLedgers { ..old @rings, pointer: @rings.pointer }
+  }
 
   // Heat is booked to the rim or the ice only if it's really there.
   claim @ledger.rim == ledger.rim or grid.is_at_rim(cell)
   claim @ledger.ice == ledger.ice or grid.is_at_ice(cell)
 
+  ring = ring_of(cell) else return
   if not source.reaches(cell) { return }
-  ring = ring_of(cell) else panic("a source reaches only wet cells")
   moved = granted(wish, @cold[cell], @warm[cell])
   @cold[cell] -= moved
+  proof one_change_to_cap(@warm, cell, @warm[cell] + moved)
   @warm[cell] += moved
   match source {
     :rim => {
       @ledger.rim += moved
-      @rings.rim[ring] += moved
+      book(edit @rings.rim, ring, moved)
     }
     :ice => {
       @ledger.ice += moved
-      @rings.ice[ring] += moved
+      book(edit @rings.ice, ring, moved)
     }
     :pointer(_) => {
       @ledger.pointer += moved
-      @rings.pointer[ring] += moved
+      book(edit @rings.pointer, ring, moved)
     }
   }
 }

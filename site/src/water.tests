@@ -64,7 +64,7 @@ test "the cap books the warm water that crosses its edge, either way and on ever
 
   cap = water.rings.cap(edge)
   expect cap.carried_in == wish * inward
-  expect total_inside(totals_by_ring(water.warm), edge) == cap.at_start + wish * inward
+  expect caps.total_inside(totals_by_ring(water.warm), edge) == cap.at_start + wish * inward
 }
 
 // What the rim, the ice and the pointer have given the cap, once each has tried every cell of the
