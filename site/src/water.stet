@@ -146,12 +146,8 @@ pub fn Water.trade(edit self, layer: Layer, axis: Axis, wishes: [i32]) {
   }
 
   match layer {
-    :warm => trade_along(edit @warm, axis, wishes, edit @rings.carried_in)
-    :cold => {
-      // Cold water carries no heat.
-      var unbooked: ByRing = caps.zeros()
-      trade_along(edit @cold, axis, wishes, edit unbooked)
-    }
+    :warm => trade_along(edit @warm, axis, wishes, edit @rings.carried_in, is_warm: true)
+    :cold => trade_along(edit @cold, axis, wishes, edit @rings.carried_in, is_warm: false)
   }
 }
 
@@ -210,13 +206,20 @@ spec fn is_open(cell: Int, axis: Axis) -> Bool {
   0 <= cell < cell_count - axis.stride and is_wet(cell) and is_wet(cell + axis.stride)
 }
 
-// What passes from one ring to another is booked to both in `carried_in`.
-fn trade_along(edit layer: List<Units>, axis: Axis, wishes: [i32], edit carried_in: ByRing) {
+// Warm water that passes from one ring to another is booked to both in `carried_in`.
+fn trade_along(
+  edit layer: List<Units>,
+  axis: Axis,
+  wishes: [i32],
+  edit carried_in: ByRing,
+  is_warm: Bool,
+) {
   require wishes.size == cell_count
   proved require is_contained(layer)
   claim is_contained(layer) and layer.sum() == (old layer).sum()
   claim is_traded(old layer, layer, axis, wishes)
-  claim every edge: Edge {
+  claim is_warm or carried_in == old carried_in
+  claim not is_warm or every edge: Edge {
     carried = sum_inside(carried_in, edge) - sum_inside(old carried_in, edge)
     carried == crossing_into_cap(old layer, axis, wishes, edge)
       and sum_in_cap(layer, edge) == sum_in_cap(old layer, edge) + carried
@@ -224,7 +227,7 @@ fn trade_along(edit layer: List<Units>, axis: Axis, wishes: [i32], edit carried_
 
   stride = axis.stride
   for cell in 0..cell_count - stride {
-    invariant every edge: Edge {
+    invariant not is_warm or every edge: Edge {
       carried = sum_inside(carried_in, edge) - sum_inside(old carried_in, edge)
       carried == range_list(0, cell).sum(other => inward_from(old layer, axis, wishes, edge, other))
         and sum_in_cap(layer, edge) == sum_in_cap(old layer, edge) + carried
@@ -251,8 +254,10 @@ fn trade_along(edit layer: List<Units>, axis: Axis, wishes: [i32], edit carried_
     layer[cell] -= moved
     proof one_change_to_cap(layer, next, layer[next] + moved)
     layer[next] += moved
-    book(edit carried_in, ring, -moved)
-    book(edit carried_in, next_ring, moved)
+    if is_warm {
+      book(edit carried_in, ring, -moved)
+      book(edit carried_in, next_ring, moved)
+    }
   }
 }
 
