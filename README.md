@@ -103,29 +103,36 @@ grid.stet).
 - Only tested: that the pointer's cell is the one under it on the screen, and how much each source
   warms or chills. Warm leaves alone water that's over 95% warm, and Chill water that's under 2%.
 
-**The cap's heat is all accounted for** (water.stet, pan.stet, grid.stet).
-- Proved: it always equals its start, plus what's been carried in, the ice and the hand, to the unit.
-  The cap is just rings 0 to 35, and only New pan restarts its accounts.
+**The cap's heat is all accounted for** (caps.stet, water.stet, pan.stet, grid.stet). The accounts are
+kept for each ring, and added up for the edge that's shown. These hold for every edge from 10 to 60.
+- Proved: it always equals its start, plus what's been carried in, the rim, the ice and the hand, to
+  the unit. The cap is just the rings inside the edge, and only New pan restarts its accounts.
 - Proved: "Carried in" changes by just the warm water that's traded across the edge, and never by a
-  tool. The cap's ice is the pan's. Its hand has what a touch does to the cells inside, and no more.
+  tool, the rim or the ice. Each of those has what it does to the cells inside, and no more. With the
+  edge at 21 or more the cap's ice is the pan's, and at 52 or less the rim has no part in it.
+- Only tested: that the heading, the accounts, heat to the pole and the drawn edge follow the slider,
+  and that the rim's line is shown when it counts.
 
 **Measuring and recording never change the weather** (world.stet, app.stet). The instruments are
-worked out from a World that they can only read, and the picked ring and chosen rows never reach it.
+worked out from a World that they can only read. The picked ring, the cap's edge and the chosen rows
+never reach it.
 - Proved: Record and noting a change of dial leave the World as it was, but for the time since that
   change. Keeping the cap's accounts has no effect on what a trade or a source does to the water.
 - Proved: given the rings' winds and the waves' amplitudes, to four decimals, the jet and the waves
   are chosen as said above, with their ties and their "none". A wind against the pan is never the jet.
-- Proved: only running ticks are timed, and the cap's account is noted as a pan appears and as each
-  second ends. Heat to the pole is its rise per second over the last ten, or all if there are fewer,
-  to the nearest tenth of a million. Of the chores, only New pan restarts the timing.
+- Proved: only running ticks are timed, and "Carried in" is noted for every edge as a pan appears and
+  as each second ends. Heat to the pole is its rise per second at one edge over the last ten, or all
+  if there are fewer, to the nearest tenth of a million. Of the chores, only New pan restarts the
+  timing.
 - Only tested: working out each ring's warmth and winds and each wave's amplitude, that the jet is
   given the turntable's spin, and the chart.
 
 **A row never changes once it's recorded** (notebook.stet).
 - Proved: Record adds one row with the next number, unless there are 100, and Remove takes out just
   the one. Neither changes another row, and no number is used twice.
-- Only tested: what goes into a row, that rows outlast the chores and a lost GPU, and sorting,
-  choosing and the CSV file.
+- Proved: a row's heat to the pole is for the edge that the row gives.
+- Only tested: that its edge is the slider's as Record is pressed, what else goes into a row, that rows
+  outlast the chores and a lost GPU, and sorting, choosing and the CSV file.
 
 **Dye is conserved exactly** (grains.stet, dye.stet). It's counted in grains.
 - Proved: those in the water and in the bottle always add up to one bottleful. A drip takes just the
@@ -192,7 +199,7 @@ It's all in site/src. Start with world.stet, which moves everything and draws it
 
 | Part | Files |
 |-|-|
-| The rules | water, grains, circling, and the grid and spot that they measure by |
+| The rules | water, caps, grains, circling, and the grid and spot that they measure by |
 | The physics, which runs as Wasm | pan, current, carrying, heating, ridges, survey |
 | What follows the water | eddies, tracks and trackmap, and on the GPU chart, dye and specks |
 | The instruments | profile, waves, heatmeter and notebook, and the figures that they give |
