@@ -24,9 +24,10 @@ eddies. It takes two minutes and isn't part of `stet test`, so run it when you c
 - **Use the keyboard** for any of those tools. Tab to the pan, move the crosshair with the arrow keys,
   and hold Space.
 - **Ride with the pan or stand beside it,** and color the water by its heat, speed or swirl.
-- **Watch the eddies.** Gold ones turn counterclockwise and mint ones clockwise. Each leaves a track,
-  and the tracks show best on the Dark map. They last until Wipe tracks or New pan. A new pan's
-  eddies have full-sized badges at once, even while it's paused.
+- **Watch the eddies.** Gold ones turn counterclockwise and mint ones clockwise. Each leaves a track
+  as it moves, from two thirds of a second after it's found. Tracks show best on the Dark map, and
+  last until Wipe tracks or New pan. A new pan's eddies have full-sized badges at once, even while
+  it's paused.
 - **Measure the weather,** and keep a notebook of it for a lab report. See below.
 
 The model is two layers of shallow water on a grid of 128 by 128 cells. Its gravity is weak, and its
@@ -80,52 +81,53 @@ While the GPU is away, Record takes the pan that the instruments show, and chore
   kept. The dye goes back in its bottles, and the page says so.
 - A reload starts afresh. New pan and Wipe tracks act at one press, with no undo.
 
-The proofs below hold for whatever the physics or the pointer asks. They take the browser and its GPU
-on trust, and stop at the `World` and the `Notebook`: that the page passes them the right dials,
-presses and chores, and shows the figures that they report, is only tested.
+The proofs below hold however the water moves and whatever is done to it. They take the browser and
+its GPU on trust, and don't cover the controls or the display. So it's only tested that each dial and
+button does its job, that a tool stops when you let go, and that the page shows the right figures.
 
 **Water is conserved exactly** (water.stet, pan.stet). It's counted in whole units.
 - Proved: the warm and the cold always add up to what was poured in, no cell holds less than nothing,
   and none is outside the pan. Of the tools and chores, only New pan pours the water afresh or
   restarts the accounts. Stirring, and raising or flattening a ridge, leave every unit where it is
   until the next step.
-- Proved: a trade moves one layer and leaves the other alone. Water crosses only between wet cells
-  that are side by side, by what the current asks for, as far as one has it and the other has room.
+- Proved: moving the warm layer leaves the cold one alone, and the reverse. Water crosses only between
+  wet cells that are side by side. As much crosses as the current asks for, so far as one cell has it
+  and the other has room.
 - Only tested: what the current asks for.
 
 **Heat enters or leaves only at the rim, the ice or the pointer** (water.stet, heating.stet,
 grid.stet).
 - Proved: the pan's heat always equals what it began with, plus what's booked to those three, and
-  trading makes none. Heating moves no water. The rim reaches from 52 to 61 cells out, the ice out to
+  the flow makes none. Heating moves no water. The rim reaches from 52 to 61 cells out, the ice out to
   21, and the pointer 7 cells around its own, and none changes a cell beyond its reach. Only Warm and
-  Chill are booked to the pointer, and nothing is while it stays up.
+  Chill change "Your hand", and only when they're pressed on the pan.
 - Proved: Warm never takes heat from a cell or lowers "Your hand", and Chill never adds to either.
 - Only tested: that the pointer's cell is the one under it on the screen, and how much each source
   warms or chills. Warm leaves alone water that's over 95% warm, and Chill water that's under 2%.
 
 **The cap's heat is all accounted for** (caps.stet, water.stet, pan.stet, grid.stet). The accounts are
 kept for each ring, and added up for the edge that's shown. These hold for every edge from 10 to 60.
-- Proved: it always equals its start, plus what's been carried in, the rim, the ice and the hand, to
-  the unit. The cap is just the rings inside the edge, and only New pan restarts its accounts.
-- Proved: "Carried in" changes by just the warm water that's traded across the edge, and never by a
-  tool, the rim or the ice. Each of those has what it does to the cells inside, and no more. With the
-  edge at 21 or more the cap's ice is the pan's, and at 52 or less the rim has no part in it.
+- Proved: the cap's heat always equals its start, plus what's been carried in, the rim, the ice and
+  the hand, to the unit. The cap is just the rings inside the edge, and only New pan restarts its
+  accounts.
+- Proved: "Carried in" counts just the warm water that crosses the edge. The rim, the ice and your hand
+  each count just what they do to cells inside the cap. With the edge at 21 or more, "The ice" is the
+  same for the cap as for the pan. At 52 or less, the rim adds nothing to the cap.
 - Only tested: that the heading, the accounts, heat to the pole and the drawn edge follow the slider,
   and that the rim's line is shown when it counts.
 
-**Measuring and recording never change the weather** (world.stet, app.stet). The instruments are
-worked out from a World that they can only read. The picked ring, the cap's edge and the chosen rows
-never reach it.
-- Proved: Record and noting a change of dial leave the World as it was, but for the time since that
-  change. Keeping the cap's accounts has no effect on what a trade or a source does to the water.
-- Proved: given the rings' winds and the waves' amplitudes, to four decimals, the jet and the waves
-  are chosen as said above, with their ties and their "none". A wind against the pan is never the jet.
-- Proved: only running ticks are timed, and "Carried in" is noted for every edge as a pan appears and
-  as each second ends. Heat to the pole is its rise per second at one edge over the last ten, or all
-  if there are fewer, to the nearest tenth of a million. Of the chores, only New pan restarts the
-  timing.
-- Only tested: working out each ring's warmth and winds and each wave's amplitude, that the jet is
-  given the turntable's spin, and the chart.
+**Measuring and recording never change the weather** (world.stet, app.stet). The instruments can
+only read the pan. The picked ring, the cap's edge and the chosen rows never reach it.
+- Proved: Record leaves the weather as it was, and so does restarting a row's seconds when a dial
+  changes. Keeping the cap's accounts has no effect on the water.
+- Proved: given the winds, the spin and the waves' amplitudes, the rules that choose the jet and the
+  waves are as said above, with their ties and their "none". They never choose a wind that blows
+  against that spin.
+- Proved: heat to the pole is the rise in "Carried in" per second, at one edge, to the nearest tenth of
+  a million. It's taken over the last ten completed seconds, or all of them if there are fewer. Paused
+  time doesn't count, and of the chores only New pan restarts the timing.
+- Only tested: measuring each ring's warmth and winds and each wave's amplitude, that the jet and the
+  waves that you read come from those rules and the turntable's spin, and the chart.
 
 **A row never changes once it's recorded** (notebook.stet).
 - Proved: Record adds one row with the next number, unless there are 100, and Remove takes out just
@@ -138,23 +140,23 @@ never reach it.
 - Proved: those in the water and in the bottle always add up to one bottleful. A drip takes just the
   number asked for, or all that's left, from its own bottle, and leaves every earlier grain where it
   was. Only rinsing, a new pan or a lost GPU takes grains out of the water.
-- Proved: a tick that isn't paused starts one drift of the dye, which changes no count. The picture of
-  the dye draws each bottle once, with one point for each grain that's in the water.
+- Proved: the dye drifts only while the pan runs, and drifting changes no count. The picture of the
+  dye has one point for each grain that's in the water.
 - Only tested: what the shaders do with each grain, since proofs can't follow a GPU's floats. Tests
   compare the grains with a plain list to see that each lands in its place and is moved once, and
   count the grains of a drop in the picture. A grain's place is kept as a share of the way to the
   wall, so there's no way to write one that's outside the pan.
 
-**An eddy is tracked only while water circles it** (circling.stet, eddies.stet, world.stet).
-- Proved: an eddy has one center, which is kept to a 256th of a cell, and water goes its way at all
-  24 points of a ring 4 cells from that center. A clockwise eddy's water goes right along its top and
-  left along its bottom, and so on, so still water or a steady stream is never one.
-- Proved: the flow that's checked is that of the pan's surface as it is now, even after a stir while
-  paused. That's so for every eddy that's marked, counted or given a new piece of track, and that
-  piece ends at the eddy's center. The flow has the surface's directions and speeds, up to a cell a
-  step, which is over twice the limit that the physics sets. Every eddy that the search proposes and
-  water does circle is kept.
-- Only tested: that the search finds the eddies, that water goes their way between the 24 points too,
+**An eddy is tracked only while water circles it** (circling.stet, eddies.stet, world.stet). Not
+every swirl is counted. Its water has to go at about 4 cells a second for it to be found, and keep
+circling at 0.7 or more. One that's within 4 cells of the wall or 7 of another eddy is left out.
+- Proved: water goes an eddy's way at all 24 points of a ring 4 cells from its center. A clockwise
+  eddy's water goes right along its top and left along its bottom, and so on, so still water or a
+  steady stream is never one.
+- Proved: every eddy that's marked, counted or given a new piece of track has passed that check on the
+  surface as it is now, even after a stir while paused. The new piece ends at the eddy's center. This
+  holds for speeds of up to 180 cells a second, which is over twice the limit that the physics sets.
+- Only tested: that any eddy is found and kept, that water goes its way between the 24 points too,
   that the points are spread evenly around the ring, and that the warm water is really carried in the
   flow's direction.
 
@@ -164,21 +166,21 @@ place is stronger the more often it was crossed, up to a limit. Where both kinds
 gold and mint are mixed in proportion to their crossings.
 - Proved: only Wipe tracks and New pan remove a track. Until then the place where each piece ends is
   on record with its turning, in a line or on the map, and adding to the map lowers none of its counts.
-- Only tested: that the map has the whole length of each piece and nothing far from one, that the GPU
-  has a true copy, and how old tracks look.
+- Only tested: that an eddy lays a track at all, that the map has the whole length of each piece and
+  nothing far from one, that the GPU has a true copy, and how old tracks look.
 
 **A paused pan keeps still** (world.stet, eddies.stet). Stir moves, starts or ends only the eddies
 near it, and one that it has moved starts a new line on Resume. Warm and Chill change neither the
 current nor the water's height until the pan runs, so the badges have nothing to follow till then.
-- Proved: while it's paused no track is laid and no eddy ages. The eddies, with their places, letters
-  and counts, stay exactly as they were unless Stir has changed the current.
-- Only tested: that Stir leaves distant eddies alone, and that an eddy that's found while paused has
-  a full-sized badge.
+- Proved: while it's paused, neither waiting nor any tool lays track or ages an eddy. Of the tools,
+  only Stir can change the eddies' places, letters or counts, and only by changing the current.
+- Only tested: that Rinse out dye and Wipe tracks leave the eddies alone, that Stir leaves distant ones
+  alone, and that an eddy that's found while paused has a full-sized badge.
 
 **An eddy's color matches its turning.**
-- Proved: it has no color of its own, only that of the direction that was just checked. The two
-  directions' colors differ. Each piece of track is laid with its eddy's direction and color, and has
-  that color for as long as it's a line.
+- Proved: an eddy takes its color from the way that water was just seen to circle it, and the two
+  ways have different colors. Each piece of track is laid in its eddy's color, and has that color for
+  as long as it's a line.
 - Only tested: that the badge, its arrows and the line appear in that color and at that place, how the
   map of old tracks is colored, and that the badge's L or H follows the height of the water.
 
