@@ -1,4 +1,4 @@
-// These see that the instruments and the notebook fit the window, and can be reached in it.
+// These see that the pan, the controls and the notebook fit the window, and can be reached in it.
 import test_tabs { BrowserTab, css, open_blank_tab, wait }
 import ./looking { click_and_read, open_paused_pan }
 
@@ -30,20 +30,56 @@ test "at 1366 by 768, the pan keeps its size, and the instruments and Record are
     and not tab.overflows_horizontally(css("html"))
 }
 
-fn open_phone() -> BrowserTab {
+fn open_touch_screen(width: Int, height: Int) -> BrowserTab {
   tab = open_blank_tab()
   tab.add_gpu()
   tab.add_touch_screen()
-  tab.resize(360, 740)
+  tab.resize(width, height)
   tab.visit("/")
   tab.set_gpu_drawing(false)
   wait(50ms)
   tab
 }
 
+fn picture_width(tab: BrowserTab) -> F64 {
+  pan = tab.bounding_box(css("canvas"))
+  min(pan.width, pan.height)
+}
+
+test "on a phone on its side, the dials are tapped with the whole pan in view" {
+  set_time_limit(12m)
+  (width, height) = each((844, 390), (740, 360), (667, 375))
+  tab = open_touch_screen(width, height)
+  expect picture_width(tab) >= 300
+  for target in ["Pause", "South"] { tab.tap(target) }
+  expect is_in_view(tab, css("canvas"), F64(width), F64(height))
+
+  for target in ["New pan", "Record"] { tab.tap(target) }
+  wait(300ms)
+  row = tab.texts(css("#notebook td")).filter(text => text != "")
+  expect row[..7] == ["1", "−6", "90", "no", "0", "−23.5", "29"]
+}
+
+test "on a tablet or half of a screen, the pan is large, and rows are removed and downloaded" {
+  set_time_limit(12m)
+  (width, height, least) =
+    each((768, 1024, 380), (609, 900, 304), (683, 384, 300), (992, 700, 350), (993, 700, 350))
+  tab = open_touch_screen(width, height)
+  expect picture_width(tab) >= F64(least)
+  for _ in 0..2 { tab.tap("Record") }
+  wait(300ms)
+  for target in ["Remove row 1", "Download CSV"] { tab.tap(target) }
+  expect tab.downloads()[0].text().lines().map(line => line.cut(',').0) == ["row", "2"]
+}
+
+test "on an upright phone, the pan is as wide as the screen" {
+  set_time_limit(12m)
+  expect picture_width(open_touch_screen(390, 844)) == 390
+}
+
 test "on a phone, a finger picks a ring, and records, sorts, chooses and removes a row" {
   set_time_limit(12m)
-  tab = open_phone()
+  tab = open_touch_screen(360, 740)
   tab.finger_down(css("#plot"), 100, 60)
   tab.finger_move(css("#plot"), 256, 60)
   tab.finger_up()
@@ -60,7 +96,7 @@ test "on a phone, a finger picks a ring, and records, sorts, chooses and removes
 
 test "the cap's edge is moved by a mouse or a finger" {
   set_time_limit(12m)
-  (tab, slider) = (open_phone(), "Cap's edge")
+  (tab, slider) = (open_touch_screen(360, 740), "Cap's edge")
   width = tab.bounding_box(slider).width
   tab.finger_down(slider, width / 2, 8)
   tab.finger_move(slider, width - 1, 8)
