@@ -1,13 +1,8 @@
 // These see that the pan, the controls and the notebook fit the window, and can be reached in it.
 import test_tabs { BrowserTab, css, open_blank_tab, wait }
-import ./looking { click_and_read, open_paused_pan }
+import ./looking { click_and_read, is_in_view, open_paused_pan, picture_width }
 
 with test_tabs
-
-fn is_in_view(tab: BrowserTab, target: Str, width: F64, height: F64) -> Bool {
-  box = tab.bounding_box(target)
-  0 <= box.x and box.x + box.width <= width and 0 <= box.y and box.y + box.height <= height
-}
 
 test "at 1366 by 768, the pan keeps its size, and the instruments and Record are in view" {
   set_time_limit(12m)
@@ -41,18 +36,13 @@ fn open_touch_screen(width: Int, height: Int) -> BrowserTab {
   tab
 }
 
-fn picture_width(tab: BrowserTab) -> F64 {
-  pan = tab.bounding_box(css("canvas"))
-  min(pan.width, pan.height)
-}
-
 test "on a phone on its side, the dials are tapped with the whole pan in view" {
   set_time_limit(12m)
   (width, height) = each((844, 390), (740, 360), (667, 375))
   tab = open_touch_screen(width, height)
   expect picture_width(tab) >= 300
   for target in ["Pause", "South"] { tab.tap(target) }
-  expect is_in_view(tab, css("canvas"), F64(width), F64(height))
+  expect is_in_view(tab, css("canvas"), width, height)
 
   for target in ["New pan", "Record"] { tab.tap(target) }
   wait(300ms)

@@ -149,3 +149,13 @@ pub fn eddies_until_paused(tab: BrowserTab, about_ticks: Int) -> List<List<Eddy>
 
 // The jet, the waves and the heat to the pole.
 pub fn gauges(tab: BrowserTab) -> List<Text> { tab.texts(css(".gauges dd")) }
+
+pub fn is_in_view(tab: BrowserTab, target: Str, width: Int, height: Int) -> Bool {
+  box = tab.bounding_box(target)
+  0 <= box.x and box.x + box.width <= F64(width) and 0 <= box.y and box.y + box.height <= F64(height)
+}
+
+pub fn picture_width(tab: BrowserTab) -> F64 {
+  pan = tab.bounding_box(css("canvas"))
+  min(pan.width, pan.height)
+}
