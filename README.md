@@ -80,6 +80,12 @@ While the GPU is away, Record takes the pan that the instruments show, and chore
 - If the browser takes its GPU away, the water, ridges, accounts, tracks, instruments and notebook are
   kept. The dye goes back in its bottles, and the page says so.
 - A reload starts afresh. New pan and Wipe tracks act at one press, with no undo.
+- In every window from 320 by 320 up, a pointer can reach every control, no text lies over other text,
+  and only the notebook's table scrolls sideways. The pan's picture is at least 380 pixels across, or
+  half of the window's shorter side if that's less. From 667 by 360 up, it's never under 300.
+- The whole pan stays in view while you work the dials. Up to 992 pixels wide, it keeps still while the
+  rest scrolls: beside the rest if the window is over 608 wide and wider than it's tall, and otherwise
+  above. A wider window has the dials beside the pan, and the two scroll away together for the notebook.
 
 The proofs below hold however the water moves and whatever is done to it. They take the browser and
 its GPU on trust, and don't cover the controls or the display. So it's only tested that each dial and
@@ -192,8 +198,9 @@ promise waves or storms are also tested from a calm pan, after two minutes at th
 It's only tested, too, that a drag of any speed touches just the water that it passes through, that
 the keys work every tool, and that the page keeps its world when the GPU is lost. Page tests look
 in the picture for the water, ice, heater, turntable, streaks, dye, ridges, eddies, tracks and maps,
-and read back the accounts. The page has been run only on Chromium's software GPU, so its frame rate
-on a real one hasn't been measured.
+and read back the accounts. They measure the layout in 72 windows, and try every control in the
+tightest six. The page has been run only on Chromium's software GPU and emulated touch screens, so its
+frame rate on a real one hasn't been measured.
 
 ## The code
 

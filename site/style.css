@@ -4,7 +4,7 @@
 :root { --font-size: 14px; --spacing: 3.5px; }
 
 /* The picture fades into this color at its edges. It's `darkness` in apparatus.stet. */
-html, body, main.dark { background: #0b0e14; }
+html, body, main.dark, .stage { background: #0b0e14; }
 
 /* The pan's width goes by the window's, so that the page's scroll bar takes none of it. */
 main {
@@ -121,7 +121,7 @@ h2 { margin: 0; font-size: 1rem; font-weight: 500; }
 
 /* A narrow window has the pan on top, where it stays while the panels scroll. */
 @media (max-width: 62rem) {
-  main { grid-template: "pan pan" min(100vw, 56dvh) "controls readings" auto "notebook notebook" auto / repeat(2, minmax(0, 1fr)); }
+  main { grid-template: "pan pan" min(100vw, 56dvh) "controls readings" auto "notebook notebook" auto / minmax(0, 1fr) minmax(0, 1fr); }
   .readings { position: static; height: auto; }
   .sheet { max-height: 40dvh; }
   .stage { position: sticky; top: 0; z-index: 1; }
@@ -131,4 +131,12 @@ h2 { margin: 0; font-size: 1rem; font-weight: 500; }
 
 @media (max-width: 38rem) {
   main { grid-template: "pan" min(100vw, 56dvh) "controls" auto "readings" auto "notebook" auto / minmax(0, 1fr); }
+}
+
+/* If it's wider than it's tall, and has room, the pan stays beside the panels instead. */
+@media (38rem < width <= 62rem) and (orientation: landscape) {
+  main { grid-template: "pan controls" auto "pan readings" auto "pan notebook" auto / min(100dvh, 100vw - 19rem) minmax(0, 1fr); }
+  .stage { height: 100dvh; }
+  .sheet { max-height: 70dvh; }
+  html { scroll-padding-top: 0; }
 }
