@@ -1,0 +1,62 @@
+// These draw ridges on the page, and flatten them.
+import shading { Vec2, vec2 }
+import test_tabs { BrowserTab, TestColor, css }
+import ./looking {
+  accounts, click_and_read, colors_along, drag_through, gauges, open_paused_pan, redraw, resume_for,
+}
+
+with test_tabs
+
+fn drag(tab: BrowserTab, tool: Str, from: Vec2, to: Vec2) {
+  tab.click(tool)
+  drag_through(tab, [from, to])
+}
+
+fn recorded_ridge(tab: BrowserTab) -> Text {
+  click_and_read(tab, ["Record"])
+  tab.texts(css("#notebook tbody tr:last-child td")).filter(text => text != "")[3]
+}
+
+// These cross an upright ridge that's `x` cells to the right of the center, from foot to foot.
+fn colors_across(tab: BrowserTab, x: F32) -> List<TestColor> {
+  colors_along(tab, vec2(x - 8, -40), vec2(x + 8, -40), 17)
+}
+
+test "one pass of Flatten leaves the pan as if it had never had the ridge" {
+  set_time_limit(12m)
+  off = F32(each(0, 2))
+  tab = open_paused_pan()
+  redraw(tab)
+  flat = colors_across(tab, 0)
+  drag(tab, "Ridge", vec2(0, -25), vec2(0, -55))
+  expect recorded_ridge(tab) == "yes" and colors_across(tab, 0) != flat
+
+  drag(tab, "Flatten", vec2(off, -25), vec2(off, -55))
+  expect recorded_ridge(tab) == "no" and colors_across(tab, 0) == flat
+  resume_for(tab, 10s)
+  expect gauges(tab)[2] == "88.7" and accounts(tab)["In the pan now"] == 7_358_215_733
+}
+
+test "Flatten leaves alone a second ridge that's 24 cells away" {
+  set_time_limit(12m)
+  tab = open_paused_pan()
+  redraw(tab)
+  flat = colors_across(tab, 0)
+  for x in [F32(0), 24] { drag(tab, "Ridge", vec2(x, -25), vec2(x, -50)) }
+  second = colors_across(tab, 24)
+
+  drag(tab, "Flatten", vec2(0, -25), vec2(0, -50))
+  expect colors_across(tab, 0) == flat and colors_across(tab, 24) == second
+  expect recorded_ridge(tab) == "yes"
+  drag(tab, "Flatten", vec2(24, -25), vec2(24, -50))
+  expect recorded_ridge(tab) == "no"
+}
+
+test "a ridge beside the wall is leveled by a hand that strays onto the wall" {
+  set_time_limit(12m)
+  tab = open_paused_pan()
+  drag(tab, "Ridge", vec2(-10, -59), vec2(10, -59))
+  expect recorded_ridge(tab) == "yes"
+  drag(tab, "Flatten", vec2(-10, -61), vec2(10, -61))
+  expect recorded_ridge(tab) == "no"
+}
