@@ -24,6 +24,17 @@ pub fn Ridges.raise(edit self, stroke: Stroke) {
 }
 
 pub fn Ridges.flatten(edit self, stroke: Stroke) {
+  claim identical(@height, old @height)
+
+  // It raises nothing, leaves distant cells alone, and levels the whole width of a ridge whose line
+  // is up to 2 cells from the stroke.
+  claim every cell, planned in @planned {
+    (distance, was) = (stroke.distance_to(grid.place_of(cell)), (old @planned)[cell])
+    not (planned > was)
+      and (if distance > 14 { identical(planned, was) })
+      and (if distance <= half_width + 2 { not (planned > 0) })
+  }
+
   for cell, edit planned in @planned {
     planned = min(planned, crest_height * smoothstep(0.5, 0, profile(stroke, cell)))
   }
