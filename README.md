@@ -20,7 +20,9 @@ eddies. It takes two minutes and isn't part of `stet test`, so run it when you c
   jet may stay smooth where old waves would last. The page's forecasts are for a flat bottom.
 - **Drip in dye.** It winds into the storms, sinks at the ice, and comes back dimmer along the
   bottom. Each bottle holds only so much, and rinsing the dye out fills it again.
-- **Draw ridges** on the bottom, and **stir, warm or chill** the water by hand.
+- **Draw ridges** on the bottom, and **stir, warm or chill** the water by hand. One pass of Flatten
+  along a ridge's line levels all of it, even from 2 cells off. So Flatten also works from the pan's
+  wall, up to 3 cells out of the water.
 - **Use the keyboard** for any of those tools. Tab to the pan, move the crosshair with the arrow keys,
   and hold Space.
 - **Ride with the pan or stand beside it,** and color the water by its heat, speed or swirl.
@@ -174,6 +176,13 @@ gold and mint are mixed in proportion to their crossings.
   on record with its turning, in a line or on the map, and adding to the map lowers none of its counts.
 - Only tested: that an eddy lays a track at all, that the map has the whole length of each piece and
   nothing far from one, that the GPU has a true copy, and how old tracks look.
+
+**Flatten levels a ridge in one pass** (ridges.stet). A ridge reaches 7 cells to each side of its line.
+- Proved: Flatten levels the drawn bottom within 9 cells of its stroke, raises it nowhere, and leaves
+  alone whatever is over 14 cells away.
+- Only tested: measuring those distances, that the stroke is where your hand went, and that a ridge is
+  no wider than that, so that one pass leaves none of it. The real bottom follows the drawn one as the
+  pan runs.
 
 **A paused pan keeps still** (world.stet, eddies.stet). Stir moves, starts or ends only the eddies
 near it, and one that it has moved starts a new line on Resume. Warm and Chill change neither the

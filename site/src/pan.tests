@@ -228,12 +228,10 @@ test "a ridge counts as drawn at once, and until all of it that's in the pan is 
   pan.raise_ridge(Stroke { from: place, to: place })
   expect pan.has_ridge()
 
-  // Flatten is narrower than a ridge, so one touch leaves its shoulders.
-  pan.flatten_ridge(Stroke { from: place, to: place })
+  // A touch that's well to one side leaves the far shoulder.
+  aside = place + vec2(0, 9)
+  pan.flatten_ridge(Stroke { from: aside, to: aside })
   expect pan.has_ridge()
-  for y in [-6, -3, 0, 3, 6] {
-    pan.flatten_ridge(Stroke { from: vec2(20, F32(y)), to: vec2(59.5, F32(y)) })
-  }
-
+  pan.flatten_ridge(Stroke { from: place, to: place })
   expect not pan.has_ridge()
 }

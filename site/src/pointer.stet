@@ -12,14 +12,14 @@ pub fn Stroke.distance_to(self, place: Vec2) -> F32 {
   (place - @from.mix(@to, along)).length()
 }
 
-// The part of it that's in the water, if any is.
-fn Stroke.in_water(self) -> Stroke? {
-  if max(@from.length(), @to.length()) <= water_radius { return self }
+// The part of it that's within `radius` of the middle, if any is.
+fn Stroke.within(self, radius: F32) -> Stroke? {
+  if max(@from.length(), @to.length()) <= radius { return self }
 
   // These are measured along its line, from its start.
   (heading, length) = ((@to - @from).normalize_or_zero(), (@to - @from).length())
   nearest_middle = -@from.dot(heading)
-  half_chord = max(water_radius.powi(2) - @from.cross(heading).powi(2), 0).sqrt()
+  half_chord = max(radius.powi(2) - @from.cross(heading).powi(2), 0).sqrt()
   (enters, leaves) = (max(nearest_middle - half_chord, 0), min(nearest_middle + half_chord, length))
   if enters >= leaves { return none }
   Stroke { from: @from + heading * enters, to: @from + heading * leaves }
@@ -62,9 +62,9 @@ pub fn Pointer.release(edit self, finger: Int) {
 // Whether it has been up ever since its strokes were last taken.
 pub spec fn Pointer.is_idle(self) -> Bool { @held_by is none and @motions.is_empty() }
 
-// The strokes that have been made in the water since the last call. A pointer that's held still
-// makes one too.
-pub fn Pointer.take_strokes(edit self, turntable: Turntable) -> List<Stroke> {
+// The strokes that have been made since the last call, in the water or within `margin` of it. A
+// pointer that's held still makes one too.
+pub fn Pointer.take_strokes(edit self, turntable: Turntable, margin: F32 = 0) -> List<Stroke> {
   claim if (old self).is_idle() { result.is_empty() }
 
   if @motions.is_empty() and @held_by is not none { @motions.push(Motion { point: @point }) }
@@ -73,10 +73,8 @@ pub fn Pointer.take_strokes(edit self, turntable: Turntable) -> List<Stroke> {
   for motion in replace(edit @motions, []) {
     to = turntable.to_pan(motion.point)
     from = if motion.is_landing { to } else { @place }
-    if Stroke { from, to, is_first: motion.is_landing }.in_water() is some(stroke) {
-      strokes.push(stroke)
-    }
-
+    whole = Stroke { from, to, is_first: motion.is_landing }
+    if whole.within(water_radius + margin) is some(stroke) { strokes.push(stroke) }
     @place = to
   }
 

@@ -9,6 +9,10 @@ pub const crest_height: F32 = 0.3
 
 const half_width: F32 = 7
 
+// Flatten levels all of a ridge from up to this far off its line, and fades out by `flatten_reach`.
+pub const leeway: F32 = 3
+const flatten_reach: F32 = 14
+
 // A ridge rises by no more than this in a step, or it would throw up a great wave.
 const growth: F32 = 0.002
 
@@ -36,7 +40,11 @@ pub fn Ridges.flatten(edit self, stroke: Stroke) {
   }
 
   for cell, edit planned in @planned {
-    planned = min(planned, crest_height * smoothstep(0.5, 0, profile(stroke, cell)))
+    distance = stroke.distance_to(grid.place_of(cell))
+    if distance < flatten_reach {
+      planned =
+        min(planned, crest_height * smoothstep(half_width + leeway, flatten_reach, distance))
+    }
   }
 }
 
@@ -45,7 +53,7 @@ fn profile(stroke: Stroke, cell: grid.Cell) -> F32 {
   smoothstep(half_width, 0, stroke.distance_to(grid.place_of(cell)))
 }
 
-// Flatten can't reach what's drawn beyond the wall, and may leave slivers that are too low to see.
+// What's beyond the wall can't be seen, and nor can a low sliver at the edge of Flatten's reach.
 pub fn Ridges.any_is_drawn(self) -> Bool {
   for cell, planned in @planned {
     if grid.is_wet(cell) and planned > crest_height / 100 { return true }

@@ -12,11 +12,11 @@ fn Bend.point(self) -> Vec2 { vec2(F32(@x), F32(@y)) * 0.55 }
 
 fn Bend.two_cells_off(self) -> Vec2 { @point() + direction(F32(@straying) / 16 * tau) * 2 }
 
-fn strokes_through(points: [Vec2]) -> List<Stroke> {
+fn strokes_through(points: [Vec2], margin: F32 = 0) -> List<Stroke> {
   var pointer = Pointer(), strokes = List<Stroke>()
   for k, point in points {
     if k == 0 { pointer.press(1, point) } else { pointer.move(1, point) }
-    strokes.append(pointer.take_strokes(Turntable(0)))
+    strokes.append(pointer.take_strokes(Turntable(0), margin))
   }
 
   strokes
@@ -25,7 +25,10 @@ fn strokes_through(points: [Vec2]) -> List<Stroke> {
 test "one pass of Flatten levels all of any ridge, though the hand is 2 cells off" (line: Line) {
   var ridges = Ridges.flat()
   for stroke in strokes_through(line.map(bend => bend.point())) { ridges.raise(stroke) }
-  for stroke in strokes_through(line.map(bend => bend.two_cells_off())) { ridges.flatten(stroke) }
+  for stroke in strokes_through(line.map(bend => bend.two_cells_off()), leeway) {
+    ridges.flatten(stroke)
+  }
+
   expect ridges.planned.all(planned => planned == 0)
 }
 
@@ -36,7 +39,7 @@ test "Flatten raises no cell, and changes none that's over 14 from the hand" (
   hand = Stroke { from: from.point(), to: to.point() }
   height = each(0, crest_height / 3, crest_height)
   var ridges = Ridges { planned: List.filled(grid.cell_count, height), height: current.zeros() }
-  for stroke in strokes_through([hand.from, hand.to]) { ridges.flatten(stroke) }
+  for stroke in strokes_through([hand.from, hand.to], leeway) { ridges.flatten(stroke) }
   for cell, planned in ridges.planned {
     expect 0 <= planned <= height
     expect planned == height or hand.distance_to(grid.place_of(cell)) <= 14

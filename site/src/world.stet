@@ -16,6 +16,7 @@ import ./pan { Dials, Pan }
 import ./pointer { Pointer, Stroke }
 import ./profile { Jet, Profile }
 import ./relief
+import ./ridges
 import ./settings { Chore, Settings, Tool }
 import ./specks { Specks }
 import ./surface { Palette }
@@ -118,7 +119,9 @@ pub fn World.tick(edit self, settings: Settings, edit pointer: Pointer) {
     @meter.totals.last() == @pan.water.rings.carried_in
   }
 
-  strokes = pointer.take_strokes(@turntable)
+  // A hand that follows a ridge along the wall may stray out of the water.
+  margin: F32 = if settings.tool == :flatten { ridges.leeway } else { 0 }
+  strokes = pointer.take_strokes(@turntable, margin)
   if settings.is_paused and strokes.is_empty() { return }
   for stroke in strokes {
     invariant settings.tool == :stir or identical(@pan.upper, old @pan.upper)
