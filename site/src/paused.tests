@@ -2,11 +2,12 @@
 import math { tau }
 import shading { Vec2, direction, vec2 }
 import test_tabs { BrowserTab, TestColor, css, wait }
+import ./circling { Turning }
 import ./eddies { Eddies, Eddy }
 import ./forecast { Experiment }
 import ./looking {
-  color_at, colors_along, drag_through, eddies_until_paused, hold, looks_like, open_pan, press,
-  run_for,
+  color_at, colors_along, drag_through, eddies_until_paused, gauges, hold, looks_like, open_pan,
+  open_paused_pan, press, redraw, resume_for, run_for,
 }
 import ./pan { Dials, Pan }
 
@@ -24,6 +25,13 @@ fn poured_eddies(dials: Dials) -> List<Eddy> {
 // This point is beside the letter, and a badge has to be well grown to cover it.
 fn has_badge(tab: BrowserTab, eddy: Eddy) -> Bool {
   looks_like(color_at(tab, eddy.place() + vec2(1.2, -0.2)), eddy.turning.color)
+}
+
+// These points are just inside the edge of a badge that has finished growing.
+fn has_full_badge(tab: BrowserTab, eddy: Eddy) -> Bool {
+  [vec2(-1.45, 0), vec2(1.45, 0)].all(
+    offset => looks_like(color_at(tab, eddy.place() + offset), eddy.turning.color)
+  )
 }
 
 // These cross each badge's letter, whose soft edges show the least move.
@@ -66,6 +74,22 @@ test "each experiment that's poured while paused shows all the eddies that its w
     expect counts(tab) == ["{poured.size - clockwise}", "{clockwise}"]
     for eddy in poured { expect has_badge(tab, eddy) }
   }
+}
+
+test "eddies that were found just before a pause have full-sized badges" {
+  set_time_limit(12m)
+  tab = open_paused_pan()
+  resume_for(tab, 700ms)
+  redraw(tab)
+  eddies = eddies_until_paused(tab, 42).last() else panic("no ticks")
+  expect counts(tab) == ["7", "2"]
+  marked = eddies.filter(eddy => has_full_badge(tab, eddy))
+  expect [Turning.counterclockwise, :clockwise].map(
+    way => marked.count(eddy => eddy.turning == way)
+  ) == [7, 2]
+
+  resume_for(tab, 9300ms)
+  expect counts(tab) == ["6", "5"] and gauges(tab)[2] == "88.7"
 }
 
 test "dye, Ridge and Flatten leave a paused pan's counts and badges as they were" {
