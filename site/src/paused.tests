@@ -92,6 +92,28 @@ test "eddies that were found just before a pause have full-sized badges" {
   expect counts(tab) == ["6", "5"] and gauges(tab)[2] == "88.7"
 }
 
+// The search for new eddies comes every ten ticks, and these pauses fall all through that round.
+test "whenever the pan is paused, each eddy that's counted has a full-sized badge" {
+  set_time_limit(12m)
+  tab = open_paused_pan()
+  var ticks = 0, youngest = Int.max_value()
+  for more in [21, 8, 15, 18, 15, 16, 22, 11] {
+    resume_for(tab, 1s * more / 60)
+    redraw(tab)
+    history = eddies_until_paused(tab, ticks + more)
+    eddies = history.last() else panic("no ticks")
+    expect counts(tab).sum(count => count.to_int() else panic("not a number")) == eddies.size
+    for eddy in eddies {
+      expect has_full_badge(tab, eddy)
+      youngest = min(youngest, eddy.life.age)
+    }
+
+    ticks = history.size
+  }
+
+  expect youngest <= 2
+}
+
 test "dye, Ridge and Flatten leave a paused pan's counts and badges as they were" {
   set_time_limit(12m)
   tab = open_pan()
