@@ -28,8 +28,8 @@ eddies. It takes two minutes and isn't part of `stet test`, so run it when you c
 - **Ride with the pan or stand beside it,** and color the water by its heat, speed or swirl.
 - **Watch the eddies.** Gold ones turn counterclockwise and mint ones clockwise. Each leaves a track
   as it moves, from two thirds of a second after it's found. Tracks show best on the Dark map, and
-  last until Wipe tracks or New pan. A new pan's eddies have full-sized badges at once, even while
-  it's paused.
+  last until Wipe tracks or New pan. A new eddy's badge grows from a point. In a new pan or a paused
+  one, every eddy has a full-sized badge at once, and keeps it when the pan runs.
 - **Measure the weather,** and keep a notebook of it for a lab report. See below.
 
 The model is two layers of shallow water on a grid of 128 by 128 cells. Its gravity is weak, and its
@@ -189,8 +189,10 @@ near it, and one that it has moved starts a new line on Resume. Warm and Chill c
 current nor the water's height until the pan runs, so the badges have nothing to follow till then.
 - Proved: while it's paused, neither waiting nor any tool lays track or ages an eddy. Of the tools,
   only Stir can change the eddies' places, letters or counts, and only by changing the current.
+- Proved: in a new pan, and from the first tick of a pause, every eddy that's counted is on the list
+  of those whose badges are drawn full-sized.
 - Only tested: that Rinse out dye and Wipe tracks leave the eddies alone, that Stir leaves distant ones
-  alone, and that an eddy that's found while paused has a full-sized badge.
+  alone, and that the picture follows that list.
 
 **An eddy's color matches its turning.**
 - Proved: an eddy takes its color from the way that water was just seen to circle it, and the two

@@ -18,9 +18,8 @@ const looks_per_search = 10
 const least_gap: F32 = 7
 
 // `eye` is the calmest cell in the eddy, which the search follows. `speed` is that of the water
-// around it, `age` is in ticks, and it's a low if the surface dips there. One that's found while no
-// time passes is born grown, so that its badge can be seen at once.
-pub data Life { eye: Cell, speed: F32, is_low: Bool, age: Int, is_born_grown: Bool = false }
+// around it, `age` is in ticks, and it's a low if the surface dips there.
+pub data Life { eye: Cell, speed: F32, is_low: Bool, age: Int }
 
 // An eddy has no place but the center that water was seen to circle.
 pub data Eddy { id: Int, center: Spot, turning: Turning, life: Life }
@@ -189,7 +188,6 @@ fn life_of(find: Find, survey: Survey, before: Life?, is_paused: Bool) -> Life {
     speed: speed_around(survey.upper, eye),
     is_low: survey.level(eye) < around,
     age: (before?.age else 0) + (if is_paused { 0 } else { 1 }),
-    is_born_grown: before?.is_born_grown else is_paused,
   }
 }
 

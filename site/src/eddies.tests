@@ -168,11 +168,11 @@ test "handling a paused pan ages no eddy, and changes only those that are near a
   expect (eddies.all() == first) == (handling != :stir)
 }
 
-test "while paused, an eddy is born grown, follows its whirl, and goes with it" {
+test "while paused, an eddy is found, follows its whirl, and goes with it" {
   var eddies = Eddies()
   eddies.look(whirl(vec2(0, 30), 0))
   eddies.look(whirl(vec2(0, 30), 0.02), is_paused: true)
-  expect eddies.all().map(eddy => eddy.life.is_born_grown) == [true]
+  expect eddies.all().map(eddy => eddy.id) == [0]
 
   for k in 1..=10 { eddies.look(whirl(vec2(F32(k), 30), 0.02), is_paused: true) }
   expect eddies.all().map(eddy => (eddy.id, eddy.life.age, eddy.place().x > 6)) == [(0, 0, true)]

@@ -12,16 +12,17 @@ const badge_radius: F32 = 1.75
 const arrow_radius: F32 = 3.3
 
 // `sign` is 1 if it turns clockwise, and -1 if not. `age` is in seconds.
-data Marker { point: Vec2, color: Rgb, sign: F32, age: F32, is_low: Bool, is_born_grown: Bool }
+data Marker { point: Vec2, color: Rgb, sign: F32, age: F32, is_low: Bool, is_grown: Bool }
 
-pub fn draw(edit pass: RenderPass, eddies: [Eddy], view: View) {
+// The eddies whose ids are in `grown` have full-sized signs, however new they are.
+pub fn draw(edit pass: RenderPass, eddies: [Eddy], grown: [Int], view: View) {
   markers = eddies.map(eddy => Marker {
     point: view.from_pan(eddy.place()),
     color: srgb(eddy.turning.color),
     sign: F32(eddy.turning.sign),
     age: F32(eddy.life.age) / 60,
     is_low: eddy.life.is_low,
-    is_born_grown: eddy.life.is_born_grown,
+    is_grown: grown.has(eddy.id),
   })
 
   pass.draw_quads(
@@ -34,7 +35,7 @@ pub fn draw(edit pass: RenderPass, eddies: [Eddy], view: View) {
 
 fn Marker.color_at(self, offset: Vec2, view: View) -> Rgba {
   // A new marker grows from a point.
-  size = if @is_born_grown { 1 } else { 0.05 + 0.95 * smoothstep(0, 0.4, @age) }
+  size = if @is_grown { 1 } else { 0.05 + 0.95 * smoothstep(0, 0.4, @age) }
   at = offset / size
   shape = min(at.length() - badge_radius, @from_arrows(at)) * size
   letter = (if @is_low { from_letter_l(at) } else { from_letter_h(at) }) * size

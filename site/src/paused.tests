@@ -6,8 +6,8 @@ import ./circling { Turning }
 import ./eddies { Eddies, Eddy }
 import ./forecast { Experiment }
 import ./looking {
-  color_at, colors_along, drag_through, eddies_until_paused, gauges, hold, looks_like, open_pan,
-  open_paused_pan, press, redraw, resume_for, run_for,
+  click_and_read, color_at, colors_along, drag_through, eddies_until_paused, gauges, hold,
+  looks_like, open_pan, open_paused_pan, press, redraw, resume_for, run_for,
 }
 import ./pan { Dials, Pan }
 
@@ -90,6 +90,27 @@ test "eddies that were found just before a pause have full-sized badges" {
 
   resume_for(tab, 9300ms)
   expect counts(tab) == ["6", "5"] and gauges(tab)[2] == "88.7"
+}
+
+test "a new badge grows while the pan runs, and one that a pause has shown doesn't shrink again" {
+  set_time_limit(12m)
+  is_paused_first = each(false, true)
+  tab = open_paused_pan()
+  tab.click("Resume")
+  wait(700ms)
+  if is_paused_first {
+    click_and_read(tab, ["Pause"])
+    tab.click("Resume")
+  }
+
+  // The picture is left as the running pan drew it.
+  redraw(tab)
+  tab.click("Pause")
+  eddies = eddies_until_paused(tab, 44).last() else panic("no ticks")
+  expect eddies.count(eddy => eddy.life.age < 10) == 2
+  for eddy in eddies.filter(eddy => eddy.life.age < 10) {
+    expect has_full_badge(tab, eddy) == is_paused_first
+  }
 }
 
 // The search for new eddies comes every ten ticks, and these pauses fall all through that round.

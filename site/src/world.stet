@@ -29,6 +29,8 @@ pub const tick_seconds = 1.0 / ticks_per_second
 pub const steps_per_tick = 3
 
 // `steady_ticks` counts those of weather since the pan appeared or a dial last changed.
+// `grown` has the ids of the eddies that were there when the pan was poured or last paused. Their
+// badges are full-sized, and stay so when it runs.
 pub type World {
   pan: Pan,
   turntable: Turntable,
@@ -36,6 +38,7 @@ pub type World {
   specks: Specks,
   dyes: Dyes,
   eddies: Eddies,
+  grown: List<Int>,
   tracks: Tracks,
   meter: HeatMeter,
   steady_ticks: Size = 0,
@@ -52,7 +55,7 @@ pub type World {
   }
 
 pub fn World.new(dials: Dials) -> World {
-  claim result.is_just_poured()
+  claim result.is_just_poured() and result.has_full_badges()
 
   pan = Pan.under_way(dials)
   survey = pan.survey()
@@ -66,6 +69,7 @@ pub fn World.new(dials: Dials) -> World {
     pan,
     turntable: Turntable(dials.spin),
     specks: Specks(),
+    grown: eddies.all().map(eddy => eddy.id),
     eddies,
     tracks: Tracks(),
     dyes: Dyes.with_ribbons(chart),
@@ -75,6 +79,10 @@ pub fn World.new(dials: Dials) -> World {
 
 pub spec fn World.is_just_poured(self) -> Bool {
   @steady_ticks == 0 and @meter.ticks == 0 and @meter.totals == [@pan.water.rings.carried_in]
+}
+
+pub spec fn World.has_full_badges(self) -> Bool {
+  every eddy in @eddies.all() { @grown.has(eddy.id) }
 }
 
 // Moves the world on by `tick_seconds`.
@@ -112,6 +120,9 @@ pub fn World.tick(edit self, settings: Settings, edit pointer: Pointer) {
     identical(@eddies, old @eddies)
   }
 
+  // A badge can't grow while paused, so none is left small.
+  claim if settings.is_paused { @has_full_badges() }
+
   // Only ticks of weather are timed, and the meter reads the rings' accounts as each second ends.
   claim @steady_ticks == old @steady_ticks + (if settings.is_paused { 0 } else { 1 })
   claim @meter.ticks == old @meter.ticks + (if settings.is_paused { 0 } else { 1 })
@@ -122,7 +133,6 @@ pub fn World.tick(edit self, settings: Settings, edit pointer: Pointer) {
   // A hand that follows a ridge along the wall may stray out of the water.
   margin: F32 = if settings.tool == :flatten { ridges.leeway } else { 0 }
   strokes = pointer.take_strokes(@turntable, margin)
-  if settings.is_paused and strokes.is_empty() { return }
   for stroke in strokes {
     invariant settings.tool == :stir or identical(@pan.upper, old @pan.upper)
 
@@ -130,7 +140,9 @@ pub fn World.tick(edit self, settings: Settings, edit pointer: Pointer) {
   }
 
   if settings.is_paused {
-    return observe_paused(@pan, edit @chart, edit @eddies, edit @tracks)
+    if not strokes.is_empty() { observe_paused(@pan, edit @chart, edit @eddies, edit @tracks) }
+    @grown = @eddies.all().map(eddy => eddy.id)
+    return
   }
 
   @turntable.turn(tick_seconds, settings.dials.spin, settings.viewpoint)
@@ -262,7 +274,9 @@ pub fn World.readings(self) -> Readings {
 }
 
 pub fn World.draw(self, canvas: HTMLCanvasElement, settings: Settings) {
-  claim before markers.draw(_, marked) { are_circled(marked, @pan.upper) }
+  claim before markers.draw(_, marked, grown) {
+    are_circled(marked, @pan.upper) and grown == @grown
+  }
 
   var frame = Frame.new(canvas)
   stains = @dyes.stains(edit frame)
@@ -281,7 +295,7 @@ pub fn World.draw(self, canvas: HTMLCanvasElement, settings: Settings) {
       @tracks.draw(edit pass, view, settings.mapping.track_opacity)
     }
 
-    if settings.shows_eddies { markers.draw(edit pass, @eddies.all(), view) }
+    if settings.shows_eddies { markers.draw(edit pass, @eddies.all(), @grown, view) }
   })
 }
 
