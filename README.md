@@ -81,6 +81,8 @@ While the GPU is away, Record takes the pan that the instruments show, and chore
 - The water doesn't lag when the spin changes, as it would in a real pan.
 - If the browser takes its GPU away, the water, ridges, accounts, tracks, instruments and notebook are
   kept. The dye goes back in its bottles, and the page says so.
+- A tool changes only what's near where the pointer really went. One that's held through New pan, or
+  as the window changes size, goes on from where it is, and draws no line to get there.
 - A reload starts afresh. New pan and Wipe tracks act at one press, with no undo.
 - In every window from 320 by 320 up, a pointer can reach every control, no text lies over other text,
   and only the notebook's table scrolls sideways. The pan's picture is at least 380 pixels across, or
@@ -206,8 +208,9 @@ that turn its way, that ridges slow the jet, and that rough handling leaves the 
 the page's forecasts is compared with the weather half a minute after the dials are turned, for every
 experiment with the heater at 90% and 25%, and at the corners of the forecast's range. Those that
 promise waves or storms are also tested from a calm pan, after two minutes at their gentlest settings.
-It's only tested, too, that a drag of any speed touches just the water that it passes through, that
-the keys work every tool, and that the page keeps its world when the GPU is lost. Page tests look
+It's only tested, too, that a drag of any speed touches just the water that it passes through, even
+if it's held through New pan or a change of window, that the keys work every tool, and that the page
+keeps its world when the GPU is lost. Page tests look
 in the picture for the water, ice, heater, turntable, streaks, dye, ridges, eddies, tracks and maps,
 and read back the accounts. They measure the layout in 72 windows, and try every control in the
 tightest six. The page has been run only on Chromium's software GPU and emulated touch screens, so its

@@ -117,11 +117,17 @@ fn carry_out(request: Request, edit world: World) {
   }
 }
 
+// The pointer is told at the press, so that what it does from then on goes into the new pan. No tick
+// comes between the press and the chore.
+fn ask_for(chore: Chore) {
+  if chore == :refill { @hand.enter_new_pan() }
+  @requests.push(:chore(chore))
+}
+
+fn picture_of(event: PointerEvent) -> Vec2 { vec2(F32(event.width), F32(event.height)) }
+
 fn point_of(event: PointerEvent) -> Vec2 {
-  turntable.point_in_picture(
-    vec2(F32(event.x), F32(event.y)),
-    vec2(F32(event.width), F32(event.height)),
-  )
+  turntable.point_in_picture(vec2(F32(event.x), F32(event.y)), picture_of(event))
 }
 
 view Page() {
@@ -135,7 +141,7 @@ view Page() {
       </header>
       <Tools tool={edit @chosen.tool} in_bottles={@latest?.in_bottles else []}/>
       <TurntableControls settings={edit @chosen}/>
-      <Chores on.chore={@requests.push(:chore(value))}/>
+      <Chores on.chore={ask_for(value)}/>
     </div>
     <div class="stage">
       <canvas
@@ -145,9 +151,9 @@ view Page() {
         aria-describedby="keys"
         on.mount={@screen = element}
         on.pointerdown={
-          if event.button == 0 and @has_gpu == true { @hand.press(event.id, point_of(event)) }
+          if event.button == 0 and @has_gpu == true { @hand.press(event.id, point_of(event), picture_of(event)) }
         }
-        on.pointermove={@hand.move(event.id, point_of(event))}
+        on.pointermove={@hand.move(event.id, point_of(event), picture_of(event))}
         on.pointerup={@hand.release(event.id)}
         on.pointercancel={@hand.release(event.id)}
         on.keydown={

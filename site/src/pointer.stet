@@ -25,14 +25,19 @@ fn Stroke.within(self, radius: F32) -> Stroke? {
   Stroke { from: @from + heading * enters, to: @from + heading * leaves }
 }
 
-// The pointer coming down at a point, or sliding to it. The point is in the picture, so the pan may
-// turn under it.
-data Motion { point: Vec2, is_landing: Bool = false }
+// How the pointer came to a point. In a jump it was already down, and it's the pan or its picture
+// that changed, so it crossed no water on the way.
+type Arrival = landing | slide | jump
 
-// `motions` wait for the next tick, which a quick tap or flick may not last for. `place` is where
-// in the pan the last stroke ended.
+// The point is in the picture, so the pan may turn under it.
+data Motion { point: Vec2, arrival: Arrival = :slide }
+
+// `picture` is the size in pixels that `point` was measured in, and is zero for the keys. `motions`
+// wait for the next tick, which a quick tap or flick may not last for. `place` is where in the pan
+// the last stroke ended.
 pub type Pointer {
   point: Vec2 = Vec2.zero(),
+  picture: Vec2 = Vec2.zero(),
   held_by: Int? = none,
   motions: List<Motion> = [],
   place: Vec2 = Vec2.zero(),
@@ -41,18 +46,26 @@ pub type Pointer {
 pub fn Pointer.new() -> Pointer { Pointer {} }
 
 // Only the first finger to come down is followed, or strokes would jump between two of them.
-pub fn Pointer.press(edit self, finger: Int, point: Vec2) {
+pub fn Pointer.press(edit self, finger: Int, point: Vec2, picture: Vec2 = Vec2.zero()) {
   if @held_by is not none { return }
-  (@held_by, @point) = (finger, point)
-  @motions.push(Motion { point, is_landing: true })
+  (@held_by, @point, @picture) = (finger, point, picture)
+  @motions.push(Motion { point, arrival: :landing })
 }
 
 // The moves between two ticks make one stroke, since its length is taken for the pointer's speed.
-pub fn Pointer.move(edit self, finger: Int, point: Vec2) {
+pub fn Pointer.move(edit self, finger: Int, point: Vec2, picture: Vec2 = Vec2.zero()) {
   if @held_by != finger { return }
-  if @motions.last()?.is_landing == false { _ = @motions.pop() }
-  @point = point
-  @motions.push(Motion { point })
+  arrival = if picture == @picture { Arrival.slide } else { :jump }
+  if arrival == :slide and @motions.last()?.arrival == :slide { _ = @motions.pop() }
+  (@point, @picture) = (point, picture)
+  @motions.push(Motion { point, arrival })
+}
+
+// A new pan gets nothing of what was done in the old one. A pointer that's held goes on from where
+// it is.
+pub fn Pointer.enter_new_pan(edit self) {
+  @motions.clear()
+  if @held_by is not none { @motions.push(Motion { point: @point, arrival: :jump }) }
 }
 
 pub fn Pointer.release(edit self, finger: Int) {
@@ -72,8 +85,8 @@ pub fn Pointer.take_strokes(edit self, turntable: Turntable, margin: F32 = 0) ->
   var strokes = List<Stroke>()
   for motion in replace(edit @motions, []) {
     to = turntable.to_pan(motion.point)
-    from = if motion.is_landing { to } else { @place }
-    whole = Stroke { from, to, is_first: motion.is_landing }
+    from = if motion.arrival == :slide { @place } else { to }
+    whole = Stroke { from, to, is_first: motion.arrival == :landing }
     if whole.within(water_radius + margin) is some(stroke) { strokes.push(stroke) }
     @place = to
   }

@@ -67,6 +67,31 @@ test "a second finger is ignored" {
   }
 }
 
+test "a pointer that's held through New pan goes on from where it is, with no second drop" {
+  var pointer = Pointer(), turned = Turntable(6)
+  turned.turn(5, 6, :standing)
+  pointer.press(1, vec2(5, 0))
+  _ = pointer.take_strokes(turned)
+  pointer.move(1, vec2(45, 0))
+  pointer.enter_new_pan()
+  pointer.move(1, vec2(45, 9))
+  expect pointer.take_strokes(still_table) == [
+    Stroke { from: vec2(45, 0), to: vec2(45, 0) },
+    Stroke { from: vec2(45, 0), to: vec2(45, 9) },
+  ]
+}
+
+test "a tap just before New pan isn't in the new pan, and one just after it is" {
+  var pointer = Pointer()
+  for x in [5, 30] {
+    pointer.enter_new_pan()
+    pointer.press(1, vec2(F32(x), 0))
+    pointer.release(1)
+  }
+
+  expect pointer.take_strokes(still_table).map(stroke => stroke.to) == [vec2(30, 0)]
+}
+
 expect Stroke { from: vec2(0, 0), to: vec2(8, 0) }.distance_to(vec2(11, 4)) == 5
 
 // A drag goes through its points with a tick after each move, but it may begin and end between
