@@ -1,10 +1,17 @@
 import shading { vec2 }
 import test_tabs { css, wait }
 import ./looking {
-  accounts, cap_accounts, drag_through, hold, open_pan, open_paused_pan, point_at, resume_for,
+  accounts, cap_accounts, click_and_read, drag_through, hold, open_pan, open_paused_pan, point_at,
+  resume_for,
 }
 
 with test_tabs
+
+const pan_section = css(`[aria-label="Accounts"]`)
+const cap_section = css(`[aria-label="Polar cap's accounts"]`)
+
+const ice_words = "toward 8% warm, so it adds heat to any that's colder"
+const rim_words = "from 8% to 92% warm, so it takes heat from any that's warmer"
 
 test "the accounts on the page add up, whatever is done to the water" {
   set_time_limit(12m)
@@ -86,4 +93,18 @@ test "a touch counts in the cap's accounts only for the cells inside it" {
   expect added[0].0 > 0 and added[0].1 == 0
   expect added[1].0 > 0 and added[1].1 == added[1].0
   expect 0 < added[2].1 < added[2].0
+}
+
+test "where the ice adds heat, or the rim takes it, words beside the accounts say how" {
+  set_time_limit(12m)
+  tab = open_paused_pan()
+  resume_for(tab, 12s)
+  tab.type("Cap's edge", "12")
+  expect cap_accounts(tab)["The ice"] == 5_820_656 and tab.has_text(cap_section, ice_words)
+
+  tab.type("Spin", "2.5")
+  tab.type("Rim heater", "0.6")
+  click_and_read(tab, ["New pan"])
+  resume_for(tab, 8s)
+  expect accounts(tab)["The rim"] == -697_854_943 and tab.has_text(pan_section, rim_words)
 }
