@@ -108,3 +108,15 @@ test "where the ice adds heat, or the rim takes it, words beside the accounts sa
   resume_for(tab, 8s)
   expect accounts(tab)["The rim"] == -697_854_943 and tab.has_text(pan_section, rim_words)
 }
+
+test "any accounts that have a line for the ice or the rim say what it does to the water" {
+  set_time_limit(12m)
+  tab = open_pan()
+  for edge in 10..=60 {
+    tab.type("Cap's edge", "{edge}")
+    for (section, lines) in [(pan_section, accounts(tab)), (cap_section, cap_accounts(tab))] {
+      expect tab.has_text(section, ice_words) == lines.has("The ice")
+      expect tab.has_text(section, rim_words) == lines.has("The rim")
+    }
+  }
+}
