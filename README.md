@@ -51,6 +51,10 @@ what tools do to a paused pan.
 - **Waves** is the wave number, from 1 to 12, with the greatest amplitude in the warmth around ring
   36, the lower on a tie. It's "none" if that amplitude is under 2 percentage points. Ties and limits,
   here and for the jet, are judged before a figure is rounded to be shown.
+- **The ice and the rim** can each add heat or take it. The ice brings its water toward 8% warm, so it
+  adds heat wherever the flow has left that water colder. The rim brings its water toward the heater's
+  setting, from 8% warm with the heater off to 92% at full, so it takes heat from any that's warmer.
+  The page says so beside the accounts.
 - **The polar cap** is rings 0 to n − 1, where n is set by the slider "Cap's edge", from 10 to 60. That
   begins at 36, and outlasts the chores and a lost GPU, but not a reload. It isn't a dial, and doesn't
   tick the checkbox that draws the edge. Waves are counted around ring 36 wherever it is.

@@ -7,7 +7,7 @@ import ./grid { Cell, cell_count }
 import ./water { Ledger, Source, Water, full_depth }
 
 pub const ice_warmth: F32 = 0.08
-const hottest_rim_warmth: F32 = 0.92
+pub const hottest_rim_warmth: F32 = 0.92
 
 // What the pointer does, and the warmth at which it stops.
 pub table Touch | warmth: F32 {

@@ -2,6 +2,7 @@
 import ./circling { Turning }
 import ./figures { dash, text_of, to_tenths }
 import ./grid { Edge, rim_radius }
+import ./heating { hottest_rim_warmth, ice_warmth }
 import ./profile { Jet }
 import ./survey { Tally }
 import ./swatch { Swatch }
@@ -56,6 +57,7 @@ pub view Accounts(readings: Readings) {
       <Entry label="Your hand" amount={signed(ledger.pointer)}/>
       <Entry class="sum" label="In the pan now" amount={readings.tally.warm.with_commas()}/>
     </dl>
+    <SourcesNote has_rim={true}/>
     <dl class="ledger">
       <Entry
         label="Water, warm and cold"
@@ -67,19 +69,32 @@ pub view Accounts(readings: Readings) {
 }
 
 pub view CapAccounts(tally: Tally, edge: Edge) {
-  cap = tally.rings.cap(edge)
+  (cap, has_rim) = (tally.rings.cap(edge), edge > rim_radius)
 
   <section aria-label="Polar cap's accounts">
     <h2>"Heat in the polar cap, rings 0 to {edge - 1}"</h2>
     <dl class="ledger">
       <Entry label="At the start" amount={cap.at_start.with_commas()}/>
       <Entry label="Carried in" amount={signed(cap.carried_in)}/>
-      if edge > rim_radius { <Entry label="The rim" amount={signed(cap.rim)}/> }
+      if has_rim { <Entry label="The rim" amount={signed(cap.rim)}/> }
       <Entry label="The ice" amount={signed(cap.ice)}/>
       <Entry label="Your hand" amount={signed(cap.pointer)}/>
       <Entry class="sum" label="In the cap now" amount={tally.warm_in_cap(edge).with_commas()}/>
     </dl>
+    <SourcesNote has_rim={has_rim}/>
   </section>
+}
+
+// Either source's account can have either sign, which would look like a mistake without this.
+view SourcesNote(has_rim: Bool) {
+  (coldest, hottest) = ((ice_warmth * 100).to_fixed(0), (hottest_rim_warmth * 100).to_fixed(0))
+
+  <p class="note">
+    "The ice brings its water toward {coldest}% warm, so it adds heat to any that's colder, and takes it from the rest."
+    if has_rim {
+      " The rim brings its water toward the heater's setting, from {coldest}% to {hottest}% warm, so it takes heat from any that's warmer, and adds it to the rest."
+    }
+  </p>
 }
 
 view Entry(label: Str, amount: Str, ...div) {<div ...><dt>{label}</dt><dd>{amount}</dd></div>}
