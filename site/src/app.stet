@@ -117,8 +117,8 @@ fn carry_out(request: Request, edit world: World) {
   }
 }
 
-// The pointer is told at the press, so that what it does from then on goes into the new pan. No tick
-// comes between the press and the chore.
+// The pointer is told at the press, so that what it does from then on goes into the new pan. No
+// tick comes between the press and the chore.
 fn ask_for(chore: Chore) {
   if chore == :refill { @hand.enter_new_pan() }
   @requests.push(:chore(chore))
@@ -151,7 +151,9 @@ view Page() {
         aria-describedby="keys"
         on.mount={@screen = element}
         on.pointerdown={
-          if event.button == 0 and @has_gpu == true { @hand.press(event.id, point_of(event), picture_of(event)) }
+          if event.button == 0 and @has_gpu == true {
+            @hand.press(event.id, point_of(event), picture_of(event))
+          }
         }
         on.pointermove={@hand.move(event.id, point_of(event), picture_of(event))}
         on.pointerup={@hand.release(event.id)}

@@ -152,7 +152,10 @@ pub fn gauges(tab: BrowserTab) -> List<Text> { tab.texts(css(".gauges dd")) }
 
 pub fn is_in_view(tab: BrowserTab, target: Str, width: Int, height: Int) -> Bool {
   box = tab.bounding_box(target)
-  0 <= box.x and box.x + box.width <= F64(width) and 0 <= box.y and box.y + box.height <= F64(height)
+  0 <= box.x
+    and box.x + box.width <= F64(width)
+    and 0 <= box.y
+    and box.y + box.height <= F64(height)
 }
 
 pub fn picture_width(tab: BrowserTab) -> F64 {

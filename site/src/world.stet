@@ -140,7 +140,10 @@ pub fn World.tick(edit self, settings: Settings, edit pointer: Pointer) {
   }
 
   if settings.is_paused {
-    if not strokes.is_empty() { observe_paused(@pan, edit @chart, edit @eddies, edit @tracks) }
+    if not strokes.is_empty() {
+      observe_paused(@pan, edit @chart, edit @eddies, edit @tracks)
+    }
+
     @grown = @eddies.all().map(eddy => eddy.id)
     return
   }
