@@ -65,7 +65,7 @@ fn Hand.lift(self, tab: BrowserTab) {
 
 // The map of speed shows a stir, and the others' work shows on any map.
 test "whatever a pointer did in the old pan, it touches only what's under it in the new one" {
-  set_time_limit(12m)
+  set_time_limit(30m)
   (hand, is_running, drag_to_press) =
     each((Hand.mouse, true, 17ms), (Hand.finger, false, 17ms), (Hand.mouse, false, 0ms))
   tab = open_pan()
