@@ -220,6 +220,15 @@ and read back the accounts. They measure the layout in 72 windows, and try every
 tightest six. The page has been run only on Chromium's software GPU and emulated touch screens, so its
 frame rate on a real one hasn't been measured.
 
+## Limits
+
+- The Heat map shows the depth of the warm water, and the profile shows its share. So a warmed pool
+  near the ice can look cooler than the rim.
+- On Still, the warmest ring is beside the ice, and the heater carries no more heat at 100% than at 90%.
+- With the heater under 10% the storms go, but highs can circle for minutes.
+- A row that's recorded just after a dial is turned has the old weather, as its seconds show.
+- The notice of a lost GPU lies over the page until it's dismissed.
+
 ## The code
 
 It's all in site/src. Start with world.stet, which moves everything and draws it.
