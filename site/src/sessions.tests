@@ -1,0 +1,171 @@
+// Each of these goes through a whole session on the page, and pins its exact answers. They begin
+// with a pan that's just been poured and is paused, at spin 6, 90% heat and an edge of 36.
+import shading { vec2 }
+import test_tabs { BrowserTab, css, wait }
+import ./circling { Turning }
+import ./looking {
+  accounts, cap_accounts, click_and_read, color_at, eddies_until_paused, gauges, looks_like,
+  open_paused_pan, point_at, redraw, resume_for,
+}
+
+with test_tabs
+
+// Uses a tool for one tick, where the crosshair begins.
+fn tap_space(tab: BrowserTab, tool: Str) {
+  tab.click(tool)
+  tab.press_in(css("canvas"), "space")
+  wait(300ms)
+}
+
+fn click_above_center(tab: BrowserTab, tool: Str, cells: F32) {
+  tab.click(tool)
+  point_at(tab, vec2(0, -cells))
+  tab.pointer_down()
+  tab.pointer_up()
+  wait(300ms)
+}
+
+fn last_row(tab: BrowserTab) -> List<Text> {
+  tab.texts(css("#notebook tbody tr:last-child td")).filter(text => text != "")
+}
+
+fn recorded_ridge(tab: BrowserTab) -> Text {
+  click_and_read(tab, ["Record"])
+  last_row(tab)[3]
+}
+
+// The lines of the CSV file, without its heading.
+fn downloaded_rows(tab: BrowserTab) -> List<Text> {
+  click_and_read(tab, ["Download CSV"])
+  tab.downloads()[0].text().lines()[1..].map(line => "{line}")
+}
+
+test "a ridge is raised by a tap of Space, and flattened by another while paused" {
+  set_time_limit(12m)
+  tab = open_paused_pan()
+  tap_space(tab, "Ridge")
+  resume_for(tab, 10s)
+  click_and_read(tab, ["Record"])
+  expect accounts(tab)["In the pan now"] == 7_355_096_459
+
+  tap_space(tab, "Flatten")
+  click_and_read(tab, ["Record"])
+  resume_for(tab, 5s)
+  click_and_read(tab, ["Record"])
+  expect accounts(tab)["In the pan now"] == 7_222_817_233
+  expect downloaded_rows(tab) == [
+    "1,6,90,1,10,10.7,21,4,91.0,6,4,36",
+    "2,6,90,0,10,10.7,21,4,91.0,6,4,36",
+    "3,6,90,0,15,9.5,20,1,86.3,5,4,36",
+  ]
+}
+
+test "taps of Warm and Chill on the cap's edge are booked to the pan, and in part to the cap" {
+  set_time_limit(12m)
+  tab = open_paused_pan()
+  tab.type("Cap's edge", "40")
+  tap_space(tab, "Warm")
+  expect (accounts(tab)["Your hand"], cap_accounts(tab)["Your hand"]) == (1_992_421, 1_023_287)
+  tap_space(tab, "Chill")
+  expect (accounts(tab)["Your hand"], cap_accounts(tab)["Your hand"]) == (-3_473_010, -1_617_870)
+
+  resume_for(tab, 5s)
+  expect accounts(tab)["In the pan now"] == 7_480_122_379
+  expect cap_accounts(tab)["In the cap now"] == 1_899_488_944 and gauges(tab)[2] == "96.9"
+}
+
+test "only Flatten works from the pan's wall, and not from beyond it" {
+  set_time_limit(12m)
+  tab = open_paused_pan()
+  for tool in ["Lime dye", "Stir", "Warm", "Chill", "Ridge"] { click_above_center(tab, tool, 62) }
+  expect accounts(tab)["Grains of dye in it"] == 120_000 and accounts(tab)["Your hand"] == 0
+  expect recorded_ridge(tab) == "no"
+
+  click_above_center(tab, "Ridge", 59)
+  expect recorded_ridge(tab) == "yes"
+  click_above_center(tab, "Flatten", 64)
+  expect recorded_ridge(tab) == "yes"
+  click_above_center(tab, "Flatten", 62)
+  expect recorded_ridge(tab) == "no"
+}
+
+fn warmth_of_ring(tab: BrowserTab, ring: Int) -> Text {
+  for key in ["home"] + List.filled(ring / 10, "pageup") + List.filled(ring % 10, "right") {
+    tab.press_in("Ring of the profile", key)
+  }
+
+  expect tab.is_visible("Ring {ring}")
+  tab.texts(css(".series-warmth dd"))[0]
+}
+
+test "a still pan is warmest beside the ice, and its row has no jet and no waves" {
+  set_time_limit(12m)
+  tab = open_paused_pan()
+  click_and_read(tab, ["Still", "New pan"])
+  resume_for(tab, 20s)
+  click_and_read(tab, ["Record"])
+  expect [21, 22, 30, 58].map(ring => warmth_of_ring(tab, ring))
+    == ["67.9%", "69.1%", "56.6%", "59.3%"]
+  expect last_row(tab)[5..9] == ["none", "none", "none", "2,184.6"]
+  expect downloaded_rows(tab) == ["1,0,90,0,20,,,,2184.6,0,0,36"]
+}
+
+test "rows are recorded at the ends of the dials and of the cap's edge" {
+  set_time_limit(12m)
+  tab = open_paused_pan()
+  for (spin, heater, edge, spin_as_shown) in [
+    ("10", "1", "60", "10"), ("-0.5", "0.05", "10", "−0.5"), ("-10", "0", "21", "−10"),
+  ] {
+    tab.type("Spin", spin)
+    tab.type("Rim heater", heater)
+    tab.type("Cap's edge", edge)
+    click_and_read(tab, ["New pan"])
+    resume_for(tab, 3s)
+    click_and_read(tab, ["Record"])
+    expect last_row(tab)[1] == spin_as_shown
+  }
+
+  expect downloaded_rows(tab) == [
+    "1,10,100,0,3,14.8,38,4,11.1,7,9,60",
+    "2,-0.5,5,0,3,-9.9,32,,-0.9,0,0,10",
+    "3,-10,0,0,3,-13.1,44,4,37.3,15,7,21",
+  ]
+}
+
+test "after the spin is reversed, the jet changes its sign once the turntable has" {
+  set_time_limit(12m)
+  tab = open_paused_pan()
+  click_and_read(tab, ["South", "Record"])
+  for _ in 0..2 {
+    resume_for(tab, 1s)
+    click_and_read(tab, ["Record"])
+  }
+
+  expect downloaded_rows(tab) == [
+    "1,-6,90,0,0,21.2,30,4,,5,3,36",
+    "2,-6,90,0,1,39.1,25,4,318.2,4,3,36",
+    "3,-6,90,0,2,-5.9,38,3,1034.1,5,0,36",
+  ]
+}
+
+test "a paused pan's new eddies keep their full-sized badges through a lost GPU and two chores" {
+  set_time_limit(12m)
+  tab = open_paused_pan()
+  resume_for(tab, 700ms)
+  tab.lose_gpu(1s)
+  wait(2500ms)
+  click_and_read(tab, ["Wipe tracks", "Rinse out dye"])
+  redraw(tab)
+  expect tab.texts(css("[aria-label='Eddies tracked'] dd")) == ["7", "2"]
+
+  eddies = eddies_until_paused(tab, 42).last() else panic("no ticks")
+  marked = eddies.filter(
+    eddy => [vec2(-1.45, 0), vec2(1.45, 0)].all(
+      offset => looks_like(color_at(tab, eddy.place() + offset), eddy.turning.color)
+    )
+  )
+
+  expect [Turning.counterclockwise, :clockwise].map(
+    way => marked.count(eddy => eddy.turning == way)
+  ) == [7, 2]
+}
