@@ -11,8 +11,8 @@ import ./survey { Survey }
 // one would flicker in and out.
 const speed_at_birth: F32 = 0.024
 
-// Searching the whole pan is slow, so it's done once in so many looks.
-const looks_per_search = 10
+// Searching the whole pan is slow, so a running one is searched once in so many ticks.
+const ticks_per_search = 10
 
 // Two eddies that come this close have merged.
 const least_gap: F32 = 7
@@ -36,20 +36,18 @@ data Find {
   is_undisturbed: Bool = false,
 }
 
-pub type Eddies {
-  watch: Watch? = none,
-  lives: Map<Int, Life> = Map(),
-  next_id: Int = 0,
-  looks: Int = 0,
-}
-  claim every seen in (@watch?.tracked else []) { @lives.has(seen.id) }
+// Where the flow has changed since the last look. A tick of weather changes it everywhere.
+type Change = everywhere | where_unlike(Flow)
 
-pub fn Eddies.new() -> Eddies { Eddies {} }
+pub type Eddies { watch: Watch, lives: Map<Int, Life> = Map(), next_id: Int = 0, ticks: Int = 0 }
+  claim every seen in @watch.tracked { @lives.has(seen.id) }
+
+// Still water, which has no eddies.
+pub fn Eddies.new() -> Eddies { Eddies { watch: Watch(Flow(Current.still()), []) } }
 
 // Whether this is the current that the eddies were last checked against.
 pub spec fn Eddies.are_checked_against(self, surface: Current) -> Bool {
-  watch = @watch else return false
-  watch.flow == Flow(surface)
+  @watch.flow == Flow(surface)
 }
 
 pub spec fn Eddies.are_no_older_than(self, earlier: Eddies) -> Bool {
@@ -64,10 +62,9 @@ pub spec fn are_circled(eddies: [Eddy], surface: Current) -> Bool {
 pub fn Eddies.all(self) -> List<Eddy> {
   claim never panics
   claim result.map(eddy => Sighting { id: eddy.id, center: eddy.center, turning: eddy.turning })
-    == (@watch?.tracked else [])
+    == @watch.tracked
 
-  watch = @watch else return []
-  watch.tracked.map(seen => Eddy {
+  @watch.tracked.map(seen => Eddy {
     id: seen.id,
     center: seen.center,
     turning: seen.turning,
@@ -75,21 +72,47 @@ pub fn Eddies.all(self) -> List<Eddy> {
   })
 }
 
-// A look comes a tick after the last one, unless the pan is paused. Then no eddy ages, and one is
-// found, moved or lost only where the flow has changed.
-pub fn Eddies.look(edit self, survey: Survey, is_paused: Bool = false) {
-  claim @are_checked_against(survey.upper)
-  claim if is_paused { @are_no_older_than(old self) }
-  claim if is_paused and (old self).are_checked_against(survey.upper) { identical(self, old self) }
+// All the eddies of a pan that's just been poured. They have an age of 0.
+pub fn Eddies.found_in(survey: Survey) -> Eddies {
+  claim result.are_checked_against(survey.upper)
 
   flow = Flow(survey.upper)
-  last_flow = if is_paused { @watch?.flow } else { none }
-  if last_flow == flow { return }
+  var eddies = Eddies(), found = List<Find>()
+  eddies.search(flow, :everywhere, survey.upper, edit found)
+  eddies.track(found, flow, survey, ticks_older: 0)
+  eddies
+}
 
+// Follows the eddies through a tick of weather.
+pub fn Eddies.tick(edit self, survey: Survey) {
+  claim @are_checked_against(survey.upper)
+
+  flow = Flow(survey.upper)
+  var found = @find_again(flow, :everywhere)
+  if @ticks % ticks_per_search == 0 { @search(flow, :everywhere, survey.upper, edit found) }
+  @ticks += 1
+  @track(found, flow, survey, ticks_older: 1)
+}
+
+// Looks again though no time has passed, as after a stir. No eddy ages, and one is found, moved or
+// lost only where the flow has changed.
+pub fn Eddies.recheck(edit self, survey: Survey) {
+  claim @are_checked_against(survey.upper) and @are_no_older_than(old self)
+  claim if (old self).are_checked_against(survey.upper) { identical(self, old self) }
+
+  flow = Flow(survey.upper)
+  if flow == @watch.flow { return }
+  change = Change.where_unlike(@watch.flow)
+  var found = @find_again(flow, change)
+  @search(flow, change, survey.upper, edit found)
+  @track(found, flow, survey, ticks_older: 0)
+}
+
+// The eddies from the last look that are still there.
+fn Eddies.find_again(self, flow: Flow, change: Change) -> List<Find> {
   var found = List<Find>()
   for eddy in @all() {
-    is_undisturbed =
-      not [eddy.life.eye, eddy.center.cell()].any(cell => differs_near(cell, flow, last_flow))
+    is_undisturbed = not [eddy.life.eye, eddy.center.cell()].any(cell => change.is_near(cell, flow))
     eye = (if is_undisturbed { some(eddy.life.eye) } else { follow(flow, eddy) }) else continue
     if has_room(found, eye) {
       found.push(Find {
@@ -102,12 +125,12 @@ pub fn Eddies.look(edit self, survey: Survey, is_paused: Bool = false) {
     }
   }
 
-  if is_paused or @looks % looks_per_search == 0 {
-    @search(flow, last_flow, survey.upper, edit found)
-  }
+  found
+}
 
-  if not is_paused { @looks += 1 }
-  @lives = Map.of(found, find => (find.id, life_of(find, survey, @lives.get(find.id), is_paused)))
+// Ends a look. From now on it's these that are tracked, if circling.stet agrees.
+fn Eddies.track(edit self, found: [Find], take flow: Flow, survey: Survey, ticks_older: Int) {
+  @lives = Map.of(found, find => (find.id, life_of(find, survey, @lives.get(find.id), ticks_older)))
   proposed = found.map(find => Sighting {
     id: find.id,
     center: center_of(find, flow, survey.upper),
@@ -117,12 +140,13 @@ pub fn Eddies.look(edit self, survey: Survey, is_paused: Bool = false) {
   @watch = Watch(flow, proposed)
 }
 
-// Whether the flow has changed anywhere that a ring around this cell could touch. With no flow to
-// compare it to, all of it counts as changed.
-fn differs_near(center: Cell, flow: Flow, last_flow: Flow?) -> Bool {
-  last = last_flow else return true
-  square_around(center, ring_radius + 1)
-    .any(cell => flow.right[cell] != last.right[cell] or flow.down[cell] != last.down[cell])
+// Whether the flow has changed anywhere that a ring around this cell could touch.
+fn Change.is_near(self, center: Cell, flow: Flow) -> Bool {
+  match self {
+    :everywhere => true
+    :where_unlike(last) => square_around(center, ring_radius + 1)
+      .any(cell => flow.right[cell] != last.right[cell] or flow.down[cell] != last.down[cell])
+  }
 }
 
 fn square_around(center: Cell, reach: u8) -> List<Cell> {
@@ -139,18 +163,13 @@ fn follow(flow: Flow, eddy: Eddy) -> Cell? {
     .first_where(cell => flow.circles(Spot.at_cell(cell), eddy.turning))
 }
 
-fn Eddies.search(
-  edit self,
-  flow: Flow,
-  last_flow: Flow?,
-  surface: Current,
-  edit found: List<Find>,
-) {
+// Adds the new eddies that the change has made to those that have been found.
+fn Eddies.search(edit self, flow: Flow, change: Change, surface: Current, edit found: List<Find>) {
   for eye in inner_start..inner_end {
     if not is_calmest(flow, eye) { continue }
     turning = Turning.all.first_where(way => flow.circles(Spot.at_cell(eye), way)) else continue
     if speed_around(surface, eye) < speed_at_birth or not has_room(found, eye) { continue }
-    if not differs_near(eye, flow, last_flow) { continue }
+    if not change.is_near(eye, flow) { continue }
     found.push(Find { id: @next_id, eye, turning })
     @next_id += 1
   }
@@ -178,7 +197,7 @@ fn speed_around(surface: Current, center: Cell) -> F32 {
   compass_points(center).sum(cell => surface.at(cell).length()) / 4
 }
 
-fn life_of(find: Find, survey: Survey, before: Life?, is_paused: Bool) -> Life {
+fn life_of(find: Find, survey: Survey, before: Life?, ticks_older: Int) -> Life {
   if find.is_undisturbed and before is some(life) { return life }
 
   eye = find.eye
@@ -187,7 +206,7 @@ fn life_of(find: Find, survey: Survey, before: Life?, is_paused: Bool) -> Life {
     eye,
     speed: speed_around(survey.upper, eye),
     is_low: survey.level(eye) < around,
-    age: (before?.age else 0) + (if is_paused { 0 } else { 1 }),
+    age: (before?.age else 0) + ticks_older,
   }
 }
 

@@ -30,24 +30,33 @@ fn whirl_velocity(offset: Vec2, strength: F32) -> Vec2 {
 
 test "an eddy is found between cells, with its direction" {
   var eddies = Eddies()
-  eddies.look(whirl(vec2(20.2, -31.7), -0.02))
+  eddies.tick(whirl(vec2(20.2, -31.7), -0.02))
   [eddy] = eddies.all() else panic("there should be one eddy")
   expect eddy.turning == :counterclockwise and (eddy.place() - vec2(20.2, -31.7)).length() < 0.05
 }
 
 test "an eddy keeps its id as it moves, and is dropped as soon as the water stops" {
   var eddies = Eddies()
-  for k in 0..25 { eddies.look(whirl(vec2(F32(k) * 0.5, 30), 0.02)) }
+  for k in 0..25 { eddies.tick(whirl(vec2(F32(k) * 0.5, 30), 0.02)) }
   expect eddies.all().map(eddy => (eddy.id, eddy.life.age)) == [(0, 25)]
 
-  eddies.look(whirl(vec2(12, 30), 0))
+  eddies.tick(whirl(vec2(12, 30), 0))
   expect eddies.all().is_empty()
+}
+
+test "a new pan's eddies are those that a first tick would find, but they haven't aged" {
+  survey = Pan.under_way(Dials {}).survey()
+  var ticked = Eddies()
+  ticked.tick(survey)
+  expect ticked.all().size == 8
+  expect Eddies.found_in(survey).all()
+    == ticked.all().map(eddy => Eddy { ..eddy, life: Life { ..eddy.life, age: 0 } })
 }
 
 test "a whirl that reverses is another eddy" {
   var eddies = Eddies()
-  eddies.look(whirl(vec2(0, 30), 0.02))
-  for _ in 0..looks_per_search { eddies.look(whirl(vec2(0, 30), -0.02)) }
+  eddies.tick(whirl(vec2(0, 30), 0.02))
+  for _ in 0..ticks_per_search { eddies.tick(whirl(vec2(0, 30), -0.02)) }
   expect eddies.all().map(eddy => (eddy.id, eddy.turning)) == [(1, :counterclockwise)]
 }
 
@@ -57,7 +66,7 @@ test "the pan makes storms by itself, and they turn the way that it does" {
   dials = Dials { spin: F32(spin) }
   var pan = Pan.new(dials), eddies = Eddies()
   for _ in 0..1200 { pan.step(dials) }
-  eddies.look(pan.survey())
+  eddies.tick(pan.survey())
   expect eddies.all().count(eddy => eddy.life.is_low) >= 2
   expect eddies.all().all(eddy => eddy.life.is_low == (eddy.turning == with_spin))
 }
@@ -81,14 +90,14 @@ test "an eddy that moves quickly doesn't leave its badge behind" {
   var eddies = Eddies()
   for k in 0..25 {
     survey = whirl(vec2(F32(k) * 1.5 - 20, 30), 0.02)
-    eddies.look(survey)
+    eddies.tick(survey)
     expect eddies.all().map(eddy => (eddy.id, goes_all_around(survey.upper, eddy))) == [(0, true)]
   }
 }
 
 test "a center that's only jostled is drawn almost still" {
   var eddies = Eddies()
-  for k in 0..20 { eddies.look(whirl(vec2(10 + F32(k % 2), 30), 0.02)) }
+  for k in 0..20 { eddies.tick(whirl(vec2(10 + F32(k % 2), 30), 0.02)) }
   expect (eddies.all()[0].place() - vec2(10.5, 30)).length() < 0.1
 }
 
@@ -109,7 +118,7 @@ test "water goes all around each badge, however the pan is handled" {
     }
 
     for _ in 0..3 { pan.step(Dials {}) }
-    eddies.look(pan.survey())
+    eddies.tick(pan.survey())
     for eddy in eddies.all() { expect goes_all_around(pan.upper, eddy) }
     checked += eddies.all().size
   }
@@ -119,7 +128,7 @@ test "water goes all around each badge, however the pan is handled" {
 
 test "a storm is still a low when a ridge has just been drawn under it" {
   var pan = Pan.under_way(Dials {}), eddies = Eddies()
-  eddies.look(pan.survey())
+  eddies.tick(pan.survey())
   storms = eddies.all().filter(eddy => eddy.life.is_low)
   expect storms.size >= 3
 
@@ -127,7 +136,7 @@ test "a storm is still a low when a ridge has just been drawn under it" {
     pan.raise_ridge(Stroke { from: storm.place(), to: storm.place() })
   }
 
-  eddies.look(pan.survey())
+  eddies.tick(pan.survey())
   expect eddies.all().filter(eddy => eddy.life.is_low).map(eddy => eddy.id)
     == storms.map(storm => storm.id)
 }
@@ -137,7 +146,7 @@ fn paused_pan() -> (Pan, Eddies) {
   var pan = Pan.under_way(Dials {}), eddies = Eddies()
   for _ in 0..36 {
     for _ in 0..3 { pan.step(Dials {}) }
-    eddies.look(pan.survey())
+    eddies.tick(pan.survey())
   }
 
   (pan, eddies)
@@ -156,7 +165,7 @@ test "handling a paused pan ages no eddy, and changes only those that are near a
       :chill => pan.touch(place, :chill)
     }
 
-    eddies.look(pan.survey(), is_paused: true)
+    eddies.recheck(pan.survey())
     expect eddies.all().filter(eddy => (eddy.place() - place).length() > 17)
       == earlier.filter(eddy => (eddy.place() - place).length() > 17)
     for eddy in eddies.all() {
@@ -170,13 +179,13 @@ test "handling a paused pan ages no eddy, and changes only those that are near a
 
 test "while paused, an eddy is found, follows its whirl, and goes with it" {
   var eddies = Eddies()
-  eddies.look(whirl(vec2(0, 30), 0))
-  eddies.look(whirl(vec2(0, 30), 0.02), is_paused: true)
+  eddies.tick(whirl(vec2(0, 30), 0))
+  eddies.recheck(whirl(vec2(0, 30), 0.02))
   expect eddies.all().map(eddy => eddy.id) == [0]
 
-  for k in 1..=10 { eddies.look(whirl(vec2(F32(k), 30), 0.02), is_paused: true) }
+  for k in 1..=10 { eddies.recheck(whirl(vec2(F32(k), 30), 0.02)) }
   expect eddies.all().map(eddy => (eddy.id, eddy.life.age, eddy.place().x > 6)) == [(0, 0, true)]
 
-  eddies.look(whirl(vec2(10, 30), 0), is_paused: true)
+  eddies.recheck(whirl(vec2(10, 30), 0))
   expect eddies.all().is_empty()
 }

@@ -31,7 +31,7 @@ fn weather_after(seconds: Int, dials: Dials, take pan: Pan, take table: Turntabl
   for ticks_left in reverse 0..seconds * 60 {
     table.turn(tick_seconds, dials.spin, :riding)
     for _ in 0..steps_per_tick { pan.step(Dials { ..dials, spin: table.spin }) }
-    if ticks_left < 150 { eddies.look(pan.survey()) }
+    if ticks_left < 150 { eddies.tick(pan.survey()) }
     if ticks_left == 120 { earlier = eddies.all().filter(eddy => eddy.life.is_low) }
   }
 
@@ -137,7 +137,7 @@ test "with almost no heat, the weather dies down" {
   weather = weather_for(each(dials_for(:dying)))
   opening = Pan.under_way(Dials {}).survey()
   var eddies = Eddies()
-  eddies.look(opening)
+  eddies.tick(opening)
   expect speed(weather.survey) < 0.6 * speed(opening)
   expect strongest(weather.storms) < 0.6 * strongest(eddies.all().filter(eddy => eddy.life.is_low))
 }

@@ -135,11 +135,11 @@ fn amounts_in(tab: BrowserTab, section: Str) -> Map<Text, Int> {
 pub fn eddies_until_paused(tab: BrowserTab, about_ticks: Int) -> List<List<Eddy>> {
   wait(300ms)
   taken = accounts(tab)["The ice"]
-  var pan = Pan.under_way(Dials {}), eddies = Eddies(), ticks = List<List<Eddy>>()
-  eddies.look(pan.survey(), is_paused: true)
+  var pan = Pan.under_way(Dials {}), eddies = Eddies.found_in(pan.survey())
+  var ticks = List<List<Eddy>>()
   while pan.tally().ledger.ice > taken {
     for _ in 0..steps_per_tick { pan.step(Dials {}) }
-    eddies.look(pan.survey())
+    eddies.tick(pan.survey())
     ticks.push(eddies.all())
   }
 

@@ -18,7 +18,7 @@ fn counts(tab: BrowserTab) -> List<Text> { tab.texts(css("[aria-label='Eddies tr
 
 fn poured_eddies(dials: Dials) -> List<Eddy> {
   var eddies = Eddies()
-  eddies.look(Pan.under_way(dials).survey())
+  eddies.tick(Pan.under_way(dials).survey())
   eddies.all()
 }
 

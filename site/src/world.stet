@@ -60,10 +60,7 @@ pub fn World.new(dials: Dials) -> World {
   pan = Pan.under_way(dials)
   survey = pan.survey()
   chart = Chart(survey)
-
-  // No time has passed yet, and none will if the page is paused.
-  var eddies = Eddies()
-  eddies.look(survey, is_paused: true)
+  eddies = Eddies.found_in(survey)
   World {
     meter: HeatMeter(pan.carried_into_rings()),
     pan,
@@ -163,7 +160,7 @@ fn observe(pan: Pan, edit chart: Chart, edit eddies: Eddies, edit tracks: Tracks
 
   survey = pan.survey()
   chart.update(survey)
-  eddies.look(survey)
+  eddies.tick(survey)
   tracks.extend(eddies.all())
 }
 
@@ -174,7 +171,7 @@ fn observe_paused(pan: Pan, edit chart: Chart, edit eddies: Eddies, edit tracks:
 
   (survey, earlier) = (pan.survey(), eddies.all())
   chart.update(survey)
-  eddies.look(survey, is_paused: true)
+  eddies.recheck(survey)
   tracks.end_moved_lines(earlier, eddies.all())
 }
 
