@@ -26,6 +26,8 @@ pub data Eddy { id: Int, center: Spot, turning: Turning, life: Life }
 
 pub fn Eddy.place(self) -> Vec2 { @center.place() }
 
+pub fn Eddy.seconds_old(self) -> F32 { F32(@life.age) / 60 }
+
 // An eddy that the search has found, and where it was drawn after the last look. If it's
 // undisturbed, the flow around it hasn't changed since, and it stays just as it was.
 data Find {

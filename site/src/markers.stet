@@ -1,9 +1,10 @@
-// The sign that's drawn on each eddy: an L for a low or an H for a high, with two arrows that go
+// Draws the badge on each eddy: an L for a low or an H for a high, with two arrows that go
 // around it as the water does.
 import gpu
 import graphics { RenderPass }
 import math { pi }
 import shading { Quad, Rgb, Rgba, Vec2, abs, modulo, smoothstep, srgb, vec2 }
+import ./badges { Badges }
 import ./eddies { Eddy }
 import ./turntable { View }
 
@@ -11,18 +12,18 @@ const ink = srgb(0x10131c)
 const badge_radius: F32 = 1.75
 const arrow_radius: F32 = 3.3
 
-// `sign` is 1 if it turns clockwise, and -1 if not. `age` is in seconds.
-data Marker { point: Vec2, color: Rgb, sign: F32, age: F32, is_low: Bool, is_grown: Bool }
+// `sign` is 1 if it turns clockwise, and -1 if not. `age` is in seconds, and `size` is a share of
+// the full size.
+data Marker { point: Vec2, color: Rgb, sign: F32, age: F32, is_low: Bool, size: F32 }
 
-// The eddies whose ids are in `grown` have full-sized signs, however new they are.
-pub fn draw(edit pass: RenderPass, eddies: [Eddy], grown: [Int], view: View) {
+pub fn draw(edit pass: RenderPass, eddies: [Eddy], badges: Badges, view: View) {
   markers = eddies.map(eddy => Marker {
     point: view.from_pan(eddy.place()),
     color: srgb(eddy.turning.color),
     sign: F32(eddy.turning.sign),
-    age: F32(eddy.life.age) / 60,
+    age: eddy.seconds_old(),
     is_low: eddy.life.is_low,
-    is_grown: grown.has(eddy.id),
+    size: badges.size_of(eddy),
   })
 
   pass.draw_quads(
@@ -34,11 +35,9 @@ pub fn draw(edit pass: RenderPass, eddies: [Eddy], grown: [Int], view: View) {
 }
 
 fn Marker.color_at(self, offset: Vec2, view: View) -> Rgba {
-  // A new marker grows from a point.
-  size = if @is_grown { 1 } else { 0.05 + 0.95 * smoothstep(0, 0.4, @age) }
-  at = offset / size
-  shape = min(at.length() - badge_radius, @from_arrows(at)) * size
-  letter = (if @is_low { from_letter_l(at) } else { from_letter_h(at) }) * size
+  at = offset / @size
+  shape = min(at.length() - badge_radius, @from_arrows(at)) * @size
+  letter = (if @is_low { from_letter_l(at) } else { from_letter_h(at) }) * @size
   color = ink.mix(@color, view.coverage(shape)).mix(ink, view.coverage(letter))
 
   // A soft dark edge keeps it clear against dye and ice.

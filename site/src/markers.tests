@@ -2,7 +2,7 @@ import ./circling { Turning }
 
 // An eddy at the origin, with the letter and the arrows as they are after `age` seconds.
 fn marker(sign: F32, age: F32) -> Marker {
-  Marker { point: Vec2.zero(), color: ink, sign, age, is_low: true, is_grown: false }
+  Marker { point: Vec2.zero(), color: ink, sign, age, is_low: true, size: 1 }
 }
 
 test "the arrows point the way that the eddy turns, and go around that way" {

@@ -3,6 +3,7 @@ import browser
 import graphics { Frame, Texture }
 import shading { Rgb, Vec2, vec2 }
 import ./apparatus
+import ./badges { Badges }
 import ./chart { Chart }
 import ./circling { Turning }
 import ./dye { Dye, Dyes }
@@ -29,8 +30,6 @@ pub const tick_seconds = 1.0 / ticks_per_second
 pub const steps_per_tick = 3
 
 // `steady_ticks` counts those of weather since the pan appeared or a dial last changed.
-// `grown` has the ids of the eddies that were there when the pan was poured or last paused. Their
-// badges are full-sized, and stay so when it runs.
 pub type World {
   pan: Pan,
   turntable: Turntable,
@@ -38,7 +37,7 @@ pub type World {
   specks: Specks,
   dyes: Dyes,
   eddies: Eddies,
-  grown: List<Int>,
+  badges: Badges,
   tracks: Tracks,
   meter: HeatMeter,
   steady_ticks: Size = 0,
@@ -66,7 +65,7 @@ pub fn World.new(dials: Dials) -> World {
     pan,
     turntable: Turntable(dials.spin),
     specks: Specks(),
-    grown: eddies.all().map(eddy => eddy.id),
+    badges: Badges.full_sized_for(eddies.all()),
     eddies,
     tracks: Tracks(),
     dyes: Dyes.with_ribbons(chart),
@@ -78,9 +77,7 @@ pub spec fn World.is_just_poured(self) -> Bool {
   @steady_ticks == 0 and @meter.ticks == 0 and @meter.totals == [@pan.water.rings.carried_in]
 }
 
-pub spec fn World.has_full_badges(self) -> Bool {
-  every eddy in @eddies.all() { @grown.has(eddy.id) }
-}
+pub spec fn World.has_full_badges(self) -> Bool { @badges.are_full_sized(@eddies.all()) }
 
 // Moves the world on by `tick_seconds`.
 pub fn World.tick(edit self, settings: Settings, edit pointer: Pointer) {
@@ -141,7 +138,7 @@ pub fn World.tick(edit self, settings: Settings, edit pointer: Pointer) {
       observe_paused(@pan, edit @chart, edit @eddies, edit @tracks)
     }
 
-    @grown = @eddies.all().map(eddy => eddy.id)
+    @badges = Badges.full_sized_for(@eddies.all())
     return
   }
 
@@ -274,8 +271,8 @@ pub fn World.readings(self) -> Readings {
 }
 
 pub fn World.draw(self, canvas: HTMLCanvasElement, settings: Settings) {
-  claim before markers.draw(_, marked, grown) {
-    are_circled(marked, @pan.upper) and grown == @grown
+  claim before markers.draw(_, marked, sizes) {
+    are_circled(marked, @pan.upper) and sizes == @badges
   }
 
   var frame = Frame.new(canvas)
@@ -295,7 +292,7 @@ pub fn World.draw(self, canvas: HTMLCanvasElement, settings: Settings) {
       @tracks.draw(edit pass, view, settings.mapping.track_opacity)
     }
 
-    if settings.shows_eddies { markers.draw(edit pass, @eddies.all(), @grown, view) }
+    if settings.shows_eddies { markers.draw(edit pass, @eddies.all(), @badges, view) }
   })
 }
 
