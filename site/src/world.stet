@@ -21,9 +21,10 @@ import ./ridges
 import ./settings { Chore, Settings, Tool }
 import ./specks { Specks }
 import ./surface { Palette }
-import ./survey { Tally }
+import ./survey { Survey, Tally }
 import ./tracks { Tracks }
 import ./turntable { Turntable, View }
+import ./water { Ledger }
 import ./waves
 
 pub const tick_seconds = 1.0 / ticks_per_second
@@ -79,97 +80,134 @@ pub spec fn World.is_just_poured(self) -> Bool {
 
 pub spec fn World.has_full_badges(self) -> Bool { @badges.are_full_sized(@eddies.all()) }
 
+// ## A tick
+
 // Moves the world on by `tick_seconds`.
 pub fn World.tick(edit self, settings: Settings, edit pointer: Pointer) {
-  claim before Pan.step(_, dials) { identical(dials.heater, settings.dials.heater) }
-  claim Dyes.drift.calls.size == if settings.is_paused { 0 } else { 1 }
-
-  // Dye is added only by the tool for that dye, and none leaves the water.
-  claim every dye: Dye {
-    added = @dyes.bottles[Int(dye)].in_water - (old @dyes.bottles)[Int(dye)].in_water
-    added == 0 or (added > 0 and settings.tool == :drip(dye))
+  claim @has_only_work_of(settings.tool, old self)
+  claim if settings.is_paused {
+    @has_kept_still(settings.tool, old self) and @has_full_badges()
+  } else {
+    @is_timed_a_tick_after(old self)
   }
 
-  // The pointer adds heat only with Warm, and takes it only with Chill.
-  claim settings.tool == :warm or @pan.water.ledger.pointer <= old @pan.water.ledger.pointer
-  claim settings.tool == :chill or @pan.water.ledger.pointer >= old @pan.water.ledger.pointer
+  claim before Pan.step(_, dials) { identical(dials.heater, settings.dials.heater) }
+  claim Dyes.drift.calls.size == if settings.is_paused { 0 } else { 1 }
 
   // A tool that's chosen does nothing until the pointer comes down.
   claim if (old pointer).is_idle() {
     use_tool never called and @pan.water.ledger.pointer == old @pan.water.ledger.pointer
   }
 
-  // In a paused pan, only warming or chilling changes the water.
-  claim if settings.is_paused and settings.tool is not :warm | :chill {
-    @pan.water == old @pan.water
-  }
-
-  // While paused, no track is laid, no eddy ages, and the eddies change only if the current does.
-  claim if settings.is_paused {
-    @tracks.looks_same_as(old @tracks) and @eddies.are_no_older_than(old @eddies)
-  }
-
-  claim if settings.is_paused
-      and (settings.tool != :stir or identical(@pan.upper, old @pan.upper)) {
-    identical(@eddies, old @eddies)
-  }
-
-  // A badge can't grow while paused, so none is left small.
-  claim if settings.is_paused { @has_full_badges() }
-
-  // Only ticks of weather are timed, and the meter reads the rings' accounts as each second ends.
-  claim @steady_ticks == old @steady_ticks + (if settings.is_paused { 0 } else { 1 })
-  claim @meter.ticks == old @meter.ticks + (if settings.is_paused { 0 } else { 1 })
-  claim if not settings.is_paused and @meter.ticks % 60 == 0 {
-    @meter.totals.last() == @pan.water.rings.carried_in
-  }
-
   // A hand that follows a ridge along the wall may stray out of the water.
   margin: F32 = if settings.tool == :flatten { ridges.leeway } else { 0 }
   strokes = pointer.take_strokes(@turntable, margin)
-  for stroke in strokes {
-    invariant settings.tool == :stir or identical(@pan.upper, old @pan.upper)
+  if settings.is_paused { @keep_still(settings.tool, strokes) } else { @run(settings, strokes) }
+}
 
-    use_tool(settings.tool, stroke, edit @pan, edit @dyes)
-  }
+// A tick of weather.
+fn World.run(edit self, settings: Settings, strokes: [Stroke]) {
+  claim @has_only_work_of(settings.tool, old self) and @is_timed_a_tick_after(old self)
 
-  if settings.is_paused {
-    if not strokes.is_empty() {
-      observe_paused(@pan, edit @chart, edit @eddies, edit @tracks)
-    }
-
-    @badges = Badges.full_sized_for(@eddies.all())
-    return
-  }
-
+  use_tool_along(settings.tool, strokes, edit @pan, edit @dyes)
   @turntable.turn(tick_seconds, settings.dials.spin, settings.viewpoint)
   dials = Dials { ..settings.dials, spin: @turntable.spin }
   for _ in 0..steps_per_tick { @pan.step(dials) }
   @meter.tick(@pan.carried_into_rings())
   @steady_ticks += 1
-  observe(@pan, edit @chart, edit @eddies, edit @tracks)
+
+  @eddies.tick(observe(@pan, edit @chart))
+  @lay_tracks()
   @dyes.drift(@chart, steps_per_tick)
   @specks.drift(@chart, steps_per_tick)
 }
 
-fn observe(pan: Pan, edit chart: Chart, edit eddies: Eddies, edit tracks: Tracks) {
-  claim before Tracks.extend(_, followed) { are_circled(followed, pan.upper) }
+fn World.lay_tracks(edit self) {
+  claim before Tracks.extend(_, followed) { are_circled(followed, old @pan.upper) }
+
+  @tracks.extend(@eddies.all())
+}
+
+// Both timers have counted the tick, and the meter reads the rings' accounts as each second ends.
+spec fn World.is_timed_a_tick_after(self, earlier: World) -> Bool {
+  opaque
+
+  @steady_ticks == earlier.steady_ticks + 1
+    and @meter.ticks == earlier.meter.ticks + 1
+    and (@meter.ticks % 60 != 0 or @meter.totals.last() == @pan.water.rings.carried_in)
+}
+
+// A tick of a paused pan, in which only the tools work.
+fn World.keep_still(edit self, tool: Tool, strokes: [Stroke]) {
+  claim @has_only_work_of(tool, old self) and @has_kept_still(tool, old self) and @has_full_badges()
+
+  if not strokes.is_empty() {
+    earlier = @eddies.all()
+    use_tool_along(tool, strokes, edit @pan, edit @dyes)
+    @eddies.recheck(observe(@pan, edit @chart))
+    @tracks.end_moved_lines(earlier, @eddies.all())
+  }
+
+  @badges = Badges.full_sized_for(@eddies.all())
+}
+
+// Nothing has been timed, no track laid and no eddy aged. Only Warm or Chill has changed the water,
+// and only Stir the eddies, by changing the current.
+spec fn World.has_kept_still(self, tool: Tool, earlier: World) -> Bool {
+  opaque
+
+  is_stirred = tool == :stir and not identical(@pan.upper, earlier.pan.upper)
+  @steady_ticks == earlier.steady_ticks
+    and @meter.ticks == earlier.meter.ticks
+    and @tracks.looks_same_as(earlier.tracks)
+    and @eddies.are_no_older_than(earlier.eddies)
+    and (tool is :warm | :chill or @pan.water == earlier.pan.water)
+    and (is_stirred or identical(@eddies, earlier.eddies))
+}
+
+// Surveys a pan that has changed, and brings what's drawn of its water up to date.
+fn observe(pan: Pan, edit chart: Chart) -> Survey {
+  claim identical(result.upper, pan.upper)
 
   survey = pan.survey()
   chart.update(survey)
-  eddies.tick(survey)
-  tracks.extend(eddies.all())
+  survey
 }
 
-fn observe_paused(pan: Pan, edit chart: Chart, edit eddies: Eddies, edit tracks: Tracks) {
-  claim tracks.looks_same_as(old tracks)
-  claim eddies.are_checked_against(pan.upper) and eddies.are_no_older_than(old eddies)
-  claim if (old eddies).are_checked_against(pan.upper) { identical(eddies, old eddies) }
+// ## Tools
 
-  (survey, earlier) = (pan.survey(), eddies.all())
-  chart.update(survey)
-  eddies.recheck(survey)
-  tracks.end_moved_lines(earlier, eddies.all())
+// No other tool's mark has been left on the heat or the dye.
+spec fn World.has_only_work_of(self, tool: Tool, earlier: World) -> Bool {
+  opaque
+
+  heat_fits(tool, earlier.pan.water.ledger, @pan.water.ledger)
+    and dye_fits(tool, earlier.dyes, @dyes)
+}
+
+// The pointer adds heat only with Warm, and takes it only with Chill.
+spec fn heat_fits(tool: Tool, before: Ledger, after: Ledger) -> Bool {
+  (tool == :warm or after.pointer <= before.pointer)
+    and (tool == :chill or after.pointer >= before.pointer)
+}
+
+// Dye is added only by the tool for that dye, and none leaves the water.
+spec fn dye_fits(tool: Tool, before: Dyes, after: Dyes) -> Bool {
+  every dye: Dye {
+    added = after.bottles[Int(dye)].in_water - before.bottles[Int(dye)].in_water
+    added == 0 or (added > 0 and tool == :drip(dye))
+  }
+}
+
+fn use_tool_along(tool: Tool, strokes: [Stroke], edit pan: Pan, edit dyes: Dyes) {
+  claim tool == :stir or identical(pan.upper, old pan.upper)
+  claim tool is :warm | :chill or pan.water == old pan.water
+  claim heat_fits(tool, old pan.water.ledger, pan.water.ledger) and dye_fits(tool, old dyes, dyes)
+
+  for stroke in strokes {
+    invariant tool == :stir or identical(pan.upper, old pan.upper)
+
+    use_tool(tool, stroke, edit pan, edit dyes)
+  }
 }
 
 fn use_tool(tool: Tool, stroke: Stroke, edit pan: Pan, edit dyes: Dyes) {
@@ -190,6 +228,8 @@ fn use_tool(tool: Tool, stroke: Stroke, edit pan: Pan, edit dyes: Dyes) {
     :flatten => pan.flatten_ridge(stroke)
   }
 }
+
+// ## Between ticks
 
 pub fn World.do_chore(edit self, chore: Chore, dials: Dials) {
   claim chore == :refill or @pan.water == old @pan.water
@@ -232,6 +272,8 @@ pub fn World.move_to_new_gpu(edit self) {
   @dyes = Dyes()
   @tracks.move_to_new_gpu()
 }
+
+// ## What the page shows
 
 // The numbers that the page shows. `turnings` has the direction of each eddy that's being tracked.
 // `tally` and `meter` can be read for any edge of the cap.
