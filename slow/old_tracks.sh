@@ -40,7 +40,8 @@ sed -i 's|^import ./specks .*|&\nimport ./spot|' site/src/world.stet
 cat > site/src/old_tracks.tests <<'END'
 import shading { vec2 }
 import test_tabs { BrowserTab, TestColor }
-import ./looking { color_at, open_pan, press, run_for }
+import ./page_picture { color_at }
+import ./page_steps { click_and_draw, open_pan, wait_and_draw }
 
 with test_tabs
 
@@ -50,7 +51,7 @@ const turned = vec2(0, -45)
 
 fn open_tracked_pan() -> BrowserTab {
   tab = open_pan()
-  press(tab, ["Pause", "Streaks", "Eddies", "Dark", "Rinse out dye"])
+  click_and_draw(tab, ["Pause", "Streaks", "Eddies", "Dark", "Rinse out dye"])
   tab
 }
 
@@ -64,17 +65,17 @@ test "an old path shows in mint and fades no further, and other water is left al
   tab = open_tracked_pan()
   settled = color_at(tab, start)
   expect is_mint(settled)
-  press(tab, ["Rinse out dye"])
+  click_and_draw(tab, ["Rinse out dye"])
   expect color_at(tab, start) == settled
 
   // The page grows by about 100 KB as it's first used, so its memory is taken after that.
   memory = tab.memory()
-  for _ in 0..2 { press(tab, ["Rinse out dye"]) }
+  for _ in 0..2 { click_and_draw(tab, ["Rinse out dye"]) }
   expect color_at(tab, start) == settled and tab.memory() < memory + 100_000
 
   far = [start + vec2(1.5, 0), turned, vec2(0, 0), vec2(30, 30), vec2(66, 0)]
   with_tracks = far.map(point => color_at(tab, point))
-  press(tab, ["Tracks"])
+  click_and_draw(tab, ["Tracks"])
   expect far.map(point => color_at(tab, point)) == with_tracks
 }
 
@@ -91,23 +92,23 @@ test "an old path outlasts the GPU, turns with the pan, can be hidden, and can b
   tab = open_tracked_pan()
   settled = color_at(tab, start)
   tab.lose_gpu(1s)
-  run_for(tab, 2500ms)
+  wait_and_draw(tab, 2500ms)
   expect is_mint(settled) and color_at(tab, start) == settled
 
   for button in ["Stand beside", "Resume"] { tab.click(button) }
-  run_for(tab, 2790ms)
-  press(tab, ["Pause"])
+  wait_and_draw(tab, 2790ms)
+  click_and_draw(tab, ["Pause"])
   shown = color_at(tab, turned)
   expect is_mint(shown) and not is_mint(color_at(tab, start))
 
-  press(tab, ["Tracks"])
+  click_and_draw(tab, ["Tracks"])
   expect not is_mint(color_at(tab, turned))
-  press(tab, ["Tracks"])
+  click_and_draw(tab, ["Tracks"])
   expect color_at(tab, turned) == shown
 
-  press(tab, [remover])
+  click_and_draw(tab, [remover])
   left = [start, turned].map(point => color_at(tab, point))
-  press(tab, ["Tracks"])
+  click_and_draw(tab, ["Tracks"])
   expect [start, turned].map(point => color_at(tab, point)) == left
 }
 END

@@ -1,10 +1,9 @@
 import shading { vec2 }
 import test_tabs { css, open_tab, wait }
 import ./dye { Dye }
-import ./looking {
-  accounts, brightness, color_at, colors_along, drag_through, press, redraw, looks_like, open_pan,
-  place_with_most, point_at, run_for,
-}
+import ./page_picture { brightness, color_at, colors_along, looks_like, place_with_most }
+import ./page_steps { click_and_draw, drag_through, open_pan, point_at, redraw, wait_and_draw }
+import ./page_text { accounts }
 import ./pan { Dials, Pan }
 
 with test_tabs
@@ -33,12 +32,12 @@ test "the heater's coil glows until it's turned down" {
 test "the platter's white mark keeps still for a rider, and goes round for someone standing" {
   set_time_limit(12m)
   tab = open_pan()
-  run_for(tab, 500ms)
+  wait_and_draw(tab, 500ms)
   expect brightness(color_at(tab, vec2(66, 0))) > 230
 
   // At six turns a minute, with a third of a second lost in stepping off, this is a quarter turn.
   tab.click("Stand beside")
-  run_for(tab, 2790ms)
+  wait_and_draw(tab, 2790ms)
   expect brightness(color_at(tab, vec2(66, 0))) < 200
   expect [-1, 0, 1].any(x => brightness(color_at(tab, vec2(F32(x), -66))) > 230)
 }
@@ -47,9 +46,9 @@ test "streaks lighten the water here and there" {
   set_time_limit(12m)
   tab = open_pan()
   (from, to) = (vec2(25, 0), vec2(55, 0))
-  press(tab, ["Pause"])
+  click_and_draw(tab, ["Pause"])
   streaked = colors_along(tab, from, to, 30).map(brightness)
-  press(tab, ["Streaks"])
+  click_and_draw(tab, ["Streaks"])
   plain = colors_along(tab, from, to, 30).map(brightness)
   lightened = List.filled_by(30, k => streaked[k] - plain[k])
   expect lightened.all(more => more >= 0) and 3 <= lightened.count(more => more > 8) < 25
@@ -58,7 +57,7 @@ test "streaks lighten the water here and there" {
 test "the pan begins with a different dye wound into each of three storms" {
   set_time_limit(12m)
   tab = open_pan()
-  press(tab, ["Pause", "Streaks", "Eddies"])
+  click_and_draw(tab, ["Pause", "Streaks", "Eddies"])
   for (dye, storm) in [
     (Dye.lime, vec2(-41, 29)),
     (Dye.rose, vec2(50, -2)),
@@ -78,15 +77,15 @@ test "each map is brightest where the water has most of what it shows" {
   clockwise = place_with_most(cell => surface.swirl_at(cell))
 
   tab = open_pan()
-  press(tab, ["Pause", "Streaks", "Eddies", "Rinse out dye", "Speed"])
+  click_and_draw(tab, ["Pause", "Streaks", "Eddies", "Rinse out dye", "Speed"])
   expect brightness(color_at(tab, jet)) > 150 and brightness(color_at(tab, calm)) < 50
   expect tab.texts(css(".ends small")) == ["still", "jet"]
 
-  press(tab, ["Swirl"])
+  click_and_draw(tab, ["Swirl"])
   (gold, mint) = (color_at(tab, counterclockwise), color_at(tab, clockwise))
   expect gold.r > gold.b + 60 and mint.g > mint.r + 60
 
-  press(tab, ["Dark"])
+  click_and_draw(tab, ["Dark"])
   expect [jet, calm, clockwise].all(point => brightness(color_at(tab, point)) < 55)
 }
 
@@ -98,7 +97,7 @@ test "a new pan has none of the old one's ridges, and is filled for the spin tha
   drag_through(tab, [vec2(0, -56)])
   expect not looks_like(color_at(tab, vec2(0, -56)), warmest)
 
-  press(tab, ["South", "New pan"])
+  click_and_draw(tab, ["South", "New pan"])
   expect looks_like(color_at(tab, vec2(0, -56)), warmest)
 
   // Storms outnumber highs, and in the south they turn clockwise.
@@ -126,7 +125,7 @@ test "a ridge is still there after the browser has taken its GPU away" {
   expect not looks_like(rock, 0xb85430)
 
   tab.lose_gpu(1s)
-  run_for(tab, 2100ms)
+  wait_and_draw(tab, 2100ms)
   expect color_at(tab, vec2(0, -56)) == rock
 }
 

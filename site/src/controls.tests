@@ -1,9 +1,10 @@
 // These move the cap's edge on the page.
 import shading { vec2 }
 import test_tabs { BrowserTab, css, wait }
-import ./looking {
-  accounts, cap_accounts, click_and_read, gauges, hold, open_pan, open_paused_pan, resume_for,
+import ./page_steps {
+  click_and_read, hold, open_pan, open_paused_pan, resume_then_pause, wait_for_first_pan,
 }
+import ./page_text { accounts, cap_accounts, gauges }
 
 with test_tabs
 
@@ -30,7 +31,7 @@ test "the edge begins at 36, and a row says so" {
   tab = open_paused_pan()
   expect edge_as_shown(tab) == ["36", "36", "rings 0 to 35"]
   expect cap_accounts(tab)["In the cap now"] == 1_040_801_224
-  resume_for(tab, 10s)
+  resume_then_pause(tab, 10s)
   click_and_read(tab, ["Record"])
   row = tab.texts(css("#notebook td")).filter(text => text != "")
   expect (row[8], row[11]) == ("88.7", "36")
@@ -47,7 +48,7 @@ test "the cap's figures are for the edge that's set, and the jet, the waves and 
   tab.click("Polar cap's edge")
   expect tab.attribute(css(".ring-marks .cap"), "r") == "45"
 
-  resume_for(tab, 10s)
+  resume_then_pause(tab, 10s)
   expect cap_accounts(tab).values()[1..] == [1_588_155_199, -618_482_247, 0, 2_938_641_975]
   expect gauges(tab)[2] == "91.3"
 }
@@ -105,7 +106,7 @@ test "the edge is moved by the keys, and outlasts the chores and a lost GPU, but
   click_and_read(tab, ["New pan"])
   expect edge_as_shown(tab) == ["30", "30", "rings 0 to 29"]
   expect cap_accounts(tab)["In the cap now"] == 412_454_147
-  resume_for(tab, 20s)
+  resume_then_pause(tab, 20s)
   expect gauges(tab)[2] == "86.2"
 
   click_and_read(tab, ["Rinse out dye", "Wipe tracks"])
@@ -114,7 +115,6 @@ test "the edge is moved by the keys, and outlasts the chores and a lost GPU, but
   expect gauges(tab)[2] == "86.2" and edge_as_shown(tab) == ["30", "30", "rings 0 to 29"]
 
   tab.reload()
-  tab.set_gpu_drawing(false)
-  wait(50ms)
+  wait_for_first_pan(tab)
   expect edge_as_shown(tab) == ["36", "36", "rings 0 to 35"]
 }

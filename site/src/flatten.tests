@@ -1,9 +1,9 @@
 // These draw ridges on the page, and flatten them.
 import shading { Vec2, vec2 }
 import test_tabs { BrowserTab, TestColor, css }
-import ./looking {
-  accounts, click_and_read, colors_along, drag_through, gauges, open_paused_pan, redraw, resume_for,
-}
+import ./page_picture { colors_along }
+import ./page_steps { click_and_read, drag_through, open_paused_pan, redraw, resume_then_pause }
+import ./page_text { accounts, gauges }
 
 with test_tabs
 
@@ -33,7 +33,7 @@ test "one pass of Flatten leaves the pan as if it had never had the ridge" {
 
   drag(tab, "Flatten", vec2(off, -25), vec2(off, -55))
   expect recorded_ridge(tab) == "no" and colors_across(tab, 0) == flat
-  resume_for(tab, 10s)
+  resume_then_pause(tab, 10s)
   expect gauges(tab)[2] == "88.7" and accounts(tab)["In the pan now"] == 7_358_215_733
 }
 

@@ -1,6 +1,7 @@
 // These read the jet, the waves and the heat to the pole from the page.
 import test_tabs { css, wait }
-import ./looking { click_and_read, gauges, open_pan, open_paused_pan, resume_for }
+import ./page_steps { click_and_read, open_pan, open_paused_pan, resume_then_pause }
+import ./page_text { gauges }
 
 with test_tabs
 
@@ -13,10 +14,10 @@ test "a new pan has a jet at once, and heat to the pole once it has run for a se
   expect fresh == ["21.2 counterclockwise at ring 30", "4", "—"]
 
   // Time that's spent paused doesn't count.
-  resume_for(tab, 950ms)
+  resume_then_pause(tab, 950ms)
   wait(2s)
   expect gauges(tab)[2] == "—"
-  resume_for(tab, 9050ms)
+  resume_then_pause(tab, 9050ms)
   later = gauges(tab)
   expect later[2] == "88.7"
 
@@ -32,7 +33,7 @@ test "with the heater off, heat leaves the pole" {
   tab = open_paused_pan()
   tab.type("Rim heater", "0")
   click_and_read(tab, ["New pan"])
-  resume_for(tab, 10s)
+  resume_then_pause(tab, 10s)
   expect gauges(tab)[2] == "−22.8"
 }
 
@@ -50,7 +51,7 @@ test "the jet goes by the way that the pan is turning, which a dial changes only
   expect tab.is_visible("Ring 29") and tab.texts(css(".ring-values dd"))[1] == "−23.5"
 
   // By now the fastest wind of all is one that blows against the pan.
-  resume_for(tab, 20s)
+  resume_then_pause(tab, 20s)
   expect gauges(tab)[0] == "4.0 clockwise at ring 21"
   tab.press_in("Ring of the profile", "right")
   expect tab.is_visible("Ring 30") and tab.texts(css(".ring-values dd"))[1] == "+5.3"

@@ -2,9 +2,9 @@
 import math { tau }
 import shading { Vec2, direction, vec2 }
 import test_tabs { BrowserTab, TestColor, css, wait }
-import ./looking {
-  color_at, colors_along, gauges, open_pan, open_paused_pan, point_at, press, redraw, to_pixels,
-}
+import ./page_picture { color_at, colors_along }
+import ./page_steps { click_and_draw, open_pan, open_paused_pan, point_at, redraw, to_pixels }
+import ./page_text { gauges }
 
 with test_tabs
 
@@ -29,10 +29,10 @@ fn hold_through_new_pan(tool: Str) -> BrowserTab {
 test "Ridge or Lime, held through New pan, draws no line across it" {
   set_time_limit(12m)
   tab = hold_through_new_pan(each("Ridge", "Lime dye"))
-  press(tab, ["Streaks"])
+  click_and_draw(tab, ["Streaks"])
   lines = [(vec2(25, -12), vec2(25, 12)), (vec2(-36, -15), vec2(-36, 15))]
   held = lines.map(((from, to)) => colors_along(tab, from, to, 11))
-  press(tab, ["New pan"])
+  click_and_draw(tab, ["New pan"])
   expect held == lines.map(((from, to)) => colors_along(tab, from, to, 11))
 }
 
@@ -97,7 +97,7 @@ fn is_alike(a: TestColor, b: TestColor) -> Bool {
 test "a pointer that's held as the window changes size draws no line to its new place" {
   set_time_limit(12m)
   tab = open_paused_pan()
-  press(tab, ["Ridge"])
+  click_and_draw(tab, ["Ridge"])
   (start, end) = (vec2(-45, 0), vec2(-30, 40))
   flat = [start, end].map(point => colors_around(tab, point))
   point_at(tab, start)

@@ -1,7 +1,9 @@
 // These use the page with no mouse.
 import shading { vec2 }
 import test_tabs { css, wait }
-import ./looking { accounts, color_at, open_pan, press, redraw, to_pixels }
+import ./page_picture { color_at }
+import ./page_steps { click_and_draw, open_pan, redraw, to_pixels }
+import ./page_text { accounts }
 
 with test_tabs
 
@@ -35,7 +37,7 @@ test "the crosshair is drawn where the keys touch, and they let go when the focu
 test "every tool in the tray works by the keys, at the place that the arrows lead to" {
   set_time_limit(12m)
   tab = open_pan()
-  press(tab, ["Pause", "Streaks", "Eddies"])
+  click_and_draw(tab, ["Pause", "Streaks", "Eddies"])
   (start, end) = (vec2(0, -40), vec2(12, -50))
   for key in List.filled(12, "right") + List.filled(10, "up") { tab.press_in(css("canvas"), key) }
 
@@ -45,7 +47,7 @@ test "every tool in the tray works by the keys, at the place that the arrows lea
     tab.press_in("Rinse out dye", "enter")
     tool = css(".tray button:nth-child({number})")
     tab.press_in(tool, "enter")
-    press(tab, [if tab.has_text(tool, "Stir") { "Speed" } else { "Heat" }])
+    click_and_draw(tab, [if tab.has_text(tool, "Stir") { "Speed" } else { "Heat" }])
     before = [start, end].map(point => color_at(tab, point))
 
     tab.focus(css("canvas"))

@@ -1,6 +1,7 @@
 // These see that the pan, the controls and the notebook fit the window, and can be reached in it.
-import test_tabs { BrowserTab, css, open_blank_tab, wait }
-import ./looking { click_and_read, is_in_view, open_paused_pan, picture_width }
+import test_tabs { BrowserTab, css, wait }
+import ./page_picture { is_in_view, picture_width }
+import ./page_steps { click_and_read, open_pan, open_paused_pan }
 
 with test_tabs
 
@@ -25,21 +26,10 @@ test "at 1366 by 768, the pan keeps its size, and the instruments and Record are
     and not tab.overflows_horizontally(css("html"))
 }
 
-fn open_touch_screen(width: Int, height: Int) -> BrowserTab {
-  tab = open_blank_tab()
-  tab.add_gpu()
-  tab.add_touch_screen()
-  tab.resize(width, height)
-  tab.visit("/")
-  tab.set_gpu_drawing(false)
-  wait(50ms)
-  tab
-}
-
 test "on a phone on its side, the dials are tapped with the whole pan in view" {
   set_time_limit(12m)
   (width, height) = each((844, 390), (740, 360), (667, 375))
-  tab = open_touch_screen(width, height)
+  tab = open_pan(width, height, has_touch_screen: true)
   expect picture_width(tab) >= 300
   for target in ["Pause", "South"] { tab.tap(target) }
   expect is_in_view(tab, css("canvas"), width, height)
@@ -54,7 +44,7 @@ test "on a tablet or half of a screen, the pan is large, and rows are removed an
   set_time_limit(12m)
   (width, height, least) =
     each((768, 1024, 380), (609, 900, 304), (683, 384, 300), (992, 700, 350), (993, 700, 350))
-  tab = open_touch_screen(width, height)
+  tab = open_pan(width, height, has_touch_screen: true)
   expect picture_width(tab) >= F64(least)
   for _ in 0..2 { tab.tap("Record") }
   wait(300ms)
@@ -64,12 +54,12 @@ test "on a tablet or half of a screen, the pan is large, and rows are removed an
 
 test "on an upright phone, the pan is as wide as the screen" {
   set_time_limit(12m)
-  expect picture_width(open_touch_screen(390, 844)) == 390
+  expect picture_width(open_pan(390, 844, has_touch_screen: true)) == 390
 }
 
 test "on a phone, a finger picks a ring, and records, sorts, chooses and removes a row" {
   set_time_limit(12m)
-  tab = open_touch_screen(360, 740)
+  tab = open_pan(360, 740, has_touch_screen: true)
   tab.finger_down(css("#plot"), 100, 60)
   tab.finger_move(css("#plot"), 256, 60)
   tab.finger_up()
@@ -86,7 +76,7 @@ test "on a phone, a finger picks a ring, and records, sorts, chooses and removes
 
 test "the cap's edge is moved by a mouse or a finger" {
   set_time_limit(12m)
-  (tab, slider) = (open_touch_screen(360, 740), "Cap's edge")
+  (tab, slider) = (open_pan(360, 740, has_touch_screen: true), "Cap's edge")
   width = tab.bounding_box(slider).width
   tab.finger_down(slider, width / 2, 8)
   tab.finger_move(slider, width - 1, 8)

@@ -5,10 +5,12 @@ import test_tabs { BrowserTab, TestColor, css, wait }
 import ./circling { Turning }
 import ./eddies { Eddies, Eddy }
 import ./forecast { Experiment }
-import ./looking {
-  click_and_read, color_at, colors_along, drag_through, eddies_until_paused, gauges, hold,
-  looks_like, open_pan, open_paused_pan, press, redraw, resume_for, run_for,
+import ./page_picture { color_at, colors_along, eddies_until_paused, looks_like }
+import ./page_steps {
+  click_and_draw, click_and_read, drag_through, hold, open_pan, open_paused_pan, redraw,
+  resume_then_pause, wait_and_draw,
 }
+import ./page_text { gauges }
 import ./pan { Dials, Pan }
 
 with test_tabs
@@ -43,9 +45,9 @@ fn colors_across(tab: BrowserTab, eddies: [Eddy]) -> List<TestColor> {
 fn expect_no_track(tab: BrowserTab, eddies: [Eddy]) {
   ring = List.filled_by(16, k => direction(F32(k) / 16 * tau) * 0.6)
   points = eddies.flat_map(eddy => ring.map(offset => eddy.place() + offset))
-  press(tab, ["Eddies"])
+  click_and_draw(tab, ["Eddies"])
   with_tracks = points.map(point => color_at(tab, point))
-  press(tab, ["Tracks"])
+  click_and_draw(tab, ["Tracks"])
   for k, point in points { expect color_at(tab, point) == with_tracks[k] }
 }
 
@@ -53,7 +55,7 @@ test "a pan that's poured while paused has its eddies counted and marked, and no
   set_time_limit(12m)
   tab = open_pan()
   for button in ["Pause", "New pan"] { tab.click(button) }
-  run_for(tab, 300ms)
+  wait_and_draw(tab, 300ms)
   expect counts(tab) == ["5", "3"]
 
   poured = poured_eddies(Dials {})
@@ -68,7 +70,7 @@ test "each experiment that's poured while paused shows all the eddies that its w
   for button in ["Pause", "Streaks"] { tab.click(button) }
   for experiment in Experiment.all {
     for button in [experiment.label, "New pan", "Rinse out dye"] { tab.click(button) }
-    run_for(tab, 300ms)
+    wait_and_draw(tab, 300ms)
     poured = poured_eddies(Dials { spin: experiment.spin })
     clockwise = poured.count(eddy => eddy.turning == :clockwise)
     expect counts(tab) == ["{poured.size - clockwise}", "{clockwise}"]
@@ -79,7 +81,7 @@ test "each experiment that's poured while paused shows all the eddies that its w
 test "eddies that were found just before a pause have full-sized badges" {
   set_time_limit(12m)
   tab = open_paused_pan()
-  resume_for(tab, 700ms)
+  resume_then_pause(tab, 700ms)
   redraw(tab)
   eddies = eddies_until_paused(tab, 42).last() else panic("no ticks")
   expect counts(tab) == ["7", "2"]
@@ -88,7 +90,7 @@ test "eddies that were found just before a pause have full-sized badges" {
     way => marked.count(eddy => eddy.turning == way)
   ) == [7, 2]
 
-  resume_for(tab, 9300ms)
+  resume_then_pause(tab, 9300ms)
   expect counts(tab) == ["6", "5"] and gauges(tab)[2] == "88.7"
 }
 
@@ -119,7 +121,7 @@ test "whenever the pan is paused, each eddy that's counted has a full-sized badg
   tab = open_paused_pan()
   var ticks = 0, youngest = Int.max_value()
   for more in [21, 8, 15, 18, 15, 16, 22, 11] {
-    resume_for(tab, 1s * more / 60)
+    resume_then_pause(tab, 1s * more / 60)
     redraw(tab)
     history = eddies_until_paused(tab, ticks + more)
     eddies = history.last() else panic("no ticks")
@@ -139,14 +141,14 @@ test "dye, Ridge and Flatten leave a paused pan's counts and badges as they were
   set_time_limit(12m)
   tab = open_pan()
   wait(550ms)
-  press(tab, ["Pause"])
+  click_and_draw(tab, ["Pause"])
   eddies = eddies_until_paused(tab, 36).last() else panic("no ticks")
   badges = colors_across(tab, eddies)
   expect counts(tab) == ["5", "3"] and eddies.all(eddy => has_badge(tab, eddy))
 
   for tool in ["Lime dye", "Ridge", "Flatten"] {
     hold(tab, tool, vec2(0, 0), 2s)
-    run_for(tab, 300ms)
+    wait_and_draw(tab, 300ms)
     expect counts(tab) == ["5", "3"]
     expect colors_across(tab, eddies) == badges
   }
@@ -162,14 +164,14 @@ test "no tool lays track in a paused pan, and an eddy that's stirred away loses 
     hold(tab, tool, vec2(0, 57), 2s)
   }
 
-  run_for(tab, 300ms)
+  wait_and_draw(tab, 300ms)
 
   // A counterclockwise eddy's water goes left along its top.
   gold = eddies.filter(eddy => eddy.turning == :counterclockwise)
   expect has_badge(tab, gold[0]) and counts(tab)[0] == "{gold.size}"
   tab.click("Stir")
   drag_through(tab, List.filled_by(11, k => gold[0].place() + vec2(F32(k - 5), -4)))
-  run_for(tab, 300ms)
+  wait_and_draw(tab, 300ms)
   expect not has_badge(tab, gold[0]) and counts(tab)[0] == "{gold.size - 1}"
   expect_no_track(tab, eddies)
 }

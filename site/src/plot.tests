@@ -1,6 +1,6 @@
 import shading { vec2 }
 import test_tabs { BrowserTab, css, wait }
-import ./looking { click_and_read, hold, open_paused_pan }
+import ./page_steps { click_and_read, hold, open_paused_pan }
 import ./turntable { picture_radius }
 
 with test_tabs

@@ -1,9 +1,9 @@
 import shading { vec2 }
 import test_tabs { css, wait }
-import ./looking {
-  accounts, cap_accounts, click_and_read, drag_through, hold, open_pan, open_paused_pan, point_at,
-  resume_for,
+import ./page_steps {
+  click_and_read, drag_through, hold, open_pan, open_paused_pan, point_at, resume_then_pause,
 }
+import ./page_text { accounts, cap_accounts }
 
 with test_tabs
 
@@ -68,7 +68,7 @@ test "the cap's accounts start with the pan's, and have what crosses its edge in
   tab = open_paused_pan()
   amounts = css(`[aria-label="Polar cap's accounts"] dd`)
   expect tab.texts(amounts) == ["664,084,391", "+413,557,280", "−36,840,447", "0", "1,040,801,224"]
-  resume_for(tab, 10s)
+  resume_then_pause(tab, 10s)
   expect tab.texts(amounts)
     == ["664,084,391", "+1,300,788,318", "−618,482,247", "0", "1,346,390,462"]
 }
@@ -98,14 +98,14 @@ test "a touch counts in the cap's accounts only for the cells inside it" {
 test "where the ice adds heat, or the rim takes it, words beside the accounts say how" {
   set_time_limit(12m)
   tab = open_paused_pan()
-  resume_for(tab, 12s)
+  resume_then_pause(tab, 12s)
   tab.type("Cap's edge", "12")
   expect cap_accounts(tab)["The ice"] == 5_820_656 and tab.has_text(cap_section, ice_words)
 
   tab.type("Spin", "2.5")
   tab.type("Rim heater", "0.6")
   click_and_read(tab, ["New pan"])
-  resume_for(tab, 8s)
+  resume_then_pause(tab, 8s)
   expect accounts(tab)["The rim"] == -697_854_943 and tab.has_text(pan_section, rim_words)
 }
 

@@ -3,10 +3,9 @@
 import shading { vec2 }
 import test_tabs { BrowserTab, css, wait }
 import ./circling { Turning }
-import ./looking {
-  accounts, cap_accounts, click_and_read, color_at, eddies_until_paused, gauges, looks_like,
-  open_paused_pan, point_at, redraw, resume_for,
-}
+import ./page_picture { color_at, eddies_until_paused, looks_like }
+import ./page_steps { click_and_read, open_paused_pan, point_at, redraw, resume_then_pause }
+import ./page_text { accounts, cap_accounts, gauges }
 
 with test_tabs
 
@@ -44,13 +43,13 @@ test "a ridge is raised by a tap of Space, and flattened by another while paused
   set_time_limit(12m)
   tab = open_paused_pan()
   tap_space(tab, "Ridge")
-  resume_for(tab, 10s)
+  resume_then_pause(tab, 10s)
   click_and_read(tab, ["Record"])
   expect accounts(tab)["In the pan now"] == 7_355_096_459
 
   tap_space(tab, "Flatten")
   click_and_read(tab, ["Record"])
-  resume_for(tab, 5s)
+  resume_then_pause(tab, 5s)
   click_and_read(tab, ["Record"])
   expect accounts(tab)["In the pan now"] == 7_222_817_233
   expect downloaded_rows(tab) == [
@@ -69,7 +68,7 @@ test "taps of Warm and Chill on the cap's edge are booked to the pan, and in par
   tap_space(tab, "Chill")
   expect (accounts(tab)["Your hand"], cap_accounts(tab)["Your hand"]) == (-3_473_010, -1_617_870)
 
-  resume_for(tab, 5s)
+  resume_then_pause(tab, 5s)
   expect accounts(tab)["In the pan now"] == 7_480_122_379
   expect cap_accounts(tab)["In the cap now"] == 1_899_488_944 and gauges(tab)[2] == "96.9"
 }
@@ -102,7 +101,7 @@ test "a still pan is warmest beside the ice, and its row has no jet and no waves
   set_time_limit(12m)
   tab = open_paused_pan()
   click_and_read(tab, ["Still", "New pan"])
-  resume_for(tab, 20s)
+  resume_then_pause(tab, 20s)
   click_and_read(tab, ["Record"])
   expect [21, 22, 30, 58].map(ring => warmth_of_ring(tab, ring))
     == ["67.9%", "69.1%", "56.6%", "59.3%"]
@@ -120,7 +119,7 @@ test "rows are recorded at the ends of the dials and of the cap's edge" {
     tab.type("Rim heater", heater)
     tab.type("Cap's edge", edge)
     click_and_read(tab, ["New pan"])
-    resume_for(tab, 3s)
+    resume_then_pause(tab, 3s)
     click_and_read(tab, ["Record"])
     expect last_row(tab)[1] == spin_as_shown
   }
@@ -137,7 +136,7 @@ test "after the spin is reversed, the jet changes its sign once the turntable ha
   tab = open_paused_pan()
   click_and_read(tab, ["South", "Record"])
   for _ in 0..2 {
-    resume_for(tab, 1s)
+    resume_then_pause(tab, 1s)
     click_and_read(tab, ["Record"])
   }
 
@@ -151,7 +150,7 @@ test "after the spin is reversed, the jet changes its sign once the turntable ha
 test "a paused pan's new eddies keep their full-sized badges through a lost GPU and two chores" {
   set_time_limit(12m)
   tab = open_paused_pan()
-  resume_for(tab, 700ms)
+  resume_then_pause(tab, 700ms)
   tab.lose_gpu(1s)
   wait(2500ms)
   click_and_read(tab, ["Wipe tracks", "Rinse out dye"])

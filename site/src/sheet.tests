@@ -2,7 +2,8 @@
 import csv
 import shading { vec2 }
 import test_tabs { BrowserTab, css, wait }
-import ./looking { cap_accounts, click_and_read, gauges, hold, open_paused_pan, resume_for }
+import ./page_steps { click_and_read, hold, open_paused_pan, resume_then_pause }
+import ./page_text { cap_accounts, gauges }
 
 with test_tabs
 
@@ -104,7 +105,7 @@ test "a chosen row's profile lies under the live one, until it's unchosen or rem
 test "seconds count from a new pan or a change of either dial, even one that's undone while paused" {
   set_time_limit(12m)
   tab = open_paused_pan()
-  resume_for(tab, 1500ms)
+  resume_then_pause(tab, 1500ms)
   wait(2s)
 
   // Storms is the spin that's already set.
@@ -112,7 +113,7 @@ test "seconds count from a new pan or a change of either dial, even one that's u
     tab.click(button)
   }
 
-  resume_for(tab, 1s)
+  resume_then_pause(tab, 1s)
   click_and_read(tab, ["Record", "New pan", "Record"])
   expect [1, 2, 3, 4].map(position => cells(tab, position)[4]) == ["1", "0", "1", "0"]
 }
@@ -125,7 +126,7 @@ test "a row keeps the edge that it was recorded with, which sorts, and comes las
   ] {
     tab.type("Cap's edge", edge)
     click_and_read(tab, ["New pan"])
-    resume_for(tab, 10s)
+    resume_then_pause(tab, 10s)
     expect (cap_accounts(tab)["At the start"], cap_accounts(tab)["In the cap now"])
       == (at_start, now)
     click_and_read(tab, ["Record"])

@@ -4,10 +4,8 @@ import shading { Vec2, direction, vec2 }
 import test_tabs { BrowserTab, TestColor, css, wait }
 import ./circling { Turning }
 import ./eddies { Eddy }
-import ./looking {
-  brightness, color_at, colors_along, drag_through, eddies_until_paused, press, looks_like,
-  open_pan, run_for,
-}
+import ./page_picture { brightness, color_at, colors_along, eddies_until_paused, looks_like }
+import ./page_steps { click_and_draw, drag_through, open_pan, wait_and_draw }
 
 with test_tabs
 
@@ -18,7 +16,7 @@ fn open_stormy_pan() -> BrowserTab {
   tab.click("Rinse out dye")
   tab.click("Stand beside")
   wait(1s * seconds)
-  press(tab, ["Pause", "Streaks"])
+  click_and_draw(tab, ["Pause", "Streaks"])
   tab
 }
 
@@ -57,7 +55,7 @@ test "each eddy has a badge in the color of its turning, with an L or an H on it
     expect top_right.all(color => looks_like(color, mint_or_gold(eddy.turning))) == eddy.life.is_low
   }
 
-  press(tab, ["Eddies", "Tracks"])
+  click_and_draw(tab, ["Eddies", "Tracks"])
   first = expected[0]
   expect not looks_like(
     color_at(tab, first.place().rotate(turn) + vec2(1.2, -0.2)),
@@ -88,7 +86,7 @@ fn left_behind(ticks: [List<Eddy>], turning: Turning) -> Vec2 {
 test "a line of its color lies where an eddy has been, until the tracks are wiped" {
   set_time_limit(12m)
   tab = open_stormy_pan()
-  press(tab, ["Eddies"])
+  click_and_draw(tab, ["Eddies"])
   ticks = history(tab)
   turn = pan_turn(tab)
   mint_at = left_behind(ticks, :clockwise).rotate(turn)
@@ -96,7 +94,7 @@ test "a line of its color lies where an eddy has been, until the tracks are wipe
   (mint, gold) = (greenest_near(tab, mint_at), greenest_near(tab, gold_at))
   expect mint.b > 130 and mint.g > mint.r and gold.r > gold.g > gold.b + 40
 
-  press(tab, ["Wipe tracks"])
+  click_and_draw(tab, ["Wipe tracks"])
   expect greenest_near(tab, mint_at).g < mint.g - 50 and greenest_near(tab, gold_at).g < gold.g - 50
 }
 
@@ -118,7 +116,7 @@ test "without its dye, the page is just the same each time that a lost GPU comes
   (words, colors) = (tab.screen(), points.map(point => greenest_near(tab, point)))
   for missing_for in [0s, 5s] {
     tab.lose_gpu(missing_for)
-    run_for(tab, missing_for + 2500ms)
+    wait_and_draw(tab, missing_for + 2500ms)
     expect tab.screen() == words
     expect points.map(point => greenest_near(tab, point)) == colors
   }

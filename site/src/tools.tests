@@ -2,10 +2,9 @@ import math
 import shading { srgb, vec2 }
 import test_tabs { TestColor, css, wait }
 import ./grid
-import ./looking {
-  accounts, brightness, color_at, colors_along, drag_through, press, looks_like, open_pan,
-  place_with_most, point_at, redraw, run_for,
-}
+import ./page_picture { brightness, color_at, colors_along, looks_like, place_with_most }
+import ./page_steps { click_and_draw, drag_through, open_pan, point_at, redraw, wait_and_draw }
+import ./page_text { accounts }
 import ./pan { Dials, Pan }
 
 with test_tabs
@@ -13,19 +12,19 @@ with test_tabs
 test "dye lands under the pointer, in the chosen color, until it's rinsed out" {
   set_time_limit(12m)
   tab = open_pan()
-  press(tab, ["Pause", "Streaks", "Rinse out dye", "Rose dye"])
+  click_and_draw(tab, ["Pause", "Streaks", "Rinse out dye", "Rose dye"])
   drag_through(tab, [vec2(10, -50), vec2(30, -40)])
   expect looks_like(color_at(tab, vec2(20, -45)), Dye.rose.color)
   expect not looks_like(color_at(tab, vec2(20, -35)), Dye.rose.color)
 
-  press(tab, ["Rinse out dye"])
+  click_and_draw(tab, ["Rinse out dye"])
   expect not looks_like(color_at(tab, vec2(20, -45)), Dye.rose.color)
 }
 
 test "a flick that's over before the next frame pours its whole line, right up to the wall" {
   set_time_limit(12m)
   tab = open_pan()
-  press(tab, ["Pause", "Streaks", "Eddies", "Rinse out dye"])
+  click_and_draw(tab, ["Pause", "Streaks", "Eddies", "Rinse out dye"])
   point_at(tab, vec2(0, -30))
   tab.pointer_down()
   point_at(tab, vec2(0, -68))
@@ -46,7 +45,7 @@ fn grains_per_pixel(milky: TestColor) -> F32 {
 test "a drop shows as many grains as the accounts say, and a later drop leaves it alone" {
   set_time_limit(12m)
   tab = open_pan()
-  press(tab, ["Pause", "Streaks", "Eddies", "Rinse out dye", "Dark", "Milk dye"])
+  click_and_draw(tab, ["Pause", "Streaks", "Eddies", "Rinse out dye", "Dark", "Milk dye"])
   (first, second) = (vec2(10, -50), vec2(-40, 20))
   across = vec2(2.4, 0)
   drag_through(tab, [first])
@@ -71,7 +70,7 @@ test "dye lands under the pointer after the pan has turned, too" {
   tab.click("Rinse out dye")
   tab.click("Stand beside")
   wait(1500ms)
-  press(tab, ["Pause", "Streaks"])
+  click_and_draw(tab, ["Pause", "Streaks"])
   drag_through(tab, [vec2(10, -50)])
   expect looks_like(color_at(tab, vec2(10, -50)), Dye.lime.color)
 }
@@ -86,7 +85,7 @@ test "a drop that falls in the jet is carried downstream" {
   tab = open_pan()
   for button in ["Rinse out dye", "Streaks", "Eddies"] { tab.click(button) }
   drag_through(tab, [jet])
-  run_for(tab, 250ms)
+  wait_and_draw(tab, 250ms)
   expect looks_like(color_at(tab, downstream), Dye.lime.color)
   expect not looks_like(color_at(tab, jet), Dye.lime.color)
 }
@@ -101,17 +100,17 @@ test "with no spin, dye runs in to the ice, sinks, and comes back out along the 
   wait(3s)
   drag_through(tab, [vec2(30, 0)])
   (start, outside) = (vec2(30, 0), vec2(58, 0))
-  run_for(tab, 700ms)
+  wait_and_draw(tab, 700ms)
   expect colors_along(tab, start, outside, 15).all(color => color.g < 80)
 
-  run_for(tab, 2s)
+  wait_and_draw(tab, 2s)
   expect colors_along(tab, start, outside, 15).any(color => color.g > 120)
 }
 
 test "a bottle shows what's left in it, and says so when it's empty" {
   set_time_limit(12m)
   tab = open_pan()
-  press(tab, ["Pause"])
+  click_and_draw(tab, ["Pause"])
   lime_bottle = css("[aria-label='Lime dye'] .bottle")
   expect tab.attribute(lime_bottle, "aria-label") == "74% full"
 
@@ -124,7 +123,7 @@ test "a bottle shows what's left in it, and says so when it's empty" {
 test "a ridge shows as pale rock where it's drawn, until it's flattened" {
   set_time_limit(12m)
   tab = open_pan()
-  press(tab, ["Pause", "Streaks", "Eddies", "Rinse out dye"])
+  click_and_draw(tab, ["Pause", "Streaks", "Eddies", "Rinse out dye"])
   path = [vec2(10, -52), vec2(34, -40)]
 
   // The lamp is at the top left, so this is on the ridge's sunny side.
@@ -143,7 +142,7 @@ test "a ridge shows as pale rock where it's drawn, until it's flattened" {
 test "holding the ice turns warm water blue, and the flame turns it back" {
   set_time_limit(12m)
   tab = open_pan()
-  press(tab, ["Pause", "Streaks", "Rinse out dye"])
+  click_and_draw(tab, ["Pause", "Streaks", "Rinse out dye"])
   spot = vec2(10, -50)
   tab.click("Chill")
   drag_through(tab, List.filled(20, spot))
@@ -157,7 +156,7 @@ test "holding the ice turns warm water blue, and the flame turns it back" {
 test "stirring calm water lights it up on the map of speed" {
   set_time_limit(12m)
   tab = open_pan()
-  press(tab, ["Pause", "Streaks", "Rinse out dye", "Speed", "Stir"])
+  click_and_draw(tab, ["Pause", "Streaks", "Rinse out dye", "Speed", "Stir"])
   calm = vec2(0, -53)
   expect brightness(color_at(tab, calm)) < 80
   drag_through(tab, [vec2(-6, -53), vec2(-2, -53), vec2(2, -53), vec2(6, -53)])

@@ -1,7 +1,8 @@
 // These try the page in windows of every shape, from 320 by 320 up.
 import random
 import test_tabs { BoundingBox, BrowserTab, css, wait }
-import ./looking { click_and_read, is_in_view, open_paused_pan, picture_width }
+import ./page_picture { is_in_view, picture_width }
+import ./page_steps { click_and_read, open_paused_pan }
 
 with test_tabs
 
