@@ -2,7 +2,10 @@ import shading { vec2 }
 import test_tabs { css, open_tab, wait }
 import ./dye { Dye }
 import ./page_picture { brightness, color_at, colors_along, looks_like, place_with_most }
-import ./page_steps { click_and_draw, drag_through, open_pan, point_at, redraw, wait_and_draw }
+import ./page_steps {
+  click_and_draw, drag_through, open_pan, point_at, redraw, take_gpu_away, wait_and_draw,
+  wait_for_figures, wait_for_gpu,
+}
 import ./page_text { accounts }
 import ./pan { Dials, Pan }
 
@@ -102,7 +105,7 @@ test "a new pan has none of the old one's ridges, and is filled for the spin tha
 
   // Storms outnumber highs, and in the south they turn clockwise.
   tab.click("Resume")
-  wait(300ms)
+  wait_for_figures()
   counts = tab.texts(css("[aria-label='Eddies tracked'] dd")).map(count => count.to_int() else -1)
   expect counts[1] > counts[0]
 }
@@ -134,14 +137,13 @@ test "dye that's lost with the GPU is back in its bottles, the page says so, and
   tab = open_pan()
   before = accounts(tab)
   expect tab.count(css(".toast")) == 0
-  tab.lose_gpu(1s)
-  wait(100ms)
+  take_gpu_away(tab)
 
   // There's nothing to see for now, so a touch does nothing.
   point_at(tab, vec2(0, 45))
   tab.pointer_down()
   tab.pointer_up()
-  wait(2400ms)
+  wait_for_gpu()
   expect tab.has_text(css(".toast"), "the dye is back in its bottles")
   expect accounts(tab)["Grains of dye in it"] == 0 and accounts(tab)["The ice"] < before["The ice"]
 

@@ -2,7 +2,8 @@
 import shading { vec2 }
 import test_tabs { BrowserTab, css, wait }
 import ./page_steps {
-  click_and_read, hold, open_pan, open_paused_pan, resume_then_pause, wait_for_first_pan,
+  click_and_read, hold, lose_and_regain_gpu, open_pan, open_paused_pan, resume_then_pause,
+  take_gpu_away, wait_for_figures, wait_for_first_pan,
 }
 import ./page_text { accounts, cap_accounts, gauges }
 
@@ -67,8 +68,7 @@ test "an edge that's moved reads at once as if it had always been there, even wi
   expect cap_accounts(tab).values()
     == [1_968_969_023, 1_588_155_199, -618_482_247, 0, 2_938_641_975]
 
-  tab.lose_gpu(1s)
-  wait(100ms)
+  take_gpu_away(tab)
   tab.type(slider, "36")
   expect gauges(tab)[2] == "88.7"
   expect cap_accounts(tab).values() == [664_084_391, 1_300_788_318, -618_482_247, 0, 1_346_390_462]
@@ -89,11 +89,11 @@ test "the cap's hand has a touch that's inside the edge as it's set, and not one
   set_time_limit(12m)
   tab = open_at_45()
   hold(tab, "Warm", vec2(36, 0), 1s)
-  wait(300ms)
+  wait_for_figures()
   inside = accounts(tab)["Your hand"]
   expect inside > 0 and cap_accounts(tab)["Your hand"] == inside
   hold(tab, "Warm", vec2(54, 0), 1s)
-  wait(300ms)
+  wait_for_figures()
   expect accounts(tab)["Your hand"] > inside and cap_accounts(tab)["Your hand"] == inside
 }
 
@@ -110,8 +110,7 @@ test "the edge is moved by the keys, and outlasts the chores and a lost GPU, but
   expect gauges(tab)[2] == "86.2"
 
   click_and_read(tab, ["Rinse out dye", "Wipe tracks"])
-  tab.lose_gpu(1s)
-  wait(2500ms)
+  lose_and_regain_gpu(tab)
   expect gauges(tab)[2] == "86.2" and edge_as_shown(tab) == ["30", "30", "rings 0 to 29"]
 
   tab.reload()

@@ -1,6 +1,8 @@
 // These read the jet, the waves and the heat to the pole from the page.
 import test_tabs { css, wait }
-import ./page_steps { click_and_read, open_pan, open_paused_pan, resume_then_pause }
+import ./page_steps {
+  click_and_read, lose_and_regain_gpu, open_pan, open_paused_pan, resume_then_pause,
+}
 import ./page_text { gauges }
 
 with test_tabs
@@ -21,8 +23,7 @@ test "a new pan has a jet at once, and heat to the pole once it has run for a se
   later = gauges(tab)
   expect later[2] == "88.7"
 
-  tab.lose_gpu(1s)
-  wait(2500ms)
+  lose_and_regain_gpu(tab)
   expect gauges(tab) == later
   click_and_read(tab, ["New pan"])
   expect gauges(tab) == fresh

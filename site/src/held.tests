@@ -3,7 +3,9 @@ import math { tau }
 import shading { Vec2, direction, vec2 }
 import test_tabs { BrowserTab, TestColor, css, wait }
 import ./page_picture { color_at, colors_along }
-import ./page_steps { click_and_draw, open_pan, open_paused_pan, point_at, redraw, to_pixels }
+import ./page_steps {
+  click_and_draw, open_pan, open_paused_pan, point_at, redraw, to_pixels, wait_for_figures,
+}
 import ./page_text { gauges }
 
 with test_tabs
@@ -22,7 +24,7 @@ fn hold_through_new_pan(tool: Str) -> BrowserTab {
   for key in ["shift+tab", "enter"] { tab.press(key) }
   wait(50ms)
   tab.pointer_up()
-  wait(300ms)
+  wait_for_figures()
   tab
 }
 

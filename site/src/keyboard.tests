@@ -2,7 +2,7 @@
 import shading { vec2 }
 import test_tabs { css, wait }
 import ./page_picture { color_at }
-import ./page_steps { click_and_draw, open_pan, redraw, to_pixels }
+import ./page_steps { click_and_draw, open_pan, redraw, to_pixels, wait_for_figures }
 import ./page_text { accounts }
 
 with test_tabs
@@ -14,7 +14,7 @@ test "Tab reaches the pan, and Space drips dye into it" {
   tab.focus("New pan")
   tab.press("tab")
   tab.press("space")
-  wait(300ms)
+  wait_for_figures()
   expect accounts(tab)["Grains of dye in it"] == 126_000
 }
 

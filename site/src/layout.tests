@@ -1,7 +1,7 @@
 // These see that the pan, the controls and the notebook fit the window, and can be reached in it.
 import test_tabs { BrowserTab, css, wait }
 import ./page_picture { is_in_view, picture_width }
-import ./page_steps { click_and_read, open_pan, open_paused_pan }
+import ./page_steps { click_and_read, open_pan, open_paused_pan, wait_for_figures }
 
 with test_tabs
 
@@ -35,7 +35,7 @@ test "on a phone on its side, the dials are tapped with the whole pan in view" {
   expect is_in_view(tab, css("canvas"), width, height)
 
   for target in ["New pan", "Record"] { tab.tap(target) }
-  wait(300ms)
+  wait_for_figures()
   row = tab.texts(css("#notebook td")).filter(text => text != "")
   expect row[..7] == ["1", "−6", "90", "no", "0", "−23.5", "29"]
 }
@@ -47,7 +47,7 @@ test "on a tablet or half of a screen, the pan is large, and rows are removed an
   tab = open_pan(width, height, has_touch_screen: true)
   expect picture_width(tab) >= F64(least)
   for _ in 0..2 { tab.tap("Record") }
-  wait(300ms)
+  wait_for_figures()
   for target in ["Remove row 1", "Download CSV"] { tab.tap(target) }
   expect tab.downloads()[0].text().lines().map(line => line.cut(',').0) == ["row", "2"]
 }

@@ -3,7 +3,7 @@ import shading { Vec2 }
 import test_tabs { BrowserTab, TestColor, css, wait }
 import ./eddies { Eddies, Eddy }
 import ./grid { Cell }
-import ./page_steps { to_pixels }
+import ./page_steps { to_pixels, wait_for_figures }
 import ./page_text { accounts }
 import ./pan { Dials, Pan }
 import ./world { steps_per_tick }
@@ -36,7 +36,7 @@ pub fn place_with_most(score: fn(Cell) -> F32) -> Vec2 {
 // The eddies after each tick, up to the one at which the page was paused. The ice takes out more
 // heat on every tick, so its account tells which that was.
 pub fn eddies_until_paused(tab: BrowserTab, about_ticks: Int) -> List<List<Eddy>> {
-  wait(300ms)
+  wait_for_figures()
   taken = accounts(tab)["The ice"]
   var pan = Pan.under_way(Dials {}), eddies = Eddies.found_in(pan.survey())
   var ticks = List<List<Eddy>>()

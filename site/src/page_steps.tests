@@ -54,6 +54,22 @@ pub fn wait_and_draw(tab: BrowserTab, time: Duration) {
   redraw(tab)
 }
 
+// ## Losing the GPU
+
+// Waits just until the page has noticed. There's a GPU to be found again after a second.
+pub fn take_gpu_away(tab: BrowserTab) {
+  tab.lose_gpu(1s)
+  wait(100ms)
+}
+
+// The page looks for a GPU every two seconds, and then brings its figures up to date.
+pub fn wait_for_gpu() { wait(2400ms) }
+
+pub fn lose_and_regain_gpu(tab: BrowserTab) {
+  take_gpu_away(tab)
+  wait_for_gpu()
+}
+
 // ## Pressing buttons
 
 pub fn click_and_draw(tab: BrowserTab, buttons: [Str]) {

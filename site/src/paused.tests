@@ -8,7 +8,7 @@ import ./forecast { Experiment }
 import ./page_picture { color_at, colors_along, eddies_until_paused, looks_like }
 import ./page_steps {
   click_and_draw, click_and_read, drag_through, hold, open_pan, open_paused_pan, redraw,
-  resume_then_pause, wait_and_draw,
+  resume_then_pause, wait_for_figures,
 }
 import ./page_text { gauges }
 import ./pan { Dials, Pan }
@@ -55,7 +55,8 @@ test "a pan that's poured while paused has its eddies counted and marked, and no
   set_time_limit(12m)
   tab = open_pan()
   for button in ["Pause", "New pan"] { tab.click(button) }
-  wait_and_draw(tab, 300ms)
+  wait_for_figures()
+  redraw(tab)
   expect counts(tab) == ["5", "3"]
 
   poured = poured_eddies(Dials {})
@@ -70,7 +71,8 @@ test "each experiment that's poured while paused shows all the eddies that its w
   for button in ["Pause", "Streaks"] { tab.click(button) }
   for experiment in Experiment.all {
     for button in [experiment.label, "New pan", "Rinse out dye"] { tab.click(button) }
-    wait_and_draw(tab, 300ms)
+    wait_for_figures()
+    redraw(tab)
     poured = poured_eddies(Dials { spin: experiment.spin })
     clockwise = poured.count(eddy => eddy.turning == :clockwise)
     expect counts(tab) == ["{poured.size - clockwise}", "{clockwise}"]
@@ -148,7 +150,8 @@ test "dye, Ridge and Flatten leave a paused pan's counts and badges as they were
 
   for tool in ["Lime dye", "Ridge", "Flatten"] {
     hold(tab, tool, vec2(0, 0), 2s)
-    wait_and_draw(tab, 300ms)
+    wait_for_figures()
+    redraw(tab)
     expect counts(tab) == ["5", "3"]
     expect colors_across(tab, eddies) == badges
   }
@@ -164,14 +167,16 @@ test "no tool lays track in a paused pan, and an eddy that's stirred away loses 
     hold(tab, tool, vec2(0, 57), 2s)
   }
 
-  wait_and_draw(tab, 300ms)
+  wait_for_figures()
+  redraw(tab)
 
   // A counterclockwise eddy's water goes left along its top.
   gold = eddies.filter(eddy => eddy.turning == :counterclockwise)
   expect has_badge(tab, gold[0]) and counts(tab)[0] == "{gold.size}"
   tab.click("Stir")
   drag_through(tab, List.filled_by(11, k => gold[0].place() + vec2(F32(k - 5), -4)))
-  wait_and_draw(tab, 300ms)
+  wait_for_figures()
+  redraw(tab)
   expect not has_badge(tab, gold[0]) and counts(tab)[0] == "{gold.size - 1}"
   expect_no_track(tab, eddies)
 }

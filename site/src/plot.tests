@@ -1,6 +1,6 @@
 import shading { vec2 }
 import test_tabs { BrowserTab, css, wait }
-import ./page_steps { click_and_read, hold, open_paused_pan }
+import ./page_steps { click_and_read, hold, lose_and_regain_gpu, open_paused_pan, wait_for_figures }
 import ./turntable { picture_radius }
 
 with test_tabs
@@ -39,8 +39,7 @@ test "a ring is picked by pointer or keys, and reads the same from beside and af
 
   figures = tab.texts(css(".readings dd"))
   click_and_read(tab, ["Rinse out dye", "Stand beside"])
-  tab.lose_gpu(1s)
-  wait(2500ms)
+  lose_and_regain_gpu(tab)
 
   // All that has changed is the count of dye.
   expect tab.texts(css(".readings dd")) == figures.map(text => text.replace("120,000", "0"))
@@ -57,7 +56,7 @@ test "the profile follows what tools do to a paused pan" {
   press_keys(tab, ["right", "pagedown"] + List.filled(5, "right"))
   (before, line) = (values(tab), tab.attribute(css("#plot .series-warmth"), "points"))
   hold(tab, "Warm", vec2(25, 0), 1s)
-  wait(300ms)
+  wait_for_figures()
   warmths = [before[1], values(tab)[1]].map(
     text => text.replace("%", "").to_float() else panic("not a number")
   )
@@ -65,7 +64,7 @@ test "the profile follows what tools do to a paused pan" {
   expect tab.attribute(css("#plot .series-warmth"), "points") != line
 
   hold(tab, "Stir", vec2(25, 0), 1s)
-  wait(300ms)
+  wait_for_figures()
   expect values(tab)[2] != before[2]
 }
 

@@ -2,6 +2,7 @@ import shading { vec2 }
 import test_tabs { css, wait }
 import ./page_steps {
   click_and_read, drag_through, hold, open_pan, open_paused_pan, point_at, resume_then_pause,
+  wait_for_figures,
 }
 import ./page_text { accounts, cap_accounts }
 
@@ -25,7 +26,7 @@ test "the accounts on the page add up, whatever is done to the water" {
     drag_through(tab, [vec2(0, 50), vec2(10, 48), vec2(20, 45)])
   }
 
-  wait(300ms)
+  wait_for_figures()
   now = accounts(tab)
   expect now["Water, warm and cold"] == before["Water, warm and cold"]
   expect now["Grains of dye in it"] == 126_000
@@ -82,7 +83,7 @@ test "a touch counts in the cap's accounts only for the cells inside it" {
   for x in [46, 25, 36] {
     (pan_before, before) = (accounts(tab), cap_accounts(tab))
     hold(tab, "Warm", vec2(F32(x), 0), 1s)
-    wait(300ms)
+    wait_for_figures()
     now = cap_accounts(tab)
     to_cap = now["Your hand"] - before["Your hand"]
     expect now["In the cap now"] == before["In the cap now"] + to_cap

@@ -4,7 +4,10 @@ import shading { vec2 }
 import test_tabs { BrowserTab, css, wait }
 import ./circling { Turning }
 import ./page_picture { color_at, eddies_until_paused, looks_like }
-import ./page_steps { click_and_read, open_paused_pan, point_at, redraw, resume_then_pause }
+import ./page_steps {
+  click_and_read, lose_and_regain_gpu, open_paused_pan, point_at, redraw, resume_then_pause,
+  wait_for_figures,
+}
 import ./page_text { accounts, cap_accounts, gauges }
 
 with test_tabs
@@ -13,7 +16,7 @@ with test_tabs
 fn tap_space(tab: BrowserTab, tool: Str) {
   tab.click(tool)
   tab.press_in(css("canvas"), "space")
-  wait(300ms)
+  wait_for_figures()
 }
 
 fn click_above_center(tab: BrowserTab, tool: Str, cells: F32) {
@@ -21,7 +24,7 @@ fn click_above_center(tab: BrowserTab, tool: Str, cells: F32) {
   point_at(tab, vec2(0, -cells))
   tab.pointer_down()
   tab.pointer_up()
-  wait(300ms)
+  wait_for_figures()
 }
 
 fn last_row(tab: BrowserTab) -> List<Text> {
@@ -151,8 +154,7 @@ test "a paused pan's new eddies keep their full-sized badges through a lost GPU 
   set_time_limit(12m)
   tab = open_paused_pan()
   resume_then_pause(tab, 700ms)
-  tab.lose_gpu(1s)
-  wait(2500ms)
+  lose_and_regain_gpu(tab)
   click_and_read(tab, ["Wipe tracks", "Rinse out dye"])
   redraw(tab)
   expect tab.texts(css("[aria-label='Eddies tracked'] dd")) == ["7", "2"]

@@ -2,7 +2,10 @@
 import csv
 import shading { vec2 }
 import test_tabs { BrowserTab, css, wait }
-import ./page_steps { click_and_read, hold, open_paused_pan, resume_then_pause }
+import ./page_steps {
+  click_and_read, hold, lose_and_regain_gpu, open_paused_pan, resume_then_pause, take_gpu_away,
+  wait_for_figures, wait_for_gpu,
+}
 import ./page_text { cap_accounts, gauges }
 
 with test_tabs
@@ -44,8 +47,7 @@ test "a row has the dials and the weather, lasts until a reload, and sorts last 
 
   recorded = all_cells(tab)
   click_and_read(tab, ["Rinse out dye", "Wipe tracks", "New pan"])
-  tab.lose_gpu(1s)
-  wait(2500ms)
+  lose_and_regain_gpu(tab)
   expect all_cells(tab) == recorded
 
   for _ in 0..2 {
@@ -137,7 +139,7 @@ test "a row keeps the edge that it was recorded with, which sorts, and comes las
   tab.type("Cap's edge", "36")
   tab.click("Record")
   tab.type("Cap's edge", "60")
-  wait(300ms)
+  wait_for_figures()
   expect [1, 2, 3].map(position => cells(tab, position)).map(row => [row[4], row[8], row[11]])
     == [["10", "91.3", "45"], ["10", "71.2", "25"], ["10", "88.7", "36"]]
 
@@ -150,11 +152,10 @@ test "a row keeps the edge that it was recorded with, which sorts, and comes las
 test "Record works while the GPU is away, and a chore still waits for it" {
   set_time_limit(12m)
   tab = open_paused_pan()
-  tab.lose_gpu(1s)
-  wait(100ms)
+  take_gpu_away(tab)
   click_and_read(tab, ["Still", "New pan", "Record"])
   expect cells(tab, 1)[..7] == ["1", "0", "90", "no", "0", "21.2", "30"]
-  wait(2500ms)
+  wait_for_gpu()
   click_and_read(tab, ["Record"])
   expect cells(tab, 2)[..7] == ["2", "0", "90", "no", "0", "none", "none"]
 }

@@ -5,7 +5,9 @@ import test_tabs { BrowserTab, TestColor, css, wait }
 import ./circling { Turning }
 import ./eddies { Eddy }
 import ./page_picture { brightness, color_at, colors_along, eddies_until_paused, looks_like }
-import ./page_steps { click_and_draw, drag_through, open_pan, wait_and_draw }
+import ./page_steps {
+  click_and_draw, drag_through, open_pan, redraw, wait_for_figures, wait_for_gpu,
+}
 
 with test_tabs
 
@@ -112,11 +114,13 @@ test "without its dye, the page is just the same each time that a lost GPU comes
     + ticks[ticks.size - 1].map(eddy => eddy.place().rotate(turn))
     + Turning.all.map(turning => left_behind(ticks, turning).rotate(turn))
     + [turn * 66]
-  wait(300ms)
+  wait_for_figures()
   (words, colors) = (tab.screen(), points.map(point => greenest_near(tab, point)))
   for missing_for in [0s, 5s] {
     tab.lose_gpu(missing_for)
-    wait_and_draw(tab, missing_for + 2500ms)
+    wait(missing_for)
+    wait_for_gpu()
+    redraw(tab)
     expect tab.screen() == words
     expect points.map(point => greenest_near(tab, point)) == colors
   }
@@ -127,7 +131,7 @@ test "the storms die out once the turntable is stopped" {
   tab = open_pan()
   tab.click("Rinse out dye")
   counts = css("[aria-label='Eddies tracked'] dd")
-  wait(300ms)
+  wait_for_figures()
   expect tab.texts(counts)[0] != "0"
 
   tab.click("Still")

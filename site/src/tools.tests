@@ -3,7 +3,9 @@ import shading { srgb, vec2 }
 import test_tabs { TestColor, css, wait }
 import ./grid
 import ./page_picture { brightness, color_at, colors_along, looks_like, place_with_most }
-import ./page_steps { click_and_draw, drag_through, open_pan, point_at, redraw, wait_and_draw }
+import ./page_steps {
+  click_and_draw, drag_through, open_pan, point_at, redraw, wait_and_draw, wait_for_figures,
+}
 import ./page_text { accounts }
 import ./pan { Dials, Pan }
 
@@ -59,7 +61,7 @@ test "a drop shows as many grains as the accounts say, and a later drop leaves i
   shown = [colors, colors_along(tab, second - across, second + across, 12)].map(
     drop => drop.sum(grains_per_pixel) / 12 * pixels
   )
-  wait(300ms)
+  wait_for_figures()
   expect accounts(tab)["Grains of dye in it"] == 12_000
   expect shown.all(count => 5100 < count < 6900)
 }
@@ -115,7 +117,7 @@ test "a bottle shows what's left in it, and says so when it's empty" {
   expect tab.attribute(lime_bottle, "aria-label") == "74% full"
 
   drag_through(tab, List.filled_by(8, k => vec2(if k % 2 == 0 { -40 } else { 40 }, 20)))
-  wait(300ms)
+  wait_for_figures()
   expect tab.attribute(lime_bottle, "aria-label") == "0% full"
   expect tab.has_text(css(".hint"), "This bottle is empty.")
 }
