@@ -6,7 +6,7 @@ import ./page_steps {
   click_and_draw, drag_through, open_pan, point_at, redraw, take_gpu_away, wait_and_draw,
   wait_for_figures, wait_for_gpu,
 }
-import ./page_text { accounts }
+import ./page_text { accounts, eddy_counts }
 import ./pan { Dials, Pan }
 
 with test_tabs
@@ -106,8 +106,7 @@ test "a new pan has none of the old one's ridges, and is filled for the spin tha
   // Storms outnumber highs, and in the south they turn clockwise.
   tab.click("Resume")
   wait_for_figures()
-  counts = tab.texts(css("[aria-label='Eddies tracked'] dd")).map(count => count.to_int() else -1)
-  expect counts[1] > counts[0]
+  expect eddy_counts(tab).clockwise > eddy_counts(tab).counterclockwise
 }
 
 test "the pan comes back after the browser has taken its GPU away" {

@@ -5,7 +5,7 @@ import ./page_steps {
   click_and_read, hold, lose_and_regain_gpu, open_pan, open_paused_pan, resume_then_pause,
   take_gpu_away, wait_for_figures, wait_for_first_pan,
 }
-import ./page_text { accounts, cap_accounts, gauges }
+import ./page_text { accounts, cap_accounts, gauges, record_row }
 
 with test_tabs
 
@@ -33,9 +33,8 @@ test "the edge begins at 36, and a row says so" {
   expect edge_as_shown(tab) == ["36", "36", "rings 0 to 35"]
   expect cap_accounts(tab)["In the cap now"] == 1_040_801_224
   resume_then_pause(tab, 10s)
-  click_and_read(tab, ["Record"])
-  row = tab.texts(css("#notebook td")).filter(text => text != "")
-  expect (row[8], row[11]) == ("88.7", "36")
+  row = record_row(tab)
+  expect (row.heat_to_pole, row.edge) == ("88.7", "36")
 }
 
 test "the cap's figures are for the edge that's set, and the jet, the waves and the checkbox aren't touched" {

@@ -1,20 +1,15 @@
 // These draw ridges on the page, and flatten them.
 import shading { Vec2, vec2 }
-import test_tabs { BrowserTab, TestColor, css }
+import test_tabs { BrowserTab, TestColor }
 import ./page_picture { colors_along }
-import ./page_steps { click_and_read, drag_through, open_paused_pan, redraw, resume_then_pause }
-import ./page_text { accounts, gauges }
+import ./page_steps { drag_through, open_paused_pan, redraw, resume_then_pause }
+import ./page_text { accounts, gauges, record_row }
 
 with test_tabs
 
 fn drag(tab: BrowserTab, tool: Str, from: Vec2, to: Vec2) {
   tab.click(tool)
   drag_through(tab, [from, to])
-}
-
-fn recorded_ridge(tab: BrowserTab) -> Text {
-  click_and_read(tab, ["Record"])
-  tab.texts(css("#notebook tbody tr:last-child td")).filter(text => text != "")[3]
 }
 
 // These cross an upright ridge that's `x` cells to the right of the center, from foot to foot.
@@ -29,10 +24,10 @@ test "one pass of Flatten leaves the pan as if it had never had the ridge" {
   redraw(tab)
   flat = colors_across(tab, 0)
   drag(tab, "Ridge", vec2(0, -25), vec2(0, -55))
-  expect recorded_ridge(tab) == "yes" and colors_across(tab, 0) != flat
+  expect record_row(tab).ridge == "yes" and colors_across(tab, 0) != flat
 
   drag(tab, "Flatten", vec2(off, -25), vec2(off, -55))
-  expect recorded_ridge(tab) == "no" and colors_across(tab, 0) == flat
+  expect record_row(tab).ridge == "no" and colors_across(tab, 0) == flat
   resume_then_pause(tab, 10s)
   expect gauges(tab)[2] == "88.7" and accounts(tab)["In the pan now"] == 7_358_215_733
 }
@@ -47,16 +42,16 @@ test "Flatten leaves alone a second ridge that's 24 cells away" {
 
   drag(tab, "Flatten", vec2(0, -25), vec2(0, -50))
   expect colors_across(tab, 0) == flat and colors_across(tab, 24) == second
-  expect recorded_ridge(tab) == "yes"
+  expect record_row(tab).ridge == "yes"
   drag(tab, "Flatten", vec2(24, -25), vec2(24, -50))
-  expect recorded_ridge(tab) == "no"
+  expect record_row(tab).ridge == "no"
 }
 
 test "a ridge beside the wall is leveled by a hand that strays onto the wall" {
   set_time_limit(12m)
   tab = open_paused_pan()
   drag(tab, "Ridge", vec2(-10, -59), vec2(10, -59))
-  expect recorded_ridge(tab) == "yes"
+  expect record_row(tab).ridge == "yes"
   drag(tab, "Flatten", vec2(-10, -61), vec2(10, -61))
-  expect recorded_ridge(tab) == "no"
+  expect record_row(tab).ridge == "no"
 }

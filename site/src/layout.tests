@@ -2,6 +2,7 @@
 import test_tabs { BrowserTab, css, wait }
 import ./page_picture { is_in_view, picture_width }
 import ./page_steps { click_and_read, open_pan, open_paused_pan, wait_for_figures }
+import ./page_text { downloaded_cells, downloaded_lines, row_at, row_count }
 
 with test_tabs
 
@@ -36,8 +37,8 @@ test "on a phone on its side, the dials are tapped with the whole pan in view" {
 
   for target in ["New pan", "Record"] { tab.tap(target) }
   wait_for_figures()
-  row = tab.texts(css("#notebook td")).filter(text => text != "")
-  expect row[..7] == ["1", "−6", "90", "no", "0", "−23.5", "29"]
+  row = row_at(tab, 1)
+  expect row.setup() == ["1", "−6", "90", "no", "0"] and (row.jet, row.jet_ring) == ("−23.5", "29")
 }
 
 test "on a tablet or half of a screen, the pan is large, and rows are removed and downloaded" {
@@ -49,7 +50,7 @@ test "on a tablet or half of a screen, the pan is large, and rows are removed an
   for _ in 0..2 { tab.tap("Record") }
   wait_for_figures()
   for target in ["Remove row 1", "Download CSV"] { tab.tap(target) }
-  expect tab.downloads()[0].text().lines().map(line => line.cut(',').0) == ["row", "2"]
+  expect downloaded_cells(tab).map(row => row.number) == ["row", "2"]
 }
 
 test "on an upright phone, the pan is as wide as the screen" {
@@ -70,7 +71,7 @@ test "on a phone, a finger picks a ring, and records, sorts, chooses and removes
     tab.tap(target)
   }
 
-  expect tab.count(css("#plot .faint g")) == 1 and tab.downloads()[0].text().lines().size == 2
+  expect tab.count(css("#plot .faint g")) == 1 and downloaded_lines(tab).size == 2
   expect not tab.overflows_horizontally(css("html"))
 }
 
@@ -97,9 +98,8 @@ test "Tab goes through the instruments in order, and a removed row leaves the fo
   tab.press("home")
   expect tab.is_visible("Ring 0")
   for key in ["tab", "tab", "enter", "enter", "tab", "tab", "space"] { tab.press(key) }
-  expect tab.count(css("#notebook td button")) == 2 and tab.is_checked("Polar cap's edge")
+  expect row_count(tab) == 2 and tab.is_checked("Polar cap's edge")
 
   tab.press_in("Remove row 1", "enter")
-  expect tab.count(css("#notebook td button")) == 1
-    and tab.count(css("#notebook:focus-within")) == 1
+  expect row_count(tab) == 1 and tab.count(css("#notebook:focus-within")) == 1
 }

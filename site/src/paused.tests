@@ -1,22 +1,18 @@
 // These look at the eddies of a paused pan, at the places where a pan without a page has them.
 import math { tau }
 import shading { Vec2, direction, vec2 }
-import test_tabs { BrowserTab, TestColor, css, wait }
-import ./circling { Turning }
+import test_tabs { BrowserTab, TestColor, wait }
 import ./eddies { Eddies, Eddy }
 import ./forecast { Experiment }
 import ./page_picture { color_at, colors_along, eddies_until_paused, looks_like }
 import ./page_steps {
-  click_and_draw, click_and_read, drag_through, hold, open_pan, open_paused_pan, redraw,
-  resume_then_pause, wait_for_figures,
+  click_and_draw, click_and_read, drag_through, hold, lose_and_regain_gpu, open_pan,
+  open_paused_pan, redraw, resume_then_pause, wait_for_figures,
 }
-import ./page_text { gauges }
+import ./page_text { Counts, counts_of, eddy_counts, gauges }
 import ./pan { Dials, Pan }
 
 with test_tabs
-
-// The counterclockwise eddies come first.
-fn counts(tab: BrowserTab) -> List<Text> { tab.texts(css("[aria-label='Eddies tracked'] dd")) }
 
 fn poured_eddies(dials: Dials) -> List<Eddy> {
   var eddies = Eddies()
@@ -57,10 +53,10 @@ test "a pan that's poured while paused has its eddies counted and marked, and no
   for button in ["Pause", "New pan"] { tab.click(button) }
   wait_for_figures()
   redraw(tab)
-  expect counts(tab) == ["5", "3"]
+  expect eddy_counts(tab) == Counts { counterclockwise: 5, clockwise: 3 }
 
   poured = poured_eddies(Dials {})
-  expect poured.size == 8 and poured.count(eddy => eddy.turning == :counterclockwise) == 5
+  expect counts_of(poured) == eddy_counts(tab)
   for eddy in poured { expect has_badge(tab, eddy) }
   expect_no_track(tab, poured)
 }
@@ -74,8 +70,7 @@ test "each experiment that's poured while paused shows all the eddies that its w
     wait_for_figures()
     redraw(tab)
     poured = poured_eddies(Dials { spin: experiment.spin })
-    clockwise = poured.count(eddy => eddy.turning == :clockwise)
-    expect counts(tab) == ["{poured.size - clockwise}", "{clockwise}"]
+    expect eddy_counts(tab) == counts_of(poured)
     for eddy in poured { expect has_badge(tab, eddy) }
   }
 }
@@ -86,14 +81,23 @@ test "eddies that were found just before a pause have full-sized badges" {
   resume_then_pause(tab, 700ms)
   redraw(tab)
   eddies = eddies_until_paused(tab, 42).last() else panic("no ticks")
-  expect counts(tab) == ["7", "2"]
-  marked = eddies.filter(eddy => has_full_badge(tab, eddy))
-  expect [Turning.counterclockwise, :clockwise].map(
-    way => marked.count(eddy => eddy.turning == way)
-  ) == [7, 2]
+  expect eddy_counts(tab) == Counts { counterclockwise: 7, clockwise: 2 }
+  expect counts_of(eddies.filter(eddy => has_full_badge(tab, eddy))) == eddy_counts(tab)
 
   resume_then_pause(tab, 9300ms)
-  expect counts(tab) == ["6", "5"] and gauges(tab)[2] == "88.7"
+  expect eddy_counts(tab) == Counts { counterclockwise: 6, clockwise: 5 }
+    and gauges(tab)[2] == "88.7"
+}
+
+test "those badges are still full-sized after a lost GPU, Wipe tracks and Rinse out dye" {
+  set_time_limit(12m)
+  tab = open_paused_pan()
+  resume_then_pause(tab, 700ms)
+  lose_and_regain_gpu(tab)
+  click_and_draw(tab, ["Wipe tracks", "Rinse out dye"])
+  eddies = eddies_until_paused(tab, 42).last() else panic("no ticks")
+  expect eddy_counts(tab) == Counts { counterclockwise: 7, clockwise: 2 }
+  expect counts_of(eddies.filter(eddy => has_full_badge(tab, eddy))) == eddy_counts(tab)
 }
 
 test "a new badge grows while the pan runs, and one that a pause has shown doesn't shrink again" {
@@ -127,7 +131,7 @@ test "whenever the pan is paused, each eddy that's counted has a full-sized badg
     redraw(tab)
     history = eddies_until_paused(tab, ticks + more)
     eddies = history.last() else panic("no ticks")
-    expect counts(tab).sum(count => count.to_int() else panic("not a number")) == eddies.size
+    expect eddy_counts(tab) == counts_of(eddies)
     for eddy in eddies {
       expect has_full_badge(tab, eddy)
       youngest = min(youngest, eddy.life.age)
@@ -146,13 +150,14 @@ test "dye, Ridge and Flatten leave a paused pan's counts and badges as they were
   click_and_draw(tab, ["Pause"])
   eddies = eddies_until_paused(tab, 36).last() else panic("no ticks")
   badges = colors_across(tab, eddies)
-  expect counts(tab) == ["5", "3"] and eddies.all(eddy => has_badge(tab, eddy))
+  expect eddy_counts(tab) == Counts { counterclockwise: 5, clockwise: 3 }
+    and eddies.all(eddy => has_badge(tab, eddy))
 
   for tool in ["Lime dye", "Ridge", "Flatten"] {
     hold(tab, tool, vec2(0, 0), 2s)
     wait_for_figures()
     redraw(tab)
-    expect counts(tab) == ["5", "3"]
+    expect eddy_counts(tab) == Counts { counterclockwise: 5, clockwise: 3 }
     expect colors_across(tab, eddies) == badges
   }
 }
@@ -172,11 +177,11 @@ test "no tool lays track in a paused pan, and an eddy that's stirred away loses 
 
   // A counterclockwise eddy's water goes left along its top.
   gold = eddies.filter(eddy => eddy.turning == :counterclockwise)
-  expect has_badge(tab, gold[0]) and counts(tab)[0] == "{gold.size}"
+  expect has_badge(tab, gold[0]) and eddy_counts(tab).counterclockwise == gold.size
   tab.click("Stir")
   drag_through(tab, List.filled_by(11, k => gold[0].place() + vec2(F32(k - 5), -4)))
   wait_for_figures()
   redraw(tab)
-  expect not has_badge(tab, gold[0]) and counts(tab)[0] == "{gold.size - 1}"
+  expect not has_badge(tab, gold[0]) and eddy_counts(tab).counterclockwise == gold.size - 1
   expect_no_track(tab, eddies)
 }

@@ -1,14 +1,11 @@
 // Each of these goes through a whole session on the page, and pins its exact answers. They begin
 // with a pan that's just been poured and is paused, at spin 6, 90% heat and an edge of 36.
 import shading { vec2 }
-import test_tabs { BrowserTab, css, wait }
-import ./circling { Turning }
-import ./page_picture { color_at, eddies_until_paused, looks_like }
+import test_tabs { BrowserTab, css }
 import ./page_steps {
-  click_and_read, lose_and_regain_gpu, open_paused_pan, point_at, redraw, resume_then_pause,
-  wait_for_figures,
+  click_and_read, open_paused_pan, point_at, resume_then_pause, wait_for_figures,
 }
-import ./page_text { accounts, cap_accounts, gauges }
+import ./page_text { accounts, cap_accounts, downloaded_lines, gauges, record_row }
 
 with test_tabs
 
@@ -27,19 +24,10 @@ fn click_above_center(tab: BrowserTab, tool: Str, cells: F32) {
   wait_for_figures()
 }
 
-fn last_row(tab: BrowserTab) -> List<Text> {
-  tab.texts(css("#notebook tbody tr:last-child td")).filter(text => text != "")
-}
-
-fn recorded_ridge(tab: BrowserTab) -> Text {
-  click_and_read(tab, ["Record"])
-  last_row(tab)[3]
-}
-
 // The lines of the CSV file, without its heading.
 fn downloaded_rows(tab: BrowserTab) -> List<Text> {
   click_and_read(tab, ["Download CSV"])
-  tab.downloads()[0].text().lines()[1..].map(line => "{line}")
+  downloaded_lines(tab)[1..]
 }
 
 test "a ridge is raised by a tap of Space, and flattened by another while paused" {
@@ -81,14 +69,14 @@ test "only Flatten works from the pan's wall, and not from beyond it" {
   tab = open_paused_pan()
   for tool in ["Lime dye", "Stir", "Warm", "Chill", "Ridge"] { click_above_center(tab, tool, 62) }
   expect accounts(tab)["Grains of dye in it"] == 120_000 and accounts(tab)["Your hand"] == 0
-  expect recorded_ridge(tab) == "no"
+  expect record_row(tab).ridge == "no"
 
   click_above_center(tab, "Ridge", 59)
-  expect recorded_ridge(tab) == "yes"
+  expect record_row(tab).ridge == "yes"
   click_above_center(tab, "Flatten", 64)
-  expect recorded_ridge(tab) == "yes"
+  expect record_row(tab).ridge == "yes"
   click_above_center(tab, "Flatten", 62)
-  expect recorded_ridge(tab) == "no"
+  expect record_row(tab).ridge == "no"
 }
 
 fn warmth_of_ring(tab: BrowserTab, ring: Int) -> Text {
@@ -105,10 +93,10 @@ test "a still pan is warmest beside the ice, and its row has no jet and no waves
   tab = open_paused_pan()
   click_and_read(tab, ["Still", "New pan"])
   resume_then_pause(tab, 20s)
-  click_and_read(tab, ["Record"])
+  row = record_row(tab)
   expect [21, 22, 30, 58].map(ring => warmth_of_ring(tab, ring))
     == ["67.9%", "69.1%", "56.6%", "59.3%"]
-  expect last_row(tab)[5..9] == ["none", "none", "none", "2,184.6"]
+  expect [row.jet, row.jet_ring, row.waves, row.heat_to_pole] == ["none", "none", "none", "2,184.6"]
   expect downloaded_rows(tab) == ["1,0,90,0,20,,,,2184.6,0,0,36"]
 }
 
@@ -123,8 +111,7 @@ test "rows are recorded at the ends of the dials and of the cap's edge" {
     tab.type("Cap's edge", edge)
     click_and_read(tab, ["New pan"])
     resume_then_pause(tab, 3s)
-    click_and_read(tab, ["Record"])
-    expect last_row(tab)[1] == spin_as_shown
+    expect record_row(tab).spin == spin_as_shown
   }
 
   expect downloaded_rows(tab) == [
@@ -148,25 +135,4 @@ test "after the spin is reversed, the jet changes its sign once the turntable ha
     "2,-6,90,0,1,39.1,25,4,318.2,4,3,36",
     "3,-6,90,0,2,-5.9,38,3,1034.1,5,0,36",
   ]
-}
-
-test "a paused pan's new eddies keep their full-sized badges through a lost GPU and two chores" {
-  set_time_limit(12m)
-  tab = open_paused_pan()
-  resume_then_pause(tab, 700ms)
-  lose_and_regain_gpu(tab)
-  click_and_read(tab, ["Wipe tracks", "Rinse out dye"])
-  redraw(tab)
-  expect tab.texts(css("[aria-label='Eddies tracked'] dd")) == ["7", "2"]
-
-  eddies = eddies_until_paused(tab, 42).last() else panic("no ticks")
-  marked = eddies.filter(
-    eddy => [vec2(-1.45, 0), vec2(1.45, 0)].all(
-      offset => looks_like(color_at(tab, eddy.place() + offset), eddy.turning.color)
-    )
-  )
-
-  expect [Turning.counterclockwise, :clockwise].map(
-    way => marked.count(eddy => eddy.turning == way)
-  ) == [7, 2]
 }

@@ -1,25 +1,17 @@
 // These use the notebook on the page.
-import csv
 import shading { vec2 }
 import test_tabs { BrowserTab, css, wait }
 import ./page_steps {
   click_and_read, hold, lose_and_regain_gpu, open_paused_pan, resume_then_pause, take_gpu_away,
   wait_for_figures, wait_for_gpu,
 }
-import ./page_text { cap_accounts, gauges }
+import ./page_text {
+  Cells, cap_accounts, downloaded_cells, gauges, record_row, row_at, row_count, table_rows,
+}
 
 with test_tabs
 
-// The cells of the row that's at a position in the table, from 1.
-fn cells(tab: BrowserTab, position: Int) -> List<Text> {
-  tab.texts(css("#notebook tbody tr:nth-child({position}) td")).filter(text => text != "")
-}
-
-fn all_cells(tab: BrowserTab) -> List<Text> { tab.texts(css("#notebook td")) }
-
-fn numbers(tab: BrowserTab) -> List<Text> {
-  List.filled_by(tab.count(css("#notebook td button")), k => cells(tab, k + 1)[0])
-}
+fn numbers(tab: BrowserTab) -> List<Text> { table_rows(tab).map(row => row.number) }
 
 // Records a new pan, a southern one with a ridge, and that one after its heater is turned down.
 fn open_three_rows() -> BrowserTab {
@@ -38,17 +30,17 @@ fn open_three_rows() -> BrowserTab {
 test "a row has the dials and the weather, lasts until a reload, and sorts last by a dash" {
   set_time_limit(12m)
   tab = open_three_rows()
-  expect cells(tab, 1) == ["1", "6", "90", "no", "0", "21.2", "30", "4", "—", "5", "3", "36"]
-  expect cells(tab, 2)[..7] == ["2", "−6", "90", "yes", "0", "−23.5", "29"]
-  third = cells(tab, 3)
-  expect third[..5] == ["3", "−6", "50", "yes", "3"]
-  expect gauges(tab)
-    == ["{third[5].replace("−", "")} clockwise at ring {third[6]}", third[7], third[8]]
+  (first, second, third) = (row_at(tab, 1), row_at(tab, 2), row_at(tab, 3))
+  expect first == Cells(["1", "6", "90", "no", "0", "21.2", "30", "4", "—", "5", "3", "36"])
+  expect second.setup() == ["2", "−6", "90", "yes", "0"]
+  expect (second.jet, second.jet_ring) == ("−23.5", "29")
+  expect third.setup() == ["3", "−6", "50", "yes", "3"]
+  jet = "{third.jet.replace("−", "")} clockwise at ring {third.jet_ring}"
+  expect gauges(tab) == [jet, third.waves, third.heat_to_pole]
 
-  recorded = all_cells(tab)
   click_and_read(tab, ["Rinse out dye", "Wipe tracks", "New pan"])
   lose_and_regain_gpu(tab)
-  expect all_cells(tab) == recorded
+  expect table_rows(tab) == [first, second, third]
 
   for _ in 0..2 {
     tab.click("Heat to the pole, millions/s")
@@ -69,10 +61,12 @@ test "the download has the rows that are left, in the order of their numbers" {
   tab = open_three_rows()
   click_and_read(tab, ["Remove row 1", "Record", "Heater, %", "Download CSV"])
   expect numbers(tab) == ["3", "4", "2"]
-  rows = csv.rows(tab.downloads()[0].text(), ',')
-  expect rows.map(row => row[0]) == ["row", "2", "3", "4"]
-  expect rows[1][..7] == ["2", "-6", "90", "1", "0", "-23.5", "29"]
-  expect rows[0][8] == "heat_to_pole_millions_per_second" and rows[1][8] == ""
+  rows = downloaded_cells(tab)
+  expect rows.map(row => row.number) == ["row", "2", "3", "4"]
+  (heading, first) = (rows[0], rows[1])
+  expect first.setup() == ["2", "-6", "90", "1", "0"]
+  expect (first.jet, first.jet_ring) == ("-23.5", "29")
+  expect heading.heat_to_pole == "heat_to_pole_millions_per_second" and first.heat_to_pole == ""
 }
 
 fn lines(tab: BrowserTab, group: Str) -> List<Text?> {
@@ -117,7 +111,7 @@ test "seconds count from a new pan or a change of either dial, even one that's u
 
   resume_then_pause(tab, 1s)
   click_and_read(tab, ["Record", "New pan", "Record"])
-  expect [1, 2, 3, 4].map(position => cells(tab, position)[4]) == ["1", "0", "1", "0"]
+  expect table_rows(tab).map(row => row.seconds) == ["1", "0", "1", "0"]
 }
 
 test "a row keeps the edge that it was recorded with, which sorts, and comes last in the download" {
@@ -140,13 +134,12 @@ test "a row keeps the edge that it was recorded with, which sorts, and comes las
   tab.click("Record")
   tab.type("Cap's edge", "60")
   wait_for_figures()
-  expect [1, 2, 3].map(position => cells(tab, position)).map(row => [row[4], row[8], row[11]])
+  expect table_rows(tab).map(row => [row.seconds, row.heat_to_pole, row.edge])
     == [["10", "91.3", "45"], ["10", "71.2", "25"], ["10", "88.7", "36"]]
 
   click_and_read(tab, ["Cap's edge, cells", "Download CSV"])
   expect numbers(tab) == ["2", "3", "1"]
-  expect csv.rows(tab.downloads()[0].text(), ',').map(row => row.last())
-    == ["cap_edge_cells", "45", "25", "36"]
+  expect downloaded_cells(tab).map(row => row.edge) == ["cap_edge_cells", "45", "25", "36"]
 }
 
 test "Record works while the GPU is away, and a chore still waits for it" {
@@ -154,10 +147,14 @@ test "Record works while the GPU is away, and a chore still waits for it" {
   tab = open_paused_pan()
   take_gpu_away(tab)
   click_and_read(tab, ["Still", "New pan", "Record"])
-  expect cells(tab, 1)[..7] == ["1", "0", "90", "no", "0", "21.2", "30"]
+  waiting = row_at(tab, 1)
+  expect waiting.setup() == ["1", "0", "90", "no", "0"]
+  expect (waiting.jet, waiting.jet_ring) == ("21.2", "30")
+
   wait_for_gpu()
-  click_and_read(tab, ["Record"])
-  expect cells(tab, 2)[..7] == ["2", "0", "90", "no", "0", "none", "none"]
+  poured = record_row(tab)
+  expect poured.setup() == ["2", "0", "90", "no", "0"]
+  expect (poured.jet, poured.jet_ring) == ("none", "none")
 }
 
 test "recording and picking rings leave the weather just as it would have been" {
@@ -173,7 +170,7 @@ test "recording and picking rings leave the weather just as it would have been" 
   wait(1s)
   click_and_read(tab, ["Pause"])
   expect cap_accounts(tab).values()[1..] == [1_300_788_318, -618_482_247, 0, 1_346_390_462]
-  expect gauges(tab)[2] == "88.7" and numbers(tab).size == 9
+  expect gauges(tab)[2] == "88.7" and row_count(tab) == 9
 }
 
 test "Record is disabled at 100 rows, with the reason, until one is removed" {
@@ -184,9 +181,9 @@ test "Record is disabled at 100 rows, with the reason, until one is removed" {
   click_and_read(tab, ["Record"])
   expect tab.is_disabled("Record")
     and tab.has_text(css("#room"), "is full, at 100 rows. Remove one")
-  expect tab.count(css("#notebook td button")) == 100
+  expect row_count(tab) == 100
 
   tab.press_in("Remove row 100", "enter")
   click_and_read(tab, ["Record"])
-  expect cells(tab, 100)[0] == "101" and tab.is_disabled("Record")
+  expect row_at(tab, 100).number == "101" and tab.is_disabled("Record")
 }

@@ -1,13 +1,14 @@
 // These look in the picture for the eddies, at the places where a pan without a page has them.
 // The viewer stands beside the pan, so that what's drawn has to turn with it.
 import shading { Vec2, direction, vec2 }
-import test_tabs { BrowserTab, TestColor, css, wait }
+import test_tabs { BrowserTab, TestColor, wait }
 import ./circling { Turning }
 import ./eddies { Eddy }
 import ./page_picture { brightness, color_at, colors_along, eddies_until_paused, looks_like }
 import ./page_steps {
   click_and_draw, drag_through, open_pan, redraw, wait_for_figures, wait_for_gpu,
 }
+import ./page_text { Counts, counts_of, eddy_counts }
 
 with test_tabs
 
@@ -42,10 +43,7 @@ test "each eddy has a badge in the color of its turning, with an L or an H on it
   all = history(tab).last() else panic("no ticks")
   expected = all.filter(eddy => eddy.life.age > 50)
   expect Turning.all.all(turning => expected.any(eddy => eddy.turning == turning))
-  counts = tab.texts(css("[aria-label='Eddies tracked'] dd"))
-  expect counts == [Turning.counterclockwise, Turning.clockwise].map(turning => {
-    "{all.count(eddy => eddy.turning == turning)}"
-  })
+  expect eddy_counts(tab) == counts_of(all)
 
   turn = pan_turn(tab)
   for eddy in expected {
@@ -130,11 +128,10 @@ test "the storms die out once the turntable is stopped" {
   set_time_limit(12m)
   tab = open_pan()
   tab.click("Rinse out dye")
-  counts = css("[aria-label='Eddies tracked'] dd")
   wait_for_figures()
-  expect tab.texts(counts)[0] != "0"
+  expect eddy_counts(tab).counterclockwise > 0
 
   tab.click("Still")
   wait(10s)
-  expect tab.texts(counts) == ["0", "0"]
+  expect eddy_counts(tab) == Counts { counterclockwise: 0, clockwise: 0 }
 }
