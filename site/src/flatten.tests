@@ -2,7 +2,9 @@
 import shading { Vec2, vec2 }
 import test_tabs { BrowserTab, TestColor }
 import ./page_picture { colors_along }
-import ./page_steps { drag_through, open_paused_pan, redraw, resume_then_pause }
+import ./page_steps {
+  drag_through, open_paused_pan, point_at, redraw, resume_then_pause, wait_for_figures,
+}
 import ./page_text { accounts, gauges, record_row }
 
 with test_tabs
@@ -53,5 +55,28 @@ test "a ridge beside the wall is leveled by a hand that strays onto the wall" {
   drag(tab, "Ridge", vec2(-10, -59), vec2(10, -59))
   expect record_row(tab).ridge == "yes"
   drag(tab, "Flatten", vec2(-10, -61), vec2(10, -61))
+  expect record_row(tab).ridge == "no"
+}
+
+fn click_above_center(tab: BrowserTab, tool: Str, cells: F32) {
+  tab.click(tool)
+  point_at(tab, vec2(0, -cells))
+  tab.pointer_down()
+  tab.pointer_up()
+  wait_for_figures()
+}
+
+test "only Flatten works from the pan's wall, and not from beyond it" {
+  set_time_limit(12m)
+  tab = open_paused_pan()
+  for tool in ["Lime dye", "Stir", "Warm", "Chill", "Ridge"] { click_above_center(tab, tool, 62) }
+  expect accounts(tab)["Grains of dye in it"] == 120_000 and accounts(tab)["Your hand"] == 0
+  expect record_row(tab).ridge == "no"
+
+  click_above_center(tab, "Ridge", 59)
+  expect record_row(tab).ridge == "yes"
+  click_above_center(tab, "Flatten", 64)
+  expect record_row(tab).ridge == "yes"
+  click_above_center(tab, "Flatten", 62)
   expect record_row(tab).ridge == "no"
 }

@@ -2,8 +2,10 @@
 import shading { vec2 }
 import test_tabs { css, wait }
 import ./page_picture { color_at }
-import ./page_steps { click_and_draw, open_pan, redraw, to_pixels, wait_for_figures }
-import ./page_text { accounts }
+import ./page_steps {
+  click_and_draw, open_pan, open_paused_pan, redraw, to_pixels, wait_for_figures,
+}
+import ./page_text { accounts, row_count }
 
 with test_tabs
 
@@ -61,4 +63,18 @@ test "every tool in the tray works by the keys, at the place that the arrows lea
     redraw(tab)
     expect color_at(tab, start) == before[0] and color_at(tab, end) != before[1]
   }
+}
+
+test "Tab goes through the instruments in order, and a removed row leaves the focus in the notebook" {
+  set_time_limit(12m)
+  tab = open_paused_pan()
+  tab.focus("Tracks")
+  tab.press("tab")
+  tab.press("home")
+  expect tab.is_visible("Ring 0")
+  for key in ["tab", "tab", "enter", "enter", "tab", "tab", "space"] { tab.press(key) }
+  expect row_count(tab) == 2 and tab.is_checked("Polar cap's edge")
+
+  tab.press_in("Remove row 1", "enter")
+  expect row_count(tab) == 1 and tab.count(css("#notebook:focus-within")) == 1
 }

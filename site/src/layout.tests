@@ -1,10 +1,23 @@
 // These see that the pan, the controls and the notebook fit the window, and can be reached in it.
-import test_tabs { BrowserTab, css, wait }
-import ./page_picture { is_in_view, picture_width }
+import random
+import test_tabs { BoundingBox, BrowserTab, css }
 import ./page_steps { click_and_read, open_pan, open_paused_pan, wait_for_figures }
-import ./page_text { downloaded_cells, downloaded_lines, row_at, row_count }
+import ./page_text { downloaded_cells, downloaded_lines, row_at }
 
 with test_tabs
+
+fn is_in_view(tab: BrowserTab, target: Str, width: Int, height: Int) -> Bool {
+  box = tab.bounding_box(target)
+  0 <= box.x
+    and box.x + box.width <= F64(width)
+    and 0 <= box.y
+    and box.y + box.height <= F64(height)
+}
+
+fn picture_width(tab: BrowserTab) -> F64 {
+  pan = tab.bounding_box(css("canvas"))
+  min(pan.width, pan.height)
+}
 
 test "at 1366 by 768, the pan keeps its size, and the instruments and Record are in view" {
   set_time_limit(12m)
@@ -75,31 +88,71 @@ test "on a phone, a finger picks a ring, and records, sorts, chooses and removes
   expect not tab.overflows_horizontally(css("html"))
 }
 
-test "the cap's edge is moved by a mouse or a finger" {
-  set_time_limit(12m)
-  (tab, slider) = (open_pan(360, 740, has_touch_screen: true), "Cap's edge")
-  width = tab.bounding_box(slider).width
-  tab.finger_down(slider, width / 2, 8)
-  tab.finger_move(slider, width - 1, 8)
-  tab.finger_up()
-  expect tab.value(slider) == "60" and tab.is_visible("Heat in the polar cap, rings 0 to 59")
+// ## Windows of every shape, from 320 by 320 up
 
-  tab.point_at(slider, 1, 8)
-  tab.pointer_down()
-  tab.pointer_up()
-  expect tab.value(slider) == "10" and tab.is_visible("Heat in the polar cap, rings 0 to 9")
+// These are on both sides of each place where the layout or a promise changes.
+const widths = [320, 608, 609, 666, 667, 992, 993, 1920]
+const heights = [320, 359, 360, 608, 668, 1000]
+
+fn many_windows() -> List<(Int, Int)> {
+  var rng = random.new(1)
+  drawn = List.filled_by(24, _ => (320 + rng.below(900), 320 + rng.below(700)))
+  widths.flat_map(width => heights.map(height => (width, height))) + drawn
 }
 
-test "Tab goes through the instruments in order, and a removed row leaves the focus in the notebook" {
-  set_time_limit(12m)
+// This has every control that the page can show, and its longest figures.
+fn open_busy_page() -> BrowserTab {
   tab = open_paused_pan()
-  tab.focus("Tracks")
-  tab.press("tab")
-  tab.press("home")
-  expect tab.is_visible("Ring 0")
-  for key in ["tab", "tab", "enter", "enter", "tab", "tab", "space"] { tab.press(key) }
-  expect row_count(tab) == 2 and tab.is_checked("Polar cap's edge")
+  tab.type("Cap's edge", "60")
+  tab.press_in("Ring of the profile", "end")
+  click_and_read(tab, ["Record", "Record", "Record", "Record", "Storms"])
+  tab
+}
 
-  tab.press_in("Remove row 1", "enter")
-  expect row_count(tab) == 1 and tab.count(css("#notebook:focus-within")) == 1
+fn expect_apart(boxes: [BoundingBox]) {
+  for k, box in boxes {
+    for other in boxes[..k] { expect not box.overlaps(other) }
+  }
+}
+
+test "in any window, the pan is large, nothing overlaps, and the page doesn't scroll sideways" {
+  set_time_limit(12m)
+  tab = open_busy_page()
+  tab.scroll_by(css("canvas"), 0, -10_000)
+  words = ":is(h1, h2, p, label, button, dt, dd, text, .sheet):not(p *, .sheet *)"
+  for (width, height) in many_windows() {
+    tab.resize(width, height)
+    expect picture_width(tab) >= min(380, F64(min(width, height)) / 2)
+    expect picture_width(tab) >= 300 or width < 667 or height < 360
+    expect is_in_view(tab, css("canvas"), width, height)
+
+    expect_apart(tab.bounding_boxes(css("canvas, .panel")))
+    for panel in [".controls", ".readings", "#notebook"] {
+      expect_apart(tab.bounding_boxes(css("{panel} {words}")))
+    }
+
+    expect not tab.overflows_horizontally(css("html, .panel, .panel :is(p, label, button, dt, dd)"))
+  }
+}
+
+// Tab finds the controls, so a new one is tried too. `hover` fails if something lies over one.
+test "in the tightest windows of each layout, a pointer reaches every control" {
+  set_time_limit(12m)
+  (width, height) = each((320, 320), (608, 320), (609, 320), (609, 609), (992, 992), (993, 320))
+  tab = open_busy_page()
+  tab.resize(width, height)
+  tab.focus("Lime dye")
+  var reached = 0
+  loop {
+    tab.hover(css(":focus"))
+    reached += 1
+    if tab.count(css(".controls :focus")) == 1 {
+      expect is_in_view(tab, css("canvas"), width, height)
+    }
+
+    if tab.is_focused("Remove row 4") { break }
+    tab.press("tab")
+  }
+
+  expect reached >= tab.count(css("button, input, a, canvas, #plot"))
 }

@@ -1,6 +1,6 @@
 // Helpers that look at the page's picture, and work out where to look.
 import shading { Vec2 }
-import test_tabs { BrowserTab, TestColor, css, wait }
+import test_tabs { BrowserTab, TestColor, css }
 import ./eddies { Eddies, Eddy }
 import ./grid { Cell }
 import ./page_steps { to_pixels, wait_for_figures }
@@ -48,17 +48,4 @@ pub fn eddies_until_paused(tab: BrowserTab, about_ticks: Int) -> List<List<Eddy>
 
   expect pan.tally().ledger.ice == taken and (ticks.size - about_ticks).abs() < 5
   ticks
-}
-
-pub fn is_in_view(tab: BrowserTab, target: Str, width: Int, height: Int) -> Bool {
-  box = tab.bounding_box(target)
-  0 <= box.x
-    and box.x + box.width <= F64(width)
-    and 0 <= box.y
-    and box.y + box.height <= F64(height)
-}
-
-pub fn picture_width(tab: BrowserTab) -> F64 {
-  pan = tab.bounding_box(css("canvas"))
-  min(pan.width, pan.height)
 }

@@ -1,5 +1,5 @@
 import shading { vec2 }
-import test_tabs { BrowserTab, css, wait }
+import test_tabs { BrowserTab, css }
 import ./page_steps { click_and_read, hold, lose_and_regain_gpu, open_paused_pan, wait_for_figures }
 import ./turntable { picture_radius }
 

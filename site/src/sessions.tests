@@ -1,10 +1,7 @@
 // Each of these goes through a whole session on the page, and pins its exact answers. They begin
 // with a pan that's just been poured and is paused, at spin 6, 90% heat and an edge of 36.
-import shading { vec2 }
 import test_tabs { BrowserTab, css }
-import ./page_steps {
-  click_and_read, open_paused_pan, point_at, resume_then_pause, wait_for_figures,
-}
+import ./page_steps { click_and_read, open_paused_pan, resume_then_pause, wait_for_figures }
 import ./page_text { accounts, cap_accounts, downloaded_lines, gauges, record_row }
 
 with test_tabs
@@ -13,14 +10,6 @@ with test_tabs
 fn tap_space(tab: BrowserTab, tool: Str) {
   tab.click(tool)
   tab.press_in(css("canvas"), "space")
-  wait_for_figures()
-}
-
-fn click_above_center(tab: BrowserTab, tool: Str, cells: F32) {
-  tab.click(tool)
-  point_at(tab, vec2(0, -cells))
-  tab.pointer_down()
-  tab.pointer_up()
   wait_for_figures()
 }
 
@@ -62,21 +51,6 @@ test "taps of Warm and Chill on the cap's edge are booked to the pan, and in par
   resume_then_pause(tab, 5s)
   expect accounts(tab)["In the pan now"] == 7_480_122_379
   expect cap_accounts(tab)["In the cap now"] == 1_899_488_944 and gauges(tab)[2] == "96.9"
-}
-
-test "only Flatten works from the pan's wall, and not from beyond it" {
-  set_time_limit(12m)
-  tab = open_paused_pan()
-  for tool in ["Lime dye", "Stir", "Warm", "Chill", "Ridge"] { click_above_center(tab, tool, 62) }
-  expect accounts(tab)["Grains of dye in it"] == 120_000 and accounts(tab)["Your hand"] == 0
-  expect record_row(tab).ridge == "no"
-
-  click_above_center(tab, "Ridge", 59)
-  expect record_row(tab).ridge == "yes"
-  click_above_center(tab, "Flatten", 64)
-  expect record_row(tab).ridge == "yes"
-  click_above_center(tab, "Flatten", 62)
-  expect record_row(tab).ridge == "no"
 }
 
 fn warmth_of_ring(tab: BrowserTab, ring: Int) -> Text {
