@@ -5,6 +5,7 @@ import graphics
 import shading { Vec2, vec2 }
 import site
 import widgets/toasts
+import ./clock { tick_seconds }
 import ./controls { CapControls, Chores, MapControls, TurntableControls }
 import ./crosshair { Crosshair }
 import ./grid { Edge, Ring }
@@ -16,7 +17,7 @@ import ./settings { Chore, Settings }
 import ./sheet { RecordButton, Sheet }
 import ./tools { Tools }
 import ./turntable { picture_radius }
-import ./world { Readings, World, tick_seconds }
+import ./world { Readings, World }
 
 const config = site.Config { wasm: ["site/src/pan"] }
 

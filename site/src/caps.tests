@@ -1,19 +1,8 @@
 // These read the cap of a real pan at many edges.
 import shading { vec2 }
+import ./bare_pan { run_with_meter }
 import ./figures { Tenths }
-import ./heatmeter { HeatMeter }
 import ./pan { Dials, Pan }
-
-// Runs a pan for so many seconds, and returns the meter that timed them.
-fn run(edit pan: Pan, dials: Dials, seconds: Int) -> HeatMeter {
-  var meter = HeatMeter(pan.carried_into_rings())
-  for _ in 0..seconds * 60 {
-    for _ in 0..3 { pan.step(dials) }
-    meter.tick(pan.carried_into_rings())
-  }
-
-  meter
-}
 
 // This goes by each cell's distance from the middle, and not by its ring.
 fn warm_within(pan: Pan, radius: Int) -> Int {
@@ -28,7 +17,7 @@ fn warm_within(pan: Pan, radius: Int) -> Int {
 test "one pan has the accounts and the heat to the pole for every edge" {
   set_time_limit(12m)
   var pan = Pan.under_way(Dials {})
-  meter = run(edit pan, Dials {}, 10)
+  meter = run_with_meter(edit pan, Dials {}, 10)
   tally = pan.tally()
   read = [Edge(25), Edge(36), Edge(45)].map(
     edge => (tally.rings.cap(edge).at_start, tally.warm_in_cap(edge), meter.millions_a_second(edge))
@@ -47,7 +36,7 @@ test "the accounts add up at every edge, with the ice, the rim and the hand astr
   var pan = Pan.under_way(Dials {})
   pan.touch(vec2(12, 3), :warm)
   pan.touch(vec2(-30, 47), :chill)
-  _ = run(edit pan, Dials {}, 1)
+  _ = run_with_meter(edit pan, Dials {}, 1)
   tally = pan.tally()
   for edge in 10..=60 {
     (cap, warm) = (tally.rings.cap(edge), warm_within(pan, edge))

@@ -2,6 +2,7 @@
 // circling.stet decides.
 import shading { Vec2, vec2 }
 import ./circling { Flow, Sighting, Turning, Watch, ring_radius }
+import ./clock { ticks_per_second }
 import ./current { Current }
 import ./grid { Cell, inner_end, inner_start, side }
 import ./spot { Spot }
@@ -26,7 +27,7 @@ pub data Eddy { id: Int, center: Spot, turning: Turning, life: Life }
 
 pub fn Eddy.place(self) -> Vec2 { @center.place() }
 
-pub fn Eddy.seconds_old(self) -> F32 { F32(@life.age) / 60 }
+pub fn Eddy.seconds_old(self) -> F32 { F32(@life.age) / ticks_per_second }
 
 // An eddy that the search has found, and where it was drawn after the last look. If it's
 // undisturbed, the flow around it hasn't changed since, and it stays just as it was.

@@ -1,6 +1,6 @@
 import math { tau }
 import shading { direction, exp }
-import ./pan { Dials, Pan }
+import ./pan { Dials, Pan, run_for_a_tick }
 import ./pointer { Stroke }
 
 // Level water with a whirl in it, which is clockwise if `strength` is positive.
@@ -117,7 +117,7 @@ test "water goes all around each badge, however the pan is handled" {
       :chill => pan.touch(path[1], :chill)
     }
 
-    for _ in 0..3 { pan.step(Dials {}) }
+    run_for_a_tick(edit pan, Dials {})
     eddies.tick(pan.survey())
     for eddy in eddies.all() { expect goes_all_around(pan.upper, eddy) }
     checked += eddies.all().size
@@ -145,7 +145,7 @@ test "a storm is still a low when a ridge has just been drawn under it" {
 fn paused_pan() -> (Pan, Eddies) {
   var pan = Pan.under_way(Dials {}), eddies = Eddies()
   for _ in 0..36 {
-    for _ in 0..3 { pan.step(Dials {}) }
+    run_for_a_tick(edit pan, Dials {})
     eddies.tick(pan.survey())
   }
 

@@ -1,7 +1,7 @@
 // These measure a new pan of each experiment after a minute, which would be slow on the page.
+import ./bare_pan { run_with_meter }
 import ./figures { Tenths, to_tenths }
 import ./forecast { Experiment }
-import ./heatmeter { HeatMeter }
 import ./pan { Dials, Pan }
 import ./profile { Profile }
 import ./waves
@@ -10,14 +10,10 @@ data Measured { profile: Profile, waves: Int?, heat_to_pole: Tenths? }
 
 fn after_a_minute(experiment: Experiment) -> Measured {
   dials = Dials { spin: experiment.spin }
-  var pan = Pan.under_way(dials), meter = HeatMeter(pan.carried_into_rings())
-  for _ in 0..60 * 60 {
-    for _ in 0..3 { pan.step(dials) }
-    meter.tick(pan.carried_into_rings())
-  }
-
+  var pan = Pan.under_way(dials)
+  meter = run_with_meter(edit pan, dials, seconds: 60)
   Measured {
-    profile: Profile(pan.survey(), 180),
+    profile: Profile(pan.survey()),
     waves: waves.strongest(waves.amplitudes(pan.survey())),
     heat_to_pole: meter.millions_a_second(36),
   }

@@ -1,14 +1,15 @@
 // These run the pan as the page does, and see whether what the page says comes true.
 import math { tau }
 import shading { Vec2, direction }
+import ./bare_pan { around, warm_depth_at, waviness }
 import ./circling { Turning }
+import ./clock { tick_seconds, ticks_per_second }
 import ./current { Current }
 import ./eddies { Eddies, Eddy }
 import ./grid
-import ./pan { Pan, top_spin }
+import ./pan { Pan, run_for_a_tick, top_spin }
 import ./survey { Survey }
 import ./turntable { Turntable }
-import ./world { steps_per_tick, tick_seconds }
 
 // `earlier` has the storms as they were two seconds before.
 data Weather { survey: Survey, storms: List<Eddy>, earlier: List<Eddy> }
@@ -28,18 +29,16 @@ fn weather_from_calm(dials: Dials) -> Weather {
 
 fn weather_after(seconds: Int, dials: Dials, take pan: Pan, take table: Turntable) -> Weather {
   var eddies = Eddies(), earlier = List<Eddy>()
-  for ticks_left in reverse 0..seconds * 60 {
+  for ticks_left in reverse 0..seconds * ticks_per_second {
     table.turn(tick_seconds, dials.spin, :riding)
-    for _ in 0..steps_per_tick { pan.step(Dials { ..dials, spin: table.spin }) }
+    run_for_a_tick(edit pan, Dials { ..dials, spin: table.spin })
     if ticks_left < 150 { eddies.tick(pan.survey()) }
-    if ticks_left == 120 { earlier = eddies.all().filter(eddy => eddy.life.is_low) }
+    if ticks_left == 2 * ticks_per_second {
+      earlier = eddies.all().filter(eddy => eddy.life.is_low)
+    }
   }
 
   Weather { survey: pan.survey(), storms: eddies.all().filter(eddy => eddy.life.is_low), earlier }
-}
-
-fn around(radius: F32) -> List<Vec2> {
-  List.filled_by(90, k => direction(F32(k) / 90 * tau) * radius)
 }
 
 // The mean of some measure of a current over the open water. It's given the direction outward, and
@@ -59,20 +58,12 @@ fn jet_speed(survey: Survey, spin: F32) -> F32 {
   mean(survey.upper, (outward, velocity) => velocity.cross(outward)) * spin / spin.abs()
 }
 
-fn warmth_at(survey: Survey, place: Vec2) -> F32 { survey.warm[grid.cell_at(place)] }
-
-// How much the warmth varies on the way around the pole.
-fn waviness(survey: Survey) -> F32 {
-  warmths = around(36).map(place => warmth_at(survey, place))
-  (warmths.max() else 0) - (warmths.min() else 0)
-}
-
 // The number of waves whose pattern best fits the warmth on the way around the pole.
 fn wave_count(survey: Survey) -> Int {
   fit = List.filled_by(12, count => {
     var sum = Vec2.zero()
     for k, place in around(36) {
-      sum += direction(F32(count * k) / 90 * tau) * warmth_at(survey, place)
+      sum += direction(F32(count * k) / 90 * tau) * warm_depth_at(survey, place)
     }
 
     (count, sum.length())
@@ -83,8 +74,8 @@ fn wave_count(survey: Survey) -> Int {
 
 // Whether a storm is a pool of cold water that has warmer water all around it.
 fn has_broken_off(survey: Survey, storm: Eddy) -> Bool {
-  core = warmth_at(survey, storm.place())
-  around(6).all(offset => warmth_at(survey, storm.place() + offset) > core)
+  core = warm_depth_at(survey, storm.place())
+  around(6).all(offset => warm_depth_at(survey, storm.place() + offset) > core)
 }
 
 fn has_wandered(weather: Weather, storm: Eddy) -> Bool {

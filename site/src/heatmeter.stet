@@ -1,9 +1,9 @@
 // Times the heat that's carried into the polar cap, for every place that its edge could be.
 import ./caps { ByRing, total_inside }
+import ./clock { ticks_per_second }
 import ./figures { Tenths }
 import ./grid { Edge }
 
-pub const ticks_per_second = 60
 const seconds_averaged = 10
 
 // `totals` has all that had been carried into each ring as each of the averaged seconds began, and

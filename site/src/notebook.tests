@@ -1,4 +1,5 @@
 import ./caps { RingLedgers }
+import ./clock { ticks_per_second }
 import ./grid
 import ./heatmeter { HeatMeter }
 import ./profile { Jet, RingMeans }
@@ -9,7 +10,7 @@ import ./water { Ledger }
 fn timed_meter() -> HeatMeter {
   var carried_in = caps.zeros(), meter = HeatMeter(carried_in)
   (carried_in[20], carried_in[40]) = (2_223_800_000, -2_223_800_000)
-  for _ in 0..60 { meter.tick(carried_in) }
+  for _ in 0..ticks_per_second { meter.tick(carried_in) }
   meter
 }
 

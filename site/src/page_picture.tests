@@ -5,8 +5,7 @@ import ./eddies { Eddies, Eddy }
 import ./grid { Cell }
 import ./page_steps { to_pixels, wait_for_figures }
 import ./page_text { accounts }
-import ./pan { Dials, Pan }
-import ./world { steps_per_tick }
+import ./pan { Dials, Pan, run_for_a_tick }
 
 pub fn color_at(tab: BrowserTab, point: Vec2) -> TestColor {
   (x, y) = to_pixels(point)
@@ -41,7 +40,7 @@ pub fn eddies_until_paused(tab: BrowserTab, about_ticks: Int) -> List<List<Eddy>
   var pan = Pan.under_way(Dials {}), eddies = Eddies.found_in(pan.survey())
   var ticks = List<List<Eddy>>()
   while pan.tally().ledger.ice > taken {
-    for _ in 0..steps_per_tick { pan.step(Dials {}) }
+    run_for_a_tick(edit pan, Dials {})
     eddies.tick(pan.survey())
     ticks.push(eddies.all())
   }

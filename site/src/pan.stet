@@ -3,6 +3,7 @@
 // Nothing here makes a jet or a storm: they follow from that.
 import shading { Vec2, smoothstep }
 import ./caps { ByRing, RingLedgers }
+import ./clock { steps_per_tick }
 import ./current { Current, Field, Forces }
 import ./grid { Axis, Cell, Edge, cell_count }
 import ./heating { Touch }
@@ -110,6 +111,11 @@ export fn Pan.step(edit self, dials: Dials) {
   (top, bottom) = (@drag(surface_drag), @drag(bottom_drag))
   @upper.accelerate(Forces { pressure: @pressure(:warm), drag: top, depth, bending })
   @lower.accelerate(Forces { pressure: @pressure(:cold), drag: bottom, depth, bending })
+}
+
+// This isn't a method, so that the claims above can name `step` as the only one that moves water.
+pub fn run_for_a_tick(edit pan: Pan, dials: Dials) {
+  for _ in 0..steps_per_tick { pan.step(dials) }
 }
 
 export fn Pan.survey(self) -> Survey {

@@ -1,5 +1,6 @@
 import math { tau }
 import shading { Vec2, direction, vec2 }
+import ./bare_pan { around, waviness }
 import ./circling { Flow }
 
 fn after(steps: Int, dials: Dials) -> Pan {
@@ -8,22 +9,12 @@ fn after(steps: Int, dials: Dials) -> Pan {
   pan
 }
 
-fn around(radius: F32) -> List<Vec2> {
-  List.filled_by(90, k => direction(F32(k) / 90 * tau) * radius)
-}
-
 // A current's mean speed outward and clockwise, around a circle.
 fn mean_flow(layer: Current, radius: F32) -> (F32, F32) {
   places = around(radius)
   outward = places.sum(place => place.dot(layer.at(grid.cell_at(place))))
   clockwise = places.sum(place => place.cross(layer.at(grid.cell_at(place))))
   (outward / radius / 90, clockwise / radius / 90)
-}
-
-// How much the warmth varies around the middle of the pan.
-fn waviness(pan: Pan) -> F32 {
-  warmths = around(36).map(place => depth_of(pan.water.warm[grid.cell_at(place)]))
-  (warmths.max() else 0) - (warmths.min() else 0)
 }
 
 test "with no spin, warm water flows straight in on top, and cold flows out below" {
@@ -46,12 +37,12 @@ test "the spin bends that flow into a jet that runs the way the pan turns" {
 
 test "a slow spin smooths the ring out" {
   set_time_limit(3m)
-  expect waviness(after(2500, Dials { spin: 1 })) < 0.05
+  expect waviness(after(2500, Dials { spin: 1 }).survey()) < 0.05
 }
 
 test "a fast spin keeps the ring wavy" {
   set_time_limit(3m)
-  expect waviness(after(2500, Dials { spin: 6 })) > 0.5
+  expect waviness(after(2500, Dials { spin: 6 }).survey()) > 0.5
 }
 
 test "heat comes in at the rim and leaves at the ice" {
@@ -110,7 +101,7 @@ test "a chilled pool comes to turn with the spin, and a warmed one against it" {
   var pan = calm_pan()
   for _ in 0..100 {
     pan.touch(vec2(0, 37), touch)
-    for _ in 0..3 { pan.step(Dials {}) }
+    run_for_a_tick(edit pan, Dials {})
   }
 
   expect circling(pan, vec2(0, 37)) * F32(clockwise) > 0.02
@@ -215,7 +206,7 @@ test "in a running pan, Warm never chills a cell, and Chill never warms one" {
     pan.touch(vec2(46, 0), touch)
     for cell, warm in pan.water.warm { expect (Int(warm) - before.warm[cell]) * sign >= 0 }
     expect (pan.water.ledger.pointer - before.ledger.pointer) * sign >= 0
-    for _ in 0..3 { pan.step(Dials {}) }
+    run_for_a_tick(edit pan, Dials {})
   }
 
   expect pan.water.ledger.pointer * sign > 0

@@ -2,6 +2,7 @@
 import math { tau }
 import shading { Vec2, direction, vec2 }
 import test_tabs { BrowserTab, TestColor, wait }
+import ./clock { ticks_per_second }
 import ./eddies { Eddies, Eddy }
 import ./forecast { Experiment }
 import ./page_picture { color_at, colors_along, eddies_until_paused, looks_like }
@@ -127,7 +128,7 @@ test "whenever the pan is paused, each eddy that's counted has a full-sized badg
   tab = open_paused_pan()
   var ticks = 0, youngest = Int.max_value()
   for more in [21, 8, 15, 18, 15, 16, 22, 11] {
-    resume_then_pause(tab, 1s * more / 60)
+    resume_then_pause(tab, 1s * more / ticks_per_second)
     redraw(tab)
     history = eddies_until_paused(tab, ticks + more)
     eddies = history.last() else panic("no ticks")

@@ -1,4 +1,5 @@
 // The weather from pole to rim, a ring at a time, and the jet that it shows.
+import ./clock { steps_per_second }
 import ./figures { Measure, first_greatest, measure_of }
 import ./grid { Ring, cell_count, ring_count }
 import ./survey { Survey }
@@ -11,7 +12,7 @@ pub data Profile { rings: List<RingMeans> } where rings.size == ring_count
 
 data Sums { cells: Int = 0, warm: F64 = 0, cold: F64 = 0, top_wind: F64 = 0, bottom_wind: F64 = 0 }
 
-pub fn Profile.new(survey: Survey, steps_per_second: Int) -> Profile {
+pub fn Profile.new(survey: Survey) -> Profile {
   var rings = List.filled(ring_count, Sums {})
   for cell in 0..cell_count {
     ring = grid.ring_of(cell) else continue
@@ -27,8 +28,8 @@ pub fn Profile.new(survey: Survey, steps_per_second: Int) -> Profile {
   Profile {
     rings: rings.map(sums => RingMeans {
       warmth: measure_of(percent_warm(sums.warm, sums.cold)),
-      top_wind: measure_of(sums.top_wind / F64(sums.cells) * F64(steps_per_second)),
-      bottom_wind: measure_of(sums.bottom_wind / F64(sums.cells) * F64(steps_per_second)),
+      top_wind: measure_of(sums.top_wind / F64(sums.cells) * steps_per_second),
+      bottom_wind: measure_of(sums.bottom_wind / F64(sums.cells) * steps_per_second),
     }),
   }
 }

@@ -7,8 +7,9 @@ fn shown(means: RingMeans) -> (Tenths, Tenths, Tenths) {
   (to_tenths(means.warmth), to_tenths(means.top_wind), to_tenths(means.bottom_wind))
 }
 
-// Water that turns as one body, counterclockwise, by this angle in each step.
-fn turning_by(angle: F32) -> Current {
+// Water that turns as one body, counterclockwise, by so many radians a second.
+fn turning_by(radians: F32) -> Current {
+  angle = radians / steps_per_second
   Current {
     across: List.filled_by(cell_count, cell => grid.place_of(cell).y * angle),
     down: List.filled_by(cell_count, cell => -grid.place_of(cell).x * angle),
@@ -16,15 +17,15 @@ fn turning_by(angle: F32) -> Current {
 }
 
 test "a new pan is cold and windy at ring 20, warm at ring 58, and has its jet between" {
-  profile = Profile(Pan.under_way(Dials {}).survey(), 180)
+  profile = Profile(Pan.under_way(Dials {}).survey())
   expect shown(profile.rings[20]) == (14.9, 8.7, -1.7)
   expect shown(profile.rings[58]) == (82.9, 2.6, -2.5)
   expect profile.jet(6).map(jet => (jet.ring, to_tenths(jet.wind))) == (30, 21.2)
 }
 
 test "each ring's wind is that of its own cells, from the first ring to the last" {
-  survey = Survey { ..Pan(Dials {}).survey(), upper: turning_by(0.001), lower: turning_by(-0.002) }
-  for ring, means in Profile(survey, 1000).rings {
+  survey = Survey { ..Pan(Dials {}).survey(), upper: turning_by(1), lower: turning_by(-2) }
+  for ring, means in Profile(survey).rings {
     expect F64(ring) < F64(means.top_wind) < F64(ring + 1)
     expect (means.bottom_wind + means.top_wind * 2).abs() < 0.001
   }
@@ -38,7 +39,7 @@ test "warmth is a share of the ring's water, so deep cells count for more, and d
     cold: field_of(place => if place.x > 0 and place.length() > 1 { 1 } else { 0 }),
   }
 
-  rings = Profile(survey, 180).rings
+  rings = Profile(survey).rings
   expect rings[0].warmth == 0 and rings[1..].all(means => means.warmth == 75)
 }
 

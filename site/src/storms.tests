@@ -3,6 +3,7 @@
 import shading { Vec2, direction, vec2 }
 import test_tabs { BrowserTab, TestColor, wait }
 import ./circling { Turning }
+import ./clock { ticks_per_second }
 import ./eddies { Eddy }
 import ./page_picture { brightness, color_at, colors_along, eddies_until_paused, looks_like }
 import ./page_steps {
@@ -31,7 +32,9 @@ fn pan_turn(tab: BrowserTab) -> Vec2 {
   (first + last).normalize_or_zero()
 }
 
-fn history(tab: BrowserTab) -> List<List<Eddy>> { eddies_until_paused(tab, seconds * 60) }
+fn history(tab: BrowserTab) -> List<List<Eddy>> {
+  eddies_until_paused(tab, seconds * ticks_per_second)
+}
 
 fn mint_or_gold(turning: Turning) -> u32 {
   if turning == :clockwise { 0x62f2dc } else { 0xffd24d }

@@ -1,5 +1,7 @@
+import ./clock { tick_seconds, ticks_per_second }
+
 fn view_after(seconds: Int, take table: Turntable, viewpoint: Viewpoint) -> View {
-  for _ in 0..seconds * 60 { table.turn(1.0 / 60.0, table.spin, viewpoint) }
+  for _ in 0..seconds * ticks_per_second { table.turn(tick_seconds, table.spin, viewpoint) }
   table.view(vec2(500, 500))
 }
 

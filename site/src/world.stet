@@ -6,14 +6,15 @@ import ./apparatus
 import ./badges { Badges }
 import ./chart { Chart }
 import ./circling { Turning }
+import ./clock { steps_per_tick, tick_seconds, ticks_per_second }
 import ./dye { Dye, Dyes }
 import ./eddies { Eddies, are_circled }
 import ./grains
 import ./grid
-import ./heatmeter { HeatMeter, ticks_per_second }
+import ./heatmeter { HeatMeter }
 import ./ice
 import ./markers
-import ./pan { Dials, Pan }
+import ./pan { Dials, Pan, run_for_a_tick }
 import ./pointer { Pointer, Stroke }
 import ./profile { Jet, Profile }
 import ./relief
@@ -26,9 +27,6 @@ import ./tracks { Tracks }
 import ./turntable { Turntable, View }
 import ./water { Ledger }
 import ./waves
-
-pub const tick_seconds = 1.0 / ticks_per_second
-pub const steps_per_tick = 3
 
 // `steady_ticks` counts those of weather since the pan appeared or a dial last changed.
 pub type World {
@@ -111,8 +109,7 @@ fn World.run(edit self, settings: Settings, strokes: [Stroke]) {
 
   use_tool_along(settings.tool, strokes, edit @pan, edit @dyes)
   @turntable.turn(tick_seconds, settings.dials.spin, settings.viewpoint)
-  dials = Dials { ..settings.dials, spin: @turntable.spin }
-  for _ in 0..steps_per_tick { @pan.step(dials) }
+  run_for_a_tick(edit @pan, Dials { ..settings.dials, spin: @turntable.spin })
   @meter.tick(@pan.carried_into_rings())
   @steady_ticks += 1
 
@@ -297,7 +294,7 @@ pub fn World.readings(self) -> Readings {
   claim result.steady_seconds == @steady_ticks / 60
 
   survey = @pan.survey()
-  profile = Profile(survey, steps_per_tick * ticks_per_second)
+  profile = Profile(survey)
   Readings {
     tally: @pan.tally(),
     turnings: @eddies.all().map(eddy => eddy.turning),
