@@ -1,4 +1,4 @@
-import ./pointer { Stroke }
+import ./stroke { Stroke }
 import ./turntable { Turntable }
 
 fn strokes_after(ticks: Int, edit crosshair: Crosshair, edit hand: Pointer) -> List<Stroke> {

@@ -3,7 +3,7 @@
 import shading { Vec2, clamp, smoothstep, vec2 }
 import ./carrying { Row }
 import ./grid { Axis, cell_count, inner_end, inner_start, side, wetness }
-import ./pointer { Stroke }
+import ./stroke { Stroke }
 import ./water { Units }
 
 // Nothing moves farther than this in a step, which keeps the sums stable whatever stirs the water.

@@ -8,7 +8,7 @@ import shading {
 import ./apparatus { water_radius }
 import ./chart { Chart }
 import ./grains { Grain, Grains }
-import ./pointer { Stroke }
+import ./stroke { Stroke }
 import ./water
 
 // `channel` is where the dye is counted in the picture of stains.

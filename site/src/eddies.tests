@@ -1,7 +1,7 @@
 import math { tau }
 import shading { direction, exp }
 import ./pan { Dials, Pan, run_for_a_tick }
-import ./pointer { Stroke }
+import ./stroke { Stroke }
 
 // Level water with a whirl in it, which is clockwise if `strength` is positive.
 fn whirl(center: Vec2, strength: F32) -> Survey {

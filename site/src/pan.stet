@@ -7,8 +7,8 @@ import ./clock { steps_per_tick }
 import ./current { Current, Field, Forces }
 import ./grid { Axis, Cell, Edge, cell_count }
 import ./heating { Touch }
-import ./pointer { Stroke }
 import ./ridges { Ridges }
+import ./stroke { Stroke }
 import ./survey { Survey, Tally }
 import ./water { Units, Water, full_depth }
 

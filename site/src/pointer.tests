@@ -92,8 +92,6 @@ test "a tap just before New pan isn't in the new pan, and one just after it is" 
   expect pointer.take_strokes(still_table).map(stroke => stroke.to) == [vec2(30, 0)]
 }
 
-expect Stroke { from: vec2(0, 0), to: vec2(8, 0) }.distance_to(vec2(11, 4)) == 5
-
 // A drag goes through its points with a tick after each move, but it may begin and end between
 // ticks. The points reach well beyond the wall.
 type Points = List<(i8, i8)> where 1 <= it.size <= 4

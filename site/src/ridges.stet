@@ -2,16 +2,17 @@
 import shading { clamp, smoothstep }
 import ./current { Field }
 import ./grid
-import ./pointer { Stroke }
+import ./stroke { Stroke }
 
 // A ridge's crest is this share of the way to the surface.
 pub const crest_height: F32 = 0.3
 
 const half_width: F32 = 7
 
-// Flatten levels all of a ridge from up to this far off its line, and fades out by `flatten_reach`.
-pub const leeway: F32 = 3
-const flatten_reach: F32 = 14
+// Flatten is promised to level a ridge from 2 cells off its line, as its claim says. It levels one
+// cell more than that needs, since a real hand's place is rounded to a pixel, and then fades out.
+const level_reach: F32 = half_width + 3
+const fade_reach: F32 = 14
 
 // A ridge rises by no more than this in a step, or it would throw up a great wave.
 const growth: F32 = 0.002
@@ -41,9 +42,8 @@ pub fn Ridges.flatten(edit self, stroke: Stroke) {
 
   for cell, edit planned in @planned {
     distance = stroke.distance_to(grid.place_of(cell))
-    if distance < flatten_reach {
-      planned =
-        min(planned, crest_height * smoothstep(half_width + leeway, flatten_reach, distance))
+    if distance < fade_reach {
+      planned = min(planned, crest_height * smoothstep(level_reach, fade_reach, distance))
     }
   }
 }

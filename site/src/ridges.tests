@@ -1,5 +1,6 @@
 import math { tau }
 import shading { Vec2, direction, vec2 }
+import ./handling { margin_of }
 import ./pointer { Pointer }
 import ./turntable { Turntable }
 
@@ -25,7 +26,7 @@ fn strokes_through(points: [Vec2], margin: F32 = 0) -> List<Stroke> {
 test "one pass of Flatten levels all of any ridge, though the hand is 2 cells off" (line: Line) {
   var ridges = Ridges.flat()
   for stroke in strokes_through(line.map(bend => bend.point())) { ridges.raise(stroke) }
-  for stroke in strokes_through(line.map(bend => bend.two_cells_off()), leeway) {
+  for stroke in strokes_through(line.map(bend => bend.two_cells_off()), margin_of(:flatten)) {
     ridges.flatten(stroke)
   }
 
@@ -39,7 +40,10 @@ test "Flatten raises no cell, and changes none that's over 14 from the hand" (
   hand = Stroke { from: from.point(), to: to.point() }
   height = each(0, crest_height / 3, crest_height)
   var ridges = Ridges { planned: List.filled(grid.cell_count, height), height: current.zeros() }
-  for stroke in strokes_through([hand.from, hand.to], leeway) { ridges.flatten(stroke) }
+  for stroke in strokes_through([hand.from, hand.to], margin_of(:flatten)) {
+    ridges.flatten(stroke)
+  }
+
   for cell, planned in ridges.planned {
     expect 0 <= planned <= height
     expect planned == height or hand.distance_to(grid.place_of(cell)) <= 14

@@ -1,5 +1,5 @@
 import shading { vec2 }
-import ./pointer { Stroke }
+import ./stroke { Stroke }
 
 // A piece anywhere in the pan, from one to about six cells long.
 data Laid { x: i16, y: i16, angle: u8, length: u8, turning: Turning }

@@ -11,21 +11,21 @@ import ./dye { Dye, Dyes }
 import ./eddies { Eddies, are_circled }
 import ./grains
 import ./grid
+import ./handling { dye_fits, heat_fits, margin_of, use_tool, use_tool_along }
 import ./heatmeter { HeatMeter }
 import ./ice
 import ./markers
 import ./pan { Dials, Pan, run_for_a_tick }
-import ./pointer { Pointer, Stroke }
+import ./pointer { Pointer }
 import ./profile { Jet, Profile }
 import ./relief
-import ./ridges
 import ./settings { Chore, Settings, Tool }
 import ./specks { Specks }
+import ./stroke { Stroke }
 import ./surface { Palette }
 import ./survey { Survey, Tally }
 import ./tracks { Tracks }
 import ./turntable { Turntable, View }
-import ./water { Ledger }
 import ./waves
 
 // `steady_ticks` counts those of weather since the pan appeared or a dial last changed.
@@ -97,10 +97,16 @@ pub fn World.tick(edit self, settings: Settings, edit pointer: Pointer) {
     use_tool never called and @pan.water.ledger.pointer == old @pan.water.ledger.pointer
   }
 
-  // A hand that follows a ridge along the wall may stray out of the water.
-  margin: F32 = if settings.tool == :flatten { ridges.leeway } else { 0 }
-  strokes = pointer.take_strokes(@turntable, margin)
+  strokes = pointer.take_strokes(@turntable, margin_of(settings.tool))
   if settings.is_paused { @keep_still(settings.tool, strokes) } else { @run(settings, strokes) }
+}
+
+// No other tool's mark has been left on the heat or the dye.
+spec fn World.has_only_work_of(self, tool: Tool, earlier: World) -> Bool {
+  opaque
+
+  heat_fits(tool, earlier.pan.water.ledger, @pan.water.ledger)
+    and dye_fits(tool, earlier.dyes, @dyes)
 }
 
 // A tick of weather.
@@ -169,61 +175,6 @@ fn observe(pan: Pan, edit chart: Chart) -> Survey {
   survey = pan.survey()
   chart.update(survey)
   survey
-}
-
-// ## Tools
-
-// No other tool's mark has been left on the heat or the dye.
-spec fn World.has_only_work_of(self, tool: Tool, earlier: World) -> Bool {
-  opaque
-
-  heat_fits(tool, earlier.pan.water.ledger, @pan.water.ledger)
-    and dye_fits(tool, earlier.dyes, @dyes)
-}
-
-// The pointer adds heat only with Warm, and takes it only with Chill.
-spec fn heat_fits(tool: Tool, before: Ledger, after: Ledger) -> Bool {
-  (tool == :warm or after.pointer <= before.pointer)
-    and (tool == :chill or after.pointer >= before.pointer)
-}
-
-// Dye is added only by the tool for that dye, and none leaves the water.
-spec fn dye_fits(tool: Tool, before: Dyes, after: Dyes) -> Bool {
-  every dye: Dye {
-    added = after.bottles[Int(dye)].in_water - before.bottles[Int(dye)].in_water
-    added == 0 or (added > 0 and tool == :drip(dye))
-  }
-}
-
-fn use_tool_along(tool: Tool, strokes: [Stroke], edit pan: Pan, edit dyes: Dyes) {
-  claim tool == :stir or identical(pan.upper, old pan.upper)
-  claim tool is :warm | :chill or pan.water == old pan.water
-  claim heat_fits(tool, old pan.water.ledger, pan.water.ledger) and dye_fits(tool, old dyes, dyes)
-
-  for stroke in strokes {
-    invariant tool == :stir or identical(pan.upper, old pan.upper)
-
-    use_tool(tool, stroke, edit pan, edit dyes)
-  }
-}
-
-fn use_tool(tool: Tool, stroke: Stroke, edit pan: Pan, edit dyes: Dyes) {
-  claim tool == :stir or identical(pan.upper, old pan.upper)
-
-  // Only Warm adds heat to any cell, and only Chill takes it from one.
-  claim every cell in 0..grid.cell_count {
-    gained = pan.water.warm[cell] - (old pan.water.warm)[cell]
-    (tool == :warm or gained <= 0) and (tool == :chill or gained >= 0)
-  }
-
-  match tool {
-    :drip(color) => dyes.pour(color, stroke)
-    :stir => pan.stir(stroke)
-    :warm => pan.touch(stroke.to, :warm)
-    :chill => pan.touch(stroke.to, :chill)
-    :ridge => pan.raise_ridge(stroke)
-    :flatten => pan.flatten_ridge(stroke)
-  }
 }
 
 // ## Between ticks
