@@ -11,7 +11,7 @@ import ./crosshair { Crosshair }
 import ./grid { Edge, Ring }
 import ./pan { Dials }
 import ./plot { ProfilePlot }
-import ./pointer { Pointer }
+import ./pointer { Pointer, Position }
 import ./readings { Accounts, CapAccounts, EddyCounts, Gauges }
 import ./settings { Chore, Settings }
 import ./sheet { RecordButton, Sheet }
@@ -125,10 +125,8 @@ fn ask_for(chore: Chore) {
   @requests.push(:chore(chore))
 }
 
-fn picture_of(event: PointerEvent) -> Vec2 { vec2(F32(event.width), F32(event.height)) }
-
-fn point_of(event: PointerEvent) -> Vec2 {
-  turntable.point_in_picture(vec2(F32(event.x), F32(event.y)), picture_of(event))
+fn position_of(event: PointerEvent) -> Position {
+  :in_pixels(vec2(F32(event.x), F32(event.y)), vec2(F32(event.width), F32(event.height)))
 }
 
 view Page() {
@@ -152,11 +150,9 @@ view Page() {
         aria-describedby="keys"
         on.mount={@screen = element}
         on.pointerdown={
-          if event.button == 0 and @has_gpu == true {
-            @hand.press(event.id, point_of(event), picture_of(event))
-          }
+          if event.button == 0 and @has_gpu == true { @hand.press(event.id, position_of(event)) }
         }
-        on.pointermove={@hand.move(event.id, point_of(event), picture_of(event))}
+        on.pointermove={@hand.move(event.id, position_of(event))}
         on.pointerup={@hand.release(event.id)}
         on.pointercancel={@hand.release(event.id)}
         on.keydown={

@@ -27,7 +27,7 @@ pub fn Crosshair.new() -> Crosshair { Crosshair {} }
 // Returns false if the key isn't one of its own.
 pub fn Crosshair.key_down(edit self, key: Str, edit hand: Pointer) -> Bool {
   if key == space {
-    hand.press(finger, @point)
+    hand.press(finger, :in_cells(@point))
     return true
   }
 
@@ -59,5 +59,5 @@ pub fn Crosshair.tick(edit self, edit hand: Pointer) {
 fn Crosshair.shift(edit self, step: Vec2, edit hand: Pointer) {
   wanted = @point + step
   @point = wanted * min(1, (water_radius - 0.5) / max(wanted.length(), 1))
-  hand.move(finger, @point)
+  hand.move(finger, :in_cells(@point))
 }

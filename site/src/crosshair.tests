@@ -36,7 +36,7 @@ test "the crosshair stops at the wall, where it still touches the water" {
 
 test "the keys don't move or lift a mouse that's down" {
   var crosshair = Crosshair(), hand = Pointer()
-  hand.press(1, vec2(5, 0))
+  hand.press(1, :in_cells(vec2(5, 0)))
   for key in [" ", "ArrowLeft"] { _ = crosshair.key_down(key, edit hand) }
   crosshair.let_go(edit hand)
   expect strokes_after(2, edit crosshair, edit hand).map(stroke => stroke.to)

@@ -16,7 +16,7 @@ fn Bend.two_cells_off(self) -> Vec2 { @point() + direction(F32(@straying) / 16 *
 fn strokes_through(points: [Vec2], margin: F32 = 0) -> List<Stroke> {
   var pointer = Pointer(), strokes = List<Stroke>()
   for k, point in points {
-    if k == 0 { pointer.press(1, point) } else { pointer.move(1, point) }
+    if k == 0 { pointer.press(1, :in_cells(point)) } else { pointer.move(1, :in_cells(point)) }
     strokes.append(pointer.take_strokes(Turntable(0), margin))
   }
 
