@@ -118,11 +118,12 @@ fn carry_out(request: Request, edit world: World) {
   }
 }
 
-// The pointer is told at the press, so that what it does from then on goes into the new pan. No
-// tick comes between the press and the chore.
-fn ask_for(chore: Chore) {
-  if chore == :refill { @hand.enter_new_pan() }
-  @requests.push(:chore(chore))
+// This is all that sets New pan apart from the other chores. The pointer can't wait for the frame
+// to hear of it, or a tap that came between the press and the frame would be lost with the old pan.
+// No tick comes between them.
+fn ask_for_new_pan() {
+  @hand.enter_new_pan()
+  @requests.push(:chore(:new_pan))
 }
 
 fn position_of(event: PointerEvent) -> Position {
@@ -140,7 +141,7 @@ view Page() {
       </header>
       <Tools tool={edit @chosen.tool} in_bottles={@latest?.in_bottles else []}/>
       <TurntableControls settings={edit @chosen}/>
-      <Chores on.chore={ask_for(value)}/>
+      <Chores on.chore={@requests.push(:chore(value))} on.new_pan={ask_for_new_pan()}/>
     </div>
     <div class="stage">
       <canvas

@@ -109,11 +109,11 @@ pub view CapControls(edit is_drawn: Bool, edit edge: Edge) {
   </label>
 }
 
-pub view Chores(on.chore: Chore) {
+pub view Chores(on.chore: Chore, on.new_pan) {
   <div class="row chores">
     <button class="small" on.click={on.chore(:rinse)}>"Rinse out dye"</button>
     <button class="small" on.click={on.chore(:wipe_tracks)}>"Wipe tracks"</button>
-    <button class="small" on.click={on.chore(:refill)}>"New pan"</button>
+    <button class="small" on.click={on.new_pan()}>"New pan"</button>
   </div>
 }
 

@@ -7,7 +7,7 @@ import ./turntable { Viewpoint }
 pub type Tool = drip(Dye) | stir | warm | chill | ridge | flatten
 
 // Something to be done once, which waits for the next frame.
-pub type Chore = rinse | wipe_tracks | refill
+pub type Chore = rinse | wipe_tracks | new_pan
 
 pub data Settings {
   tool: Tool = :drip(:lime),

@@ -45,7 +45,7 @@ pub type World {
   claim @eddies.are_checked_against(@pan.upper)
   // Only a chore removes a track.
   claim every method except [do_chore] { @tracks.keeps(old @tracks) }
-  // Only the chore of refilling pours the water afresh.
+  // Only New pan pours the water afresh.
   claim every method except [do_chore] {
     @pan.water.poured == old @pan.water.poured
       and @pan.water.ledger.at_start == old @pan.water.ledger.at_start
@@ -180,10 +180,10 @@ fn observe(pan: Pan, edit chart: Chart) -> Survey {
 // ## Between ticks
 
 pub fn World.do_chore(edit self, chore: Chore, dials: Dials) {
-  claim chore == :refill or @pan.water == old @pan.water
-  claim chore is :refill | :rinse or identical(@dyes, old @dyes)
-  claim chore is :refill | :wipe_tracks or identical(@tracks, old @tracks)
-  claim if chore == :refill {
+  claim chore == :new_pan or @pan.water == old @pan.water
+  claim chore is :new_pan | :rinse or identical(@dyes, old @dyes)
+  claim chore is :new_pan | :wipe_tracks or identical(@tracks, old @tracks)
+  claim if chore == :new_pan {
     @is_just_poured()
   } else {
     identical(@meter, old @meter) and @steady_ticks == old @steady_ticks
@@ -192,7 +192,7 @@ pub fn World.do_chore(edit self, chore: Chore, dials: Dials) {
   match chore {
     :rinse => @dyes.rinse()
     :wipe_tracks => @tracks = Tracks()
-    :refill => self = World(dials)
+    :new_pan => self = World(dials)
   }
 }
 
