@@ -181,7 +181,7 @@ view Page() {
           <RecordButton on.record={@requests.push(:record(@chosen.dials, @cap_edge))}/>
           <CapControls is_drawn={edit @shows_cap} edge={edit @cap_edge}/>
         </section>
-        <EddyCounts turnings={counted.turnings}/>
+        <EddyCounts readings={counted}/>
         <Accounts readings={counted}/>
         <CapAccounts tally={counted.tally} edge={@cap_edge}/>
       }

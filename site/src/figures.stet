@@ -33,11 +33,21 @@ pub fn first_greatest(measures: [Measure]) -> Size {
 
 pub fn text_of(figure: Tenths) -> Text {
   size = figure.units.abs()
-  "{if figure < 0 { "−" } else { "" }}{(size / 10).with_commas()}.{size % 10}"
+  "{minus_for(figure.units)}{(size / 10).with_commas()}.{size % 10}"
 }
 
-pub fn signed_text_of(figure: Tenths) -> Text {
-  "{if figure > 0 { "+" } else { "" }}{text_of(figure)}"
+pub fn whole_text_of(number: Int) -> Text { "{minus_for(number)}{number.abs().with_commas()}" }
+
+pub fn signed_text_of(figure: Tenths) -> Text { "{plus_for(figure.units)}{text_of(figure)}" }
+
+pub fn signed_whole_text_of(number: Int) -> Text { "{plus_for(number)}{whole_text_of(number)}" }
+
+fn minus_for(number: Int) -> Str {
+  if number < 0 { "−" } else { "" }
+}
+
+fn plus_for(number: Int) -> Str {
+  if number > 0 { "+" } else { "" }
 }
 
 // This stands for a figure that isn't known yet.
@@ -45,3 +55,4 @@ pub const dash = "—"
 
 expect [text_of(2223.8), text_of(-0.4), signed_text_of(8.7)] == ["2,223.8", "−0.4", "+8.7"]
 expect signed_text_of(to_tenths(-0.04)) == "0.0"
+expect [1200, 0, -7].map(signed_whole_text_of) == ["+1,200", "0", "−7"]

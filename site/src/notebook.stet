@@ -40,8 +40,8 @@ fn Row.new(number: Int, dials: Dials, edge: Edge, readings: Readings) -> Row {
     jet_ring: readings.jet?.ring,
     waves: readings.waves,
     heat_to_pole: readings.meter.millions_a_second(edge),
-    counterclockwise: readings.turnings.count(turning => turning == :counterclockwise),
-    clockwise: readings.turnings.count(turning => turning == :clockwise),
+    counterclockwise: readings.eddy_count(:counterclockwise),
+    clockwise: readings.eddy_count(:clockwise),
     edge,
     profile: readings.profile,
   }

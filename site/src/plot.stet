@@ -1,6 +1,6 @@
 // The chart of the profile, with warmth above and the winds below, and the ring that's picked on
 // it.
-import ./figures { Measure, dash, signed_text_of, text_of, to_tenths }
+import ./figures { Measure, dash, signed_text_of, text_of, to_tenths, whole_text_of }
 import ./grid { Ring, ring_count }
 import ./notebook { Row }
 import ./profile { Profile, RingMeans }
@@ -156,9 +156,7 @@ view Axis(scale: Scale) {
   for k, value in [scale.least, (scale.least + scale.most) / 2, scale.most] key k {
     y = scale.y_of(F64(value))
     <line class.zero={value == 0} x1={left_edge} x2={right_edge} y1={y} y2={y}/>
-    <text class="level" x={left_edge - 5} y={y + 4}>
-      "{if value < 0 { "−" } else { "" }}{value.abs()}"
-    </text>
+    <text class="level" x={left_edge - 5} y={y + 4}>{whole_text_of(value)}</text>
   }
 }
 

@@ -1,6 +1,6 @@
 // The panel that counts what's in the pan.
 import ./circling { Turning }
-import ./figures { dash, text_of, to_tenths }
+import ./figures { dash, signed_whole_text_of, text_of, to_tenths }
 import ./grid { Edge, rim_radius }
 import ./heating { hottest_rim_warmth, ice_warmth }
 import ./profile { Jet }
@@ -27,14 +27,14 @@ fn jet_text(jet: Jet) -> Text {
   "{text_of(to_tenths(jet.wind.abs()))} {way} at ring {jet.ring}"
 }
 
-pub view EddyCounts(turnings: [Turning]) {
+pub view EddyCounts(readings: Readings) {
   <section aria-label="Eddies tracked">
     <h2>"Eddies"</h2>
     <dl class="ledger">
       for turning in Turning.all.reversed() {
         <div>
           <dt><Swatch class="dot" color={turning.color}/>"Turning {turning.name}"</dt>
-          <dd>{turnings.count(other => other == turning)}</dd>
+          <dd>{readings.eddy_count(turning)}</dd>
         </div>
       }
     </dl>
@@ -52,9 +52,9 @@ pub view Accounts(readings: Readings) {
     <h2>"Heat, in units of warm water"</h2>
     <dl class="ledger">
       <Entry label="At the start" amount={ledger.at_start.with_commas()}/>
-      <Entry label="The rim" amount={signed(ledger.rim)}/>
-      <Entry label="The ice" amount={signed(ledger.ice)}/>
-      <Entry label="Your hand" amount={signed(ledger.pointer)}/>
+      <Entry label="The rim" amount={signed_whole_text_of(ledger.rim)}/>
+      <Entry label="The ice" amount={signed_whole_text_of(ledger.ice)}/>
+      <Entry label="Your hand" amount={signed_whole_text_of(ledger.pointer)}/>
       <Entry class="sum" label="In the pan now" amount={readings.tally.warm.with_commas()}/>
     </dl>
     <SourcesNote has_rim={true}/>
@@ -75,10 +75,12 @@ pub view CapAccounts(tally: Tally, edge: Edge) {
     <h2>"Heat in the polar cap, rings 0 to {edge - 1}"</h2>
     <dl class="ledger">
       <Entry label="At the start" amount={cap.at_start.with_commas()}/>
-      <Entry label="Carried in" amount={signed(cap.carried_in)}/>
-      if has_rim { <Entry label="The rim" amount={signed(cap.rim)}/> }
-      <Entry label="The ice" amount={signed(cap.ice)}/>
-      <Entry label="Your hand" amount={signed(cap.pointer)}/>
+      <Entry label="Carried in" amount={signed_whole_text_of(cap.carried_in)}/>
+      if has_rim {
+        <Entry label="The rim" amount={signed_whole_text_of(cap.rim)}/>
+      }
+      <Entry label="The ice" amount={signed_whole_text_of(cap.ice)}/>
+      <Entry label="Your hand" amount={signed_whole_text_of(cap.pointer)}/>
       <Entry class="sum" label="In the cap now" amount={tally.warm_in_cap(edge).with_commas()}/>
     </dl>
     <SourcesNote has_rim={has_rim}/>
@@ -98,10 +100,3 @@ view SourcesNote(has_rim: Bool) {
 }
 
 view Entry(label: Str, amount: Str, ...div) {<div ...><dt>{label}</dt><dd>{amount}</dd></div>}
-
-fn signed(amount: Int) -> Text {
-  sign = if amount > 0 { "+" } else if amount < 0 { "−" } else { "" }
-  "{sign}{amount.abs().with_commas()}"
-}
-
-expect [signed(1200), signed(0), signed(-7)] == ["+1,200", "0", "−7"]

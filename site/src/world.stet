@@ -238,6 +238,10 @@ pub data Readings {
   steady_seconds: Int,
 }
 
+pub fn Readings.eddy_count(self, turning: Turning) -> Int {
+  @turnings.count(other => other == turning)
+}
+
 pub fn World.readings(self) -> Readings {
   claim result.tally == @pan.tally() and result.meter == @meter
   claim result.turnings == @eddies.all().map(eddy => eddy.turning)
