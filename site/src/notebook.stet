@@ -1,5 +1,4 @@
 // The rows that a student has recorded.
-import csv
 import fields
 import ./figures { Tenths, measure_of, to_tenths }
 import ./grid { Edge }
@@ -10,7 +9,8 @@ import ./world { Readings }
 pub const most_rows = 100
 
 // `heater` is in percent, and `jet_speed` is negative if the jet is clockwise. `counterclockwise`
-// and `clockwise` count the eddies. `heat_to_pole` is what crossed the cap's `edge`.
+// and `clockwise` count the eddies. `heat_to_pole` is what crossed the cap's `edge`. columns.stet
+// says how each field is shown.
 pub data Row {
   key number: Int,
   spin: Tenths,
@@ -90,33 +90,4 @@ pub fn Notebook.remove(edit self, number: Int) {
   claim @rows == (old @rows).filter(row => row.number != number) and @recorded == old @recorded
 
   @rows.retain(row => row.number != number)
-}
-
-// Every field is a plain number, or else empty.
-pub fn Notebook.to_csv(self) -> Text {
-  var file = csv.Writer.for_programs(',')
-  file.write_row([
-    "row", "spin_rpm", "heater_percent", "ridge", "seconds", "jet_cells_per_second", "jet_ring",
-    "waves", "heat_to_pole_millions_per_second", "counterclockwise_eddies", "clockwise_eddies",
-    "cap_edge_cells",
-  ])
-
-  for row in @rows {
-    file.write_row([
-      "{row.number}",
-      "{row.spin}".replace(".0", ""),
-      "{row.heater}",
-      if row.has_ridge { "1" } else { "0" },
-      "{row.seconds}",
-      row.jet_speed.map(speed => "{speed}") else "",
-      row.jet_ring.map(ring => "{ring}") else "",
-      row.waves.map(count => "{count}") else "",
-      row.heat_to_pole.map(heat => "{heat}") else "",
-      "{row.counterclockwise}",
-      "{row.clockwise}",
-      "{row.edge}",
-    ])
-  }
-
-  file.take_text()
 }

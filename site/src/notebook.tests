@@ -1,5 +1,7 @@
+import csv
 import ./caps { RingLedgers }
 import ./clock { ticks_per_second }
+import ./columns { Column, csv_of }
 import ./grid
 import ./heatmeter { HeatMeter }
 import ./profile { Jet, RingMeans }
@@ -74,7 +76,7 @@ test "a full notebook takes no more rows until one is removed" {
 
 test "the CSV file has a header, plain signed numbers, and empty fields for what's missing" {
   var notebook = Notebook()
-  expect notebook.to_csv().lines().size == 1
+  expect csv_of(notebook.rows).lines().size == 1
   notebook.record(Dials { spin: -0.5, heater: 0 }, 36, readings_at(1200))
   missing = Readings {
     ..readings_at(0),
@@ -85,7 +87,20 @@ test "the CSV file has a header, plain signed numbers, and empty fields for what
   }
 
   notebook.record(Dials { spin: 10, heater: 1 }, 60, missing)
-  expect notebook.to_csv().lines()[1..]
+  expect csv_of(notebook.rows).lines()[1..]
     == ["1,-0.5,0,1,1200,-23.5,29,,2223.8,1,2,36", "2,10,100,0,0,,,3,,1,2,60"]
-  expect csv.rows(notebook.to_csv(), ',').all(cells => cells.size == 12)
+  expect csv.rows(csv_of(notebook.rows), ',').all(cells => cells.size == 12)
+}
+
+test "a row has one column for each of its fields but the profile, under that field's name" {
+  // The first of these stands for the whole row.
+  names = fields.inspect<Row>(Map())[1..].map(field => field.name)
+  expect names.filter(name => not fields.is_within(name, "profile"))
+    == Column.all.map(column => "{column.name}")
+}
+
+test "the table has a true minus sign, and commas in a measured figure but not in a count" {
+  row = Row(1, Dials { spin: -10, heater: 0.05 }, 36, readings_at(1200))
+  expect Column.all.map(column => column.text_in(row))
+    == ["1", "−10", "5", "yes", "1200", "−23.5", "29", "none", "2,223.8", "1", "2", "36"]
 }

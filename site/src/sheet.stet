@@ -1,8 +1,8 @@
 // The notebook as it is on the page: a table, and the button that adds to it.
 import browser
 import icons { Icon }
-import extra/data_table { Query, column }
-import ./figures { dash, text_of }
+import extra/data_table { Query }
+import ./columns { Column, csv_of }
 import ./grid { Edge }
 import ./notebook { Notebook, Row, most_rows }
 import ./pan { Dials }
@@ -13,28 +13,17 @@ var book = Notebook()
 // All the rows are on one page.
 var query = Query { page_size: most_rows }
 
-live columns = [
-  column("number", "Row"),
-  column("spin", "Spin, rpm"),
-  column("heater", "Heater, %"),
-  column("has_ridge", "Any ridge", numeric: true),
-  column("seconds", "Seconds"),
-  column("jet_speed", "Jet, cells/s"),
-  column("jet_ring", "Jet's ring"),
-  column("waves", "Wave number"),
-  column("heat_to_pole", "Heat to the pole, millions/s"),
-  column("counterclockwise", "Counterclockwise eddies"),
-  column("clockwise", "Clockwise eddies"),
-  column("edge", "Cap's edge, cells"),
-  data_table.actions_column("Remove"),
-]
+// The table lines up numbers on the right by itself, and the ridge's yes or no is made to match.
+live table_columns = Column.all.map(
+  column => data_table.column(column.name, column.label, numeric: column == :has_ridge)
+) + [data_table.actions_column("Remove")]
 
 live table = data_table.table(
   @book.rows,
   row => "{row.number}",
-  @columns,
+  @table_columns,
   @query,
-  default_sort: "number",
+  default_sort: Column.number.name,
   selectable: true,
   on.query: @query = value,
 )
@@ -73,7 +62,7 @@ pub view Sheet() {
       <h2>"Notebook"</h2>
       <button
         class="small"
-        on.click={Files.download(File([@book.to_csv()], "weather-notebook.csv"))}
+        on.click={Files.download(File([csv_of(@book.rows)], "weather-notebook.csv"))}
       >
         <Icon name={icons.download}/>"Download CSV"
       </button>
@@ -91,7 +80,9 @@ pub view Sheet() {
       empty="Nothing is recorded yet. Press Record to add a row."
     >
       view cell(row, field) {
-        if field == "actions" {
+        if Column.from_name(field) is some(column) {
+          {column.text_in(row)}
+        } else {
           <button
             class="ghost icon small"
             aria-label="Remove row {row.number}"
@@ -99,23 +90,8 @@ pub view Sheet() {
           >
             <Icon name={icons.trash_2}/>
           </button>
-        } else {
-          {figure_text(row, field) else @table.cell_text(row, field)}
         }
       }
     </data_table.Table>
   </section>
-}
-
-// This is none for a plain count, which the table writes itself.
-fn figure_text(row: Row, field: Str) -> Text? {
-  match field {
-    "spin" => text_of(row.spin).replace(".0", "")
-    "has_ridge" => if row.has_ridge { "yes" } else { "no" }
-    "jet_speed" => row.jet_speed.map(text_of) else "none"
-    "jet_ring" if row.jet_ring is none => "none"
-    "waves" if row.waves is none => "none"
-    "heat_to_pole" => row.heat_to_pole.map(text_of) else dash
-    else => none
-  }
 }
