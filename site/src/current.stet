@@ -1,7 +1,7 @@
 // How one layer of water moves: the shallow-water equations, in a frame that turns with the pan.
 // Distances are in cells, times are in steps, and depths are in shares of the level water's depth.
 import shading { Vec2, clamp, smoothstep, vec2 }
-import ./carrying { Row }
+import ./carrying { FourCells }
 import ./grid { Axis, cell_count, inner_end, inner_start, side, wetness }
 import ./stroke { Stroke }
 import ./water { Units }
@@ -73,14 +73,14 @@ pub fn Current.wishes(self, layer: [Units], axis: Axis) -> List<i32> {
   stride = axis.stride
   var wishes = List.filled(cell_count, i32(0))
   for cell in inner_start..inner_end {
-    row = Row {
+    units = FourCells {
       behind: F32(layer[cell - stride]),
       here: F32(layer[cell]),
       next: F32(layer[cell + stride]),
       beyond: F32(layer[cell + 2 * stride]),
     }
 
-    wishes[cell] = i32(row.carried_at(speeds[cell]).to_int_clamped(-9_000_000, 9_000_000))
+    wishes[cell] = i32(units.carried_at(speeds[cell]).to_int_clamped(-9_000_000, 9_000_000))
   }
 
   wishes

@@ -6,9 +6,9 @@ import shading {
   Camera2d, Rgb, Rgba, Vec2, Vec4, direction, exp, mix, random, rgba, smoothstep, sqrt, srgb, vec2,
 }
 import ./apparatus { water_radius }
-import ./chart { Chart }
 import ./grains { Grain, Grains }
 import ./stroke { Stroke }
+import ./textures { Textures }
 import ./water
 
 // `channel` is where the dye is counted in the picture of stains.
@@ -25,12 +25,12 @@ pub fn Dyes.new() -> Dyes {
 }
 
 // A new pan has a stroke of each dye, which the current has already drawn out into a ribbon.
-pub fn Dyes.with_ribbons(chart: Chart) -> Dyes {
+pub fn Dyes.with_ribbons(textures: Textures) -> Dyes {
   var dyes = Dyes()
   dyes.drip(:lime, 40_000, Stroke { from: vec2(-28, 18), to: vec2(-44, 34) }, 3)
   dyes.drip(:rose, 40_000, Stroke { from: vec2(28, -4), to: vec2(55, -2) }, 3)
   dyes.drip(:milk, 40_000, Stroke { from: vec2(-14, -26), to: vec2(-32, -47) }, 3)
-  for _ in 0..25 { dyes.drift(chart, 12) }
+  for _ in 0..25 { dyes.drift(textures, 12) }
   dyes
 }
 
@@ -64,17 +64,20 @@ pub fn Dyes.rinse(edit self) {
   for edit bottle in @bottles { bottle.rinse() }
 }
 
-pub fn Dyes.drift(edit self, chart: Chart, steps: F32) {
+pub fn Dyes.drift(edit self, textures: Textures, steps: F32) {
   claim every k, bottle in @bottles { bottle.in_water == (old @bottles)[k].in_water }
   claim Grains.drift.calls.size == @bottles.size
 
-  for edit bottle in @bottles { bottle.drift(grain => carried(grain, chart, steps)) }
+  for edit bottle in @bottles { bottle.drift(grain => carried(grain, textures, steps)) }
 }
 
-fn carried(grain: Grain, chart: Chart, steps: F32) -> Grain {
+fn carried(grain: Grain, textures: Textures, steps: F32) -> Grain {
   place = grain.place()
   layer = if grain.depth < 1 { water.Layer.warm } else { :cold }
-  Grain(chart.carry(place, layer, steps), sunk(grain.depth, chart.sinking(place, layer) * steps))
+  Grain(
+    textures.carry(place, layer, steps),
+    sunk(grain.depth, textures.sinking(place, layer) * steps),
+  )
 }
 
 // A grain's depth after the share `sinking` of its layer has gone down, or up if that's negative.

@@ -19,8 +19,8 @@ fn whirl(center: Vec2, strength: F32) -> Survey {
     warm: zeros,
     cold: zeros,
     chilled: zeros,
-    ridges: zeros,
-    bottom: zeros,
+    drawn_bottom: zeros,
+    real_bottom: zeros,
   }
 }
 

@@ -32,8 +32,10 @@ pub fn place_with_most(score: fn(Cell) -> F32) -> Vec2 {
   grid.place_of(in_open.max_by(score) else panic("no open water"))
 }
 
-// The eddies after each tick, up to the one at which the page was paused. The ice takes out more
-// heat on every tick, so its account tells which that was.
+// The eddies after each tick, up to the one at which the page was paused. This is only for the pan
+// that the page opens with, at spin 6 and 90% heat, before a tool has touched its water. In that
+// pan the ice takes out more heat on every tick, so its account tells which tick that was. With
+// other dials, or after Chill, the ice can add heat.
 pub fn eddies_until_paused(tab: BrowserTab, about_ticks: Int) -> List<List<Eddy>> {
   wait_for_figures()
   taken = accounts(tab)["The ice"]

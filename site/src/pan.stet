@@ -128,8 +128,8 @@ export fn Pan.survey(self) -> Survey {
     warm,
     cold,
     chilled: @chilled,
-    ridges: @ridges.planned,
-    bottom: @ridges.height,
+    drawn_bottom: @ridges.drawn_bottom,
+    real_bottom: @ridges.real_bottom,
   }
 }
 
@@ -184,7 +184,7 @@ fn Pan.pressure(self, layer: water.Layer) -> Field {
   buoyancy: F32 = if layer == :cold { warm_buoyancy } else { 0 }
   List.filled_by(cell_count, cell => {
     (warm, cold) = (depth_of(@water.warm[cell]), depth_of(@water.cold[cell]))
-    gravity * (@ridges.height[cell] + cold + warm) - buoyancy * warm
+    gravity * (@ridges.real_bottom[cell] + cold + warm) - buoyancy * warm
   })
 }
 
@@ -193,5 +193,5 @@ fn Pan.depth(self) -> Field {
 }
 
 fn Pan.drag(self, on_flat_bottom: Field) -> Field {
-  List.filled_by(cell_count, cell => on_flat_bottom[cell] + ridge_drag * @ridges.height[cell])
+  List.filled_by(cell_count, cell => on_flat_bottom[cell] + ridge_drag * @ridges.real_bottom[cell])
 }

@@ -30,7 +30,7 @@ test "one pass of Flatten levels all of any ridge, though the hand is 2 cells of
     ridges.flatten(stroke)
   }
 
-  expect ridges.planned.all(planned => planned == 0)
+  expect ridges.drawn_bottom.all(drawn => drawn == 0)
 }
 
 test "Flatten raises no cell, and changes none that's over 14 from the hand" (
@@ -39,13 +39,17 @@ test "Flatten raises no cell, and changes none that's over 14 from the hand" (
 ) {
   hand = Stroke { from: from.point(), to: to.point() }
   height = each(0, crest_height / 3, crest_height)
-  var ridges = Ridges { planned: List.filled(grid.cell_count, height), height: current.zeros() }
+  var ridges = Ridges {
+    drawn_bottom: List.filled(grid.cell_count, height),
+    real_bottom: current.zeros(),
+  }
+
   for stroke in strokes_through([hand.from, hand.to], margin_of(:flatten)) {
     ridges.flatten(stroke)
   }
 
-  for cell, planned in ridges.planned {
-    expect 0 <= planned <= height
-    expect planned == height or hand.distance_to(grid.place_of(cell)) <= 14
+  for cell, drawn in ridges.drawn_bottom {
+    expect 0 <= drawn <= height
+    expect drawn == height or hand.distance_to(grid.place_of(cell)) <= 14
   }
 }

@@ -5,7 +5,7 @@ import graphics { RenderPass }
 import math { pi, tau }
 import shading { Rgb, Vec2, abs, direction, random, rgb, sin, smoothstep, sqrt }
 import ./apparatus { water_radius }
-import ./chart { Chart }
+import ./textures { Textures }
 import ./turntable { View }
 
 const speck_count = 3600
@@ -32,11 +32,11 @@ fn scattered(speck: Size, seed: u32) -> Vec2 {
   direction(random(first) * tau) * (sqrt(random(first +% 1)) * water_radius)
 }
 
-pub fn Specks.drift(edit self, chart: Chart, steps: F32) {
+pub fn Specks.drift(edit self, textures: Textures, steps: F32) {
   @seed = @seed +% 1
   seed = @seed
   @all.each((k, edit speck) => {
-    speck.place = chart.carry(speck.place, :warm, steps)
+    speck.place = textures.carry(speck.place, :warm, steps)
     speck.age += steps / lifetime
     if speck.age >= 1 {
       speck = Speck { place: scattered(k, seed), age: speck.age - 1 }
@@ -47,14 +47,14 @@ pub fn Specks.drift(edit self, chart: Chart, steps: F32) {
 // `across` runs from -1 to 1 over a streak's width.
 data StreakPoint { across: F32, color: Rgb, opacity: F32 }
 
-pub fn Specks.draw(self, edit pass: RenderPass, chart: Chart, view: View) {
+pub fn Specks.draw(self, edit pass: RenderPass, textures: Textures, view: View) {
   pass.draw(
     :triangle_strip,
     2 * (pieces + 1),
     speck_count,
     :add,
     (corner, k) => {
-      (place, point) = streak_corner(try @all.items().get(k), corner, chart, view)
+      (place, point) = streak_corner(try @all.items().get(k), corner, textures, view)
       (view.camera.project(view.from_pan(place)), point)
     },
     (_, point, _) => point.color.with_alpha(point.opacity * (1 - abs(point.across))),
@@ -62,13 +62,18 @@ pub fn Specks.draw(self, edit pass: RenderPass, chart: Chart, view: View) {
 }
 
 // The corners come in pairs, from the speck back along the way that it came.
-fn streak_corner(speck: Speck, corner: Size, chart: Chart, view: View) -> (Vec2, StreakPoint) {
+fn streak_corner(
+  speck: Speck,
+  corner: Size,
+  textures: Textures,
+  view: View,
+) -> (Vec2, StreakPoint) {
   // Slow water gets a longer exposure, or its streaks would be too short to read.
-  piece_steps = 3 / sqrt(chart.velocity(speck.place).length() + 0.004)
+  piece_steps = 3 / sqrt(textures.velocity(speck.place).length() + 0.004)
   var place = speck.place
-  for _ in 0..min(corner / 2, pieces) { place = chart.carry(place, :warm, -piece_steps) }
+  for _ in 0..min(corner / 2, pieces) { place = textures.carry(place, :warm, -piece_steps) }
 
-  velocity = chart.velocity(place)
+  velocity = textures.velocity(place)
   across = F32(corner % 2) * 2 - 1
   half_width = max(0.16, view.pixel)
 
@@ -77,7 +82,8 @@ fn streak_corner(speck: Speck, corner: Size, chart: Chart, view: View) -> (Vec2,
     * (0.13 + 0.42 * smoothstep(0.03, 0.15, velocity.length()))
     * smoothstep(water_radius, water_radius - 1.5, place.length())
     * smoothstep(11, 17, place.length()) * (0.16 / half_width)
-  color = rgb(0.5, 0.85, 1).mix(rgb(1, 0.6, 0.35), smoothstep(0.3, 0.7, chart.warmth(speck.place)))
+  color =
+    rgb(0.5, 0.85, 1).mix(rgb(1, 0.6, 0.35), smoothstep(0.3, 0.7, textures.warmth(speck.place)))
   aside = velocity.normalize_or_zero().perpendicular() * (across * half_width)
   (place + aside, StreakPoint { across, color, opacity })
 }

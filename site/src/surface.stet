@@ -1,6 +1,6 @@
 // The color of the water, which is a map of one of its properties.
 import shading { Rgb, Vec2, abs, fract, saturate, smoothstep, srgb, tanh, vec2 }
-import ./chart { Chart }
+import ./textures { Textures }
 
 // `least` and `most` name the two ends of a map's scale. Old tracks are kept faint, except on the
 // map that's meant for them.
@@ -30,11 +30,11 @@ pub fn Palette.new(mapping: Mapping) -> Palette {
 const contour_count = 16
 
 // `pixel` is the width of a pixel, in cells.
-pub fn Palette.color_at(self, chart: Chart, place: Vec2, pixel: F32) -> Rgb {
-  level = @level_at(chart, place)
+pub fn Palette.color_at(self, textures: Textures, place: Vec2, pixel: F32) -> Rgb {
+  level = @level_at(textures, place)
   slope = vec2(
-    @level_at(chart, place + vec2(0.5, 0)) - level,
-    @level_at(chart, place + vec2(0, 0.5)) - level,
+    @level_at(textures, place + vec2(0.5, 0)) - level,
+    @level_at(textures, place + vec2(0, 0.5)) - level,
   ) * 2
 
   // The lines fall between the whole numbers, so that still water isn't all on one of them.
@@ -43,11 +43,11 @@ pub fn Palette.color_at(self, chart: Chart, place: Vec2, pixel: F32) -> Rgb {
 }
 
 // How far along the scale a place is, from 0 to about 1.
-fn Palette.level_at(self, chart: Chart, place: Vec2) -> F32 {
+fn Palette.level_at(self, textures: Textures, place: Vec2) -> F32 {
   match @mapping {
-    :heat | :dark => chart.warmth(place) * 1.06
-    :speed => tanh(chart.speed(place) * 7.5)
-    :swirl => 0.5 + 0.5 * tanh(chart.swirl(place) * 30)
+    :heat | :dark => textures.warmth(place) * 1.06
+    :speed => tanh(textures.speed(place) * 7.5)
+    :swirl => 0.5 + 0.5 * tanh(textures.swirl(place) * 30)
   }
 }
 

@@ -4,7 +4,6 @@ import graphics { Frame, Texture }
 import shading { Rgb, Vec2, vec2 }
 import ./apparatus
 import ./badges { Badges }
-import ./chart { Chart }
 import ./circling { Turning }
 import ./clock { steps_per_tick, tick_seconds, ticks_per_second }
 import ./dye { Dye, Dyes }
@@ -24,6 +23,7 @@ import ./specks { Specks }
 import ./stroke { Stroke }
 import ./surface { Palette }
 import ./survey { Survey, Tally }
+import ./textures { Textures }
 import ./tracks { Tracks }
 import ./turntable { Turntable, View }
 import ./waves
@@ -32,7 +32,7 @@ import ./waves
 pub type World {
   pan: Pan,
   turntable: Turntable,
-  chart: Chart,
+  textures: Textures,
   specks: Specks,
   dyes: Dyes,
   eddies: Eddies,
@@ -57,7 +57,7 @@ pub fn World.new(dials: Dials) -> World {
 
   pan = Pan.under_way(dials)
   survey = pan.survey()
-  chart = Chart(survey)
+  textures = Textures(survey)
   eddies = Eddies.found_in(survey)
   World {
     meter: HeatMeter(pan.carried_into_rings()),
@@ -67,8 +67,8 @@ pub fn World.new(dials: Dials) -> World {
     badges: Badges.full_sized_for(eddies.all()),
     eddies,
     tracks: Tracks(),
-    dyes: Dyes.with_ribbons(chart),
-    chart,
+    dyes: Dyes.with_ribbons(textures),
+    textures,
   }
 }
 
@@ -119,10 +119,10 @@ fn World.run(edit self, settings: Settings, strokes: [Stroke]) {
   @meter.tick(@pan.carried_into_rings())
   @steady_ticks += 1
 
-  @eddies.tick(observe(@pan, edit @chart))
+  @eddies.tick(observe(@pan, edit @textures))
   @lay_tracks()
-  @dyes.drift(@chart, steps_per_tick)
-  @specks.drift(@chart, steps_per_tick)
+  @dyes.drift(@textures, steps_per_tick)
+  @specks.drift(@textures, steps_per_tick)
 }
 
 fn World.lay_tracks(edit self) {
@@ -147,7 +147,7 @@ fn World.keep_still(edit self, tool: Tool, strokes: [Stroke]) {
   if not strokes.is_empty() {
     earlier = @eddies.all()
     use_tool_along(tool, strokes, edit @pan, edit @dyes)
-    @eddies.recheck(observe(@pan, edit @chart))
+    @eddies.recheck(observe(@pan, edit @textures))
     @tracks.end_moved_lines(earlier, @eddies.all())
   }
 
@@ -169,11 +169,11 @@ spec fn World.has_kept_still(self, tool: Tool, earlier: World) -> Bool {
 }
 
 // Surveys a pan that has changed, and brings what's drawn of its water up to date.
-fn observe(pan: Pan, edit chart: Chart) -> Survey {
+fn observe(pan: Pan, edit textures: Textures) -> Survey {
   claim identical(result.upper, pan.upper)
 
   survey = pan.survey()
-  chart.update(survey)
+  textures.update(survey)
   survey
 }
 
@@ -215,7 +215,7 @@ pub fn World.move_to_new_gpu(edit self) {
   claim identical(@tracks.pieces, old @tracks.pieces)
   claim @tracks.map.counts == old @tracks.map.counts
 
-  @chart = Chart(@pan.survey())
+  @textures = Textures(@pan.survey())
   @specks = Specks()
   @dyes = Dyes()
   @tracks.move_to_new_gpu()
@@ -272,7 +272,7 @@ pub fn World.draw(self, canvas: HTMLCanvasElement, settings: Settings) {
   var frame = Frame.new(canvas)
   stains = @dyes.stains(edit frame)
   view = @turntable.view(vec2(F32(frame.width), F32(frame.height)))
-  (latest, palette, heater) = (@chart, Palette(settings.mapping), settings.dials.heater)
+  (latest, palette, heater) = (@textures, Palette(settings.mapping), settings.dials.heater)
   frame.render_to_screen(apparatus.darkness, (edit pass) => {
     pass.camera = view.camera
     pass.fill(pixel => {
@@ -281,7 +281,7 @@ pub fn World.draw(self, canvas: HTMLCanvasElement, settings: Settings) {
       apparatus.surround(water, point, view, heater)
     })
 
-    if settings.shows_streaks { @specks.draw(edit pass, @chart, view) }
+    if settings.shows_streaks { @specks.draw(edit pass, @textures, view) }
     if settings.shows_tracks {
       @tracks.draw(edit pass, view, settings.mapping.track_opacity)
     }
@@ -290,7 +290,7 @@ pub fn World.draw(self, canvas: HTMLCanvasElement, settings: Settings) {
   })
 }
 
-fn water_at(latest: Chart, palette: Palette, stains: Texture, place: Vec2, view: View) -> Rgb {
+fn water_at(latest: Textures, palette: Palette, stains: Texture, place: Vec2, view: View) -> Rgb {
   if place.length() > grid.pan_radius { return apparatus.darkness }
   clear = relief.show_through(palette.color_at(latest, place, view.pixel), latest, place, view)
   ice.cover(dye.stain(clear, stains, place), place, view)

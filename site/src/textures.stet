@@ -8,31 +8,31 @@ import ./water { Layer }
 
 // Each pixel is a cell. In a layer's texture, red and green are its velocity, blue is its depth,
 // and alpha is the share of it that sinks in each step, or rises if that's negative. In `extras`,
-// red is the height of the bottom, and green is the swirl at the surface.
-pub type Chart { warm: Texture, cold: Texture, extras: Texture }
+// red is the height of the drawn bottom, and green is the swirl at the surface.
+pub type Textures { warm: Texture, cold: Texture, extras: Texture }
 
-pub fn Chart.new(survey: Survey) -> Chart {
-  var chart = Chart {
+pub fn Textures.new(survey: Survey) -> Textures {
+  var textures = Textures {
     warm: graphics.create_writable_texture(side, side),
     cold: graphics.create_writable_texture(side, side),
     extras: graphics.create_writable_texture(side, side),
   }
 
-  chart.update(survey)
-  chart
+  textures.update(survey)
+  textures
 }
 
-pub fn Chart.update(edit self, survey: Survey) {
-  chart_layer(@warm, survey.upper, survey.warm, survey.chilled)
-  chart_layer(@cold, survey.lower, survey.cold, survey.chilled)
-  (heights, surface) = (survey.ridges, survey.upper)
+pub fn Textures.update(edit self, survey: Survey) {
+  fill_layer(@warm, survey.upper, survey.warm, survey.chilled)
+  fill_layer(@cold, survey.lower, survey.cold, survey.chilled)
+  (heights, surface) = (survey.drawn_bottom, survey.upper)
   @extras.fill((column, row) => {
     cell = nearest_wet_cell(column, row)
     rgba(heights[cell], surface.swirl_at(cell), 0, 0)
   })
 }
 
-fn chart_layer(texture: Texture, flow: Current, depths: Field, chilled: Field) {
+fn fill_layer(texture: Texture, flow: Current, depths: Field, chilled: Field) {
   texture.fill((column, row) => {
     cell = nearest_wet_cell(column, row)
     (velocity, depth) = (flow.at(cell), depths[cell])
@@ -47,31 +47,31 @@ fn nearest_wet_cell(column: Size, row: Size) -> Int {
   grid.cell_at(inside).clamp(inner_start, inner_end)
 }
 
-fn Chart.reading(self, place: Vec2, layer: Layer) -> Rgba {
+fn Textures.reading(self, place: Vec2, layer: Layer) -> Rgba {
   uv = place / side + 0.5
   if layer == :warm { @warm.sample(uv) } else { @cold.sample(uv) }
 }
 
 // The velocity at the surface.
-pub fn Chart.velocity(self, place: Vec2) -> Vec2 { @reading(place, :warm).rg() }
+pub fn Textures.velocity(self, place: Vec2) -> Vec2 { @reading(place, :warm).rg() }
 
-pub fn Chart.sinking(self, place: Vec2, layer: Layer) -> F32 { @reading(place, layer).a }
+pub fn Textures.sinking(self, place: Vec2, layer: Layer) -> F32 { @reading(place, layer).a }
 
 // Where a layer's current takes something in so many steps. Going by the velocity halfway along
 // keeps it from spiraling out of an eddy.
-pub fn Chart.carry(self, place: Vec2, layer: Layer, steps: F32) -> Vec2 {
+pub fn Textures.carry(self, place: Vec2, layer: Layer, steps: F32) -> Vec2 {
   halfway = place + @reading(place, layer).rg() * (steps / 2)
   place + @reading(halfway, layer).rg() * steps
 }
 
 // The depth of the warm water, which is the heat that's in the pan at this place.
-pub fn Chart.warmth(self, place: Vec2) -> F32 { sample_smoothly(@warm, place).b }
+pub fn Textures.warmth(self, place: Vec2) -> F32 { sample_smoothly(@warm, place).b }
 
-pub fn Chart.ridge(self, place: Vec2) -> F32 { sample_smoothly(@extras, place).r }
+pub fn Textures.ridge(self, place: Vec2) -> F32 { sample_smoothly(@extras, place).r }
 
-pub fn Chart.swirl(self, place: Vec2) -> F32 { sample_smoothly(@extras, place).g }
+pub fn Textures.swirl(self, place: Vec2) -> F32 { sample_smoothly(@extras, place).g }
 
-pub fn Chart.speed(self, place: Vec2) -> F32 { sample_smoothly(@warm, place).rg().length() }
+pub fn Textures.speed(self, place: Vec2) -> F32 { sample_smoothly(@warm, place).rg().length() }
 
 // Blends sixteen cells by a cubic spline, in four samples. A plain blend of four cells would put a
 // kink in each contour at every cell's edge.
