@@ -1,8 +1,11 @@
-// These measure a new pan of each experiment after a minute, which would be slow on the page.
+// These measure a new pan of each experiment, for longer than would be quick on the page.
 import ./bare_pan { run_with_meter }
+import ./clock { ticks_per_second }
+import ./eddies { Eddies }
 import ./figures { Tenths, to_tenths }
 import ./forecast { Experiment }
-import ./pan { Dials, Pan }
+import ./heatmeter { HeatMeter }
+import ./pan { Dials, Pan, run_for_a_tick }
 import ./profile { Profile }
 import ./waves
 
@@ -37,4 +40,22 @@ test "Waves has three waves, which carry more heat than the smooth jet" {
   set_time_limit(12m)
   wavy = after_a_minute(:waves)
   expect wavy.waves == 3 and wavy.heat_to_pole == 155.6
+}
+
+// README.md gives these figures, for a person who pauses by hand.
+test "on whichever tick Still is paused from 18 to 22 seconds, its row goes by the whole seconds" {
+  set_time_limit(12m)
+  heat_from_18: List<Tenths> = [2201.5, 2191.4, 2184.6, 2181.6, 2182.5]
+  dials = Dials { spin: 0 }
+  var pan = Pan.under_way(dials)
+  var meter = HeatMeter(pan.carried_into_rings()), eddies = Eddies.found_in(pan.survey())
+  for ticks in 1..23 * ticks_per_second {
+    run_for_a_tick(edit pan, dials)
+    meter.tick(pan.carried_into_rings())
+    eddies.tick(pan.survey())
+    seconds = ticks / ticks_per_second
+    if seconds < 18 { continue }
+    expect meter.millions_a_second(36) == heat_from_18[seconds - 18]
+    expect waves.strongest(waves.amplitudes(pan.survey())) is none and eddies.all().is_empty()
+  }
 }

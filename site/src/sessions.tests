@@ -1,8 +1,12 @@
-// Each of these goes through a whole session on the page, and pins its exact answers. They begin
-// with a pan that's just been poured and is paused, at spin 6, 90% heat and an edge of 36.
-import test_tabs { BrowserTab, css }
-import ./page_steps { click_and_read, open_paused_pan, resume_then_pause, wait_for_figures }
-import ./page_text { accounts, cap_accounts, downloaded_lines, gauges, record_row }
+// Each of these goes through a whole session on the page, and pins its exact answers. The page
+// opens at spin 6, with the heater at 90% and the cap's edge at 36.
+import test_tabs { BrowserTab, css, wait }
+import ./page_steps {
+  click_and_read, open_pan, open_paused_pan, resume_then_pause, wait_for_figures,
+}
+import ./page_text {
+  Counts, accounts, cap_accounts, downloaded_lines, eddy_counts, gauges, record_row,
+}
 
 with test_tabs
 
@@ -108,5 +112,24 @@ test "after the spin is reversed, the jet changes its sign once the turntable ha
     "1,-6,90,0,0,21.2,30,4,,5,3,36",
     "2,-6,90,0,1,39.1,25,4,318.2,4,3,36",
     "3,-6,90,0,2,-5.9,38,3,1034.1,5,0,36",
+  ]
+}
+
+test "README.md's first experiment gives the file that it shows, at a person's pace" {
+  set_time_limit(12m)
+  tab = open_pan()
+  wait(1300ms)
+  for button in ["Pause", "New pan"] { click_and_read(tab, [button]) }
+  expect gauges(tab)[..2] == ["21.2 counterclockwise at ring 30", "4"]
+  expect eddy_counts(tab) == Counts { counterclockwise: 5, clockwise: 3 }
+  for button in ["Record", "Still", "New pan"] { click_and_read(tab, [button]) }
+  resume_then_pause(tab, 20_600ms)
+  for button in ["Record", "Download CSV"] { click_and_read(tab, [button]) }
+  expect tab.downloads()[0].name == "weather-notebook.csv"
+  expect downloaded_lines(tab) == [
+    "row,spin_rpm,heater_percent,ridge,seconds,jet_cells_per_second,jet_ring,waves,"
+      + "heat_to_pole_millions_per_second,counterclockwise_eddies,clockwise_eddies,cap_edge_cells",
+    "1,6,90,0,0,21.2,30,4,,5,3,36",
+    "2,0,90,0,20,,,,2184.6,0,0,36",
   ]
 }
