@@ -1,6 +1,6 @@
 // These look at the eddies of a paused pan, at the places where a pan without a page has them.
 import math { tau }
-import shading { Vec2, direction, vec2 }
+import shading { direction, vec2 }
 import test_tabs { BrowserTab, TestColor, wait }
 import ./clock { ticks_per_second }
 import ./eddies { Eddies, Eddy }

@@ -4,7 +4,7 @@ import icons { Icon }
 import extra/data_table { Query }
 import ./columns { Column, csv_of }
 import ./grid { Edge }
-import ./notebook { Notebook, Row, most_rows }
+import ./notebook { Notebook, most_rows }
 import ./pan { Dials }
 import ./world { Readings }
 

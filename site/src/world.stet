@@ -79,6 +79,8 @@ pub spec fn World.is_just_poured(self) -> Bool {
 pub spec fn World.has_full_badges(self) -> Bool { @badges.are_full_sized(@eddies.all()) }
 
 // ## A tick
+// The spec functions here are opaque, so that `tick` takes its halves at their word. Otherwise the
+// prover runs out of memory.
 
 // Moves the world on by `tick_seconds`.
 pub fn World.tick(edit self, settings: Settings, edit pointer: Pointer) {
