@@ -242,7 +242,7 @@ These are only tested:
 
 ## For a programmer
 
-`stet prove` proves the claims, and `stet test` runs the tests, which take about 25 minutes on a GPU
+`stet prove` proves the claims, and `stet test` runs the tests, which take about half an hour on a GPU
 that's drawn in software. When you change the tracks, also run slow/old_tracks.sh, which looks for old
 tracks in a copy of the page that has made-up eddies.
 
